@@ -1,0 +1,40 @@
+# Notes
+
+## Open questions about the spec
+- **Is the tolerance a weight, or a share of the bundle's weight?** It's taken to be one weight in grams for the whole workshop, since that's what a scale shows.
+- **Do legs have to be dry too?** The brief only says so of rungs. Here every bundle that's claimed for a chair has to be dry. To fit rungs into green legs, leave legs off the chair's parts, and don't claim them.
+- **Can a joining be undone?** Not even by the chairmaker, since that would free a built bundle for another chair. The page asks before it records one.
+- **Do students see each other's work?** Yes, as they would in the shed. So only people whom the chairmaker has invited can sign in.
+
+## Rules that must always hold
+Who may see and do what:
+- A visitor sees nothing but the way to sign in.
+- A student sees every bundle and chair, and the workshop's settings.
+- A student can change only their own bundles, with their weighings, and only their own chairs.
+- The chairmaker can change anyone's. Only she sets the tolerance and the other settings, invites people and sees email addresses.
+- A bundle or a chair belongs for good to whoever added it.
+
+Drying:
+- A bundle is dry only when its last three weighings, on different days, lie within the chairmaker's tolerance.
+- A bundle has at most one weighing for each day.
+- Nobody enters a weighing for a day that hasn't come.
+
+Chairs:
+- A bundle is claimed for at most one chair, and that chair exists.
+- A chair is joined only when it's ready: it has rungs and each other part that it needs, and every bundle claimed for it is dry.
+- A bundle built into one chair can't be claimed for another. Nothing else about it changes either.
+- A joined chair is never changed or removed, and gets no more bundles.
+
+## Other rules that a user would notice
+- Weights are in grams, to a tenth, from 0.1 g to 100 kg.
+- "Within the tolerance" means that the heaviest of the three less the lightest is no more than it. It starts at 2 g, and can be from 0 to 100 g.
+- The last three weighings are the last by date, whatever order they were entered in.
+- A weighing can be entered up to 365 days late. A second one for the same day is refused, and the first can be corrected or erased.
+- A dry bundle stops being dry if a new weighing or a tighter tolerance says so. A built one keeps the tolerance that it was joined under.
+- "Today" is the day in the workshop's time zone, which starts as UTC.
+- A bundle needs weighing if it isn't dry, and has never been weighed or was last weighed at least three days ago. The chairmaker can make that 1 to 30 days.
+- The bundle that holds a chair up is the one furthest from dry. Those with under three weighings come first, fewest first, then the one whose last three are furthest apart, and on a tie the lower number.
+- Each bundle gets a number for its tag, which is never used again. Labels needn't differ.
+- A student claims their own bundles for their own chairs. The chairmaker can claim anyone's for any chair.
+- A claimed bundle has to be released, by its owner or the chairmaker, before it's claimed for another chair or removed.
+- Removing a chair releases its bundles. So a student can't remove one while it has someone else's.
