@@ -1,8 +1,8 @@
 import test_tabs { css }
 import server/scenarios { TestClient, anonymous, kill, start }
 import ../share/parts { Part }
-import ./account { joined }
 import ./main { play }
+import ./people { student }
 
 pub fn ash(label: Str, part: Part = :rungs) -> Details {
   Details { label, part, wood: "Ash", pieces: 8, note: "" }
@@ -15,7 +15,7 @@ pub fn add_bundle(owner: TestClient, label: Str, part: Part = :rungs) -> Int {
 
 test "a bundle is added once, even if it's sent again after a restart" with scenarios {
   play(() => {
-    ann = joined("ann")
+    ann = student("Ann")
     same_call = ann.with_header("idempotency-key", "k1")
     expect add_bundle(same_call, "Side rungs") == 1
     kill()
@@ -28,9 +28,9 @@ test "a bundle is added once, even if it's sent again after a restart" with scen
 
 test "a student labels a bundle, and it's listed with the others'" with scenarios, test_tabs {
   play(() => {
-    tab = joined("ann").open_tab("/")
+    tab = student("Ann").open_tab("/")
     expect tab.is_visible("The rack is empty. Label your first bundle.")
-    _ = add_bundle(joined("bo"), "Side rungs")
+    _ = add_bundle(student("Bo"), "Side rungs")
 
     tab.click("Label a bundle")
     tab.type("Label", "Back slats")

@@ -12,19 +12,20 @@ fn sample_state() -> State {
   sample
 }
 
-// Returns whether the rules let `user_id` make this edit to the sample.
-fn is_allowed(user_id: Str, role: Int = 0, make_edit: fn(edit State)) -> Bool {
+// Returns whether the rules let `user_id` make this edit to the sample. "maker" is the chairmaker.
+fn is_allowed(user_id: Str, make_edit: fn(edit State)) -> Bool {
+  role = if user_id == "maker" { Role.chairmaker } else { Role.student }
   before = sample_state()
-  var after = copy before, tx = saved_state.fake_tx(user_id, Moment.epoch(), role)
+  var after = copy before, tx = saved_state.fake_tx(user_id, Moment.epoch(), role.rank())
   make_edit(edit after)
   saved_state.run_rules(before, after, edit tx)
   tx.broken_rule is none
 }
 
-test "only staff can set someone else's name" {
+test "only the chairmaker can set someone else's name" {
   expect is_allowed("ann", db => db.names.put("ann", "Ann"))
   expect not is_allowed("bo", db => db.names.put("ann", "Ann"))
-  expect is_allowed("bo", Role.staff.rank(), db => db.names.put("ann", "Ann"))
+  expect is_allowed("maker", db => db.names.put("ann", "Ann"))
 }
 
 test "a bundle belongs for good to whoever added it" {

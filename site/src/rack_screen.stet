@@ -3,7 +3,7 @@ import fields
 import extra/data_table { DataTable }
 import ../../src/bundles { Bundle }
 import ./bundle_forms { NewBundleButton }
-import ./layout { Layout }
+import ./layout { Shell }
 
 data RackRow { number: Int, label: Text, owner: Text, part: Text, wood: Text }
 
@@ -19,7 +19,7 @@ fn RackRow.new(bundle: Bundle) -> RackRow {
   }
 }
 
-view RackScreen() at "/" in Layout {
+view RackScreen() at "/" in Shell {
   live rack = await Server.bundles.list()
   live columns = [
     data_table.column("number", "Bundle", also_shows: ["label"]),
@@ -34,7 +34,6 @@ view RackScreen() at "/" in Layout {
   <header>
     <h1>"Drying rack"</h1>
     <NewBundleButton/>
-    <button on.click={Server.sign_out("/")}>"Sign out"</button>
   </header>
   <DataTable table={@table} label="Bundles" empty="The rack is empty. Label your first bundle.">
     view cell(row, field) {
