@@ -1,0 +1,85 @@
+// When a bundle is dry. The server decides by this, and the page uses it to draw the tolerance.
+import time { Date }
+
+pub type Grams = Decimal(1)
+pub type Weight = Grams where 0.1 <= it <= 100_000.0, "Enter a weight from 0.1 to 100,000 grams."
+pub type Tolerance = Grams where 0.0 <= it <= 100.0, "Enter a tolerance from 0 to 100 grams."
+
+pub data Weighing { day: Date, grams: Weight }
+
+// A bundle's weighings, oldest first.
+pub type Weighings = List<Weighing> where is_one_a_day_in_order(it)
+
+pub fn is_one_a_day_in_order(weighings: [Weighing]) -> Bool {
+  claim result == every i in 1..weighings.size { weighings[i - 1].day < weighings[i].day }
+
+  for i in 1..weighings.size {
+    if not (weighings[i - 1].day < weighings[i].day) { return false }
+  }
+
+  true
+}
+
+// Puts a weighing in its place by date. Returns none if its day already has one.
+pub fn with_weighing(weighings: Weighings, added: Weighing) -> Weighings? {
+  var all = List<Weighing>()
+  all.extend(weighings)
+  all.insert(weighings.count(it => it.day < added.day), added)
+  Weighings.of(all)
+}
+
+// The last `count` weighings, or all of them if there are fewer.
+pub fn latest(weighings: [Weighing], count: Size) -> [Weighing] {
+  weighings[max(0, weighings.size - count)..]
+}
+
+// The heaviest of the last three weighings less the lightest, or none until there are three.
+pub fn spread(weighings: [Weighing]) -> Grams? {
+  [a, b, c] = latest(weighings, 3) else return none
+  heaviest = max(a.grams.units, max(b.grams.units, c.grams.units))
+  lightest = min(a.grams.units, min(b.grams.units, c.grams.units))
+  Grams.units(heaviest - lightest)
+}
+
+pub fn is_dry(weighings: Weighings, tolerance: Tolerance) -> Bool {
+  spec count = weighings.size
+  claim result
+    == (count >= 3 and every i in count - 3..count {
+      every j in count - 3..count {
+        weighings[i].grams.units - weighings[j].grams.units <= tolerance.units
+      }
+    })
+
+  // Nobody gets a wet bundle passed by putting it on the scale three times in one afternoon.
+  claim if result {
+    weighings[count - 3].day < weighings[count - 2].day
+      and weighings[count - 2].day < weighings[count - 1].day
+  }
+
+  // Nor is one passed for losing its weight in steps that are each small enough.
+  claim if result {
+    weighings[count - 3].grams.units - weighings[count - 1].grams.units <= tolerance.units
+  }
+
+  spread(weighings) is some(apart) and apart <= tolerance
+}
+
+// How far along a bundle is. It's nearly dry if its last two weighings agree, so that the next
+// could settle it.
+pub table Stage | title: Str {
+  unweighed     | "Not weighed"
+  drying        | "Drying"
+  nearly_dry    | "Nearly dry"
+  dry           | "Dry"
+}
+
+pub fn stage(weighings: Weighings, tolerance: Tolerance) -> Stage {
+  claim (result is :dry) == is_dry(weighings, tolerance)
+
+  if is_dry(weighings, tolerance) { return :dry }
+  match latest(weighings, 2) {
+    [] => :unweighed
+    [a, b] if (a.grams - b.grams).abs() <= tolerance => :nearly_dry
+    else => :drying
+  }
+}
