@@ -16,3 +16,4 @@
 .sign-in-again::backdrop { background: var(--background) }
 
 .field-row { display: grid; grid-template-columns: repeat(auto-fit, minmax(7rem, 1fr)); gap: 0.75rem; align-items: start }
+.settings { max-width: 34rem }

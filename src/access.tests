@@ -11,6 +11,7 @@ test "each route keeps users apart" with scenarios {
   set_time_limit(5m)
   access_test.run(play, set_up_users, [
     :shared("/_calls/reset/*"),
+    :shared("/_calls/workshop/settings"),
     :shared("/_calls/bundles/list"),
   ])
 }
@@ -38,7 +39,7 @@ fn set_up_users(name: Str) -> Customer {
   Customer {
     people: [user],
     staff: [copy maker],
-    staff_only: ["/_calls/people/*"],
+    staff_only: ["/_calls/people/*", "/_calls/workshop/change", "/_calls/workshop/zone_names"],
     refused: [(signed_out, "/_calls/account/me")],
     leavers: [(leaver, maker.new_call(Server.people.set_disabled(leaver_id, true)))],
   }

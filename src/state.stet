@@ -1,8 +1,11 @@
 // What the server saves, and the rules that it follows. Rows are held in memory, and each change is
 // synced to a log on disk before the reply is sent.
+import time { Date }
+import tzdata
 import server/members
 import server/saved_state
 import server/store
+import ../share/drying { Tolerance }
 import ../share/parts { Part }
 import ./roles { Role }
 
@@ -27,11 +30,22 @@ pub data BundleDetails {
 
 pub data Bundle { owner_id: Text, details: BundleDetails }
 
+pub type DaysBetween = Int where 1 <= it <= 30, "Enter from 1 to 30 days."
+
+pub data Settings { tolerance: Tolerance = 2.0, days_between: DaysBetween = 3, zone: Text = "UTC" }
+
+// The date on the workshop's calendar.
+pub fn Settings.day_at(self, now: Moment) -> Date {
+  zone = tzdata.load(@zone) else panic("a zone is looked up before it's saved")
+  zone.to_local(now).date
+}
+
 // Everyone in the workshop may see all of this. Email addresses are kept apart, with the accounts.
 pub type State {
   pub names: store.Table<Text, UserName> = store.Table(),  // by user id
   pub bundles: store.Table<Int, Bundle> = store.Table(),   // by number
   pub last_number: Int = 0,
+  pub settings: Settings = Settings {},
 }
 
 pub State is store.Tables
@@ -56,13 +70,17 @@ pub State is saved_state.Stored {
   // nothing is saved. state.tests breaks each on purpose.
   fn rules(before: State, after: State, edit tx: saved_state.Tx) {
     // A new table won't compile until it's listed here. Give it a rule, or write `name: _`.
-    State { names, bundles, last_number: _ } = after
+    State { names, bundles, last_number: _, settings } = after
+    is_chairmaker = tx.role >= Role.chairmaker.rank()
 
     only_own_name = names.all_changes(before.names, (member_id, _, _) => member_id == tx.user_id)
-    tx.guard_rule(
-      "only the chairmaker can set someone else's name",
-      only_own_name or tx.role >= Role.chairmaker.rank(),
+    tx.guard_rule("only the chairmaker can set someone else's name", only_own_name or is_chairmaker)
+
+    kept_settings = tx.keeps_rule(
+      "only the chairmaker changes the settings",
+      is_chairmaker or settings == before.settings,
     )
+    proved require kept_settings
 
     same_owners = bundles.all_changes(before.bundles, (_, was, now) => {
       bundle = now else return true

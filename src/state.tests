@@ -33,3 +33,8 @@ test "a bundle belongs for good to whoever added it" {
   expect not is_allowed("bo", db => db.bundles.put(9, rungs_of("ann")))
   expect not is_allowed(each("ann", "bo"), db => db.bundles.put(1, rungs_of("bo")))
 }
+
+test "only the chairmaker changes the settings" {
+  expect is_allowed("maker", db => { db.settings.tolerance = 9.0 })
+  expect not is_allowed("ann", db => { db.settings.tolerance = 9.0 })
+}

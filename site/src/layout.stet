@@ -39,6 +39,9 @@ pub view Shell(children: view()) in Layout {
           <Icon name={icons.layers}/>"Rack"
         </a>
         if @me.is_chairmaker {
+          <a href="/settings" aria-current={if @section == "settings" { "page" }}>
+            <Icon name={icons.sliders_horizontal}/>"Settings"
+          </a>
           <a href="/people" aria-current={if @section == "people" { "page" }}>
             <Icon name={icons.users}/>"People"
           </a>

@@ -1,0 +1,60 @@
+// Where the chairmaker says what counts as dry.
+import editing { Draft }
+import widgets/toasts
+import ../../src/workshop { Settings }
+import ./layout { Shell }
+
+view SettingsScreen() at "/settings" in Shell {
+  live saved = await Server.workshop.settings()
+  live zones = await Server.workshop.zone_names()
+
+  <title>"Settings"</title>
+  <header>
+    <hgroup>
+      <h1>"Settings"</h1><p>"These hold for every bundle that isn't built in yet."</p>
+    </hgroup>
+  </header>
+  <SettingsForm saved={@saved} zones={@zones}/>
+}
+
+view SettingsForm(saved: Settings, zones: List<Text>) {
+  var draft = Draft.of(saved)
+
+  <form
+    class="card settings"
+    edits={edit @draft}
+    key={1}
+    on.submit={
+      await Server.workshop.change(form)
+      toasts.show("The settings have been saved.", kind: :success)
+    }
+  >
+    <div>
+      <label>
+        "Tolerance in grams" <input value={edit @draft.tolerance} inputmode="decimal" required/>
+      </label>
+      <small class="muted">
+        "A bundle is dry once its last three weighings are no further apart than this."
+      </small>
+    </div>
+    <div>
+      <label>
+        "Days between weighings"
+        <input value={edit @draft.days_between} inputmode="numeric" required/>
+      </label>
+      <small class="muted">
+        "After this long, a bundle that isn't dry is back on the day's list."
+      </small>
+    </div>
+    <div>
+      <label>
+        "Time zone"
+        <select value={edit @draft.zone}>
+          for zone in zones { <option value={zone}>{zone}</option> }
+        </select>
+      </label>
+      <small class="muted">"The workshop's day begins at midnight there."</small>
+    </div>
+    <footer><button class="primary">"Save settings"</button></footer>
+  </form>
+}

@@ -1,0 +1,59 @@
+import test_tabs
+import server/scenarios { TestClient, wait }
+import ./account { chairmaker }
+import ./main { play }
+import ./people { student }
+
+pub fn change_settings(
+  client: TestClient,
+  tolerance: Tolerance = 2.0,
+  days_between: DaysBetween = 3,
+  zone: Str = "UTC",
+) {
+  saved = client.send(Server.workshop.settings())
+  _ = client.send(Server.workshop.change(Edit.of(saved, Settings {
+    tolerance,
+    days_between,
+    zone,
+  })))
+}
+
+test "the chairmaker changes the settings, within their limits" with scenarios, test_tabs {
+  play(() => {
+    tab = chairmaker().open_tab("/")
+    tab.click("Settings")
+    tab.type("Tolerance in grams", "-1")
+    tab.click("Save settings")
+    expect tab.is_visible("Enter a tolerance from 0 to 100 grams.")
+
+    tab.type("Tolerance in grams", "1.5")
+    tab.type("Days between weighings", "4")
+    tab.type("Time zone", "Europe/London")
+    tab.click("Save settings")
+    expect student("Ann").send(Server.workshop.settings())
+      == Settings { tolerance: 1.5, days_between: 4, zone: "Europe/London" }
+  })
+}
+
+test "a student can't loosen the tolerance" with scenarios, test_tabs {
+  play(() => {
+    ann = student("Ann")
+    expect not ann.open_tab("/").is_visible("Settings")
+    expect not ann.open_tab("/settings").is_visible("Save settings")
+    expect change_settings(ann, tolerance: 50.0) fails e and e.kind is :forbidden
+  })
+}
+
+test "today is the day in the workshop's time zone, which has to exist" with scenarios {
+  play(() => {
+    maker = chairmaker()
+    expect "{maker.send(Server.workshop.today())}" == "2027-03-01"
+
+    // A scene starts at 09:00 UTC, which is 23:00 the evening before in Hawaii.
+    change_settings(maker, zone: "Pacific/Honolulu")
+    expect "{maker.send(Server.workshop.today())}" == "2027-02-28"
+    wait(1h)
+    expect "{maker.send(Server.workshop.today())}" == "2027-03-01"
+    expect change_settings(maker, zone: "Mirkwood") fails e and e.kind is :invalid
+  })
+}
