@@ -28,6 +28,10 @@ pub fn with_weighing(weighings: Weighings, added: Weighing) -> Weighings? {
   Weighings.of(all)
 }
 
+pub fn without_day(weighings: Weighings, day: Date) -> Weighings {
+  Weighings.of(weighings.filter(it => it.day != day)) else panic("the rest are still in order")
+}
+
 // The last `count` weighings, or all of them if there are fewer.
 pub fn latest(weighings: [Weighing], count: Size) -> [Weighing] {
   weighings[max(0, weighings.size - count)..]

@@ -1,10 +1,33 @@
 // Who may see and do what. Queries and mutations get their rows from these functions, and don't
 // test the user themselves.
+import calls
 import server/backend { User }
 import ./roles
 import ./state { Bundle, State }
 
 pub fn is_chairmaker(user: User) -> Bool { roles.with_rank(user.role) is :chairmaker }
 
+pub fn is_owner(user: User, owner_id: Str) -> Bool { user.id == owner_id }
+
+pub fn may_change(user: User, owner_id: Str) -> Bool {
+  is_owner(user, owner_id) or is_chairmaker(user)
+}
+
 // The workshop is shared, so everyone who is signed in sees every bundle.
 pub fn all_bundles(db: State, _user: User) -> List<(Int, Bundle)> { db.bundles.all().to_list() }
+
+pub fn bundle(db: State, _user: User, number: Int) -> Bundle {
+  db.bundles.get(number)
+    else fail calls.not_found("There's no bundle with that number. It may have been removed.")
+}
+
+pub fn bundle_to_change(db: State, user: User, number: Int) -> Bundle {
+  saved = bundle(db, user, number)
+  if not may_change(user, saved.owner_id) {
+    fail calls.forbidden(
+      "No. {number} isn't your bundle. Only its owner or the chairmaker can change it."
+    )
+  }
+
+  saved
+}

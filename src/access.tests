@@ -12,7 +12,7 @@ test "each route keeps users apart" with scenarios {
   access_test.run(play, set_up_users, [
     :shared("/_calls/reset/*"),
     :shared("/_calls/workshop/settings"),
-    :shared("/_calls/bundles/list"),
+    :shared("/_calls/bundles/list /_calls/bundles/one"),
   ])
 }
 

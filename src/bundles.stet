@@ -1,5 +1,6 @@
 // The bundles on the drying rack.
 import server/backend { Tx, User }
+import ../share/drying { Stage, Tolerance, Weighing }
 import ./access
 import ./account
 import ./state { State }
@@ -7,14 +8,35 @@ import ./state { State }
 pub type Details = state.BundleDetails
 
 // A bundle as the page shows it.
-pub data Bundle { key number: Int, details: Details, owner: Text }
+pub data Bundle {
+  key number: Int,
+  details: Details,
+  owner: Text,
+  may_change: Bool,
+  weighings: List<Weighing>,
+  tolerance: Tolerance,
+  stage: Stage,
+}
 
-pub fn shown(db: State, number: Int, saved: state.Bundle) -> Bundle {
-  Bundle { number, details: saved.details, owner: account.name_of(db, saved.owner_id) }
+pub fn shown(db: State, user: User, number: Int, saved: state.Bundle) -> Bundle {
+  tolerance = db.settings.tolerance
+  Bundle {
+    number,
+    details: saved.details,
+    owner: account.name_of(db, saved.owner_id),
+    may_change: access.may_change(user, saved.owner_id),
+    weighings: saved.weighings,
+    tolerance,
+    stage: drying.stage(saved.weighings, tolerance),
+  }
 }
 
 export query list(user: User, db: State) -> List<Bundle> {
-  access.all_bundles(db, user).map(((number, saved)) => shown(db, number, saved))
+  access.all_bundles(db, user).map(((number, saved)) => shown(db, user, number, saved))
+}
+
+export query one(user: User, db: State, number: Int) -> Bundle {
+  shown(db, user, number, access.bundle(db, user, number))
 }
 
 // Returns the number to write on the bundle's tag.

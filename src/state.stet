@@ -5,7 +5,7 @@ import tzdata
 import server/members
 import server/saved_state
 import server/store
-import ../share/drying { Tolerance }
+import ../share/drying { Tolerance, Weighings }
 import ../share/parts { Part }
 import ./roles { Role }
 
@@ -28,7 +28,9 @@ pub data BundleDetails {
   note: Note,
 }
 
-pub data Bundle { owner_id: Text, details: BundleDetails }
+pub data Bundle { owner_id: Text, details: BundleDetails, weighings: Weighings = [] }
+
+pub fn Bundle.was_weighed_on(self, day: Date) -> Bool { @weighings.any(it => it.day == day) }
 
 pub type DaysBetween = Int where 1 <= it <= 30, "Enter from 1 to 30 days."
 
@@ -89,5 +91,23 @@ pub State is saved_state.Stored {
 
     kept_owners = tx.keeps_rule("a bundle belongs for good to whoever added it", same_owners)
     proved require kept_owners
+
+    only_own_bundles =
+      bundles.all_old_rows(before.bundles, bundle => is_chairmaker or bundle.owner_id == tx.user_id)
+    kept_own_bundles = tx.keeps_rule("a student changes only their own bundles", only_own_bundles)
+    proved require kept_own_bundles
+
+    // A move to a time zone further west can leave an old weighing ahead of today, so this tests
+    // only the days that are new.
+    none_ahead = bundles.all_changes(before.bundles, (_, was, now) => {
+      bundle = now else return true
+      today = settings.day_at(tx.now)
+      bundle.weighings.all(
+        it => it.day <= today or (was is some(earlier) and earlier.was_weighed_on(it.day))
+      )
+    })
+
+    kept_none_ahead = tx.keeps_rule("no weighing is entered for a day that hasn't come", none_ahead)
+    proved require kept_none_ahead
   }
 }

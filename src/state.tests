@@ -1,5 +1,6 @@
 // These tests break each rule in `State.rules` on purpose. The mutations never do, so nothing else
 // would notice if a rule were weakened or removed.
+import ../share/drying { daily, february }
 
 fn rungs_of(owner_id: Str) -> Bundle {
   Bundle { owner_id, details: BundleDetails { label: "Rungs", wood: "Ash", pieces: 8, note: "" } }
@@ -12,11 +13,13 @@ fn sample_state() -> State {
   sample
 }
 
-// Returns whether the rules let `user_id` make this edit to the sample. "maker" is the chairmaker.
+// Returns whether the rules let `user_id` make this edit to the sample, on February 3. "maker" is
+// the chairmaker.
 fn is_allowed(user_id: Str, make_edit: fn(edit State)) -> Bool {
   role = if user_id == "maker" { Role.chairmaker } else { Role.student }
   before = sample_state()
-  var after = copy before, tx = saved_state.fake_tx(user_id, Moment.epoch(), role.rank())
+  var after = copy before
+  var tx = saved_state.fake_tx(user_id, february(3).start_of_day(), role.rank())
   make_edit(edit after)
   saved_state.run_rules(before, after, edit tx)
   tx.broken_rule is none
@@ -37,4 +40,18 @@ test "a bundle belongs for good to whoever added it" {
 test "only the chairmaker changes the settings" {
   expect is_allowed("maker", db => { db.settings.tolerance = 9.0 })
   expect not is_allowed("ann", db => { db.settings.tolerance = 9.0 })
+}
+
+test "a student changes only their own bundles" {
+  weighed = Bundle { ..rungs_of("ann"), weighings: daily([700.0]) }
+  expect is_allowed(each("ann", "maker"), db => db.bundles.put(1, weighed))
+  expect not is_allowed("bo", db => db.bundles.put(1, weighed))
+  expect not is_allowed("bo", db => db.bundles.remove(1))
+}
+
+test "no weighing is entered for a day that hasn't come" {
+  to_today = Bundle { ..rungs_of("ann"), weighings: daily([700.0, 700.0, 700.0]) }
+  to_tomorrow = Bundle { ..rungs_of("ann"), weighings: daily([700.0, 700.0, 700.0, 700.0]) }
+  expect is_allowed("ann", db => db.bundles.put(1, to_today))
+  expect not is_allowed(each("ann", "maker"), db => db.bundles.put(1, to_tomorrow))
 }
