@@ -38,3 +38,4 @@ Chairs:
 - A student claims their own bundles for their own chairs. The chairmaker can claim anyone's for any chair.
 - A claimed bundle has to be released, by its owner or the chairmaker, before it's claimed for another chair or removed.
 - Removing a chair releases its bundles. So a student can't remove one while it has someone else's.
+- The page asks before it saves a weight that's over a tenth more, or over a third less, than the one before.

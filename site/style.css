@@ -6,6 +6,11 @@
   --font-heading: "Iowan Old Style", "Palatino Linotype", Palatino, Charter, Georgia, serif;
   --background: light-dark(#faf6ee, #181511);
   --radius: 0.625rem;
+
+  /* Wet wood is blue, and turns through amber to green as it settles. */
+  --wet: light-dark(#2b6a94, #7fb8de);
+  --nearly: light-dark(#8f6200, #e6b84f);
+  --dry: light-dark(#3d7029, #96cc7a);
 }
 
 .sign-in { width: 100%; max-width: 24rem; margin-inline: auto }
@@ -17,3 +22,30 @@
 
 .field-row { display: grid; grid-template-columns: repeat(auto-fit, minmax(7rem, 1fr)); gap: 0.75rem; align-items: start }
 .settings { max-width: 34rem }
+
+/* Each stage sets a tone, which badges, verdicts and drawings are painted in. */
+.stage-unweighed { --tone: var(--muted-foreground) }
+.stage-drying { --tone: var(--wet) }
+.stage-nearly_dry { --tone: var(--nearly) }
+.stage-dry { --tone: var(--dry) }
+.badge.stage { color: var(--tone); background: color-mix(in srgb, var(--tone) 13%, var(--card)); border-color: transparent }
+
+.verdict {
+  display: flex; flex-wrap: wrap; align-items: center; gap: 0.75rem 1rem; padding: 1rem 1.25rem;
+  background: var(--card); border: 1px solid var(--border); border-inline-start: 5px solid var(--tone); border-radius: var(--radius);
+}
+.verdict > p { flex: 1 1 16rem; margin: 0; font-size: 1.05rem }
+.note { white-space: pre-line; font-style: italic; color: var(--muted-foreground); overflow-wrap: anywhere }
+
+/* A bundle's number looks like the paper tag that's tied to it. */
+.tag {
+  display: inline-block; padding: 0.15em 0.55em 0.15em 1.15em; vertical-align: 0.1em;
+  font: 600 max(0.55em, 0.75rem) / 1.5 var(--font-sans); letter-spacing: 0; white-space: nowrap; color: #4a3415;
+  background: radial-gradient(circle at 0.62em 50%, #8a6a3a 0.13em, #ecd9ae 0.17em);
+  clip-path: polygon(0.55em 0, 100% 0, 100% 100%, 0.55em 100%, 0 70%, 0 30%);
+}
+.bundle-name { color: inherit; font-weight: 600; text-decoration: none }
+.bundle-name:hover { color: var(--primary-text) }
+
+.weighing-form { display: flex; flex-flow: row wrap; align-items: start; gap: 0.5rem }
+.weighing-form fieldset { display: block; width: 7rem; min-width: 0; margin: 0; padding: 0; border: 0 }

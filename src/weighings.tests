@@ -1,6 +1,7 @@
 // A scene starts on March 1, 2027.
 import tasks
-import server/scenarios { TestClient }
+import test_tabs { css }
+import server/scenarios { TestClient, wait }
 import ../share/drying { february }
 import ./account { chairmaker }
 import ./bundles { add_bundle }
@@ -113,5 +114,77 @@ test "a weighing is saved once, even if the server crashes or its disk fails" {
     _ = simulate(() => same_call.post_call(adding))
     same_call.send(adding)
     expect weights_of(ann, rungs) == ["700.0"]
+  })
+}
+
+// ## Through the page
+
+test "a student enters the weighing that settles a bundle" with test_tabs {
+  play(() => {
+    ann = student("Ann")
+    weigh(ann, add_bundle(ann, "Rungs"), [1000.0, 751.5, 750.0], last_day: 26)
+    tab = ann.open_tab("/bundles/1")
+    expect tab.texts(css(".verdict > .badge, .verdict > p"))
+      == ["Nearly dry", "Its last three weighings are 250 g apart, over the 2 g tolerance."]
+
+    tab.type("Weight of No. 1", "750.2")
+    tab.click("Save weight of No. 1")
+    expect tab.texts(css(".verdict > .badge, .verdict > p"))
+      == ["Dry", "Its last three weighings are 1.5 g apart, within the 2 g tolerance."]
+    expect tab.texts(css(".stats dd"))
+      == ["1,000 g", "Feb 20, 2027", "750.2 g", "Mar 1, 2027", "25%", "249.8 g in 9 days"]
+    expect tab.texts(css("tbody tr > :nth-child(2)")) == ["750.2 g", "750 g", "751.5 g", "1,000 g"]
+    expect tab.texts(css("tbody tr > :nth-child(3)")) == ["+0.2 g", "−1.5 g", "−248.5 g", "first"]
+  })
+}
+
+test "a slipped digit is questioned, and a wrong weight or day is explained" with test_tabs {
+  play(() => {
+    ann = student("Ann")
+    weigh(ann, add_bundle(ann, "Rungs"), [900.0])
+    tab = ann.open_tab("/bundles/1")
+    tab.type("Weight of No. 1", "88")
+    tab.click("Save weight of No. 1")
+    expect tab.is_visible("No. 1 weighed 900 g on Feb 28.")
+    tab.click("Let me check")
+    expect tab.value("Weight of No. 1") == "88"
+
+    tab.type("Weight of No. 1", "0")
+    tab.click("Save weight of No. 1")
+    expect tab.is_visible("Enter a weight from 0.1 to 100,000 grams.")
+    tab.type("Weight of No. 1", "880")
+    tab.type("Day weighed", "2027-03-02")
+    tab.click("Save weight of No. 1")
+    expect tab.is_visible("That day hasn't come yet.") and weights_of(ann, 1) == ["900.0"]
+  })
+}
+
+test "a student corrects one weighing and erases another, and others can only look" with test_tabs {
+  play(() => {
+    ann = student("Ann")
+    weigh(ann, add_bundle(ann, "Rungs"), [900.0, 800.0])
+    onlooker = student("Bo").open_tab("/bundles/1")
+    expect onlooker.is_visible("−100 g") and not onlooker.is_visible("Correct Feb 25, 2027")
+    expect not onlooker.is_visible("Weight of No. 1")
+
+    tab = ann.open_tab("/bundles/1")
+    tab.click("Correct Feb 25, 2027")
+    tab.type("Weight in grams", "890")
+    tab.click("Correct it")
+    tab.click("Correct Feb 28, 2027")
+    tab.click("Erase it")
+    expect weights_of(ann, 1) == ["890.0"]
+  })
+}
+
+test "a weight is saved once, whatever the network does" with test_tabs {
+  play(() => {
+    ann = student("Ann")
+    tab = ann.open_tab("/bundles/{add_bundle(ann, "Rungs")}")
+    tab.type("Weight of No. 1", "900")
+    tab.set_network(each(:lost_request(1), :lost_reply(1), :repeat(5s)))
+    tab.click("Save weight of No. 1")
+    wait(45s)
+    expect weights_of(ann, 1) == ["900.0"] and tab.value("Weight of No. 1") == ""
   })
 }

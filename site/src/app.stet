@@ -4,6 +4,7 @@ import calls { CallError }
 import site
 import ./layout { Porch }
 import ./account_screen
+import ./bundle_screen
 import ./people_screen
 import ./rack_screen
 import ./reset_screens

@@ -1,0 +1,58 @@
+// One bundle: whether it's dry and why, and its weighings.
+import locale
+import ../../src/bundles { Bundle }
+import ../../src/workshop
+import ./bundle_parts { BundleName, StageBadge }
+import ./layout { Shell }
+import ./weighing_form { WeighingForm }
+import ./weighing_log { WeighingLog }
+import ./wording
+
+view BundleScreen(number: Int) at "/bundles/{number}" in Shell {
+  live bundle = await Server.bundles.one(number)
+  live today = await Server.workshop.today()
+
+  <title>{wording.bundle_name(@bundle)}</title>
+  <header>
+    <hgroup>
+      <h1><BundleName bundle={@bundle}/></h1>
+      <p>"{wording.contents(@bundle)} · {@bundle.owner}"</p>
+    </hgroup>
+  </header>
+  if not @bundle.details.note.is_blank() { <p class="note">{@bundle.details.note}</p> }
+  <div class="verdict stage-{@bundle.stage.name}">
+    <StageBadge bundle={@bundle}/>
+    <p>{wording.verdict(@bundle)}</p>
+    if @bundle.may_change {
+      <WeighingForm bundle={@bundle} today={@today} asks_day={true}/>
+    }
+  </div>
+  <Figures bundle={@bundle}/>
+  <section>
+    <h2>"Weighings"</h2>
+    <WeighingLog bundle={@bundle}/>
+  </section>
+}
+
+view Figures(bundle: Bundle) {
+  first = bundle.weighings.first() else return
+  last = bundle.weighings.last() else return
+  change = last.grams - first.grams
+  days: Int = last.day.day_number() - first.day.day_number()
+
+  <dl class="stats">
+    <div>
+      <dt>"First weight"</dt><dd>{wording.grams(first.grams)}</dd><dd>{locale.date(first.day)}</dd>
+    </div>
+    <div>
+      <dt>"Latest weight"</dt><dd>{wording.grams(last.grams)}</dd><dd>{locale.date(last.day)}</dd>
+    </div>
+    <div>
+      <dt>
+        if change > 0.0 { "Weight gained" } else { "Water lost" }
+      </dt>
+      <dd>{locale.percent(F64(change.abs().units) / F64(first.grams.units))}</dd>
+      <dd>"{wording.grams(change.abs())} in {days.with_noun("day", "days")}"</dd>
+    </div>
+  </dl>
+}

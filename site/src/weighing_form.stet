@@ -1,0 +1,62 @@
+// The form for entering a weight.
+import time { Date }
+import widgets/dialog
+import widgets/toasts
+import ../../share/drying { Weight }
+import ../../src/bundles { Bundle }
+import ../../src/weighings
+import ./wording
+
+// Unless it `asks_day`, the weighing is today's.
+pub view WeighingForm(bundle: Bundle, today: Date, asks_day: Bool = false) {
+  <form
+    class="weighing-form"
+    key={bundle.number}
+    on.submit={if await save(bundle, form) { form.reset() }}
+  >
+    if asks_day {
+      <div><input type="date" name="day" aria-label="Day weighed" value="{today}" required/></div>
+    } else {
+      <input type="hidden" name="day" value="{today}"/>
+    }
+    <fieldset name="grams">
+      <div class="input">
+        <input
+          name="grams"
+          aria-label="Weight of No. {bundle.number}"
+          placeholder="Weight"
+          inputmode="decimal"
+          autocomplete="off"
+          required
+        />
+        <span>"g"</span>
+      </div>
+    </fieldset>
+    <button class="primary" aria-label="Save weight of No. {bundle.number}">"Save"</button>
+  </form>
+}
+
+// Returns false if they would rather look at the scale again.
+fn save(bundle: Bundle, day: Date, grams: Weight) -> Bool {
+  previous = bundle.weighings.last_where(it => it.day < day)
+  if previous is some(last) and is_surprising(last.grams, grams) {
+    question = "Is {wording.grams(grams)} right?"
+    reason =
+      "No. {bundle.number} weighed {wording.grams(last.grams)} on {wording.short_date(last.day)}."
+    if not await dialog.confirm(question, reason, accept: "Yes, save it", decline: "Let me check") {
+      return false
+    }
+  }
+
+  await Server.weighings.add(bundle.number, day, grams)
+  toasts.show("Saved {wording.grams(grams)} for {wording.bundle_name(bundle)}.", kind: :success)
+  true
+}
+
+// Wood seldom gains a tenth or loses a third between weighings, but a slipped digit does.
+fn is_surprising(before: Weight, after: Weight) -> Bool {
+  after.units * 10 > before.units * 11 or after.units * 3 < before.units * 2
+}
+
+expect not is_surprising(900.0, 990.0) and is_surprising(900.0, 990.1)
+expect not is_surprising(900.0, 600.0) and is_surprising(900.0, 599.9)

@@ -1,0 +1,96 @@
+// A bundle's weighings, newest first, with a way to correct or erase each.
+import calls
+import editing { Draft }
+import fields
+import icons { Icon }
+import locale
+import time { Date }
+import extra/data_table
+import widgets/dialog
+import ../../share/drying { Weighing }
+import ../../src/bundles { Bundle }
+import ../../src/weighings
+import ./layout { Field }
+import ./wording
+
+data LogRow { day: Date, weight: Text, change: Text }
+
+LogRow is fields.Fields
+
+fn log_rows(log: [Weighing]) -> List<LogRow> {
+  List.filled_by(log.size, i => LogRow {
+    day: log[i].day,
+    weight: wording.grams(log[i].grams),
+    change: if i == 0 { "first" } else { wording.change(log[i].grams - log[i - 1].grams) },
+  })
+}
+
+pub view WeighingLog(bundle: Bundle) {
+  live rows = log_rows(bundle.weighings)
+  live columns = [
+    data_table.column("day", "Day"),
+    data_table.column("weight", "Weight", sortable: false, numeric: true),
+    data_table.column("change", "Change", sortable: false, numeric: true),
+    data_table.actions_column("Correct"),
+  ]
+  live table = data_table.table(@rows, row => "{row.day}", @columns, default_sort: "-day")
+  var open_day: Date? = none
+
+  <data_table.Table
+    table={@table}
+    label="Weighings"
+    empty="It hasn't been weighed yet."
+    cards={false}
+  >
+    view cell(row, field) {
+      if field != "actions" {
+        "{@table.cell_text(row, field)}"
+      } else if bundle.may_change {
+        <button
+          class="ghost icon small"
+          aria-label="Correct {locale.date(row.day)}"
+          on.click={@open_day = row.day}
+        >
+          <Icon name={icons.pencil}/>
+        </button>
+      }
+    }
+  </data_table.Table>
+  if @table.page_count > 1 { <data_table.Footer table={@table}/> }
+  if bundle.weighings.first_where(it => it.day == @open_day) is some(weighing) {
+    <CorrectionDialog number={bundle.number} weighing={weighing} on.close={@open_day = none}/>
+  }
+}
+
+view CorrectionDialog(number: Int, weighing: Weighing, on.close) {
+  live decision = calls.deciding_on(weighing)
+  var draft = Draft.of(weighing.grams)
+
+  <dialog.Dialog aria-label="Correct a weighing" on.close={on.close()}>
+    <form
+      edits={edit @draft}
+      key="{weighing.day}"
+      on.submit={
+        await Server.weighings.correct(number, weighing.day, form)
+        on.close()
+      }
+    >
+      <h2>{locale.date(weighing.day, :full)}</h2>
+      <Field label="Weight in grams" value={edit @draft} inputmode="decimal" required autofocus/>
+      <footer>
+        <button
+          type="button"
+          class="ghost danger"
+          on.click={
+            await Server.weighings.erase(number, @decision.seen)
+            await on.close()
+          }
+        >
+          "Erase it"
+        </button>
+        <button type="button" on.click={on.close()}>"Cancel"</button>
+        <button class="primary">"Correct it"</button>
+      </footer>
+    </form>
+  </dialog.Dialog>
+}

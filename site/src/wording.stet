@@ -1,0 +1,33 @@
+// How weights, days and verdicts are put into words.
+import locale
+import time { Date }
+import ../../share/drying { Grams }
+import ../../src/bundles { Bundle }
+
+pub fn grams(amount: Grams) -> Text { "{amount.text().without_trailing_zeros().with_commas()} g" }
+
+pub fn change(amount: Grams) -> Text {
+  if amount == 0.0 { return "no change" }
+  "{if amount < 0.0 { "−" } else { "+" }}{grams(amount.abs())}"
+}
+
+expect grams(1250.0) == "1,250 g" and grams(0.5) == "0.5 g" and grams(0.0) == "0 g"
+expect change(-12.5) == "−12.5 g" and change(3.0) == "+3 g" and change(0.0) == "no change"
+
+pub fn short_date(day: Date) -> Text { locale.date(day, :month_and_day) }
+
+pub fn bundle_name(bundle: Bundle) -> Text { "No. {bundle.number} {bundle.details.label}" }
+
+pub fn contents(bundle: Bundle) -> Text {
+  details = bundle.details
+  "{details.wood} {details.part.name} · {details.pieces.with_noun("piece", "pieces")}"
+}
+
+// Why a bundle is dry, or isn't.
+pub fn verdict(bundle: Bundle) -> Text {
+  spread = drying.spread(bundle.weighings)
+    else return "It has {bundle.weighings.size} of the three weighings that it takes to tell."
+
+  side = if bundle.stage is :dry { "within" } else { "over" }
+  "Its last three weighings are {grams(spread)} apart, {side} the {grams(bundle.tolerance)} tolerance."
+}
