@@ -1,4 +1,5 @@
 // The bundles on the drying rack.
+import calls { Edit, Seen }
 import server/backend { Tx, User }
 import ../share/drying { Stage, Tolerance, Weighing }
 import ./access
@@ -44,4 +45,18 @@ export mutation add(edit db: State, edit tx: Tx, details: Details) -> Int {
   db.last_number += 1
   db.bundles.insert(db.last_number, state.Bundle { owner_id: tx.user_id, details })
   db.last_number
+}
+
+export mutation update(user: User, edit db: State, number: Int, typed: Edit<Details>) -> Details {
+  var saved = access.bundle_to_change(db, user, number)
+  saved.details = typed.over(saved.details)
+  db.bundles.put(number, saved)
+  saved.details
+}
+
+export mutation remove(user: User, edit db: State, seen: Seen<Bundle>) {
+  number = seen.value.number
+  saved = access.bundle_to_change(db, user, number)
+  seen.check_unchanged(shown(db, user, number, saved))
+  db.bundles.remove(number)
 }

@@ -1,8 +1,10 @@
 import test_tabs { css }
 import server/scenarios { TestClient, anonymous, kill, start }
 import ../share/parts { Part }
+import ./account { chairmaker }
 import ./main { play }
 import ./people { student }
+import ./weighings { weigh }
 
 pub fn ash(label: Str, part: Part = :rungs) -> Details {
   Details { label, part, wood: "Ash", pieces: 8, note: "" }
@@ -11,6 +13,10 @@ pub fn ash(label: Str, part: Part = :rungs) -> Details {
 // Returns the new bundle's number.
 pub fn add_bundle(owner: TestClient, label: Str, part: Part = :rungs) -> Int {
   owner.send(Server.bundles.add(ash(label, part)))
+}
+
+pub fn remove_bundle(client: TestClient, number: Int) {
+  client.send(Server.bundles.remove(Seen.of(client.send(Server.bundles.one(number)))))
 }
 
 test "a bundle is added once, even if it's sent again after a restart" with scenarios {
@@ -30,7 +36,8 @@ test "a student labels a bundle, and it's listed with the others'" with scenario
   play(() => {
     tab = student("Ann").open_tab("/")
     expect tab.is_visible("The rack is empty. Label your first bundle.")
-    _ = add_bundle(student("Bo"), "Side rungs")
+    bo = student("Bo")
+    weigh(bo, add_bundle(bo, "Side rungs"), [900.0, 812.5])
 
     tab.click("Label a bundle")
     tab.type("Label", "Back slats")
@@ -41,6 +48,54 @@ test "a student labels a bundle, and it's listed with the others'" with scenario
     expect tab.is_visible("Enter from 1 to 999 pieces.")
     tab.type("Pieces", "3")
     tab.click("Put it on the rack")
-    expect tab.texts(css("tbody .bundle-name")) == ["No. 2 Back slats", "No. 1 Side rungs"]
+    expect tab.address() == "/bundles/2" and tab.is_visible("Oak slats · 3 pieces · Ann")
+
+    tab.click("Rack")
+    expect tab.texts(css("tbody tr > :nth-child(-n+7)")) == [
+      "No. 2 Back slats", "Not weighed", "Ann", "Slats", "Oak", "", "",
+      "No. 1 Side rungs", "Drying", "Bo", "Rungs", "Ash", "812.5 g", "Feb 28, 2027",
+    ]
+  })
+}
+
+test "a student edits a bundle and removes it, and its number isn't reused"
+    with scenarios, test_tabs {
+  play(() => {
+    ann = student("Ann")
+    weigh(ann, add_bundle(ann, "Rungs"), [900.0])
+    tab = ann.open_tab("/bundles/1")
+    tab.click("Edit")
+    tab.type("Label", "Front rungs")
+    tab.click("Save changes")
+    expect tab.texts(css("h1")) == ["No. 1 Front rungs"] and tab.has_text(css("tbody"), "900 g")
+
+    tab.click("Remove")
+    tab.click("Remove it")
+    expect tab.is_visible("The rack is empty. Label your first bundle.")
+    expect add_bundle(ann, "Rungs") == 2
+  })
+}
+
+test "only its owner or the chairmaker edits or removes a bundle" with scenarios, test_tabs {
+  play(() => {
+    (rungs, bo, maker) = (add_bundle(student("Ann"), "Rungs"), student("Bo"), chairmaker())
+    tab = bo.open_tab("/bundles/1")
+    expect not tab.is_visible("Edit") and not tab.is_visible("Remove")
+    renaming = Server.bundles.update(rungs, Edit.of(ash("Rungs"), ash("Kindling")))
+    expect bo.send(renaming) fails e and e.message.starts_with("No. 1 isn't your bundle.")
+    expect remove_bundle(bo, rungs) fails e and e.kind is :forbidden
+
+    _ = maker.send(renaming)
+    remove_bundle(maker, rungs)
+  })
+}
+
+test "a bundle isn't removed if it has been weighed since it was seen" with scenarios {
+  play(() => {
+    (ann, maker) = (student("Ann"), chairmaker())
+    seen = maker.send(Server.bundles.one(add_bundle(ann, "Rungs")))
+    weigh(ann, 1, [900.0])
+    expect maker.send(Server.bundles.remove(Seen.of(seen))) fails e
+      and e.code == "changed_elsewhere"
   })
 }

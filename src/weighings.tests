@@ -133,6 +133,8 @@ test "a student enters the weighing that settles a bundle" with test_tabs {
       == ["Dry", "Its last three weighings are 1.5 g apart, within the 2 g tolerance."]
     expect tab.texts(css(".stats dd"))
       == ["1,000 g", "Feb 20, 2027", "750.2 g", "Mar 1, 2027", "25%", "249.8 g in 9 days"]
+    expect tab.texts(css("tbody tr > :nth-child(1)"))
+      == ["Mar 1, 2027", "Feb 26, 2027", "Feb 23, 2027", "Feb 20, 2027"]
     expect tab.texts(css("tbody tr > :nth-child(2)")) == ["750.2 g", "750 g", "751.5 g", "1,000 g"]
     expect tab.texts(css("tbody tr > :nth-child(3)")) == ["+0.2 g", "−1.5 g", "−248.5 g", "first"]
   })

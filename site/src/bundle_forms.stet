@@ -1,9 +1,11 @@
 // The forms that describe a bundle.
 import editing { Draft }
 import icons { Icon }
+import router
 import widgets/dialog
+import widgets/toasts
 import ../../share/parts { Part }
-import ../../src/bundles { Details }
+import ../../src/bundles { Bundle, Details }
 import ./layout { Field }
 
 pub view NewBundleButton() {
@@ -23,9 +25,10 @@ view NewBundleDialog(on.close) {
       edits={edit @draft}
       key={1}
       on.submit={
-        _ = await Server.bundles.add(form)
+        number = await Server.bundles.add(form)
         form.reset()
-        on.close()
+        toasts.show("Write No. {number} on its tag.", kind: :success)
+        router.push("/bundles/{number}")
       }
     >
       <h2>"New bundle"</h2>
@@ -33,6 +36,28 @@ view NewBundleDialog(on.close) {
       <footer>
         <button type="button" on.click={on.close()}>"Cancel"</button>
         <button class="primary">"Put it on the rack"</button>
+      </footer>
+    </form>
+  </dialog.Dialog>
+}
+
+pub view EditBundleDialog(bundle: Bundle, on.close) {
+  var draft = Draft.of(bundle.details)
+
+  <dialog.Dialog aria-label="Edit the tag" on.close={on.close()}>
+    <form
+      edits={edit @draft}
+      key={bundle.number}
+      on.submit={
+        await Server.bundles.update(bundle.number, form)
+        on.close()
+      }
+    >
+      <h2>"Edit No. {bundle.number}"</h2>
+      <BundleFields bundle={edit @draft}/>
+      <footer>
+        <button type="button" on.click={on.close()}>"Cancel"</button>
+        <button class="primary">"Save changes"</button>
       </footer>
     </form>
   </dialog.Dialog>

@@ -1,7 +1,12 @@
 // One bundle: whether it's dry and why, and its weighings.
+import calls
+import icons { Icon }
 import locale
+import router
+import widgets/dialog
 import ../../src/bundles { Bundle }
 import ../../src/workshop
+import ./bundle_forms { EditBundleDialog }
 import ./bundle_parts { BundleName, StageBadge }
 import ./layout { Shell }
 import ./weighing_form { WeighingForm }
@@ -18,6 +23,7 @@ view BundleScreen(number: Int) at "/bundles/{number}" in Shell {
       <h1><BundleName bundle={@bundle}/></h1>
       <p>"{wording.contents(@bundle)} · {@bundle.owner}"</p>
     </hgroup>
+    if @bundle.may_change { <BundleButtons bundle={@bundle}/> }
   </header>
   if not @bundle.details.note.is_blank() { <p class="note">{@bundle.details.note}</p> }
   <div class="verdict stage-{@bundle.stage.name}">
@@ -32,6 +38,30 @@ view BundleScreen(number: Int) at "/bundles/{number}" in Shell {
     <h2>"Weighings"</h2>
     <WeighingLog bundle={@bundle}/>
   </section>
+}
+
+view BundleButtons(bundle: Bundle) {
+  live decision = calls.deciding_on(bundle)
+  var is_editing = false
+
+  fn remove() {
+    question = "Remove {wording.bundle_name(bundle)}?"
+    if await dialog.confirm(
+      question,
+      "Its weighings go with it.",
+      accept: "Remove it",
+      is_destructive: true,
+    ) {
+      await Server.bundles.remove(@decision.seen)
+      router.replace("/")
+    }
+  }
+
+  <button class="ghost" on.click={@is_editing = true}><Icon name={icons.pencil}/>"Edit"</button>
+  <button class="ghost" on.click={await remove()}><Icon name={icons.trash}/>"Remove"</button>
+  if @is_editing {
+    <EditBundleDialog bundle={bundle} on.close={@is_editing = false}/>
+  }
 }
 
 view Figures(bundle: Bundle) {

@@ -1,11 +1,26 @@
 // Every bundle in the workshop, in a table to search, filter and sort.
 import fields
+import locale
+import time { Date }
 import extra/data_table { DataTable }
+import ../../share/drying { Grams }
 import ../../src/bundles { Bundle }
 import ./bundle_forms { NewBundleButton }
+import ./bundle_parts { BundleLink, StageBadge }
 import ./layout { Shell }
+import ./wording
 
-data RackRow { number: Int, label: Text, owner: Text, part: Text, wood: Text }
+// What the table searches and sorts by.
+data RackRow {
+  number: Int,
+  label: Text,
+  owner: Text,
+  part: Text,
+  wood: Text,
+  stage: Text,
+  weight: Grams?,
+  weighed: Date?,
+}
 
 RackRow is fields.Fields
 
@@ -16,29 +31,46 @@ fn RackRow.new(bundle: Bundle) -> RackRow {
     owner: bundle.owner,
     part: bundle.details.part.title,
     wood: bundle.details.wood,
+    stage: bundle.stage.title,
+    weight: bundle.weighings.last()?.grams,
+    weighed: bundle.weighings.last()?.day,
   }
 }
 
 view RackScreen() at "/" in Shell {
   live rack = await Server.bundles.list()
-  live columns = [
-    data_table.column("number", "Bundle", also_shows: ["label"]),
-    data_table.column("owner", "Owner", filter: true),
-    data_table.column("part", "Part", filter: true),
-    data_table.column("wood", "Wood"),
-  ]
-  live rows = @rack.map(bundle => RackRow(bundle))
-  live table = data_table.table(@rows, row => "{row.number}", @columns, default_sort: "-number")
 
   <title>"Drying rack"</title>
   <header>
-    <h1>"Drying rack"</h1>
+    <hgroup>
+      <h1>"Drying rack"</h1><p>"Every bundle in the workshop, by the number on its tag."</p>
+    </hgroup>
     <NewBundleButton/>
   </header>
+  <RackTable rack={@rack}/>
+}
+
+view RackTable(rack: List<Bundle>) {
+  live columns = [
+    data_table.column("number", "Bundle", also_shows: ["label"]),
+    data_table.column("stage", "Stage", filter: true, cell_class: "card-top"),
+    data_table.column("owner", "Owner", filter: true),
+    data_table.column("part", "Part", filter: true, cell_class: "wide-only"),
+    data_table.column("wood", "Wood", cell_class: "wide-only"),
+    data_table.column("weight", "Weight"),
+    data_table.column("weighed", "Last weighed"),
+  ]
+  live rows = rack.map(bundle => RackRow(bundle))
+  live table = data_table.table(@rows, row => "{row.number}", @columns, default_sort: "-number")
+
   <DataTable table={@table} label="Bundles" empty="The rack is empty. Label your first bundle.">
     view cell(row, field) {
+      bundle = rack.first_where(it => it.number == row.number) else return
       match field {
-        "number" => <span class="bundle-name">"No. {row.number} {row.label}"</span>
+        "number" => <BundleLink bundle={bundle} class="row-link"/>
+        "stage" => <StageBadge bundle={bundle}/>
+        "weight" => "{row.weight.map(wording.grams) else ""}"
+        "weighed" => "{row.weighed.map(day => locale.date(day)) else ""}"
         else => "{@table.cell_text(row, field)}"
       }
     }

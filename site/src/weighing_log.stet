@@ -43,7 +43,9 @@ pub view WeighingLog(bundle: Bundle) {
     cards={false}
   >
     view cell(row, field) {
-      if field != "actions" {
+      if field == "day" {
+        "{locale.date(row.day)}"
+      } else if field != "actions" {
         "{@table.cell_text(row, field)}"
       } else if bundle.may_change {
         <button
