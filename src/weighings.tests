@@ -1,6 +1,6 @@
 // A scene starts on March 1, 2027.
 import tasks
-import test_tabs { css }
+import test_tabs { BrowserTab, css }
 import server/scenarios { TestClient, wait }
 import ../share/drying { february }
 import ./account { chairmaker }
@@ -138,6 +138,36 @@ test "a student enters the weighing that settles a bundle" with test_tabs {
     expect tab.texts(css("tbody tr > :nth-child(2)")) == ["750.2 g", "750 g", "751.5 g", "1,000 g"]
     expect tab.texts(css("tbody tr > :nth-child(3)")) == ["+0.2 g", "−1.5 g", "−248.5 g", "first"]
   })
+}
+
+test "the charts place each weighing by its day and its weight" with test_tabs {
+  play(() => {
+    ann = student("Ann")
+    tab = ann.open_tab("/bundles/{add_bundle(ann, "Rungs")}")
+    expect tab.count(css(".charts")) == 0
+
+    // These are on February 8, 22, 25 and 28, and the first is entered last.
+    weigh(ann, 1, [708.0, 702.0, 700.0])
+    weigh(ann, 1, [900.0], last_day: 8)
+    tab.reload()
+    expect tab.texts(css(".curve .weight"))
+      == ["650 g", "700 g", "750 g", "800 g", "850 g", "900 g", "950 g"]
+    expect tab.texts(css(".curve .day")) == ["Feb 8", "Feb 13", "Feb 18", "Feb 23", "Feb 28"]
+    expect tab.attribute(css(".curve polyline"), "points")
+      == "0.0,16.7 70.0,80.7 85.0,82.7 100.0,83.3"
+
+    // The close-up runs from 698 g to 710 g, and its band from 703 g to 705 g.
+    expect tab.attribute(css(".close-up polyline"), "points") == "0.0,16.7 50.0,66.7 100.0,83.3"
+    expect percent(tab, ".close-up .band", "y") == "41.7"
+      and percent(tab, ".close-up .band", "height") == "16.7"
+    middle = `.close-up [data-tip="702 g on Feb 25"]`
+    expect percent(tab, middle, "cx") == "50.0" and percent(tab, middle, "cy") == "66.7"
+  })
+}
+
+fn percent(tab: BrowserTab, selector: Str, attribute: Str) -> Text? {
+  written = try tab.attribute(css(selector), attribute)
+  (try (try written.strip_suffix("%")).to_float()).to_fixed(1)
 }
 
 test "a slipped digit is questioned, and a wrong weight or day is explained" with test_tabs {

@@ -8,6 +8,7 @@ import ../../src/bundles { Bundle }
 import ../../src/workshop
 import ./bundle_forms { EditBundleDialog }
 import ./bundle_parts { BundleName, StageBadge }
+import ./charts { Charts }
 import ./layout { Shell }
 import ./weighing_form { WeighingForm }
 import ./weighing_log { WeighingLog }
@@ -33,6 +34,7 @@ view BundleScreen(number: Int) at "/bundles/{number}" in Shell {
       <WeighingForm bundle={@bundle} today={@today} asks_day={true}/>
     }
   </div>
+  <Charts bundle={@bundle}/>
   <Figures bundle={@bundle}/>
   <section>
     <h2>"Weighings"</h2>

@@ -7,6 +7,7 @@ import ../../share/drying { Grams }
 import ../../src/bundles { Bundle }
 import ./bundle_forms { NewBundleButton }
 import ./bundle_parts { BundleLink, StageBadge }
+import ./charts { Sparkline }
 import ./layout { Shell }
 import ./wording
 
@@ -59,6 +60,7 @@ view RackTable(rack: List<Bundle>) {
     data_table.column("wood", "Wood", cell_class: "wide-only"),
     data_table.column("weight", "Weight"),
     data_table.column("weighed", "Last weighed"),
+    data_table.column("curve", "Curve", cell_class: "wide-only", has_data: false),
   ]
   live rows = rack.map(bundle => RackRow(bundle))
   live table = data_table.table(@rows, row => "{row.number}", @columns, default_sort: "-number")
@@ -71,6 +73,7 @@ view RackTable(rack: List<Bundle>) {
         "stage" => <StageBadge bundle={bundle}/>
         "weight" => "{row.weight.map(wording.grams) else ""}"
         "weighed" => "{row.weighed.map(day => locale.date(day)) else ""}"
+        "curve" => <Sparkline bundle={bundle}/>
         else => "{@table.cell_text(row, field)}"
       }
     }
