@@ -54,9 +54,12 @@ export mutation update(user: User, edit db: State, number: Int, typed: Edit<Deta
   saved.details
 }
 
-export mutation remove(user: User, edit db: State, seen: Seen<Bundle>) {
+// What removing a bundle would lose.
+pub data Entry { number: Int, details: Details, weighings: List<Weighing> }
+
+export mutation remove(user: User, edit db: State, seen: Seen<Entry>) {
   number = seen.value.number
   saved = access.bundle_to_change(db, user, number)
-  seen.check_unchanged(shown(db, user, number, saved))
+  seen.check_unchanged(Entry { number, details: saved.details, weighings: saved.weighings })
   db.bundles.remove(number)
 }

@@ -16,7 +16,12 @@ pub fn add_bundle(owner: TestClient, label: Str, part: Part = :rungs) -> Int {
 }
 
 pub fn remove_bundle(client: TestClient, number: Int) {
-  client.send(Server.bundles.remove(Seen.of(client.send(Server.bundles.one(number)))))
+  client.send(Server.bundles.remove(Seen.of(entry(client, number))))
+}
+
+fn entry(client: TestClient, number: Int) -> Entry {
+  Bundle { details, weighings, .. } = client.send(Server.bundles.one(number))
+  Entry { number, details, weighings }
 }
 
 test "a bundle is added once, even if it's sent again after a restart" with scenarios {
@@ -93,7 +98,7 @@ test "only its owner or the chairmaker edits or removes a bundle" with scenarios
 test "a bundle isn't removed if it has been weighed since it was seen" with scenarios {
   play(() => {
     (ann, maker) = (student("Ann"), chairmaker())
-    seen = maker.send(Server.bundles.one(add_bundle(ann, "Rungs")))
+    seen = entry(maker, add_bundle(ann, "Rungs"))
     weigh(ann, 1, [900.0])
     expect maker.send(Server.bundles.remove(Seen.of(seen))) fails e
       and e.code == "changed_elsewhere"

@@ -4,7 +4,7 @@ import icons { Icon }
 import locale
 import router
 import widgets/dialog
-import ../../src/bundles { Bundle }
+import ../../src/bundles { Bundle, Entry }
 import ../../src/workshop
 import ./bundle_forms { EditBundleDialog }
 import ./bundle_parts { BundleName, StageBadge }
@@ -43,7 +43,12 @@ view BundleScreen(number: Int) at "/bundles/{number}" in Shell {
 }
 
 view BundleButtons(bundle: Bundle) {
-  live decision = calls.deciding_on(bundle)
+  live decision = calls.deciding_on(Entry {
+    number: bundle.number,
+    details: bundle.details,
+    weighings: bundle.weighings,
+  })
+
   var is_editing = false
 
   fn remove() {
