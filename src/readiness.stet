@@ -1,0 +1,65 @@
+// When a chair can be joined, and what's holding it up if it can't.
+import ../share/drying { Tolerance, Weighings }
+import ../share/parts { Part }
+
+// A bundle that has been claimed for the chair.
+pub data Claimed { number: Int, part: Part, weighings: Weighings }
+
+// Every chair needs rungs, whichever other parts its maker has chosen.
+pub fn needed_parts(chosen: [Part]) -> List<Part> {
+  Part.all.filter(part => part is :rungs or chosen.has(part))
+}
+
+pub fn missing_parts(chosen: [Part], claimed: [Claimed]) -> List<Part> {
+  claim every part: Part {
+    result.has(part)
+      == ((part is :rungs or chosen.has(part)) and every it in claimed { it.part != part })
+  }
+
+  needed_parts(chosen).filter(part => not claimed.any(it => it.part == part))
+}
+
+// The number of the bundle that's furthest from dry, or none if they're all dry.
+pub fn holdup(claimed: [Claimed], tolerance: Tolerance) -> Int? {
+  claim (result is none) == every it in claimed { drying.is_dry(it.weighings, tolerance) }
+
+  // A dry bundle never gets the blame, and nor does one that isn't this chair's.
+  claim if result is some(number) {
+    any it in claimed {
+      it.number == number and not drying.is_dry(it.weighings, tolerance)
+    }
+  }
+
+  wet = claimed.filter(it => not drying.is_dry(it.weighings, tolerance))
+  wet.min_by(it => (progress(it.weighings), it.number))?.number
+}
+
+// Sorts from the greenest to the driest: by weighings until there are three, and then by spread.
+fn progress(weighings: Weighings) -> (Int, Int) {
+  (min(weighings.size, 3), -(drying.spread(weighings)?.units else 0))
+}
+
+pub fn is_ready(chosen: [Part], claimed: [Claimed], tolerance: Tolerance) -> Bool {
+  spec has_rungs = any it in claimed { it.part is :rungs }
+  spec has_the_rest = every part in chosen {
+    any it in claimed { it.part == part }
+  }
+
+  spec all_dry = every it in claimed { drying.is_dry(it.weighings, tolerance) }
+  claim result == (has_rungs and has_the_rest and all_dry)
+
+  // An empty chair isn't ready for want of anything wet.
+  claim if claimed.is_empty() { not result }
+
+  // No joint is cut in wood that was still shrinking when it was last weighed.
+  claim if result {
+    every it in claimed {
+      it.weighings.size >= 3
+        and it.weighings[it.weighings.size - 2].grams.units
+            - it.weighings[it.weighings.size - 1].grams.units
+          <= tolerance.units
+    }
+  }
+
+  missing_parts(chosen, claimed).is_empty() and holdup(claimed, tolerance) is none
+}
