@@ -1,9 +1,9 @@
 // Who may see and do what. Queries and mutations get their rows from these functions, and don't
-// test the user themselves.
+// test the user themselves. The workshop is shared, so any User may see every bundle and chair.
 import calls
 import server/backend { User }
 import ./roles
-import ./state { Bundle, State }
+import ./state { Bundle, Chair, State }
 
 pub fn is_chairmaker(user: User) -> Bool { roles.with_rank(user.role) is :chairmaker }
 
@@ -13,7 +13,8 @@ pub fn may_change(user: User, owner_id: Str) -> Bool {
   is_owner(user, owner_id) or is_chairmaker(user)
 }
 
-// The workshop is shared, so everyone who is signed in sees every bundle.
+// ## Bundles
+
 pub fn all_bundles(db: State, _user: User) -> List<(Int, Bundle)> { db.bundles.all().to_list() }
 
 pub fn bundle(db: State, _user: User, number: Int) -> Bundle {
@@ -27,6 +28,23 @@ pub fn bundle_to_change(db: State, user: User, number: Int) -> Bundle {
     fail calls.forbidden(
       "No. {number} isn't your bundle. Only its owner or the chairmaker can change it."
     )
+  }
+
+  saved
+}
+
+// ## Chairs
+
+pub fn all_chairs(db: State, _user: User) -> List<(Text, Chair)> { db.chairs.all().to_list() }
+
+pub fn chair(db: State, _user: User, id: Str) -> Chair {
+  db.chairs.get(id) else fail calls.not_found("That chair has been removed.")
+}
+
+pub fn chair_to_change(db: State, user: User, id: Str) -> Chair {
+  saved = chair(db, user, id)
+  if not may_change(user, saved.owner_id) {
+    fail calls.forbidden("That isn't your chair. Only its owner or the chairmaker can change it.")
   }
 
   saved

@@ -1,7 +1,9 @@
 import server/access_test { Customer }
-import server/scenarios { anonymous }
+import server/scenarios { TestClient, anonymous }
 import server/two_worlds
 import ./account { chairmaker }
+import ./bundles { add_bundle, remove_bundle }
+import ./chairs { add_chair, seen_plan }
 import ./main { play }
 import ./people { invited, student }
 
@@ -13,6 +15,7 @@ test "each route keeps users apart" with scenarios {
     :shared("/_calls/reset/*"),
     :shared("/_calls/workshop/settings"),
     :shared("/_calls/bundles/list /_calls/bundles/one"),
+    :shared("/_calls/chairs/list /_calls/chairs/one"),
   ])
 }
 
@@ -22,6 +25,7 @@ test "only the chairmaker can tell what a student's email address is" with scena
   set_time_limit(5m)
   two_worlds.run(play, worlds => {
     (maker, bo) = (chairmaker(), student("bo"))
+    decide_things(bo)
     _ = worlds.secretly_either(
       owner: maker,
       outsiders: [bo, anonymous()],
@@ -36,6 +40,7 @@ fn set_up_users(name: Str) -> Customer {
   (user, signed_out, maker) = (student(name), student("old-{name}"), chairmaker())
   expect signed_out.post("/_calls/sign_out", "").status() == 204
   (leaver, leaver_id) = invited("left-{name}", :chairmaker)
+  decide_things(user)
   Customer {
     people: [user],
     staff: [copy maker],
@@ -43,4 +48,10 @@ fn set_up_users(name: Str) -> Customer {
     refused: [(signed_out, "/_calls/account/me")],
     leavers: [(leaver, maker.new_call(Server.people.set_disabled(leaver_id, true)))],
   }
+}
+
+// These calls only work with a record as it was seen, so the tests can't make them up.
+fn decide_things(user: TestClient) {
+  remove_bundle(user, add_bundle(user, "Offcuts"))
+  user.send(Server.chairs.remove(seen_plan(user, add_chair(user, "Bench"))))
 }

@@ -8,6 +8,8 @@ import ./state { State }
 
 pub type Details = state.BundleDetails
 
+pub data ChairName { id: Text, name: Text }
+
 // A bundle as the page shows it.
 pub data Bundle {
   key number: Int,
@@ -17,9 +19,10 @@ pub data Bundle {
   weighings: List<Weighing>,
   tolerance: Tolerance,
   stage: Stage,
+  chair: ChairName?,
 }
 
-pub fn shown(db: State, user: User, number: Int, saved: state.Bundle) -> Bundle {
+fn shown(db: State, user: User, number: Int, saved: state.Bundle) -> Bundle {
   tolerance = db.settings.tolerance
   Bundle {
     number,
@@ -29,7 +32,12 @@ pub fn shown(db: State, user: User, number: Int, saved: state.Bundle) -> Bundle 
     weighings: saved.weighings,
     tolerance,
     stage: drying.stage(saved.weighings, tolerance),
+    chair: chair_name(db, saved),
   }
+}
+
+fn chair_name(db: State, saved: state.Bundle) -> ChairName? {
+  ChairName { id: try saved.chair_id, name: (try db.chair_of(saved)).details.name }
 }
 
 export query list(user: User, db: State) -> List<Bundle> {
@@ -61,5 +69,9 @@ export mutation remove(user: User, edit db: State, seen: Seen<Entry>) {
   number = seen.value.number
   saved = access.bundle_to_change(db, user, number)
   seen.check_unchanged(Entry { number, details: saved.details, weighings: saved.weighings })
+  if db.chair_of(saved) is some(chair) {
+    fail calls.invalid("Release No. {number} from {chair.details.name} first.")
+  }
+
   db.bundles.remove(number)
 }

@@ -4,6 +4,8 @@ import server/http
 import ./account
 import ./account_mail
 import ./bundles
+import ./chairs
+import ./claims
 import ./people
 import ./reset
 import ./state { database }
@@ -21,6 +23,8 @@ pub fn config() -> http.Config {
 pub fn add(edit router: backend.Router) {
   account.add_routes(edit router)
   bundles.add_routes(edit router)
+  chairs.add_routes(edit router)
+  claims.add_routes(edit router)
   people.add_routes(edit router)
   reset.add_routes(edit router)
   weighings.add_routes(edit router)

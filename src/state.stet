@@ -7,6 +7,7 @@ import server/saved_state
 import server/store
 import ../share/drying { Tolerance, Weighings }
 import ../share/parts { Part }
+import ./readiness { Claimed }
 import ./roles { Role }
 
 // A form shows the message that follows each `where`.
@@ -28,9 +29,30 @@ pub data BundleDetails {
   note: Note,
 }
 
-pub data Bundle { owner_id: Text, details: BundleDetails, weighings: Weighings = [] }
+// The claim is kept on the bundle, so there's no way to write down two.
+pub data Bundle {
+  owner_id: Text,
+  details: BundleDetails,
+  weighings: Weighings = [],
+  chair_id: Text? = none,
+}
+
+pub data BundleIndexes { chair: store.Index<Text> }
+
+pub BundleIndexes is store.Indexes<Int, Bundle> {
+  fn add_keys(edit self, _number: Int, bundle: Bundle) {
+    if bundle.chair_id is some(id) { @chair.add(id) }
+  }
+}
 
 pub fn Bundle.was_weighed_on(self, day: Date) -> Bool { @weighings.any(it => it.day == day) }
+
+pub type ChosenParts = List<Part> where it.size <= 6, "Choose each part only once."
+
+// `parts` are those that it needs besides rungs.
+pub data ChairDetails { name: Label, parts: ChosenParts = [:legs, :slats] }
+
+pub data Chair { owner_id: Text, details: ChairDetails }
 
 pub type DaysBetween = Int where 1 <= it <= 30, "Enter from 1 to 30 days."
 
@@ -45,12 +67,29 @@ pub fn Settings.day_at(self, now: Moment) -> Date {
 // Everyone in the workshop may see all of this. Email addresses are kept apart, with the accounts.
 pub type State {
   pub names: store.Table<Text, UserName> = store.Table(),  // by user id
-  pub bundles: store.Table<Int, Bundle> = store.Table(),   // by number
-  pub last_number: Int = 0,
+  pub bundles: store.Table<Int, Bundle, store.InMemory, BundleIndexes> = store.Table(),
+  pub chairs: store.Table<Text, Chair> = store.Table(),
+  pub last_number: Int = 0,  // A bundle's key is the number on its tag.
   pub settings: Settings = Settings {},
 }
 
 pub State is store.Tables
+
+pub fn State.chair_of(self, bundle: Bundle) -> Chair? { @chairs.get(try bundle.chair_id) }
+
+pub fn State.has_claims(self, chair_id: Str) -> Bool {
+  @bundles.count_by(it => it.chair, chair_id) > 0
+}
+
+pub fn State.claimed_for(self, chair_id: Str) -> List<Claimed> {
+  @bundles.all_with_key(it => it.chair, chair_id).to_list().map(((number, bundle)) => {
+    Claimed { number, part: bundle.details.part, weighings: bundle.weighings }
+  })
+}
+
+pub fn State.is_ready(self, chair_id: Str, chosen: [Part]) -> Bool {
+  readiness.is_ready(chosen, @claimed_for(chair_id), @settings.tolerance)
+}
 
 pub const database = saved_state.Database<State>.new()
 
@@ -72,7 +111,7 @@ pub State is saved_state.Stored {
   // nothing is saved. state.tests breaks each on purpose.
   fn rules(before: State, after: State, edit tx: saved_state.Tx) {
     // A new table won't compile until it's listed here. Give it a rule, or write `name: _`.
-    State { names, bundles, last_number: _, settings } = after
+    State { names, bundles, chairs, last_number: _, settings } = after
     is_chairmaker = tx.role >= Role.chairmaker.rank()
 
     only_own_name = names.all_changes(before.names, (member_id, _, _) => member_id == tx.user_id)
@@ -109,5 +148,29 @@ pub State is saved_state.Stored {
 
     kept_none_ahead = tx.keeps_rule("no weighing is entered for a day that hasn't come", none_ahead)
     proved require kept_none_ahead
+
+    only_own_chairs = chairs.all_changes(before.chairs, (_, was, now) => {
+      owner_id = was?.owner_id else tx.user_id
+      (is_chairmaker or owner_id == tx.user_id) and (now is none or now?.owner_id == owner_id)
+    })
+
+    kept_own_chairs =
+      tx.keeps_rule("a chair keeps its owner, and no other student changes it", only_own_chairs)
+    proved require kept_own_chairs
+  }
+
+  // These hold of all the rows, and a new release tests them before it starts.
+  fn invariants(before: State, after: State, edit checks: saved_state.Checks) {
+    State { bundles, chairs, .. } = after
+    claims_are_real = bundles.all_changes(before.bundles, (_, was, now) => {
+      id = now?.chair_id else return true
+      chairs.has(id) or was?.chair_id == id
+    })
+
+    none_left_behind =
+      chairs.all_changes(before.chairs, (id, _, now) => now is not none or not after.has_claims(id))
+    kept_claims =
+      checks.keeps_rule("a claimed bundle's chair exists", claims_are_real and none_left_behind)
+    proved require kept_claims
   }
 }

@@ -6,11 +6,26 @@ fn rungs_of(owner_id: Str) -> Bundle {
   Bundle { owner_id, details: BundleDetails { label: "Rungs", wood: "Ash", pieces: 8, note: "" } }
 }
 
-// Ann has bundle 1.
+fn stool_of(owner_id: Str) -> Chair {
+  Chair { owner_id, details: ChairDetails { name: "Stool", parts: [] } }
+}
+
+// Ann has bundle 1, which is free, and a stool whose rungs, bundle 2, are dry.
 fn sample_state() -> State {
   var sample = State {}
   sample.bundles.insert(1, rungs_of("ann"))
+  sample.chairs.insert("stool", stool_of("ann"))
+  sample.bundles.insert(2, Bundle {
+    ..rungs_of("ann"),
+    weighings: daily([702.0, 701.0, 700.0]),
+    chair_id: "stool",
+  })
+
   sample
+}
+
+fn set_chair(edit db: State, number: Int, chair_id: Text?) {
+  _ = db.bundles.update(number, bundle => { bundle.chair_id = chair_id })
 }
 
 // Returns whether the rules let `user_id` make this edit to the sample, on February 3. "maker" is
@@ -54,4 +69,17 @@ test "no weighing is entered for a day that hasn't come" {
   to_tomorrow = Bundle { ..rungs_of("ann"), weighings: daily([700.0, 700.0, 700.0, 700.0]) }
   expect is_allowed("ann", db => db.bundles.put(1, to_today))
   expect not is_allowed(each("ann", "maker"), db => db.bundles.put(1, to_tomorrow))
+}
+
+test "a chair keeps its owner, and no other student changes it" {
+  renamed = Chair { ..stool_of("ann"), details: ChairDetails { name: "Bench" } }
+  expect is_allowed(each("ann", "maker"), db => db.chairs.put("stool", renamed))
+  expect not is_allowed("bo", db => db.chairs.put(each("stool", "new"), renamed))
+  expect not is_allowed("maker", db => db.chairs.put("stool", stool_of("maker")))
+}
+
+test "a claimed bundle's chair exists" {
+  expect is_allowed("ann", db => set_chair(edit db, 1, "stool"))
+  expect not is_allowed("ann", db => set_chair(edit db, 1, "throne"))
+  expect not is_allowed("ann", db => db.chairs.remove("stool"))
 }

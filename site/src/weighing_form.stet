@@ -9,6 +9,7 @@ import ./wording
 
 // Unless it `asks_day`, the weighing is today's.
 pub view WeighingForm(bundle: Bundle, today: Date, asks_day: Bool = false) {
+  // allow(unchecked-edit): It only adds a weighing, and suggests today's date.
   <form
     class="weighing-form"
     key={bundle.number}

@@ -1,0 +1,56 @@
+import server/scenarios { TestClient }
+import ./account { chairmaker }
+import ./bundles { add_bundle }
+import ./main { play }
+import ./people { student }
+import ./weighings { weigh }
+
+with scenarios
+
+// Returns the new chair's id.
+pub fn add_chair(owner: TestClient, name: Str, parts: List<Part> = []) -> Text {
+  owner.send(Server.chairs.add(Details { name, parts }))
+}
+
+pub fn add_dry_bundle(owner: TestClient, label: Str, part: Part = :rungs) -> Int {
+  number = add_bundle(owner, label, part)
+  weigh(owner, number, [702.0, 701.0, 700.0])
+  number
+}
+
+pub fn seen_plan(client: TestClient, id: Str) -> Seen<Plan> {
+  chair = client.send(Server.chairs.one(id))
+  Seen.of(Plan { id, details: chair.details, numbers: chair.bundles.map(it => it.number) })
+}
+
+test "only its owner or the chairmaker edits or removes a chair" {
+  play(() => {
+    (stool, bo, maker) = (add_chair(student("Ann"), "Stool"), student("Bo"), chairmaker())
+    renaming = Server.chairs.update(
+      stool,
+      Edit.of(Details { name: "Stool", parts: [] }, Details { name: "Bench", parts: [] }),
+    )
+    expect bo.send(renaming) fails e and e.message.starts_with("That isn't your chair.")
+    expect bo.send(Server.chairs.remove(seen_plan(bo, stool))) fails e and e.kind is :forbidden
+
+    _ = maker.send(renaming)
+    maker.send(Server.chairs.remove(seen_plan(maker, stool)))
+    expect bo.send(Server.chairs.list()).is_empty()
+  })
+}
+
+test "removing a chair frees its bundles, unless one is someone else's" {
+  play(() => {
+    (ann, bo) = (student("Ann"), student("Bo"))
+    (stool, anns, bos) =
+      (add_chair(ann, "Stool"), add_bundle(ann, "Rungs"), add_bundle(bo, "Spares"))
+    for number in [anns, bos] { chairmaker().send(Server.claims.add(stool, number)) }
+    expect ann.send(Server.chairs.remove(seen_plan(ann, stool))) fails e
+      and e.message.starts_with("No. 2 isn't your bundle.")
+    expect ann.send(Server.chairs.one(stool)).bundles.size == 2
+
+    bo.send(Server.claims.release(stool, bos))
+    ann.send(Server.chairs.remove(seen_plan(ann, stool)))
+    expect ann.send(Server.bundles.one(anns)).chair is none
+  })
+}

@@ -1,0 +1,53 @@
+import tasks
+import server/scenarios
+import ./account { chairmaker }
+import ./bundles { add_bundle, remove_bundle }
+import ./chairs { add_chair }
+import ./main { play }
+import ./people { student }
+
+with scenarios
+
+test "a student claims only their own bundles, for their own chairs" {
+  play(() => {
+    (ann, bo) = (student("Ann"), student("Bo"))
+    (stool, anns, bos) =
+      (add_chair(ann, "Stool"), add_bundle(ann, "Rungs"), add_bundle(bo, "Rungs"))
+    expect ann.send(Server.claims.add(stool, bos)) fails e and e.kind is :forbidden
+    expect bo.send(Server.claims.add(stool, bos)) fails e and e.kind is :forbidden
+    ann.send(Server.claims.add(stool, anns))
+    expect bo.send(Server.claims.release(stool, anns)) fails e and e.kind is :forbidden
+  })
+}
+
+test "a claimed bundle has to be released before it moves or is removed" {
+  play(() => {
+    ann = student("Ann")
+    (stool, bench, rungs) =
+      (add_chair(ann, "Stool"), add_chair(ann, "Bench"), add_bundle(ann, "Rungs"))
+    ann.send(Server.claims.add(stool, rungs))
+    expect ann.send(Server.claims.add(bench, rungs)) fails e
+      and e.message == "No. 1 is already claimed for Stool."
+    expect remove_bundle(ann, rungs) fails e and e.message == "Release No. 1 from Stool first."
+
+    ann.send(Server.claims.release(stool, rungs))
+    ann.send(Server.claims.add(bench, rungs))
+    expect ann.send(Server.claims.release(stool, rungs)) fails e
+      and e.message == "No. 1 is no longer claimed for this chair."
+    expect ann.send(Server.bundles.one(rungs)).chair?.name == "Bench"
+  })
+}
+
+test "of four chairs that race for one bundle, one gets it" {
+  play(() => {
+    simulate(only: [], () => {
+      ann = student("Ann")
+      (rungs, ids) =
+        (add_bundle(ann, "Rungs"), ["A", "B", "C", "D"].map(name => add_chair(ann, name)))
+      clients = [copy ann, chairmaker()]
+      replies = tasks.map_index(4, i => clients[i % 2].post_call(Server.claims.add(ids[i], rungs)))
+      expect replies.count(reply => reply.status() == 200) == 1
+      expect ann.send(Server.chairs.list()).sum(chair => chair.bundles.size) == 1
+    })
+  })
+}
