@@ -9,6 +9,7 @@ import ../share/drying { Tolerance, Weighings }
 import ../share/parts { Part }
 import ./readiness { Claimed }
 import ./roles { Role }
+import ./rules
 
 // A form shows the message that follows each `where`.
 pub type UserName = Text
@@ -110,8 +111,8 @@ pub State is saved_state.Stored {
   // This runs after every change, whichever mutation, job or sign-up made it. If a rule is broken,
   // nothing is saved. state.tests breaks each on purpose.
   fn rules(before: State, after: State, edit tx: saved_state.Tx) {
-    // A new table won't compile until it's listed here. Give it a rule, or write `name: _`.
-    State { names, bundles, chairs, last_number: _, settings } = after
+    // A new table won't compile until it's listed here. rules.stet reads the others.
+    State { names, bundles: _, chairs: _, last_number: _, settings } = after
     is_chairmaker = tx.role >= Role.chairmaker.rank()
 
     only_own_name = names.all_changes(before.names, (member_id, _, _) => member_id == tx.user_id)
@@ -123,54 +124,32 @@ pub State is saved_state.Stored {
     )
     proved require kept_settings
 
-    same_owners = bundles.all_changes(before.bundles, (_, was, now) => {
-      bundle = now else return true
-      bundle.owner_id == (was?.owner_id else tx.user_id)
-    })
-
-    kept_owners = tx.keeps_rule("a bundle belongs for good to whoever added it", same_owners)
+    kept_owners = tx.keeps_rule(
+      "a bundle or a chair belongs for good to whoever added it",
+      rules.bundles_keep_owners(before, after, tx.user_id)
+        and rules.chairs_keep_owners(before, after, tx.user_id),
+    )
     proved require kept_owners
 
-    only_own_bundles =
-      bundles.all_old_rows(before.bundles, bundle => is_chairmaker or bundle.owner_id == tx.user_id)
-    kept_own_bundles = tx.keeps_rule("a student changes only their own bundles", only_own_bundles)
-    proved require kept_own_bundles
+    kept_own_work = tx.keeps_rule(
+      "a student changes only their own bundles and chairs",
+      is_chairmaker or rules.changes_only_own(before, after, tx.user_id),
+    )
+    proved require kept_own_work
 
-    // A move to a time zone further west can leave an old weighing ahead of today, so this tests
-    // only the days that are new.
-    none_ahead = bundles.all_changes(before.bundles, (_, was, now) => {
-      bundle = now else return true
-      today = settings.day_at(tx.now)
-      bundle.weighings.all(
-        it => it.day <= today or (was is some(earlier) and earlier.was_weighed_on(it.day))
-      )
-    })
-
-    kept_none_ahead = tx.keeps_rule("no weighing is entered for a day that hasn't come", none_ahead)
+    kept_none_ahead = tx.keeps_rule(
+      "no weighing is entered for a day that hasn't come",
+      rules.no_weighing_is_ahead(before, after, settings.day_at(tx.now)),
+    )
     proved require kept_none_ahead
-
-    only_own_chairs = chairs.all_changes(before.chairs, (_, was, now) => {
-      owner_id = was?.owner_id else tx.user_id
-      (is_chairmaker or owner_id == tx.user_id) and (now is none or now?.owner_id == owner_id)
-    })
-
-    kept_own_chairs =
-      tx.keeps_rule("a chair keeps its owner, and no other student changes it", only_own_chairs)
-    proved require kept_own_chairs
   }
 
-  // These hold of all the rows, and a new release tests them before it starts.
+  // This holds of all the rows, and a new release tests it before it starts.
   fn invariants(before: State, after: State, edit checks: saved_state.Checks) {
-    State { bundles, chairs, .. } = after
-    claims_are_real = bundles.all_changes(before.bundles, (_, was, now) => {
-      id = now?.chair_id else return true
-      chairs.has(id) or was?.chair_id == id
-    })
-
-    none_left_behind =
-      chairs.all_changes(before.chairs, (id, _, now) => now is not none or not after.has_claims(id))
-    kept_claims =
-      checks.keeps_rule("a claimed bundle's chair exists", claims_are_real and none_left_behind)
+    kept_claims = checks.keeps_rule(
+      "a claimed bundle's chair exists",
+      rules.claimed_chairs_exist(before, after),
+    )
     proved require kept_claims
   }
 }

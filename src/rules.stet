@@ -1,0 +1,47 @@
+// What each rule in `State.rules` and `State.invariants` tests. Each compares the State before a
+// change with the State after it. A row is none before it's added, and after it's removed.
+import time { Date }
+import ./state { State }
+
+pub fn bundles_keep_owners(before: State, after: State, user_id: Str) -> Bool {
+  after.bundles.all_changes(before.bundles, (_, was, now) => {
+    now is none or now?.owner_id == (was?.owner_id else user_id)
+  })
+}
+
+pub fn chairs_keep_owners(before: State, after: State, user_id: Str) -> Bool {
+  after.chairs.all_changes(before.chairs, (_, was, now) => {
+    now is none or now?.owner_id == (was?.owner_id else user_id)
+  })
+}
+
+pub fn changes_only_own(before: State, after: State, user_id: Str) -> Bool {
+  after.bundles.all_old_rows(before.bundles, bundle => bundle.owner_id == user_id)
+    and after.chairs.all_old_rows(before.chairs, chair => chair.owner_id == user_id)
+}
+
+// A move to a time zone further west can leave an old weighing ahead of today, so this tests only
+// the days that are new.
+pub fn no_weighing_is_ahead(before: State, after: State, today: Date) -> Bool {
+  after.bundles.all_changes(before.bundles, (_, was, now) => {
+    bundle = now else return true
+    if was?.weighings == bundle.weighings { return true }
+    bundle.weighings.all(
+      it => it.day <= today or (was is some(earlier) and earlier.was_weighed_on(it.day))
+    )
+  })
+}
+
+// A claim can be left dangling by saving a bundle, or by removing a chair.
+pub fn claimed_chairs_exist(before: State, after: State) -> Bool {
+  new_claims_are_real = after.bundles.all_changes(before.bundles, (_, was, now) => {
+    id = now?.chair_id else return true
+    after.chairs.has(id) or was?.chair_id == id
+  })
+
+  new_claims_are_real
+    and after.chairs.all_changes(
+      before.chairs,
+      (id, _, now) => now is not none or not after.has_claims(id),
+    )
+}
