@@ -30,6 +30,10 @@ pub fn bundle_to_change(db: State, user: User, number: Int) -> Bundle {
     )
   }
 
+  if db.chair_of(saved) is some(its_chair) and its_chair.joined is not none {
+    fail calls.invalid("No. {number} is already built into {its_chair.details.name}.")
+  }
+
   saved
 }
 
@@ -46,6 +50,8 @@ pub fn chair_to_change(db: State, user: User, id: Str) -> Chair {
   if not may_change(user, saved.owner_id) {
     fail calls.forbidden("That isn't your chair. Only its owner or the chairmaker can change it.")
   }
+
+  if saved.joined is not none { fail calls.invalid("That chair has already been joined.") }
 
   saved
 }

@@ -1,11 +1,14 @@
 import server/access_test { Customer }
 import server/scenarios { TestClient, anonymous }
 import server/two_worlds
+import ../share/drying { february }
 import ./account { chairmaker }
 import ./bundles { add_bundle, remove_bundle }
 import ./chairs { add_chair, seen_plan }
+import ./joining { join_chair, ready_stool }
 import ./main { play }
 import ./people { invited, student }
+import ./weighings { weigh }
 
 // This fails if a student can change what's another's, or use what's only for the chairmaker. It
 // finds each export by itself, and the ones that are listed are meant to show everyone's work.
@@ -54,4 +57,8 @@ fn set_up_users(name: Str) -> Customer {
 fn decide_things(user: TestClient) {
   remove_bundle(user, add_bundle(user, "Offcuts"))
   user.send(Server.chairs.remove(seen_plan(user, add_chair(user, "Bench"))))
+  join_chair(user, ready_stool(user))
+  slats = add_bundle(user, "Slats")
+  weigh(user, slats, [900.0, 800.0])
+  _ = user.send(Server.weighings.correct(slats, february(28), calls.Edit.of(800.0, 810.0)))
 }

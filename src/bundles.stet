@@ -20,19 +20,21 @@ pub data Bundle {
   tolerance: Tolerance,
   stage: Stage,
   chair: ChairName?,
+  is_built: Bool,
 }
 
 fn shown(db: State, user: User, number: Int, saved: state.Bundle) -> Bundle {
-  tolerance = db.settings.tolerance
+  tolerance = db.chair_of(saved)?.joined?.tolerance else db.settings.tolerance
   Bundle {
     number,
     details: saved.details,
     owner: account.name_of(db, saved.owner_id),
-    may_change: access.may_change(user, saved.owner_id),
+    may_change: access.may_change(user, saved.owner_id) and not db.is_built(saved),
     weighings: saved.weighings,
     tolerance,
     stage: drying.stage(saved.weighings, tolerance),
     chair: chair_name(db, saved),
+    is_built: db.is_built(saved),
   }
 }
 

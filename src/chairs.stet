@@ -1,5 +1,6 @@
 // The chairs that are being made.
 import calls { Edit, Seen }
+import time { Date }
 import server/backend { Tx, User }
 import ../share/parts { Part }
 import ./access
@@ -10,7 +11,7 @@ import ./readiness
 import ./state { State }
 
 pub type Details = state.ChairDetails
-pub type Status = waiting | ready
+pub type Status = waiting | ready | joined(Date)
 
 // A chair as the page shows it.
 pub data Chair {
@@ -28,24 +29,29 @@ pub data Chair {
 // What goes into a chair, as someone saw it when they decided about that chair.
 pub data Plan { id: Text, details: Details, numbers: List<Int> }
 
-fn plan(db: State, id: Str, saved: state.Chair) -> Plan {
+pub fn plan(db: State, id: Str, saved: state.Chair) -> Plan {
   Plan { id, details: saved.details, numbers: db.claimed_for(id).map(it => it.number) }
 }
 
 fn shown(db: State, user: User, id: Str, saved: state.Chair) -> Chair {
   (claimed, chosen) = (db.claimed_for(id), saved.details.parts)
+  tolerance = saved.joined?.tolerance else db.settings.tolerance
   Chair {
     id,
     details: saved.details,
     owner: account.name_of(db, saved.owner_id),
-    may_change: access.may_change(user, saved.owner_id),
-    status: if db.is_ready(id, chosen) { :ready } else { :waiting },
+    may_change: access.may_change(user, saved.owner_id) and saved.joined is none,
+    status: status_of(db, id, saved),
     bundles: claimed.map(it => bundles.one(user, db, it.number)),
     needed: readiness.needed_parts(chosen),
     missing: readiness.missing_parts(chosen, claimed),
-    holdup: readiness.holdup(claimed, db.settings.tolerance)
-      .map(number => bundles.one(user, db, number)),
+    holdup: readiness.holdup(claimed, tolerance).map(number => bundles.one(user, db, number)),
   }
+}
+
+fn status_of(db: State, id: Str, saved: state.Chair) -> Status {
+  if saved.joined is some(joining) { return :joined(joining.day) }
+  if db.is_ready(id, saved.details.parts) { :ready } else { :waiting }
 }
 
 export query list(user: User, db: State) -> List<Chair> {

@@ -6,6 +6,7 @@ import ./account_mail
 import ./bundles
 import ./chairs
 import ./claims
+import ./joining
 import ./people
 import ./reset
 import ./state { database }
@@ -25,6 +26,7 @@ pub fn add(edit router: backend.Router) {
   bundles.add_routes(edit router)
   chairs.add_routes(edit router)
   claims.add_routes(edit router)
+  joining.add_routes(edit router)
   people.add_routes(edit router)
   reset.add_routes(edit router)
   weighings.add_routes(edit router)

@@ -45,3 +45,22 @@ pub fn claimed_chairs_exist(before: State, after: State) -> Bool {
       (id, _, now) => now is not none or not after.has_claims(id),
     )
 }
+
+pub fn joins_only_ready(before: State, after: State) -> Bool {
+  after.chairs.all_changes(before.chairs, (id, _, now) => {
+    chair = now else return true
+    chair.joined is none or after.is_ready(id, chair.details.parts)
+  })
+}
+
+pub fn joined_chairs_stay(before: State, after: State) -> Bool {
+  after.chairs.all_old_rows(before.chairs, chair => chair.joined is none)
+}
+
+// No bundle leaves a joined chair, changes while it's in one, or is added to one.
+pub fn built_bundles_stay(before: State, after: State) -> Bool {
+  after.bundles.all_changes(before.bundles, (_, was, now) => {
+    not (was is some(earlier) and before.is_built(earlier))
+      and not (now is some(bundle) and before.is_built(bundle))
+  })
+}

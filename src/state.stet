@@ -53,7 +53,10 @@ pub type ChosenParts = List<Part> where it.size <= 6, "Choose each part only onc
 // `parts` are those that it needs besides rungs.
 pub data ChairDetails { name: Label, parts: ChosenParts = [:legs, :slats] }
 
-pub data Chair { owner_id: Text, details: ChairDetails }
+// The tolerance is kept so that a built bundle's verdict doesn't change with the settings.
+pub data Joining { day: Date, tolerance: Tolerance }
+
+pub data Chair { owner_id: Text, details: ChairDetails, joined: Joining? = none }
 
 pub type DaysBetween = Int where 1 <= it <= 30, "Enter from 1 to 30 days."
 
@@ -77,6 +80,8 @@ pub type State {
 pub State is store.Tables
 
 pub fn State.chair_of(self, bundle: Bundle) -> Chair? { @chairs.get(try bundle.chair_id) }
+
+pub fn State.is_built(self, bundle: Bundle) -> Bool { @chair_of(bundle)?.joined is not none }
 
 pub fn State.has_claims(self, chair_id: Str) -> Bool {
   @bundles.count_by(it => it.chair, chair_id) > 0
@@ -142,6 +147,16 @@ pub State is saved_state.Stored {
       rules.no_weighing_is_ahead(before, after, settings.day_at(tx.now)),
     )
     proved require kept_none_ahead
+
+    kept_only_ready =
+      tx.keeps_rule("a chair is joined only when it's ready", rules.joins_only_ready(before, after))
+    proved require kept_only_ready
+
+    kept_built = tx.keeps_rule(
+      "a joined chair and its bundles never change",
+      rules.joined_chairs_stay(before, after) and rules.built_bundles_stay(before, after),
+    )
+    proved require kept_built
   }
 
   // This holds of all the rows, and a new release tests it before it starts.

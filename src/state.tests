@@ -10,7 +10,8 @@ fn stool_of(owner_id: Str) -> Chair {
   Chair { owner_id, details: ChairDetails { name: "Stool", parts: [] } }
 }
 
-// Ann has bundle 1, which is free, and a stool whose rungs, bundle 2, are dry.
+// Ann has bundle 1, which is free, and a stool whose rungs, bundle 2, are dry. Her bundle 3 is
+// built into a chair that's "done".
 fn sample_state() -> State {
   var sample = State {}
   sample.bundles.insert(1, rungs_of("ann"))
@@ -21,7 +22,13 @@ fn sample_state() -> State {
     chair_id: "stool",
   })
 
+  sample.chairs.insert("done", joined_stool())
+  sample.bundles.insert(3, Bundle { ..rungs_of("ann"), chair_id: "done" })
   sample
+}
+
+fn joined_stool() -> Chair {
+  Chair { ..stool_of("ann"), joined: Joining { day: february(3), tolerance: 2.0 } }
 }
 
 fn set_chair(edit db: State, number: Int, chair_id: Text?) {
@@ -82,4 +89,21 @@ test "a claimed bundle's chair exists" {
   expect is_allowed("ann", db => set_chair(edit db, 1, "stool"))
   expect not is_allowed("ann", db => set_chair(edit db, 1, "throne"))
   expect not is_allowed("ann", db => db.chairs.remove("stool"))
+}
+
+test "a chair is joined only when it's ready" {
+  expect is_allowed("ann", db => db.chairs.put("stool", joined_stool()))
+  expect not is_allowed("ann", db => db.chairs.put("empty", joined_stool()))
+  expect not is_allowed("ann", db => {
+    set_chair(edit db, 1, "stool")
+    db.chairs.put("stool", joined_stool())
+  })
+}
+
+test "a joined chair and its bundles never change" {
+  expect not is_allowed("maker", db => set_chair(edit db, 3, "stool"))
+  expect not is_allowed("maker", db => set_chair(edit db, 3, none))
+  expect not is_allowed("maker", db => set_chair(edit db, 1, "done"))
+  expect not is_allowed("maker", db => db.bundles.remove(3))
+  expect not is_allowed("maker", db => db.chairs.put("done", stool_of("ann")))
 }

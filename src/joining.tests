@@ -1,0 +1,109 @@
+import tasks
+import server/scenarios { TestClient, kill, start }
+import ../share/drying { february, Weighing }
+import ./account { chairmaker }
+import ./bundles { add_bundle, ash, remove_bundle }
+import ./chairs { add_chair, add_dry_bundle, seen_plan }
+import ./main { play }
+import ./people { student }
+import ./weighings { weigh }
+import ./workshop { change_settings }
+import ./claims
+
+with scenarios
+
+// Returns the id of a stool whose only bundle is dry.
+pub fn ready_stool(owner: TestClient) -> Text {
+  stool = add_chair(owner, "Stool")
+  owner.send(Server.claims.add(stool, add_dry_bundle(owner, "Rungs")))
+  stool
+}
+
+pub fn join_chair(client: TestClient, id: Str) {
+  client.send(Server.joining.join(seen_plan(client, id)))
+}
+
+test "a chair is joined only when it's ready, and not by another student" {
+  play(() => {
+    ann = student("Ann")
+    stool = add_chair(ann, "Stool", [:legs])
+    expect join_chair(ann, stool) fails e and e.message.ends_with("it has no rungs or legs.")
+    ann.send(Server.claims.add(stool, add_dry_bundle(ann, "Legs", :legs)))
+    ann.send(Server.claims.add(stool, add_bundle(ann, "Rungs")))
+    expect join_chair(chairmaker(), stool) fails e and e.message.ends_with("No. 2 isn't dry.")
+
+    weigh(ann, 2, [700.0, 700.0, 700.0])
+    expect join_chair(student("Bo"), stool) fails e and e.kind is :forbidden
+    join_chair(ann, stool)
+  })
+}
+
+test "a screen that's behind doesn't join a chair that's no longer ready, or has other bundles" {
+  play(() => {
+    (ann, maker) = (student("Ann"), chairmaker())
+    stool = ready_stool(ann)
+    stale_call = Server.joining.join(seen_plan(ann, stool))
+    change_settings(maker, tolerance: 1.0)
+    expect ann.send(stale_call) fails e and e.message.ends_with("No. 1 isn't dry.")
+    change_settings(maker, tolerance: 2.0)
+    maker.send(Server.claims.add(stool, add_dry_bundle(maker, "Spares")))
+    expect ann.send(stale_call) fails e and e.code == "changed_elsewhere"
+  })
+}
+
+test "a bundle built into one chair can't be claimed for another, or changed, after a restart too" {
+  play(() => {
+    ann = student("Ann")
+    (stool, bench) = (ready_stool(ann), add_chair(ann, "Bench"))
+    join_chair(ann, stool)
+    kill()
+    start([])
+
+    last = Weighing { day: february(28), grams: 700.0 }
+    for client in [ann, chairmaker()] {
+      expect_built(client, Server.claims.add(bench, 1))
+      expect_built(client, Server.claims.release(stool, 1))
+      expect_built(client, Server.weighings.add(1, february(1), 9.0))
+      expect_built(client, Server.weighings.erase(1, Seen.of(last)))
+      expect_built(client, Server.weighings.correct(1, last.day, calls.Edit.of(700.0, 9.0)))
+      expect_built(client, Server.bundles.update(1, calls.Edit.of(ash("Rungs"), ash("Pegs"))))
+      expect remove_bundle(client, 1) fails e and e.message.contains("already built")
+    }
+  })
+}
+
+fn expect_built<T: Owned + Copy>(client: TestClient, call: calls.ExportCall<T>) {
+  expect client.send(call) fails e and e.message == "No. 1 is already built into Stool."
+}
+
+test "a joined chair stays as it is, even if the tolerance is tightened" {
+  play(() => {
+    (ann, joined) = (student("Ann"), "That chair has already been joined.")
+    stool = ready_stool(ann)
+    join_chair(ann, stool)
+    expect join_chair(ann, stool) fails e and e.message == joined
+    expect ann.send(Server.claims.add(stool, add_bundle(ann, "More"))) fails e
+      and e.message == joined
+    expect ann.send(Server.chairs.remove(seen_plan(ann, stool))) fails e and e.message == joined
+
+    change_settings(chairmaker(), tolerance: 0.5)
+    chair = ann.send(Server.chairs.one(stool))
+    expect chair.status is :joined(_) and chair.holdup is none and chair.bundles[0].stage is :dry
+  })
+}
+
+test "if a joining races a wet weighing and a release, exactly one side wins" {
+  play(() => {
+    simulate(only: [], () => {
+      ann = student("Ann")
+      stool = ready_stool(ann)
+      racing = [
+        Server.joining.join(seen_plan(ann, stool)),
+        Server.weighings.add(1, february(27), 750.0),
+        Server.claims.release(stool, 1),
+      ]
+      won = tasks.map_index(3, i => ann.post_call(racing[i]).status() == 200)
+      expect won == [true, false, false] or won == [false, true, true]
+    })
+  })
+}
