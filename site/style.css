@@ -28,6 +28,7 @@
 .stage-drying { --tone: var(--wet) }
 .stage-nearly_dry { --tone: var(--nearly) }
 .stage-dry { --tone: var(--dry) }
+.stage-built { --tone: light-dark(#8a5423, #d9a066) }
 .badge.stage { color: var(--tone); background: color-mix(in srgb, var(--tone) 13%, var(--card)); border-color: transparent }
 
 .verdict {
@@ -49,3 +50,14 @@
 
 .weighing-form { display: flex; flex-flow: row wrap; align-items: start; gap: 0.5rem }
 .weighing-form fieldset { display: block; width: 7rem; min-width: 0; margin: 0; padding: 0; border: 0 }
+
+.chair-cards { display: grid; grid-template-columns: repeat(auto-fill, minmax(min(19rem, 100%), 1fr)); gap: 1rem; margin: 0; padding: 0; list-style: none }
+.chair-card { position: relative; display: flex; align-items: center; gap: 1.25rem; margin: 0; padding: 1rem 1.25rem }
+.chair-card:hover { border-color: var(--primary) }
+.chair-card > div { display: grid; justify-items: start; gap: 0.35rem; min-width: 0; overflow-wrap: anywhere }
+.chair-card h3 { font-size: 1.15rem }
+.chair-card h3 a { color: inherit; text-decoration: none }
+
+/* The whole card leads to the chair, apart from the link to the bundle that's holding it up. */
+.chair-card h3 a::after { content: ""; position: absolute; inset: 0 }
+.readiness a { position: relative }

@@ -1,6 +1,8 @@
+import test_tabs { css }
 import server/scenarios { TestClient }
 import ./account { chairmaker }
 import ./bundles { add_bundle }
+import ./joining { join_chair, ready_stool }
 import ./main { play }
 import ./people { student }
 import ./weighings { weigh }
@@ -52,5 +54,49 @@ test "removing a chair frees its bundles, unless one is someone else's" {
     bo.send(Server.claims.release(stool, bos))
     ann.send(Server.chairs.remove(seen_plan(ann, stool)))
     expect ann.send(Server.bundles.one(anns)).chair is none
+  })
+}
+
+// ## Through the page
+
+test "each chair's card shows its readiness, and names the bundle holding it up" with test_tabs {
+  play(() => {
+    (ann, bo) = (student("Ann"), student("Bo"))
+    ladderback = add_chair(ann, "Ladderback", [:legs, :slats])
+    ann.send(Server.claims.add(ladderback, add_dry_bundle(ann, "Posts", :legs)))
+    for label in ["Side rungs", "Front rungs"] {
+      ann.send(Server.claims.add(ladderback, add_bundle(ann, label)))
+    }
+
+    weigh(ann, 2, [705.0, 701.0, 700.0])
+    weigh(ann, 3, [400.0, 380.0, 370.0])
+    join_chair(ann, ready_stool(ann))
+    _ = ready_stool(bo)
+
+    tab = bo.open_tab("/chairs")
+    expect tab.texts(css(".chair-card .badge")) == ["Ready to join", "Waiting", "Joined"]
+    expect tab.texts(css(".chair-card small"))
+      == ["Bo · 1 of 1 bundle dry", "Ann · 1 of 3 bundles dry", "Ann · 1 of 1 bundle dry"]
+    expect tab.texts(css(".readiness")) == [
+      "Every part is dry.",
+      "Held up by No. 3 Front rungs and 1 more. Still needs slats.",
+      "Put together on Mar 1, 2027.",
+    ]
+
+    drawn = [".rungs.stage-drying", ".legs.stage-dry", ".slats.missing"]
+    expect drawn.all(part => tab.count(css("section:nth-of-type(2) {part}")) > 0)
+  })
+}
+
+test "a student starts a chair, and chooses the parts that it waits for" with test_tabs {
+  play(() => {
+    tab = student("Ann").open_tab("/chairs")
+    expect tab.is_visible("No chairs yet. Start one, and claim bundles for it.")
+    tab.click("Start a chair")
+    tab.type("Name", "Carver")
+    tab.click("Legs")
+    tab.click("Arms")
+    tab.click("Start it")
+    expect tab.texts(css(".readiness")) == ["Still needs rungs, slats, and arms."]
   })
 }

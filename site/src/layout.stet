@@ -40,6 +40,9 @@ pub view Shell(children: view()) in Layout {
         <a href="/" aria-current={if @section == "" { "page" }}>
           <Icon name={icons.layers}/>"Rack"
         </a>
+        <a href="/chairs" aria-current={if @section == "chairs" { "page" }}>
+          <Icon name={icons.rocking_chair}/>"Chairs"
+        </a>
         if @me.is_chairmaker {
           <a href="/settings" aria-current={if @section == "settings" { "page" }}>
             <Icon name={icons.sliders_horizontal}/>"Settings"
