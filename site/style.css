@@ -61,3 +61,17 @@
 /* The whole card leads to the chair, apart from the link to the bundle that's holding it up. */
 .chair-card h3 a::after { content: ""; position: absolute; inset: 0 }
 .readiness a { position: relative }
+
+.workbench { display: flex; flex-wrap: wrap; align-items: start; gap: 2rem }
+.workbench > .stack { flex: 3 1 28rem; min-width: 0; gap: 2rem }
+.portrait { --drawing-width: 12rem; flex: 1 1 17rem; display: grid; justify-items: center; gap: 0.75rem; text-align: center; overflow-wrap: anywhere }
+.panel { display: grid; grid-template-columns: minmax(0, 1fr); gap: 0.75rem }
+
+.bundle-rows { margin: 0; padding: 0; list-style: none; background: var(--card); border: 1px solid var(--border); border-radius: var(--radius) }
+.bundle-rows:not(:has(li)) { display: none }
+.bundle-rows > li { display: flex; flex-wrap: wrap; align-items: center; gap: 0.5rem 0.9rem; padding: 0.8rem 1rem }
+.bundle-rows > li + li { border-top: 1px solid var(--border) }
+.bundle-rows .about { flex: 1 1 13rem; display: grid; gap: 0.15rem; overflow-wrap: anywhere }
+.bundle-rows .badge { min-width: 5.75rem; justify-content: center }
+.bundle-rows .badge + * { margin-inline-start: auto }
+.remark { color: var(--foreground) }

@@ -100,3 +100,18 @@ test "a student starts a chair, and chooses the parts that it waits for" with te
     expect tab.texts(css(".readiness")) == ["Still needs rungs, slats, and arms."]
   })
 }
+
+test "a student changes a chair's parts, and then removes it" with test_tabs {
+  play(() => {
+    ann = student("Ann")
+    tab = ann.open_tab("/chairs/{ready_stool(ann)}")
+    tab.click("Edit")
+    tab.click("Seat")
+    tab.click("Save changes")
+    expect tab.texts(css(".readiness")) == ["Still needs a seat."]
+
+    tab.click("Remove")
+    tab.click("Remove it")
+    expect tab.address() == "/chairs" and tab.count(css(".chair-card")) == 0
+  })
+}

@@ -2,7 +2,13 @@
 import calls
 import server/backend { User }
 import ./access
+import ./bundles { Bundle }
 import ./state { State }
+
+// The bundles that the user could claim.
+export query free_bundles(user: User, db: State) -> List<Bundle> {
+  bundles.list(user, db).filter(it => it.may_change and it.chair is none)
+}
 
 export mutation add(user: User, edit db: State, chair_id: Text, number: Int) {
   _ = access.chair_to_change(db, user, chair_id)

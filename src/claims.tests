@@ -1,4 +1,5 @@
 import tasks
+import test_tabs { css }
 import server/scenarios
 import ./account { chairmaker }
 import ./bundles { add_bundle, remove_bundle }
@@ -49,5 +50,24 @@ test "of four chairs that race for one bundle, one gets it" {
       expect replies.count(reply => reply.status() == 200) == 1
       expect ann.send(Server.chairs.list()).sum(chair => chair.bundles.size) == 1
     })
+  })
+}
+
+test "a student claims a free bundle of their own, and releases it" with test_tabs {
+  play(() => {
+    (ann, bo) = (student("Ann"), student("Bo"))
+    _ = (add_bundle(ann, "Slats", :slats), add_bundle(ann, "Rungs"), add_bundle(bo, "Bo's rungs"))
+    tab = ann.open_tab("/chairs/{add_chair(ann, "Stool")}")
+    expect tab.texts(css(".free .bundle-name")) == ["No. 2 Rungs", "No. 1 Slats"]
+
+    tab.click("Claim No. 2")
+    expect tab.texts(css(".claimed .bundle-name")) == ["No. 2 Rungs"]
+    expect tab.texts(css(".free .bundle-name")) == ["No. 1 Slats"]
+    expect tab.texts(css(".readiness")) == ["Held up by No. 2 Rungs."]
+    expect not tab.is_visible("Mark as joined")
+    expect bo.open_tab("/bundles/2").has_text(css("hgroup"), "claimed for Stool")
+
+    tab.click("Release No. 2")
+    expect tab.texts(css(".readiness")) == ["Still needs rungs."]
   })
 }

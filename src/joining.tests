@@ -1,5 +1,6 @@
 import tasks
-import server/scenarios { TestClient, kill, start }
+import test_tabs { css }
+import server/scenarios { TestClient, becomes_true, kill, start }
 import ../share/drying { february, Weighing }
 import ./account { chairmaker }
 import ./bundles { add_bundle, ash, remove_bundle }
@@ -105,5 +106,34 @@ test "if a joining races a wet weighing and a release, exactly one side wins" {
       won = tasks.map_index(3, i => ann.post_call(racing[i]).status() == 200)
       expect won == [true, false, false] or won == [false, true, true]
     })
+  })
+}
+
+test "a student marks a chair as joined, while another can only watch" with test_tabs {
+  play(() => {
+    ann = student("Ann")
+    address = "/chairs/{ready_stool(ann)}"
+    (tab, onlooker) = (ann.open_tab(address), student("Bo").open_tab(address))
+    expect onlooker.is_visible("Ready to join") and onlooker.count(css("main button")) == 0
+
+    tab.click("Mark as joined")
+    expect tab.is_visible("This builds in No. 1 Rungs for good. It can't be undone.")
+    tab.click("Yes, it's joined")
+    expect tab.is_visible("Built in") and tab.count(css("main button")) == 0
+    expect becomes_true(5s, () => onlooker.is_visible("Put together on Mar 1, 2027."))
+    tab.click("No. 1 Rungs")
+    expect tab.has_text(css("hgroup"), "built into Stool") and not tab.is_visible("Weight of No. 1")
+  })
+}
+
+test "a joining that a wet weighing overtakes is refused, with the reason" with test_tabs {
+  play(() => {
+    (ann, maker) = (student("Ann"), chairmaker())
+    tab = ann.open_tab("/chairs/{ready_stool(ann)}")
+    tab.click("Mark as joined")
+    tab.set_network(:late_request(2s))
+    tab.click("Yes, it's joined")
+    weigh(maker, 1, [750.0], last_day: 27)
+    expect becomes_true(9s, () => tab.screen().contains("because No. 1 isn't dry."))
   })
 }

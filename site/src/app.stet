@@ -5,6 +5,7 @@ import site
 import ./layout { Porch }
 import ./account_screen
 import ./bundle_screen
+import ./chair_screen
 import ./chairs_screen
 import ./people_screen
 import ./rack_screen

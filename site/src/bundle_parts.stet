@@ -1,5 +1,7 @@
 // The small views that stand for a bundle wherever it's listed.
 import ../../src/bundles { Bundle }
+import ./charts { Sparkline }
+import ./wording
 
 pub view BundleLink(bundle: Bundle, ...a) {
   <a href="/bundles/{bundle.number}" class="bundle-name" ...><BundleName bundle={bundle}/></a>
@@ -11,5 +13,21 @@ pub view BundleName(bundle: Bundle) {
 }
 
 pub view StageBadge(bundle: Bundle) {
-  <span class="badge stage stage-{bundle.stage.name}">{bundle.stage.title}</span>
+  <span class="badge stage stage-{bundle.stage.name}" class.stage-built={bundle.is_built}>
+    {wording.stage(bundle)}
+  </span>
+}
+
+// A row of a `bundle-rows` list. Its children are the buttons at its end.
+pub view BundleRow(bundle: Bundle, remark: Str = "", children: view()) {
+  <li>
+    <div class="about">
+      <BundleLink bundle={bundle}/>
+      <small class="muted">"{wording.contents(bundle)} · {bundle.owner}"</small>
+      if not remark.is_empty() { <small class="remark">{remark}</small> }
+    </div>
+    <Sparkline bundle={bundle}/>
+    <StageBadge bundle={bundle}/>
+    children()
+  </li>
 }

@@ -22,7 +22,13 @@ view BundleScreen(number: Int) at "/bundles/{number}" in Shell {
   <header>
     <hgroup>
       <h1><BundleName bundle={@bundle}/></h1>
-      <p>"{wording.contents(@bundle)} · {@bundle.owner}"</p>
+      <p>
+        "{wording.contents(@bundle)} · {@bundle.owner}"
+        if @bundle.chair is some(chair) {
+          if @bundle.is_built { " · built into " } else { " · claimed for " }
+          <a href="/chairs/{chair.id}">{chair.name}</a>
+        }
+      </p>
     </hgroup>
     if @bundle.may_change { <BundleButtons bundle={@bundle}/> }
   </header>

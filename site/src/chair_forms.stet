@@ -1,9 +1,10 @@
 // The forms that describe a chair.
 import editing { Draft }
 import icons { Icon }
+import router
 import widgets/dialog
 import ../../share/parts { Part }
-import ../../src/chairs { Details }
+import ../../src/chairs { Chair, Details }
 import ./layout { Field }
 
 pub view NewChairButton() {
@@ -23,9 +24,9 @@ view NewChairDialog(on.close) {
       edits={edit @draft}
       key={1}
       on.submit={
-        _ = await Server.chairs.add(form)
+        id = await Server.chairs.add(form)
         form.reset()
-        on.close()
+        router.push("/chairs/{id}")
       }
     >
       <h2>"New chair"</h2>
@@ -33,6 +34,28 @@ view NewChairDialog(on.close) {
       <footer>
         <button type="button" on.click={on.close()}>"Cancel"</button>
         <button class="primary">"Start it"</button>
+      </footer>
+    </form>
+  </dialog.Dialog>
+}
+
+pub view EditChairDialog(chair: Chair, on.close) {
+  var draft = Draft.of(chair.details)
+
+  <dialog.Dialog aria-label="Edit the chair" on.close={on.close()}>
+    <form
+      edits={edit @draft}
+      key={chair.id}
+      on.submit={
+        await Server.chairs.update(chair.id, form)
+        on.close()
+      }
+    >
+      <h2>"Edit the chair"</h2>
+      <ChairFields chair={edit @draft}/>
+      <footer>
+        <button type="button" on.click={on.close()}>"Cancel"</button>
+        <button class="primary">"Save changes"</button>
       </footer>
     </form>
   </dialog.Dialog>

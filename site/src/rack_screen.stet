@@ -21,6 +21,7 @@ data RackRow {
   stage: Text,
   weight: Grams?,
   weighed: Date?,
+  chair: Text,
 }
 
 RackRow is fields.Fields
@@ -32,9 +33,10 @@ fn RackRow.new(bundle: Bundle) -> RackRow {
     owner: bundle.owner,
     part: bundle.details.part.title,
     wood: bundle.details.wood,
-    stage: bundle.stage.title,
+    stage: wording.stage(bundle),
     weight: bundle.weighings.last()?.grams,
     weighed: bundle.weighings.last()?.day,
+    chair: bundle.chair?.name else "",
   }
 }
 
@@ -60,6 +62,7 @@ view RackTable(rack: List<Bundle>) {
     data_table.column("wood", "Wood", cell_class: "wide-only"),
     data_table.column("weight", "Weight"),
     data_table.column("weighed", "Last weighed"),
+    data_table.column("chair", "Chair"),
     data_table.column("curve", "Curve", cell_class: "wide-only", has_data: false),
   ]
   live rows = rack.map(bundle => RackRow(bundle))

@@ -23,6 +23,10 @@ pub fn contents(bundle: Bundle) -> Text {
   "{details.wood} {details.part.name} · {details.pieces.with_noun("piece", "pieces")}"
 }
 
+pub fn stage(bundle: Bundle) -> Text {
+  if bundle.is_built { "Built in" } else { bundle.stage.title }
+}
+
 // Why a bundle is dry, or isn't.
 pub fn verdict(bundle: Bundle) -> Text {
   spread = drying.spread(bundle.weighings)
