@@ -65,6 +65,7 @@
 .workbench { display: flex; flex-wrap: wrap; align-items: start; gap: 2rem }
 .workbench > .stack { flex: 3 1 28rem; min-width: 0; gap: 2rem }
 .portrait { --drawing-width: 12rem; flex: 1 1 17rem; display: grid; justify-items: center; gap: 0.75rem; text-align: center; overflow-wrap: anywhere }
+.under-way { --drawing-width: 4.5rem; flex: 1 1 17rem }
 .panel { display: grid; grid-template-columns: minmax(0, 1fr); gap: 0.75rem }
 
 .bundle-rows { margin: 0; padding: 0; list-style: none; background: var(--card); border: 1px solid var(--border); border-radius: var(--radius) }

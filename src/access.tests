@@ -17,6 +17,7 @@ test "each route keeps users apart" with scenarios {
   access_test.run(play, set_up_users, [
     :shared("/_calls/reset/*"),
     :shared("/_calls/workshop/settings"),
+    :shared("/_calls/agenda/for_today"),
     :shared("/_calls/bundles/list /_calls/bundles/one"),
     :shared("/_calls/chairs/list /_calls/chairs/one"),
   ])

@@ -39,7 +39,7 @@ test "a bundle is added once, even if it's sent again after a restart" with scen
 
 test "a student labels a bundle, and it's listed with the others'" with scenarios, test_tabs {
   play(() => {
-    tab = student("Ann").open_tab("/")
+    tab = student("Ann").open_tab("/bundles")
     expect tab.is_visible("The rack is empty. Label your first bundle.")
     bo = student("Bo")
     weigh(bo, add_bundle(bo, "Side rungs"), [900.0, 812.5])

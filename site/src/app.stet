@@ -12,6 +12,7 @@ import ./rack_screen
 import ./reset_screens
 import ./settings_screen
 import ./sign_in { SignInForm }
+import ./today_screen
 
 // The page's settings, which an ordinary app leaves as they are.
 const config = site.Config {}

@@ -66,7 +66,7 @@ view BundleButtons(bundle: Bundle) {
       is_destructive: true,
     ) {
       await Server.bundles.remove(@decision.seen)
-      router.replace("/")
+      router.replace("/bundles")
     }
   }
 

@@ -29,7 +29,6 @@ pub view Layout(children: view()) {
 // Goes around the screens that need an account.
 pub view Shell(children: view()) in Layout {
   live me = await Server.account.me()
-  live section: Text = router.segments().first() else ""
 
   task live { await Server.follow_changes() }
 
@@ -37,25 +36,26 @@ pub view Shell(children: view()) in Layout {
     <header>
       <a class="brand" href="/"><Icon name={icons.axe}/>"Dry Enough to Join"</a>
       <nav>
-        <a href="/" aria-current={if @section == "" { "page" }}>
-          <Icon name={icons.layers}/>"Rack"
-        </a>
-        <a href="/chairs" aria-current={if @section == "chairs" { "page" }}>
-          <Icon name={icons.rocking_chair}/>"Chairs"
-        </a>
+        <NavLink section=""><Icon name={icons.scale}/>"Today"</NavLink>
+        <NavLink section="bundles"><Icon name={icons.layers}/>"Rack"</NavLink>
+        <NavLink section="chairs"><Icon name={icons.rocking_chair}/>"Chairs"</NavLink>
         if @me.is_chairmaker {
-          <a href="/settings" aria-current={if @section == "settings" { "page" }}>
-            <Icon name={icons.sliders_horizontal}/>"Settings"
-          </a>
-          <a href="/people" aria-current={if @section == "people" { "page" }}>
-            <Icon name={icons.users}/>"People"
-          </a>
+          <NavLink section="people"><Icon name={icons.users}/>"People"</NavLink>
+          <NavLink section="settings"><Icon name={icons.sliders_horizontal}/>"Settings"</NavLink>
         }
       </nav>
       <div class="row"><AccountMenu name={@me.name}/></div>
     </header>
     <main class="flow">children()</main>
   </div>
+}
+
+view NavLink(section: Str, children: view()) {
+  is_current = (router.segments().first() else "") == section
+
+  <a href="/{section}" aria-current={if is_current { "page" }}>
+    children()
+  </a>
 }
 
 view AccountMenu(name: Str) {

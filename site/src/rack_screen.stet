@@ -40,7 +40,7 @@ fn RackRow.new(bundle: Bundle) -> RackRow {
   }
 }
 
-view RackScreen() at "/" in Shell {
+view RackScreen() at "/bundles" in Shell {
   live rack = await Server.bundles.list()
 
   <title>"Drying rack"</title>
