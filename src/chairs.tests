@@ -78,7 +78,7 @@ test "each chair's card shows its readiness, and names the bundle holding it up"
     expect tab.texts(css(".chair-card small"))
       == ["Bo · 1 of 1 bundle dry", "Ann · 1 of 3 bundles dry", "Ann · 1 of 1 bundle dry"]
     expect tab.texts(css(".readiness")) == [
-      "Every part is dry.",
+      "Nothing is holding it up.",
       "Held up by No. 3 Front rungs and 1 more. Still needs slats.",
       "Put together on Mar 1, 2027.",
     ]

@@ -156,9 +156,9 @@ test "the charts place each weighing by its day and its weight" with test_tabs {
     expect tab.attribute(css(".curve polyline"), "points")
       == "0.0,16.7 70.0,80.7 85.0,82.7 100.0,83.3"
 
-    // The close-up runs from 698 g to 710 g, and its band from 703 g to 705 g.
+    // The close-up runs from 698 g to 710 g, and its band from 700 g to 702 g.
     expect tab.attribute(css(".close-up polyline"), "points") == "0.0,16.7 50.0,66.7 100.0,83.3"
-    expect percent(tab, ".close-up .band", "y") == "41.7"
+    expect percent(tab, ".close-up .band", "y") == "66.7"
       and percent(tab, ".close-up .band", "height") == "16.7"
     middle = `.close-up [data-tip="702 g on Feb 25"]`
     expect percent(tab, middle, "cx") == "50.0" and percent(tab, middle, "cy") == "66.7"

@@ -36,11 +36,7 @@ pub view ChairDrawing(chair: Chair) {
   legs = look_of(chair, :legs)
 
   // The words beside a drawing say all that it shows. It's drawn from back to front.
-  <svg
-    class="chair-drawing"
-    viewBox={if has_back { "0 0 140 184" } else { "0 38 140 184" }}
-    aria-hidden="true"
-  >
+  <svg viewBox={if has_back { "0 0 140 184" } else { "0 38 140 184" }} aria-hidden="true">
     if has_spindles {
       <path class="spindles {look_of(chair, :spindles)}" d={spindles}/>
     }
@@ -55,5 +51,15 @@ pub view ChairDrawing(chair: Chair) {
     <path class="seat {look_of(chair, :seat)}" d={seat}/>
     <path class="legs {legs}" d={if has_arms { tall_front_legs } else { short_front_legs }}/>
     if has_arms { <path class="arms {look_of(chair, :arms)}" d={arms}/> }
+  </svg>
+}
+
+pub view FinishedLadderback() {
+  <svg class="stage-built" viewBox="0 0 140 184" aria-hidden="true">
+    <path class="slats" d="{top_slat} {lower_slats}"/>
+    <path class="legs" d={tall_back_legs}/>
+    <path class="rungs" d={rungs}/>
+    <path class="seat" d={seat}/>
+    <path class="legs" d={short_front_legs}/>
   </svg>
 }

@@ -64,8 +64,8 @@ pub view EditChairDialog(chair: Chair, on.close) {
 view ChairFields(edit chair: Draft<Details>) {
   <Field label="Name" value={edit @chair.name} placeholder="Kitchen ladderback" required autofocus/>
   <fieldset>
-    <legend>"Besides rungs, it has to wait for dry"</legend>
-    <div class="row">
+    <legend>"Parts to dry, besides the rungs"</legend>
+    <div class="row part-choices">
       for part in Part.all if part is not :rungs {
         <label>
           <input type="checkbox" value={part.name} checked={edit @chair.parts}/>{part.title}

@@ -25,7 +25,7 @@ pub view Readiness(chair: Chair) {
   <p class="readiness">
     match chair.status {
       :joined(day) => "Put together on {locale.date(day)}."
-      :ready => "Every part is dry."
+      :ready => "Nothing is holding it up."
       :waiting => <Obstacles chair={chair}/>
     }
   </p>

@@ -69,8 +69,8 @@ view AccountMenu(name: Str) {
   </menus.Menu>
 }
 
-// Goes around a visitor's screens.
-pub view Porch(children: view()) in Layout { <main class="flow narrow">children()</main> }
+// Frames a screen that a visitor may see.
+pub view Porch(children: view()) { <main class="flow narrow porch">children()</main> }
 
 // An input and its label. If what's typed is refused, Stet puts the reason after the label, inside
 // the div.

@@ -1,7 +1,9 @@
 // The chairmaker's list of accounts. For anyone else the query is refused, and they get the error
 // page.
 import avatar { Avatar }
+import icons { Icon }
 import widgets/dialog
+import widgets/menus
 import widgets/toasts
 import ../../src/people { Person }
 import ../../src/roles { Role }
@@ -58,41 +60,31 @@ view PersonRow(person: Person) {
         if person.is_disabled { ", disabled" }
       </small>
     </div>
-    if person.may_change { <PersonButtons person={person}/> }
+    if person.may_change { <PersonMenu person={person}/> }
   </li>
 }
 
-view PersonButtons(person: Person) {
-  role = if person.role is :student { Role.chairmaker } else { Role.student }
+view PersonMenu(person: Person) {
+  action set_role(role: Role) {
+    skip if running
 
-  <button
-    class="ghost small"
-    aria-label="Make {person.email} {role.name}"
-    on.click={
-      if await dialog.confirm("Make {person.name} a {role.name}?", chairmaker_warning) {
-        await Server.people.set_role(person.id, role)
-      }
+    if await dialog.confirm("Make {person.name} a {role.name}?", chairmaker_warning) {
+      await Server.people.set_role(person.id, role)
     }
-  >
-    "Make {role.name}"
-  </button>
-
-  verb = if person.is_disabled { "Enable" } else { "Disable" }
-
-  <button
-    class="ghost small"
-    aria-label="{verb} {person.email}"
-    on.click={await Server.people.set_disabled(person.id, not person.is_disabled)}
-  >
-    {verb}
-  </button>
-  if person.is_invited {
-    <button
-      class="ghost small"
-      aria-label="Delete {person.email}"
-      on.click={await Server.people.withdraw(person.id)}
-    >
-      "Delete"
-    </button>
   }
+
+  <menus.Menu aria-label="Manage {person.name}" class="ghost icon">
+    view label() { <Icon name={icons.ellipsis}/> }
+    for role in Role.all if role != person.role {
+      <menus.MenuItem on.click={set_role(role)}>"Make a {role.name}"</menus.MenuItem>
+    }
+    <menus.MenuItem on.click={Server.people.set_disabled(person.id, not person.is_disabled)}>
+      if person.is_disabled { "Enable" } else { "Disable" }
+    </menus.MenuItem>
+    if person.is_invited {
+      <menus.MenuItem on.click={Server.people.withdraw(person.id)}>
+        "Withdraw the invitation"
+      </menus.MenuItem>
+    }
+  </menus.Menu>
 }

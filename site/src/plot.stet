@@ -3,15 +3,15 @@
 import time { Date }
 import ../../share/drying { Grams, Tolerance, Weighing }
 
-// A band as tall as the tolerance, centered on the last three weighings. All three lie in it just
-// when the bundle is dry. Its edges are in tenths of a gram.
+// A band as tall as the tolerance. It's centered on the last three weighings if they fit in it, and
+// otherwise stands on the lightest, where the wood is heading. Its edges are in tenths of a gram.
 pub data Band { low: F64, high: F64 }
 
 fn band_around(weighings: [Weighing], tolerance: Tolerance) -> Band? {
   weights = drying.latest(weighings, 3).map(it => F64(it.grams.units))
-  middle = ((try weights.min()) + (try weights.max())) / 2.0
-  half = F64(tolerance.units) / 2.0
-  Band { low: middle - half, high: middle + half }
+  (lightest, heaviest, height) = (try weights.min(), try weights.max(), F64(tolerance.units))
+  low = lightest - max(0.0, height - (heaviest - lightest)) / 2.0
+  Band { low, high: low + height }
 }
 
 // `low`, `high` and `step` are in tenths of a gram.

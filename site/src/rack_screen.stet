@@ -14,7 +14,7 @@ import ./wording
 // What the table searches and sorts by.
 data RackRow {
   number: Int,
-  label: Text,
+  name: Text,
   owner: Text,
   part: Text,
   wood: Text,
@@ -29,7 +29,7 @@ RackRow is fields.Fields
 fn RackRow.new(bundle: Bundle) -> RackRow {
   RackRow {
     number: bundle.number,
-    label: bundle.details.label,
+    name: "No. {bundle.number.zero_pad(6)} {bundle.details.label}",  // so that 9 sorts before 10
     owner: bundle.owner,
     part: bundle.details.part.title,
     wood: bundle.details.wood,
@@ -55,24 +55,24 @@ view RackScreen() at "/bundles" in Shell {
 
 view RackTable(rack: List<Bundle>) {
   live columns = [
-    data_table.column("number", "Bundle", also_shows: ["label"]),
+    data_table.column("name", "Bundle", cell_class: "wrap"),
     data_table.column("stage", "Stage", filter: true, cell_class: "card-top"),
     data_table.column("owner", "Owner", filter: true),
     data_table.column("part", "Part", filter: true, cell_class: "wide-only"),
     data_table.column("wood", "Wood", cell_class: "wide-only"),
     data_table.column("weight", "Weight"),
     data_table.column("weighed", "Last weighed"),
-    data_table.column("chair", "Chair"),
+    data_table.column("chair", "Chair", cell_class: "wrap"),
     data_table.column("curve", "Curve", cell_class: "wide-only", has_data: false),
   ]
   live rows = rack.map(bundle => RackRow(bundle))
-  live table = data_table.table(@rows, row => "{row.number}", @columns, default_sort: "-number")
+  live table = data_table.table(@rows, row => "{row.number}", @columns, default_sort: "-name")
 
   <DataTable table={@table} label="Bundles" empty="The rack is empty. Label your first bundle.">
     view cell(row, field) {
       bundle = rack.first_where(it => it.number == row.number) else return
       match field {
-        "number" => <BundleLink bundle={bundle} class="row-link"/>
+        "name" => <BundleLink bundle={bundle} class="row-link"/>
         "stage" => <StageBadge bundle={bundle}/>
         "weight" => "{row.weight.map(wording.grams) else ""}"
         "weighed" => "{row.weighed.map(day => locale.date(day)) else ""}"

@@ -1,9 +1,11 @@
 // Signing in, which loads the page afresh at the same address.
 import ../../src/account
+import ./chair_drawing { FinishedLadderback }
 import ./layout { Field }
 
 pub view SignInForm() {
   <div class="card stack sign-in">
+    <FinishedLadderback/>
     <hgroup>
       <h1>"Dry Enough to Join"</h1>
       <p>"The workshop's drying log. If you're new, ask the chairmaker for an invitation."</p>

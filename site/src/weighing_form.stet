@@ -16,7 +16,9 @@ pub view WeighingForm(bundle: Bundle, today: Date, asks_day: Bool = false) {
     on.submit={if await save(bundle, form) { form.reset() }}
   >
     if asks_day {
-      <div><input type="date" name="day" aria-label="Day weighed" value="{today}" required/></div>
+      <fieldset name="day">
+        <input type="date" name="day" aria-label="Day weighed" value="{today}" required/>
+      </fieldset>
     } else {
       <input type="hidden" name="day" value="{today}"/>
     }
