@@ -1,7 +1,7 @@
 // The bundles on the drying rack.
 import calls { Edit, Seen }
 import server/backend { Tx, User }
-import ../share/drying { Stage, Tolerance, Weighing }
+import ../share/drying { Stage, Tolerance, Weighing, Weighings }
 import ./access
 import ./account
 import ./state { State }
@@ -16,7 +16,7 @@ pub data Bundle {
   details: Details,
   owner: Text,
   may_change: Bool,
-  weighings: List<Weighing>,
+  weighings: Weighings,
   tolerance: Tolerance,
   stage: Stage,
   chair: ChairName?,

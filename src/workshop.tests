@@ -1,8 +1,11 @@
 import test_tabs
 import server/scenarios { TestClient, wait }
 import ./account { chairmaker }
+import ./bundles { add_bundle }
+import ./joining { join_chair, ready_stool }
 import ./main { play }
 import ./people { student }
+import ./weighings { weigh }
 
 pub fn change_settings(
   client: TestClient,
@@ -32,6 +35,19 @@ test "the chairmaker changes the settings, within their limits" with scenarios, 
     tab.click("Save settings")
     expect student("Ann").send(Server.workshop.settings())
       == Settings { tolerance: 1.5, days_between: 4, zone: "Europe/London" }
+  })
+}
+
+test "the chairmaker sees what a tolerance would do before she saves it" with scenarios, test_tabs {
+  play(() => {
+    ann = student("Ann")
+    join_chair(ann, ready_stool(ann))
+    weigh(ann, add_bundle(ann, "Settled"), [701.0, 700.0, 700.0])
+    weigh(ann, add_bundle(ann, "Close"), [705.0, 702.0, 700.0])
+    tab = chairmaker().open_tab("/settings")
+    expect tab.is_visible("At 2 g, 1 of the 2 on the rack would be dry.")
+    tab.type("Tolerance in grams", "5")
+    expect tab.is_visible("At 5 g, 2 of the 2 on the rack would be dry.")
   })
 }
 

@@ -1,8 +1,11 @@
 // Where the chairmaker says what counts as dry.
 import editing { Draft }
 import widgets/toasts
+import ../../share/drying { Tolerance }
+import ../../src/bundles
 import ../../src/workshop { Settings }
 import ./layout { Shell }
+import ./wording
 
 view SettingsScreen() at "/settings" in Shell {
   live saved = await Server.workshop.settings()
@@ -36,6 +39,7 @@ view SettingsForm(saved: Settings, zones: List<Text>) {
       <small class="muted">
         "A bundle is dry once its last three weighings are no further apart than this."
       </small>
+      if @draft.tolerance.value() is some(tolerance) { <Preview tolerance={tolerance}/> }
     </div>
     <div>
       <label>
@@ -57,4 +61,17 @@ view SettingsForm(saved: Settings, zones: List<Text>) {
     </div>
     <footer><button class="primary">"Save settings"</button></footer>
   </form>
+}
+
+// What a tolerance would do, before it's saved.
+view Preview(tolerance: Tolerance) {
+  live all = Server.bundles.list()
+  live rack = (@all else []).filter(it => not it.is_built)
+  live dry_count = @rack.count(it => drying.is_dry(it.weighings, tolerance))
+
+  if not @rack.is_empty() {
+    <p class="preview" role="status">
+      "At {wording.grams(tolerance)}, {@dry_count} of the {@rack.size} on the rack would be dry."
+    </p>
+  }
 }
