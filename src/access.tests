@@ -39,6 +39,17 @@ test "only the chairmaker can tell what a student's email address is" with scena
   })
 }
 
+test "a visitor can't tell what's in the workshop" with scenarios {
+  set_time_limit(5m)
+  two_worlds.run(play, worlds => {
+    ann = student("ann")
+    _ = worlds.secretly(owner: ann, outsiders: [anonymous()], () => {
+      _ = ready_stool(ann)
+      ann.post_call(Server.weighings.add(1, february(1), 900.0))
+    })
+  })
+}
+
 // This is called for each of two students, on one server.
 fn set_up_users(name: Str) -> Customer {
   (user, signed_out, maker) = (student(name), student("old-{name}"), chairmaker())
