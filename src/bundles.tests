@@ -2,6 +2,7 @@ import test_tabs { css }
 import server/scenarios { TestClient, anonymous, kill, start }
 import ../share/parts { Part }
 import ./account { chairmaker }
+import ./joining { join_chair, ready_stool }
 import ./main { play }
 import ./people { student }
 import ./weighings { weigh }
@@ -102,5 +103,18 @@ test "a bundle isn't removed if it has been weighed since it was seen" with scen
     weigh(ann, 1, [900.0])
     expect maker.send(Server.bundles.remove(Seen.of(seen))) fails e
       and e.code == "changed_elsewhere"
+  })
+}
+
+test "the rack lists the newest bundle first, and says where a built one went"
+    with scenarios, test_tabs {
+  play(() => {
+    ann = student("Ann")
+    for _ in 1..=9 { _ = add_bundle(ann, "Spares") }
+    join_chair(ann, ready_stool(ann))
+    expect ann.open_tab("/bundles").texts(css("tbody tr > :nth-child(-n+8)"))[..9] == [
+      "No. 10 Rungs", "Built in", "Ann", "Rungs", "Ash", "700 g", "Feb 28, 2027", "Stool",
+      "No. 9 Spares",
+    ]
   })
 }

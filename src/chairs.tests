@@ -57,6 +57,16 @@ test "removing a chair frees its bundles, unless one is someone else's" {
   })
 }
 
+test "a chair isn't removed if it has gained a bundle since it was seen" {
+  play(() => {
+    ann = student("Ann")
+    stool = add_chair(ann, "Stool")
+    removing = Server.chairs.remove(seen_plan(ann, stool))
+    ann.send(Server.claims.add(stool, add_bundle(ann, "Rungs")))
+    expect chairmaker().send(removing) fails e and e.code == "changed_elsewhere"
+  })
+}
+
 // ## Through the page
 
 test "each chair's card shows its readiness, and names the bundle holding it up" with test_tabs {
@@ -85,6 +95,8 @@ test "each chair's card shows its readiness, and names the bundle holding it up"
 
     drawn = [".rungs.stage-drying", ".legs.stage-dry", ".slats.missing"]
     expect drawn.all(part => tab.count(css("section:nth-of-type(2) {part}")) > 0)
+    expect tab.count(css(".arms, .spindles")) == 0
+    expect tab.count(css("section:nth-of-type(1) .slats")) == 0
   })
 }
 
@@ -98,6 +110,7 @@ test "a student starts a chair, and chooses the parts that it waits for" with te
     tab.click("Arms")
     tab.click("Start it")
     expect tab.texts(css(".readiness")) == ["Still needs rungs, slats, and arms."]
+    expect tab.count(css(".arms.missing")) == 1 and tab.count(css(".legs.untracked")) == 2
   })
 }
 

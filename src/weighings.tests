@@ -131,6 +131,7 @@ test "a student enters the weighing that settles a bundle" with test_tabs {
     tab.click("Save weight of No. 1")
     expect tab.texts(css(".verdict > .badge, .verdict > p"))
       == ["Dry", "Its last three weighings are 1.5 g apart, within the 2 g tolerance."]
+    expect tab.texts(css(".stats dt")) == ["First weight", "Latest weight", "Water lost"]
     expect tab.texts(css(".stats dd"))
       == ["1,000 g", "Feb 20, 2027", "750.2 g", "Mar 1, 2027", "25%", "249.8 g in 9 days"]
     expect tab.texts(css("tbody tr > :nth-child(1)"))
@@ -155,6 +156,8 @@ test "the charts place each weighing by its day and its weight" with test_tabs {
     expect tab.texts(css(".curve .day")) == ["Feb 8", "Feb 13", "Feb 18", "Feb 23", "Feb 28"]
     expect tab.attribute(css(".curve polyline"), "points")
       == "0.0,16.7 70.0,80.7 85.0,82.7 100.0,83.3"
+    expect percent(tab, ".curve .weight:nth-of-type(2)", "y") == "83.3"
+    expect percent(tab, ".curve .day:nth-last-of-type(2)", "x") == "75.0"
 
     // The close-up runs from 698 g to 710 g, and its band from 700 g to 702 g.
     expect tab.attribute(css(".close-up polyline"), "points") == "0.0,16.7 50.0,66.7 100.0,83.3"
@@ -175,6 +178,8 @@ test "a slipped digit is questioned, and a wrong weight or day is explained" wit
     ann = student("Ann")
     weigh(ann, add_bundle(ann, "Rungs"), [900.0])
     tab = ann.open_tab("/bundles/1")
+    expect tab.texts(css(".verdict > p"))
+      == ["It has 1 of the three weighings that it takes to tell."]
     tab.type("Weight of No. 1", "88")
     tab.click("Save weight of No. 1")
     expect tab.is_visible("No. 1 weighed 900 g on Feb 28.")
