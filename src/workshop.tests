@@ -31,7 +31,8 @@ test "the chairmaker changes the settings, within their limits" with scenarios, 
 
     tab.type("Tolerance in grams", "1.5")
     tab.type("Days between weighings", "4")
-    tab.type("Time zone", "Europe/London")
+    tab.type("Time zone", "london")
+    tab.click("Europe/London")
     tab.click("Save settings")
     expect student("Ann").send(Server.workshop.settings())
       == Settings { tolerance: 1.5, days_between: 4, zone: "Europe/London" }

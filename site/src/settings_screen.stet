@@ -1,5 +1,7 @@
 // Where the chairmaker says what counts as dry.
 import editing { Draft }
+import text_search
+import widgets/combobox
 import widgets/toasts
 import ../../share/drying { Tolerance }
 import ../../src/bundles
@@ -22,6 +24,9 @@ view SettingsScreen() at "/settings" in Shell {
 
 view SettingsForm(saved: Settings, zones: List<Text>) {
   var draft = Draft.of(saved)
+  var search = ""
+  live matches =
+    zones.map(zone => zone_option(zone)).filter(it => text_search.contains(it.label, @search))
 
   <form
     class="card settings"
@@ -53,14 +58,24 @@ view SettingsForm(saved: Settings, zones: List<Text>) {
     <div>
       <label>
         "Time zone"
-        <select value={edit @draft.zone}>
-          for zone in zones { <option value={zone}>{zone}</option> }
-        </select>
+        <combobox.SelectField
+          value={edit @draft.zone}
+          options={@matches}
+          saved={saved.zone.map(zone => zone_option(zone))}
+          on.search={@search = value}
+          required
+        />
       </label>
-      <small class="muted">"The workshop's day begins at midnight there."</small>
+      <small class="muted">
+        "Search for a city on your clock. The workshop's day begins at its midnight."
+      </small>
     </div>
     <footer><button class="primary">"Save settings"</button></footer>
   </form>
+}
+
+fn zone_option(zone: Str) -> combobox.Option {
+  combobox.Option { value: zone, label: zone.replace("_", " ") }
 }
 
 // What a tolerance would do, before it's saved.
