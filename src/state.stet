@@ -81,9 +81,16 @@ pub State is store.Tables
 
 pub fn State.chair_of(self, bundle: Bundle) -> Chair? { @chairs.get(try bundle.chair_id) }
 
-pub fn State.is_built(self, bundle: Bundle) -> Bool { @chair_of(bundle)?.joined is not none }
+// The rules and the mutations share these two, so only their claims would notice a slip in them.
+pub fn State.is_built(self, bundle: Bundle) -> Bool {
+  claim result == (bundle.chair_id is some(id) and @chairs.row(id)?.joined is not none)
+
+  @chair_of(bundle)?.joined is not none
+}
 
 pub fn State.has_claims(self, chair_id: Str) -> Bool {
+  claim result or every number: Int { @bundles.row(number)?.chair_id != chair_id }
+
   @bundles.count_by(it => it.chair, chair_id) > 0
 }
 
