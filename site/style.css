@@ -33,6 +33,7 @@ h1 { overflow-wrap: anywhere }
 .field-row { display: grid; grid-template-columns: repeat(auto-fit, minmax(7rem, 1fr)); gap: 0.75rem; align-items: start }
 .part-choices { gap: 0.5rem 1.25rem }
 .preview { margin-top: 0.5rem; font-weight: 600; color: var(--dry) }
+.settings input { width: 100% }
 .settings { max-width: 34rem }
 
 /* Each stage sets a tone, which badges, verdicts and drawings are painted in. */

@@ -67,7 +67,7 @@ view SettingsForm(saved: Settings, zones: List<Text>) {
         />
       </label>
       <small class="muted">
-        "Search for a city on your clock. The workshop's day begins at its midnight."
+        "Search by a large city. The workshop's day begins at midnight there."
       </small>
     </div>
     <footer><button class="primary">"Save settings"</button></footer>
