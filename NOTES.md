@@ -30,12 +30,14 @@ Chairs:
 - "Within the tolerance" means that the heaviest of the three less the lightest is no more than it. It starts at 2 g, and can be from 0 to 100 g.
 - The last three weighings are the last by date, whatever order they were entered in.
 - A weighing can be entered up to 365 days late. A second one for the same day is refused, and the first can be corrected or erased.
+- A bundle is "nearly dry" if its last two weighings are within the tolerance, so that the next could settle it.
 - A dry bundle stops being dry if a new weighing or a tighter tolerance says so. A built one keeps the tolerance that it was joined under.
 - "Today" is the day in the workshop's time zone, which starts as UTC.
 - A bundle needs weighing if it isn't dry, and has never been weighed or was last weighed at least three days ago. The chairmaker can make that 1 to 30 days.
 - The bundle that holds a chair up is the one furthest from dry. Those with under three weighings come first, fewest first, then the one whose last three are furthest apart, and on a tie the lower number.
 - Each bundle gets a number for its tag, which is never used again. Labels needn't differ.
-- A student claims their own bundles for their own chairs. The chairmaker can claim anyone's for any chair.
+- A student claims their own bundles for their own chairs. The chairmaker can claim anyone's for any chair, and that chair's owner can then build it in.
 - A claimed bundle has to be released, by its owner or the chairmaker, before it's claimed for another chair or removed.
 - Removing a chair releases its bundles. So a student can't remove one while it has someone else's.
 - The page asks before it saves a weight that's over a tenth more, or over a third less, than the one before.
+- Everyone can change their own name. The chairmaker's starts as "Chairmaker".
