@@ -41,11 +41,11 @@ test "a claimed bundle has to be released before it moves or is removed" {
 
 test "of four chairs that race for one bundle, one gets it" {
   play(() => {
+    ann = student("Ann")
+    (rungs, ids) =
+      (add_bundle(ann, "Rungs"), ["A", "B", "C", "D"].map(name => add_chair(ann, name)))
+    clients = [copy ann, chairmaker()]
     simulate(only: [], () => {
-      ann = student("Ann")
-      (rungs, ids) =
-        (add_bundle(ann, "Rungs"), ["A", "B", "C", "D"].map(name => add_chair(ann, name)))
-      clients = [copy ann, chairmaker()]
       replies = tasks.map_index(4, i => clients[i % 2].post_call(Server.claims.add(ids[i], rungs)))
       expect replies.count(reply => reply.status() == 200) == 1
       expect ann.send(Server.chairs.list()).sum(chair => chair.bundles.size) == 1

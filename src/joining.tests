@@ -95,14 +95,14 @@ test "a joined chair stays as it is, even if the tolerance is tightened" {
 
 test "if a joining races a wet weighing and a release, exactly one side wins" {
   play(() => {
+    ann = student("Ann")
+    stool = ready_stool(ann)
+    racing = [
+      Server.joining.join(seen_plan(ann, stool)),
+      Server.weighings.add(1, february(27), 750.0),
+      Server.claims.release(stool, 1),
+    ]
     simulate(only: [], () => {
-      ann = student("Ann")
-      stool = ready_stool(ann)
-      racing = [
-        Server.joining.join(seen_plan(ann, stool)),
-        Server.weighings.add(1, february(27), 750.0),
-        Server.claims.release(stool, 1),
-      ]
       won = tasks.map_index(3, i => ann.post_call(racing[i]).status() == 200)
       expect won == [true, false, false] or won == [false, true, true]
     })

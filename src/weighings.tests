@@ -90,10 +90,10 @@ test "a screen that's behind can't overwrite or erase a correction" {
 
 test "of three weighings that race for one day, one is kept" {
   play(() => {
+    ann = student("Ann")
+    rungs = add_bundle(ann, "Rungs")
+    clients = [copy ann, chairmaker(), chairmaker()]
     simulate(only: [], () => {
-      ann = student("Ann")
-      rungs = add_bundle(ann, "Rungs")
-      clients = [copy ann, chairmaker(), chairmaker()]
       replies = tasks.map_index(
         3,
         i => clients[i].post_call(Server.weighings.add(rungs, february(28), 700.0)),
