@@ -20,8 +20,27 @@ pub fn is_one_a_day_in_order(weighings: [Weighing]) -> Bool {
   true
 }
 
+// The weighings before `day` all come first, and only the next can be on that day.
+proof fn splits_at_day(weighings: [Weighing], day: Date) {
+  require every i in 1..weighings.size { weighings[i - 1].day < weighings[i].day }
+
+  spec count = weighings.count(it => it.day < day)
+  claim every i in 0..weighings.size { (weighings[i].day < day) == (i < count) }
+  claim every i in count + 1..weighings.size { day < weighings[i].day }
+
+  if weighings.size > 0 { splits_at_day(weighings[..weighings.size - 1], day) }
+}
+
 // Puts a weighing in its place by date. Returns none if its day already has one.
 pub fn with_weighing(weighings: Weighings, added: Weighing) -> Weighings? {
+  claim (result is none) == any it in weighings { it.day == added.day }
+
+  // No other weighing is lost, altered or made up.
+  claim if result is some(longer) {
+    every it: Weighing { longer.has(it) == (it == added or weighings.has(it)) }
+  }
+
+  proof splits_at_day(weighings, added.day)
   var all = List<Weighing>()
   all.extend(weighings)
   all.insert(weighings.count(it => it.day < added.day), added)
@@ -29,6 +48,8 @@ pub fn with_weighing(weighings: Weighings, added: Weighing) -> Weighings? {
 }
 
 pub fn without_day(weighings: Weighings, day: Date) -> Weighings {
+  claim every it: Weighing { result.has(it) == (weighings.has(it) and it.day != day) }
+
   Weighings.of(weighings.filter(it => it.day != day)) else panic("the rest are still in order")
 }
 
@@ -79,6 +100,14 @@ pub table Stage | title: Str {
 
 pub fn stage(weighings: Weighings, tolerance: Tolerance) -> Stage {
   claim (result is :dry) == is_dry(weighings, tolerance)
+  claim (result is :unweighed) == weighings.is_empty()
+
+  // It has got at least as far as nearly dry exactly when its last two weighings agree.
+  spec count = weighings.size
+  claim (result is :nearly_dry or result is :dry)
+    == (count >= 2
+      and (weighings[count - 2].grams.units - weighings[count - 1].grams.units).abs()
+        <= tolerance.units)
 
   if is_dry(weighings, tolerance) { return :dry }
   match latest(weighings, 2) {

@@ -3,6 +3,7 @@
 import calls
 import server/backend { User }
 import ./roles
+import ./roles { Role }
 import ./state { Bundle, Chair, State }
 
 pub fn is_chairmaker(user: User) -> Bool { roles.with_rank(user.role) is :chairmaker }
@@ -13,6 +14,11 @@ pub fn may_change(user: User, owner_id: Str) -> Bool {
   is_owner(user, owner_id) or is_chairmaker(user)
 }
 
+// For claims: whether the user is the owner, or has the chairmaker's rank.
+pub spec fn has_a_say(user: User, owner_id: Str) -> Bool {
+  user.id == owner_id or user.role >= Role.chairmaker.rank()
+}
+
 // ## Bundles
 
 pub fn all_bundles(db: State, _user: User) -> List<(Int, Bundle)> { db.bundles.all().to_list() }
@@ -20,6 +26,13 @@ pub fn all_bundles(db: State, _user: User) -> List<(Int, Bundle)> { db.bundles.a
 pub fn bundle(db: State, _user: User, number: Int) -> Bundle {
   db.bundles.get(number)
     else fail calls.not_found("There's no bundle with that number. It may have been removed.")
+}
+
+// For claims: whether there's such a bundle, the user has a say in it, and it isn't built in.
+pub spec fn is_open_bundle(db: State, user: User, number: Int) -> Bool {
+  db.bundles.row(number) is some(saved)
+    and has_a_say(user, saved.owner_id)
+    and not db.is_built(saved)
 }
 
 pub fn bundle_to_change(db: State, user: User, number: Int) -> Bundle {

@@ -4,10 +4,23 @@ import time { Date }
 import server/backend { Tx, User }
 import ../share/drying { Weighing, Weighings, Weight }
 import ./access
-import ./state { State }
+import ./state { Bundle, State }
 
 // Anything older is likelier to be a mistyped year than a page from a notebook.
 const max_days_late = 365
+
+// Whether bundle `number` now has `grams` on `day`, or no weighing then if `grams` is none, and
+// nothing else in the workshop has changed.
+spec fn sets_one_day(before: State, after: State, number: Int, day: Date, grams: Weight?) -> Bool {
+  was = before.bundles.row(number) else return false
+  now = after.bundles.row(number) else return false
+  identical(after, State { ..before, bundles: after.bundles })
+    and after.bundles.differs_only_at(before.bundles, number)
+    and now == Bundle { ..was, weighings: now.weighings }
+    and every it: Weighing {
+      now.weighings.has(it) == if it.day == day { it.grams == grams } else { was.weighings.has(it) }
+    }
+}
 
 export mutation add(
   user: User,
@@ -17,6 +30,15 @@ export mutation add(
   day: Date,
   grams: Weight,
 ) {
+  claim if succeeds { sets_one_day(old db, db, number, day, grams) }
+
+  // It's saved exactly when it should be, so refusing everyone wouldn't pass.
+  spec today = (old db).settings.day_at(old tx.now)
+  spec is_day_free = (old db).bundles.row(number) is some(was)
+    and every it in was.weighings { it.day != day }
+  spec is_in_time = day <= today and today.day_number() - day.day_number() <= 365
+  claim succeeds == (access.is_open_bundle(old db, user, number) and is_day_free and is_in_time)
+
   var bundle = access.bundle_to_change(db, user, number)
   check_day(day, db.settings.day_at(tx.now))
   bundle.weighings = drying.with_weighing(bundle.weighings, Weighing { day, grams })
@@ -44,6 +66,8 @@ export mutation correct(
   day: Date,
   typed: Edit<Weight>,
 ) -> Weight {
+  claim if succeeds { sets_one_day(old db, db, number, day, result) }
+
   var bundle = access.bundle_to_change(db, user, number)
   grams = typed.over(weighing_on(bundle.weighings, day).grams)
   others = drying.without_day(bundle.weighings, day)
@@ -54,6 +78,8 @@ export mutation correct(
 }
 
 export mutation erase(user: User, edit db: State, number: Int, seen: Seen<Weighing>) {
+  claim if succeeds { sets_one_day(old db, db, number, seen.value.day, none) }
+
   var bundle = access.bundle_to_change(db, user, number)
   seen.check_unchanged(weighing_on(bundle.weighings, seen.value.day))
   bundle.weighings = drying.without_day(bundle.weighings, seen.value.day)
