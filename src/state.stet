@@ -81,7 +81,7 @@ pub State is store.Tables
 
 pub fn State.chair_of(self, bundle: Bundle) -> Chair? { @chairs.get(try bundle.chair_id) }
 
-// The rules and the mutations share these two, so only their claims would notice a slip in them.
+// The rules and the mutations share these four, so only their claims would notice a slip in them.
 pub fn State.is_built(self, bundle: Bundle) -> Bool {
   claim result == (bundle.chair_id is some(id) and @chairs.row(id)?.joined is not none)
 
@@ -89,19 +89,59 @@ pub fn State.is_built(self, bundle: Bundle) -> Bool {
 }
 
 pub fn State.has_claims(self, chair_id: Str) -> Bool {
-  claim result or every number: Int { @bundles.row(number)?.chair_id != chair_id }
+  claim result == any number: Int { @bundles.row(number)?.chair_id == chair_id }
 
   @bundles.count_by(it => it.chair, chair_id) > 0
 }
 
 pub fn State.claimed_for(self, chair_id: Str) -> List<Claimed> {
+  // None of the chair's bundles is left out.
+  claim every number: Int {
+    if @bundles.row(number)?.chair_id == chair_id {
+      any it in result { it.number == number }
+    }
+  }
+
+  // Each is the chair's, with the part and the weighings that are saved for it.
+  claim every it in result {
+    @bundles.row(it.number) is some(saved)
+      and saved.chair_id == chair_id
+      and saved.details.part == it.part
+      and saved.weighings == it.weighings
+  }
+
+  // Each comes once, in the order of the tags.
+  claim every i in 1..result.size { result[i - 1].number < result[i].number }
+
   @bundles.all_with_key(it => it.chair, chair_id).to_list().map(((number, bundle)) => {
     Claimed { number, part: bundle.details.part, weighings: bundle.weighings }
   })
 }
 
 pub fn State.is_ready(self, chair_id: Str, chosen: [Part]) -> Bool {
+  claim result
+    == (@has_part(chair_id, :rungs)
+      and every part in chosen { @has_part(chair_id, part) }
+      and @is_all_dry(chair_id, @settings.tolerance))
+
   readiness.is_ready(chosen, @claimed_for(chair_id), @settings.tolerance)
+}
+
+// For claims. These two look at every saved bundle, and use neither the index nor `claimed_for`.
+pub spec fn State.has_part(self, chair_id: Str, part: Part) -> Bool {
+  any number: Int {
+    @bundles.row(number) is some(bundle)
+      and bundle.chair_id == chair_id
+      and bundle.details.part == part
+  }
+}
+
+pub spec fn State.is_all_dry(self, chair_id: Str, tolerance: Tolerance) -> Bool {
+  every number: Int {
+    if @bundles.row(number) is some(bundle) and bundle.chair_id == chair_id {
+      drying.is_dry(bundle.weighings, tolerance)
+    }
+  }
 }
 
 pub const database = saved_state.Database<State>.new()
