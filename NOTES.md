@@ -18,10 +18,12 @@ Drying:
 - A bundle is dry only when its last three weighings, on different days, lie within the chairmaker's tolerance.
 - A bundle has at most one weighing for each day.
 - Nobody enters a weighing for a day that hasn't come.
+- Entering, correcting or erasing a weighing leaves the others as they were.
 
 Chairs:
 - A bundle is claimed for at most one chair, and that chair exists.
 - A chair is joined only when it's ready: it has rungs and each other part that it needs, and every bundle claimed for it is dry.
+- A joining records the day and the tolerance that are in force then, and a built bundle is dry under that tolerance.
 - A bundle built into one chair can't be claimed for another. Nothing else about it changes either.
 - A joined chair is never changed or removed, and gets no more bundles.
 

@@ -1,7 +1,8 @@
 // What each rule in `State.rules` and `State.invariants` tests. Each compares the State before a
 // change with the State after it. A row is none before it's added, and after it's removed.
 import time { Date }
-import ./state { State }
+import ../share/drying
+import ./state { Joining, State }
 
 pub fn bundles_keep_owners(before: State, after: State, user_id: Str) -> Bool {
   after.bundles.all_changes(before.bundles, (_, was, now) => {
@@ -50,6 +51,27 @@ pub fn joins_only_ready(before: State, after: State) -> Bool {
   after.chairs.all_changes(before.chairs, (id, _, now) => {
     chair = now else return true
     chair.joined is none or after.is_ready(id, chair.details.parts)
+  })
+}
+
+pub fn joinings_record(before: State, after: State, in_force: Joining) -> Bool {
+  after.chairs.all_changes(
+    before.chairs,
+    (_, _, now) => now?.joined is none or now?.joined == in_force,
+  )
+}
+
+// Wet wood can get into a joined chair by saving the bundle, or by saving the chair.
+pub fn built_bundles_are_dry(before: State, after: State) -> Bool {
+  saved_bundles_are_dry = after.bundles.all_changes(before.bundles, (_, _, now) => {
+    bundle = now else return true
+    joining = after.chair_of(bundle)?.joined else return true
+    drying.is_dry(bundle.weighings, joining.tolerance)
+  })
+
+  saved_bundles_are_dry and after.chairs.all_changes(before.chairs, (id, _, now) => {
+    joining = now?.joined else return true
+    after.claimed_for(id).all(it => drying.is_dry(it.weighings, joining.tolerance))
   })
 }
 

@@ -144,6 +144,23 @@ pub spec fn State.is_all_dry(self, chair_id: Str, tolerance: Tolerance) -> Bool 
   }
 }
 
+// What's true of a new workshop, and stays true through every change.
+spec fn State.is_valid(self) -> Bool { @has_no_stray_claims() and @has_no_wet_joints() }
+
+pub spec fn State.has_no_stray_claims(self) -> Bool {
+  every number: Int {
+    if @bundles.row(number)?.chair_id is some(id) { @chairs.row(id) is not none }
+  }
+}
+
+pub spec fn State.has_no_wet_joints(self) -> Bool {
+  every id: Text {
+    if @chairs.row(id)?.joined is some(joining) { @is_all_dry(id, joining.tolerance) }
+  }
+}
+
+pub proof fn new_state_is_valid() { claim State {}.is_valid() }
+
 pub const database = saved_state.Database<State>.new()
 
 // Users sign in with an email address that they've shown is theirs. Their session is in a cookie.
@@ -189,9 +206,10 @@ pub State is saved_state.Stored {
     )
     proved require kept_own_work
 
+    today = settings.day_at(tx.now)
     kept_none_ahead = tx.keeps_rule(
       "no weighing is entered for a day that hasn't come",
-      rules.no_weighing_is_ahead(before, after, settings.day_at(tx.now)),
+      rules.no_weighing_is_ahead(before, after, today),
     )
     proved require kept_none_ahead
 
@@ -199,11 +217,23 @@ pub State is saved_state.Stored {
       tx.keeps_rule("a chair is joined only when it's ready", rules.joins_only_ready(before, after))
     proved require kept_only_ready
 
+    kept_joining_true = tx.keeps_rule(
+      "a joining records the day and the tolerance that are in force",
+      rules.joinings_record(before, after, Joining { day: today, tolerance: settings.tolerance }),
+    )
+    proved require kept_joining_true
+
     kept_built = tx.keeps_rule(
       "a joined chair and its bundles never change",
       rules.joined_chairs_stay(before, after) and rules.built_bundles_stay(before, after),
     )
     proved require kept_built
+
+    // The rules look only at the rows that changed. This is about all of them, so it would notice a
+    // hole in rules.stet. The `if` leaves out the tests that break a rule on purpose.
+    if not tx.skips_proof {
+      proved require if before.is_valid() { after.is_valid() }
+    }
   }
 
   // This holds of all the rows, and a new release tests it before it starts.
@@ -213,5 +243,11 @@ pub State is saved_state.Stored {
       rules.claimed_chairs_exist(before, after),
     )
     proved require kept_claims
+
+    kept_built_dry = checks.keeps_rule(
+      "a built bundle is dry under the tolerance that its chair keeps",
+      rules.built_bundles_are_dry(before, after),
+    )
+    proved require kept_built_dry
   }
 }

@@ -1,6 +1,6 @@
 // These tests break each rule in `State.rules` on purpose. The mutations never do, so nothing else
 // would notice if a rule were weakened or removed.
-import ../share/drying { daily, february }
+import ../share/drying { daily, february, Weight }
 
 fn rungs_of(owner_id: Str) -> Bundle {
   Bundle { owner_id, details: BundleDetails { label: "Rungs", wood: "Ash", pieces: 8, note: "" } }
@@ -23,12 +23,16 @@ fn sample_state() -> State {
   })
 
   sample.chairs.insert("done", joined_stool())
-  sample.bundles.insert(3, Bundle { ..rungs_of("ann"), chair_id: "done" })
+  sample.bundles.insert(3, built_rungs([702.0, 701.0, 700.0]))
   sample
 }
 
-fn joined_stool() -> Chair {
-  Chair { ..stool_of("ann"), joined: Joining { day: february(3), tolerance: 2.0 } }
+fn built_rungs(weights: [Weight]) -> Bundle {
+  Bundle { ..rungs_of("ann"), weighings: daily(weights), chair_id: "done" }
+}
+
+fn joined_stool(day: Int = 3, tolerance: Tolerance = 2.0) -> Chair {
+  Chair { ..stool_of("ann"), joined: Joining { day: february(day), tolerance } }
 }
 
 fn set_chair(edit db: State, number: Int, chair_id: Text?) {
@@ -106,4 +110,30 @@ test "a joined chair and its bundles never change" {
   expect not is_allowed("maker", db => set_chair(edit db, 1, "done"))
   expect not is_allowed("maker", db => db.bundles.remove(3))
   expect not is_allowed("maker", db => db.chairs.put("done", stool_of("ann")))
+}
+
+test "a joining records the day and the tolerance that are in force" {
+  expect not is_allowed("maker", db => db.chairs.put("stool", joined_stool(day: each(2, 4))))
+  expect not is_allowed("maker", db => db.chairs.put("stool", joined_stool(tolerance: 2.1)))
+
+  // At midnight UTC, it's still the day before in Hawaii.
+  expect is_allowed("maker", db => {
+    db.settings = Settings { tolerance: 2.1, zone: "Pacific/Honolulu" }
+    db.chairs.put("stool", joined_stool(day: 2, tolerance: 2.1))
+  })
+}
+
+// The other rules would refuse these edits first, so this asks the invariant itself.
+test "a built bundle is dry under the tolerance that its chair keeps" {
+  expect stays_dry(db => { db.settings.tolerance = 0.0 })
+  expect stays_dry(db => db.bundles.put(3, built_rungs([700.0, 701.0, 702.0])))
+  expect not stays_dry(db => db.bundles.put(each(3, 4), built_rungs([702.1, 701.0, 700.0])))
+  expect not stays_dry(db => db.chairs.put(each("done", "stool"), joined_stool(tolerance: 1.9)))
+}
+
+fn stays_dry(make_edit: fn(edit State)) -> Bool {
+  before = sample_state()
+  var after = copy before
+  make_edit(edit after)
+  rules.built_bundles_are_dry(before, after)
 }
