@@ -13,8 +13,10 @@ Who may see and do what:
 - A student can change only their own bundles, with their weighings, and only their own chairs.
 - The chairmaker can change anyone's. Only she sets the tolerance and the other settings, invites people and sees email addresses.
 - A bundle or a chair belongs for good to whoever added it.
+- Only the chairmaker can set someone else's name.
 
 Drying:
+- Each bundle gets a number for its tag, which is never used again.
 - A bundle is dry only when its last three weighings, on different days, lie within the chairmaker's tolerance.
 - A bundle has at most one weighing for each day.
 - Nobody enters a weighing for a day that hasn't come.
@@ -22,6 +24,8 @@ Drying:
 
 Chairs:
 - A bundle is claimed for at most one chair, and that chair exists.
+- A student claims only their own bundles, and only for their own chairs.
+- A claimed bundle has to be released, by its owner or the chairmaker, before it's claimed for another chair or removed.
 - A chair is joined only when it's ready: it has rungs and each other part that it needs, and every bundle claimed for it is dry.
 - A joining records the day and the tolerance that are in force then, and a built bundle is dry under that tolerance.
 - A bundle built into one chair can't be claimed for another. Nothing else about it changes either.
@@ -37,9 +41,8 @@ Chairs:
 - "Today" is the day in the workshop's time zone, which starts as UTC.
 - A bundle needs weighing if it isn't dry, and has never been weighed or was last weighed at least three days ago. The chairmaker can make that 1 to 30 days.
 - The bundle that holds a chair up is the one furthest from dry. Those with under three weighings come first, fewest first, then the one whose last three are furthest apart, and on a tie the lower number.
-- Each bundle gets a number for its tag, which is never used again. Labels needn't differ.
-- A student claims their own bundles for their own chairs. The chairmaker can claim anyone's for any chair, and that chair's owner can then build it in.
-- A claimed bundle has to be released, by its owner or the chairmaker, before it's claimed for another chair or removed.
+- Labels needn't differ.
+- The chairmaker can claim anyone's bundle for any chair, and that chair's owner can then build it in.
 - Removing a chair releases its bundles. So a student can't remove one while it has someone else's.
 - The page asks before it saves a weight that's over a tenth more, or over a third less, than the one before.
 - Everyone can change their own name. The chairmaker's starts as "Chairmaker".

@@ -21,6 +21,40 @@ pub fn changes_only_own(before: State, after: State, user_id: Str) -> Bool {
     and after.chairs.all_old_rows(before.chairs, chair => chair.owner_id == user_id)
 }
 
+// A student may still weigh a bundle of theirs that the chairmaker has claimed for someone else.
+pub fn claims_only_for_own(before: State, after: State, user_id: Str) -> Bool {
+  after.bundles.all_changes(before.bundles, (_, was, now) => {
+    id = now?.chair_id else return true
+    was?.chair_id == id or after.chairs.get(id)?.owner_id == user_id
+  })
+}
+
+// A claim's chair always exists, but a proof starts from any rows at all, so this has to ask.
+pub fn releases_come_first(before: State, after: State) -> Bool {
+  after.bundles.all_changes(before.bundles, (_, was, now) => {
+    id = was?.chair_id else return true
+    if not before.chairs.has(id) { return true }
+    now is some(bundle) and (bundle.chair_id is none or bundle.chair_id == id)
+  })
+}
+
+// Every number that has ever been used is at most `last_number`, by the invariant below. So one
+// that's past it is new, even if the others' bundles have been removed.
+pub fn new_numbers_are_fresh(before: State, after: State) -> Bool {
+  after.bundles.all_changes(
+    before.bundles,
+    (number, was, _) => was is not none or number > before.last_number,
+  )
+}
+
+pub fn numbers_are_counted(before: State, after: State) -> Bool {
+  after.last_number >= before.last_number
+    and after.bundles.all_changes(
+      before.bundles,
+      (number, was, _) => was is not none or number <= after.last_number,
+    )
+}
+
 // A move to a time zone further west can leave an old weighing ahead of today, so this tests only
 // the days that are new.
 pub fn no_weighing_is_ahead(before: State, after: State, today: Date) -> Bool {

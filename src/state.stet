@@ -145,15 +145,21 @@ pub spec fn State.is_all_dry(self, chair_id: Str, tolerance: Tolerance) -> Bool 
 }
 
 // What's true of a new workshop, and stays true through every change.
-spec fn State.is_valid(self) -> Bool { @has_no_stray_claims() and @has_no_wet_joints() }
+spec fn State.is_valid(self) -> Bool {
+  @has_no_stray_claims() and @has_no_wet_joints() and @has_no_uncounted_tags()
+}
 
-pub spec fn State.has_no_stray_claims(self) -> Bool {
+spec fn State.has_no_uncounted_tags(self) -> Bool {
+  every number: Int { @bundles.row(number) is none or number <= @last_number }
+}
+
+spec fn State.has_no_stray_claims(self) -> Bool {
   every number: Int {
     if @bundles.row(number)?.chair_id is some(id) { @chairs.row(id) is not none }
   }
 }
 
-pub spec fn State.has_no_wet_joints(self) -> Bool {
+spec fn State.has_no_wet_joints(self) -> Bool {
   every id: Text {
     if @chairs.row(id)?.joined is some(joining) { @is_all_dry(id, joining.tolerance) }
   }
@@ -185,7 +191,11 @@ pub State is saved_state.Stored {
     is_chairmaker = tx.role >= Role.chairmaker.rank()
 
     only_own_name = names.all_changes(before.names, (member_id, _, _) => member_id == tx.user_id)
-    tx.guard_rule("only the chairmaker can set someone else's name", only_own_name or is_chairmaker)
+    kept_names = tx.keeps_rule(
+      "only the chairmaker can set someone else's name",
+      only_own_name or is_chairmaker,
+    )
+    proved require kept_names
 
     kept_settings = tx.keeps_rule(
       "only the chairmaker changes the settings",
@@ -205,6 +215,24 @@ pub State is saved_state.Stored {
       is_chairmaker or rules.changes_only_own(before, after, tx.user_id),
     )
     proved require kept_own_work
+
+    kept_own_chairs = tx.keeps_rule(
+      "a student claims bundles only for their own chairs",
+      is_chairmaker or rules.claims_only_for_own(before, after, tx.user_id),
+    )
+    proved require kept_own_chairs
+
+    kept_released_first = tx.keeps_rule(
+      "a claimed bundle is released before it's moved or removed",
+      rules.releases_come_first(before, after),
+    )
+    proved require kept_released_first
+
+    kept_fresh_numbers = tx.keeps_rule(
+      "a tag's number is never used again",
+      rules.new_numbers_are_fresh(before, after),
+    )
+    proved require kept_fresh_numbers
 
     today = settings.day_at(tx.now)
     kept_none_ahead = tx.keeps_rule(
@@ -249,5 +277,11 @@ pub State is saved_state.Stored {
       rules.built_bundles_are_dry(before, after),
     )
     proved require kept_built_dry
+
+    kept_numbers_counted = checks.keeps_rule(
+      "no tag's number is past the last that was given out",
+      rules.numbers_are_counted(before, after),
+    )
+    proved require kept_numbers_counted
   }
 }

@@ -11,9 +11,9 @@ fn stool_of(owner_id: Str) -> Chair {
 }
 
 // Ann has bundle 1, which is free, and a stool whose rungs, bundle 2, are dry. Her bundle 3 is
-// built into a chair that's "done".
+// built into a chair that's "done", and bundle 4 has been removed. Bo has a bench.
 fn sample_state() -> State {
-  var sample = State {}
+  var sample = State { last_number: 4 }
   sample.bundles.insert(1, rungs_of("ann"))
   sample.chairs.insert("stool", stool_of("ann"))
   sample.bundles.insert(2, Bundle {
@@ -22,6 +22,7 @@ fn sample_state() -> State {
     chair_id: "stool",
   })
 
+  sample.chairs.insert("bench", stool_of("bo"))
   sample.chairs.insert("done", joined_stool())
   sample.bundles.insert(3, built_rungs([702.0, 701.0, 700.0]))
   sample
@@ -33,6 +34,11 @@ fn built_rungs(weights: [Weight]) -> Bundle {
 
 fn joined_stool(day: Int = 3, tolerance: Tolerance = 2.0) -> Chair {
   Chair { ..stool_of("ann"), joined: Joining { day: february(day), tolerance } }
+}
+
+fn add_next(edit db: State, bundle: Bundle) {
+  db.last_number += 1
+  db.bundles.put(db.last_number, bundle)
 }
 
 fn set_chair(edit db: State, number: Int, chair_id: Text?) {
@@ -58,8 +64,8 @@ test "only the chairmaker can set someone else's name" {
 }
 
 test "a bundle belongs for good to whoever added it" {
-  expect is_allowed("ann", db => db.bundles.put(9, rungs_of("ann")))
-  expect not is_allowed("bo", db => db.bundles.put(9, rungs_of("ann")))
+  expect is_allowed("ann", db => add_next(edit db, rungs_of("ann")))
+  expect not is_allowed("bo", db => add_next(edit db, rungs_of("ann")))
   expect not is_allowed(each("ann", "bo"), db => db.bundles.put(1, rungs_of("bo")))
 }
 
@@ -91,8 +97,33 @@ test "a chair keeps its owner, and no other student changes it" {
 
 test "a claimed bundle's chair exists" {
   expect is_allowed("ann", db => set_chair(edit db, 1, "stool"))
-  expect not is_allowed("ann", db => set_chair(edit db, 1, "throne"))
+  expect not is_allowed(each("ann", "maker"), db => set_chair(edit db, 1, "throne"))
   expect not is_allowed("ann", db => db.chairs.remove("stool"))
+}
+
+test "a student claims bundles only for their own chairs" {
+  expect not is_allowed("ann", db => set_chair(edit db, 1, "bench"))
+  expect not is_allowed("bo", db => add_next(edit db, Bundle {
+    ..rungs_of("bo"),
+    chair_id: "stool",
+  }))
+
+  expect is_allowed("maker", db => set_chair(edit db, 1, "bench"))
+}
+
+test "a claimed bundle is released before it's moved or removed" {
+  expect is_allowed("ann", db => set_chair(edit db, 2, none))
+  expect is_allowed("ann", db => db.bundles.remove(1))
+  expect not is_allowed("maker", db => set_chair(edit db, 2, "bench"))
+  expect not is_allowed("maker", db => db.bundles.remove(2))
+}
+
+test "a tag's number is never used again" {
+  expect not is_allowed("ann", db => db.bundles.put(4, rungs_of("ann")))
+
+  // Either of these would let a later bundle take a number that has been used.
+  expect not is_allowed("ann", db => db.bundles.put(5, rungs_of("ann")))
+  expect not is_allowed("maker", db => { db.last_number = 3 })
 }
 
 test "a chair is joined only when it's ready" {
