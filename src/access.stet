@@ -58,6 +58,11 @@ pub fn chair(db: State, _user: User, id: Str) -> Chair {
   db.chairs.get(id) else fail calls.not_found("That chair has been removed.")
 }
 
+// For claims: whether there's such a chair, the user has a say in it, and it isn't joined.
+pub spec fn is_open_chair(db: State, user: User, id: Str) -> Bool {
+  db.chairs.row(id) is some(saved) and has_a_say(user, saved.owner_id) and saved.joined is none
+}
+
 pub fn chair_to_change(db: State, user: User, id: Str) -> Chair {
   saved = chair(db, user, id)
   if not may_change(user, saved.owner_id) {

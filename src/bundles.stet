@@ -23,6 +23,19 @@ pub data Bundle {
   is_built: Bool,
 }
 
+// For claims: whether this is a saved bundle as it stands, judged under the right tolerance.
+pub spec fn Bundle.is_true_to(self, db: State, user: User) -> Bool {
+  saved = db.bundles.row(@number) else return false
+  chair = if saved.chair_id is some(id) { db.chairs.row(id) } else { none }
+  @details == saved.details
+    and @weighings == saved.weighings
+    and @tolerance == (chair?.joined?.tolerance else db.settings.tolerance)
+    and @stage == drying.stage(saved.weighings, @tolerance)
+    and @is_built == (chair?.joined is not none)
+    and @may_change == access.is_open_bundle(db, user, @number)
+    and @chair?.id == if chair is none { none } else { saved.chair_id }
+}
+
 fn shown(db: State, user: User, number: Int, saved: state.Bundle) -> Bundle {
   tolerance = db.chair_of(saved)?.joined?.tolerance else db.settings.tolerance
   Bundle {
@@ -43,10 +56,23 @@ fn chair_name(db: State, saved: state.Bundle) -> ChairName? {
 }
 
 export query list(user: User, db: State) -> List<Bundle> {
+  claim succeeds and every it in result { it.is_true_to(db, user) }
+
+  // Every bundle is listed, once.
+  claim succeeds
+    and result.map(it => it.number) == db.bundles.entries().map(((number, _)) => number)
+
   access.all_bundles(db, user).map(((number, saved)) => shown(db, user, number, saved))
 }
 
 export query one(user: User, db: State, number: Int) -> Bundle {
+  claim succeeds == (db.bundles.row(number) is not none)
+  claim if succeeds { result.number == number and result.is_true_to(db, user) }
+
+  // Whatever the chairmaker does to the tolerance, no finished chair is said to have wet wood in
+  // it.
+  claim if succeeds and db.is_valid() and result.is_built { result.stage is :dry }
+
   shown(db, user, number, access.bundle(db, user, number))
 }
 

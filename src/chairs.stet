@@ -33,7 +33,42 @@ pub fn plan(db: State, id: Str, saved: state.Chair) -> Plan {
   Plan { id, details: saved.details, numbers: db.claimed_for(id).map(it => it.number) }
 }
 
+// For claims: whether this is a saved chair as it stands.
+spec fn Chair.is_true_to(self, db: State, user: User) -> Bool {
+  saved = db.chairs.row(@id) else return false
+  tolerance = saved.joined?.tolerance else db.settings.tolerance
+  @details == saved.details
+    and @may_change == access.is_open_chair(db, user, @id)
+    and @bundles.map(it => it.number) == db.claimed_for(@id).map(it => it.number)
+    and every it in @bundles { it.is_true_to(db, user) }
+    and every part: Part {
+      @missing.has(part)
+        == ((part is :rungs or saved.details.parts.has(part)) and not db.has_part(@id, part))
+    }
+    and match @holdup {
+      some(it) => it.is_true_to(db, user) and it.chair?.id == @id and it.stage is not :dry
+      none => db.is_all_dry(@id, tolerance)
+    }
+    and match @status {
+      :joined(day) => saved.joined?.day == day
+      :ready => saved.joined is none and db.is_ready(@id, saved.details.parts)
+      :waiting => saved.joined is none and not db.is_ready(@id, saved.details.parts)
+    }
+}
+
 fn shown(db: State, user: User, id: Str, saved: state.Chair) -> Chair {
+  proved require db.chairs.row(id) == saved
+  claim succeeds and result.id == id and result.is_true_to(db, user)
+
+  // Nobody is kept waiting without a reason, or told to go ahead beside a bundle that's shown wet.
+  claim if succeeds and result.status is :waiting {
+    result.holdup is not none or not result.missing.is_empty()
+  }
+
+  claim if succeeds and result.status is :ready {
+    every it in result.bundles { it.stage is :dry }
+  }
+
   (claimed, chosen) = (db.claimed_for(id), saved.details.parts)
   tolerance = saved.joined?.tolerance else db.settings.tolerance
   Chair {
@@ -55,10 +90,16 @@ fn status_of(db: State, id: Str, saved: state.Chair) -> Status {
 }
 
 export query list(user: User, db: State) -> List<Chair> {
+  claim succeeds and every it in result { it.is_true_to(db, user) }
+  claim succeeds and result.map(it => it.id) == db.chairs.entries().map(((id, _)) => id)
+
   access.all_chairs(db, user).map(((id, saved)) => shown(db, user, id, saved))
 }
 
 export query one(user: User, db: State, id: Text) -> Chair {
+  claim succeeds == (db.chairs.row(id) is not none)
+  claim if succeeds { result.id == id and result.is_true_to(db, user) }
+
   shown(db, user, id, access.chair(db, user, id))
 }
 

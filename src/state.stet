@@ -145,7 +145,7 @@ pub spec fn State.is_all_dry(self, chair_id: Str, tolerance: Tolerance) -> Bool 
 }
 
 // What's true of a new workshop, and stays true through every change.
-spec fn State.is_valid(self) -> Bool {
+pub spec fn State.is_valid(self) -> Bool {
   @has_no_stray_claims() and @has_no_wet_joints() and @has_no_uncounted_tags()
 }
 
