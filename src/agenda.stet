@@ -1,6 +1,8 @@
 // What needs weighing, and when.
 import time { Date }
 import server/backend { Now, User }
+import ../share/drying
+import ./access
 import ./bundles { Bundle }
 import ./state { DaysBetween, State }
 
@@ -32,15 +34,76 @@ fn days_left(bundle: Bundle, days_between: DaysBetween, today: Date) -> Int? {
   last.day.day_number() + days_between - today.day_number()
 }
 
-export query for_today(user: User, db: State, now: Now) -> Agenda {
-  (day, rack) = (db.settings.day_at(now), bundles.list(user, db))
-  var all_due = List<Due>()
-  for bundle in rack {
-    days = days_left(bundle, db.settings.days_between, day) else continue
-    all_due.push(Due { bundle, days_left: days })
+// The bundles that need more weighing, the most overdue first.
+fn by_deadline(rack: [Bundle], days_between: DaysBetween, today: Date) -> List<Due> {
+  claim every bundle in rack {
+    bundle.stage is :dry or any it in result { it.bundle.number == bundle.number }
   }
 
+  claim every it in result {
+    rack.has(it.bundle) and days_left(it.bundle, days_between, today) == it.days_left
+  }
+
+  claim is_most_overdue_first(result)
+
+  var all_due =
+    rack.filter_map(bundle => Due { bundle, days_left: try days_left(bundle, days_between, today) })
   all_due.sort_by(it => it.days_left)
+  all_due
+}
+
+export query for_today(user: User, db: State, now: Now) -> Agenda {
+  spec today = db.settings.day_at(now)
+  claim succeeds and result.day == today
+  claim if succeeds and db.is_valid() { lists_just(result.to_weigh, :to_weigh, db, user, today) }
+  claim if succeeds and db.is_valid() { lists_just(result.coming_up, :coming_up, db, user, today) }
+  claim if succeeds and db.is_valid() {
+    lists_just(result.for_others, :for_others, db, user, today)
+  }
+
+  claim succeeds
+    and is_most_overdue_first(result.to_weigh)
+    and is_most_overdue_first(result.coming_up)
+    and is_most_overdue_first(result.for_others)
+  claim succeeds and every it in result.weighed { it.is_true_to(db, user) }
+  claim succeeds and every number: Int {
+    (any it in result.weighed { it.number == number })
+      == (access.is_open_bundle(db, user, number) and has_weighing(db, number, today))
+  }
+
+  // A wet bundle never drops out of its owner's sight.
+  claim if succeeds and db.is_valid() {
+    every number: Int {
+      if is_wet(db, number) and db.bundles.row(number)?.owner_id == user.id {
+        any it in result.to_weigh { it.bundle.number == number }
+          or any it in result.coming_up { it.bundle.number == number }
+          or any it in result.weighed { it.number == number }
+      }
+    }
+  }
+
+  (day, rack) = (db.settings.day_at(now), bundles.list(user, db))
+  all_due = by_deadline(rack, db.settings.days_between, day)
+  prove every it in all_due {
+    it.bundle.is_true_to(db, user) and it.days_left == days_to_go(db, it.bundle.number, today)
+  }
+
+  prove if db.is_valid() {
+    every it in rack { (it.stage is :dry) == not is_wet(db, it.number) }
+  }
+
+  prove if db.is_valid() {
+    every it in all_due { is_wet(db, it.bundle.number) }
+  }
+
+  prove if db.is_valid() {
+    every number: Int {
+      if is_wet(db, number) {
+        any it in all_due { it.bundle.number == number }
+      }
+    }
+  }
+
   Agenda {
     day,
     to_weigh: all_due.filter(it => it.bundle.may_change and it.days_left <= 0),
@@ -53,3 +116,54 @@ export query for_today(user: User, db: State, now: Now) -> Agenda {
 }
 
 fn was_weighed_on(bundle: Bundle, day: Date) -> Bool { bundle.weighings.any(it => it.day == day) }
+
+// ## What belongs on each list, for the claims above. These read only the saved rows.
+
+type Heading = to_weigh | coming_up | for_others
+
+// Returns none for a bundle that's on none of those three lists.
+spec fn heading_for(db: State, user: User, number: Int, today: Date) -> Heading? {
+  saved = db.bundles.row(number) else return none
+  if not is_wet(db, number) { return none }
+  is_due = days_to_go(db, number, today) <= 0
+  if not access.has_a_say(user, saved.owner_id) {
+    return if is_due { :for_others } else { none }
+  }
+
+  if is_due { :to_weigh } else if has_weighing(db, number, today) { none } else { :coming_up }
+}
+
+spec fn is_wet(db: State, number: Int) -> Bool {
+  db.bundles.row(number) is some(saved)
+    and not db.is_built(saved)
+    and not drying.is_dry(saved.weighings, db.settings.tolerance)
+}
+
+spec fn days_to_go(db: State, number: Int, today: Date) -> Int {
+  last = db.bundles.row(number)?.weighings.last() else return 0
+  db.settings.days_between - (today.day_number() - last.day.day_number())
+}
+
+spec fn has_weighing(db: State, number: Int, day: Date) -> Bool {
+  db.bundles.row(number) is some(saved) and any it in saved.weighings { it.day == day }
+}
+
+// Whether `listed` has all the bundles that belong under `heading` and no others.
+spec fn lists_just(listed: [Due], heading: Heading, db: State, user: User, today: Date) -> Bool {
+  every it in listed {
+    heading_for(db, user, it.bundle.number, today) == heading
+      and it.bundle.is_true_to(db, user)
+      and it.days_left == days_to_go(db, it.bundle.number, today)
+  }
+    and every number: Int {
+      if heading_for(db, user, number, today) == heading {
+        any it in listed { it.bundle.number == number }
+      }
+    }
+}
+
+spec fn is_most_overdue_first(listed: [Due]) -> Bool {
+  every i in 0..listed.size {
+    every j in i..listed.size { listed[i].days_left <= listed[j].days_left }
+  }
+}

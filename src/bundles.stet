@@ -59,6 +59,10 @@ export query list(user: User, db: State) -> List<Bundle> {
   claim succeeds and every it in result { it.is_true_to(db, user) }
 
   // Every bundle is listed, once.
+  claim succeeds and every number: Int {
+    db.bundles.row(number) is none or any it in result { it.number == number }
+  }
+
   claim succeeds
     and result.map(it => it.number) == db.bundles.entries().map(((number, _)) => number)
 
