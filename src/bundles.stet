@@ -82,12 +82,21 @@ export query one(user: User, db: State, number: Int) -> Bundle {
 
 // Returns the number to write on the bundle's tag.
 export mutation add(edit db: State, edit tx: Tx, details: Details) -> Int {
+  // It starts with no weighings and no chair.
+  claim succeeds and db.bundles.row(result) == state.Bundle { owner_id: tx.user_id, details }
+  claim succeeds and db.bundles.differs_only_at(old db.bundles, result)
+
   db.last_number += 1
   db.bundles.insert(db.last_number, state.Bundle { owner_id: tx.user_id, details })
   db.last_number
 }
 
 export mutation update(user: User, edit db: State, number: Int, typed: Edit<Details>) -> Details {
+  claim if succeeds {
+    (old db).bundles.row(number) is some(was)
+      and db.differs_by_bundle(old db, number, state.Bundle { ..was, details: result })
+  }
+
   var saved = access.bundle_to_change(db, user, number)
   saved.details = typed.over(saved.details)
   db.bundles.put(number, saved)
@@ -98,6 +107,8 @@ export mutation update(user: User, edit db: State, number: Int, typed: Edit<Deta
 pub data Entry { number: Int, details: Details, weighings: List<Weighing> }
 
 export mutation remove(user: User, edit db: State, seen: Seen<Entry>) {
+  claim if succeeds { db.differs_by_bundle(old db, seen.value.number, none) }
+
   number = seen.value.number
   saved = access.bundle_to_change(db, user, number)
   seen.check_unchanged(Entry { number, details: saved.details, weighings: saved.weighings })

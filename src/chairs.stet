@@ -110,6 +110,11 @@ export mutation add(edit db: State, edit tx: Tx, details: Details) -> Text {
 }
 
 export mutation update(user: User, edit db: State, id: Text, typed: Edit<Details>) -> Details {
+  claim if succeeds {
+    (old db).chairs.row(id) is some(was)
+      and db.differs_by_chair(old db, id, state.Chair { ..was, details: result })
+  }
+
   var saved = access.chair_to_change(db, user, id)
   saved.details = typed.over(saved.details)
   db.chairs.put(id, saved)
@@ -118,6 +123,12 @@ export mutation update(user: User, edit db: State, id: Text, typed: Edit<Details
 
 // Its bundles stay on the rack, free for another chair.
 export mutation remove(user: User, edit db: State, seen: Seen<Plan>) {
+  claim if succeeds {
+    every number: Int {
+      db.bundles.row(number)?.weighings == (old db).bundles.row(number)?.weighings
+    }
+  }
+
   id = seen.value.id
   current = plan(db, id, access.chair_to_change(db, user, id))
   seen.check_unchanged(current)

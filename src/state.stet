@@ -144,6 +144,19 @@ pub spec fn State.is_all_dry(self, chair_id: Str, tolerance: Tolerance) -> Bool 
   }
 }
 
+// For claims: whether this is `before` with one bundle replaced, or removed if `bundle` is none.
+pub spec fn State.differs_by_bundle(self, before: State, number: Int, bundle: Bundle?) -> Bool {
+  identical(self, State { ..before, bundles: @bundles })
+    and @bundles.differs_only_at(before.bundles, number)
+    and @bundles.row(number) == bundle
+}
+
+pub spec fn State.differs_by_chair(self, before: State, id: Str, chair: Chair) -> Bool {
+  identical(self, State { ..before, chairs: @chairs })
+    and @chairs.differs_only_at(before.chairs, id)
+    and @chairs.row(id) == chair
+}
+
 // What's true of a new workshop, and stays true through every change.
 pub spec fn State.is_valid(self) -> Bool {
   @has_no_stray_claims() and @has_no_wet_joints() and @has_no_uncounted_tags()

@@ -14,9 +14,7 @@ const max_days_late = 365
 spec fn sets_one_day(before: State, after: State, number: Int, day: Date, grams: Weight?) -> Bool {
   was = before.bundles.row(number) else return false
   now = after.bundles.row(number) else return false
-  identical(after, State { ..before, bundles: after.bundles })
-    and after.bundles.differs_only_at(before.bundles, number)
-    and now == Bundle { ..was, weighings: now.weighings }
+  after.differs_by_bundle(before, number, Bundle { ..was, weighings: now.weighings })
     and every it: Weighing {
       now.weighings.has(it) == if it.day == day { it.grams == grams } else { was.weighings.has(it) }
     }
