@@ -60,6 +60,21 @@ pub fn latest(weighings: [Weighing], count: Size) -> [Weighing] {
 
 // The heaviest of the last three weighings less the lightest, or none until there are three.
 pub fn spread(weighings: [Weighing]) -> Grams? {
+  spec count = weighings.size
+  claim (result is none) == (count < 3)
+  claim if result is some(apart) {
+    every i in count - 3..count {
+      every j in count - 3..count {
+        weighings[i].grams.units - weighings[j].grams.units <= apart.units
+      }
+    }
+      and any i in count - 3..count {
+        any j in count - 3..count {
+          weighings[i].grams.units - weighings[j].grams.units == apart.units
+        }
+      }
+  }
+
   [a, b, c] = latest(weighings, 3) else return none
   heaviest = max(a.grams.units, max(b.grams.units, c.grams.units))
   lightest = min(a.grams.units, min(b.grams.units, c.grams.units))

@@ -60,6 +60,9 @@ fn shown(db: State, user: User, id: Str, saved: state.Chair) -> Chair {
   proved require db.chairs.row(id) == saved
   claim succeeds and result.id == id and result.is_true_to(db, user)
 
+  spec in_force = saved.joined?.tolerance else db.settings.tolerance
+  claim succeeds and result.holdup?.number == readiness.holdup(db.claimed_for(id), in_force)
+
   // Nobody is kept waiting without a reason, or told to go ahead beside a bundle that's shown wet.
   claim if succeeds and result.status is :waiting {
     result.holdup is not none or not result.missing.is_empty()

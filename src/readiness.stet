@@ -30,8 +30,27 @@ pub fn holdup(claimed: [Claimed], tolerance: Tolerance) -> Int? {
     }
   }
 
+  // No other wet bundle is further from dry.
+  claim if result is some(number) {
+    any named in claimed {
+      named.number == number and every other in claimed {
+        drying.is_dry(other.weighings, tolerance) or not is_greener(other, named)
+      }
+    }
+  }
+
   wet = claimed.filter(it => not drying.is_dry(it.weighings, tolerance))
   wet.min_by(it => (progress(it.weighings), it.number))?.number
+}
+
+// For that claim: the order that NOTES.md gives.
+spec fn is_greener(a: Claimed, b: Claimed) -> Bool {
+  match (drying.spread(a.weighings), drying.spread(b.weighings)) {
+    (some(a_apart), some(b_apart)) =>
+      a_apart > b_apart or (a_apart == b_apart and a.number < b.number)
+    else => a.weighings.size < b.weighings.size
+      or (a.weighings.size == b.weighings.size and a.number < b.number)
+  }
 }
 
 // Sorts from the greenest to the driest: by weighings until there are three, and then by spread.
