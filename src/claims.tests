@@ -4,7 +4,7 @@ import server/scenarios
 import ./account { chairmaker }
 import ./bundles { add_bundle, remove_bundle }
 import ./chairs { add_chair }
-import ./main { play }
+import ./main { play, race_rounds }
 import ./people { student }
 
 with scenarios
@@ -40,15 +40,25 @@ test "a claimed bundle has to be released before it moves or is removed" {
 }
 
 test "of four chairs that race for one bundle, one gets it" {
+  set_time_limit(2m)
   play(() => {
     ann = student("Ann")
-    (rungs, ids) =
-      (add_bundle(ann, "Rungs"), ["A", "B", "C", "D"].map(name => add_chair(ann, name)))
+    ids = ["A", "B", "C", "D"].map(name => add_chair(ann, name))
+    numbers = List.filled_by(race_rounds(), _ => add_bundle(ann, "Rungs"))
     clients = [copy ann, chairmaker()]
     simulate(only: [], () => {
-      replies = tasks.map_index(4, i => clients[i % 2].post_call(Server.claims.add(ids[i], rungs)))
-      expect replies.count(reply => reply.status() == 200) == 1
-      expect ann.send(Server.chairs.list()).sum(chair => chair.bundles.size) == 1
+      for round, rungs in numbers {
+        replies = tasks.map_index(
+          4,
+          i => clients[(i + round) % 2].post_call(Server.claims.add(ids[i], rungs)),
+        )
+        expect replies.count(reply => reply.status() == 200) == 1
+        expect replies.count(reply => reply.contains("is already claimed for")) == 3
+        winner = replies.find_where(reply => reply.status() == 200) else panic("one has won")
+        expect ann.send(Server.bundles.one(rungs)).chair?.id == ids[winner]
+      }
+
+      expect ann.send(Server.chairs.list()).sum(chair => chair.bundles.size) == numbers.size
     })
   })
 }

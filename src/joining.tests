@@ -5,7 +5,7 @@ import ../share/drying { february, Weighing }
 import ./account { chairmaker }
 import ./bundles { add_bundle, ash, remove_bundle }
 import ./chairs { add_chair, add_dry_bundle, seen_plan }
-import ./main { play }
+import ./main { play, race_rounds }
 import ./people { student }
 import ./weighings { weigh }
 import ./workshop { change_settings }
@@ -94,19 +94,38 @@ test "a joined chair stays as it is, even if the tolerance is tightened" {
 }
 
 test "if a joining races a wet weighing and a release, exactly one side wins" {
+  set_time_limit(2m)
   play(() => {
     ann = student("Ann")
-    stool = ready_stool(ann)
-    racing = [
-      Server.joining.join(seen_plan(ann, stool)),
-      Server.weighings.add(1, february(27), 750.0),
-      Server.claims.release(stool, 1),
-    ]
-    simulate(only: [], () => {
-      won = tasks.map_index(3, i => ann.post_call(racing[i]).status() == 200)
-      expect won == [true, false, false] or won == [false, true, true]
-    })
+    stools = List.filled_by(race_rounds(), _ => ready_stool(ann))
+    joined = simulate(
+      only: [],
+      () => List.filled_by(stools.size, round => joining_wins(ann, stools[round], round)),
+    )
+
+    // If the same side always won, only half of this would have been tried.
+    expect joined.size == 1 or (joined.has(true) and joined.has(false))
   })
+}
+
+fn joining_wins(ann: TestClient, stool: Str, round: Int) -> Bool {
+  seen = seen_plan(ann, stool)
+  rungs = seen.value.numbers[0]
+  racing = [
+    Server.joining.join(seen),
+    Server.weighings.add(rungs, february(27), 750.0),
+    Server.claims.release(stool, rungs),
+  ]
+  statuses = tasks.map_index(3, i => ann.post_call(racing[(i + round) % 3]).status())
+  in_order = List.filled_by(3, i => statuses[(i - round).floor_mod(3)])
+  bundle = ann.send(Server.bundles.one(rungs))
+  if bundle.is_built {
+    expect in_order == [200, 400, 400] and bundle.weighings.size == 3
+  } else {
+    expect in_order == [400, 200, 200] and bundle.weighings.size == 4 and bundle.chair is none
+  }
+
+  bundle.is_built
 }
 
 test "a student marks a chair as joined, while another can only watch" with test_tabs {

@@ -2,6 +2,10 @@
 import server/scenarios
 import ./people { student }  // so that stet eval has it
 
+// The gate tries few orders of a scene's tasks, and fewer the longer it is. So each race is run
+// both once, and many times over in one scene, with its callers taking turns to start first.
+pub fn race_rounds() -> Int { each(1, 40) }
+
 // Starts the server and runs a scene.
 pub fn play(scene: fn()) {
   settings: [Str] = [

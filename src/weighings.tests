@@ -5,7 +5,7 @@ import server/scenarios { TestClient, wait }
 import ../share/drying { february }
 import ./account { chairmaker }
 import ./bundles { add_bundle }
-import ./main { play }
+import ./main { play, race_rounds }
 import ./people { student }
 import ./workshop { change_settings }
 
@@ -89,18 +89,45 @@ test "a screen that's behind can't overwrite or erase a correction" {
 }
 
 test "of three weighings that race for one day, one is kept" {
+  set_time_limit(2m)
   play(() => {
     ann = student("Ann")
-    rungs = add_bundle(ann, "Rungs")
+    numbers = List.filled_by(race_rounds(), _ => add_bundle(ann, "Rungs"))
     clients = [copy ann, chairmaker(), chairmaker()]
+    weights: [Weight] = [700.0, 701.0, 702.0]
     simulate(only: [], () => {
-      replies = tasks.map_index(
-        3,
-        i => clients[i].post_call(Server.weighings.add(rungs, february(28), 700.0)),
-      )
-      expect replies.count(reply => reply.status() == 200) == 1
-      expect replies.count(reply => reply.contains("already has a weighing for that day")) == 2
-      expect weights_of(ann, rungs) == ["700.0"]
+      for round, rungs in numbers {
+        replies = tasks.map_index(
+          3,
+          i => clients[(i + round) % 3].post_call(
+            Server.weighings.add(rungs, february(28), weights[i])
+          ),
+        )
+        expect replies.count(reply => reply.status() == 200) == 1
+        expect replies.count(reply => reply.contains("already has a weighing for that day")) == 2
+        winner = replies.find_where(reply => reply.status() == 200) else panic("one has won")
+        expect weights_of(ann, rungs) == ["{weights[winner]}"]
+      }
+    })
+  })
+}
+
+test "weighings for different days that are entered at once are all kept" {
+  set_time_limit(2m)
+  play(() => {
+    ann = student("Ann")
+    numbers = List.filled_by(race_rounds(), _ => add_bundle(ann, "Rungs"))
+    clients = [copy ann, chairmaker(), chairmaker()]
+    weights: [Weight] = [702.0, 701.0, 700.0]
+    simulate(only: [], () => {
+      for round, rungs in numbers {
+        _ = tasks.map_index(3, i => {
+          turn = (i + round) % 3
+          clients[i].send(Server.weighings.add(rungs, february(turn + 1), weights[turn]))
+        })
+
+        expect weights_of(ann, rungs) == ["702.0", "701.0", "700.0"]
+      }
     })
   })
 }
