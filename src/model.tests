@@ -1,0 +1,158 @@
+// A slow, plain workshop, written from NOTES.md. It shares no code with the server, so don't have
+// it call any. Days count from March 1, 2027, and weights are in tenths of a gram.
+import ../share/parts { Part }
+
+pub type Person = ann | bo | maker
+
+// A bundle's number is its position plus one. What's removed stays in its list.
+pub data ModelBundle {
+  owner: Person,
+  part: Part,
+  weights: Map<Int, Int> = Map(),  // by day
+  chair: Int? = none,
+  is_removed: Bool = false,
+}
+
+pub data ModelChair {
+  owner: Person,
+  parts: List<Part>,
+  joined_on: Int? = none,
+  kept_tolerance: Int? = none,
+  is_removed: Bool = false,
+}
+
+pub data Model {
+  bundles: List<ModelBundle> = [],
+  chairs: List<ModelChair> = [],
+  tolerance: Int = 20,
+  days_between: Int = 3,
+  today: Int = 0,
+}
+
+// Bundles and chairs are given by their positions.
+pub type Action =
+  | label(part: Part)
+  | weigh(bundle: Int, day: Int, tenths: Int)
+  | correct(bundle: Int, day: Int, tenths: Int)
+  | erase(bundle: Int, day: Int)
+  | remove_bundle(bundle: Int)
+  | start_chair(parts: List<Part>)
+  | claim_for(bundle: Int, chair: Int)
+  | release(bundle: Int, chair: Int)
+  | join(chair: Int)
+  | remove_chair(chair: Int)
+  | configure(tolerance: Int, days_between: Int)
+
+pub fn Model.allows(self, who: Person, action: Action) -> Bool {
+  match action {
+    :label(_) | :start_chair(_) => true
+    :weigh(at, day, _) =>
+      @may_change(who, at) and day <= @today and not @bundles[at].weights.has(day)
+    :correct(at, day, _) | :erase(at, day) => @may_change(who, at) and @bundles[at].weights.has(day)
+    :remove_bundle(at) => @is_free(who, at)
+    :claim_for(at, chair) => @is_free(who, at) and @may_change_chair(who, chair)
+    :release(at, chair) => @may_change(who, at) and @bundles[at].chair == chair
+    :join(chair) => @may_change_chair(who, chair) and @is_ready(chair)
+    :remove_chair(chair) =>
+      @may_change_chair(who, chair) and @claimed(chair).all(at => @may_change(who, at))
+    :configure(_, _) => who is :maker
+  }
+}
+
+pub fn Model.apply(edit self, who: Person, action: Action) {
+  match action {
+    :label(part) => @bundles.push(ModelBundle { owner: who, part })
+    :weigh(at, day, tenths) | :correct(at, day, tenths) => @bundles[at].weights[day] = tenths
+    :erase(at, day) => @bundles[at].weights.retain((other, _) => other != day)
+    :remove_bundle(at) => @bundles[at].is_removed = true
+    :start_chair(parts) => @chairs.push(ModelChair { owner: who, parts })
+    :claim_for(at, chair) => @bundles[at].chair = chair
+    :release(at, _) => @bundles[at].chair = none
+    :join(chair) => {
+      @chairs[chair].joined_on = @today
+      @chairs[chair].kept_tolerance = @tolerance
+    }
+    :remove_chair(chair) => {
+      for at in @claimed(chair) { @bundles[at].chair = none }
+      @chairs[chair].is_removed = true
+    }
+    :configure(tolerance, days_between) => {
+      @tolerance = tolerance
+      @days_between = days_between
+    }
+  }
+}
+
+// ## Bundles
+
+pub fn Model.rack(self) -> List<Int> {
+  List.filled_by(@bundles.size, at => at).filter(at => not @bundles[at].is_removed)
+}
+
+pub fn Model.may_change(self, who: Person, at: Int) -> Bool {
+  bundle = @bundles[at]
+  not bundle.is_removed and not @is_built(at) and (who is :maker or who == bundle.owner)
+}
+
+pub fn Model.is_free(self, who: Person, at: Int) -> Bool {
+  @may_change(who, at) and @bundles[at].chair is none
+}
+
+pub fn Model.is_built(self, at: Int) -> Bool {
+  @bundles[at].chair is some(chair) and @chairs[chair].joined_on is not none
+}
+
+pub fn Model.tolerance_for(self, at: Int) -> Int {
+  chair = @bundles[at].chair else return @tolerance
+  @chairs[chair].kept_tolerance else @tolerance
+}
+
+// How far apart its last `count` weighings are, if it has that many.
+fn Model.apart(self, at: Int, count: Int) -> Int? {
+  newest_first = @bundles[at].weights.keys().sorted().reversed()
+  if newest_first.size < count { return none }
+  weights = newest_first[..count].filter_map(day => @bundles[at].weights.get(day)).sorted()
+  weights[count - 1] - weights[0]
+}
+
+pub fn Model.stage(self, at: Int) -> Str {
+  if @apart(at, 3) is some(apart) and apart <= @tolerance_for(at) { return "dry" }
+  if @apart(at, 2) is some(apart) and apart <= @tolerance_for(at) { return "nearly_dry" }
+  if @bundles[at].weights.is_empty() { "unweighed" } else { "drying" }
+}
+
+pub fn Model.days_left(self, at: Int) -> Int {
+  last_day = @bundles[at].weights.keys().max() else return 0
+  last_day + @days_between - @today
+}
+
+// ## Chairs
+
+pub fn Model.standing(self) -> List<Int> {
+  List.filled_by(@chairs.size, chair => chair).filter(chair => not @chairs[chair].is_removed)
+}
+
+pub fn Model.may_change_chair(self, who: Person, chair: Int) -> Bool {
+  saved = @chairs[chair]
+  not saved.is_removed and saved.joined_on is none and (who is :maker or who == saved.owner)
+}
+
+pub fn Model.claimed(self, chair: Int) -> List<Int> {
+  @rack().filter(at => @bundles[at].chair == chair)
+}
+
+pub fn Model.missing(self, chair: Int) -> List<Part> {
+  needed = Part.all.filter(part => part is :rungs or @chairs[chair].parts.has(part))
+  needed.filter(part => @claimed(chair).all(at => @bundles[at].part != part))
+}
+
+pub fn Model.holdup(self, chair: Int) -> Int? {
+  wet = @claimed(chair).filter(at => @stage(at) != "dry")
+  too_few = wet.filter(at => @bundles[at].weights.size < 3)
+  if not too_few.is_empty() { return too_few.sorted_by(at => @bundles[at].weights.size)[0] }
+  wet.sorted_by(at => -(@apart(at, 3) else panic("it has three"))).first()
+}
+
+pub fn Model.is_ready(self, chair: Int) -> Bool {
+  @missing(chair).is_empty() and @holdup(chair) is none
+}

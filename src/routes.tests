@@ -1,0 +1,192 @@
+// Three people take random actions, on the real server and on the model in model.tests. The two
+// have to accept the same ones, and then show the same things.
+import calls { Edit, Seen }
+import random { Rng }
+import time { Date }
+import server/scenarios { TestClient, kill, move_clock, start }
+import ../share/drying { Grams, Tolerance, Weighing, Weight }
+import ../share/parts { Part }
+import ./account { chairmaker }
+import ./bundles { add_bundle, ash, Entry }
+import ./chairs { add_chair, Plan }
+import ./main { play }
+import ./model { Action, Model, Person }
+import ./people { student }
+import ./workshop { change_settings }
+
+test "the server agrees with a plain model of the workshop" (seed: u32) with scenarios {
+  set_time_limit(5m)
+  play(() => {
+    clients = [student("ann"), student("bo"), chairmaker()]
+    var rng = random.new(seed), model = Model {}, chair_ids = List<Text>()
+    for step in 1..=250 {
+      (who, action) = draw(edit rng, model)
+      is_accepted = send(clients[Int(who)], action, model, edit chair_ids)
+      expect is_accepted == model.allows(who, action)
+      if is_accepted { model.apply(who, action) }
+
+      if step % 25 == 0 {
+        move_clock(24h)
+        model.today += 1
+      }
+
+      if step == 200 {
+        kill()
+        start([])
+      }
+
+      viewer = Person.all[step % 3]
+      compare_bundles(clients[Int(viewer)], viewer, model, chair_ids)
+      compare_chairs(clients[Int(viewer)], viewer, model, chair_ids)
+      compare_agenda(clients[Int(viewer)], viewer, model)
+    }
+  })
+}
+
+// Most actions are an owner's, on the newest few rows, so that bundles dry and chairs get joined.
+fn draw(edit rng: Rng, model: Model) -> (Person, Action) {
+  anyone = Person.all[rng.below(3)]
+  part = if rng.below(4) == 0 { Part.legs } else { Part.rungs }
+  if model.bundles.is_empty() { return (anyone, :label(part)) }
+  if model.chairs.is_empty() { return (anyone, :start_chair([part])) }
+
+  at = max(0, model.bundles.size - 1 - rng.below(4))
+  other_chair = max(0, model.chairs.size - 1 - rng.below(3))
+  chair = if rng.below(4) == 0 { other_chair } else { model.bundles[at].chair else other_chair }
+  (day, tenths) =
+    (model.today + 1 - rng.below(8), [7000, 7000, 7010, 7020, 7021, 7050][rng.below(6)])
+  action: Action = match rng.below(40) {
+    0..=1 => :label(part)
+    2..=3 => :start_chair([part])
+    4..=19 => :weigh(at, day, tenths)
+    20..=22 => :correct(at, day, tenths)
+    23..=24 => :erase(at, day)
+    25 => :remove_bundle(at)
+    26..=31 => :claim_for(at, chair)
+    32..=33 => :release(at, chair)
+    34..=36 => :join(chair)
+    37 => :remove_chair(chair)
+    else => :configure([0, 20, 21, 50][rng.below(4)], 1 + rng.below(3))
+  }
+
+  (if rng.below(2) == 0 { anyone } else { model.bundles[at].owner }, action)
+}
+
+// Returns false if the server refuses it. Any other failure, such as a broken rule, fails the test.
+fn send(client: TestClient, action: Action, model: Model, edit chair_ids: List<Text>) -> Bool {
+  call(client, action, model, edit chair_ids) catch e {
+    expect e.kind is :invalid or e.kind is :forbidden or e.kind is :not_found
+    return false
+  }
+
+  true
+}
+
+fn call(client: TestClient, action: Action, model: Model, edit chair_ids: List<Text>) {
+  match action {
+    :label(part) => {
+      number = add_bundle(client, "Parts", part)
+      expect number == model.bundles.size + 1
+    }
+    :weigh(at, day, tenths) => client.send(Server.weighings.add(at + 1, date(day), weight(tenths)))
+    :correct(at, day, tenths) => {
+      typed = Edit.of(weighing(model, at, day).grams, weight(tenths))
+      _ = client.send(Server.weighings.correct(at + 1, date(day), typed))
+    }
+    :erase(at, day) =>
+      client.send(Server.weighings.erase(at + 1, Seen.of(weighing(model, at, day))))
+    :remove_bundle(at) => client.send(Server.bundles.remove(Seen.of(entry(model, at))))
+    :start_chair(parts) => chair_ids.push(add_chair(client, "Stool", parts))
+    :claim_for(at, chair) => client.send(Server.claims.add(chair_ids[chair], at + 1))
+    :release(at, chair) => client.send(Server.claims.release(chair_ids[chair], at + 1))
+    :join(chair) => client.send(Server.joining.join(Seen.of(plan(model, chair, chair_ids))))
+    :remove_chair(chair) =>
+      client.send(Server.chairs.remove(Seen.of(plan(model, chair, chair_ids))))
+    :configure(tenths, days_between) =>
+      change_settings(client, tolerance: Tolerance(Grams.units(tenths)), days_between: days_between)
+  }
+}
+
+// ## What the server shows
+
+fn compare_bundles(client: TestClient, who: Person, model: Model, chair_ids: [Text]) {
+  rack = client.send(Server.bundles.list())
+  expect rack.map(it => it.number - 1) == model.rack()
+  for shown in rack {
+    at = shown.number - 1
+    expect Entry { number: shown.number, details: shown.details, weighings: shown.weighings }
+      == entry(model, at)
+    expect shown.owner == name(model.bundles[at].owner)
+      and shown.may_change == model.may_change(who, at)
+    expect shown.stage.name == model.stage(at) and shown.tolerance.units == model.tolerance_for(at)
+    expect shown.chair?.id == model.bundles[at].chair.map(chair => copy chair_ids[chair])
+    expect shown.is_built == model.is_built(at)
+  }
+
+  expect client.send(Server.claims.free_bundles()).map(it => it.number - 1)
+    == model.rack().filter(at => model.is_free(who, at))
+}
+
+fn compare_chairs(client: TestClient, who: Person, model: Model, chair_ids: [Text]) {
+  (listed, standing) = (client.send(Server.chairs.list()), model.standing())
+  expect listed.map(it => copy it.id) == standing.map(chair => copy chair_ids[chair])
+  for i, shown in listed {
+    chair = standing[i]
+    expect shown.owner == name(model.chairs[chair].owner)
+      and shown.may_change == model.may_change_chair(who, chair)
+    expect shown.bundles.map(it => it.number - 1) == model.claimed(chair)
+    expect shown.missing == model.missing(chair)
+    expect shown.holdup.map(it => it.number - 1) == model.holdup(chair)
+    expect shown.status == match model.chairs[chair].joined_on {
+      some(day) => :joined(date(day))
+      none => if model.is_ready(chair) { :ready } else { :waiting }
+    }
+  }
+}
+
+fn compare_agenda(client: TestClient, who: Person, model: Model) {
+  shown = client.send(Server.agenda.for_today())
+  wet = model.rack().filter(at => model.stage(at) != "dry").sorted_by(at => model.days_left(at))
+  (due, later) =
+    (wet.filter(at => model.days_left(at) <= 0), wet.filter(at => model.days_left(at) > 0))
+  weighed = model.rack().filter(at => model.bundles[at].weights.has(model.today))
+
+  expect shown.day == date(model.today)
+  expect shown.to_weigh.map(it => it.bundle.number - 1)
+    == due.filter(at => model.may_change(who, at))
+  expect shown.for_others.map(it => it.bundle.number - 1)
+    == due.filter(at => not model.may_change(who, at))
+  expect shown.weighed.map(it => it.number - 1) == weighed.filter(at => model.may_change(who, at))
+  expect shown.coming_up.map(it => it.bundle.number - 1)
+    == later.filter(at => model.may_change(who, at) and not weighed.has(at))
+  for it in shown.to_weigh + shown.coming_up + shown.for_others {
+    expect it.days_left == model.days_left(it.bundle.number - 1)
+  }
+}
+
+// ## The model's values, in the server's types
+
+fn name(who: Person) -> Str {
+  if who is :maker { "Chairmaker" } else { who.name }
+}
+
+fn date(day: Int) -> Date {
+  Date.of(2027, 3, 1)?.plus_days(day) else panic("no such day")
+}
+
+fn weight(tenths: Int) -> Weight { Weight.of(Grams.units(tenths)) else panic("not a weight") }
+
+// For a day with no weighing, this is what a screen that's behind might still show.
+fn weighing(model: Model, at: Int, day: Int) -> Weighing {
+  Weighing { day: date(day), grams: weight(model.bundles[at].weights.get(day) else 7000) }
+}
+
+fn entry(model: Model, at: Int) -> Entry {
+  weighings = model.bundles[at].weights.keys().sorted().map(day => weighing(model, at, day))
+  Entry { number: at + 1, details: ash("Parts", model.bundles[at].part), weighings }
+}
+
+fn plan(model: Model, chair: Int, chair_ids: [Text]) -> Plan {
+  details = chairs.Details { name: "Stool", parts: model.chairs[chair].parts }
+  Plan { id: chair_ids[chair], details, numbers: model.claimed(chair).map(at => at + 1) }
+}
