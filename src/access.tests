@@ -50,17 +50,22 @@ test "a visitor can't tell what's in the workshop" with scenarios {
   })
 }
 
+// Every export but the ways in and out, including any that's added later.
+const inside = "/_calls/* except /_calls/account/sign_in /_calls/reset/* /_calls/sign_out"
+
 // This is called for each of two students, on one server.
 fn set_up_users(name: Str) -> Customer {
   (user, signed_out, maker) = (student(name), student("old-{name}"), chairmaker())
   expect signed_out.post("/_calls/sign_out", "").status() == 204
   (leaver, leaver_id) = invited("left-{name}", :chairmaker)
+  (disabled, disabled_id) = invited("gone-{name}")
+  maker.send(Server.people.set_disabled(disabled_id, true))
   decide_things(user)
   Customer {
     people: [user],
     staff: [copy maker],
     staff_only: ["/_calls/people/*", "/_calls/workshop/change", "/_calls/workshop/zone_names"],
-    refused: [(signed_out, "/_calls/account/me")],
+    refused: [(anonymous(), inside), (signed_out, inside), (disabled, inside)],
     leavers: [(leaver, maker.new_call(Server.people.set_disabled(leaver_id, true)))],
   }
 }

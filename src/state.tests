@@ -66,12 +66,14 @@ test "only the chairmaker can set someone else's name" {
 test "a bundle belongs for good to whoever added it" {
   expect is_allowed("ann", db => add_next(edit db, rungs_of("ann")))
   expect not is_allowed("bo", db => add_next(edit db, rungs_of("ann")))
-  expect not is_allowed(each("ann", "bo"), db => db.bundles.put(1, rungs_of("bo")))
+  expect not is_allowed(each("ann", "bo", "maker"), db => db.bundles.put(1, rungs_of("bo")))
 }
 
 test "only the chairmaker changes the settings" {
   expect is_allowed("maker", db => { db.settings.tolerance = 9.0 })
   expect not is_allowed("ann", db => { db.settings.tolerance = 9.0 })
+  expect not is_allowed("ann", db => { db.settings.days_between = 9 })
+  expect not is_allowed("ann", db => { db.settings.zone = "Asia/Tokyo" })
 }
 
 test "a student changes only their own bundles" {
@@ -86,6 +88,7 @@ test "no weighing is entered for a day that hasn't come" {
   to_tomorrow = Bundle { ..rungs_of("ann"), weighings: daily([700.0, 700.0, 700.0, 700.0]) }
   expect is_allowed("ann", db => db.bundles.put(1, to_today))
   expect not is_allowed(each("ann", "maker"), db => db.bundles.put(1, to_tomorrow))
+  expect not is_allowed("ann", db => db.bundles.put(2, Bundle { ..to_tomorrow, chair_id: "stool" }))
 }
 
 test "a chair keeps its owner, and no other student changes it" {
@@ -129,6 +132,11 @@ test "a tag's number is never used again" {
 test "a chair is joined only when it's ready" {
   expect is_allowed("ann", db => db.chairs.put("stool", joined_stool()))
   expect not is_allowed("ann", db => db.chairs.put("empty", joined_stool()))
+  expect not is_allowed("ann", db => db.chairs.put("stool", Chair {
+    ..joined_stool(),
+    details: ChairDetails { name: "Stool", parts: [:legs] },
+  }))
+
   expect not is_allowed("ann", db => {
     set_chair(edit db, 1, "stool")
     db.chairs.put("stool", joined_stool())
@@ -141,6 +149,18 @@ test "a joined chair and its bundles never change" {
   expect not is_allowed("maker", db => set_chair(edit db, 1, "done"))
   expect not is_allowed("maker", db => db.bundles.remove(3))
   expect not is_allowed("maker", db => db.chairs.put("done", stool_of("ann")))
+
+  // These would leave the chair ready and its bundle dry, so no other rule objects.
+  expect not is_allowed("maker", db => db.bundles.put(3, built_rungs([700.0, 700.0, 700.0])))
+  expect not is_allowed("maker", db => add_next(edit db, Bundle {
+    ..built_rungs([700.0, 700.0, 700.0]),
+    owner_id: "maker",
+  }))
+
+  expect not is_allowed("maker", db => db.chairs.put("done", Chair {
+    ..joined_stool(),
+    details: ChairDetails { name: "Bench", parts: [] },
+  }))
 }
 
 test "a joining records the day and the tolerance that are in force" {
@@ -167,4 +187,20 @@ fn stays_dry(make_edit: fn(edit State)) -> Bool {
   var after = copy before
   make_edit(edit after)
   rules.built_bundles_are_dry(before, after)
+}
+
+// The rules and the mutations both get today from `day_at`, so they'd agree on a wrong day.
+test "the workshop's day turns at its own midnight, in summer time and in years to come" {
+  (zone, midnight, day) = each(
+    ("UTC", "2028-02-29T00:00:00Z", "2028-02-29"),
+    ("Europe/London", "2027-03-28T00:00:00Z", "2027-03-28"),
+    ("Europe/London", "2027-03-28T23:00:00Z", "2027-03-29"),
+    ("Europe/London", "2060-06-30T23:00:00Z", "2060-07-01"),
+    ("Asia/Kathmandu", "2027-12-31T18:15:00Z", "2028-01-01"),
+    ("Pacific/Kiritimati", "2027-03-01T10:00:00Z", "2027-03-02"),
+    ("Pacific/Honolulu", "2027-03-01T10:00:00Z", "2027-03-01"),
+  )
+  (settings, moment) = (Settings { zone }, time.parse(midnight) else panic("not a time"))
+  expect settings.day_at(moment) == Date.parse(day)
+  expect settings.day_at(moment - 1s).plus_days(1) == Date.parse(day)
 }

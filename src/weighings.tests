@@ -51,6 +51,17 @@ test "a weighing can be for today or the 365 days before, by the workshop's cale
   })
 }
 
+test "a weighing that a move west leaves ahead of today doesn't lock its bundle" {
+  play(() => {
+    ann = student("Ann")
+    weigh_on(ann, add_bundle(ann, "Rungs"), "2027-03-01")
+    change_settings(chairmaker(), zone: "Pacific/Honolulu")
+    weigh(ann, 1, [710.0])
+    _ = ann.send(Server.weighings.correct(1, time.date(Clock.now()), Edit.of(700.0, 705.0)))
+    expect weights_of(ann, 1) == ["710.0", "705.0"]
+  })
+}
+
 fn weigh_on(client: TestClient, number: Int, day: Str) {
   client.send(Server.weighings.add(number, Date.parse(day) else panic("not a date"), 700.0))
 }
