@@ -1,5 +1,5 @@
 import test_tabs { css }
-import server/scenarios { TestClient, anonymous, kill, start }
+import server/scenarios { TestClient, anonymous, kill, start, wait }
 import ../share/parts { Part }
 import ./account { chairmaker }
 import ./joining { join_chair, ready_stool }
@@ -74,6 +74,11 @@ test "a student edits a bundle and removes it, and its number isn't reused"
     tab.type("Label", "Front rungs")
     tab.click("Save changes")
     expect tab.texts(css("h1")) == ["No. 1 Front rungs"] and tab.has_text(css("tbody"), "900 g")
+
+    tab.click("Remove")
+    tab.click("Cancel")
+    wait(5s)
+    expect ann.send(Server.bundles.list()).size == 1
 
     tab.click("Remove")
     tab.click("Remove it")

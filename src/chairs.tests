@@ -1,5 +1,5 @@
 import test_tabs { css }
-import server/scenarios { TestClient }
+import server/scenarios { TestClient, wait }
 import ./account { chairmaker }
 import ./bundles { add_bundle }
 import ./joining { join_chair, ready_stool }
@@ -122,6 +122,11 @@ test "a student changes a chair's parts, and then removes it" with test_tabs {
     tab.click("Seat")
     tab.click("Save changes")
     expect tab.texts(css(".readiness")) == ["Still needs a seat."]
+
+    tab.click("Remove")
+    tab.click("Cancel")
+    wait(5s)
+    expect ann.send(Server.chairs.list()).size == 1
 
     tab.click("Remove")
     tab.click("Remove it")

@@ -1,6 +1,6 @@
 import tasks
 import test_tabs { css }
-import server/scenarios { TestClient, becomes_true, kill, start }
+import server/scenarios { TestClient, becomes_true, kill, start, wait }
 import ../share/drying { february, Weighing }
 import ./account { chairmaker }
 import ./bundles { add_bundle, ash, remove_bundle }
@@ -142,6 +142,41 @@ test "a student marks a chair as joined, while another can only watch" with test
     expect becomes_true(5s, () => onlooker.is_visible("Put together on Mar 1, 2027."))
     tab.click("No. 1 Rungs")
     expect tab.has_text(css("hgroup"), "built into Stool") and not tab.is_visible("Weight of No. 1")
+  })
+}
+
+test "backing out of a joining leaves the chair as it was" with test_tabs {
+  play(() => {
+    ann = student("Ann")
+    stool = ready_stool(ann)
+    tab = ann.open_tab("/chairs/{stool}")
+    tab.click("Mark as joined")
+    tab.click("Cancel")
+    wait(5s)
+    expect ann.send(Server.chairs.one(stool)).status is :ready
+  })
+}
+
+test "a built bundle's screen keeps its tolerance, while a loose one's follows the settings"
+    with test_tabs {
+  play(() => {
+    (ann, maker) = (student("Ann"), chairmaker())
+    change_settings(maker, tolerance: 3.0)
+    join_chair(ann, ready_stool(ann))
+    _ = add_dry_bundle(ann, "Spares")
+    change_settings(maker, tolerance: 1.5)
+
+    verdict = css(".verdict > .badge, .verdict > p, .close-up small")
+    expect ann.open_tab("/bundles/1").texts(verdict) == [
+      "Built in",
+      "Its last three weighings are 2 g apart, within the 3 g tolerance.",
+      "Dry when three fit in the 3 g band",
+    ]
+    expect ann.open_tab("/bundles/2").texts(verdict) == [
+      "Nearly dry",
+      "Its last three weighings are 2 g apart, over the 1.5 g tolerance.",
+      "Dry when three fit in the 1.5 g band",
+    ]
   })
 }
 

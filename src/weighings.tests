@@ -234,6 +234,21 @@ test "a slipped digit is questioned, and a wrong weight or day is explained" wit
   })
 }
 
+test "a weight is compared with the one just before its day, and can be saved anyway"
+    with test_tabs {
+  play(() => {
+    ann = student("Ann")
+    weigh(ann, add_bundle(ann, "Rungs"), [1000.0, 800.0, 700.0])
+    tab = ann.open_tab("/bundles/1")
+    tab.type("Day weighed", "2027-02-26")
+    tab.type("Weight of No. 1", "900")
+    tab.click("Save weight of No. 1")
+    expect tab.is_visible("No. 1 weighed 800 g on Feb 25.")
+    tab.click("Yes, save it")
+    expect weights_of(ann, 1) == ["1000.0", "800.0", "900.0", "700.0"]
+  })
+}
+
 test "a student corrects one weighing and erases another, and others can only look" with test_tabs {
   play(() => {
     ann = student("Ann")
