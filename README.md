@@ -12,31 +12,51 @@ Open http://127.0.0.1:8081, and sign in with those as the chairmaker. Choose the
 `stet prove` and `stet test --scripts` check it. Run `stet accept` after changing a saved type.
 
 ## What's proved
-For every change to the saved data, taking Stet's store on trust:
-- A student changes only their own bundles and chairs, and neither ever gets a new owner.
-- Only the chairmaker changes the settings.
+The proofs take on trust Stet's store, and its word on who is signed in. They say nothing about a call that panics, which saves nothing.
+
+For every change to the saved data, including any that's added later:
+- A student changes only their own bundles and chairs, and claims bundles only for their own chairs. Neither a bundle nor a chair ever gets a new owner.
+- Only the chairmaker changes the settings, or sets someone else's name.
+- A tag's number is never used again.
+- No weighing is entered for a day after today.
+- A claimed bundle's chair exists, and the bundle is released before it's moved or removed.
+- A chair is joined only if it has rungs and its other parts, and every bundle that's claimed for it is dry.
+- A joining records today and the tolerance in force, and a built bundle is dry under that tolerance.
 - A joined chair and its bundles never change, so a bundle built into one chair can't be claimed for another.
-- A claimed bundle's chair exists.
-- A chair is joined only if the bundles that were found for it make it ready. Finding them is only tested.
-- No weighing is entered for a day after today. Working out today from the time zone is only tested.
 
-For the functions that decide:
-- Weighings are judged dry exactly when there are at least three, and the last three are no further apart than the tolerance. Those three are on different days.
-- A chair is judged ready exactly when it has rungs and its other parts, and all of its bundles are dry.
-- If any of a chair's bundles isn't dry, one such is named as the holdup.
-- A bundle is due exactly when it isn't dry, and has no weighing or its last is as old as the chairmaker's interval.
+For the things that people can do now:
+- Entering, correcting or erasing a weighing changes that one day of that one bundle, and nothing else.
+- Editing a bundle or a chair, claiming, releasing and joining each change just their own part of one bundle or chair. Adding or removing a bundle touches no other, and removing a chair loses no bundle or weighing.
+- A new weighing, a claim, a release or a joining is accepted whenever NOTES.md allows it, and otherwise refused. A joining also needs a screen that's up to date, and telling that is only tested.
 
-That a bundle's weighings are in order, one a day, is checked each time they're changed or read in.
+For the verdicts, as the server sends them to a screen:
+- A bundle is called dry exactly when it has at least three saved weighings, and the last three are no further apart than the tolerance. Those three are on different days. The tolerance is the chairmaker's, or the one that a built bundle keeps. The other stages are proved too.
+- Every bundle and chair is listed once, and a chair with all of its bundles.
+- A chair that isn't joined is called ready exactly when it has its parts and they're all dry. If any is wet, the one furthest from dry is named as the holdup, and the parts that it lacks are named too.
+- Each of Today's four lists has all the bundles that belong on it and no others, and those that are due or coming up are in order, the most overdue first. A wet bundle is always on one of its owner's lists.
+
+Where they stop:
+- "Today" is whatever `Settings.day_at` says. Working it out from the time zone is only tested.
+- They cover this build's changes. Rows from a backup or another release are checked when it starts, and only for three things: each claim's chair exists, built bundles are dry, and no tag is past the counter. The proof of Today's lists relies on those.
+- They end at the server's reply, so they don't cover what the page draws from it.
+
+## What's checked at run time
+- A bundle's weighings are in order, one a day. That's checked each time they're changed or read in, as are the limits on weights, settings and texts.
+- Removing a chair checks that it has released every bundle, and gives up if not. The proof that a claimed bundle's chair exists leans on that.
+- Each rule in src/state.stet is also checked on every change, though it's proved. No change may skip the proofs.
 
 ## What's only tested
-- That those functions are given the right weighings and settings, and that the holdup is the bundle furthest from dry.
-- That a change which should be allowed is, and saves what was entered.
-- That a visitor sees nothing, and only the chairmaker sees email addresses or manages people.
-- Races, screens that are behind, lost replies, crashes and restarts.
+- That the other changes are accepted when they should be, and that an edit, a correction, a new chair or a setting saves what was typed.
+- That no bundle is on one of Today's lists twice, how ties are ordered there, and the names shown with a bundle or a chair.
+- That a visitor or a disabled account is refused everything but signing in and out and resetting a password, and that only the chairmaker sees email addresses or manages people.
+- Screens that are behind, lost replies, crashes and restarts.
+- Races. The store makes changes one at a time, so the proofs above hold in any order, and four scenes test that it does. Each tries under 20 orders of the server's tasks, which the gate calls "partly tested", so some of those runs repeat the race 40 times. `stet test --for 5m` tries more.
 - The page, with its figures, lists and charts.
 
+src/routes.tests has three people take random actions, and compares the server's answers with those of a plain model, in src/model.tests.
+
 ## Reading the code
-Start with share/drying.stet and src/readiness.stet, which judge bundles and chairs. src/state.stet has the saved data and its rules, and src/access.stet says who may do what. The other files in src/ export what the screens in site/src/ call. No table is private, since everyone who can sign in may see every row.
+Start with share/drying.stet and src/readiness.stet, which judge bundles and chairs. src/state.stet has the saved data and its rules, which src/rules.stet spells out, and src/access.stet says who may do what. The other files in src/ export what the screens in site/src/ call. No table is private, since everyone who can sign in may see every row.
 
 The page uses Stet's look, icons, data tables, dialogs, menus, toasts, tooltips and combobox. The charts and the sketches of chairs are plain SVG, since Stet has no part for those. It leaves out tabs, because a bundle's two charts are best read side by side, and relative_time, because weighings have a day and no time. Wood is a plain field with the browser's suggestions, since any word will do there.
 

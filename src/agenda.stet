@@ -84,6 +84,8 @@ export query for_today(user: User, db: State, now: Now) -> Agenda {
 
   (day, rack) = (db.settings.day_at(now), bundles.list(user, db))
   all_due = by_deadline(rack, db.settings.days_between, day)
+
+  // `all_due` has just the wet bundles. A built one isn't among them, since it's always dry.
   prove every it in all_due {
     it.bundle.is_true_to(db, user) and it.days_left == days_to_go(db, it.bundle.number, today)
   }
