@@ -1,7 +1,7 @@
 // A scene starts on March 1, 2027.
 import tasks
 import test_tabs { BrowserTab, css }
-import server/scenarios { TestClient, wait }
+import server/scenarios { TestClient, move_clock, wait }
 import ../share/drying { february }
 import ./account { chairmaker }
 import ./bundles { add_bundle }
@@ -277,4 +277,26 @@ test "a weight is saved once, whatever the network does" with test_tabs {
     wait(45s)
     expect weights_of(ann, 1) == ["900.0"] and tab.value("Weight of No. 1") == ""
   })
+}
+
+test "a phone that wakes with no signal doesn't save a weight under the day that it slept"
+    with test_tabs {
+  play(() => {
+    ann = student("Ann")
+    rungs = add_bundle(ann, "Rungs")
+    tab = ann.open_tab("/")
+    tab.hide()
+    tab.set_network(:offline)
+    move_clock(72h)
+    tab.show()
+    tab.type("Weight of No. 1", "700")
+    tab.click("Save weight of No. 1")
+    tab.set_network(:ok)
+    wait(40s)
+    expect not days_of(ann, rungs).has("2027-03-01")
+  })
+}
+
+fn days_of(client: TestClient, number: Int) -> List<Text> {
+  client.send(Server.bundles.one(number)).weighings.map(it => "{it.day}")
 }
