@@ -297,6 +297,35 @@ test "a phone that wakes with no signal doesn't save a weight under the day that
   })
 }
 
+test "a weight with no day chosen is saved for the workshop's today, however far behind the screen is"
+    with test_tabs {
+  play(() => {
+    (ann, maker) = (student("Ann"), chairmaker())
+    rungs = add_bundle(ann, "Rungs")
+    tab = ann.open_tab(each("/", "/bundles/1"))
+    tab.hide()
+    tab.set_network(:offline)
+    (slept, zone, today) = each(
+      (14h, "UTC", "2027-03-01"),
+      (15h, "UTC", "2027-03-02"),
+      (72h, "UTC", "2027-03-04"),
+      (2h, "Pacific/Kiritimati", "2027-03-02"),
+      (0h, "Pacific/Honolulu", "2027-02-28"),
+    )
+    move_clock(slept)
+    change_settings(maker, zone: zone)
+    tab.show()
+    tab.type("Weight of No. 1", "700")
+    tab.click("Save weight of No. 1")
+    tab.set_network(:ok)
+    wait(40s)
+
+    // If it's refused, what was typed has to be there for a second press.
+    if days_of(ann, rungs).is_empty() { tab.click("Save weight of No. 1") }
+    expect days_of(ann, rungs) == [Text(today)] and weights_of(ann, rungs) == ["700.0"]
+  })
+}
+
 fn days_of(client: TestClient, number: Int) -> List<Text> {
   client.send(Server.bundles.one(number)).weighings.map(it => "{it.day}")
 }
