@@ -36,6 +36,7 @@ Chairs:
 - "Within the tolerance" means that the heaviest of the three less the lightest is no more than it. It starts at 2 g, and can be from 0 to 100 g.
 - The last three weighings are the last by date, whatever order they were entered in.
 - A weighing can be entered up to 365 days late. A second one for the same day is refused, and the first can be corrected or erased.
+- A weighing is refused from a screen that still takes another day for today, as on a phone that has just woken. The weight stays in its field, to be saved again.
 - A bundle is "nearly dry" if its last two weighings are within the tolerance, so that the next could settle it.
 - A dry bundle stops being dry if a new weighing or a tighter tolerance says so. A built one keeps the tolerance that it was joined under.
 - "Today" is the day in the workshop's time zone, which starts as UTC.

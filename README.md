@@ -27,6 +27,7 @@ For every change to the saved data, including any that's added later:
 For the things that people can do now:
 - Entering, correcting or erasing a weighing changes that one day of that one bundle, and nothing else.
 - Editing a bundle or a chair, claiming, releasing and joining each change just their own part of one bundle or chair. Adding or removing a bundle touches no other, and removing a chair loses no bundle or weighing.
+- A weight that a screen sends as today's is never saved under another day.
 - A new weighing, a claim, a release or a joining is accepted whenever NOTES.md allows it, and otherwise refused. A joining also needs a screen that's up to date, and telling that is only tested.
 
 For the verdicts, as the server sends them to a screen:

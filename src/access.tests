@@ -8,7 +8,7 @@ import ./chairs { add_chair, seen_plan }
 import ./joining { join_chair, ready_stool }
 import ./main { play }
 import ./people { invited, student }
-import ./weighings { weigh }
+import ./weighings { new_weighing, weigh }
 
 // This fails if a student can change what's another's, or use what's only for the chairmaker. It
 // finds each export by itself, and the ones that are listed are meant to show everyone's work.
@@ -45,7 +45,7 @@ test "a visitor can't tell what's in the workshop" with scenarios {
     ann = student("ann")
     _ = worlds.secretly(owner: ann, outsiders: [anonymous()], () => {
       _ = ready_stool(ann)
-      ann.post_call(Server.weighings.add(1, february(1), 900.0))
+      ann.post_call(new_weighing(1, february(1), 900.0))
     })
   })
 }

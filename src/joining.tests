@@ -7,7 +7,7 @@ import ./bundles { add_bundle, ash, remove_bundle }
 import ./chairs { add_chair, add_dry_bundle, seen_plan }
 import ./main { play, race_rounds }
 import ./people { student }
-import ./weighings { weigh }
+import ./weighings { new_weighing, weigh }
 import ./workshop { change_settings }
 import ./claims
 
@@ -64,7 +64,7 @@ test "a bundle built into one chair can't be claimed for another, or changed, af
     for client in [ann, chairmaker()] {
       expect_built(client, Server.claims.add(bench, 1))
       expect_built(client, Server.claims.release(stool, 1))
-      expect_built(client, Server.weighings.add(1, february(1), 9.0))
+      expect_built(client, new_weighing(1, february(1), 9.0))
       expect_built(client, Server.weighings.erase(1, Seen.of(last)))
       expect_built(client, Server.weighings.correct(1, last.day, calls.Edit.of(700.0, 9.0)))
       expect_built(client, Server.bundles.update(1, calls.Edit.of(ash("Rungs"), ash("Pegs"))))
@@ -113,7 +113,7 @@ fn joining_wins(ann: TestClient, stool: Str, round: Int) -> Bool {
   rungs = seen.value.numbers[0]
   racing = [
     Server.joining.join(seen),
-    Server.weighings.add(rungs, february(27), 750.0),
+    new_weighing(rungs, february(27), 750.0),
     Server.claims.release(stool, rungs),
   ]
   statuses = tasks.map_index(3, i => ann.post_call(racing[(i + round) % 3]).status())

@@ -88,7 +88,9 @@ fn call(client: TestClient, action: Action, model: Model, edit chair_ids: List<T
       number = add_bundle(client, "Parts", part)
       expect number == model.bundles.size + 1
     }
-    :weigh(at, day, tenths) => client.send(Server.weighings.add(at + 1, date(day), weight(tenths)))
+    :weigh(at, day, tenths) => client.send(
+      Server.weighings.add(at + 1, date(day), weight(tenths), Seen.of(date(model.today)))
+    )
     :correct(at, day, tenths) => {
       typed = Edit.of(weighing(model, at, day).grams, weight(tenths))
       _ = client.send(Server.weighings.correct(at + 1, date(day), typed))

@@ -20,6 +20,8 @@ spec fn sets_one_day(before: State, after: State, number: Int, day: Date, grams:
     }
 }
 
+// A screen suggests today's date, so `seen_today` is the day that it took for today. A phone that
+// has just woken may be days behind.
 export mutation add(
   user: User,
   edit db: State,
@@ -27,6 +29,7 @@ export mutation add(
   number: Int,
   day: Date,
   grams: Weight,
+  seen_today: Seen<Date>,
 ) {
   claim if succeeds { sets_one_day(old db, db, number, day, grams) }
 
@@ -35,10 +38,17 @@ export mutation add(
   spec is_day_free = (old db).bundles.row(number) is some(was)
     and every it in was.weighings { it.day != day }
   spec is_in_time = day <= today and today.day_number() - day.day_number() <= 365
-  claim succeeds == (access.is_open_bundle(old db, user, number) and is_day_free and is_in_time)
+  claim succeeds
+    == (access.is_open_bundle(old db, user, number)
+      and is_day_free
+      and is_in_time
+      and seen_today.value == today)
+
+  // A weight that's entered as today's never lands on another day.
+  claim if succeeds and day == seen_today.value { sets_one_day(old db, db, number, today, grams) }
 
   var bundle = access.bundle_to_change(db, user, number)
-  check_day(day, db.settings.day_at(tx.now))
+  check_day(day, seen_today, db.settings.day_at(tx.now))
   bundle.weighings = drying.with_weighing(bundle.weighings, Weighing { day, grams })
     else fail calls.invalid(
       "No. {number} already has a weighing for that day. You can correct that one."
@@ -47,7 +57,11 @@ export mutation add(
   db.bundles.put(number, bundle)
 }
 
-fn check_day(day: Date, today: Date) {
+fn check_day(day: Date, seen_today: Seen<Date>, today: Date) {
+  seen_today.check_unchanged(
+    today,
+    message: "The day has changed. Check the date, and save it again.",
+  )
   if day > today {
     fail calls.invalid("That day hasn't come yet.", field: "day")
   }

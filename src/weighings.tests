@@ -11,11 +11,19 @@ import ./workshop { change_settings }
 
 with scenarios
 
+// The call from a screen that takes today to be March 1.
+pub fn new_weighing(number: Int, day: Date, grams: Weight) -> calls.ExportCall<()> {
+  Server.weighings.add(number, day, grams, Seen.of(Date.of(2027, 3, 1) else panic("it's a date")))
+}
+
+fn seen_today(client: TestClient) -> Seen<Date> { Seen.of(client.send(Server.workshop.today())) }
+
 // Enters a weighing for every third day, the last of them on `last_day` of February.
 pub fn weigh(client: TestClient, number: Int, weights: [Weight], last_day: Int = 28) {
+  today = seen_today(client)
   for i, grams in weights {
     day = february(last_day - 3 * (weights.size - 1 - i))
-    client.send(Server.weighings.add(number, day, grams))
+    client.send(Server.weighings.add(number, day, grams, today))
   }
 }
 
@@ -63,7 +71,8 @@ test "a weighing that a move west leaves ahead of today doesn't lock its bundle"
 }
 
 fn weigh_on(client: TestClient, number: Int, day: Str) {
-  client.send(Server.weighings.add(number, Date.parse(day) else panic("not a date"), 700.0))
+  date = Date.parse(day) else panic("not a date")
+  client.send(Server.weighings.add(number, date, 700.0, seen_today(client)))
 }
 
 test "only its owner or the chairmaker adds, corrects or erases a bundle's weighings" {
@@ -71,7 +80,7 @@ test "only its owner or the chairmaker adds, corrects or erases a bundle's weigh
     (ann, bo, maker) = (student("Ann"), student("Bo"), chairmaker())
     rungs = add_bundle(ann, "Rungs")
     weigh(ann, rungs, [900.0, 800.0])
-    adding = Server.weighings.add(rungs, february(1), 999.0)
+    adding = new_weighing(rungs, february(1), 999.0)
     correcting = Server.weighings.correct(rungs, february(25), Edit.of(900.0, 910.0))
     erasing = Server.weighings.erase(rungs, Seen.of(Weighing { day: february(28), grams: 800.0 }))
     expect bo.send(adding) fails e and e.kind is :forbidden
@@ -110,9 +119,7 @@ test "of three weighings that race for one day, one is kept" {
       for round, rungs in numbers {
         replies = tasks.map_index(
           3,
-          i => clients[(i + round) % 3].post_call(
-            Server.weighings.add(rungs, february(28), weights[i])
-          ),
+          i => clients[(i + round) % 3].post_call(new_weighing(rungs, february(28), weights[i])),
         )
         expect replies.count(reply => reply.status() == 200) == 1
         expect replies.count(reply => reply.contains("already has a weighing for that day")) == 2
@@ -134,7 +141,7 @@ test "weighings for different days that are entered at once are all kept" {
       for round, rungs in numbers {
         _ = tasks.map_index(3, i => {
           turn = (i + round) % 3
-          clients[i].send(Server.weighings.add(rungs, february(turn + 1), weights[turn]))
+          clients[i].send(new_weighing(rungs, february(turn + 1), weights[turn]))
         })
 
         expect weights_of(ann, rungs) == ["702.0", "701.0", "700.0"]
@@ -148,7 +155,7 @@ test "a weighing is saved once, even if the server crashes or its disk fails" {
     ann = student("Ann")
     rungs = add_bundle(ann, "Rungs")
     (same_call, adding) =
-      (ann.with_header("idempotency-key", "k1"), Server.weighings.add(rungs, february(28), 700.0))
+      (ann.with_header("idempotency-key", "k1"), new_weighing(rungs, february(28), 700.0))
     _ = simulate(() => same_call.post_call(adding))
     same_call.send(adding)
     expect weights_of(ann, rungs) == ["700.0"]
@@ -294,6 +301,7 @@ test "a phone that wakes with no signal doesn't save a weight under the day that
     tab.set_network(:ok)
     wait(40s)
     expect not days_of(ann, rungs).has("2027-03-01")
+    expect tab.is_visible("The day has changed. Check the date, and save it again.")
   })
 }
 

@@ -1,4 +1,5 @@
 // The form for entering a weight.
+import calls { Seen }
 import time { Date }
 import widgets/dialog
 import widgets/toasts
@@ -13,7 +14,7 @@ pub view WeighingForm(bundle: Bundle, today: Date, asks_day: Bool = false) {
   <form
     class="weighing-form"
     key={bundle.number}
-    on.submit={if await save(bundle, form) { form.reset() }}
+    on.submit={if await save(bundle, today, form) { form.reset() }}
   >
     if asks_day {
       <fieldset name="day">
@@ -40,7 +41,7 @@ pub view WeighingForm(bundle: Bundle, today: Date, asks_day: Bool = false) {
 }
 
 // Returns false if they would rather look at the scale again.
-fn save(bundle: Bundle, day: Date, grams: Weight) -> Bool {
+fn save(bundle: Bundle, today: Date, day: Date, grams: Weight) -> Bool {
   previous = bundle.weighings.last_where(it => it.day < day)
   if previous is some(last) and is_surprising(last.grams, grams) {
     question = "Is {wording.grams(grams)} right?"
@@ -51,7 +52,8 @@ fn save(bundle: Bundle, day: Date, grams: Weight) -> Bool {
     }
   }
 
-  await Server.weighings.add(bundle.number, day, grams)
+  // allow(unchecked-edit): If a refresh brings a new day, the suggested date follows it.
+  await Server.weighings.add(bundle.number, day, grams, Seen.of(today))
   toasts.show("Saved {wording.grams(grams)} for {wording.bundle_name(bundle)}.", kind: :success)
   true
 }
