@@ -256,6 +256,25 @@ test "a weight is compared with the one just before its day, and can be saved an
   })
 }
 
+test "a slipped digit in a correction is questioned too" with test_tabs {
+  play(() => {
+    ann = student("Ann")
+    weigh(ann, add_bundle(ann, "Rungs"), [900.0, 800.0])
+    tab = ann.open_tab("/bundles/1")
+    tab.click("Correct Feb 28, 2027")
+    tab.type("Weight in grams", "8100")
+    tab.click("Correct it")
+    expect weights_of(ann, 1) == ["900.0", "800.0"]
+    expect tab.is_visible("No. 1 weighed 900 g on Feb 25.")
+
+    tab.click("Let me check")
+    expect tab.value("Weight in grams") == "8100"
+    tab.type("Weight in grams", "810")
+    tab.click("Correct it")
+    expect weights_of(ann, 1) == ["900.0", "810.0"]
+  })
+}
+
 test "a student corrects one weighing and erases another, and others can only look" with test_tabs {
   play(() => {
     ann = student("Ann")
