@@ -275,6 +275,36 @@ test "a slipped digit in a correction is questioned too" with test_tabs {
   })
 }
 
+type WayIn = on_today | on_its_screen | as_correction
+
+test "every way to enter a weight asks just when it's over a tenth more or a third less"
+    with test_tabs {
+  play(() => {
+    ann = student("Ann")
+    weigh(ann, add_bundle(ann, "Rungs"), [1500.0, 900.0], last_day: 25)
+    way = each(WayIn.on_today, WayIn.on_its_screen, WayIn.as_correction)
+    (typed, should_ask) = each(("990.0", false), ("990.1", true), ("600.0", false), ("599.9", true))
+    if way is :as_correction { weigh(ann, 1, [80.0]) }
+    tab = ann.open_tab(if way is :on_today { "/" } else { "/bundles/1" })
+    if way is :as_correction {
+      tab.click("Correct Feb 28, 2027")
+      tab.type("Weight in grams", typed)
+      tab.click("Correct it")
+    } else {
+      tab.type("Weight of No. 1", typed)
+      tab.click("Save weight of No. 1")
+    }
+
+    expect tab.is_visible("No. 1 weighed 900 g on Feb 25.") == should_ask
+    if should_ask {
+      expect not weights_of(ann, 1).has(typed)
+      tab.click("Yes, save it")
+    }
+
+    expect weights_of(ann, 1) == ["1500.0", "900.0", Text(typed)]
+  })
+}
+
 test "a student corrects one weighing and erases another, and others can only look" with test_tabs {
   play(() => {
     ann = student("Ann")
