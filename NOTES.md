@@ -45,5 +45,5 @@ Chairs:
 - Labels needn't differ.
 - The chairmaker can claim anyone's bundle for any chair, and that chair's owner can then build it in.
 - Removing a chair releases its bundles. So a student can't remove one while it has someone else's.
-- The page asks before it saves a weight that's over a tenth more, or over a third less, than the one before.
+- The page asks before it saves a weight, new or corrected, that's over a tenth more, or over a third less, than the one before.
 - Everyone can change their own name. The chairmaker's starts as "Chairmaker".

@@ -275,6 +275,22 @@ test "a slipped digit in a correction is questioned too" with test_tabs {
   })
 }
 
+test "a correction that waits on that question doesn't overwrite one that's made meanwhile"
+    with test_tabs {
+  play(() => {
+    ann = student("Ann")
+    weigh(ann, add_bundle(ann, "Rungs"), [900.0, 800.0])
+    tab = ann.open_tab("/bundles/1")
+    tab.click("Correct Feb 28, 2027")
+    tab.type("Weight in grams", "500")
+    tab.click("Correct it")
+    _ = chairmaker().send(Server.weighings.correct(1, february(28), Edit.of(800.0, 810.0)))
+    wait(5s)
+    tab.click("Yes, save it")
+    expect weights_of(ann, 1) == ["900.0", "810.0"]
+  })
+}
+
 type WayIn = on_today | on_its_screen | as_correction
 
 test "every way to enter a weight asks just when it's over a tenth more or a third less"

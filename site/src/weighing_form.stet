@@ -42,20 +42,22 @@ pub view WeighingForm(bundle: Bundle, today: Date, asks_day: Bool = false) {
 
 // Returns false if they would rather look at the scale again.
 fn save(bundle: Bundle, today: Date, day: Date, grams: Weight) -> Bool {
-  previous = bundle.weighings.last_where(it => it.day < day)
-  if previous is some(last) and is_surprising(last.grams, grams) {
-    question = "Is {wording.grams(grams)} right?"
-    reason =
-      "No. {bundle.number} weighed {wording.grams(last.grams)} on {wording.short_date(last.day)}."
-    if not await dialog.confirm(question, reason, accept: "Yes, save it", decline: "Let me check") {
-      return false
-    }
-  }
+  if not await confirm_if_surprising(bundle, day, grams) { return false }
 
   // allow(unchecked-edit): If a refresh brings a new day, the suggested date follows it.
   await Server.weighings.add(bundle.number, day, grams, Seen.of(today))
   toasts.show("Saved {wording.grams(grams)} for {wording.bundle_name(bundle)}.", kind: :success)
   true
+}
+
+// Whatever saves a weight calls this first, and goes ahead only if it returns true.
+pub fn confirm_if_surprising(bundle: Bundle, day: Date, grams: Weight) -> Bool {
+  last = bundle.weighings.last_where(it => it.day < day) else return true
+  if not is_surprising(last.grams, grams) { return true }
+  question = "Is {wording.grams(grams)} right?"
+  reason =
+    "No. {bundle.number} weighed {wording.grams(last.grams)} on {wording.short_date(last.day)}."
+  await dialog.confirm(question, reason, accept: "Yes, save it", decline: "Let me check")
 }
 
 // Wood seldom gains a tenth or loses a third between weighings, but a slipped digit does.

@@ -11,6 +11,7 @@ import ../../share/drying { Weighing }
 import ../../src/bundles { Bundle }
 import ../../src/weighings
 import ./layout { Field }
+import ./weighing_form { confirm_if_surprising }
 import ./wording
 
 data LogRow { day: Date, weight: Text, change: Text }
@@ -60,11 +61,11 @@ pub view WeighingLog(bundle: Bundle) {
   </data_table.Table>
   if @table.page_count > 1 { <data_table.Footer table={@table}/> }
   if bundle.weighings.first_where(it => it.day == @open_day) is some(weighing) {
-    <CorrectionDialog number={bundle.number} weighing={weighing} on.close={@open_day = none}/>
+    <CorrectionDialog bundle={bundle} weighing={weighing} on.close={@open_day = none}/>
   }
 }
 
-view CorrectionDialog(number: Int, weighing: Weighing, on.close) {
+view CorrectionDialog(bundle: Bundle, weighing: Weighing, on.close) {
   live decision = calls.deciding_on(weighing)
   var draft = Draft.of(weighing.grams)
 
@@ -73,7 +74,10 @@ view CorrectionDialog(number: Int, weighing: Weighing, on.close) {
       edits={edit @draft}
       key="{weighing.day}"
       on.submit={
-        await Server.weighings.correct(number, weighing.day, form)
+        if @draft.value() is some(grams) {
+          if not await confirm_if_surprising(bundle, weighing.day, grams) { return }
+        }
+        await Server.weighings.correct(bundle.number, weighing.day, form)
         on.close()
       }
     >
@@ -84,7 +88,7 @@ view CorrectionDialog(number: Int, weighing: Weighing, on.close) {
           type="button"
           class="ghost danger"
           on.click={
-            await Server.weighings.erase(number, @decision.seen)
+            await Server.weighings.erase(bundle.number, @decision.seen)
             await on.close()
           }
         >
