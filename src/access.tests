@@ -79,3 +79,19 @@ fn decide_things(user: TestClient) {
   weigh(user, slats, [900.0, 800.0])
   _ = user.send(Server.weighings.correct(slats, february(28), calls.Edit.of(800.0, 810.0)))
 }
+
+test "a student can't fill the workshop, and one who is at the limit holds up nobody else"
+    with scenarios {
+  set_time_limit(5m)
+  play(() => {
+    (ann, bo) = (student("Ann"), student("Bo"))
+    for _ in 1..=1000 { _ = (add_bundle(ann, "Rungs"), add_chair(ann, "Stool")) }
+    expect add_bundle(ann, "Rungs") fails e and e.kind is :invalid
+    expect add_chair(ann, "Stool") fails e and e.kind is :invalid
+
+    join_chair(bo, ready_stool(bo))
+    weigh(ann, 1, [900.0])
+    remove_bundle(ann, 2)
+    expect add_bundle(ann, "Rungs") == 1002
+  })
+}
