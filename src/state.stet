@@ -38,11 +38,12 @@ pub data Bundle {
   chair_id: Text? = none,
 }
 
-pub data BundleIndexes { chair: store.Index<Text> }
+pub data BundleIndexes { chair: store.Index<Text>, owner: store.Index<Text> }
 
 pub BundleIndexes is store.Indexes<Int, Bundle> {
   fn add_keys(edit self, _number: Int, bundle: Bundle) {
     if bundle.chair_id is some(id) { @chair.add(id) }
+    @owner.add(bundle.owner_id)
   }
 }
 
@@ -58,6 +59,16 @@ pub data Joining { day: Date, tolerance: Tolerance }
 
 pub data Chair { owner_id: Text, details: ChairDetails, joined: Joining? = none }
 
+pub data ChairIndexes { owner: store.Index<Text> }
+
+pub ChairIndexes is store.Indexes<Text, Chair> {
+  fn add_keys(edit self, _id: Text, chair: Chair) { @owner.add(chair.owner_id) }
+}
+
+// A student may have this many bundles, and as many chairs, since everyone's screens are sent them
+// all. Finished ones count too, or joining would be a way round it.
+pub const max_per_student = 1000
+
 pub type DaysBetween = Int where 1 <= it <= 30, "Enter from 1 to 30 days."
 
 pub data Settings { tolerance: Tolerance = 2.0, days_between: DaysBetween = 3, zone: Text = "UTC" }
@@ -72,7 +83,7 @@ pub fn Settings.day_at(self, now: Moment) -> Date {
 pub type State {
   pub names: store.Table<Text, UserName> = store.Table(),  // by user id
   pub bundles: store.Table<Int, Bundle, store.InMemory, BundleIndexes> = store.Table(),
-  pub chairs: store.Table<Text, Chair> = store.Table(),
+  pub chairs: store.Table<Text, Chair, store.InMemory, ChairIndexes> = store.Table(),
   pub last_number: Int = 0,  // A bundle's key is the number on its tag.
   pub settings: Settings = Settings {},
 }
@@ -234,6 +245,12 @@ pub State is saved_state.Stored {
       is_chairmaker or rules.claims_only_for_own(before, after, tx.user_id),
     )
     proved require kept_own_chairs
+
+    kept_within_share = tx.keeps_rule(
+      "a student adds a bundle or a chair only while they're under the limit",
+      is_chairmaker or rules.owners_stay_within(before, after, max_per_student),
+    )
+    proved require kept_within_share
 
     kept_released_first = tx.keeps_rule(
       "a claimed bundle is released before it's moved or removed",

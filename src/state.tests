@@ -114,6 +114,19 @@ test "a student claims bundles only for their own chairs" {
   expect is_allowed("maker", db => set_chair(edit db, 1, "bench"))
 }
 
+test "a student adds a bundle or a chair only while they're under the limit" {
+  // Ann starts with three bundles and two chairs, and one of each is finished.
+  expect is_allowed("ann", db => add_many(edit db, "ann", bundles: 997, chairs: 998))
+  expect not is_allowed("ann", db => add_many(edit db, "ann", bundles: 998))
+  expect not is_allowed("ann", db => add_many(edit db, "ann", chairs: 999))
+  expect is_allowed("maker", db => add_many(edit db, "maker", bundles: 1001, chairs: 1001))
+}
+
+fn add_many(edit db: State, owner_id: Str, bundles: Int = 0, chairs: Int = 0) {
+  for _ in 0..bundles { add_next(edit db, rungs_of(owner_id)) }
+  for i in 0..chairs { db.chairs.insert("stool {i}", stool_of(owner_id)) }
+}
+
 test "a claimed bundle is released before it's moved or removed" {
   expect is_allowed("ann", db => set_chair(edit db, 2, none))
   expect is_allowed("ann", db => db.bundles.remove(1))
