@@ -5,6 +5,7 @@
 - **Do legs have to be dry too?** The brief only says so of rungs. Here every bundle that's claimed for a chair has to be dry. To fit rungs into green legs, leave legs off the chair's parts, and don't claim them.
 - **Can a joining be undone?** Not even by the chairmaker, since that would free a built bundle for another chair. The page asks before it records one.
 - **Do students see each other's work?** Yes, as they would in the shed. So only people whom the chairmaker has invited can sign in.
+- **Is 1,000 bundles and 1,000 chairs enough for one student?** The brief has no limit, but without one a single account could swamp everyone's screens. Finished ones count, and can't be removed.
 
 ## Rules that must always hold
 Who may see and do what:
@@ -13,6 +14,7 @@ Who may see and do what:
 - A student can change only their own bundles, with their weighings, and only their own chairs.
 - The chairmaker can change anyone's. Only she sets the tolerance and the other settings, invites people and sees email addresses.
 - A bundle or a chair belongs for good to whoever added it.
+- A student can't add a bundle while they have 1,000, or a chair while they have 1,000 of those. The chairmaker has no limit.
 - Only the chairmaker can set someone else's name.
 
 Drying:

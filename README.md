@@ -17,6 +17,7 @@ The proofs take on trust Stet's store, and its word on who is signed in. They sa
 For every change to the saved data, including any that's added later:
 - A student changes only their own bundles and chairs, and claims bundles only for their own chairs. Neither a bundle nor a chair ever gets a new owner.
 - Only the chairmaker changes the settings, or sets someone else's name.
+- No student adds to their bundles or their chairs past 1,000.
 - A tag's number is never used again.
 - No weighing is entered for a day after today.
 - A claimed bundle's chair exists, and the bundle is released before it's moved or removed.
@@ -26,9 +27,9 @@ For every change to the saved data, including any that's added later:
 
 For the things that people can do now:
 - Entering, correcting or erasing a weighing changes that one day of that one bundle, and nothing else.
-- Editing a bundle or a chair, claiming, releasing and joining each change just their own part of one bundle or chair. Adding or removing a bundle touches no other, and removing a chair loses no bundle or weighing.
+- Editing a bundle or a chair, claiming, releasing and joining each change just their own part of one bundle or chair. A new bundle or chair is saved as it was typed, and touches no other. Nor does removing a bundle, and removing a chair loses no bundle or weighing.
 - A weight that a screen sends as today's is never saved under another day.
-- A new weighing, a claim, a release or a joining is accepted whenever NOTES.md allows it, and otherwise refused. A joining also needs a screen that's up to date, and telling that is only tested.
+- A new bundle, chair or weighing, a claim, a release or a joining is accepted whenever NOTES.md allows it, and otherwise refused. A joining also needs a screen that's up to date, and telling that is only tested.
 
 For the verdicts, as the server sends them to a screen:
 - A bundle is called dry exactly when it has at least three saved weighings, and the last three are no further apart than the tolerance. Those three are on different days. The tolerance is the chairmaker's, or the one that a built bundle keeps. The other stages are proved too.
@@ -47,7 +48,7 @@ Where they stop:
 - Each rule in src/state.stet is also checked on every change, though it's proved. No change may skip the proofs.
 
 ## What's only tested
-- That the other changes are accepted when they should be, and that an edit, a correction, a new chair or a setting saves what was typed.
+- That the other changes are accepted when they should be, and that an edit, a correction or a setting saves what was typed.
 - That no bundle is on one of Today's lists twice, how ties are ordered there, and the names shown with a bundle or a chair.
 - That a visitor or a disabled account is refused everything but signing in and out and resetting a password, and that only the chairmaker sees email addresses or manages people.
 - Screens that are behind, lost replies, crashes and restarts.

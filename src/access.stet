@@ -4,7 +4,7 @@ import calls
 import server/backend { User }
 import ./roles
 import ./roles { Role }
-import ./state { Bundle, Chair, State }
+import ./state { Bundle, Chair, State, max_per_student }
 
 pub fn is_chairmaker(user: User) -> Bool { roles.with_rank(user.role) is :chairmaker }
 
@@ -17,6 +17,15 @@ pub fn may_change(user: User, owner_id: Str) -> Bool {
 // For claims: whether the user is the owner, or has the chairmaker's rank.
 pub spec fn has_a_say(user: User, owner_id: Str) -> Bool {
   user.id == owner_id or user.role >= Role.chairmaker.rank()
+}
+
+// `owned` is how many of these the user already has.
+pub fn check_may_add(user: User, owned: Int, plural: Str) {
+  if owned >= max_per_student and not is_chairmaker(user) {
+    fail calls.invalid(
+      "A student can have up to {max_per_student.with_commas()} {plural}. Remove one first."
+    )
+  }
 }
 
 // ## Bundles

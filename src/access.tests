@@ -86,8 +86,10 @@ test "a student can't fill the workshop, and one who is at the limit holds up no
   play(() => {
     (ann, bo) = (student("Ann"), student("Bo"))
     for _ in 1..=1000 { _ = (add_bundle(ann, "Rungs"), add_chair(ann, "Stool")) }
-    expect add_bundle(ann, "Rungs") fails e and e.kind is :invalid
-    expect add_chair(ann, "Stool") fails e and e.kind is :invalid
+    expect add_bundle(ann, "Rungs") fails e
+      and e.message == "A student can have up to 1,000 bundles. Remove one first."
+    expect add_chair(ann, "Stool") fails e
+      and e.message == "A student can have up to 1,000 chairs. Remove one first."
 
     join_chair(bo, ready_stool(bo))
     weigh(ann, 1, [900.0])

@@ -1,6 +1,6 @@
 // The bundles on the drying rack.
 import calls { Edit, Seen }
-import server/backend { Tx, User }
+import server/backend { User }
 import ../share/drying { Stage, Tolerance, Weighing, Weighings }
 import ./access
 import ./account
@@ -81,13 +81,22 @@ export query one(user: User, db: State, number: Int) -> Bundle {
 }
 
 // Returns the number to write on the bundle's tag.
-export mutation add(edit db: State, edit tx: Tx, details: Details) -> Int {
-  // It starts with no weighings and no chair.
-  claim succeeds and db.bundles.row(result) == state.Bundle { owner_id: tx.user_id, details }
-  claim succeeds and db.bundles.differs_only_at(old db.bundles, result)
+export mutation add(user: User, edit db: State, details: Details) -> Int {
+  spec owned = (old db).bundles.count_by(it => it.owner, user.id)
+  claim succeeds == (owned < 1000 or access.is_chairmaker(user))
 
+  // It starts with no weighings and no chair, and takes no other bundle's place.
+  claim if succeeds {
+    db.bundles.row(result) == state.Bundle { owner_id: user.id, details }
+  }
+
+  claim if succeeds {
+    (old db).bundles.row(result) is none and db.bundles.differs_only_at(old db.bundles, result)
+  }
+
+  access.check_may_add(user, db.bundles.count_by(it => it.owner, user.id), "bundles")
   db.last_number += 1
-  db.bundles.insert(db.last_number, state.Bundle { owner_id: tx.user_id, details })
+  db.bundles.insert(db.last_number, state.Bundle { owner_id: user.id, details })
   db.last_number
 }
 

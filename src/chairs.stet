@@ -106,9 +106,17 @@ export query one(user: User, db: State, id: Text) -> Chair {
   shown(db, user, id, access.chair(db, user, id))
 }
 
-export mutation add(edit db: State, edit tx: Tx, details: Details) -> Text {
+export mutation add(user: User, edit db: State, edit tx: Tx, details: Details) -> Text {
+  spec owned = (old db).chairs.count_by(it => it.owner, user.id)
+  claim succeeds == (owned < 1000 or access.is_chairmaker(user))
+  claim if succeeds {
+    (old db).chairs.row(result) is none
+      and db.differs_by_chair(old db, result, state.Chair { owner_id: user.id, details })
+  }
+
+  access.check_may_add(user, db.chairs.count_by(it => it.owner, user.id), "chairs")
   id = tx.new_id()
-  db.chairs.insert(id, state.Chair { owner_id: tx.user_id, details })
+  db.chairs.insert(id, state.Chair { owner_id: user.id, details })
   id
 }
 

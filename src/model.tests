@@ -45,7 +45,9 @@ pub type Action =
 
 pub fn Model.allows(self, who: Person, action: Action) -> Bool {
   match action {
-    :label(_) | :start_chair(_) => true
+    :label(_) => who is :maker or @rack().count(at => @bundles[at].owner == who) < 1000
+    :start_chair(_) =>
+      who is :maker or @standing().count(chair => @chairs[chair].owner == who) < 1000
     :weigh(at, day, _) =>
       @may_change(who, at) and day <= @today and not @bundles[at].weights.has(day)
     :correct(at, day, _) | :erase(at, day) => @may_change(who, at) and @bundles[at].weights.has(day)

@@ -31,8 +31,16 @@ pub fn claims_only_for_own(before: State, after: State, user_id: Str) -> Bool {
 
 // This tests only those who have added something, since a former chairmaker may be past the limit.
 pub fn owners_stay_within(before: State, after: State, limit: Int) -> Bool {
-  after.bundles.all_new_values(before.bundles, bundle => bundle.owner_id, id => after.bundles.count_by(it => it.owner, id) <= limit)
-    and after.chairs.all_new_values(before.chairs, chair => chair.owner_id, id => after.chairs.count_by(it => it.owner, id) <= limit)
+  after.bundles.all_new_values(
+    before.bundles,
+    bundle => bundle.owner_id,
+    id => after.bundles.count_by(it => it.owner, id) <= limit,
+  )
+    and after.chairs.all_new_values(
+      before.chairs,
+      chair => chair.owner_id,
+      id => after.chairs.count_by(it => it.owner, id) <= limit,
+    )
 }
 
 // A claim's chair always exists, but a proof starts from any rows at all, so this has to ask.
