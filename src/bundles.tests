@@ -2,10 +2,12 @@ import test_tabs { css }
 import server/scenarios { TestClient, anonymous, kill, start, wait }
 import ../share/parts { Part }
 import ./account { chairmaker }
+import ./chairs { add_chair }
 import ./joining { join_chair, ready_stool }
 import ./main { play }
 import ./people { student }
 import ./weighings { weigh }
+import ./claims
 
 pub fn ash(label: Str, part: Part = :rungs) -> Details {
   Details { label, part, wood: "Ash", pieces: 8, note: "" }
@@ -121,5 +123,24 @@ test "the rack lists the newest bundle first, and says where a built one went"
       "No. 10 Rungs", "Built in", "Ann", "Rungs", "Ash", "700 g", "Feb 28, 2027", "Stool",
       "No. 9 Spares",
     ]
+  })
+}
+
+test "the longest names fit a phone, on every screen" with scenarios, test_tabs {
+  play(() => {
+    (ann, long) = (student("Ann"), "W".repeat(60))
+    _ = ann.send(Server.account.rename(Edit.of("Ann", "W".repeat(100))))
+    rungs = ann.send(Server.bundles.add(Details { ..ash(long), wood: long, note: "W".repeat(500) }))
+    stool = add_chair(ann, long)
+    ann.send(Server.claims.add(stool, rungs))
+    tab = chairmaker().open_tab("/")
+    tab.resize(390, 800)
+    addresses: List<Text> = ["/", "/bundles", "/bundles/1", "/chairs", "/chairs/{stool}", "/people"]
+    too_wide = addresses.filter(address => {
+      tab.visit(address)
+      tab.overflows_horizontally(css("html"))
+    })
+
+    expect too_wide == []
   })
 }
