@@ -17,7 +17,7 @@
 
 .flow > section { border-top: 1px solid var(--border) }
 .empty { border: 1px dashed var(--input); border-radius: var(--radius) }
-h1 { overflow-wrap: anywhere }
+h1, hgroup { overflow-wrap: anywhere }
 
 .refusal { padding: 9vh 1rem; text-align: center }
 .porch { padding-top: 9vh }
