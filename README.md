@@ -27,7 +27,8 @@ For every change to the saved data, including any that's added later:
 
 For the things that people can do now:
 - Entering, correcting or erasing a weighing changes that one day of that one bundle, and nothing else.
-- Editing a bundle or a chair, claiming, releasing and joining each change just their own part of one bundle or chair. A new bundle or chair is saved as it was typed, and touches no other. Nor does removing a bundle, and removing a chair loses no bundle or weighing.
+- Editing a bundle or a chair, claiming, releasing and joining each change just their own part of one bundle or chair. Adding or removing a bundle or a chair touches no other of its kind, and removing a chair releases just its own bundles, and changes nothing else about them.
+- A bundle or a chair that's added or edited, and a weight that's entered or corrected, is saved as it was sent.
 - A weight that a screen sends as today's is never saved under another day.
 - A new bundle, chair or weighing, a claim, a release or a joining is accepted whenever NOTES.md allows it, and otherwise refused. A joining also needs a screen that's up to date, and telling that is only tested.
 
@@ -48,7 +49,7 @@ Where they stop:
 - Each rule in src/state.stet is also checked on every change, though it's proved. No change may skip the proofs.
 
 ## What's only tested
-- That the other changes are accepted when they should be, and that an edit, a correction or a setting saves what was typed.
+- That the other changes are accepted when they should be, and that a setting saves what was typed.
 - That no bundle is on one of Today's lists twice, how ties are ordered there, and the names shown with a bundle or a chair.
 - That a visitor or a disabled account is refused everything but signing in and out and resetting a password, and that only the chairmaker sees email addresses or manages people.
 - Screens that are behind, lost replies, crashes and restarts.

@@ -103,6 +103,7 @@ export mutation add(user: User, edit db: State, details: Details) -> Int {
 export mutation update(user: User, edit db: State, number: Int, typed: Edit<Details>) -> Details {
   claim if succeeds {
     (old db).bundles.row(number) is some(was)
+      and result == typed.over(was.details)
       and db.differs_by_bundle(old db, number, state.Bundle { ..was, details: result })
   }
 

@@ -45,6 +45,7 @@ spec fn Chair.is_true_to(self, db: State, user: User) -> Bool {
       @missing.has(part)
         == ((part is :rungs or saved.details.parts.has(part)) and not db.has_part(@id, part))
     }
+    and @holdup?.number == readiness.holdup(db.claimed_for(@id), tolerance)
     and match @holdup {
       some(it) => it.is_true_to(db, user) and it.chair?.id == @id and it.stage is not :dry
       none => db.is_all_dry(@id, tolerance)
@@ -59,9 +60,6 @@ spec fn Chair.is_true_to(self, db: State, user: User) -> Bool {
 fn shown(db: State, user: User, id: Str, saved: state.Chair) -> Chair {
   proved require db.chairs.row(id) == saved
   claim succeeds and result.id == id and result.is_true_to(db, user)
-
-  spec in_force = saved.joined?.tolerance else db.settings.tolerance
-  claim succeeds and result.holdup?.number == readiness.holdup(db.claimed_for(id), in_force)
 
   // Nobody is kept waiting without a reason, or told to go ahead beside a bundle that's shown wet.
   claim if succeeds and result.status is :waiting {
@@ -123,6 +121,7 @@ export mutation add(user: User, edit db: State, edit tx: Tx, details: Details) -
 export mutation update(user: User, edit db: State, id: Text, typed: Edit<Details>) -> Details {
   claim if succeeds {
     (old db).chairs.row(id) is some(was)
+      and result == typed.over(was.details)
       and db.differs_by_chair(old db, id, state.Chair { ..was, details: result })
   }
 
@@ -132,18 +131,37 @@ export mutation update(user: User, edit db: State, id: Text, typed: Edit<Details
   saved.details
 }
 
+spec fn released_from(bundle: state.Bundle, chair_id: Str) -> state.Bundle {
+  if bundle.chair_id == chair_id { state.Bundle { ..bundle, chair_id: none } } else { bundle }
+}
+
 // Its bundles stay on the rack, free for another chair.
 export mutation remove(user: User, edit db: State, seen: Seen<Plan>) {
+  spec chair_id = seen.value.id
+  claim if succeeds {
+    db.chairs.row(chair_id) is none and db.chairs.differs_only_at(old db.chairs, chair_id)
+  }
+
+  // No bundle or weighing is lost, and no other chair loses a bundle.
   claim if succeeds {
     every number: Int {
-      db.bundles.row(number)?.weighings == (old db).bundles.row(number)?.weighings
+      db.bundles.row(number)
+        == (old db).bundles.row(number).map(was => released_from(was, chair_id))
     }
   }
 
   id = seen.value.id
   current = plan(db, id, access.chair_to_change(db, user, id))
   seen.check_unchanged(current)
-  for number in current.numbers { claims.release(user, edit db, id, number) }
+  for number in current.numbers {
+    invariant every other: Int {
+      db.bundles.row(other) == (old db).bundles.row(other)
+        or db.bundles.row(other) == (old db).bundles.row(other).map(was => released_from(was, id))
+    }
+
+    claims.release(user, edit db, id, number)
+  }
+
   if db.has_claims(id) { panic("they've all just been released") }
   db.chairs.remove(id)
 }

@@ -20,6 +20,7 @@ spec fn sets_chair(before: State, after: State, number: Int, chair_id: Text?) ->
 
 // The bundles that the user could claim.
 export query free_bundles(user: User, db: State) -> List<Bundle> {
+  claim succeeds and every it in result { it.is_true_to(db, user) }
   claim succeeds and every number: Int {
     (any it in result { it.number == number }) == is_free(db, user, number)
   }

@@ -79,6 +79,10 @@ export mutation correct(
   typed: Edit<Weight>,
 ) -> Weight {
   claim if succeeds { sets_one_day(old db, db, number, day, result) }
+  claim if succeeds {
+    (old db).bundles.row(number) is some(was)
+      and any it in was.weighings { it.day == day and result == typed.over(it.grams) }
+  }
 
   var bundle = access.bundle_to_change(db, user, number)
   grams = typed.over(weighing_on(bundle.weighings, day).grams)
