@@ -5,6 +5,11 @@
 - **Do legs have to be dry too?** The brief only says so of rungs. Here every bundle that's claimed for a chair has to be dry. To fit rungs into green legs, leave legs off the chair's parts, and don't claim them.
 - **Can a joining be undone?** Not even by the chairmaker, since that would free a built bundle for another chair. The page asks before it records one.
 - **Do students see each other's work?** Yes, as they would in the shed. So only people whom the chairmaker has invited can sign in.
+- **Can a student's dates be trusted?** They are, so that a notebook can be copied in. So a student can get wet wood called dry by entering three weights at once under different dates, or by erasing or correcting the one that disagrees, and no trace is kept. The alternative is to let only the chairmaker backdate or change a past weighing.
+- **Does "dry" wear off?** Not with time. Three weighings from a year ago still make a chair ready, and a dry bundle is never due. The alternative is to ask for a recent weighing before a joining.
+- **May a student build in someone else's bundle?** Yes, once the chairmaker has claimed it for their chair, and its owner can then never change it. The alternative is to leave such a joining to her.
+- **Should a chairmaker's invitations end when she's disabled or demoted?** They don't, so one that she sent to another address of hers still makes a chairmaker. Until that's settled, withdraw hers under People.
+- **Do names have to differ?** No, so a student can take another's name, or "Chairmaker". It gives them no rights, but screens show only the name.
 - **Is 1,000 bundles and 1,000 chairs enough for one student?** The brief has no limit, but without one a single account could swamp everyone's screens. Finished ones count, and can't be removed.
 
 ## Rules that must always hold

@@ -39,8 +39,10 @@ For the verdicts, as the server sends them to a screen:
 - Each of Today's four lists has all the bundles that belong on it and no others, and those that are due or coming up are in order, the most overdue first. A wet bundle is always on one of its owner's lists.
 
 Where they stop:
+- A weighing's day and weight are what someone entered. Nothing shows that the wood was on the scale then.
+- A student who joins their own chair also builds in, and so locks, any bundle of someone else's that the chairmaker has claimed for it.
 - "Today" is whatever `Settings.day_at` says. Working it out from the time zone is only tested.
-- They cover this build's changes. Rows from a backup or another release are checked when it starts, and only for three things: each claim's chair exists, built bundles are dry, and no tag is past the counter. The proof of Today's lists relies on those.
+- They cover this build's changes. Rows from a backup or another release are checked when it starts, and only for three things: each claim's chair exists, built bundles are dry, and no tag is past the counter. The proof of Today's lists relies on those. If such data names a time zone that this build doesn't know, whatever needs today's date fails until the chairmaker chooses another under Settings.
 - They end at the server's reply, so they don't cover what the page draws from it.
 
 ## What's checked at run time

@@ -90,7 +90,7 @@ pub fn is_dry(weighings: Weighings, tolerance: Tolerance) -> Bool {
       }
     })
 
-  // Nobody gets a wet bundle passed by putting it on the scale three times in one afternoon.
+  // Three weighings under one date never pass a bundle. The dates are those that were entered.
   claim if result {
     weighings[count - 3].day < weighings[count - 2].day
       and weighings[count - 2].day < weighings[count - 1].day
