@@ -1,3 +1,4 @@
+import calls { ExportCall }
 import test_tabs { open_tab }
 import server/scenarios { TestClient, anonymous, checkpoint }
 import ./account { chairmaker, mailed_code, signed_in }
@@ -10,13 +11,33 @@ pub fn student(name: Str) -> TestClient { invited(name).0 }
 
 // Returns someone whom the chairmaker has invited, and their account's id.
 pub fn invited(name: Str, role: Role = :student) -> (TestClient, Text) {
-  (maker, since, login) = (chairmaker(), checkpoint(), name.lower_ascii())
-  maker.send(Server.people.invite(name, "{login}@example.com", role))
-  anonymous().send(Server.reset.set_password(mailed_code(login, since), "a-password"))
+  (maker, login) = (chairmaker(), name.lower_ascii())
+  expect gets_in(send_invitation(maker, name, role))
   (signed_in(login), id_of(maker, login))
 }
 
-fn id_of(staff: TestClient, name: Str) -> Text {
+// Returns the code in its link.
+pub fn send_invitation(sender: TestClient, name: Str, role: Role = :student) -> Text {
+  since = checkpoint()
+  sender.send(Server.people.invite(name, "{name.lower_ascii()}@example.com", role))
+  mailed_code(name, since)
+}
+
+// Tries to choose a password by a link's code.
+pub fn gets_in(code: Str) -> Bool {
+  anonymous().send(Server.reset.set_password(code, "a-password")) catch e {
+    expect e.code == "bad-link"
+    return false
+  }
+
+  true
+}
+
+pub fn names_listed(staff: TestClient) -> List<Text> {
+  staff.send(Server.people.list()).map(it => copy it.name)
+}
+
+pub fn id_of(staff: TestClient, name: Str) -> Text {
   everyone = staff.send(Server.people.list())
   copy (everyone.first_where(it => it.email == "{name}@example.com") else panic("not listed")).id
 }
@@ -59,5 +80,48 @@ test "a chairmaker can disable another, even the first, but not themselves" with
     ann.send(Server.people.set_disabled(id_of(ann, "maker"), true))
     expect first.send(Server.people.list()) fails e and e.kind is :signed_out
     expect ann.send(Server.people.set_disabled(ann_id, true)) fails e and e.kind is :forbidden
+  })
+}
+
+// ## The invitations of a chairmaker who has gone
+
+type Removal = disabling | demoting
+
+fn removing(id: Str, removal: Removal) -> ExportCall<()> {
+  match removal {
+    :disabling => Server.people.set_disabled(id, true)
+    :demoting => Server.people.set_role(id, :student)
+  }
+}
+
+test "disabling or demoting a chairmaker withdraws her invitations for good, and nobody else's"
+    with scenarios {
+  play(() => {
+    ((ann, ann_id), first) = (invited("Ann", :chairmaker), chairmaker())
+    hers = [send_invitation(ann, "Bo", :chairmaker), send_invitation(ann, "Cy")]
+    other = send_invitation(first, "Di")
+    first.send(removing(ann_id, each(Removal.disabling, Removal.demoting)))
+    expect not gets_in(hers[0]) and not gets_in(hers[1])
+    expect names_listed(first) == ["Chairmaker", "Ann", "Di"]
+
+    first.send(Server.people.set_disabled(ann_id, false))
+    first.send(Server.people.set_role(ann_id, :chairmaker))
+    expect not gets_in(hers[0]) and not gets_in(hers[1]) and gets_in(other)
+    expect names_listed(first) == ["Chairmaker", "Ann", "Di"]
+  })
+}
+
+test "an invitation is whoever's sent it last, and one that has been accepted stands"
+    with scenarios {
+  play(() => {
+    ((ann, ann_id), first) = (invited("Ann", :chairmaker), chairmaker())
+    expect gets_in(send_invitation(ann, "Bo"))
+    older = send_invitation(ann, "Cy")
+    newer = send_invitation(first, "Cy")
+    _ = send_invitation(first, "Di")
+    taken_over = send_invitation(ann, "Di")
+    first.send(Server.people.set_disabled(ann_id, true))
+    expect not gets_in(older) and gets_in(newer) and not gets_in(taken_over)
+    expect signed_in("bo").send(Server.account.me()).name == "Bo"
   })
 }
