@@ -1,6 +1,7 @@
 import calls { ExportCall }
+import random { Rng }
 import test_tabs { open_tab }
-import server/scenarios { TestClient, anonymous, checkpoint }
+import server/scenarios { TestClient, anonymous, checkpoint, kill, start }
 import ./account { chairmaker, mailed_code, signed_in }
 import ./main { play }
 import ./people
@@ -124,4 +125,82 @@ test "an invitation is whoever's sent it last, and one that has been accepted st
     expect not gets_in(older) and gets_in(newer) and not gets_in(taken_over)
     expect signed_in("bo").send(Server.account.me()).name == "Bo"
   })
+}
+
+// A link that was mailed, in a plain model. `sender` is a position among the colleagues.
+data Link { invitee: Text, sender: Int, code: Text, is_live: Bool = true }
+
+data Colleague { login: Text, id: Text, is_disabled: Bool = false, is_student: Bool = false }
+
+test "a link works just if it's the latest, and its sender has been a chairmaker ever since" (
+  seed: u32,
+) with scenarios {
+  set_time_limit(2m)
+  play(() => {
+    var colleagues = ["maker", "ann", "bo"].map(login => Colleague {
+      login,
+      id: if login == "maker" { id_of(chairmaker(), login) } else { invited(login, :chairmaker).1 },
+    })
+
+    var rng = random.new(seed), links = List<Link>(), joined = List<Text>()
+    for step in 1..=40 {
+      take_step(edit rng, edit colleagues, edit links, edit joined)
+      if step == 20 {
+        kill()
+        start([])
+      }
+
+      viewer = colleagues.first_where(is_serving) else panic("nobody can remove herself")
+      pending = signed_in(viewer.login).send(Server.people.list()).filter(it => it.is_invited)
+      expect pending.map(it => copy it.name).sorted()
+        == links.filter(it => it.is_live).map(it => copy it.invitee).sorted()
+    }
+
+    for link in links { expect gets_in(link.code) == link.is_live }
+    for name in joined {
+      expect signed_in(name).send(Server.account.me()).name == name
+    }
+  })
+}
+
+fn is_serving(colleague: Colleague) -> Bool {
+  not colleague.is_disabled and not colleague.is_student
+}
+
+fn take_step(
+  edit rng: Rng,
+  edit colleagues: List<Colleague>,
+  edit links: List<Link>,
+  edit joined: List<Text>,
+) {
+  (actor, other) = (rng.below(3), rng.below(3))
+  if not is_serving(colleagues[actor]) { return }
+  (client, invitee) = (signed_in(colleagues[actor].login), "guest{rng.below(6)}")
+  match rng.below(10) {
+    0..=4 if not joined.has(invitee) => {
+      code = send_invitation(client, invitee, Role.all[rng.below(2)])
+      for edit link in links { link.is_live = link.is_live and link.invitee != invitee }
+      links.push(Link { invitee, sender: actor, code })
+    }
+    5 => for edit link in links {
+      if link.invitee != invitee { continue }
+      expect gets_in(link.code) == link.is_live
+      if link.is_live { joined.push(invitee) }
+      link.is_live = false
+    }
+    6..=7 if other != actor => {
+      colleagues[other].is_disabled = not colleagues[other].is_disabled
+      client.send(Server.people.set_disabled(colleagues[other].id, colleagues[other].is_disabled))
+    }
+    8..=9 if other != actor => {
+      colleagues[other].is_student = not colleagues[other].is_student
+      role = if colleagues[other].is_student { Role.student } else { Role.chairmaker }
+      client.send(Server.people.set_role(colleagues[other].id, role))
+    }
+    else => {}
+  }
+
+  for edit link in links {
+    link.is_live = link.is_live and is_serving(colleagues[link.sender])
+  }
 }
