@@ -8,7 +8,6 @@
 - **Can a student's dates be trusted?** They are, so that a notebook can be copied in. So a student can get wet wood called dry by entering three weights at once under different dates, or by erasing or correcting the one that disagrees, and no trace is kept. The alternative is to let only the chairmaker backdate or change a past weighing.
 - **Does "dry" wear off?** Not with time. Three weighings from a year ago still make a chair ready, and a dry bundle is never due. The alternative is to ask for a recent weighing before a joining.
 - **May a student build in someone else's bundle?** Yes, once the chairmaker has claimed it for their chair, and its owner can then never change it. The alternative is to leave such a joining to her.
-- **Should a chairmaker's invitations end when she's disabled or demoted?** They don't, so one that she sent to another address of hers still makes a chairmaker. Until that's settled, withdraw hers under People.
 - **Do names have to differ?** No, so a student can take another's name, or "Chairmaker". It gives them no rights, but screens show only the name.
 - **Is 1,000 bundles and 1,000 chairs enough for one student?** The brief has no limit, but without one a single account could swamp everyone's screens. Finished ones count, and can't be removed.
 
@@ -21,6 +20,7 @@ Who may see and do what:
 - A bundle or a chair belongs for good to whoever added it.
 - A student can't add a bundle while they have 1,000, or a chair while they have 1,000 of those. The chairmaker has no limit.
 - Only the chairmaker can set someone else's name.
+- Nobody gets in by an invitation that was pending when its sender was disabled or made a student.
 
 Drying:
 - Each bundle gets a number for its tag, which is never used again.
@@ -53,4 +53,6 @@ Chairs:
 - The chairmaker can claim anyone's bundle for any chair, and that chair's owner can then build it in.
 - Removing a chair releases its bundles. So a student can't remove one while it has someone else's.
 - The page asks before it saves a weight, new or corrected, that's over a tenth more, or over a third less, than the one before.
+- Disabling a chairmaker, or making her a student, withdraws every invitation of hers that hasn't been accepted, whatever its role. People says so first, and restoring her brings none back.
+- An invitation is hers if she sent it last. One from before senders were recorded counts as every chairmaker's, even one who has only been invited.
 - Everyone can change their own name. The chairmaker's starts as "Chairmaker".

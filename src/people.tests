@@ -1,9 +1,10 @@
 import calls { ExportCall }
 import random { Rng }
+import tasks
 import test_tabs { open_tab }
-import server/scenarios { TestClient, anonymous, checkpoint, kill, start }
+import server/scenarios { TestClient, anonymous, checkpoint, kill, start, wait }
 import ./account { chairmaker, mailed_code, signed_in }
-import ./main { play }
+import ./main { play, race_rounds }
 import ./people
 import ./reset
 import ./roles { Role }
@@ -124,6 +125,60 @@ test "an invitation is whoever's sent it last, and one that has been accepted st
     first.send(Server.people.set_disabled(ann_id, true))
     expect not gets_in(older) and gets_in(newer) and not gets_in(taken_over)
     expect signed_in("bo").send(Server.account.me()).name == "Bo"
+  })
+}
+
+test "People says that her invitations will go, and backing out keeps them"
+    with scenarios, test_tabs {
+  play(() => {
+    _ = send_invitation(invited("Ann", :chairmaker).0, "Bo")
+    (office, choice) = (chairmaker().open_tab("/people"), each("Disable", "Make a student"))
+    for answer in ["Cancel", "OK"] {
+      expect office.is_visible("Manage Bo")
+      office.click("Manage Ann")
+      office.click(choice)
+      expect office.is_visible(
+        "This withdraws every invitation from Ann that hasn't been accepted, and any whose sender is unknown."
+      )
+      office.click(answer)
+      wait(10s)
+    }
+
+    expect office.is_visible("Manage Ann") and not office.is_visible("Manage Bo")
+  })
+}
+
+test "an invitation that's disabled, or whose link was asked for again, is withdrawn too"
+    with scenarios {
+  play(() => {
+    ((ann, ann_id), first) = (invited("Ann", :chairmaker), chairmaker())
+    _ = (send_invitation(ann, "Bo"), send_invitation(ann, "Cy"))
+    first.send(Server.people.set_disabled(id_of(first, "bo"), true))
+    wait(11m)
+    since = checkpoint()
+    anonymous().send(Server.reset.send_link("cy@example.com"))
+    code = mailed_code("cy", since)
+    first.send(Server.people.set_disabled(ann_id, true))
+    expect not gets_in(code) and names_listed(first) == ["Chairmaker", "Ann"]
+  })
+}
+
+test "an invitation that races its sender's removal is refused or withdrawn" with scenarios {
+  set_time_limit(2m)
+  play(() => {
+    ((_, ann_id), first) = (invited("Ann", :chairmaker), chairmaker())
+    (rounds, removal) = (race_rounds(), removing(ann_id, each(Removal.disabling, Removal.demoting)))
+    inviting = Server.people.invite("Bo", "bo@example.com", :chairmaker)
+    simulate(only: [], () => {
+      for round in 0..rounds {
+        racing = [signed_in("ann").new_call(inviting), first.new_call(removal)]
+        statuses = tasks.map_index(2, i => racing[(i + round) % 2].send().status())
+        expect statuses[round % 2] is 200 | 401 | 403 and statuses[1 - round % 2] == 200
+        expect names_listed(first) == ["Chairmaker", "Ann"]
+        first.send(Server.people.set_disabled(ann_id, false))
+        first.send(Server.people.set_role(ann_id, :chairmaker))
+      }
+    })
   })
 }
 

@@ -1,8 +1,26 @@
 // What each rule in `State.rules` and `State.invariants` tests. Each compares the State before a
 // change with the State after it. A row is none before it's added, and after it's removed.
 import time { Date }
+import server/members { Members }
 import ../share/drying
+import ./roles
 import ./state { Joining, State }
+
+pub fn senders_are_true(before: State, after: State, accounts: Members, user_id: Str) -> Bool {
+  after.senders.all_changes(before.senders, (invitee_id, _, now) => match now {
+    some(sender_id) => sender_id == user_id
+    none => accounts.get(invitee_id)?.invited != true
+  })
+}
+
+// A rule isn't told which accounts have changed, so this looks at every pending invitation.
+pub fn senders_are_serving(after: State, accounts: Members) -> Bool {
+  after.senders.all().values().all(id => {
+    accounts.get(id) is some(sender)
+      and roles.with_rank(sender.role) is :chairmaker
+      and not sender.disabled
+  })
+}
 
 pub fn bundles_keep_owners(before: State, after: State, user_id: Str) -> Bool {
   after.bundles.all_changes(before.bundles, (_, was, now) => {

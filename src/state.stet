@@ -86,6 +86,9 @@ pub type State {
   pub chairs: store.Table<Text, Chair, store.InMemory, ChairIndexes> = store.Table(),
   pub last_number: Int = 0,  // A bundle's key is the number on its tag.
   pub settings: Settings = Settings {},
+
+  // Who last sent each pending invitation, by the invitee's id. Old invitations have no row.
+  pub senders: store.Table<Text, Text> = store.Table(),
 }
 
 pub State is store.Tables
@@ -211,7 +214,7 @@ pub State is saved_state.Stored {
   // nothing is saved. state.tests breaks each on purpose.
   fn rules(before: State, after: State, edit tx: saved_state.Tx) {
     // A new table won't compile until it's listed here. rules.stet reads the others.
-    State { names, bundles: _, chairs: _, last_number: _, settings } = after
+    State { names, bundles: _, chairs: _, last_number: _, settings, senders: _ } = after
     is_chairmaker = tx.role >= Role.chairmaker.rank()
 
     only_own_name = names.all_changes(before.names, (member_id, _, _) => member_id == tx.user_id)
@@ -220,6 +223,16 @@ pub State is saved_state.Stored {
       only_own_name or is_chairmaker,
     )
     proved require kept_names
+
+    // The proofs don't follow what the library does to accounts, so these two are only guarded.
+    tx.guard_rule(
+      "an invitation's sender is never forged, or forgotten while it's pending",
+      rules.senders_are_true(before, after, tx.members, tx.user_id),
+    )
+    tx.guard_rule(
+      "a pending invitation's sender is a chairmaker who isn't disabled",
+      rules.senders_are_serving(after, tx.members),
+    )
 
     kept_settings = tx.keeps_rule(
       "only the chairmaker changes the settings",

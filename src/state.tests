@@ -63,6 +63,48 @@ test "only the chairmaker can set someone else's name" {
   expect is_allowed("maker", db => db.names.put("ann", "Ann"))
 }
 
+// Returns whether the rules let the first chairmaker make this edit. It's given the ids of a second
+// chairmaker and of a student, whose invitation from her is pending.
+fn is_allowed_on_accounts(make_edit: fn(edit State, edit saved_state.Tx, Str, Str)) -> Bool {
+  var tx = saved_state.fake_tx("maker", february(3).start_of_day(), Role.chairmaker.rank())
+  (second, invitee) =
+    (add_account(edit tx, "ann", :chairmaker), add_account(edit tx, "bo", :student))
+  var before = State {}
+  before.senders.insert(invitee, second)
+  var after = copy before
+  make_edit(edit after, edit tx, second, invitee)
+  saved_state.run_rules(before, after, edit tx)
+  tx.broken_rule is none
+}
+
+fn add_account(edit tx: saved_state.Tx, login: Str, role: Role) -> Text {
+  id = members.add_account(edit tx, login, members.no_password(), database).to_member().id
+  members.set_role(edit tx, id, role.rank(), members.allowed_by_app(), database)
+  id
+}
+
+test "an invitation's sender is never forged, or forgotten while it's pending" {
+  expect not is_allowed_on_accounts((db, _, second, _) => db.senders.put("cy", second))
+  expect not is_allowed_on_accounts((db, _, _, invitee) => db.senders.remove(invitee))
+  expect is_allowed_on_accounts((db, tx, _, invitee) => {
+    members.withdraw_invitation(edit tx, invitee, members.allowed_by_app(), database)
+    db.senders.remove(invitee)
+  })
+}
+
+test "a pending invitation's sender is a chairmaker who isn't disabled" {
+  by_app = members.allowed_by_app()
+  expect is_allowed_on_accounts(
+    (_, tx, _, invitee) => members.disable(edit tx, invitee, by_app, database)
+  )
+  expect not is_allowed_on_accounts(
+    (_, tx, second, _) => members.disable(edit tx, second, by_app, database)
+  )
+  expect not is_allowed_on_accounts((_, tx, second, _) => {
+    members.set_role(edit tx, second, Role.student.rank(), by_app, database)
+  })
+}
+
 test "a bundle belongs for good to whoever added it" {
   expect is_allowed("ann", db => add_next(edit db, rungs_of("ann")))
   expect not is_allowed("bo", db => add_next(edit db, rungs_of("ann")))

@@ -64,13 +64,28 @@ view PersonRow(person: Person) {
   </li>
 }
 
+fn withdrawal_warning(chairmaker: Person) -> Text {
+  "This withdraws every invitation from {chairmaker.name} that hasn't been accepted, and any whose sender is unknown."
+}
+
 view PersonMenu(person: Person) {
   action set_role(role: Role) {
     skip if running
 
-    if await dialog.confirm("Make {person.name} a {role.name}?", chairmaker_warning) {
+    warning = if role is :chairmaker { Text(chairmaker_warning) } else { withdrawal_warning(person) }
+    if await dialog.confirm("Make {person.name} a {role.name}?", warning) {
       await Server.people.set_role(person.id, role)
     }
+  }
+
+  action set_disabled(is_disabled: Bool) {
+    skip if running
+
+    if is_disabled and person.role is :chairmaker {
+      if not await dialog.confirm("Disable {person.name}?", withdrawal_warning(person)) { return }
+    }
+
+    await Server.people.set_disabled(person.id, is_disabled)
   }
 
   <menus.Menu aria-label="Manage {person.name}" class="ghost icon">
@@ -78,7 +93,7 @@ view PersonMenu(person: Person) {
     for role in Role.all if role != person.role {
       <menus.MenuItem on.click={set_role(role)}>"Make a {role.name}"</menus.MenuItem>
     }
-    <menus.MenuItem on.click={Server.people.set_disabled(person.id, not person.is_disabled)}>
+    <menus.MenuItem on.click={set_disabled(not person.is_disabled)}>
       if person.is_disabled { "Enable" } else { "Disable" }
     </menus.MenuItem>
     if person.is_invited {
