@@ -2,7 +2,7 @@
 // change with the State after it. A row is none before it's added, and after it's removed.
 import time { Date }
 import server/members { Members }
-import ../share/drying
+import ../share/drying { Weighing }
 import ./roles
 import ./state { Joining, State }
 
@@ -96,6 +96,25 @@ pub fn no_weighing_is_ahead(before: State, after: State, today: Date) -> Bool {
     bundle.weighings.all(
       it => it.day <= today or (was is some(earlier) and earlier.was_weighed_on(it.day))
     )
+  })
+}
+
+pub fn first_entries_stay(before: State, after: State) -> Bool {
+  after.bundles.all_changes(before.bundles, (_, was, now) => {
+    earlier = was else return true
+    bundle = now else return true
+    earlier.first_entries.all((day, first) => bundle.first_entries.get(day) == first)
+  })
+}
+
+// Every weighing has a first entry, by the `where` on Bundle. So none gets in without passing this.
+pub fn first_entries_record(before: State, after: State, today: Date) -> Bool {
+  after.bundles.all_changes(before.bundles, (_, was, now) => {
+    bundle = now else return true
+    bundle.first_entries.all((day, first) => {
+      (was is some(earlier) and earlier.first_entries.has(day))
+        or (first.entered_on == today and bundle.weighings.has(Weighing { day, grams: first.grams }))
+    })
   })
 }
 

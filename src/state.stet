@@ -7,6 +7,7 @@ import server/saved_state
 import server/store
 import ../share/drying { Tolerance, Weighings }
 import ../share/parts { Part }
+import ./logbook { FirstEntries, FirstEntry }
 import ./readiness { Claimed }
 import ./roles { Role }
 import ./rules
@@ -36,7 +37,32 @@ pub data Bundle {
   details: BundleDetails,
   weighings: Weighings = [],
   chair_id: Text? = none,
+  first_entries: FirstEntries = Map(),  // A day stays here when its weighing is erased.
+} where weighings.all(it => first_entries.has(it.day))
+
+pub Bundle is store.Row {
+  version = 2
+
+  // A weighing from before first entries were kept counts as entered on its day, as it is now.
+  fn upgrade(take old: BundleV1) -> Bundle {
+    Bundle {
+      owner_id: old.owner_id,
+      details: old.details,
+      weighings: old.weighings,
+      chair_id: old.chair_id,
+      first_entries: logbook.entered_on_time(old.weighings),
+    }
+  }
 }
+
+data BundleV1 {
+  owner_id: Text,
+  details: BundleDetails,
+  weighings: Weighings = [],
+  chair_id: Text? = none,
+}
+
+pub BundleV1 is store.Row
 
 pub data BundleIndexes { chair: store.Index<Text>, owner: store.Index<Text> }
 
@@ -283,6 +309,18 @@ pub State is saved_state.Stored {
       rules.no_weighing_is_ahead(before, after, today),
     )
     proved require kept_none_ahead
+
+    kept_first_entries = tx.keeps_rule(
+      "what was first entered for a day never changes while its bundle exists",
+      rules.first_entries_stay(before, after),
+    )
+    proved require kept_first_entries
+
+    kept_entries_true = tx.keeps_rule(
+      "a first entry records today, and the weight that's entered with it",
+      rules.first_entries_record(before, after, today),
+    )
+    proved require kept_entries_true
 
     kept_only_ready =
       tx.keeps_rule("a chair is joined only when it's ready", rules.joins_only_ready(before, after))

@@ -6,6 +6,14 @@ fn rungs_of(owner_id: Str) -> Bundle {
   Bundle { owner_id, details: BundleDetails { label: "Rungs", wood: "Ash", pieces: 8, note: "" } }
 }
 
+// Ann's rungs, weighed on February 1, 2 and so on. Each weight was entered on the 3rd.
+fn weighed_rungs(weights: [Weight]) -> Bundle {
+  weighings = daily(weights)
+  first_entries =
+    Map.of(weighings, it => (it.day, FirstEntry { grams: it.grams, entered_on: february(3) }))
+  Bundle { ..rungs_of("ann"), weighings, first_entries }
+}
+
 fn stool_of(owner_id: Str) -> Chair {
   Chair { owner_id, details: ChairDetails { name: "Stool", parts: [] } }
 }
@@ -16,12 +24,7 @@ fn sample_state() -> State {
   var sample = State { last_number: 4 }
   sample.bundles.insert(1, rungs_of("ann"))
   sample.chairs.insert("stool", stool_of("ann"))
-  sample.bundles.insert(2, Bundle {
-    ..rungs_of("ann"),
-    weighings: daily([702.0, 701.0, 700.0]),
-    chair_id: "stool",
-  })
-
+  sample.bundles.insert(2, Bundle { ..weighed_rungs([702.0, 701.0, 700.0]), chair_id: "stool" })
   sample.chairs.insert("bench", stool_of("bo"))
   sample.chairs.insert("done", joined_stool())
   sample.bundles.insert(3, built_rungs([702.0, 701.0, 700.0]))
@@ -29,7 +32,7 @@ fn sample_state() -> State {
 }
 
 fn built_rungs(weights: [Weight]) -> Bundle {
-  Bundle { ..rungs_of("ann"), weighings: daily(weights), chair_id: "done" }
+  Bundle { ..weighed_rungs(weights), chair_id: "done" }
 }
 
 fn joined_stool(day: Int = 3, tolerance: Tolerance = 2.0) -> Chair {
@@ -119,18 +122,50 @@ test "only the chairmaker changes the settings" {
 }
 
 test "a student changes only their own bundles" {
-  weighed = Bundle { ..rungs_of("ann"), weighings: daily([700.0]) }
+  weighed = weighed_rungs([700.0])
   expect is_allowed(each("ann", "maker"), db => db.bundles.put(1, weighed))
   expect not is_allowed("bo", db => db.bundles.put(1, weighed))
   expect not is_allowed("bo", db => db.bundles.remove(1))
 }
 
 test "no weighing is entered for a day that hasn't come" {
-  to_today = Bundle { ..rungs_of("ann"), weighings: daily([700.0, 700.0, 700.0]) }
-  to_tomorrow = Bundle { ..rungs_of("ann"), weighings: daily([700.0, 700.0, 700.0, 700.0]) }
+  to_today = weighed_rungs([702.0, 701.0, 700.0])
+  to_tomorrow = weighed_rungs([702.0, 701.0, 700.0, 700.0])
   expect is_allowed("ann", db => db.bundles.put(1, to_today))
   expect not is_allowed(each("ann", "maker"), db => db.bundles.put(1, to_tomorrow))
   expect not is_allowed("ann", db => db.bundles.put(2, Bundle { ..to_tomorrow, chair_id: "stool" }))
+}
+
+// Sets the record for February 1.
+fn set_first_entry(edit db: State, number: Int, grams: Weight, entered_on: Int = 3) {
+  _ = db.bundles.update(number, bundle => {
+    bundle.first_entries[february(1)] = FirstEntry { grams, entered_on: february(entered_on) }
+  })
+}
+
+test "what was first entered for a day never changes while its bundle exists" {
+  (who, stool_rungs) =
+    (each("ann", "maker"), Bundle { ..weighed_rungs([702.0, 701.0, 700.0]), chair_id: "stool" })
+  expect is_allowed(who, db => db.bundles.put(2, Bundle { ..stool_rungs, weighings: daily([9.0]) }))
+  expect not is_allowed(who, db => set_first_entry(edit db, 2, 700.0, entered_on: 3))
+  expect not is_allowed(who, db => set_first_entry(edit db, 2, 702.0, entered_on: 1))
+  expect not is_allowed(who, db => db.bundles.put(2, Bundle {
+    ..weighed_rungs([702.0, 701.0]),
+    chair_id: "stool",
+  }))
+}
+
+test "a first entry records today, and the weight that's entered with it" {
+  expect is_allowed("ann", db => enter_first(edit db, 700.0, entered_on: 3))
+  expect not is_allowed("maker", db => enter_first(edit db, 700.0, entered_on: each(1, 4)))
+  expect not is_allowed("maker", db => enter_first(edit db, 700.1, entered_on: 3))
+  expect not is_allowed("maker", db => set_first_entry(edit db, 1, 700.0, entered_on: 3))
+}
+
+// Enters 700 g for bundle 1, and records it as this.
+fn enter_first(edit db: State, grams: Weight, entered_on: Int = 3) {
+  db.bundles.put(1, weighed_rungs([700.0]))
+  set_first_entry(edit db, 1, grams, entered_on: entered_on)
 }
 
 test "a chair keeps its owner, and no other student changes it" {
@@ -206,7 +241,11 @@ test "a joined chair and its bundles never change" {
   expect not is_allowed("maker", db => db.chairs.put("done", stool_of("ann")))
 
   // These would leave the chair ready and its bundle dry, so no other rule objects.
-  expect not is_allowed("maker", db => db.bundles.put(3, built_rungs([700.0, 700.0, 700.0])))
+  expect not is_allowed("maker", db => db.bundles.put(3, Bundle {
+    ..built_rungs([702.0, 701.0, 700.0]),
+    weighings: daily([700.0, 700.0, 700.0]),
+  }))
+
   expect not is_allowed("maker", db => add_next(edit db, Bundle {
     ..built_rungs([700.0, 700.0, 700.0]),
     owner_id: "maker",
