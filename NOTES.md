@@ -5,7 +5,6 @@
 - **Do legs have to be dry too?** The brief only says so of rungs. Here every bundle that's claimed for a chair has to be dry. To fit rungs into green legs, leave legs off the chair's parts, and don't claim them.
 - **Can a joining be undone?** Not even by the chairmaker, since that would free a built bundle for another chair. The page asks before it records one.
 - **Do students see each other's work?** Yes, as they would in the shed. So only people whom the chairmaker has invited can sign in.
-- **Can a student's dates be trusted?** They are, so that a notebook can be copied in. So a student can get wet wood called dry by entering three weights at once under different dates, or by erasing or correcting the one that disagrees, and no trace is kept. The alternative is to let only the chairmaker backdate or change a past weighing.
 - **Does "dry" wear off?** Not with time. Three weighings from a year ago still make a chair ready, and a dry bundle is never due. The alternative is to ask for a recent weighing before a joining.
 - **May a student build in someone else's bundle?** Yes, once the chairmaker has claimed it for their chair, and its owner can then never change it. The alternative is to leave such a joining to her.
 - **Do names have to differ?** No, so a student can take another's name, or "Chairmaker". It gives them no rights, but screens show only the name.
@@ -28,6 +27,7 @@ Drying:
 - A bundle has at most one weighing for each day.
 - Nobody enters a weighing for a day that hasn't come.
 - Entering, correcting or erasing a weighing leaves the others as they were.
+- For each day of a bundle, the weight that was first entered is kept, with the day when that was done. While the bundle exists, nobody can change or remove that record.
 
 Chairs:
 - A bundle is claimed for at most one chair, and that chair exists.
@@ -43,6 +43,11 @@ Chairs:
 - "Within the tolerance" means that the heaviest of the three less the lightest is no more than it. It starts at 2 g, and can be from 0 to 100 g.
 - The last three weighings are the last by date, whatever order they were entered in.
 - A weighing can be entered up to 365 days late. A second one for the same day is refused, and the first can be corrected or erased.
+- A bundle's log shows everyone these marks, whoever caused them:
+  - "Entered late", with the date, if a weighing was first entered after its day.
+  - "First entered as 612 g", while the weight differs from the first, even if it was erased in between.
+  - "Erased", with the first weight, while that day has no weighing. Such a row counts for nothing in a verdict, a chart or Today, and its day is free.
+- A weighing from before first entries were kept counts as first entered on its own day, at the weight that it had then.
 - A weighing is refused from a screen that still takes another day for today, as on a phone that has just woken. The weight stays in its field, to be saved again.
 - A bundle is "nearly dry" if its last two weighings are within the tolerance, so that the next could settle it.
 - A dry bundle stops being dry if a new weighing or a tighter tolerance says so. A built one keeps the tolerance that it was joined under.

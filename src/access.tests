@@ -18,7 +18,7 @@ test "each route keeps users apart" with scenarios {
     :shared("/_calls/reset/*"),
     :shared("/_calls/workshop/settings"),
     :shared("/_calls/agenda/for_today"),
-    :shared("/_calls/bundles/list /_calls/bundles/one"),
+    :shared("/_calls/bundles/list /_calls/bundles/one /_calls/weighings/log"),
     :shared("/_calls/chairs/list /_calls/chairs/one"),
   ])
 }

@@ -1,6 +1,6 @@
-// What was first entered for each day of a bundle.
+// What was first entered for each day of a bundle, and the marks that this leaves in its log.
 import time { Date }
-import ../share/drying { Weighings, Weight }
+import ../share/drying { Weighing, Weighings, Weight }
 
 // The weight that was first entered for a day, and the day when that was done.
 pub data FirstEntry { grams: Weight, entered_on: Date }
@@ -11,4 +11,44 @@ pub type FirstEntries = Map<Date, FirstEntry>
 // The record of weighings that were each entered on their own day, and never changed.
 pub fn entered_on_time(weighings: Weighings) -> FirstEntries {
   Map.of(weighings, it => (it.day, FirstEntry { grams: it.grams, entered_on: it.day }))
+}
+
+// Each holds what the first entry says: the day when it was made, or its weight.
+pub type Mark = entered_late(Date) | first_entered_as(Weight) | erased(Weight)
+
+// A day in a bundle's log. `grams` is none while its weighing is erased.
+pub data LogDay { day: Date, grams: Weight?, marks: List<Mark> }
+
+// For claims: whether the day has this mark, in the words of NOTES.md.
+pub spec fn has_mark(weighings: Weighings, entries: FirstEntries, day: Date, mark: Mark) -> Bool {
+  first = entries.get(day) else return false
+  match mark {
+    :entered_late(on) => on == first.entered_on and on > day
+    :first_entered_as(grams) => grams == first.grams
+      and any it in weighings { it.day == day and it.grams != grams }
+    :erased(grams) => grams == first.grams and every it in weighings { it.day != day }
+  }
+}
+
+pub spec fn LogDay.is_true_to(self, weighings: Weighings, entries: FirstEntries) -> Bool {
+  every grams: Weight { (@grams == grams) == weighings.has(Weighing { day: @day, grams }) }
+    and every mark: Mark { @marks.has(mark) == has_mark(weighings, entries, @day, mark) }
+}
+
+fn log_day(weighings: Weighings, day: Date, first: FirstEntry) -> LogDay {
+  grams = weighings.first_where(it => it.day == day)?.grams
+  var marks = List<Mark>()
+  if first.entered_on > day { marks.push(:entered_late(first.entered_on)) }
+  if grams is none {
+    marks.push(:erased(first.grams))
+  } else if grams != first.grams {
+    marks.push(:first_entered_as(first.grams))
+  }
+
+  LogDay { day, grams, marks }
+}
+
+// Every day that has ever had a weighing, oldest first.
+pub fn log(weighings: Weighings, entries: FirstEntries) -> List<LogDay> {
+  entries.map((day, first) => log_day(weighings, day, first)).sorted_by(it => it.day)
 }

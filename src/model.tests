@@ -4,11 +4,14 @@ import ../share/parts { Part }
 
 pub type Person = ann | bo | maker
 
+pub data Entered { day: Int, tenths: Int, on: Int }
+
 // A bundle's number is its position plus one. What's removed stays in its list.
 pub data ModelBundle {
   owner: Person,
   part: Part,
   weights: Map<Int, Int> = Map(),  // by day
+  history: List<Entered> = [],  // every weight that was ever entered, in the order of entry
   chair: Int? = none,
   is_removed: Bool = false,
 }
@@ -64,7 +67,10 @@ pub fn Model.allows(self, who: Person, action: Action) -> Bool {
 pub fn Model.apply(edit self, who: Person, action: Action) {
   match action {
     :label(part) => @bundles.push(ModelBundle { owner: who, part })
-    :weigh(at, day, tenths) | :correct(at, day, tenths) => @bundles[at].weights[day] = tenths
+    :weigh(at, day, tenths) | :correct(at, day, tenths) => {
+      @bundles[at].weights[day] = tenths
+      @bundles[at].history.push(Entered { day, tenths, on: @today })
+    }
     :erase(at, day) => @bundles[at].weights.retain((other, _) => other != day)
     :remove_bundle(at) => @bundles[at].is_removed = true
     :start_chair(parts) => @chairs.push(ModelChair { owner: who, parts })
@@ -126,6 +132,25 @@ pub fn Model.stage(self, at: Int) -> Str {
 pub fn Model.days_left(self, at: Int) -> Int {
   last_day = @bundles[at].weights.keys().max() else return 0
   last_day + @days_between - @today
+}
+
+pub fn Model.logged_days(self, at: Int) -> List<Int> {
+  var days = List<Int>()
+  for it in @bundles[at].history {
+    if not days.has(it.day) { days.push(it.day) }
+  }
+
+  days.sorted()
+}
+
+pub fn Model.marks(self, at: Int, day: Int) -> List<Text> {
+  first = @bundles[at].history.first_where(it => it.day == day) else return []
+  now = @bundles[at].weights.get(day)
+  var marks = List<Text>()
+  if first.on > day { marks.push("late {first.on}") }
+  if now is some(tenths) and tenths != first.tenths { marks.push("first {first.tenths}") }
+  if now is none { marks.push("erased {first.tenths}") }
+  marks
 }
 
 // ## Chairs

@@ -123,10 +123,24 @@ fn compare_bundles(client: TestClient, who: Person, model: Model, chair_ids: [Te
     expect shown.stage.name == model.stage(at) and shown.tolerance.units == model.tolerance_for(at)
     expect shown.chair?.id == model.bundles[at].chair.map(chair => copy chair_ids[chair])
     expect shown.is_built == model.is_built(at)
+    compare_log(client, model, at)
   }
 
   expect client.send(Server.claims.free_bundles()).map(it => it.number - 1)
     == model.rack().filter(at => model.is_free(who, at))
+}
+
+fn compare_log(client: TestClient, model: Model, at: Int) {
+  (log, days) = (client.send(Server.weighings.log(at + 1)), model.logged_days(at))
+  expect log.map(it => it.day) == days.map(date)
+  for i, shown in log {
+    expect shown.grams?.units == model.bundles[at].weights.get(days[i])
+    expect model.marks(at, days[i]) == shown.marks.map(mark => match mark {
+      :entered_late(on) => "late {on.day_number() - date(0).day_number()}"
+      :first_entered_as(grams) => "first {grams.units}"
+      :erased(grams) => "erased {grams.units}"
+    })
+  }
 }
 
 fn compare_chairs(client: TestClient, who: Person, model: Model, chair_ids: [Text]) {

@@ -1,20 +1,44 @@
-// Entering, correcting and erasing a bundle's weighings.
+// Entering, correcting and erasing a bundle's weighings, and the log that shows what was done.
 import calls { Edit, Seen }
 import time { Date }
 import server/backend { Tx, User }
 import ../share/drying { Weighing, Weighings, Weight }
 import ./access
+import ./logbook { FirstEntry, LogDay }
 import ./state { Bundle, State }
 
 // Anything older is likelier to be a mistyped year than a page from a notebook.
 const max_days_late = 365
 
+// Whether this has each day that was ever weighed, with its weight and just the marks that it
+// should.
+spec fn is_log_of(days: [LogDay], bundle: Bundle) -> Bool {
+  every day: Date {
+    (any it in days { it.day == day }) == bundle.first_entries.has(day)
+  } and every it in days { it.is_true_to(bundle.weighings, bundle.first_entries) }
+}
+
+export query log(user: User, db: State, number: Int) -> List<LogDay> {
+  claim succeeds == (db.bundles.row(number) is not none)
+  claim if succeeds {
+    db.bundles.row(number) is some(bundle) and is_log_of(result, bundle)
+  }
+
+  saved = access.bundle(db, user, number)
+  logbook.log(saved.weighings, saved.first_entries)
+}
+
 // Whether bundle `number` now has `grams` on `day`, or no weighing then if `grams` is none, and
-// nothing else in the workshop has changed.
+// nothing else in the workshop has changed, apart from the first entry of a day that had none.
 spec fn sets_one_day(before: State, after: State, number: Int, day: Date, grams: Weight?) -> Bool {
   was = before.bundles.row(number) else return false
   now = after.bundles.row(number) else return false
-  after.differs_by_bundle(before, number, Bundle { ..was, weighings: now.weighings })
+  after.differs_by_bundle(before, number, now)
+    and (now.owner_id, now.details, now.chair_id) == (was.owner_id, was.details, was.chair_id)
+    and every it: Date {
+      now.first_entries.get(it) == was.first_entries.get(it)
+        or (it == day and not was.first_entries.has(day))
+    }
     and every it: Weighing {
       now.weighings.has(it) == if it.day == day { it.grams == grams } else { was.weighings.has(it) }
     }
@@ -48,7 +72,9 @@ export mutation add(
   claim if succeeds and day == seen_today.value { sets_one_day(old db, db, number, today, grams) }
 
   var bundle = access.bundle_to_change(db, user, number)
-  check_day(day, seen_today, db.settings.day_at(tx.now))
+  entered_on = db.settings.day_at(tx.now)
+  check_day(day, seen_today, entered_on)
+  _ = bundle.first_entries.get_or_insert(day, FirstEntry { grams, entered_on })
   bundle.weighings = drying.with_weighing(bundle.weighings, Weighing { day, grams })
     else fail calls.invalid(
       "No. {number} already has a weighing for that day. You can correct that one."

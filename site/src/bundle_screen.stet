@@ -5,6 +5,7 @@ import locale
 import router
 import widgets/dialog
 import ../../src/bundles { Bundle, Entry }
+import ../../src/weighings
 import ../../src/workshop
 import ./bundle_forms { EditBundleDialog }
 import ./bundle_parts { BundleName, StageBadge }
@@ -16,6 +17,7 @@ import ./wording
 
 view BundleScreen(number: Int) at "/bundles/{number}" in Shell {
   live bundle = await Server.bundles.one(number)
+  live log = await Server.weighings.log(number)
   live today = await Server.workshop.today()
 
   <title>{wording.bundle_name(@bundle)}</title>
@@ -44,7 +46,7 @@ view BundleScreen(number: Int) at "/bundles/{number}" in Shell {
   <Figures bundle={@bundle}/>
   <section>
     <h2>"Weighings"</h2>
-    <WeighingLog bundle={@bundle}/>
+    <WeighingLog bundle={@bundle} log={@log}/>
   </section>
 }
 

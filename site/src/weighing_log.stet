@@ -1,4 +1,4 @@
-// A bundle's weighings, newest first, with a way to correct or erase each.
+// A bundle's weighings and their marks, newest first, with a way to correct or erase each.
 import calls
 import editing { Draft }
 import fields
@@ -7,31 +7,49 @@ import locale
 import time { Date }
 import extra/data_table
 import widgets/dialog
-import ../../share/drying { Weighing }
+import ../../share/drying { Weighing, Weight }
 import ../../src/bundles { Bundle }
+import ../../src/logbook { LogDay, Mark }
 import ../../src/weighings
 import ./layout { Field }
 import ./weighing_form { confirm_if_surprising }
 import ./wording
 
-data LogRow { day: Date, weight: Text, change: Text }
+data LogRow { day: Date, weight: Text = "", change: Text = "", marks: Text, is_erased: Bool = false }
 
 LogRow is fields.Fields
 
-fn log_rows(log: [Weighing]) -> List<LogRow> {
-  List.filled_by(log.size, i => LogRow {
-    day: log[i].day,
-    weight: wording.grams(log[i].grams),
-    change: if i == 0 { "first" } else { wording.change(log[i].grams - log[i - 1].grams) },
-  })
+fn log_rows(log: [LogDay]) -> List<LogRow> {
+  var rows = List<LogRow>(), previous: Weight? = none
+  for entry in log {
+    (day, marks) = (entry.day, entry.marks.map(mark_text).join(" · "))
+    if entry.grams is some(grams) {
+      change = previous.map(before => wording.change(grams - before)) else "first"
+      rows.push(LogRow { day, weight: wording.grams(grams), change, marks })
+      previous = grams
+    } else {
+      rows.push(LogRow { day, marks, is_erased: true })
+    }
+  }
+
+  rows
 }
 
-pub view WeighingLog(bundle: Bundle) {
-  live rows = log_rows(bundle.weighings)
+fn mark_text(mark: Mark) -> Text {
+  match mark {
+    :entered_late(day) => "Entered late, on {locale.date(day)}"
+    :first_entered_as(grams) => "First entered as {wording.grams(grams)}"
+    :erased(grams) => "Erased, first weight {wording.grams(grams)}"
+  }
+}
+
+pub view WeighingLog(bundle: Bundle, log: List<LogDay>) {
+  live rows = log_rows(log)
   live columns = [
     data_table.column("day", "Day"),
     data_table.column("weight", "Weight", sortable: false, numeric: true),
     data_table.column("change", "Change", sortable: false, numeric: true),
+    data_table.column("marks", "Marks", sortable: false, cell_class: "marks"),
     data_table.actions_column("Correct"),
   ]
   live table = data_table.table(@rows, row => "{row.day}", @columns, default_sort: "-day")
@@ -48,7 +66,7 @@ pub view WeighingLog(bundle: Bundle) {
         "{locale.date(row.day)}"
       } else if field != "actions" {
         "{@table.cell_text(row, field)}"
-      } else if bundle.may_change {
+      } else if bundle.may_change and not row.is_erased {
         <button
           class="ghost icon small"
           aria-label="Correct {locale.date(row.day)}"
