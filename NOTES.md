@@ -5,7 +5,6 @@
 - **Do legs have to be dry too?** The brief only says so of rungs. Here every bundle that's claimed for a chair has to be dry. To fit rungs into green legs, leave legs off the chair's parts, and don't claim them.
 - **Can a joining be undone?** Not even by the chairmaker, since that would free a built bundle for another chair. The page asks before it records one.
 - **Do students see each other's work?** Yes, as they would in the shed. So only people whom the chairmaker has invited can sign in.
-- **Does "dry" wear off?** Not with time. Three weighings from a year ago still make a chair ready, and a dry bundle is never due. The alternative is to ask for a recent weighing before a joining.
 - **May a student build in someone else's bundle?** Yes, once the chairmaker has claimed it for their chair, and its owner can then never change it. The alternative is to leave such a joining to her.
 - **Do names have to differ?** No, so a student can take another's name, or "Chairmaker". It gives them no rights, but screens show only the name.
 - **Is 1,000 bundles and 1,000 chairs enough for one student?** The brief has no limit, but without one a single account could swamp everyone's screens. Finished ones count, and can't be removed.
@@ -51,6 +50,10 @@ Chairs:
 - A weighing is refused from a screen that still takes another day for today, as on a phone that has just woken. The weight stays in its field, to be saved again.
 - A bundle is "nearly dry" if its last two weighings are within the tolerance, so that the next could settle it.
 - A dry bundle stops being dry if a new weighing or a tighter tolerance says so. A built one keeps the tolerance that it was joined under.
+- "Dry" doesn't wear off with time, and a dry bundle is never due.
+- On the screen of a chair that isn't joined, and in the question before joining it, each dry bundle that's claimed for it gets these warnings. Neither changes a verdict or stops a joining.
+  - "Log altered", if it has a mark for the day of its third-last weighing or any later day.
+  - "Last weighed 15 days ago", when that's more than 14 days.
 - "Today" is the day in the workshop's time zone, which starts as UTC.
 - A bundle needs weighing if it isn't dry, and has never been weighed or was last weighed at least three days ago. The chairmaker can make that 1 to 30 days.
 - The bundle that holds a chair up is the one furthest from dry. Those with under three weighings come first, fewest first, then the one whose last three are furthest apart, and on a tie the lower number.

@@ -18,6 +18,7 @@
 .flow > section { border-top: 1px solid var(--border) }
 .empty { border: 1px dashed var(--input); border-radius: var(--radius) }
 h1, hgroup { overflow-wrap: anywhere }
+dialog p { white-space: pre-line }
 
 .refusal { padding: 9vh 1rem; text-align: center }
 .porch { padding-top: 9vh }
@@ -79,6 +80,17 @@ h1, hgroup { overflow-wrap: anywhere }
   .weighing-form [type=date] { width: 9rem }
 }
 
+.weighing-log td.marks { white-space: normal; color: var(--muted-foreground) }
+
+/* On a phone, a day's marks go on a line of their own under it. */
+@media (max-width: 40rem) {
+  .weighing-log :is(table, thead, tbody) { display: block }
+  .weighing-log tr { display: grid; grid-template-columns: 4fr 3fr 3fr 2.5rem; align-items: center; border-bottom: 1px solid var(--border) }
+  .weighing-log :is(th, td) { width: auto; min-width: 0; height: auto; padding-block: 0.35rem; border: 0; box-shadow: none }
+  .weighing-log td.marks { order: 1; grid-column: 1 / -1; padding: 0 0 0.6rem; font-size: 0.875em }
+  .weighing-log :is(th:nth-child(4), td.marks:empty) { display: none }
+}
+
 .chair-cards { display: grid; grid-template-columns: repeat(auto-fill, minmax(min(19rem, 100%), 1fr)); gap: 1rem; margin: 0; padding: 0; list-style: none }
 .chair-card { position: relative; display: flex; align-items: center; gap: 1.25rem; margin: 0; padding: 1rem 1.25rem }
 .chair-card:hover { border-color: var(--primary) }
@@ -105,3 +117,4 @@ h1, hgroup { overflow-wrap: anywhere }
 .bundle-rows .badge { min-width: 5.75rem; justify-content: center }
 .bundle-rows .badge + * { margin-inline-start: auto }
 .remark { color: var(--foreground) }
+.bundle-rows .warning { font-weight: 600 }

@@ -19,7 +19,7 @@ test "each route keeps users apart" with scenarios {
     :shared("/_calls/workshop/settings"),
     :shared("/_calls/agenda/for_today"),
     :shared("/_calls/bundles/list /_calls/bundles/one /_calls/weighings/log"),
-    :shared("/_calls/chairs/list /_calls/chairs/one"),
+    :shared("/_calls/chairs/list /_calls/chairs/one /_calls/joining/warnings"),
   ])
 }
 

@@ -1,9 +1,36 @@
 // Recording that a chair has been put together. This is for good, as the joints are.
 import calls { Seen }
-import server/backend { Tx, User }
+import time { Date }
+import server/backend { Now, Tx, User }
+import ../share/drying
 import ./access
 import ./chairs { Chair, Plan }
-import ./state { Joining, State }
+import ./logbook
+import ./state { Bundle, Joining, State }
+
+// After this long, rungs may have taken up moisture again.
+const max_days_unweighed = 14
+
+// Reasons to doubt a dry bundle. `days_unweighed` is none unless it's too many.
+pub data Warnings { number: Int, is_altered: Bool, days_unweighed: Int? }
+
+// One for each dry bundle of a chair that isn't joined. They never stop a joining.
+export query warnings(user: User, db: State, now: Now, chair_id: Text) -> List<Warnings> {
+  if access.chair(db, user, chair_id).joined is not none { return [] }
+  today = db.settings.day_at(now)
+  dry = db.claimed_for(chair_id).filter(it => drying.is_dry(it.weighings, db.settings.tolerance))
+  dry.map(it => warnings_for(it.number, access.bundle(db, user, it.number), today))
+}
+
+fn warnings_for(number: Int, bundle: Bundle, today: Date) -> Warnings {
+  last = bundle.weighings.last() else panic("a dry bundle has been weighed")
+  days: Int = today.day_number() - last.day.day_number()
+  Warnings {
+    number,
+    is_altered: logbook.is_altered(bundle.weighings, bundle.first_entries),
+    days_unweighed: if days > max_days_unweighed { days } else { none },
+  }
+}
 
 export mutation join(user: User, edit db: State, edit tx: Tx, seen: Seen<Plan>) {
   spec chair_id = seen.value.id

@@ -136,7 +136,8 @@ test "a student marks a chair as joined, while another can only watch" with test
     expect onlooker.is_visible("Ready to join") and onlooker.count(css("main button")) == 0
 
     tab.click("Mark as joined")
-    expect tab.is_visible("This builds in No. 1 Rungs for good. It can't be undone.")
+    expect tab.texts(css("dialog p"))
+      == ["This builds in No. 1 Rungs for good. It can't be undone. No. 1 Rungs: Log altered."]
     tab.click("Yes, it's joined")
     expect tab.is_visible("Built in") and tab.count(css("main button")) == 0
     expect becomes_true(5s, () => onlooker.is_visible("Put together on Mar 1, 2027."))

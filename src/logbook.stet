@@ -31,8 +31,9 @@ pub spec fn has_mark(weighings: Weighings, entries: FirstEntries, day: Date, mar
 }
 
 pub spec fn LogDay.is_true_to(self, weighings: Weighings, entries: FirstEntries) -> Bool {
-  every grams: Weight { (@grams == grams) == weighings.has(Weighing { day: @day, grams }) }
-    and every mark: Mark { @marks.has(mark) == has_mark(weighings, entries, @day, mark) }
+  every grams: Weight {
+    (@grams == grams) == weighings.has(Weighing { day: @day, grams })
+  } and every mark: Mark { @marks.has(mark) == has_mark(weighings, entries, @day, mark) }
 }
 
 fn log_day(weighings: Weighings, day: Date, first: FirstEntry) -> LogDay {
@@ -51,4 +52,12 @@ fn log_day(weighings: Weighings, day: Date, first: FirstEntry) -> LogDay {
 // Every day that has ever had a weighing, oldest first.
 pub fn log(weighings: Weighings, entries: FirstEntries) -> List<LogDay> {
   entries.map((day, first) => log_day(weighings, day, first)).sorted_by(it => it.day)
+}
+
+// Whether there's a mark for the day of the third-last weighing, or for any later day.
+pub fn is_altered(weighings: Weighings, entries: FirstEntries) -> Bool {
+  [third_last, _, _] = drying.latest(weighings, 3) else return false
+  entries.any(
+    (day, first) => day >= third_last.day and not log_day(weighings, day, first).marks.is_empty()
+  )
 }

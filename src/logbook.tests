@@ -2,15 +2,15 @@
 import calls { Edit, Seen }
 import test_tabs { css }
 import time { Date }
-import server/scenarios { TestClient, kill, move_clock, start }
+import server/scenarios { TestClient, becomes_true, kill, move_clock, start }
 import ../share/drying { Weighing, Weight }
-import ./account { signed_in }
+import ./account { chairmaker, signed_in }
 import ./bundles { add_bundle }
-import ./chairs { add_chair }
+import ./chairs { add_chair, add_dry_bundle }
 import ./main { play }
 import ./people { student }
 import ./claims
-import ./workshop
+import ./workshop { change_settings }
 import ./weighings
 import ./agenda
 
@@ -50,6 +50,14 @@ pub fn log_shown(client: TestClient) -> List<Text> {
 fn chair_shown(client: TestClient, id: Str) -> List<Text> {
   tab = client.open_tab("/chairs/{id}")
   tab.texts(css(".portrait .stage, .claimed .stage")) + tab.texts(css(".claimed .warning"))
+}
+
+const for_good = "This builds in No. 1 Rungs for good. It can't be undone."
+
+fn question_shown(client: TestClient, id: Str) -> List<Text> {
+  tab = client.open_tab("/chairs/{id}")
+  tab.click("Mark as joined")
+  tab.texts(css("dialog p"))
 }
 
 test "three weights entered at one sitting are marked, and their chair warns but can be joined" {
@@ -121,10 +129,78 @@ test "a mark from before the last three weighings is no warning, but 15 days wit
       expect chair_shown(ann_on(day), stool) == ["Ready to join", "Dry"]
     }
 
+    expect question_shown(signed_in("ann"), stool) == [Text(for_good)]
+
     ann = ann_on("2028-01-20")
     expect chair_shown(ann, stool) == ["Ready to join", "Dry", "Last weighed 15 days ago"]
-    tab = ann.open_tab("/chairs/{stool}")
-    tab.click("Mark as joined")
-    expect tab.has_text(css("dialog"), "No. 1 Rungs: Last weighed 15 days ago.")
+    expect question_shown(ann, stool) == ["{for_good} No. 1 Rungs: Last weighed 15 days ago."]
+  })
+}
+
+test "a chair warns of a change to the third-last weighing but not the fourth, until it's put back" {
+  play(() => {
+    stool = new_stool()
+    for day in 1..=4 { enter_on_the_day("2027-03-0{day}", 600.0) }
+    (ann, (day, should_warn)) =
+      (signed_in("ann"), each((date("2027-03-01"), false), (date("2027-03-02"), true)))
+    _ = chairmaker().send(Server.weighings.correct(1, day, Edit.of(600.0, 601.0)))
+    expect chair_shown(ann, stool).has("Log altered") == should_warn
+    _ = ann.send(Server.weighings.correct(1, day, Edit.of(601.0, 600.0)))
+    expect chair_shown(ann, stool) == ["Ready to join", "Dry"]
+  })
+}
+
+test "each dry bundle has its own warnings, even while the chair waits, and a wet one has none" {
+  play(() => {
+    (stool, ann) = (new_stool(), signed_in("ann"))
+    enter(ann, "2027-02-01", 900.0)
+    ann.send(Server.claims.add(stool, add_dry_bundle(ann, "Spares")))
+    tab = ann_on("2027-03-14").open_tab("/chairs/{stool}")
+    warnings = css(".claimed li:nth-child(2) .warning")
+    expect tab.texts(warnings) == ["Log altered"]
+
+    // A screen that's left open catches up.
+    move_clock(24h)
+    expect becomes_true(
+      2m,
+      () => tab.texts(warnings) == ["Log altered", "Last weighed 15 days ago"],
+    )
+    expect tab.is_visible("Waiting") and tab.count(css(".claimed .warning")) == 2
+  })
+}
+
+test "late means after its day on the workshop's calendar, and an erased day can be late too" {
+  play(() => {
+    (_, ann) = (new_stool(), signed_in("ann"))
+    change_settings(chairmaker(), zone: "Pacific/Honolulu")
+    enter(ann, "2027-02-28", 700.0)
+    enter(ann, "2027-02-27", 710.0)
+    enter(ann, "2027-02-26", 730.0)
+    ann.send(Server.weighings.erase(1, Seen.of(Weighing { day: date("2027-02-27"), grams: 710.0 })))
+    expect log_shown(ann) == [
+      "Feb 28, 2027",
+      "700 g",
+      "−30 g",
+      "",
+      "Feb 27, 2027",
+      "",
+      "",
+      "Entered late, on Feb 28, 2027 · Erased, first weight 710 g",
+      "Feb 26, 2027",
+      "730 g",
+      "first",
+      "Entered late, on Feb 28, 2027",
+    ]
+  })
+}
+
+test "a day's marks fit a phone" {
+  play(() => {
+    (_, ann) = (new_stool(), signed_in("ann"))
+    enter(ann, "2027-02-28", 99_999.9)
+    _ = ann.send(Server.weighings.correct(1, date("2027-02-28"), Edit.of(99_999.9, 99_999.8)))
+    tab = ann.open_tab("/bundles/1")
+    tab.resize(390, 800)
+    expect not tab.overflows_horizontally(css(".weighing-log"))
   })
 }

@@ -153,6 +153,17 @@ pub fn Model.marks(self, at: Int, day: Int) -> List<Text> {
   marks
 }
 
+// This and the next are only asked of a dry bundle.
+pub fn Model.is_altered(self, at: Int) -> Bool {
+  third_last = @bundles[at].weights.keys().sorted().reversed()[2]
+  @logged_days(at).any(day => day >= third_last and not @marks(at, day).is_empty())
+}
+
+pub fn Model.days_unweighed(self, at: Int) -> Int? {
+  days = @today - @bundles[at].weights.keys().sorted().reversed()[0]
+  if days >= 15 { days } else { none }
+}
+
 // ## Chairs
 
 pub fn Model.standing(self) -> List<Int> {

@@ -9,6 +9,7 @@ import ../share/parts { Part }
 import ./account { chairmaker }
 import ./bundles { add_bundle, ash, Entry }
 import ./chairs { add_chair, Plan }
+import ./joining { Warnings }
 import ./main { play }
 import ./model { Action, Model, Person }
 import ./people { student }
@@ -157,6 +158,14 @@ fn compare_chairs(client: TestClient, who: Person, model: Model, chair_ids: [Tex
       some(day) => :joined(date(day))
       none => if model.is_ready(chair) { :ready } else { :waiting }
     }
+
+    loose_and_dry =
+      model.claimed(chair).filter(at => model.stage(at) == "dry" and not model.is_built(at))
+    expect client.send(Server.joining.warnings(shown.id)) == loose_and_dry.map(at => Warnings {
+      number: at + 1,
+      is_altered: model.is_altered(at),
+      days_unweighed: model.days_unweighed(at),
+    })
   }
 }
 

@@ -19,12 +19,13 @@ pub view StageBadge(bundle: Bundle) {
 }
 
 // A row of a `bundle-rows` list. Its children are the buttons at its end.
-pub view BundleRow(bundle: Bundle, remark: Str = "", children: view()) {
+pub view BundleRow(bundle: Bundle, remark: Str = "", warnings: List<Text> = [], children: view()) {
   <li>
     <div class="about">
       <BundleLink bundle={bundle}/>
       <small class="muted">"{wording.contents(bundle)} · {bundle.owner}"</small>
       if not remark.is_empty() { <small class="remark">{remark}</small> }
+      for warning in warnings { <small class="status warning">{warning}</small> }
     </div>
     <Sparkline bundle={bundle}/>
     <StageBadge bundle={bundle}/>

@@ -2,10 +2,11 @@
 import ../../src/bundles { Bundle }
 import ../../src/chairs { Chair }
 import ../../src/claims
+import ../../src/joining { Warnings }
 import ./bundle_parts { BundleRow }
 import ./wording
 
-pub view ClaimedBundles(chair: Chair) {
+pub view ClaimedBundles(chair: Chair, warnings: List<Warnings>) {
   <section class="panel claimed">
     <h2>"Its bundles"</h2>
     if chair.bundles.is_empty() {
@@ -13,7 +14,7 @@ pub view ClaimedBundles(chair: Chair) {
     }
     <ul class="bundle-rows">
       for bundle in chair.bundles {
-        <BundleRow bundle={bundle} remark={wording.verdict(bundle)}>
+        <BundleRow bundle={bundle} remark={wording.verdict(bundle)} warnings={wording.warnings(bundle, warnings)}>
           if bundle.may_change {
             <button
               class="ghost small"

@@ -5,7 +5,7 @@ import locale
 import router
 import widgets/dialog
 import ../../src/chairs { Chair, Plan }
-import ../../src/joining
+import ../../src/joining { Warnings }
 import ./chair_bundles { ClaimedBundles, FreeBundles }
 import ./chair_drawing { ChairDrawing }
 import ./chair_forms { EditChairDialog }
@@ -16,6 +16,7 @@ import ../../src/claims
 
 view ChairScreen(id: Text) at "/chairs/{id}" in Shell {
   live chair = await Server.chairs.one(id)
+  live warnings = await Server.joining.warnings(id)
   live free = await Server.claims.free_bundles()
 
   <title>{@chair.details.name}</title>
@@ -28,10 +29,10 @@ view ChairScreen(id: Text) at "/chairs/{id}" in Shell {
       <ChairDrawing chair={@chair}/>
       <StatusBadge chair={@chair}/>
       <Readiness chair={@chair}/>
-      <JoinButton chair={@chair}/>
+      <JoinButton chair={@chair} warnings={@warnings}/>
     </div>
     <div class="stack">
-      <ClaimedBundles chair={@chair}/>
+      <ClaimedBundles chair={@chair} warnings={@warnings}/>
       if @chair.may_change { <FreeBundles chair={@chair} free={@free}/> }
     </div>
   </div>
@@ -41,14 +42,23 @@ fn plan_of(chair: Chair) -> Plan {
   Plan { id: chair.id, details: chair.details, numbers: chair.bundles.map(it => it.number) }
 }
 
-view JoinButton(chair: Chair) {
+fn joining_detail(chair: Chair, warnings: [Warnings]) -> Text {
+  var detail = "This builds in {locale.list(chair.bundles.map(wording.bundle_name))} for good. It can't be undone."
+  for bundle in chair.bundles {
+    its = wording.warnings(bundle, warnings)
+    if not its.is_empty() { detail.add("\n\n{wording.bundle_name(bundle)}: {its.join(". ")}.") }
+  }
+
+  detail
+}
+
+view JoinButton(chair: Chair, warnings: List<Warnings>) {
   live decision = calls.deciding_on(plan_of(chair))
 
   fn join() {
-    warning = "This builds in {locale.list(chair.bundles.map(wording.bundle_name))} for good. It can't be undone."
     if await dialog.confirm(
       "Have you joined {chair.details.name}?",
-      warning,
+      joining_detail(chair, warnings),
       accept: "Yes, it's joined",
     ) {
       await Server.joining.join(@decision.seen)

@@ -60,6 +60,7 @@ pub view WeighingLog(bundle: Bundle, log: List<LogDay>) {
     label="Weighings"
     empty="It hasn't been weighed yet."
     cards={false}
+    class="weighing-log"
   >
     view cell(row, field) {
       if field == "day" {

@@ -3,6 +3,7 @@ import locale
 import time { Date }
 import ../../share/drying { Grams }
 import ../../src/bundles { Bundle }
+import ../../src/joining { Warnings }
 
 pub fn grams(amount: Grams) -> Text { "{amount.text().without_trailing_zeros().with_commas()} g" }
 
@@ -34,4 +35,13 @@ pub fn verdict(bundle: Bundle) -> Text {
 
   side = if bundle.stage is :dry { "within" } else { "over" }
   "Its last three weighings are {grams(spread)} apart, {side} the {grams(bundle.tolerance)} tolerance."
+}
+
+// One bundle's warnings, out of its chair's.
+pub fn warnings(bundle: Bundle, all: [Warnings]) -> List<Text> {
+  its = all.first_where(it => it.number == bundle.number) else return []
+  var texts = List<Text>()
+  if its.is_altered { texts.push("Log altered") }
+  if its.days_unweighed is some(days) { texts.push("Last weighed {days} days ago") }
+  texts
 }
