@@ -1,8 +1,10 @@
 // Scenes get the chairmaker from here, and students from people.tests.
 import test_tabs { BrowserTab, css, open_tab }
-import server/scenarios { Checkpoint, TestClient, anonymous, as_user, becomes_true, last_as_reply }
+import server/scenarios {
+  Checkpoint, TestClient, anonymous, as_user, becomes_true, checkpoint, last_as_reply, wait,
+}
 import ./main { play }
-import ./people { student }
+import ./people { invited, student }
 
 // Returns the code in the newest mail to them, which starts with a link that ends in it.
 pub fn mailed_code(name: Str, since: Checkpoint) -> Text {
@@ -49,5 +51,60 @@ test "the chairmaker changes her name, and signs out" with scenarios, test_tabs 
     tab.click("Account menu")
     tab.click("Sign out")
     expect tab.is_visible("Sign in") and not tab.screen().contains("Gudrun")
+  })
+}
+
+// ## Names
+
+const taken = "Someone else already has that name."
+const reserved = "A student can't be called Chairmaker."
+
+// Returns what's then said beside the field.
+fn rename_by_form(client: TestClient, name: Str) -> List<Text> {
+  tab = client.open_tab("/account")
+  tab.type("Your name", name)
+  tab.click("Change name")
+  beside(tab, "input[autocomplete=name]")
+}
+
+fn invite_by_form(name: Str, role: Str) -> List<Text> {
+  tab = chairmaker().open_tab("/people")
+  tab.type("Their name", name)
+  tab.type("Their email", "new@example.com")
+  tab.type("Their role", role)
+  tab.click("Invite")
+  beside(tab, "input[name=name]")
+}
+
+fn beside(tab: BrowserTab, input: Str) -> List<Text> {
+  tab.texts(css("label:has({input}) + .field-error"))
+}
+
+test "nobody takes or is invited under another's name, even a disabled account's"
+    with scenarios, test_tabs {
+  play(() => {
+    ((_, ann_id), bo, maker) = (invited("Ann"), student("Bo"), chairmaker())
+    since = checkpoint()
+    for is_disabled in [false, true] {
+      if is_disabled { maker.send(Server.people.set_disabled(ann_id, true)) }
+      expect rename_by_form(bo, " ann ") == [Text(taken)]
+      expect invite_by_form("ANN", "student") == [Text(taken)]
+    }
+
+    wait(1m)
+    expect since.outgoing_calls("MAIL").is_empty()
+    expect rename_by_form(bo, "Ann B") == [] and rename_by_form(bo, "ANN B") == []
+    expect people.names_listed(maker) == ["Chairmaker", "Ann", "ANN B"]
+  })
+}
+
+test "a student can't be called Chairmaker, even if nobody is" with scenarios, test_tabs {
+  play(() => {
+    expect rename_by_form(chairmaker(), "Jo") == []
+    expect rename_by_form(student("Ann"), "chairmaker") == [Text(reserved)]
+    expect invite_by_form(" CHAIRMAKER", "student") == [Text(reserved)]
+    expect invite_by_form("Chairmaker", "chairmaker") == []
+    expect invite_by_form("Chairmaker", "student") == [Text(reserved)]
+    expect people.names_listed(chairmaker()) == ["Jo", "Ann", "Chairmaker"]
   })
 }
