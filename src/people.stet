@@ -11,7 +11,7 @@ import ./account { UserName }
 import ./account_mail
 import ./roles
 import ./roles { Role }
-import ./state { database, State }
+import ./state { chairmaker_name, database, State }
 
 // The first chairmaker comes from the server's settings. If none can sign in, a new ADMIN_EMAIL
 // adds another, who can then disable the old ones.
@@ -21,7 +21,7 @@ pub fn add_first_chairmaker() {
     "ADMIN_PASSWORD",
     database,
     Role.chairmaker.rank(),
-    (draft, chairmaker) => { draft.state.names.insert(chairmaker.id, "Chairmaker") },
+    (draft, chairmaker) => { draft.state.names.insert(chairmaker.id, chairmaker_name) },
   )
 }
 
@@ -82,12 +82,8 @@ fn withdraw_all_from(staff: Staff, edit db: State, edit tx: Tx, sender_id: Str) 
   for invitee in hers { withdraw(staff, edit db, edit tx, invitee.id) }
 }
 
-fn is_chairmaker(tx: Tx, id: Str) -> Bool {
-  tx.members.get(id) is some(member) and roles.with_rank(member.role) is :chairmaker
-}
-
 export mutation set_role(staff: Staff, edit db: State, edit tx: Tx, id: Text, role: Role) {
-  is_demotion = is_chairmaker(tx, id) and role is not :chairmaker
+  is_demotion = roles.is_chairmaker(tx.members.get(id)) and role is not :chairmaker
   members.set_role(edit tx, id, role.rank(), members.as_staff(staff), database)
   if is_demotion { withdraw_all_from(staff, edit db, edit tx, id) }
 }
@@ -102,7 +98,7 @@ export mutation set_disabled(
 ) {
   if is_disabled {
     members.disable(edit tx, id, members.as_staff(staff), database)
-    if is_chairmaker(tx, id) { withdraw_all_from(staff, edit db, edit tx, id) }
+    if roles.is_chairmaker(tx.members.get(id)) { withdraw_all_from(staff, edit db, edit tx, id) }
   } else {
     members.enable(edit tx, id, members.as_staff(staff), database)
   }

@@ -4,7 +4,23 @@ import time { Date }
 import server/members { Members }
 import ../share/drying { Weighing }
 import ./roles
-import ./state { Joining, State }
+import ./state { Joining, State, chairmaker_name, is_same_name }
+
+// Only a chairmaker who's added from the server's settings gives her own account its first name.
+pub fn new_names_are_free(before: State, after: State, user_id: Str, is_chairmaker: Bool) -> Bool {
+  after.names.all_changes(before.names, (id, was, now) => {
+    name = now else return true
+    is_from_settings = is_chairmaker and id == user_id and was is none and name == chairmaker_name
+    is_from_settings or not after.is_name_taken(name, id)
+  })
+}
+
+pub fn title_is_for_chairmakers(before: State, after: State, accounts: Members) -> Bool {
+  after.names.all_changes(before.names, (id, _, now) => {
+    name = now else return true
+    not is_same_name(name, chairmaker_name) or roles.is_chairmaker(accounts.get(id))
+  })
+}
 
 pub fn senders_are_true(before: State, after: State, accounts: Members, user_id: Str) -> Bool {
   after.senders.all_changes(before.senders, (invitee_id, _, now) => match now {
@@ -16,9 +32,8 @@ pub fn senders_are_true(before: State, after: State, accounts: Members, user_id:
 // A rule isn't told which accounts have changed, so this looks at every pending invitation.
 pub fn senders_are_serving(after: State, accounts: Members) -> Bool {
   after.senders.all().values().all(id => {
-    accounts.get(id) is some(sender)
-      and roles.with_rank(sender.role) is :chairmaker
-      and not sender.disabled
+    sender = accounts.get(id)
+    roles.is_chairmaker(sender) and sender?.disabled == false
   })
 }
 

@@ -2,6 +2,7 @@
 // synced to a log on disk before the reply is sent.
 import time { Date }
 import tzdata
+import unicode
 import server/members
 import server/saved_state
 import server/store
@@ -15,6 +16,12 @@ import ./rules
 // A form shows the message that follows each `where`.
 pub type UserName = Text
   where not it.is_blank() and it.char_count() <= 100, "Enter a name of up to 100 characters."
+
+// A chairmaker who's added from the server's settings starts with this, and no student may take it.
+pub const chairmaker_name = "Chairmaker"
+
+// Ignores capitals, and spaces at either end.
+pub fn is_same_name(a: Str, b: Str) -> Bool { unicode.name_key(a) == unicode.name_key(b) }
 
 pub type Label = Text
   where not it.is_blank() and it.char_count() <= 60, "Enter up to 60 characters."
@@ -118,6 +125,15 @@ pub type State {
 }
 
 pub State is store.Tables
+
+// Whether any account but `user_id` has this name. Old data may share names, so no index is unique.
+pub fn State.is_name_taken(self, name: Str, user_id: Str) -> Bool {
+  claim result == any id: Text {
+    id != user_id and @names.row(id) is some(theirs) and is_same_name(theirs, name)
+  }
+
+  @names.all().to_list().any(((id, theirs)) => id != user_id and is_same_name(theirs, name))
+}
 
 pub fn State.chair_of(self, bundle: Bundle) -> Chair? { @chairs.get(try bundle.chair_id) }
 
@@ -250,7 +266,17 @@ pub State is saved_state.Stored {
     )
     proved require kept_names
 
-    // The proofs don't follow what the library does to accounts, so these two are only guarded.
+    kept_names_apart = tx.keeps_rule(
+      "nobody is given a name that another account has",
+      rules.new_names_are_free(before, after, tx.user_id, is_chairmaker),
+    )
+    proved require kept_names_apart
+
+    // The proofs don't follow what the library does to accounts, so these three are only guarded.
+    tx.guard_rule(
+      "no student is given the name Chairmaker",
+      rules.title_is_for_chairmakers(before, after, tx.members),
+    )
     tx.guard_rule(
       "an invitation's sender is never forged, or forgotten while it's pending",
       rules.senders_are_true(before, after, tx.members, tx.user_id),

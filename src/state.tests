@@ -19,9 +19,11 @@ fn stool_of(owner_id: Str) -> Chair {
 }
 
 // Ann has bundle 1, which is free, and a stool whose rungs, bundle 2, are dry. Her bundle 3 is
-// built into a chair that's "done", and bundle 4 has been removed. Bo has a bench.
+// built into a chair that's "done", and bundle 4 has been removed. Bo has a bench, and two others
+// share a name.
 fn sample_state() -> State {
   var sample = State { last_number: 4 }
+  for id in ["sam", "samuel"] { sample.names.insert(id, "Sam") }
   sample.bundles.insert(1, rungs_of("ann"))
   sample.chairs.insert("stool", stool_of("ann"))
   sample.bundles.insert(2, Bundle { ..weighed_rungs([702.0, 701.0, 700.0]), chair_id: "stool" })
@@ -66,6 +68,16 @@ test "only the chairmaker can set someone else's name" {
   expect is_allowed("maker", db => db.names.put("ann", "Ann"))
 }
 
+test "nobody is given a name that another account has" {
+  expect not is_allowed(each("ann", "maker"), db => db.names.put("ann", each("Sam", " sAM ")))
+  expect not is_allowed("maker", db => db.names.put("maker", "Sam"))
+  expect not is_allowed("sam", db => db.names.put("sam", "SAM"))
+  expect is_allowed("sam", db => db.names.put("sam", each("Sam", "Sam B")))
+  expect not is_allowed("maker", db => {
+    for id in ["ann", "bo"] { db.names.put(id, "Jo") }
+  })
+}
+
 // Returns whether the rules let the first chairmaker make this edit. It's given the ids of a second
 // chairmaker and of a student, whose invitation from her is pending.
 fn is_allowed_on_accounts(make_edit: fn(edit State, edit saved_state.Tx, Str, Str)) -> Bool {
@@ -84,6 +96,11 @@ fn add_account(edit tx: saved_state.Tx, login: Str, role: Role) -> Text {
   id = members.add_account(edit tx, login, members.no_password(), database).to_member().id
   members.set_role(edit tx, id, role.rank(), members.allowed_by_app(), database)
   id
+}
+
+test "no student is given the name Chairmaker" {
+  expect is_allowed_on_accounts((db, _, second, _) => db.names.put(second, "Chairmaker"))
+  expect not is_allowed_on_accounts((db, _, _, invitee) => db.names.put(invitee, " chairmaker"))
 }
 
 test "an invitation's sender is never forged, or forgotten while it's pending" {
