@@ -6,7 +6,6 @@
 - **Can a joining be undone?** Not even by the chairmaker, since that would free a built bundle for another chair. The page asks before it records one.
 - **Do students see each other's work?** Yes, as they would in the shed. So only people whom the chairmaker has invited can sign in.
 - **May a student build in someone else's bundle?** Yes, once the chairmaker has claimed it for their chair, and its owner can then never change it. The alternative is to leave such a joining to her.
-- **Do names have to differ?** No, so a student can take another's name, or "Chairmaker". It gives them no rights, but screens show only the name.
 - **Is 1,000 bundles and 1,000 chairs enough for one student?** The brief has no limit, but without one a single account could swamp everyone's screens. Finished ones count, and can't be removed.
 
 ## Rules that must always hold
@@ -18,6 +17,7 @@ Who may see and do what:
 - A bundle or a chair belongs for good to whoever added it.
 - A student can't add a bundle while they have 1,000, or a chair while they have 1,000 of those. The chairmaker has no limit.
 - Only the chairmaker can set someone else's name.
+- No renaming or invitation gives someone a name that another account has, even an invited or a disabled one, or gives a student the name "Chairmaker".
 - Nobody gets in by an invitation that was pending when its sender was disabled or made a student.
 
 Drying:
@@ -63,4 +63,7 @@ Chairs:
 - The page asks before it saves a weight, new or corrected, that's over a tenth more, or over a third less, than the one before.
 - Disabling a chairmaker, or making her a student, withdraws every invitation of hers that hasn't been accepted, whatever its role. People says so first, and restoring her brings none back.
 - An invitation is hers if she sent it last. One from before senders were recorded counts as every chairmaker's, even one who has only been invited.
-- Everyone can change their own name. The chairmaker's starts as "Chairmaker".
+- Everyone can change their own name. A chairmaker who's added from the server's settings starts as "Chairmaker", even if someone has that name.
+- Names are compared without their capitals, or spaces at either end. A refusal is explained beside the field.
+- A name that's already shared stays, and can be saved or invited again just as it's written. Any change to it has to be to a free name.
+- A chairmaker who's made a student keeps her name, even if it's "Chairmaker".

@@ -2,7 +2,9 @@
 import calls { Edit }
 import server/backend { Password, Session, User }
 import ./access
-import ./state { database, State }
+import ./roles
+import ./roles { Role }
+import ./state { chairmaker_name, database, is_same_name, State }
 
 pub type UserName = state.UserName
 
@@ -18,10 +20,35 @@ export query me(user: User, db: State) -> Me {
   Me { name: own_name(db, user), is_chairmaker: access.is_chairmaker(user) }
 }
 
-export mutation rename(user: User, edit db: State, name: Edit<UserName>) -> UserName {
-  new_name = name.over(own_name(db, user))
-  db.names.put(user.id, new_name)
-  new_name
+// A form only puts a refusal beside a field that's part of a record.
+pub data Profile { name: UserName }
+
+export mutation rename(user: User, edit db: State, typed: Edit<Profile>) -> Profile {
+  profile = typed.over(Profile { name: own_name(db, user) })
+  set_name(edit db, user.id, roles.with_rank(user.role), profile.name)
+  profile
+}
+
+// Screens show only names, so these have to tell people apart. One that's already shared can be
+// kept as it is, as when an invitation is sent again.
+pub fn set_name(edit db: State, user_id: Str, role: Role, name: UserName) {
+  spec is_reserved = role is :student and is_same_name(name, "Chairmaker")
+  spec is_kept = (old db).names.row(user_id) == name
+  claim succeeds == (not is_reserved and (is_kept or not (old db).is_name_taken(name, user_id)))
+  claim if succeeds {
+    db.names.row(user_id) == name and db.names.differs_only_at(old db.names, user_id)
+  }
+
+  if role is not :chairmaker and is_same_name(name, chairmaker_name) {
+    fail calls.invalid("A student can't be called {chairmaker_name}.", field: "name")
+  }
+
+  if db.names.get(user_id) == name { return }
+  if db.is_name_taken(name, user_id) {
+    fail calls.invalid("Someone else already has that name.", field: "name")
+  }
+
+  db.names.put(user_id, name)
 }
 
 export mutation sign_in(edit session: Session, email: Text, password: Password) by anyone {

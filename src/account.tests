@@ -1,9 +1,12 @@
 // Scenes get the chairmaker from here, and students from people.tests.
+import calls { Edit }
+import tasks
 import test_tabs { BrowserTab, css, open_tab }
 import server/scenarios {
-  Checkpoint, TestClient, anonymous, as_user, becomes_true, checkpoint, last_as_reply, wait,
+  Checkpoint, TestClient, anonymous, as_user, becomes_true, checkpoint, kill, last_as_reply, start,
+  wait,
 }
-import ./main { play }
+import ./main { play, race_rounds }
 import ./people { invited, student }
 
 // Returns the code in the newest mail to them, which starts with a link that ends in it.
@@ -106,5 +109,63 @@ test "a student can't be called Chairmaker, even if nobody is" with scenarios, t
     expect invite_by_form("Chairmaker", "chairmaker") == []
     expect invite_by_form("Chairmaker", "student") == [Text(reserved)]
     expect people.names_listed(chairmaker()) == ["Jo", "Ann", "Chairmaker"]
+  })
+}
+
+fn renaming(client: TestClient, name: UserName) -> calls.ExportCall<Profile> {
+  was = client.send(Server.account.me()).name
+  Server.account.rename(Edit.of(Profile { name: was }, Profile { name }))
+}
+
+pub fn rename_to(client: TestClient, name: UserName) { _ = client.send(renaming(client, name)) }
+
+test "an invitation holds its name until it's withdrawn, in any alphabet" with scenarios {
+  play(() => {
+    (ann, maker) = (student("Ann"), chairmaker())
+    maker.send(Server.people.invite("Zoë", "zoe@example.com", :student))
+    expect rename_to(ann, each("ZOË", "\u{a0}zoë\t", "Zoe\u{308}")) fails e and e.message == taken
+
+    // The second has a Cyrillic letter, which only looks like an o.
+    for name in ["Zoe", "Z\u{43e}ë"] { rename_to(ann, UserName(name)) }
+    maker.send(Server.people.withdraw(people.id_of(maker, "zoe")))
+    rename_to(ann, "Zoë")
+  })
+}
+
+test "an invitation that's sent again under a refused name stays as it was" with scenarios {
+  play(() => {
+    code = people.send_invitation(chairmaker(), "Bo")
+    expect student("Ann").send(Server.account.me()).name == "Ann"
+    expect chairmaker().send(Server.people.invite("ann", "bo@example.com", :chairmaker)) fails e
+      and e.message == taken
+    expect people.gets_in(code)
+    expect signed_in("bo").send(Server.account.me()) == Me { name: "Bo", is_chairmaker: false }
+  })
+}
+
+test "a chairmaker who's added from the server's settings is never refused for her name"
+    with scenarios {
+  play(() => {
+    kill()
+    start(["ADMIN_EMAIL=second@example.com"])
+    expect people.names_listed(signed_in("second")) == ["Chairmaker", "Chairmaker"]
+  })
+}
+
+test "of two students and an invitation that race for one name, one gets it" with scenarios {
+  set_time_limit(2m)
+  play(() => {
+    (students, maker, rounds) = ([student("Ann"), student("Bo")], chairmaker(), race_rounds())
+    simulate(only: [], () => {
+      for round in 0..rounds {
+        name = UserName("Jo {round}")
+        var racing = students.map(it => it.new_call(renaming(it, name)))
+        racing.push(maker.new_call(Server.people.invite(name, "jo{round}@example.com", :student)))
+        replies = tasks.map_index(3, i => racing[(i + round) % 3].send())
+        expect replies.count(it => it.status() == 200) == 1
+        expect replies.count(it => it.contains(taken)) == 2
+        expect people.names_listed(maker).count(it => it == name) == 1
+      }
+    })
   })
 }

@@ -1,7 +1,7 @@
 import test_tabs { css }
 import server/scenarios { TestClient, anonymous, kill, start, wait }
 import ../share/parts { Part }
-import ./account { chairmaker }
+import ./account { chairmaker, rename_to }
 import ./chairs { add_chair }
 import ./joining { join_chair, ready_stool }
 import ./main { play }
@@ -129,7 +129,7 @@ test "the rack lists the newest bundle first, and says where a built one went"
 test "the longest names fit a phone, on every screen" with scenarios, test_tabs {
   play(() => {
     (ann, long) = (student("Ann"), "W".repeat(60))
-    _ = ann.send(Server.account.rename(Edit.of("Ann", "W".repeat(100))))
+    rename_to(ann, "W".repeat(100))
     rungs = ann.send(Server.bundles.add(Details { ..ash(long), wood: long, note: "W".repeat(500) }))
     stool = add_chair(ann, long)
     ann.send(Server.claims.add(stool, rungs))

@@ -1,7 +1,7 @@
 // A user's own account.
 import editing { Draft }
 import widgets/toasts
-import ../../src/account { UserName }
+import ../../src/account { Profile, UserName }
 import ./layout { Field, Shell }
 
 view AccountScreen() at "/account" in Shell {
@@ -16,7 +16,7 @@ view AccountScreen() at "/account" in Shell {
 }
 
 view NameForm(name: UserName) {
-  var draft = Draft.of(name)
+  var draft = Draft.of(Profile { name })
 
   <form
     class="card"
@@ -27,7 +27,7 @@ view NameForm(name: UserName) {
       toasts.show("Your name has been changed.", kind: :success)
     }
   >
-    <Field label="Your name" value={edit @draft} required autocomplete="name"/>
+    <Field label="Your name" value={edit @draft.name} required autocomplete="name"/>
     <button>"Change name"</button>
   </form>
 }
