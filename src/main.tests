@@ -6,8 +6,8 @@ import ./people { student }  // so that stet eval has it
 // both once, and many times over in one scene, with its callers taking turns to start first.
 pub fn race_rounds() -> Int { each(1, 40) }
 
-// Starts the server and runs a scene.
-pub fn play(scene: fn()) {
+// Starts the server on a disk that has `files`, and runs a scene.
+pub fn play(files: [(Str, [u8])] = [], scene: fn()) {
   settings: [Str] = [
     "ADMIN_EMAIL=maker@example.com",
     "ADMIN_PASSWORD=a-password",
@@ -16,5 +16,5 @@ pub fn play(scene: fn()) {
     "SITE_URL=https://app.example",
   ]
 
-  scenarios.run(main, settings: settings, scene)
+  scenarios.run(main, settings: settings, files: files, scene)
 }
