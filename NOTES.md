@@ -1,21 +1,16 @@
 # Notes
 
 ## Open questions about the spec
-- **Is the tolerance a weight, or a share of the bundle's weight?** It's taken to be one weight in grams for the whole workshop, since that's what a scale shows.
-- **Do legs have to be dry too?** The brief only says so of rungs. Here every bundle that's claimed for a chair has to be dry. To fit rungs into green legs, leave legs off the chair's parts, and don't claim them.
-- **Can a joining be undone?** Not even by the chairmaker, since that would free a built bundle for another chair. The page asks before it records one.
-- **Do students see each other's work?** Yes, as they would in the shed. So only people whom the chairmaker has invited can sign in.
-- **May a student build in someone else's bundle?** Yes, once the chairmaker has claimed it for their chair, and its owner can then never change it. The alternative is to leave such a joining to her.
-- **Is 1,000 bundles and 1,000 chairs enough for one student?** The brief has no limit, but without one a single account could swamp everyone's screens. Finished ones count, and can't be removed.
+None.
 
 ## Rules that must always hold
 Who may see and do what:
 - A visitor sees nothing but the way to sign in.
-- A student sees every bundle and chair, and the workshop's settings.
+- A student sees every bundle and chair, whoever's it is, and the workshop's settings. So only people whom a chairmaker has invited can sign in.
 - A student can change only their own bundles, with their weighings, and only their own chairs.
 - The chairmaker can change anyone's. Only she sets the tolerance and the other settings, invites people and sees email addresses.
 - A bundle or a chair belongs for good to whoever added it.
-- A student can't add a bundle while they have 1,000, or a chair while they have 1,000 of those. The chairmaker has no limit.
+- A student can't add a bundle while they have 1,000, or a chair while they have 1,000 of those. Finished ones count. The chairmaker has no limit.
 - Only the chairmaker can set someone else's name.
 - No renaming or invitation gives someone a name that another account has, even an invited or a disabled one, or gives a student the name "Chairmaker".
 - Nobody gets in by an invitation that was pending when its sender was disabled or made a student.
@@ -35,10 +30,11 @@ Chairs:
 - A chair is joined only when it's ready: it has rungs and each other part that it needs, and every bundle claimed for it is dry.
 - A joining records the day and the tolerance that are in force then, and a built bundle is dry under that tolerance.
 - A bundle built into one chair can't be claimed for another. Nothing else about it changes either.
-- A joined chair is never changed or removed, and gets no more bundles.
+- A joined chair is never changed or removed, and gets no more bundles. A joining is never undone, even by the chairmaker.
 
 ## Other rules that a user would notice
 - Weights are in grams, to a tenth, from 0.1 g to 100 kg.
+- The tolerance is in grams, and is the same for the whole workshop.
 - "Within the tolerance" means that the heaviest of the three less the lightest is no more than it. It starts at 2 g, and can be from 0 to 100 g.
 - The last three weighings are the last by date, whatever order they were entered in.
 - A weighing can be entered up to 365 days late. A second one for the same day is refused, and the first can be corrected or erased.
@@ -58,7 +54,8 @@ Chairs:
 - A bundle needs weighing if it isn't dry, and has never been weighed or was last weighed at least three days ago. The chairmaker can make that 1 to 30 days.
 - The bundle that holds a chair up is the one furthest from dry. Those with under three weighings come first, fewest first, then the one whose last three are furthest apart, and on a tie the lower number.
 - Labels needn't differ.
-- The chairmaker can claim anyone's bundle for any chair, and that chair's owner can then build it in.
+- Every claimed bundle has to be dry, legs included. To fit rungs into green legs, leave legs off the chair's parts, and don't claim them.
+- The chairmaker can claim anyone's bundle for any chair. That's her permission for the chair's owner to build it in, after which its own owner can't change it.
 - Removing a chair releases its bundles. So a student can't remove one while it has someone else's.
 - The page asks before it saves a weight, new or corrected, that's over a tenth more, or over a third less, than the one before.
 - Disabling a chairmaker, or making her a student, withdraws every invitation of hers that hasn't been accepted, whatever its role. People says so first, and restoring her brings none back.
