@@ -53,6 +53,13 @@ pub fn without_day(weighings: Weighings, day: Date) -> Weighings {
   Weighings.of(weighings.filter(it => it.day != day)) else panic("the rest are still in order")
 }
 
+pub fn weight_on(weighings: Weighings, day: Date) -> Weight? {
+  claim every grams: Weight { (result == grams) == weighings.has(Weighing { day, grams }) }
+
+  proof splits_at_day(weighings, day)
+  weighings.first_where(it => it.day == day)?.grams
+}
+
 // The last `count` weighings, or all of them if there are fewer.
 pub fn latest(weighings: [Weighing], count: Size) -> [Weighing] {
   weighings[max(0, weighings.size - count)..]

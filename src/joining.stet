@@ -14,12 +14,43 @@ const max_days_unweighed = 14
 // Reasons to doubt a dry bundle. `days_unweighed` is none unless it's too many.
 pub data Warnings { number: Int, is_altered: Bool, days_unweighed: Int? }
 
+// For claims: whether these are just the warnings that NOTES.md gives a saved bundle.
+spec fn Warnings.is_true_to(self, db: State, today: Date) -> Bool {
+  saved = db.bundles.row(@number) else return false
+  last = saved.weighings.last() else return false
+  days = today.day_number() - last.day.day_number()
+  @is_altered == logbook.is_altered(saved.weighings, saved.first_entries)
+    and if days > 14 { @days_unweighed == days } else { @days_unweighed is none }
+}
+
 // One for each dry bundle of a chair that isn't joined. They never stop a joining.
 export query warnings(user: User, db: State, now: Now, chair_id: Text) -> List<Warnings> {
+  claim succeeds == (db.chairs.row(chair_id) is not none)
+  claim if succeeds {
+    every it in result { it.is_true_to(db, db.settings.day_at(now)) }
+  }
+
+  claim if succeeds {
+    every number: Int {
+      (any it in result { it.number == number })
+        == (db.bundles.row(number) is some(saved)
+          and saved.chair_id == chair_id
+          and not db.is_built(saved)
+          and drying.is_dry(saved.weighings, db.settings.tolerance))
+    }
+  }
+
   if access.chair(db, user, chair_id).joined is not none { return [] }
   today = db.settings.day_at(now)
-  dry = db.claimed_for(chair_id).filter(it => drying.is_dry(it.weighings, db.settings.tolerance))
-  dry.map(it => warnings_for(it.number, access.bundle(db, user, it.number), today))
+  claimed = db.bundles.all_with_key(it => it.chair, chair_id).to_list()
+  dry = claimed.filter(((_, bundle)) => drying.is_dry(bundle.weighings, db.settings.tolerance))
+  prove every number: Int {
+    if db.bundles.row(number) is some(saved) and saved.chair_id == chair_id {
+      any it in claimed { it.0 == number and it.1 == saved }
+    }
+  }
+
+  dry.map(((number, bundle)) => warnings_for(number, bundle, today))
 }
 
 fn warnings_for(number: Int, bundle: Bundle, today: Date) -> Warnings {

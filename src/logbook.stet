@@ -10,6 +10,15 @@ pub type FirstEntries = Map<Date, FirstEntry>
 
 // The record of weighings that were each entered on their own day, and never changed.
 pub fn entered_on_time(weighings: Weighings) -> FirstEntries {
+  claim every it in weighings {
+    result.get(it.day) == FirstEntry { grams: it.grams, entered_on: it.day }
+  }
+
+  claim every day, _ in result {
+    any it in weighings { it.day == day }
+  }
+
+  prove every it in weighings { drying.weight_on(weighings, it.day) == it.grams }
   Map.of(weighings, it => (it.day, FirstEntry { grams: it.grams, entered_on: it.day }))
 }
 
@@ -36,8 +45,12 @@ pub spec fn LogDay.is_true_to(self, weighings: Weighings, entries: FirstEntries)
   } and every mark: Mark { @marks.has(mark) == has_mark(weighings, entries, @day, mark) }
 }
 
-fn log_day(weighings: Weighings, day: Date, first: FirstEntry) -> LogDay {
-  grams = weighings.first_where(it => it.day == day)?.grams
+fn log_day(weighings: Weighings, entries: FirstEntries, day: Date) -> LogDay {
+  proved require entries.has(day)
+  claim result.day == day and result.is_true_to(weighings, entries)
+
+  first = entries[day]
+  grams = drying.weight_on(weighings, day)
   var marks = List<Mark>()
   if first.entered_on > day { marks.push(:entered_late(first.entered_on)) }
   if grams is none {
@@ -51,13 +64,28 @@ fn log_day(weighings: Weighings, day: Date, first: FirstEntry) -> LogDay {
 
 // Every day that has ever had a weighing, oldest first.
 pub fn log(weighings: Weighings, entries: FirstEntries) -> List<LogDay> {
-  entries.map((day, first) => log_day(weighings, day, first)).sorted_by(it => it.day)
+  entries.map((day, _) => log_day(weighings, entries, day)).sorted_by(it => it.day)
 }
 
 // Whether there's a mark for the day of the third-last weighing, or for any later day.
 pub fn is_altered(weighings: Weighings, entries: FirstEntries) -> Bool {
+  spec count = weighings.size
+  claim result
+    == (count >= 3 and any day: Date {
+      day >= weighings[count - 3].day and any mark: Mark { has_mark(weighings, entries, day, mark) }
+    })
+
+  // Unless it warns, the last three were each entered by their own day, and nothing that was
+  // entered since the first of them has been changed or erased.
+  claim if count >= 3 and not result {
+    every day, first in entries {
+      day < weighings[count - 3].day
+        or (first.entered_on <= day and weighings.has(Weighing { day, grams: first.grams }))
+    }
+  }
+
   [third_last, _, _] = drying.latest(weighings, 3) else return false
   entries.any(
-    (day, first) => day >= third_last.day and not log_day(weighings, day, first).marks.is_empty()
+    (day, _) => day >= third_last.day and not log_day(weighings, entries, day).marks.is_empty()
   )
 }

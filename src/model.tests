@@ -11,7 +11,7 @@ pub data ModelBundle {
   owner: Person,
   part: Part,
   weights: Map<Int, Int> = Map(),  // by day
-  history: List<Entered> = [],  // every weight that was ever entered, in the order of entry
+  history: List<Entered> = [],     // every weight that was ever entered, in the order of entry
   chair: Int? = none,
   is_removed: Bool = false,
 }

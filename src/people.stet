@@ -79,7 +79,13 @@ fn withdraw_all_from(staff: Staff, edit db: State, edit tx: Tx, sender_id: Str) 
     member.invited and (db.senders.get(member.id) else sender_id) == sender_id
   })
 
-  for invitee in hers { withdraw(staff, edit db, edit tx, invitee.id) }
+  for invitee in hers {
+    invariant every id: Text {
+      db.names.row(id) is none or db.names.row(id) == (old db).names.row(id)
+    }
+
+    withdraw(staff, edit db, edit tx, invitee.id)
+  }
 }
 
 export mutation set_role(staff: Staff, edit db: State, edit tx: Tx, id: Text, role: Role) {

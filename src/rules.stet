@@ -7,10 +7,10 @@ import ./roles
 import ./state { Joining, State, chairmaker_name, is_same_name }
 
 // Only a chairmaker who's added from the server's settings gives her own account its first name.
-pub fn new_names_are_free(before: State, after: State, user_id: Str, is_chairmaker: Bool) -> Bool {
+pub fn new_names_are_free(before: State, after: State, user_id: Str) -> Bool {
   after.names.all_changes(before.names, (id, was, now) => {
     name = now else return true
-    is_from_settings = is_chairmaker and id == user_id and was is none and name == chairmaker_name
+    is_from_settings = id == user_id and was is none and name == chairmaker_name
     is_from_settings or not after.is_name_taken(name, id)
   })
 }
@@ -128,7 +128,8 @@ pub fn first_entries_record(before: State, after: State, today: Date) -> Bool {
     bundle = now else return true
     bundle.first_entries.all((day, first) => {
       (was is some(earlier) and earlier.first_entries.has(day))
-        or (first.entered_on == today and bundle.weighings.has(Weighing { day, grams: first.grams }))
+        or (first.entered_on == today
+          and bundle.weighings.has(Weighing { day, grams: first.grams }))
     })
   })
 }

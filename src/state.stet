@@ -268,7 +268,7 @@ pub State is saved_state.Stored {
 
     kept_names_apart = tx.keeps_rule(
       "nobody is given a name that another account has",
-      rules.new_names_are_free(before, after, tx.user_id, is_chairmaker),
+      rules.new_names_are_free(before, after, tx.user_id),
     )
     proved require kept_names_apart
 

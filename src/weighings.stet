@@ -33,8 +33,11 @@ export query log(user: User, db: State, number: Int) -> List<LogDay> {
 spec fn sets_one_day(before: State, after: State, number: Int, day: Date, grams: Weight?) -> Bool {
   was = before.bundles.row(number) else return false
   now = after.bundles.row(number) else return false
-  after.differs_by_bundle(before, number, now)
-    and (now.owner_id, now.details, now.chair_id) == (was.owner_id, was.details, was.chair_id)
+  after.differs_by_bundle(before, number, Bundle {
+    ..was,
+    weighings: now.weighings,
+    first_entries: now.first_entries,
+  })
     and every it: Date {
       now.first_entries.get(it) == was.first_entries.get(it)
         or (it == day and not was.first_entries.has(day))
@@ -108,6 +111,13 @@ export mutation correct(
   claim if succeeds {
     (old db).bundles.row(number) is some(was)
       and any it in was.weighings { it.day == day and result == typed.over(it.grams) }
+  }
+
+  // It adds no day.
+  claim if succeeds {
+    (old db).bundles.row(number) is some(was)
+      and db.bundles.row(number) is some(now)
+      and every it in now.weighings { was.was_weighed_on(it.day) }
   }
 
   var bundle = access.bundle_to_change(db, user, number)

@@ -14,7 +14,11 @@ pub view ClaimedBundles(chair: Chair, warnings: List<Warnings>) {
     }
     <ul class="bundle-rows">
       for bundle in chair.bundles {
-        <BundleRow bundle={bundle} remark={wording.verdict(bundle)} warnings={wording.warnings(bundle, warnings)}>
+        <BundleRow
+          bundle={bundle}
+          remark={wording.verdict(bundle)}
+          warnings={wording.warnings(bundle, warnings)}
+        >
           if bundle.may_change {
             <button
               class="ghost small"

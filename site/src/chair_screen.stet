@@ -46,7 +46,9 @@ fn joining_detail(chair: Chair, warnings: [Warnings]) -> Text {
   var detail = "This builds in {locale.list(chair.bundles.map(wording.bundle_name))} for good. It can't be undone."
   for bundle in chair.bundles {
     its = wording.warnings(bundle, warnings)
-    if not its.is_empty() { detail.add("\n\n{wording.bundle_name(bundle)}: {its.join(". ")}.") }
+    if not its.is_empty() {
+      detail.add("\n\n{wording.bundle_name(bundle)}: {its.join(". ")}.")
+    }
   }
 
   detail

@@ -72,7 +72,12 @@ view PersonMenu(person: Person) {
   action set_role(role: Role) {
     skip if running
 
-    warning = if role is :chairmaker { Text(chairmaker_warning) } else { withdrawal_warning(person) }
+    warning = if role is :chairmaker {
+      Text(chairmaker_warning)
+    } else {
+      withdrawal_warning(person)
+    }
+
     if await dialog.confirm("Make {person.name} a {role.name}?", warning) {
       await Server.people.set_role(person.id, role)
     }

@@ -15,7 +15,13 @@ import ./layout { Field }
 import ./weighing_form { confirm_if_surprising }
 import ./wording
 
-data LogRow { day: Date, weight: Text = "", change: Text = "", marks: Text, is_erased: Bool = false }
+data LogRow {
+  day: Date,
+  weight: Text = "",
+  change: Text = "",
+  marks: Text,
+  is_erased: Bool = false,
+}
 
 LogRow is fields.Fields
 
