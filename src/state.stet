@@ -132,7 +132,8 @@ pub fn State.is_name_taken(self, name: Str, user_id: Str) -> Bool {
     id != user_id and @names.row(id) is some(theirs) and is_same_name(theirs, name)
   }
 
-  @names.all().to_list().any(((id, theirs)) => id != user_id and is_same_name(theirs, name))
+  key = unicode.name_key(name)
+  @names.all().to_list().any(((id, theirs)) => id != user_id and unicode.name_key(theirs) == key)
 }
 
 pub fn State.chair_of(self, bundle: Bundle) -> Chair? { @chairs.get(try bundle.chair_id) }
