@@ -17,7 +17,7 @@ The proofs take on trust Stet's store, and its word on who is signed in. They sa
 For every change to the saved data, including any that's added later:
 - A student changes only their own bundles and chairs, and claims bundles only for their own chairs. Neither a bundle nor a chair ever gets a new owner.
 - Only the chairmaker changes the settings, or sets someone else's name.
-- Nobody is given a name that another account has, apart from a chairmaker who's added from the server's settings.
+- Nobody is given a name that another account has, unless an account that has no name yet calls itself "Chairmaker", as one that's added from the server's settings does.
 - No student adds to their bundles or their chairs past 1,000. Counting them, by an index of owners, is only tested.
 - A tag's number is never used again.
 - No weighing is entered for a day after today.

@@ -40,9 +40,8 @@ pub spec fn has_mark(weighings: Weighings, entries: FirstEntries, day: Date, mar
 }
 
 pub spec fn LogDay.is_true_to(self, weighings: Weighings, entries: FirstEntries) -> Bool {
-  every grams: Weight {
-    (@grams == grams) == weighings.has(Weighing { day: @day, grams })
-  } and every mark: Mark { @marks.has(mark) == has_mark(weighings, entries, @day, mark) }
+  @grams == drying.weight_on(weighings, @day)
+    and every mark: Mark { @marks.has(mark) == has_mark(weighings, entries, @day, mark) }
 }
 
 fn log_day(weighings: Weighings, entries: FirstEntries, day: Date) -> LogDay {
@@ -75,8 +74,8 @@ pub fn is_altered(weighings: Weighings, entries: FirstEntries) -> Bool {
       day >= weighings[count - 3].day and any mark: Mark { has_mark(weighings, entries, day, mark) }
     })
 
-  // Unless it warns, the last three were each entered by their own day, and nothing that was
-  // entered since the first of them has been changed or erased.
+  // Unless it warns, the last three were each entered by their own day, and no weight for any
+  // day since the first of them differs from what was first entered, or is erased.
   claim if count >= 3 and not result {
     every day, first in entries {
       day < weighings[count - 3].day

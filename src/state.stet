@@ -132,8 +132,9 @@ pub fn State.is_name_taken(self, name: Str, user_id: Str) -> Bool {
     id != user_id and @names.row(id) is some(theirs) and is_same_name(theirs, name)
   }
 
-  key = unicode.name_key(name)
-  @names.all().to_list().any(((id, theirs)) => id != user_id and unicode.name_key(theirs) == key)
+  (key, everyone) = (unicode.name_key(name), @names.all().to_list())
+  prove every it in everyone { @names.row(it.0) == it.1 }
+  everyone.any(((id, theirs)) => id != user_id and unicode.name_key(theirs) == key)
 }
 
 pub fn State.chair_of(self, bundle: Bundle) -> Chair? { @chairs.get(try bundle.chair_id) }

@@ -10,12 +10,11 @@ import ./state { Bundle, State }
 // Anything older is likelier to be a mistyped year than a page from a notebook.
 const max_days_late = 365
 
-// Whether this has each day that was ever weighed, with its weight and just the marks that it
-// should.
+// Whether this has each day that was ever weighed, with its weight and just the right marks.
 spec fn is_log_of(days: [LogDay], bundle: Bundle) -> Bool {
-  every day: Date {
+  every it in days { it.is_true_to(bundle.weighings, bundle.first_entries) } and every day: Date {
     (any it in days { it.day == day }) == bundle.first_entries.has(day)
-  } and every it in days { it.is_true_to(bundle.weighings, bundle.first_entries) }
+  }
 }
 
 export query log(user: User, db: State, number: Int) -> List<LogDay> {
