@@ -65,7 +65,7 @@ Where they stop:
 - That an invitation's sender is recorded, that the right invitations are withdrawn, and that their links then fail.
 - That a log is in order with each day once, and that data from before senders and first entries were kept opens as it should.
 - Screens that are behind, lost replies, crashes and restarts.
-- Races. The store makes changes one at a time, so the proofs above hold in any order, and six scenes test that it does. Each tries under 20 orders of the server's tasks, which the gate calls "partly tested", so some of those runs repeat the race 40 times. `stet test --for 5m` tries more.
+- Races. The store makes changes one at a time, so the proofs above hold in any order, and six scenes test that it does. Most try under 20 orders of the server's tasks, which the gate calls "partly tested", so some of those runs repeat the race 40 times. `stet test --for 5m` tries more.
 - The page, with its figures, lists and charts.
 
 src/routes.tests has three people take random actions, and compares the server's answers with those of a plain model, in src/model.tests. src/people.tests does the same for invitations.

@@ -6,8 +6,10 @@ import ./people { student }  // so that stet eval has it
 // both once, and many times over in one scene, with its callers taking turns to start first.
 pub fn race_rounds() -> Int { each(1, 40) }
 
-// Starts the server on a disk that has `files`, and runs a scene.
-pub fn play(files: [(Str, [u8])] = [], scene: fn()) {
+// Starts the server and runs a scene. stet eval uses this too, so it has to take only the scene.
+pub fn play(scene: fn()) { play_on_disk([], scene) }
+
+pub fn play_on_disk(files: [(Str, [u8])], scene: fn()) {
   settings: [Str] = [
     "ADMIN_EMAIL=maker@example.com",
     "ADMIN_PASSWORD=a-password",

@@ -9,7 +9,7 @@ import server/scenarios { kill, start, wait }
 import ../share/drying { february }
 import ./account { chairmaker, rename_to, signed_in }
 import ./logbook { log_shown }
-import ./main { play }
+import ./main { play_on_disk }
 import ./people { gets_in, id_of, names_listed, send_invitation }
 import ./chairs
 import ./bundles
@@ -28,7 +28,7 @@ fn play_on_old_data(scene: fn()) {
     ("data/state.1", log_1),
     ("data/state.end", log_end),
   ]
-  play(files: files, () => {
+  play_on_disk(files, () => {
     // Every scene's calls have the same keys, so these would be taken for repeats of the saved
     // ones.
     wait(48h)
