@@ -9,8 +9,9 @@ Who may see and do what:
 - A student sees every bundle and chair, whoever's it is, and the workshop's settings. So only people whom a chairmaker has invited can sign in.
 - A student can change only their own bundles, with their weighings, and only their own chairs.
 - The chairmaker can change anyone's. Only she sets the tolerance and the other settings, invites people and sees email addresses.
-- A bundle or a chair belongs for good to whoever added it.
-- A student can't add a bundle while they have 1,000, or a chair while they have 1,000 of those. Finished ones count. The chairmaker has no limit.
+- A bundle or a chair belongs for good to whoever added it. Spares belong for good to the owner of the bundle that they came from, whoever joins the chair.
+- A student can't add a bundle while they have 1,000, or a chair while they have 1,000 of those. Finished ones count, and so do the spares that their own joining would make. The chairmaker has no limit, and her joining can take a student past it.
+- No student raises the pieces of a bundle that has had a weighing, even one that's now erased.
 - Only the chairmaker can set someone else's name.
 - No renaming or invitation gives someone a name that another account has, even an invited or a disabled one, or gives a student the name "Chairmaker".
 - Nobody gets in by an invitation that was pending when its sender was disabled or made a student.
@@ -27,8 +28,11 @@ Chairs:
 - A bundle is claimed for at most one chair, and that chair exists.
 - A student claims only their own bundles, and only for their own chairs.
 - A claimed bundle has to be released, by its owner or the chairmaker, before it's claimed for another chair or removed.
-- A chair is joined only when it's ready: it has rungs and each other part that it needs, and every bundle claimed for it is dry.
-- A joining records the day and the tolerance that are in force then, and a built bundle is dry under that tolerance.
+- A chair is joined only when it's ready: its claimed bundles have enough pieces for every line of its cutting list, and all are dry but those of a green part.
+- A joining records the day and the tolerance that are in force then.
+- No bundle is built in wet, by that tolerance, unless its part is green on that chair's list, and rungs never are.
+- A joining neither makes nor loses a piece. Each claimed piece is built in, released or spare, and a line with a count gets exactly that many.
+- A student's joining never releases or divides someone else's bundle.
 - A bundle built into one chair can't be claimed for another. Nothing else about it changes either.
 - A joined chair is never changed or removed, and gets no more bundles. A joining is never undone, even by the chairmaker.
 
@@ -47,15 +51,27 @@ Chairs:
 - A bundle is "nearly dry" if its last two weighings are within the tolerance, so that the next could settle it.
 - A dry bundle stops being dry if a new weighing or a tighter tolerance says so. A built one keeps the tolerance that it was joined under.
 - "Dry" doesn't wear off with time, and a dry bundle is never due.
-- On the screen of a chair that isn't joined, and in the question before joining it, each dry bundle that's claimed for it gets these warnings. Neither changes a verdict or stops a joining.
+- On the screen of a chair that isn't joined, and in the question before joining it, each dry bundle that's claimed for it gets these warnings, unless its part is green. Neither changes a verdict or stops a joining.
   - "Log altered", if it has a mark for the day of its third-last weighing or any later day.
   - "Last weighed 15 days ago", when that's more than 14 days.
 - "Today" is the day in the workshop's time zone, which starts as UTC.
-- A bundle needs weighing if it isn't dry, and has never been weighed or was last weighed at least three days ago. The chairmaker can make that 1 to 30 days.
-- The bundle that holds a chair up is the one furthest from dry. Those with under three weighings come first, fewest first, then the one whose last three are furthest apart, and on a tie the lower number.
+- A bundle needs weighing if it isn't dry, its part isn't green on its chair's list, and it has never been weighed or was last weighed at least three days ago. The chairmaker can make that 1 to 30 days.
+- The bundle that holds a chair up is the one furthest from dry, leaving out those of green parts. Those with under three weighings come first, fewest first, then the one whose last three are furthest apart, and on a tie the lower number.
 - Labels needn't differ.
-- Every claimed bundle has to be dry, legs included. To fit rungs into green legs, leave legs off the chair's parts, and don't claim them.
-- The chairmaker can claim anyone's bundle for any chair. That's her permission for the chair's owner to build it in, after which its own owner can't change it.
+- A chair's cutting list has a line for rungs, and at most one for each other part. A line has a count from 1 to 999, or none, and says "dry" or "green". Whoever can change the chair can change its list.
+- The form for a new chair starts with 12 rungs, 4 green legs and 3 dry slats. A chair from before cutting lists has its parts, all dry, with no counts.
+- A line with no count needs one piece. A claimed bundle has to be dry even if its part isn't listed, or the joining would release it.
+- A chair's screen shows each count, as "8 of 12", or as "24 of 12" if more are claimed. Wherever the app says what's lacking, it gives the numbers for lines with counts: "Still needs 4 rungs and 1 leg."
+- A bundle that's claimed for a green line says "Goes in green", and also "Dry" if it is by the usual rule. It's never due or coming up on Today, but is under "Weighed today" if it was. Releasing it, or making the line dry, ends all that.
+- A bundle that's built in without being dry says "Built in green" for good, and stays off Today.
+- In a joining, a line with a count takes its pieces from its part's bundles, lowest tag first. Other claimed bundles are built in whole.
+  - A bundle that gives no pieces is released, and is otherwise unchanged.
+  - One that gives only some is built in, keeps its log, and says "4 of 10 pieces built in". The rest become an unclaimed bundle with the next number and the same label, part and wood, and with no note or weighings.
+  - Each of those two names the other for good, even if the spares are removed. Several are numbered in the order of the tags that they came from.
+- The question before joining says what will be built in, released and left spare. The joining is refused if, since it was asked, the chair's name or list has changed, or which bundles it has, or the part or pieces of one. Afterward a notice says which numbers to write on the spares' tags, until it's dismissed.
+- A student whose joining is refused for someone else's bundle, or for the limit of 1,000, is told why, and the chairmaker can join that chair. A refused joining changes nothing.
+- A student who tries to raise the pieces of a bundle that has had a weighing is told beside the field that only the chairmaker can. They can still lower them, but can't then put them back.
+- The chairmaker can claim anyone's bundle for any chair. That's her permission for the chair's owner to build it in whole, even on a line that they later make green, after which its own owner can't change it.
 - Removing a chair releases its bundles. So a student can't remove one while it has someone else's.
 - The page asks before it saves a weight, new or corrected, that's over a tenth more, or over a third less, than the one before.
 - Disabling a chairmaker, or making her a student, withdraws every invitation of hers that hasn't been accepted, whatever its role. People says so first, and restoring her brings none back.
