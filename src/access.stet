@@ -59,6 +59,15 @@ pub fn bundle_to_change(db: State, user: User, number: Int) -> Bundle {
   saved
 }
 
+pub fn check_may_set_pieces(user: User, saved: Bundle, pieces: Int) {
+  if pieces > saved.details.pieces and saved.was_ever_weighed() and not is_chairmaker(user) {
+    fail calls.invalid(
+      "It has been weighed, so only the chairmaker can raise its pieces. The extra ones were never on the scale.",
+      field: "pieces",
+    )
+  }
+}
+
 // ## Chairs
 
 pub fn all_chairs(db: State, _user: User) -> List<(Text, Chair)> { db.chairs.all().to_list() }

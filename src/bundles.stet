@@ -108,7 +108,9 @@ export mutation update(user: User, edit db: State, number: Int, typed: Edit<Deta
   }
 
   var saved = access.bundle_to_change(db, user, number)
-  saved.details = typed.over(saved.details)
+  details = typed.over(saved.details)
+  access.check_may_set_pieces(user, saved, details.pieces)
+  saved.details = details
   db.bundles.put(number, saved)
   saved.details
 }

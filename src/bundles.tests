@@ -6,16 +6,21 @@ import ./chairs { add_chair }
 import ./joining { join_chair, ready_stool }
 import ./main { play }
 import ./people { student }
-import ./weighings { weigh }
+import ./weighings { erase_all, weigh }
 import ./claims
 
-pub fn ash(label: Str, part: Part = :rungs) -> Details {
-  Details { label, part, wood: "Ash", pieces: 8, note: "" }
+pub fn ash(label: Str, part: Part = :rungs, pieces: Int = 8) -> Details {
+  Details { label, part, wood: "Ash", pieces, note: "" }
 }
 
 // Returns the new bundle's number.
-pub fn add_bundle(owner: TestClient, label: Str, part: Part = :rungs) -> Int {
-  owner.send(Server.bundles.add(ash(label, part)))
+pub fn add_bundle(owner: TestClient, label: Str, part: Part = :rungs, pieces: Int = 8) -> Int {
+  owner.send(Server.bundles.add(ash(label, part, pieces)))
+}
+
+pub fn set_pieces(client: TestClient, number: Int, pieces: Int) {
+  was = client.send(Server.bundles.one(number)).details
+  _ = client.send(Server.bundles.update(number, Edit.of(was, Details { ..was, pieces })))
 }
 
 pub fn remove_bundle(client: TestClient, number: Int) {
@@ -100,6 +105,39 @@ test "only its owner or the chairmaker edits or removes a bundle" with scenarios
 
     _ = maker.send(renaming)
     remove_bundle(maker, rungs)
+  })
+}
+
+test "once a bundle has had a weighing, only the chairmaker raises its pieces" with scenarios {
+  play(() => {
+    (ann, maker) = (student("Ann"), chairmaker())
+    rungs = add_bundle(ann, "Rungs", pieces: 13)
+    set_pieces(ann, rungs, 14)
+    weigh(each(ann, maker), rungs, [900.0])
+    expect set_pieces(ann, rungs, 15) fails e and e.field == "pieces"
+    set_pieces(maker, rungs, 15)
+    set_pieces(ann, rungs, 11)
+    erase_all(ann, rungs)
+    expect set_pieces(ann, rungs, 12) fails e and e.field == "pieces"
+    expect ann.send(Server.bundles.one(rungs)).details.pieces == 11
+  })
+}
+
+test "a student is told beside the field why they can't raise the pieces"
+    with scenarios, test_tabs {
+  play(() => {
+    ann = student("Ann")
+    weigh(ann, add_bundle(ann, "Rungs"), [900.0])
+    tab = ann.open_tab("/bundles/1")
+    tab.click("Edit")
+    tab.type("Pieces", "9")
+    tab.click("Save changes")
+    expect tab.texts(css(".field-row > :last-child .field-error")) == [
+      "It has been weighed, so only the chairmaker can raise its pieces. The extra ones were never on the scale.",
+    ]
+    tab.type("Pieces", "7")
+    tab.click("Save changes")
+    expect tab.is_visible("Ash rungs · 7 pieces · Ann")
   })
 }
 

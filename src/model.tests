@@ -10,6 +10,7 @@ pub data Entered { day: Int, tenths: Int, on: Int }
 pub data ModelBundle {
   owner: Person,
   part: Part,
+  pieces: Int,
   weights: Map<Int, Int> = Map(),  // by day
   history: List<Entered> = [],     // every weight that was ever entered, in the order of entry
   chair: Int? = none,
@@ -34,7 +35,8 @@ pub data Model {
 
 // Bundles and chairs are given by their positions.
 pub type Action =
-  | label(part: Part)
+  | label(part: Part, pieces: Int)
+  | recount(bundle: Int, pieces: Int)
   | weigh(bundle: Int, day: Int, tenths: Int)
   | correct(bundle: Int, day: Int, tenths: Int)
   | erase(bundle: Int, day: Int)
@@ -48,7 +50,9 @@ pub type Action =
 
 pub fn Model.allows(self, who: Person, action: Action) -> Bool {
   match action {
-    :label(_) => who is :maker or @rack().count(at => @bundles[at].owner == who) < 1000
+    :label(_, _) => who is :maker or @rack().count(at => @bundles[at].owner == who) < 1000
+    :recount(at, pieces) => @may_change(who, at)
+      and (who is :maker or @bundles[at].history.is_empty() or pieces <= @bundles[at].pieces)
     :start_chair(_) =>
       who is :maker or @standing().count(chair => @chairs[chair].owner == who) < 1000
     :weigh(at, day, _) =>
@@ -66,7 +70,8 @@ pub fn Model.allows(self, who: Person, action: Action) -> Bool {
 
 pub fn Model.apply(edit self, who: Person, action: Action) {
   match action {
-    :label(part) => @bundles.push(ModelBundle { owner: who, part })
+    :label(part, pieces) => @bundles.push(ModelBundle { owner: who, part, pieces })
+    :recount(at, pieces) => @bundles[at].pieces = pieces
     :weigh(at, day, tenths) | :correct(at, day, tenths) => {
       @bundles[at].weights[day] = tenths
       @bundles[at].history.push(Entered { day, tenths, on: @today })

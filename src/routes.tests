@@ -7,7 +7,7 @@ import server/scenarios { TestClient, kill, move_clock, start }
 import ../share/drying { Grams, Tolerance, Weighing, Weight }
 import ../share/parts { Part }
 import ./account { chairmaker }
-import ./bundles { add_bundle, ash, Entry }
+import ./bundles { add_bundle, ash, Entry, set_pieces }
 import ./chairs { add_chair, Plan }
 import ./joining { Warnings }
 import ./main { play }
@@ -48,7 +48,8 @@ test "the server agrees with a plain model of the workshop" (seed: u32) with sce
 fn draw(edit rng: Rng, model: Model) -> (Person, Action) {
   anyone = Person.all[rng.below(3)]
   part = if rng.below(4) == 0 { Part.legs } else { Part.rungs }
-  if model.bundles.is_empty() { return (anyone, :label(part)) }
+  pieces = 1 + rng.below(6)
+  if model.bundles.is_empty() { return (anyone, :label(part, pieces)) }
   if model.chairs.is_empty() { return (anyone, :start_chair([part])) }
 
   at = max(0, model.bundles.size - 1 - rng.below(4))
@@ -56,8 +57,8 @@ fn draw(edit rng: Rng, model: Model) -> (Person, Action) {
   chair = if rng.below(4) == 0 { other_chair } else { model.bundles[at].chair else other_chair }
   (day, tenths) =
     (model.today + 1 - rng.below(8), [7000, 7000, 7010, 7020, 7021, 7050][rng.below(6)])
-  action: Action = match rng.below(40) {
-    0..=1 => :label(part)
+  action: Action = match rng.below(42) {
+    0..=1 => :label(part, pieces)
     2..=3 => :start_chair([part])
     4..=19 => :weigh(at, day, tenths)
     20..=22 => :correct(at, day, tenths)
@@ -67,6 +68,7 @@ fn draw(edit rng: Rng, model: Model) -> (Person, Action) {
     32..=33 => :release(at, chair)
     34..=36 => :join(chair)
     37 => :remove_chair(chair)
+    38..=39 => :recount(at, pieces)
     else => :configure([0, 20, 21, 50][rng.below(4)], 1 + rng.below(3))
   }
 
@@ -85,10 +87,11 @@ fn send(client: TestClient, action: Action, model: Model, edit chair_ids: List<T
 
 fn call(client: TestClient, action: Action, model: Model, edit chair_ids: List<Text>) {
   match action {
-    :label(part) => {
-      number = add_bundle(client, "Parts", part)
+    :label(part, pieces) => {
+      number = add_bundle(client, "Parts", part, pieces)
       expect number == model.bundles.size + 1
     }
+    :recount(at, pieces) => set_pieces(client, at + 1, pieces)
     :weigh(at, day, tenths) => client.send(
       Server.weighings.add(at + 1, date(day), weight(tenths), Seen.of(date(model.today)))
     )
@@ -208,7 +211,8 @@ fn weighing(model: Model, at: Int, day: Int) -> Weighing {
 
 fn entry(model: Model, at: Int) -> Entry {
   weighings = model.bundles[at].weights.keys().sorted().map(day => weighing(model, at, day))
-  Entry { number: at + 1, details: ash("Parts", model.bundles[at].part), weighings }
+  details = ash("Parts", model.bundles[at].part, model.bundles[at].pieces)
+  Entry { number: at + 1, details, weighings }
 }
 
 fn plan(model: Model, chair: Int, chair_ids: [Text]) -> Plan {

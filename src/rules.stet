@@ -62,6 +62,14 @@ pub fn claims_only_for_own(before: State, after: State, user_id: Str) -> Bool {
   })
 }
 
+pub fn no_weighed_bundle_grows(before: State, after: State) -> Bool {
+  after.bundles.all_changes(before.bundles, (_, was, now) => {
+    earlier = was else return true
+    bundle = now else return true
+    bundle.details.pieces <= earlier.details.pieces or not earlier.was_ever_weighed()
+  })
+}
+
 // This tests only those who have added something, since a former chairmaker may be past the limit.
 pub fn owners_stay_within(before: State, after: State, limit: Int) -> Bool {
   after.bundles.all_new_values(

@@ -82,6 +82,14 @@ pub BundleIndexes is store.Indexes<Int, Bundle> {
 
 pub fn Bundle.was_weighed_on(self, day: Date) -> Bool { @weighings.any(it => it.day == day) }
 
+// An erased weighing counts, since its first entry stays.
+pub fn Bundle.was_ever_weighed(self) -> Bool {
+  claim result == any day: Date { @first_entries.has(day) }
+  claim result or @weighings.is_empty()
+
+  @first_entries.size > 0
+}
+
 pub type ChosenParts = List<Part> where it.size <= 6, "Choose each part only once."
 
 // `parts` are those that it needs besides rungs.
@@ -312,6 +320,12 @@ pub State is saved_state.Stored {
       is_chairmaker or rules.claims_only_for_own(before, after, tx.user_id),
     )
     proved require kept_own_chairs
+
+    kept_counts_honest = tx.keeps_rule(
+      "no student raises the pieces of a bundle that has had a weighing",
+      is_chairmaker or rules.no_weighed_bundle_grows(before, after),
+    )
+    proved require kept_counts_honest
 
     kept_within_share = tx.keeps_rule(
       "a student adds a bundle or a chair only while they're under the limit",

@@ -145,6 +145,17 @@ test "a student changes only their own bundles" {
   expect not is_allowed("bo", db => db.bundles.remove(1))
 }
 
+fn set_pieces(edit db: State, number: Int, pieces: Pieces) {
+  _ = db.bundles.update(number, bundle => { bundle.details.pieces = pieces })
+}
+
+test "no student raises the pieces of a bundle that has had a weighing" {
+  expect is_allowed("ann", db => set_pieces(edit db, 1, 9))
+  expect is_allowed("ann", db => set_pieces(edit db, 2, 7))
+  expect not is_allowed("ann", db => set_pieces(edit db, 2, 9))
+  expect is_allowed("maker", db => set_pieces(edit db, 2, 9))
+}
+
 test "no weighing is entered for a day that hasn't come" {
   to_today = weighed_rungs([702.0, 701.0, 700.0])
   to_tomorrow = weighed_rungs([702.0, 701.0, 700.0, 700.0])

@@ -27,6 +27,12 @@ pub fn weigh(client: TestClient, number: Int, weights: [Weight], last_day: Int =
   }
 }
 
+pub fn erase_all(client: TestClient, number: Int) {
+  for weighing in client.send(Server.bundles.one(number)).weighings {
+    client.send(Server.weighings.erase(number, Seen.of(weighing)))
+  }
+}
+
 pub fn weights_of(client: TestClient, number: Int) -> List<Text> {
   client.send(Server.bundles.one(number)).weighings.map(it => "{it.grams}")
 }
