@@ -32,7 +32,10 @@ dialog p { white-space: pre-line }
 .sign-in-again::backdrop { background: var(--background) }
 
 .field-row { display: grid; grid-template-columns: repeat(auto-fit, minmax(7rem, 1fr)); gap: 0.75rem; align-items: start }
-.part-choices { gap: 0.5rem 1.25rem }
+.lines { gap: 0.4rem }
+.lines .line { display: grid; grid-template-columns: 6.5rem 1fr 1fr; gap: 0.25rem 0.75rem; align-items: center; min-height: 2.25rem }
+.lines .line > * { min-width: 0; margin: 0 }
+.lines .field-error { order: 1; grid-column: 1 / -1 }
 .preview { margin-top: 0.5rem; font-weight: 600; color: var(--dry) }
 .settings input { width: 100% }
 .settings { max-width: 34rem }

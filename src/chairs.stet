@@ -2,6 +2,7 @@
 import calls { Edit, Seen }
 import time { Date }
 import server/backend { Tx, User }
+import ../share/cutting { Tally }
 import ../share/parts { Part }
 import ./access
 import ./account
@@ -21,8 +22,8 @@ pub data Chair {
   may_change: Bool,
   status: Status,
   bundles: List<Bundle>,
-  needed: List<Part>,
-  missing: List<Part>,
+  needed: List<Tally>,
+  missing: List<Part>,  // Those that have too few pieces.
   holdup: Bundle?,
 }
 
@@ -41,9 +42,13 @@ spec fn Chair.is_true_to(self, db: State, user: User) -> Bool {
     and @may_change == access.is_open_chair(db, user, @id)
     and @bundles.map(it => it.number) == db.claimed_for(@id).map(it => it.number)
     and every it in @bundles { it.is_true_to(db, user) }
+    and every it: Tally {
+      @needed.has(it)
+        == (saved.details.list.line(it.part) == it.line
+          and it.pieces == db.pieces_for(@id, it.part))
+    }
     and every part: Part {
-      @missing.has(part)
-        == ((part is :rungs or saved.details.parts.has(part)) and not db.has_part(@id, part))
+      @missing.has(part) == db.is_short_of(@id, saved.details.list, part)
     }
     and @holdup?.number == readiness.holdup(db.claimed_for(@id), tolerance)
     and match @holdup {
@@ -52,8 +57,8 @@ spec fn Chair.is_true_to(self, db: State, user: User) -> Bool {
     }
     and match @status {
       :joined(day) => saved.joined?.day == day
-      :ready => saved.joined is none and db.is_ready(@id, saved.details.parts)
-      :waiting => saved.joined is none and not db.is_ready(@id, saved.details.parts)
+      :ready => saved.joined is none and db.is_ready(@id, saved.details.list)
+      :waiting => saved.joined is none and not db.is_ready(@id, saved.details.list)
     }
 }
 
@@ -70,7 +75,7 @@ fn shown(db: State, user: User, id: Str, saved: state.Chair) -> Chair {
     every it in result.bundles { it.stage is :dry }
   }
 
-  (claimed, chosen) = (db.claimed_for(id), saved.details.parts)
+  (claimed, cutting_list) = (db.claimed_for(id), saved.details.list)
   tolerance = saved.joined?.tolerance else db.settings.tolerance
   Chair {
     id,
@@ -79,15 +84,15 @@ fn shown(db: State, user: User, id: Str, saved: state.Chair) -> Chair {
     may_change: access.may_change(user, saved.owner_id) and saved.joined is none,
     status: status_of(db, id, saved),
     bundles: claimed.map(it => bundles.one(user, db, it.number)),
-    needed: readiness.needed_parts(chosen),
-    missing: readiness.missing_parts(chosen, claimed),
+    needed: readiness.tallies(cutting_list, claimed),
+    missing: readiness.missing_parts(cutting_list, claimed),
     holdup: readiness.holdup(claimed, tolerance).map(number => bundles.one(user, db, number)),
   }
 }
 
 fn status_of(db: State, id: Str, saved: state.Chair) -> Status {
   if saved.joined is some(joining) { return :joined(joining.day) }
-  if db.is_ready(id, saved.details.parts) { :ready } else { :waiting }
+  if db.is_ready(id, saved.details.list) { :ready } else { :waiting }
 }
 
 export query list(user: User, db: State) -> List<Chair> {

@@ -1,5 +1,6 @@
 import test_tabs { css }
 import server/scenarios { TestClient, wait }
+import ../share/cutting { CuttingList, Line }
 import ./account { chairmaker }
 import ./bundles { add_bundle }
 import ./joining { join_chair, ready_stool }
@@ -11,11 +12,20 @@ with scenarios
 
 // Returns the new chair's id.
 pub fn add_chair(owner: TestClient, name: Str, parts: List<Part> = []) -> Text {
-  owner.send(Server.chairs.add(Details { name, parts }))
+  add_listed_chair(owner, name, cutting.uncounted(parts))
 }
 
-pub fn add_dry_bundle(owner: TestClient, label: Str, part: Part = :rungs) -> Int {
-  number = add_bundle(owner, label, part)
+pub fn add_listed_chair(owner: TestClient, name: Str, list: CuttingList) -> Text {
+  owner.send(Server.chairs.add(Details { name, list }))
+}
+
+pub fn set_list(client: TestClient, id: Str, list: CuttingList) {
+  was = client.send(Server.chairs.one(id)).details
+  _ = client.send(Server.chairs.update(id, Edit.of(was, Details { ..was, list })))
+}
+
+pub fn add_dry_bundle(owner: TestClient, label: Str, part: Part = :rungs, pieces: Int = 8) -> Int {
+  number = add_bundle(owner, label, part, pieces)
   weigh(owner, number, [702.0, 701.0, 700.0])
   number
 }
@@ -30,7 +40,10 @@ test "only its owner or the chairmaker edits or removes a chair" {
     (stool, bo, maker) = (add_chair(student("Ann"), "Stool"), student("Bo"), chairmaker())
     renaming = Server.chairs.update(
       stool,
-      Edit.of(Details { name: "Stool", parts: [] }, Details { name: "Bench", parts: [] }),
+      Edit.of(
+        Details { name: "Stool", list: CuttingList {} },
+        Details { name: "Bench", list: CuttingList {} },
+      ),
     )
     expect bo.send(renaming) fails e and e.message.starts_with("That isn't your chair.")
     expect bo.send(Server.chairs.remove(seen_plan(bo, stool))) fails e and e.kind is :forbidden
@@ -109,7 +122,7 @@ test "a student starts a chair, and chooses the parts that it waits for" with te
     tab.click("Legs")
     tab.click("Arms")
     tab.click("Start it")
-    expect tab.texts(css(".readiness")) == ["Still needs rungs, slats, and arms."]
+    expect tab.texts(css(".readiness")) == ["Still needs 12 rungs, 3 slats, and arms."]
     expect tab.count(css(".arms.missing")) == 1 and tab.count(css(".legs.untracked")) == 2
   })
 }
@@ -131,5 +144,58 @@ test "a student changes a chair's parts, and then removes it" with test_tabs {
     tab.click("Remove")
     tab.click("Remove it")
     expect tab.address() == "/chairs" and tab.count(css(".chair-card")) == 0
+  })
+}
+
+test "a chair counts its pieces, and says how many it lacks" with test_tabs {
+  play(() => {
+    ann = student("Ann")
+    list = CuttingList { rungs: Line { count: 12 }, legs: Line { count: 4 }, seat: Line {} }
+    chair = add_listed_chair(ann, "Carver", list)
+    for (part, pieces) in [(Part.rungs, 5), (Part.legs, 3), (Part.rungs, 3), (Part.arms, 9)] {
+      ann.send(Server.claims.add(chair, add_dry_bundle(ann, "Parts", part, pieces)))
+    }
+
+    tab = ann.open_tab("/chairs/{chair}")
+    expect tab.texts(css(".cutting-list :is(dt, dd:first-of-type)"))
+      == ["Rungs", "8 of 12", "Legs", "3 of 4", "Seat", "0 pieces"]
+    for address in ["/chairs/{chair}", "/chairs", "/"] {
+      expect ann.open_tab(address).texts(css(".readiness"))
+        == ["Still needs 4 rungs, 1 leg, and a seat."]
+    }
+
+    expect join_chair(ann, chair) fails e
+      and e.message
+        == "It can't be joined yet, because it still needs 4 rungs and 1 leg, and it has no seat."
+
+    tab.click("Edit")
+    tab.type("Count of rungs", "7")
+    tab.type("Count of legs", "")
+    tab.click("Seat")
+    tab.click("Save changes")
+    expect tab.texts(css(".cutting-list dd:first-of-type")) == ["8 of 7", "3 pieces"]
+    expect tab.is_visible("Ready to join")
+  })
+}
+
+// Sends a list that the page's own types couldn't hold.
+fn status_of_adding(client: TestClient, list: Str) -> Int {
+  client.post("/_calls/chairs/add", "\{\"details\":\{\"name\":\"Stool\",\"list\":{list}}}").status()
+}
+
+test "counts of 0 and 1,000 are refused, even from the chairmaker" with test_tabs {
+  play(() => {
+    (maker, count) = (chairmaker(), each(0, 1000))
+    expect status_of_adding(maker, "\{\"rungs\":\{\"count\":{count}}}") == 400
+    expect status_of_adding(maker, "\{\"legs\":\{\"count\":{count}}}") == 400
+    expect status_of_adding(maker, `{"rungs":{"count":1},"legs":{"count":999}}`) == 200
+
+    tab = maker.open_tab("/chairs")
+    tab.click("Start a chair")
+    tab.type("Name", "Carver")
+    tab.type("Count of slats", "{count}")
+    tab.click("Start it")
+    expect tab.is_visible("Enter a count from 1 to 999, or leave it blank.")
+    expect maker.send(Server.chairs.list()).size == 1
   })
 }

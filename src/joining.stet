@@ -70,7 +70,7 @@ export mutation join(user: User, edit db: State, edit tx: Tx, seen: Seen<Plan>) 
   claim succeeds
     == (access.is_open_chair(old db, user, chair_id)
       and (old db).chairs.row(chair_id) is some(was)
-      and (old db).is_ready(chair_id, was.details.parts)
+      and (old db).is_ready(chair_id, was.details.list)
       and seen.value == chairs.plan(old db, chair_id, was))
   claim if succeeds {
     (old db).chairs.row(chair_id) is some(was)
@@ -79,7 +79,7 @@ export mutation join(user: User, edit db: State, edit tx: Tx, seen: Seen<Plan>) 
 
   id = seen.value.id
   var saved = access.chair_to_change(db, user, id)
-  if not db.is_ready(id, saved.details.parts) {
+  if not db.is_ready(id, saved.details.list) {
     fail calls.invalid(why_not_ready(chairs.one(user, db, id)))
   }
 
@@ -93,6 +93,11 @@ fn why_not_ready(chair: Chair) -> Text {
     return "It can't be joined yet, because No. {bundle.number} isn't dry."
   }
 
-  missing = chair.missing.map(part => Text(part.name)).join(" or ")
-  "It can't be joined yet, because it has no {missing}."
+  short = chair.needed.filter(it => it.is_short())
+  counted = short.filter_map(it => it.shortfall())
+  uncounted = short.filter(it => it.line.count is none).map(it => Text(it.part.name))
+  var reasons = List<Text>()
+  if not counted.is_empty() { reasons.push("it still needs {counted.join(" and ")}") }
+  if not uncounted.is_empty() { reasons.push("it has no {uncounted.join(" or ")}") }
+  "It can't be joined yet, because {reasons.join(", and ")}."
 }

@@ -17,9 +17,11 @@ pub data ModelBundle {
   is_removed: Bool = false,
 }
 
+pub data ModelLine { part: Part, count: Int? }
+
 pub data ModelChair {
   owner: Person,
-  parts: List<Part>,
+  lines: List<ModelLine>,
   joined_on: Int? = none,
   kept_tolerance: Int? = none,
   is_removed: Bool = false,
@@ -41,7 +43,8 @@ pub type Action =
   | correct(bundle: Int, day: Int, tenths: Int)
   | erase(bundle: Int, day: Int)
   | remove_bundle(bundle: Int)
-  | start_chair(parts: List<Part>)
+  | start_chair(lines: List<ModelLine>)
+  | relist(chair: Int, lines: List<ModelLine>)
   | claim_for(bundle: Int, chair: Int)
   | release(bundle: Int, chair: Int)
   | join(chair: Int)
@@ -55,6 +58,7 @@ pub fn Model.allows(self, who: Person, action: Action) -> Bool {
       and (who is :maker or @bundles[at].history.is_empty() or pieces <= @bundles[at].pieces)
     :start_chair(_) =>
       who is :maker or @standing().count(chair => @chairs[chair].owner == who) < 1000
+    :relist(chair, _) => @may_change_chair(who, chair)
     :weigh(at, day, _) =>
       @may_change(who, at) and day <= @today and not @bundles[at].weights.has(day)
     :correct(at, day, _) | :erase(at, day) => @may_change(who, at) and @bundles[at].weights.has(day)
@@ -78,7 +82,8 @@ pub fn Model.apply(edit self, who: Person, action: Action) {
     }
     :erase(at, day) => @bundles[at].weights.retain((other, _) => other != day)
     :remove_bundle(at) => @bundles[at].is_removed = true
-    :start_chair(parts) => @chairs.push(ModelChair { owner: who, parts })
+    :start_chair(lines) => @chairs.push(ModelChair { owner: who, lines })
+    :relist(chair, lines) => @chairs[chair].lines = lines
     :claim_for(at, chair) => @bundles[at].chair = chair
     :release(at, _) => @bundles[at].chair = none
     :join(chair) => {
@@ -184,9 +189,15 @@ pub fn Model.claimed(self, chair: Int) -> List<Int> {
   @rack().filter(at => @bundles[at].chair == chair)
 }
 
+// Lays out the claimed pieces of a part one by one, each as its bundle's position.
+pub fn Model.laid_out(self, chair: Int, part: Part) -> List<Int> {
+  of_part = @claimed(chair).filter(at => @bundles[at].part == part)
+  of_part.flat_map(at => List.filled(@bundles[at].pieces, at))
+}
+
 pub fn Model.missing(self, chair: Int) -> List<Part> {
-  needed = Part.all.filter(part => part is :rungs or @chairs[chair].parts.has(part))
-  needed.filter(part => @claimed(chair).all(at => @bundles[at].part != part))
+  short = @chairs[chair].lines.filter(it => @laid_out(chair, it.part).size < (it.count else 1))
+  short.map(it => it.part)
 }
 
 pub fn Model.holdup(self, chair: Int) -> Int? {

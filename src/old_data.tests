@@ -22,11 +22,13 @@ const log_1: [u8] = embed "old_data/state.1"
 const log_end: [u8] = embed "old_data/state.end"
 const dis_code = "f3d725dee50cce518cee372a05bdf78n"
 
-fn play_on_old_data(scene: fn()) {
+fn play_on_old_data(scene: fn()) { play_on_logs(log_0, log_1, log_end, scene) }
+
+pub fn play_on_logs(first: [u8], second: [u8], end: [u8], scene: fn()) {
   files: [(Str, [u8])] = [
-    ("data/state.0", log_0),
-    ("data/state.1", log_1),
-    ("data/state.end", log_end),
+    ("data/state.0", first),
+    ("data/state.1", second),
+    ("data/state.end", end),
   ]
   play_on_disk(files, () => {
     // Every scene's calls have the same keys, so these would be taken for repeats of the saved

@@ -1,22 +1,37 @@
 // When a chair can be joined, and what's holding it up if it can't.
+import ../share/cutting { CuttingList, Tally }
 import ../share/drying { Tolerance, Weighings }
 import ../share/parts { Part }
+import ./state { Pieces }
 
 // A bundle that has been claimed for the chair.
-pub data Claimed { number: Int, part: Part, weighings: Weighings }
+pub data Claimed { number: Int, part: Part, pieces: Pieces, weighings: Weighings }
 
-// Every chair needs rungs, whichever other parts its maker has chosen.
-pub fn needed_parts(chosen: [Part]) -> List<Part> {
-  Part.all.filter(part => part is :rungs or chosen.has(part))
+pub fn pieces_of(claimed: [Claimed], part: Part) -> Int {
+  claimed.sum(it => if it.part == part { it.pieces } else { 0 })
 }
 
-pub fn missing_parts(chosen: [Part], claimed: [Claimed]) -> List<Part> {
-  claim every part: Part {
-    result.has(part)
-      == ((part is :rungs or chosen.has(part)) and every it in claimed { it.part != part })
+// One for each line of the list.
+pub fn tallies(list: CuttingList, claimed: [Claimed]) -> List<Tally> {
+  claim every it: Tally {
+    result.has(it) == (list.line(it.part) == it.line and it.pieces == pieces_of(claimed, it.part))
   }
 
-  needed_parts(chosen).filter(part => not claimed.any(it => it.part == part))
+  Part.all.filter_map(part => Tally {
+    part,
+    line: try list.line(part),
+    pieces: pieces_of(claimed, part),
+  })
+}
+
+// The parts that have too few pieces.
+pub fn missing_parts(list: CuttingList, claimed: [Claimed]) -> List<Part> {
+  claim every part: Part {
+    result.has(part)
+      == (list.line(part) is some(line) and pieces_of(claimed, part) < (line.count else 1))
+  }
+
+  tallies(list, claimed).filter(it => it.is_short()).map(it => it.part)
 }
 
 // The number of the bundle that's furthest from dry, or none if they're all dry.
@@ -58,14 +73,13 @@ fn progress(weighings: Weighings) -> (Int, Int) {
   (min(weighings.size, 3), -(drying.spread(weighings)?.units else 0))
 }
 
-pub fn is_ready(chosen: [Part], claimed: [Claimed], tolerance: Tolerance) -> Bool {
-  spec has_rungs = any it in claimed { it.part is :rungs }
-  spec has_the_rest = every part in chosen {
-    any it in claimed { it.part == part }
+pub fn is_ready(list: CuttingList, claimed: [Claimed], tolerance: Tolerance) -> Bool {
+  spec has_enough = every part: Part {
+    if list.line(part) is some(line) { pieces_of(claimed, part) >= (line.count else 1) }
   }
 
   spec all_dry = every it in claimed { drying.is_dry(it.weighings, tolerance) }
-  claim result == (has_rungs and has_the_rest and all_dry)
+  claim result == (has_enough and all_dry)
 
   // An empty chair isn't ready for want of anything wet.
   claim if claimed.is_empty() { not result }
@@ -80,5 +94,5 @@ pub fn is_ready(chosen: [Part], claimed: [Claimed], tolerance: Tolerance) -> Boo
     }
   }
 
-  missing_parts(chosen, claimed).is_empty() and holdup(claimed, tolerance) is none
+  missing_parts(list, claimed).is_empty() and holdup(claimed, tolerance) is none
 }

@@ -4,14 +4,15 @@ import calls { Edit, Seen }
 import random { Rng }
 import time { Date }
 import server/scenarios { TestClient, kill, move_clock, start }
+import ../share/cutting { CuttingList, Line }
 import ../share/drying { Grams, Tolerance, Weighing, Weight }
 import ../share/parts { Part }
 import ./account { chairmaker }
 import ./bundles { add_bundle, ash, Entry, set_pieces }
-import ./chairs { add_chair, Plan }
+import ./chairs { add_listed_chair, Plan, set_list }
 import ./joining { Warnings }
 import ./main { play }
-import ./model { Action, Model, Person }
+import ./model { Action, Model, ModelLine, Person }
 import ./people { student }
 import ./workshop { change_settings }
 
@@ -50,16 +51,18 @@ fn draw(edit rng: Rng, model: Model) -> (Person, Action) {
   part = if rng.below(4) == 0 { Part.legs } else { Part.rungs }
   pieces = 1 + rng.below(6)
   if model.bundles.is_empty() { return (anyone, :label(part, pieces)) }
-  if model.chairs.is_empty() { return (anyone, :start_chair([part])) }
+  var lines: List<ModelLine> = [draw_line(edit rng, :rungs)]
+  if rng.below(4) == 0 { lines.push(draw_line(edit rng, :legs)) }
+  if model.chairs.is_empty() { return (anyone, :start_chair(lines)) }
 
   at = max(0, model.bundles.size - 1 - rng.below(4))
   other_chair = max(0, model.chairs.size - 1 - rng.below(3))
   chair = if rng.below(4) == 0 { other_chair } else { model.bundles[at].chair else other_chair }
   (day, tenths) =
     (model.today + 1 - rng.below(8), [7000, 7000, 7010, 7020, 7021, 7050][rng.below(6)])
-  action: Action = match rng.below(42) {
+  action: Action = match rng.below(44) {
     0..=1 => :label(part, pieces)
-    2..=3 => :start_chair([part])
+    2..=3 => :start_chair(lines)
     4..=19 => :weigh(at, day, tenths)
     20..=22 => :correct(at, day, tenths)
     23..=24 => :erase(at, day)
@@ -69,10 +72,15 @@ fn draw(edit rng: Rng, model: Model) -> (Person, Action) {
     34..=36 => :join(chair)
     37 => :remove_chair(chair)
     38..=39 => :recount(at, pieces)
+    40..=41 => :relist(chair, lines)
     else => :configure([0, 20, 21, 50][rng.below(4)], 1 + rng.below(3))
   }
 
   (if rng.below(2) == 0 { anyone } else { model.bundles[at].owner }, action)
+}
+
+fn draw_line(edit rng: Rng, part: Part) -> ModelLine {
+  ModelLine { part, count: if rng.below(3) == 0 { none } else { 1 + rng.below(4) } }
 }
 
 // Returns false if the server refuses it. Any other failure, such as a broken rule, fails the test.
@@ -102,7 +110,8 @@ fn call(client: TestClient, action: Action, model: Model, edit chair_ids: List<T
     :erase(at, day) =>
       client.send(Server.weighings.erase(at + 1, Seen.of(weighing(model, at, day))))
     :remove_bundle(at) => client.send(Server.bundles.remove(Seen.of(entry(model, at))))
-    :start_chair(parts) => chair_ids.push(add_chair(client, "Stool", parts))
+    :start_chair(lines) => chair_ids.push(add_listed_chair(client, "Stool", cutting_list(lines)))
+    :relist(chair, lines) => set_list(client, chair_ids[chair], cutting_list(lines))
     :claim_for(at, chair) => client.send(Server.claims.add(chair_ids[chair], at + 1))
     :release(at, chair) => client.send(Server.claims.release(chair_ids[chair], at + 1))
     :join(chair) => client.send(Server.joining.join(Seen.of(plan(model, chair, chair_ids))))
@@ -155,6 +164,9 @@ fn compare_chairs(client: TestClient, who: Person, model: Model, chair_ids: [Tex
     expect shown.owner == name(model.chairs[chair].owner)
       and shown.may_change == model.may_change_chair(who, chair)
     expect shown.bundles.map(it => it.number - 1) == model.claimed(chair)
+    expect shown.needed.map(it => (it.part, it.line, it.pieces)) == model.chairs[chair].lines.map(
+      it => (it.part, line(it), Int(model.laid_out(chair, it.part).size))
+    )
     expect shown.missing == model.missing(chair)
     expect shown.holdup.map(it => it.number - 1) == model.holdup(chair)
     expect shown.status == match model.chairs[chair].joined_on {
@@ -215,7 +227,15 @@ fn entry(model: Model, at: Int) -> Entry {
   Entry { number: at + 1, details, weighings }
 }
 
+fn line(listed: ModelLine) -> Line {
+  Line { count: listed.count.map(count => cutting.Count(count)) }
+}
+
+fn cutting_list(lines: [ModelLine]) -> CuttingList {
+  CuttingList { rungs: line(lines[0]), legs: lines.get(1).map(line) }
+}
+
 fn plan(model: Model, chair: Int, chair_ids: [Text]) -> Plan {
-  details = chairs.Details { name: "Stool", parts: model.chairs[chair].parts }
+  details = chairs.Details { name: "Stool", list: cutting_list(model.chairs[chair].lines) }
   Plan { id: chair_ids[chair], details, numbers: model.claimed(chair).map(at => at + 1) }
 }

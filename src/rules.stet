@@ -159,7 +159,7 @@ pub fn claimed_chairs_exist(before: State, after: State) -> Bool {
 pub fn joins_only_ready(before: State, after: State) -> Bool {
   after.chairs.all_changes(before.chairs, (id, _, now) => {
     chair = now else return true
-    chair.joined is none or after.is_ready(id, chair.details.parts)
+    chair.joined is none or after.is_ready(id, chair.details.list)
   })
 }
 

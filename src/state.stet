@@ -6,6 +6,7 @@ import unicode
 import server/members
 import server/saved_state
 import server/store
+import ../share/cutting { CuttingList }
 import ../share/drying { Tolerance, Weighings }
 import ../share/parts { Part }
 import ./logbook { FirstEntries, FirstEntry }
@@ -90,15 +91,31 @@ pub fn Bundle.was_ever_weighed(self) -> Bool {
   @first_entries.size > 0
 }
 
-pub type ChosenParts = List<Part> where it.size <= 6, "Choose each part only once."
-
-// `parts` are those that it needs besides rungs.
-pub data ChairDetails { name: Label, parts: ChosenParts = [:legs, :slats] }
+pub data ChairDetails { name: Label, list: CuttingList }
 
 // The tolerance is kept so that a built bundle's verdict doesn't change with the settings.
 pub data Joining { day: Date, tolerance: Tolerance }
 
 pub data Chair { owner_id: Text, details: ChairDetails, joined: Joining? = none }
+
+pub Chair is store.Row {
+  version = 2
+
+  fn upgrade(take old: ChairV1) -> Chair {
+    Chair {
+      owner_id: old.owner_id,
+      details: ChairDetails { name: old.details.name, list: cutting.uncounted(old.details.parts) },
+      joined: old.joined,
+    }
+  }
+}
+
+// Before cutting lists, a chair had just the parts that it needed besides rungs.
+type ChosenParts = List<Part> where it.size <= 6, "Choose each part only once."
+data ChairDetailsV1 { name: Label, parts: ChosenParts = [:legs, :slats] }
+data ChairV1 { owner_id: Text, details: ChairDetailsV1, joined: Joining? = none }
+
+pub ChairV1 is store.Row
 
 pub data ChairIndexes { owner: store.Index<Text> }
 
@@ -168,38 +185,51 @@ pub fn State.claimed_for(self, chair_id: Str) -> List<Claimed> {
     }
   }
 
-  // Each is the chair's, with the part and the weighings that are saved for it.
+  // Each is the chair's, with the part, the pieces and the weighings that are saved for it.
   claim every it in result {
     @bundles.row(it.number) is some(saved)
       and saved.chair_id == chair_id
       and saved.details.part == it.part
+      and saved.details.pieces == it.pieces
       and saved.weighings == it.weighings
+  }
+
+  claim every part: Part {
+    readiness.pieces_of(result, part) == @pieces_for(chair_id, part)
   }
 
   // Each comes once, in the order of the tags.
   claim every i in 1..result.size { result[i - 1].number < result[i].number }
 
   @bundles.all_with_key(it => it.chair, chair_id).to_list().map(((number, bundle)) => {
-    Claimed { number, part: bundle.details.part, weighings: bundle.weighings }
+    Claimed {
+      number,
+      part: bundle.details.part,
+      pieces: bundle.details.pieces,
+      weighings: bundle.weighings,
+    }
   })
 }
 
-pub fn State.is_ready(self, chair_id: Str, chosen: [Part]) -> Bool {
+pub fn State.is_ready(self, chair_id: Str, list: CuttingList) -> Bool {
   claim result
-    == (@has_part(chair_id, :rungs)
-      and every part in chosen { @has_part(chair_id, part) }
+    == (every part: Part { not @is_short_of(chair_id, list, part) }
       and @is_all_dry(chair_id, @settings.tolerance))
 
-  readiness.is_ready(chosen, @claimed_for(chair_id), @settings.tolerance)
+  readiness.is_ready(list, @claimed_for(chair_id), @settings.tolerance)
 }
 
-// For claims. These two look at every saved bundle, and use neither the index nor `claimed_for`.
-pub spec fn State.has_part(self, chair_id: Str, part: Part) -> Bool {
-  any number: Int {
-    @bundles.row(number) is some(bundle)
-      and bundle.chair_id == chair_id
-      and bundle.details.part == part
-  }
+// For claims. These three look at every saved bundle, and use neither the index nor `claimed_for`.
+pub spec fn State.pieces_for(self, chair_id: Str, part: Part) -> Int {
+  @bundles.sum(it => if it.chair_id == chair_id and it.details.part == part {
+    it.details.pieces
+  } else {
+    0
+  })
+}
+
+pub spec fn State.is_short_of(self, chair_id: Str, list: CuttingList, part: Part) -> Bool {
+  list.line(part) is some(line) and @pieces_for(chair_id, part) < (line.count else 1)
 }
 
 pub spec fn State.is_all_dry(self, chair_id: Str, tolerance: Tolerance) -> Bool {

@@ -1,5 +1,6 @@
 // These tests break each rule in `State.rules` on purpose. The mutations never do, so nothing else
 // would notice if a rule were weakened or removed.
+import ../share/cutting { rungs_only }
 import ../share/drying { daily, february, Weight }
 
 fn rungs_of(owner_id: Str) -> Bundle {
@@ -15,7 +16,7 @@ fn weighed_rungs(weights: [Weight]) -> Bundle {
 }
 
 fn stool_of(owner_id: Str) -> Chair {
-  Chair { owner_id, details: ChairDetails { name: "Stool", parts: [] } }
+  Chair { owner_id, details: ChairDetails { name: "Stool", list: CuttingList {} } }
 }
 
 // Ann has bundle 1, which is free, and a stool whose rungs, bundle 2, are dry. Her bundle 3 is
@@ -39,6 +40,10 @@ fn built_rungs(weights: [Weight]) -> Bundle {
 
 fn joined_stool(day: Int = 3, tolerance: Tolerance = 2.0) -> Chair {
   Chair { ..stool_of("ann"), joined: Joining { day: february(day), tolerance } }
+}
+
+fn joined_with(list: CuttingList) -> Chair {
+  Chair { ..joined_stool(), details: ChairDetails { name: "Stool", list } }
 }
 
 fn add_next(edit db: State, bundle: Bundle) {
@@ -197,7 +202,11 @@ fn enter_first(edit db: State, grams: Weight, entered_on: Int = 3) {
 }
 
 test "a chair keeps its owner, and no other student changes it" {
-  renamed = Chair { ..stool_of("ann"), details: ChairDetails { name: "Bench" } }
+  renamed = Chair {
+    ..stool_of("ann"),
+    details: ChairDetails { name: "Bench", list: CuttingList {} },
+  }
+
   expect is_allowed(each("ann", "maker"), db => db.chairs.put("stool", renamed))
   expect not is_allowed("bo", db => db.chairs.put(each("stool", "new"), renamed))
   expect not is_allowed("maker", db => db.chairs.put("stool", stool_of("maker")))
@@ -250,10 +259,11 @@ test "a tag's number is never used again" {
 test "a chair is joined only when it's ready" {
   expect is_allowed("ann", db => db.chairs.put("stool", joined_stool()))
   expect not is_allowed("ann", db => db.chairs.put("empty", joined_stool()))
-  expect not is_allowed("ann", db => db.chairs.put("stool", Chair {
-    ..joined_stool(),
-    details: ChairDetails { name: "Stool", parts: [:legs] },
-  }))
+  expect not is_allowed("ann", db => db.chairs.put("stool", joined_with(cutting.uncounted([
+    :legs,
+  ]))))
+  expect is_allowed("ann", db => db.chairs.put("stool", joined_with(rungs_only(8))))
+  expect not is_allowed("ann", db => db.chairs.put("stool", joined_with(rungs_only(9))))
 
   expect not is_allowed("ann", db => {
     set_chair(edit db, 1, "stool")
@@ -281,7 +291,7 @@ test "a joined chair and its bundles never change" {
 
   expect not is_allowed("maker", db => db.chairs.put("done", Chair {
     ..joined_stool(),
-    details: ChairDetails { name: "Bench", parts: [] },
+    details: ChairDetails { name: "Bench", list: CuttingList {} },
   }))
 }
 

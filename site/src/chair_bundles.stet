@@ -1,10 +1,29 @@
-// The bundles that a chair has, and those that could be claimed for it.
+// What a chair needs, the bundles that it has, and those that could be claimed for it.
 import ../../src/bundles { Bundle }
 import ../../src/chairs { Chair }
 import ../../src/claims
 import ../../src/joining { Warnings }
 import ./bundle_parts { BundleRow }
 import ./wording
+
+pub view Tallies(chair: Chair) {
+  <section class="panel cutting-list">
+    <h2>"Cutting list"</h2>
+    <dl class="stats">
+      for tally in chair.needed {
+        <div>
+          <dt>{tally.part.title}</dt>
+          <dd class.warning={tally.is_short()}>
+            match tally.line.count {
+              some(count) => "{tally.pieces} of {count}"
+              none => "{tally.pieces.with_noun("piece", "pieces")}"
+            }
+          </dd>
+        </div>
+      }
+    </dl>
+  </section>
+}
 
 pub view ClaimedBundles(chair: Chair, warnings: List<Warnings>) {
   <section class="panel claimed">

@@ -1,5 +1,5 @@
 // A sketch of a chair with the parts that it needs, each in the color of its stage. A part that has
-// no bundle yet is dotted.
+// too few pieces is dotted.
 import ../../share/parts { Part }
 import ../../src/chairs { Chair }
 
@@ -16,7 +16,7 @@ const arms = "M15 75 Q36 62 57 57 M79 82 Q98 69 117 63"
 const seat = "M20 103 L84 110 L116 93 L56 87 Z"
 
 fn has_part(chair: Chair, part: Part) -> Bool {
-  chair.needed.has(part) or chair.bundles.any(it => it.details.part == part)
+  chair.details.list.line(part) is not none or chair.bundles.any(it => it.details.part == part)
 }
 
 // A part is only as dry as its wettest bundle.

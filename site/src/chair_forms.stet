@@ -3,6 +3,7 @@ import editing { Draft }
 import icons { Icon }
 import router
 import widgets/dialog
+import ../../share/cutting { Count, CuttingList, Line }
 import ../../share/parts { Part }
 import ../../src/chairs { Chair, Details }
 import ./layout { Field }
@@ -16,8 +17,14 @@ pub view NewChairButton() {
   if @is_open { <NewChairDialog on.close={@is_open = false}/> }
 }
 
+const ladderback = CuttingList {
+  rungs: Line { count: 12 },
+  legs: Line { count: 4 },
+  slats: Line { count: 3 },
+}
+
 view NewChairDialog(on.close) {
-  var draft = Draft<Details>.blank()
+  var draft = Draft<Details>.blank().preset((edit new) => new.list.set(ladderback))
 
   <dialog.Dialog aria-label="New chair" on.close={on.close()}>
     <form
@@ -63,15 +70,33 @@ pub view EditChairDialog(chair: Chair, on.close) {
 
 view ChairFields(edit chair: Draft<Details>) {
   <Field label="Name" value={edit @chair.name} placeholder="Kitchen ladderback" required autofocus/>
-  <fieldset>
-    <legend>"Parts to dry, besides the rungs"</legend>
-    <div class="row part-choices">
-      for part in Part.all if part is not :rungs {
-        <label>
-          <input type="checkbox" value={part.name} checked={edit @chair.parts}/>{part.title}
-        </label>
-      }
+  <fieldset class="lines">
+    <legend>"Cutting list"</legend>
+    <div class="line">
+      <span class="part">"Rungs"</span>
+      <CountField part={:rungs} count={edit @chair.list.rungs.count}/>
     </div>
-    <small class="muted">"Leave out legs if you fit the rungs into them green."</small>
+    <OptionalLine part={:legs} line={edit @chair.list.legs}/>
+    <OptionalLine part={:slats} line={edit @chair.list.slats}/>
+    <OptionalLine part={:spindles} line={edit @chair.list.spindles}/>
+    <OptionalLine part={:arms} line={edit @chair.list.arms}/>
+    <OptionalLine part={:seat} line={edit @chair.list.seat}/>
+    <small class="muted">"With no count, all that's claimed for a part is built in."</small>
   </fieldset>
+}
+
+view OptionalLine(part: Part, edit line: Draft<Line?>) {
+  <div class="line">
+    <label class="part"><input type="checkbox" checked={edit @line}/>{part.title}</label>
+    if @line.is_on() { <CountField part={part} count={edit @line.count}/> }
+  </div>
+}
+
+view CountField(part: Part, edit count: Draft<Count?>) {
+  <input
+    aria-label="Count of {part.plural}"
+    value={edit @count}
+    placeholder="No count"
+    inputmode="numeric"
+  />
 }

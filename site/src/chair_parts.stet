@@ -1,5 +1,6 @@
 // The small views that stand for a chair wherever it's listed.
 import locale
+import ../../share/cutting { Tally }
 import ../../src/chairs { Chair, Status }
 import ./chair_drawing { ChairDrawing }
 import ./wording
@@ -39,8 +40,12 @@ view Obstacles(chair: Chair) {
     if others > 0 { " and {others} more. " } else { ". " }
   }
   if not chair.missing.is_empty() {
-    "Still needs {locale.list(chair.missing.map(part => if part is :seat { Text("a seat") } else { Text(part.name) }))}."
+    "Still needs {locale.list(chair.needed.filter(it => it.is_short()).map(lacking))}."
   }
+}
+
+fn lacking(tally: Tally) -> Text {
+  tally.shortfall() else if tally.part is :seat { "a seat" } else { tally.part.name }
 }
 
 pub view ChairCard(chair: Chair) {

@@ -6,7 +6,7 @@ import router
 import widgets/dialog
 import ../../src/chairs { Chair, Plan }
 import ../../src/joining { Warnings }
-import ./chair_bundles { ClaimedBundles, FreeBundles }
+import ./chair_bundles { ClaimedBundles, FreeBundles, Tallies }
 import ./chair_drawing { ChairDrawing }
 import ./chair_forms { EditChairDialog }
 import ./chair_parts { Readiness, StatusBadge }
@@ -32,6 +32,7 @@ view ChairScreen(id: Text) at "/chairs/{id}" in Shell {
       <JoinButton chair={@chair} warnings={@warnings}/>
     </div>
     <div class="stack">
+      <Tallies chair={@chair}/>
       <ClaimedBundles chair={@chair} warnings={@warnings}/>
       if @chair.may_change { <FreeBundles chair={@chair} free={@free}/> }
     </div>

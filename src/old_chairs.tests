@@ -1,0 +1,31 @@
+// Scenes on data that was saved before cutting lists. The files in old_chairs/ are what commit
+// 98b9f50 wrote in a scene, so don't edit them.
+//
+// Ann's stool is joined, and its parts were saved as slats, rungs and slats again. It has No. 1 (8
+// rungs) and No. 2 (8 slats). Her bench lists legs, and has No. 3 (8 dry rungs) and No. 4 (4 wet
+// legs).
+import test_tabs { css }
+import server/scenarios
+import ../share/cutting { CuttingList, Line }
+import ./account { signed_in }
+import ./chairs
+import ./old_data { play_on_logs }
+
+with scenarios, test_tabs
+
+const log_0: [u8] = embed "old_chairs/state.0"
+const log_1: [u8] = embed "old_chairs/state.1"
+const log_end: [u8] = embed "old_chairs/state.end"
+
+test "an old chair lists its parts, all dry and with no counts, and is otherwise as it was" {
+  play_on_logs(log_0, log_1, log_end, () => {
+    ann = signed_in("ann")
+    [stool, bench] = ann.send(Server.chairs.list()) else panic("there are two")
+    expect stool.details.list == CuttingList { slats: Line {} }
+    expect bench.details.list == CuttingList { legs: Line {} }
+    expect ann.open_tab("/chairs").texts(css(".readiness"))
+      == ["Held up by No. 4 Bench legs.", "Put together on Mar 1, 2027."]
+    expect ann.open_tab("/chairs/{stool.id}").texts(css(".claimed :is(.muted, .badge)"))
+      == ["Ash rungs · 8 pieces · Ann", "Built in", "Ash slats · 8 pieces · Ann", "Built in"]
+  })
+}
