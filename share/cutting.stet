@@ -1,9 +1,14 @@
-// A chair's cutting list, which says how many pieces of each part it needs.
+// A chair's cutting list, which says how many pieces of each part it needs, and which go in green.
 import ./parts { Part }
 
 pub type Count = Int where 1 <= it <= 999, "Enter a count from 1 to 999, or leave it blank."
 
-pub data Line { count: Count? = none }
+pub table Moisture | title: Str {
+  dry              | "Dry"
+  green            | "Green"
+}
+
+pub data Line { count: Count? = none, moisture: Moisture = :dry }
 
 // A part that the chair doesn't need has no line.
 pub data CuttingList {
@@ -13,7 +18,7 @@ pub data CuttingList {
   spindles: Line? = none,
   arms: Line? = none,
   seat: Line? = none,
-}
+} where rungs.moisture is :dry, "Rungs are always dry."
 
 pub fn CuttingList.line(self, part: Part) -> Line? {
   match part {
@@ -26,7 +31,14 @@ pub fn CuttingList.line(self, part: Part) -> Line? {
   }
 }
 
-// The list of a chair that needs rungs and these parts, with no counts.
+pub fn CuttingList.is_green(self, part: Part) -> Bool {
+  claim result == (@line(part) is some(line) and line.moisture is :green)
+  claim if part is :rungs { not result }
+
+  @line(part)?.moisture == :green
+}
+
+// The list of a chair that needs rungs and these parts, all dry and with no counts.
 pub fn uncounted(parts: [Part]) -> CuttingList {
   claim every part: Part {
     result.line(part) == if part is :rungs or parts.has(part) { some(Line {}) } else { none }

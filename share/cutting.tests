@@ -1,5 +1,16 @@
 pub fn rungs_only(count: Count) -> CuttingList { CuttingList { rungs: Line { count } } }
 
+// The list that the form for a new chair starts with.
+pub fn ladderback(legs: Moisture = :green) -> CuttingList {
+  CuttingList {
+    ..rungs_only(12),
+    legs: Line { count: 4, moisture: legs },
+    slats: Line { count: 3 },
+  }
+}
+
+pub const green = Line { moisture: :green }
+
 test "each part has its own line" {
   part = Part.all[each(0..6)]
   expect Part.all.all(

@@ -45,6 +45,7 @@ dialog p { white-space: pre-line }
 .stage-drying { --tone: var(--wet) }
 .stage-nearly_dry { --tone: var(--nearly) }
 .stage-dry { --tone: var(--dry) }
+.stage-green { --tone: light-dark(#14857c, #5fcabf) }
 .stage-built { --tone: light-dark(#8a5423, #d9a066) }
 .badge.stage {
   color: color-mix(in srgb, var(--tone) 58%, var(--foreground));

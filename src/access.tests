@@ -1,10 +1,11 @@
 import server/access_test { Customer }
 import server/scenarios { TestClient, anonymous }
 import server/two_worlds
+import ../share/cutting { CuttingList, ladderback }
 import ../share/drying { february }
 import ./account { chairmaker }
 import ./bundles { add_bundle, remove_bundle }
-import ./chairs { add_chair, seen_plan }
+import ./chairs { add_chair, add_listed_chair, seen_plan, set_list }
 import ./joining { join_chair, ready_stool }
 import ./main { play }
 import ./people { invited, student }
@@ -75,6 +76,10 @@ fn decide_things(user: TestClient) {
   remove_bundle(user, add_bundle(user, "Offcuts"))
   user.send(Server.chairs.remove(seen_plan(user, add_chair(user, "Bench"))))
   join_chair(user, ready_stool(user))
+  set_list(user, add_listed_chair(user, "Carver", ladderback()), CuttingList {
+    arms: cutting.green,
+  })
+
   slats = add_bundle(user, "Slats")
   weigh(user, slats, [900.0, 800.0])
   _ = user.send(Server.weighings.correct(slats, february(28), calls.Edit.of(800.0, 810.0)))

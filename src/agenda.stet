@@ -18,10 +18,12 @@ pub data Agenda {
   for_others: List<Due>,
 }
 
+fn needs_drying(bundle: Bundle) -> Bool { bundle.stage is not :dry and not bundle.is_green }
+
 // Returns none for a bundle that needs no more weighing.
 fn days_left(bundle: Bundle, days_between: DaysBetween, today: Date) -> Int? {
   // A wet bundle is never forgotten: it's due by the time that its last weighing is this old.
-  claim (result is none) == (bundle.stage is :dry)
+  claim (result is none) == (bundle.stage is :dry or bundle.is_green)
   claim if result is some(days) {
     (days <= 0)
       == (bundle.weighings.is_empty()
@@ -29,7 +31,7 @@ fn days_left(bundle: Bundle, days_between: DaysBetween, today: Date) -> Int? {
           >= days_between)
   }
 
-  if bundle.stage is :dry { return none }
+  if not needs_drying(bundle) { return none }
   last = bundle.weighings.last() else return 0
   last.day.day_number() + days_between - today.day_number()
 }
@@ -37,7 +39,7 @@ fn days_left(bundle: Bundle, days_between: DaysBetween, today: Date) -> Int? {
 // The bundles that need more weighing, the most overdue first.
 fn by_deadline(rack: [Bundle], days_between: DaysBetween, today: Date) -> List<Due> {
   claim every bundle in rack {
-    bundle.stage is :dry or any it in result { it.bundle.number == bundle.number }
+    not needs_drying(bundle) or any it in result { it.bundle.number == bundle.number }
   }
 
   claim every it in result {
@@ -71,10 +73,10 @@ export query for_today(user: User, db: State, now: Now) -> Agenda {
       == (access.is_open_bundle(db, user, number) and has_weighing(db, number, today))
   }
 
-  // A wet bundle never drops out of its owner's sight.
+  // A wet bundle never drops out of its owner's sight, unless it goes in green.
   claim if succeeds and db.is_valid() {
     every number: Int {
-      if is_wet(db, number) and db.bundles.row(number)?.owner_id == user.id {
+      if must_dry(db, number) and db.bundles.row(number)?.owner_id == user.id {
         any it in result.to_weigh { it.bundle.number == number }
           or any it in result.coming_up { it.bundle.number == number }
           or any it in result.weighed { it.number == number }
@@ -85,22 +87,23 @@ export query for_today(user: User, db: State, now: Now) -> Agenda {
   (day, rack) = (db.settings.day_at(now), bundles.list(user, db))
   all_due = by_deadline(rack, db.settings.days_between, day)
 
-  // `all_due` has just the wet bundles. A built one isn't among them, since it's always dry.
+  // `all_due` has just the bundles that must dry. A built one isn't among them, since it's always
+  // dry or green.
   prove every it in all_due {
     it.bundle.is_true_to(db, user) and it.days_left == days_to_go(db, it.bundle.number, today)
   }
 
   prove if db.is_valid() {
-    every it in rack { (it.stage is :dry) == not is_wet(db, it.number) }
+    every it in rack { needs_drying(it) == must_dry(db, it.number) }
   }
 
   prove if db.is_valid() {
-    every it in all_due { is_wet(db, it.bundle.number) }
+    every it in all_due { must_dry(db, it.bundle.number) }
   }
 
   prove if db.is_valid() {
     every number: Int {
-      if is_wet(db, number) {
+      if must_dry(db, number) {
         any it in all_due { it.bundle.number == number }
       }
     }
@@ -126,7 +129,7 @@ type Heading = to_weigh | coming_up | for_others
 // Returns none for a bundle that's on none of those three lists.
 spec fn heading_for(db: State, user: User, number: Int, today: Date) -> Heading? {
   saved = db.bundles.row(number) else return none
-  if not is_wet(db, number) { return none }
+  if not must_dry(db, number) { return none }
   is_due = days_to_go(db, number, today) <= 0
   if not access.has_a_say(user, saved.owner_id) {
     return if is_due { :for_others } else { none }
@@ -135,9 +138,10 @@ spec fn heading_for(db: State, user: User, number: Int, today: Date) -> Heading?
   if is_due { :to_weigh } else if has_weighing(db, number, today) { none } else { :coming_up }
 }
 
-spec fn is_wet(db: State, number: Int) -> Bool {
+spec fn must_dry(db: State, number: Int) -> Bool {
   db.bundles.row(number) is some(saved)
     and not db.is_built(saved)
+    and not db.is_green(saved)
     and not drying.is_dry(saved.weighings, db.settings.tolerance)
 }
 

@@ -21,6 +21,7 @@ pub data Bundle {
   stage: Stage,
   chair: ChairName?,
   is_built: Bool,
+  is_green: Bool,  // Its part is green on its chair's list, so it needn't be dry.
 }
 
 // For claims: whether this is a saved bundle as it stands, judged under the right tolerance.
@@ -32,6 +33,7 @@ pub spec fn Bundle.is_true_to(self, db: State, user: User) -> Bool {
     and @tolerance == (chair?.joined?.tolerance else db.settings.tolerance)
     and @stage == drying.stage(saved.weighings, @tolerance)
     and @is_built == (chair?.joined is not none)
+    and @is_green == (chair is some(it) and it.details.list.is_green(saved.details.part))
     and @may_change == access.is_open_bundle(db, user, @number)
     and @chair?.id == if chair is none { none } else { saved.chair_id }
 }
@@ -48,6 +50,7 @@ fn shown(db: State, user: User, number: Int, saved: state.Bundle) -> Bundle {
     stage: drying.stage(saved.weighings, tolerance),
     chair: chair_name(db, saved),
     is_built: db.is_built(saved),
+    is_green: db.is_green(saved),
   }
 }
 
@@ -74,8 +77,10 @@ export query one(user: User, db: State, number: Int) -> Bundle {
   claim if succeeds { result.number == number and result.is_true_to(db, user) }
 
   // Whatever the chairmaker does to the tolerance, no finished chair is said to have wet wood in
-  // it.
-  claim if succeeds and db.is_valid() and result.is_built { result.stage is :dry }
+  // it, but for a green part, and that's never the rungs.
+  claim if succeeds and db.is_valid() and result.is_built {
+    result.stage is :dry or (result.is_green and result.details.part is not :rungs)
+  }
 
   shown(db, user, number, access.bundle(db, user, number))
 }

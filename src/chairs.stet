@@ -50,10 +50,11 @@ spec fn Chair.is_true_to(self, db: State, user: User) -> Bool {
     and every part: Part {
       @missing.has(part) == db.is_short_of(@id, saved.details.list, part)
     }
-    and @holdup?.number == readiness.holdup(db.claimed_for(@id), tolerance)
+    and @holdup?.number == readiness.holdup(saved.details.list, db.claimed_for(@id), tolerance)
     and match @holdup {
-      some(it) => it.is_true_to(db, user) and it.chair?.id == @id and it.stage is not :dry
-      none => db.is_all_dry(@id, tolerance)
+      some(it) =>
+        it.is_true_to(db, user) and it.chair?.id == @id and it.stage is not :dry and not it.is_green
+      none => db.is_dry_enough(@id, saved.details.list, tolerance)
     }
     and match @status {
       :joined(day) => saved.joined?.day == day
@@ -66,13 +67,14 @@ fn shown(db: State, user: User, id: Str, saved: state.Chair) -> Chair {
   proved require db.chairs.row(id) == saved
   claim succeeds and result.id == id and result.is_true_to(db, user)
 
-  // Nobody is kept waiting without a reason, or told to go ahead beside a bundle that's shown wet.
+  // Nobody is kept waiting without a reason, or told to go ahead beside a bundle that's shown wet
+  // and doesn't go in green.
   claim if succeeds and result.status is :waiting {
     result.holdup is not none or not result.missing.is_empty()
   }
 
   claim if succeeds and result.status is :ready {
-    every it in result.bundles { it.stage is :dry }
+    every it in result.bundles { it.stage is :dry or it.is_green }
   }
 
   (claimed, cutting_list) = (db.claimed_for(id), saved.details.list)
@@ -86,7 +88,8 @@ fn shown(db: State, user: User, id: Str, saved: state.Chair) -> Chair {
     bundles: claimed.map(it => bundles.one(user, db, it.number)),
     needed: readiness.tallies(cutting_list, claimed),
     missing: readiness.missing_parts(cutting_list, claimed),
-    holdup: readiness.holdup(claimed, tolerance).map(number => bundles.one(user, db, number)),
+    holdup: readiness.holdup(cutting_list, claimed, tolerance)
+      .map(number => bundles.one(user, db, number)),
   }
 }
 

@@ -178,17 +178,20 @@ test "a chair counts its pieces, and says how many it lacks" with test_tabs {
   })
 }
 
-// Sends a list that the page's own types couldn't hold.
+// Sends a list that the page's own types might not hold.
 fn status_of_adding(client: TestClient, list: Str) -> Int {
   client.post("/_calls/chairs/add", "\{\"details\":\{\"name\":\"Stool\",\"list\":{list}}}").status()
 }
 
-test "counts of 0 and 1,000 are refused, even from the chairmaker" with test_tabs {
+test "counts of 0 and 1,000 are refused, and so are green rungs, even from the chairmaker"
+    with test_tabs {
   play(() => {
     (maker, count) = (chairmaker(), each(0, 1000))
     expect status_of_adding(maker, "\{\"rungs\":\{\"count\":{count}}}") == 400
     expect status_of_adding(maker, "\{\"legs\":\{\"count\":{count}}}") == 400
-    expect status_of_adding(maker, `{"rungs":{"count":1},"legs":{"count":999}}`) == 200
+    expect status_of_adding(maker, `{"rungs":{"moisture":"green"}}`) == 400
+    expect status_of_adding(maker, `{"rungs":{"count":1},"legs":{"count":999,"moisture":"green"}}`)
+      == 200
 
     tab = maker.open_tab("/chairs")
     tab.click("Start a chair")

@@ -23,7 +23,8 @@ spec fn Warnings.is_true_to(self, db: State, today: Date) -> Bool {
     and if days > 14 { @days_unweighed == days } else { @days_unweighed is none }
 }
 
-// One for each dry bundle of a chair that isn't joined. They never stop a joining.
+// One for each dry bundle of a chair that isn't joined, unless its part is green. They never stop a
+// joining.
 export query warnings(user: User, db: State, now: Now, chair_id: Text) -> List<Warnings> {
   claim succeeds == (db.chairs.row(chair_id) is not none)
   claim if succeeds {
@@ -36,6 +37,7 @@ export query warnings(user: User, db: State, now: Now, chair_id: Text) -> List<W
         == (db.bundles.row(number) is some(saved)
           and saved.chair_id == chair_id
           and not db.is_built(saved)
+          and not db.is_green(saved)
           and drying.is_dry(saved.weighings, db.settings.tolerance))
     }
   }
@@ -43,7 +45,10 @@ export query warnings(user: User, db: State, now: Now, chair_id: Text) -> List<W
   if access.chair(db, user, chair_id).joined is not none { return [] }
   today = db.settings.day_at(now)
   claimed = db.bundles.all_with_key(it => it.chair, chair_id).to_list()
-  dry = claimed.filter(((_, bundle)) => drying.is_dry(bundle.weighings, db.settings.tolerance))
+  dry = claimed.filter(
+    ((_, bundle)) => not db.is_green(bundle)
+      and drying.is_dry(bundle.weighings, db.settings.tolerance)
+  )
   prove every number: Int {
     if db.bundles.row(number) is some(saved) and saved.chair_id == chair_id {
       any it in claimed { it.0 == number and it.1 == saved }

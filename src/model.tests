@@ -17,7 +17,7 @@ pub data ModelBundle {
   is_removed: Bool = false,
 }
 
-pub data ModelLine { part: Part, count: Int? }
+pub data ModelLine { part: Part, count: Int?, is_green: Bool }
 
 pub data ModelChair {
   owner: Person,
@@ -120,6 +120,11 @@ pub fn Model.is_built(self, at: Int) -> Bool {
   @bundles[at].chair is some(chair) and @chairs[chair].joined_on is not none
 }
 
+pub fn Model.is_green(self, at: Int) -> Bool {
+  chair = @bundles[at].chair else return false
+  @chairs[chair].lines.any(it => it.part == @bundles[at].part and it.is_green)
+}
+
 pub fn Model.tolerance_for(self, at: Int) -> Int {
   chair = @bundles[at].chair else return @tolerance
   @chairs[chair].kept_tolerance else @tolerance
@@ -201,7 +206,7 @@ pub fn Model.missing(self, chair: Int) -> List<Part> {
 }
 
 pub fn Model.holdup(self, chair: Int) -> Int? {
-  wet = @claimed(chair).filter(at => @stage(at) != "dry")
+  wet = @claimed(chair).filter(at => @stage(at) != "dry" and not @is_green(at))
   too_few = wet.filter(at => @bundles[at].weights.size < 3)
   if not too_few.is_empty() { return too_few.sorted_by(at => @bundles[at].weights.size)[0] }
   wet.sorted_by(at => -(@apart(at, 3) else panic("it has three"))).first()

@@ -10,6 +10,7 @@ import ../share/cutting { CuttingList, Line }
 import ./account { signed_in }
 import ./chairs
 import ./old_data { play_on_logs }
+import ./bundles
 
 with scenarios, test_tabs
 
@@ -27,5 +28,21 @@ test "an old chair lists its parts, all dry and with no counts, and is otherwise
       == ["Held up by No. 4 Bench legs.", "Put together on Mar 1, 2027."]
     expect ann.open_tab("/chairs/{stool.id}").texts(css(".claimed :is(.muted, .badge)"))
       == ["Ash rungs · 8 pieces · Ann", "Built in", "Ash slats · 8 pieces · Ann", "Built in"]
+  })
+}
+
+test "an old chair's wet legs can be made green, and then all of its pieces are built in" {
+  play_on_logs(log_0, log_1, log_end, () => {
+    ann = signed_in("ann")
+    tab = ann.open_tab("/chairs")
+    tab.click("Bench")
+    tab.click("Edit")
+    tab.type("Legs, dry or green", "Green")
+    tab.click("Save changes")
+    tab.click("Mark as joined")
+    tab.click("Yes, it's joined")
+    expect tab.texts(css(".claimed :is(.muted, .badge)"))
+      == ["Ash rungs · 8 pieces · Ann", "Built in", "Ash legs · 4 pieces · Ann", "Built in green"]
+    expect ann.send(Server.bundles.list()).size == 4
   })
 }

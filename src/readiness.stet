@@ -34,27 +34,37 @@ pub fn missing_parts(list: CuttingList, claimed: [Claimed]) -> List<Part> {
   tallies(list, claimed).filter(it => it.is_short()).map(it => it.part)
 }
 
-// The number of the bundle that's furthest from dry, or none if they're all dry.
-pub fn holdup(claimed: [Claimed], tolerance: Tolerance) -> Int? {
-  claim (result is none) == every it in claimed { drying.is_dry(it.weighings, tolerance) }
+fn is_too_wet(bundle: Claimed, list: CuttingList, tolerance: Tolerance) -> Bool {
+  not list.is_green(bundle.part) and not drying.is_dry(bundle.weighings, tolerance)
+}
 
-  // A dry bundle never gets the blame, and nor does one that isn't this chair's.
+// The number of the bundle that's furthest from dry, or none if all are dry or may go in green.
+pub fn holdup(list: CuttingList, claimed: [Claimed], tolerance: Tolerance) -> Int? {
+  claim (result is none) == every it in claimed {
+    list.is_green(it.part) or drying.is_dry(it.weighings, tolerance)
+  }
+
+  // A dry bundle never gets the blame, nor a green part's, nor one that isn't this chair's.
   claim if result is some(number) {
     any it in claimed {
-      it.number == number and not drying.is_dry(it.weighings, tolerance)
+      it.number == number
+        and not list.is_green(it.part)
+        and not drying.is_dry(it.weighings, tolerance)
     }
   }
 
-  // No other wet bundle is further from dry.
+  // No other bundle that has to dry is further from dry.
   claim if result is some(number) {
     any named in claimed {
       named.number == number and every other in claimed {
-        drying.is_dry(other.weighings, tolerance) or not is_greener(other, named)
+        list.is_green(other.part)
+          or drying.is_dry(other.weighings, tolerance)
+          or not is_greener(other, named)
       }
     }
   }
 
-  wet = claimed.filter(it => not drying.is_dry(it.weighings, tolerance))
+  wet = claimed.filter(it => is_too_wet(it, list, tolerance))
   wet.min_by(it => (progress(it.weighings), it.number))?.number
 }
 
@@ -78,21 +88,26 @@ pub fn is_ready(list: CuttingList, claimed: [Claimed], tolerance: Tolerance) -> 
     if list.line(part) is some(line) { pieces_of(claimed, part) >= (line.count else 1) }
   }
 
-  spec all_dry = every it in claimed { drying.is_dry(it.weighings, tolerance) }
+  spec all_dry = every it in claimed {
+    list.is_green(it.part) or drying.is_dry(it.weighings, tolerance)
+  }
+
   claim result == (has_enough and all_dry)
 
   // An empty chair isn't ready for want of anything wet.
   claim if claimed.is_empty() { not result }
 
-  // No joint is cut in wood that was still shrinking when it was last weighed.
+  // No rung was still shrinking when it was last weighed, and nor was any part that isn't green.
   claim if result {
     every it in claimed {
-      it.weighings.size >= 3
-        and it.weighings[it.weighings.size - 2].grams.units
-            - it.weighings[it.weighings.size - 1].grams.units
-          <= tolerance.units
+      if it.part is :rungs or not list.is_green(it.part) {
+        it.weighings.size >= 3
+          and it.weighings[it.weighings.size - 2].grams.units
+              - it.weighings[it.weighings.size - 1].grams.units
+            <= tolerance.units
+      }
     }
   }
 
-  missing_parts(list, claimed).is_empty() and holdup(claimed, tolerance) is none
+  missing_parts(list, claimed).is_empty() and holdup(list, claimed, tolerance) is none
 }

@@ -37,6 +37,6 @@ test "the holdup is the bundle furthest from dry, wherever it's listed" {
     dry(:rungs),
   ]
   claimed = greenest_first[each(0..6)..]
-  expect holdup(claimed, 2.0) == claimed[0].number
-  expect holdup(claimed.reversed(), 2.0) == claimed[0].number
+  expect holdup(CuttingList {}, claimed, 2.0) == claimed[0].number
+  expect holdup(CuttingList {}, claimed.reversed(), 2.0) == claimed[0].number
 }

@@ -80,7 +80,8 @@ fn draw(edit rng: Rng, model: Model) -> (Person, Action) {
 }
 
 fn draw_line(edit rng: Rng, part: Part) -> ModelLine {
-  ModelLine { part, count: if rng.below(3) == 0 { none } else { 1 + rng.below(4) } }
+  count = if rng.below(3) == 0 { none } else { some(1 + rng.below(4)) }
+  ModelLine { part, count, is_green: part is :legs and rng.below(3) > 0 }
 }
 
 // Returns false if the server refuses it. Any other failure, such as a broken rule, fails the test.
@@ -135,7 +136,7 @@ fn compare_bundles(client: TestClient, who: Person, model: Model, chair_ids: [Te
       and shown.may_change == model.may_change(who, at)
     expect shown.stage.name == model.stage(at) and shown.tolerance.units == model.tolerance_for(at)
     expect shown.chair?.id == model.bundles[at].chair.map(chair => copy chair_ids[chair])
-    expect shown.is_built == model.is_built(at)
+    expect shown.is_built == model.is_built(at) and shown.is_green == model.is_green(at)
     compare_log(client, model, at)
   }
 
@@ -174,8 +175,8 @@ fn compare_chairs(client: TestClient, who: Person, model: Model, chair_ids: [Tex
       none => if model.is_ready(chair) { :ready } else { :waiting }
     }
 
-    loose_and_dry =
-      model.claimed(chair).filter(at => model.stage(at) == "dry" and not model.is_built(at))
+    loose_and_dry = model.claimed(chair)
+      .filter(at => model.stage(at) == "dry" and not model.is_built(at) and not model.is_green(at))
     expect client.send(Server.joining.warnings(shown.id)) == loose_and_dry.map(at => Warnings {
       number: at + 1,
       is_altered: model.is_altered(at),
@@ -186,7 +187,8 @@ fn compare_chairs(client: TestClient, who: Person, model: Model, chair_ids: [Tex
 
 fn compare_agenda(client: TestClient, who: Person, model: Model) {
   shown = client.send(Server.agenda.for_today())
-  wet = model.rack().filter(at => model.stage(at) != "dry").sorted_by(at => model.days_left(at))
+  loose = model.rack().filter(at => not model.is_built(at) and not model.is_green(at))
+  wet = loose.filter(at => model.stage(at) != "dry").sorted_by(at => model.days_left(at))
   (due, later) =
     (wet.filter(at => model.days_left(at) <= 0), wet.filter(at => model.days_left(at) > 0))
   weighed = model.rack().filter(at => model.bundles[at].weights.has(model.today))
@@ -228,7 +230,10 @@ fn entry(model: Model, at: Int) -> Entry {
 }
 
 fn line(listed: ModelLine) -> Line {
-  Line { count: listed.count.map(count => cutting.Count(count)) }
+  Line {
+    count: listed.count.map(count => cutting.Count(count)),
+    moisture: if listed.is_green { :green } else { :dry },
+  }
 }
 
 fn cutting_list(lines: [ModelLine]) -> CuttingList {

@@ -175,12 +175,15 @@ pub fn built_bundles_are_dry(before: State, after: State) -> Bool {
   saved_bundles_are_dry = after.bundles.all_changes(before.bundles, (_, _, now) => {
     bundle = now else return true
     joining = after.chair_of(bundle)?.joined else return true
-    drying.is_dry(bundle.weighings, joining.tolerance)
+    after.is_green(bundle) or drying.is_dry(bundle.weighings, joining.tolerance)
   })
 
   saved_bundles_are_dry and after.chairs.all_changes(before.chairs, (id, _, now) => {
-    joining = now?.joined else return true
-    after.claimed_for(id).all(it => drying.is_dry(it.weighings, joining.tolerance))
+    chair = now else return true
+    joining = chair.joined else return true
+    after.claimed_for(id).all(
+      it => chair.details.list.is_green(it.part) or drying.is_dry(it.weighings, joining.tolerance)
+    )
   })
 }
 

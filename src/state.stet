@@ -164,11 +164,21 @@ pub fn State.is_name_taken(self, name: Str, user_id: Str) -> Bool {
 
 pub fn State.chair_of(self, bundle: Bundle) -> Chair? { @chairs.get(try bundle.chair_id) }
 
-// The rules and the mutations share these four, so only their claims would notice a slip in them.
+// The rules and the mutations share these five, so only their claims would notice a slip in them.
 pub fn State.is_built(self, bundle: Bundle) -> Bool {
   claim result == (bundle.chair_id is some(id) and @chairs.row(id)?.joined is not none)
 
   @chair_of(bundle)?.joined is not none
+}
+
+// Whether it's claimed for a green line, or was built in for one.
+pub fn State.is_green(self, bundle: Bundle) -> Bool {
+  claim result
+    == (bundle.chair_id is some(id)
+      and @chairs.row(id) is some(chair)
+      and chair.details.list.is_green(bundle.details.part))
+
+  @chair_of(bundle) is some(chair) and chair.details.list.is_green(bundle.details.part)
 }
 
 pub fn State.has_claims(self, chair_id: Str) -> Bool {
@@ -214,7 +224,7 @@ pub fn State.claimed_for(self, chair_id: Str) -> List<Claimed> {
 pub fn State.is_ready(self, chair_id: Str, list: CuttingList) -> Bool {
   claim result
     == (every part: Part { not @is_short_of(chair_id, list, part) }
-      and @is_all_dry(chair_id, @settings.tolerance))
+      and @is_dry_enough(chair_id, list, @settings.tolerance))
 
   readiness.is_ready(list, @claimed_for(chair_id), @settings.tolerance)
 }
@@ -232,10 +242,15 @@ pub spec fn State.is_short_of(self, chair_id: Str, list: CuttingList, part: Part
   list.line(part) is some(line) and @pieces_for(chair_id, part) < (line.count else 1)
 }
 
-pub spec fn State.is_all_dry(self, chair_id: Str, tolerance: Tolerance) -> Bool {
+pub spec fn State.is_dry_enough(
+  self,
+  chair_id: Str,
+  list: CuttingList,
+  tolerance: Tolerance,
+) -> Bool {
   every number: Int {
     if @bundles.row(number) is some(bundle) and bundle.chair_id == chair_id {
-      drying.is_dry(bundle.weighings, tolerance)
+      list.is_green(bundle.details.part) or drying.is_dry(bundle.weighings, tolerance)
     }
   }
 }
@@ -270,7 +285,9 @@ spec fn State.has_no_stray_claims(self) -> Bool {
 
 spec fn State.has_no_wet_joints(self) -> Bool {
   every id: Text {
-    if @chairs.row(id)?.joined is some(joining) { @is_all_dry(id, joining.tolerance) }
+    if @chairs.row(id) is some(chair) and chair.joined is some(joining) {
+      @is_dry_enough(id, chair.details.list, joining.tolerance)
+    }
   }
 }
 
@@ -426,7 +443,7 @@ pub State is saved_state.Stored {
     proved require kept_claims
 
     kept_built_dry = checks.keeps_rule(
-      "a built bundle is dry under the tolerance that its chair keeps",
+      "a built bundle is dry under the tolerance that its chair keeps, unless its part is green",
       rules.built_bundles_are_dry(before, after),
     )
     proved require kept_built_dry

@@ -1,6 +1,6 @@
 // These tests break each rule in `State.rules` on purpose. The mutations never do, so nothing else
 // would notice if a rule were weakened or removed.
-import ../share/cutting { rungs_only }
+import ../share/cutting { green, rungs_only }
 import ../share/drying { daily, february, Weight }
 
 fn rungs_of(owner_id: Str) -> Bundle {
@@ -312,6 +312,15 @@ test "a built bundle is dry under the tolerance that its chair keeps" {
   expect stays_dry(db => db.bundles.put(3, built_rungs([700.0, 701.0, 702.0])))
   expect not stays_dry(db => db.bundles.put(each(3, 4), built_rungs([702.1, 701.0, 700.0])))
   expect not stays_dry(db => db.chairs.put(each("done", "stool"), joined_stool(tolerance: 1.9)))
+}
+
+test "a wet bundle is built in only if its own part is green on the list" {
+  (part, list) = (each(Part.legs, Part.arms, Part.rungs), CuttingList { legs: green })
+  expect (part is :legs) == stays_dry(db => {
+    _ = db.bundles.update(1, bundle => { bundle.details.part = part })
+    set_chair(edit db, 1, "stool")
+    db.chairs.put("stool", joined_with(list))
+  })
 }
 
 fn stays_dry(make_edit: fn(edit State)) -> Bool {

@@ -12,10 +12,17 @@ pub view BundleName(bundle: Bundle) {
   " {bundle.details.label}"
 }
 
+pub fn tone_of(bundle: Bundle) -> HtmlName {
+  if bundle.is_built { return "stage-built" }
+  if bundle.is_green { return "stage-green" }
+  "stage-{bundle.stage.name}"
+}
+
 pub view StageBadge(bundle: Bundle) {
-  <span class="badge stage stage-{bundle.stage.name}" class.stage-built={bundle.is_built}>
-    {wording.stage(bundle)}
-  </span>
+  <span class="badge stage {tone_of(bundle)}">{wording.stage(bundle)}</span>
+  if bundle.is_green and not bundle.is_built and bundle.stage is :dry {
+    <span class="badge stage stage-dry">{bundle.stage.title}</span>
+  }
 }
 
 // A row of a `bundle-rows` list. Its children are the buttons at its end.

@@ -35,7 +35,7 @@ view BundleScreen(number: Int) at "/bundles/{number}" in Shell {
     if @bundle.may_change { <BundleButtons bundle={@bundle}/> }
   </header>
   if not @bundle.details.note.is_blank() { <p class="note">{@bundle.details.note}</p> }
-  <div class="verdict stage-{@bundle.stage.name}" class.stage-built={@bundle.is_built}>
+  <div class="verdict {bundle_parts.tone_of(@bundle)}">
     <StageBadge bundle={@bundle}/>
     <p>{wording.verdict(@bundle)}</p>
     if @bundle.may_change {

@@ -19,6 +19,7 @@ pub view Tallies(chair: Chair) {
               none => "{tally.pieces.with_noun("piece", "pieces")}"
             }
           </dd>
+          <dd>{tally.line.moisture.title}</dd>
         </div>
       }
     </dl>

@@ -26,6 +26,7 @@ fn look_of(chair: Chair, part: Part) -> HtmlName {
   wettest = chair.bundles.filter(it => it.details.part == part).min_by(it => Int(it.stage))
     else return "untracked"
 
+  if wettest.is_green { return "stage-green" }
   "stage-{wettest.stage.name}"
 }
 

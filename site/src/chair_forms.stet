@@ -3,7 +3,7 @@ import editing { Draft }
 import icons { Icon }
 import router
 import widgets/dialog
-import ../../share/cutting { Count, CuttingList, Line }
+import ../../share/cutting { Count, CuttingList, Line, Moisture }
 import ../../share/parts { Part }
 import ../../src/chairs { Chair, Details }
 import ./layout { Field }
@@ -19,7 +19,7 @@ pub view NewChairButton() {
 
 const ladderback = CuttingList {
   rungs: Line { count: 12 },
-  legs: Line { count: 4 },
+  legs: Line { count: 4, moisture: :green },
   slats: Line { count: 3 },
 }
 
@@ -75,6 +75,7 @@ view ChairFields(edit chair: Draft<Details>) {
     <div class="line">
       <span class="part">"Rungs"</span>
       <CountField part={:rungs} count={edit @chair.list.rungs.count}/>
+      <span class="muted">"Always dry"</span>
     </div>
     <OptionalLine part={:legs} line={edit @chair.list.legs}/>
     <OptionalLine part={:slats} line={edit @chair.list.slats}/>
@@ -88,7 +89,12 @@ view ChairFields(edit chair: Draft<Details>) {
 view OptionalLine(part: Part, edit line: Draft<Line?>) {
   <div class="line">
     <label class="part"><input type="checkbox" checked={edit @line}/>{part.title}</label>
-    if @line.is_on() { <CountField part={part} count={edit @line.count}/> }
+    if @line.is_on() {
+      <CountField part={part} count={edit @line.count}/>
+      <select aria-label="{part.title}, dry or green" value={edit @line.moisture}>
+        for moisture in Moisture.all { <option value={moisture.name}>{moisture.title}</option> }
+      </select>
+    }
   </div>
 }
 

@@ -34,7 +34,7 @@ pub view Readiness(chair: Chair) {
 
 view Obstacles(chair: Chair) {
   if chair.holdup is some(bundle) {
-    others = chair.bundles.count(it => it.stage is not :dry) - 1
+    others = chair.bundles.count(it => it.stage is not :dry and not it.is_green) - 1
     "Held up by "
     <a href="/bundles/{bundle.number}">{wording.bundle_name(bundle)}</a>
     if others > 0 { " and {others} more. " } else { ". " }
@@ -50,6 +50,7 @@ fn lacking(tally: Tally) -> Text {
 
 pub view ChairCard(chair: Chair) {
   dry_count = chair.bundles.count(it => it.stage is :dry)
+  green_count = chair.bundles.count(it => it.stage is not :dry and it.is_green)
 
   <li class="card chair-card">
     <ChairDrawing chair={chair}/>
@@ -60,6 +61,7 @@ pub view ChairCard(chair: Chair) {
         if not chair.bundles.is_empty() {
           " · {dry_count} of {chair.bundles.size.with_noun("bundle", "bundles")} dry"
         }
+        if green_count > 0 { ", {green_count} green" }
       </small>
       <StatusBadge chair={chair}/>
       <Readiness chair={chair}/>

@@ -10,7 +10,8 @@ view ChairsScreen() at "/chairs" in Shell {
   <title>"Chairs"</title>
   <header>
     <hgroup>
-      <h1>"Chairs"</h1><p>"A chair can be joined once it has all its pieces, and they're dry."</p>
+      <h1>"Chairs"</h1>
+      <p>"A chair can be joined once it has all its pieces, and they're dry or go in green."</p>
     </hgroup>
     <NewChairButton/>
   </header>

@@ -25,11 +25,19 @@ pub fn contents(bundle: Bundle) -> Text {
 }
 
 pub fn stage(bundle: Bundle) -> Text {
-  if bundle.is_built { "Built in" } else { bundle.stage.title }
+  if bundle.is_built {
+    if bundle.stage is :dry { "Built in" } else { "Built in green" }
+  } else {
+    if bundle.is_green { "Goes in green" } else { bundle.stage.title }
+  }
 }
 
 // Why a bundle is dry, or isn't.
 pub fn verdict(bundle: Bundle) -> Text {
+  if bundle.is_green and bundle.stage is not :dry {
+    return if bundle.is_built { "It didn't have to dry first." } else { "It needs no weighing." }
+  }
+
   spread = drying.spread(bundle.weighings)
     else return "It has {bundle.weighings.size} of the three weighings that it takes to tell."
 
