@@ -2,6 +2,7 @@
 // test the user themselves. The workshop is shared, so any User may see every bundle and chair.
 import calls
 import server/backend { User }
+import ../share/allotting { Share }
 import ./roles
 import ./roles { Role }
 import ./state { Bundle, Chair, State, max_per_student }
@@ -90,4 +91,34 @@ pub fn chair_to_change(db: State, user: User, id: Str) -> Chair {
   if saved.joined is not none { fail calls.invalid("That chair has already been joined.") }
 
   saved
+}
+
+// For claims: whether the user may release and divide these bundles, and keep their spares.
+pub spec fn may_take(db: State, user: User, shares: [Share]) -> Bool {
+  added = shares.count(it => 0 < it.used < it.lot.pieces)
+  user.role >= Role.chairmaker.rank()
+    or (every it in shares {
+      it.used == it.lot.pieces or db.bundles.row(it.lot.number)?.owner_id == user.id
+    } and (added == 0 or db.bundles.count_by(it => it.owner, user.id) + added <= 1000))
+}
+
+// A student may build in someone else's bundle whole, since the chairmaker has claimed it for them.
+pub fn check_may_join(db: State, user: User, shares: [Share]) {
+  if is_chairmaker(user) { return }
+  for share in shares {
+    number = share.lot.number
+    if not share.is_whole() and not is_owner(user, bundle(db, user, number).owner_id) {
+      verb = if share.is_released() { "release" } else { "divide" }
+      fail calls.forbidden(
+        "Joining it would {verb} No. {number}, which isn't your bundle. The chairmaker can join it."
+      )
+    }
+  }
+
+  added = shares.count(it => it.is_divided())
+  if added > 0 and db.bundles.count_by(it => it.owner, user.id) + added > max_per_student {
+    fail calls.invalid(
+      "Its spares would take you past {max_per_student.with_commas()} bundles. The chairmaker can join it."
+    )
+  }
 }

@@ -77,6 +77,7 @@ fn decide_things(user: TestClient) {
   user.send(Server.chairs.remove(seen_plan(user, add_chair(user, "Bench"))))
   join_chair(user, ready_stool(user))
   set_list(user, add_listed_chair(user, "Carver", ladderback()), CuttingList {
+    ..cutting.uncounted([:spindles, :seat]),
     arms: cutting.green,
   })
 

@@ -4,7 +4,7 @@ import server/backend { User }
 import ../share/drying { Stage, Tolerance, Weighing, Weighings }
 import ./access
 import ./account
-import ./state { State }
+import ./state { Spares, State }
 
 pub type Details = state.BundleDetails
 
@@ -22,6 +22,8 @@ pub data Bundle {
   chair: ChairName?,
   is_built: Bool,
   is_green: Bool,  // Its part is green on its chair's list, so it needn't be dry.
+  spares: Spares?,
+  spare_of: Int?,
 }
 
 // For claims: whether this is a saved bundle as it stands, judged under the right tolerance.
@@ -30,6 +32,7 @@ pub spec fn Bundle.is_true_to(self, db: State, user: User) -> Bool {
   chair = if saved.chair_id is some(id) { db.chairs.row(id) } else { none }
   @details == saved.details
     and @weighings == saved.weighings
+    and (@spares, @spare_of) == (saved.spares, saved.spare_of)
     and @tolerance == (chair?.joined?.tolerance else db.settings.tolerance)
     and @stage == drying.stage(saved.weighings, @tolerance)
     and @is_built == (chair?.joined is not none)
@@ -51,6 +54,8 @@ fn shown(db: State, user: User, number: Int, saved: state.Bundle) -> Bundle {
     chair: chair_name(db, saved),
     is_built: db.is_built(saved),
     is_green: db.is_green(saved),
+    spares: saved.spares,
+    spare_of: saved.spare_of,
   }
 }
 

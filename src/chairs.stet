@@ -27,10 +27,10 @@ pub data Chair {
   holdup: Bundle?,
 }
 
-// What goes into a chair, as someone saw it when they decided about that chair.
+// What goes into a chair, as someone saw it when they decided to remove that chair.
 pub data Plan { id: Text, details: Details, numbers: List<Int> }
 
-pub fn plan(db: State, id: Str, saved: state.Chair) -> Plan {
+fn plan(db: State, id: Str, saved: state.Chair) -> Plan {
   Plan { id, details: saved.details, numbers: db.claimed_for(id).map(it => it.number) }
 }
 

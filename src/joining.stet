@@ -2,11 +2,12 @@
 import calls { Seen }
 import time { Date }
 import server/backend { Now, Tx, User }
+import ../share/allotting { Lot, Share }
 import ../share/drying
 import ./access
-import ./chairs { Chair, Plan }
+import ./chairs { Chair }
 import ./logbook
-import ./state { Bundle, Joining, State }
+import ./state { Bundle, BundleDetails, Joining, Pieces, Spares, State }
 
 // After this long, rungs may have taken up moisture again.
 const max_days_unweighed = 14
@@ -68,7 +69,23 @@ fn warnings_for(number: Int, bundle: Bundle, today: Date) -> Warnings {
   }
 }
 
-export mutation join(user: User, edit db: State, edit tx: Tx, seen: Seen<Plan>) {
+// What the question before a joining said would be done.
+pub data Proposal { id: Text, details: chairs.Details, shares: List<Share> }
+
+fn proposal(db: State, id: Str, saved: state.Chair) -> Proposal {
+  lots = db.claimed_for(id).map(it => Lot { number: it.number, part: it.part, pieces: it.pieces })
+  Proposal { id, details: saved.details, shares: allotting.allot(saved.details.list, lots) }
+}
+
+// The number to write on the spares from a share.
+pub data NewTag { number: Int, share: Share }
+
+export mutation join(
+  user: User,
+  edit db: State,
+  edit tx: Tx,
+  seen: Seen<Proposal>,
+) -> List<NewTag> {
   spec chair_id = seen.value.id
   spec settings = (old db).settings
   spec joining = Joining { day: settings.day_at(old tx.now), tolerance: settings.tolerance }
@@ -76,10 +93,12 @@ export mutation join(user: User, edit db: State, edit tx: Tx, seen: Seen<Plan>) 
     == (access.is_open_chair(old db, user, chair_id)
       and (old db).chairs.row(chair_id) is some(was)
       and (old db).is_ready(chair_id, was.details.list)
-      and seen.value == chairs.plan(old db, chair_id, was))
+      and seen.value == proposal(old db, chair_id, was)
+      and access.may_take(old db, user, seen.value.shares))
   claim if succeeds {
     (old db).chairs.row(chair_id) is some(was)
-      and db.differs_by_chair(old db, chair_id, state.Chair { ..was, joined: joining })
+      and db.chairs.row(chair_id) == state.Chair { ..was, joined: joining }
+      and db.chairs.differs_only_at(old db.chairs, chair_id)
   }
 
   id = seen.value.id
@@ -88,9 +107,44 @@ export mutation join(user: User, edit db: State, edit tx: Tx, seen: Seen<Plan>) 
     fail calls.invalid(why_not_ready(chairs.one(user, db, id)))
   }
 
-  seen.check_unchanged(chairs.plan(db, id, saved))
+  current = proposal(db, id, saved)
+  seen.check_unchanged(current)
+  access.check_may_join(db, user, current.shares)
+  tags = take_shares(edit db, current.shares)
   saved.joined = Joining { day: db.settings.day_at(tx.now), tolerance: db.settings.tolerance }
   db.chairs.put(id, saved)
+  tags
+}
+
+// Leaves just the pieces that are to be built in claimed.
+fn take_shares(edit db: State, shares: [Share]) -> List<NewTag> {
+  var tags = List<NewTag>()
+  for share in shares {
+    if share.is_released() {
+      _ = db.bundles.update(share.lot.number, bundle => { bundle.chair_id = none })
+    } else if share.is_divided() {
+      tags.push(NewTag { number: divide(edit db, share), share })
+    }
+  }
+
+  tags
+}
+
+// Returns the spares' number. They get no weighings, since they were never on the scale alone.
+fn divide(edit db: State, share: Share) -> Int {
+  var bundle = db.bundles.get(share.lot.number) else panic("it's claimed")
+  db.last_number += 1
+  spares = Spares { number: db.last_number, pieces: share.left_over() }
+  db.bundles.insert(spares.number, Bundle {
+    owner_id: bundle.owner_id,
+    details: BundleDetails { ..bundle.details, pieces: spares.pieces, note: "" },
+    spare_of: share.lot.number,
+  })
+
+  bundle.details.pieces = share.used
+  bundle.spares = spares
+  db.bundles.put(share.lot.number, bundle)
+  spares.number
 }
 
 fn why_not_ready(chair: Chair) -> Text {

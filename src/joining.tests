@@ -1,6 +1,7 @@
 import tasks
 import test_tabs { css }
 import server/scenarios { TestClient, becomes_true, kill, start, wait }
+import ../share/allotting { allot }
 import ../share/drying { february, Weighing }
 import ./account { chairmaker }
 import ./bundles { add_bundle, ash, remove_bundle }
@@ -20,9 +21,23 @@ pub fn ready_stool(owner: TestClient) -> Text {
   stool
 }
 
-pub fn join_chair(client: TestClient, id: Str) {
-  client.send(Server.joining.join(seen_plan(client, id)))
+fn seen_proposal(client: TestClient, id: Str) -> Seen<Proposal> {
+  chair = client.send(Server.chairs.one(id))
+  lots = chair.bundles.map(it => Lot {
+    number: it.number,
+    part: it.details.part,
+    pieces: it.details.pieces,
+  })
+
+  Seen.of(Proposal { id, details: chair.details, shares: allot(chair.details.list, lots) })
 }
+
+// The call from a screen that shows the chair as it is now.
+pub fn joining_call(client: TestClient, id: Str) -> calls.ExportCall<List<NewTag>> {
+  Server.joining.join(seen_proposal(client, id))
+}
+
+pub fn join_chair(client: TestClient, id: Str) { _ = client.send(joining_call(client, id)) }
 
 test "a chair is joined only when it's ready, and not by another student" {
   play(() => {
@@ -43,7 +58,7 @@ test "a screen that's behind doesn't join a chair that's no longer ready, or has
   play(() => {
     (ann, maker) = (student("Ann"), chairmaker())
     stool = ready_stool(ann)
-    stale_call = Server.joining.join(seen_plan(ann, stool))
+    stale_call = joining_call(ann, stool)
     change_settings(maker, tolerance: 1.0)
     expect ann.send(stale_call) fails e and e.message.ends_with("No. 1 isn't dry.")
     change_settings(maker, tolerance: 2.0)
@@ -109,14 +124,13 @@ test "if a joining races a wet weighing and a release, exactly one side wins" {
 }
 
 fn joining_wins(ann: TestClient, stool: Str, round: Int) -> Bool {
-  seen = seen_plan(ann, stool)
-  rungs = seen.value.numbers[0]
+  rungs = seen_plan(ann, stool).value.numbers[0]
   racing = [
-    Server.joining.join(seen),
-    new_weighing(rungs, february(27), 750.0),
-    Server.claims.release(stool, rungs),
+    ann.new_call(joining_call(ann, stool)),
+    ann.new_call(new_weighing(rungs, february(27), 750.0)),
+    ann.new_call(Server.claims.release(stool, rungs)),
   ]
-  statuses = tasks.map_index(3, i => ann.post_call(racing[(i + round) % 3]).status())
+  statuses = tasks.map_index(3, i => racing[(i + round) % 3].send().status())
   in_order = List.filled_by(3, i => statuses[(i - round).floor_mod(3)])
   bundle = ann.send(Server.bundles.one(rungs))
   if bundle.is_built {

@@ -14,6 +14,8 @@ pub data ModelBundle {
   weights: Map<Int, Int> = Map(),  // by day
   history: List<Entered> = [],     // every weight that was ever entered, in the order of entry
   chair: Int? = none,
+  spares: (Int, Int)? = none,  // their position, and how many there were
+  spare_of: Int? = none,
   is_removed: Bool = false,
 }
 
@@ -65,7 +67,7 @@ pub fn Model.allows(self, who: Person, action: Action) -> Bool {
     :remove_bundle(at) => @is_free(who, at)
     :claim_for(at, chair) => @is_free(who, at) and @may_change_chair(who, chair)
     :release(at, chair) => @may_change(who, at) and @bundles[at].chair == chair
-    :join(chair) => @may_change_chair(who, chair) and @is_ready(chair)
+    :join(chair) => @may_change_chair(who, chair) and @is_ready(chair) and @may_take(who, chair)
     :remove_chair(chair) =>
       @may_change_chair(who, chair) and @claimed(chair).all(at => @may_change(who, at))
     :configure(_, _) => who is :maker
@@ -87,6 +89,7 @@ pub fn Model.apply(edit self, who: Person, action: Action) {
     :claim_for(at, chair) => @bundles[at].chair = chair
     :release(at, _) => @bundles[at].chair = none
     :join(chair) => {
+      @take_pieces(chair)
       @chairs[chair].joined_on = @today
       @chairs[chair].kept_tolerance = @tolerance
     }
@@ -214,4 +217,43 @@ pub fn Model.holdup(self, chair: Int) -> Int? {
 
 pub fn Model.is_ready(self, chair: Int) -> Bool {
   @missing(chair).is_empty() and @holdup(chair) is none
+}
+
+// ## Joining
+
+// How many of a claimed bundle's pieces a joining would build in.
+pub fn Model.used(self, chair: Int, at: Int) -> Int {
+  part = @bundles[at].part
+  var pieces = @laid_out(chair, part)
+  if @chairs[chair].lines.first_where(it => it.part == part)?.count is some(count) {
+    pieces.truncate(count)
+  }
+
+  pieces.count(it => it == at)
+}
+
+fn Model.may_take(self, who: Person, chair: Int) -> Bool {
+  not_whole = @claimed(chair).filter(at => @used(chair, at) < @bundles[at].pieces)
+  added = not_whole.count(at => @used(chair, at) > 0)
+  has_room = added == 0 or @rack().count(at => @bundles[at].owner == who) + added <= 1000
+  who is :maker or (has_room and not_whole.all(at => @bundles[at].owner == who))
+}
+
+fn Model.take_pieces(edit self, chair: Int) {
+  for (at, used) in @claimed(chair).map(at => (at, @used(chair, at))) {
+    first = copy @bundles[at]
+    if used == 0 {
+      @bundles[at].chair = none
+    } else if used < first.pieces {
+      rest = first.pieces - used
+      @bundles[at].pieces = used
+      @bundles[at].spares = (@bundles.size, rest)
+      @bundles.push(ModelBundle {
+        owner: first.owner,
+        part: first.part,
+        pieces: rest,
+        spare_of: at,
+      })
+    }
+  }
 }

@@ -4,13 +4,14 @@ import calls { Edit, Seen }
 import random { Rng }
 import time { Date }
 import server/scenarios { TestClient, kill, move_clock, start }
+import ../share/allotting { Lot, Share }
 import ../share/cutting { CuttingList, Line }
 import ../share/drying { Grams, Tolerance, Weighing, Weight }
 import ../share/parts { Part }
 import ./account { chairmaker }
 import ./bundles { add_bundle, ash, Entry, set_pieces }
 import ./chairs { add_listed_chair, Plan, set_list }
-import ./joining { Warnings }
+import ./joining { Proposal, Warnings }
 import ./main { play }
 import ./model { Action, Model, ModelLine, Person }
 import ./people { student }
@@ -115,7 +116,13 @@ fn call(client: TestClient, action: Action, model: Model, edit chair_ids: List<T
     :relist(chair, lines) => set_list(client, chair_ids[chair], cutting_list(lines))
     :claim_for(at, chair) => client.send(Server.claims.add(chair_ids[chair], at + 1))
     :release(at, chair) => client.send(Server.claims.release(chair_ids[chair], at + 1))
-    :join(chair) => client.send(Server.joining.join(Seen.of(plan(model, chair, chair_ids))))
+    :join(chair) => {
+      tags = client.send(Server.joining.join(Seen.of(proposal(model, chair, chair_ids))))
+      divided =
+        model.claimed(chair).filter(at => 0 < model.used(chair, at) < model.bundles[at].pieces)
+      expect tags.map(it => (it.share.lot.number - 1, it.number - 1))
+        == List.filled_by(divided.size, i => (divided[i], Int(model.bundles.size + i)))
+    }
     :remove_chair(chair) =>
       client.send(Server.chairs.remove(Seen.of(plan(model, chair, chair_ids))))
     :configure(tenths, days_between) =>
@@ -137,6 +144,8 @@ fn compare_bundles(client: TestClient, who: Person, model: Model, chair_ids: [Te
     expect shown.stage.name == model.stage(at) and shown.tolerance.units == model.tolerance_for(at)
     expect shown.chair?.id == model.bundles[at].chair.map(chair => copy chair_ids[chair])
     expect shown.is_built == model.is_built(at) and shown.is_green == model.is_green(at)
+    expect shown.spares.map(it => (it.number - 1, Int(it.pieces))) == model.bundles[at].spares
+    expect shown.spare_of.map(number => number - 1) == model.bundles[at].spare_of
     compare_log(client, model, at)
   }
 
@@ -243,4 +252,13 @@ fn cutting_list(lines: [ModelLine]) -> CuttingList {
 fn plan(model: Model, chair: Int, chair_ids: [Text]) -> Plan {
   details = chairs.Details { name: "Stool", list: cutting_list(model.chairs[chair].lines) }
   Plan { id: chair_ids[chair], details, numbers: model.claimed(chair).map(at => at + 1) }
+}
+
+fn proposal(model: Model, chair: Int, chair_ids: [Text]) -> Proposal {
+  shares = model.claimed(chair).map(at => Share {
+    lot: Lot { number: at + 1, part: model.bundles[at].part, pieces: model.bundles[at].pieces },
+    used: model.used(chair, at),
+  })
+
+  Proposal { id: chair_ids[chair], details: plan(model, chair, chair_ids).details, shares }
 }

@@ -3,8 +3,10 @@
 import time { Date }
 import server/members { Members }
 import ../share/drying { Weighing }
+import ../share/parts { Part }
+import ./readiness
 import ./roles
-import ./state { Joining, State, chairmaker_name, is_same_name }
+import ./state { Bundle, Joining, State, chairmaker_name, is_same_name }
 
 // Only a chairmaker who's added from the server's settings gives her own account its first name.
 pub fn new_names_are_free(before: State, after: State, user_id: Str) -> Bool {
@@ -39,7 +41,12 @@ pub fn senders_are_serving(after: State, accounts: Members) -> Bool {
 
 pub fn bundles_keep_owners(before: State, after: State, user_id: Str) -> Bool {
   after.bundles.all_changes(before.bundles, (_, was, now) => {
-    now is none or now?.owner_id == (was?.owner_id else user_id)
+    bundle = now else return true
+    if was is some(earlier) { return bundle.owner_id == earlier.owner_id }
+    match bundle.spare_of {
+      some(first) => before.bundles.get(first)?.owner_id == bundle.owner_id
+      none => bundle.owner_id == user_id
+    }
   })
 }
 
@@ -161,6 +168,57 @@ pub fn joins_only_ready(before: State, after: State) -> Bool {
     chair = now else return true
     chair.joined is none or after.is_ready(id, chair.details.list)
   })
+}
+
+pub fn joinings_meet_counts(before: State, after: State) -> Bool {
+  after.chairs.all_changes(before.chairs, (id, _, now) => {
+    chair = now else return true
+    if chair.joined is none { return true }
+    built = after.claimed_for(id)
+    Part.all.all(part => {
+      count = chair.details.list.line(part)?.count else return true
+      readiness.pieces_of(built, part) == count
+    })
+  })
+}
+
+// A change that joins a chair leaves the workshop with as many pieces of each part as it had.
+pub fn joinings_keep_pieces(before: State, after: State) -> Bool {
+  after.chairs.all_changes(before.chairs, (_, _, now) => {
+    now?.joined is none
+      or Part.all.all(
+        part => after.bundles.total_change(before.bundles, it => it.pieces_of(part)) == 0
+      )
+  })
+}
+
+pub fn spares_are_true(before: State, after: State) -> Bool {
+  after.bundles.all_changes(before.bundles, (number, was, now) => {
+    bundle = now else return true
+    if was is some(earlier) {
+      return bundle.spare_of == earlier.spare_of
+        and (bundle.spares == earlier.spares or was_just_divided(before, after, number))
+    }
+
+    if bundle.spares is not none { return false }
+    first = bundle.spare_of else return true
+    after.bundles.get(first)?.spares?.number == number and was_just_divided(before, after, first)
+  })
+}
+
+// Whether this change builds in some of a bundle, and makes a new one of just the rest.
+fn was_just_divided(before: State, after: State, number: Int) -> Bool {
+  was = before.bundles.get(number) else return false
+  now = after.bundles.get(number) else return false
+  spares = now.spares else return false
+  after.is_built(now)
+    and now.details.pieces + spares.pieces == was.details.pieces
+    and not before.bundles.has(spares.number)
+    and after.bundles.get(spares.number) == Bundle {
+      owner_id: was.owner_id,
+      details: state.BundleDetails { ..was.details, pieces: spares.pieces, note: "" },
+      spare_of: number,
+    }
 }
 
 pub fn joinings_record(before: State, after: State, in_force: Joining) -> Bool {

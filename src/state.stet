@@ -39,6 +39,9 @@ pub data BundleDetails {
   note: Note,
 }
 
+// The pieces that a joining left over from a bundle, and the number of the bundle that they became.
+pub data Spares { number: Int, pieces: Pieces }
+
 // The claim is kept on the bundle, so there's no way to write down two.
 pub data Bundle {
   owner_id: Text,
@@ -46,6 +49,9 @@ pub data Bundle {
   weighings: Weighings = [],
   chair_id: Text? = none,
   first_entries: FirstEntries = Map(),  // A day stays here when its weighing is erased.
+  // If it was divided, `details` counts only the pieces that were built in.
+  spares: Spares? = none,
+  spare_of: Int? = none,  // The number of the bundle that it was left over from.
 } where weighings.all(it => first_entries.has(it.day))
 
 pub Bundle is store.Row {
@@ -82,6 +88,10 @@ pub BundleIndexes is store.Indexes<Int, Bundle> {
 }
 
 pub fn Bundle.was_weighed_on(self, day: Date) -> Bool { @weighings.any(it => it.day == day) }
+
+pub fn Bundle.pieces_of(self, part: Part) -> Int {
+  if @details.part == part { @details.pieces } else { 0 }
+}
 
 // An erased weighing counts, since its first entry stays.
 pub fn Bundle.was_ever_weighed(self) -> Bool {
@@ -350,7 +360,7 @@ pub State is saved_state.Stored {
     proved require kept_settings
 
     kept_owners = tx.keeps_rule(
-      "a bundle or a chair belongs for good to whoever added it",
+      "a bundle or a chair belongs for good to whoever added it, and spares to their bundle's owner",
       rules.bundles_keep_owners(before, after, tx.user_id)
         and rules.chairs_keep_owners(before, after, tx.user_id),
     )
@@ -414,6 +424,24 @@ pub State is saved_state.Stored {
     kept_only_ready =
       tx.keeps_rule("a chair is joined only when it's ready", rules.joins_only_ready(before, after))
     proved require kept_only_ready
+
+    kept_counts_met = tx.keeps_rule(
+      "a line with a count gets exactly that many pieces",
+      rules.joinings_meet_counts(before, after),
+    )
+    proved require kept_counts_met
+
+    kept_pieces = tx.keeps_rule(
+      "a joining neither makes nor loses a piece",
+      rules.joinings_keep_pieces(before, after),
+    )
+    proved require kept_pieces
+
+    kept_spares_true = tx.keeps_rule(
+      "spares are the rest of a bundle that's being built in, and each names the other for good",
+      rules.spares_are_true(before, after),
+    )
+    proved require kept_spares_true
 
     kept_joining_true = tx.keeps_rule(
       "a joining records the day and the tolerance that are in force",

@@ -271,6 +271,65 @@ test "a chair is joined only when it's ready" {
   })
 }
 
+// Joins the stool with 5 of bundle 2's 8 rungs, and makes bundle 5 of the other 3.
+fn join_with_spares(edit db: State, count: Int = 5) {
+  set_pieces(edit db, 2, 5)
+  _ = db.bundles.update(2, bundle => { bundle.spares = Spares { number: 5, pieces: 3 } })
+  add_next(edit db, Bundle { ..rungs_of("ann"), spare_of: 2 })
+  set_pieces(edit db, 5, 3)
+  db.chairs.put("stool", joined_with(rungs_only(count)))
+}
+
+// Returns whether the chairmaker could make that joining, and then this edit, in one change.
+fn is_allowed_in_joining(make_edit: fn(edit State)) -> Bool {
+  is_allowed("maker", db => {
+    join_with_spares(edit db)
+    make_edit(edit db)
+  })
+}
+
+test "a line with a count gets exactly that many pieces" {
+  expect is_allowed(each("ann", "maker"), db => join_with_spares(edit db))
+  expect not is_allowed("maker", db => join_with_spares(edit db, count: 4))
+  expect not is_allowed("maker", db => db.chairs.put("stool", joined_with(rungs_only(7))))
+}
+
+test "a joining neither makes nor loses a piece" {
+  expect not is_allowed("maker", db => {
+    count = each(7, 9)
+    set_pieces(edit db, 2, count)
+    db.chairs.put("stool", joined_with(rungs_only(count)))
+  })
+
+  expect not is_allowed_in_joining(db => db.bundles.remove(1))
+  expect not is_allowed_in_joining(db => {
+    _ = db.bundles.update(1, bundle => { bundle.details.part = :legs })
+  })
+}
+
+test "spares are the rest of a bundle that's being built in, and each names the other for good" {
+  expect is_allowed_in_joining(_ => {})
+  expect not is_allowed_in_joining(db => {
+    _ = db.bundles.update(2, bundle => {
+      bundle.spares = each(none, some(Spares { number: 5, pieces: 4 }))
+    })
+  })
+
+  expect not is_allowed_in_joining(db => {
+    _ = db.bundles.update(5, bundle => match each(0..4) {
+      0 => bundle.owner_id = "maker"
+      1 => bundle.details.wood = "Oak"
+      2 => bundle.chair_id = "bench"
+      else => bundle = Bundle { ..weighed_rungs([700.0]), details: bundle.details, spare_of: 2 }
+    })
+  })
+
+  // No chair is joined in these.
+  expect not is_allowed_in_joining(db => db.chairs.put("stool", stool_of("ann")))
+  expect not is_allowed("bo", db => add_next(edit db, Bundle { ..rungs_of("ann"), spare_of: 1 }))
+  expect not is_allowed("ann", db => db.bundles.put(1, Bundle { ..rungs_of("ann"), spare_of: 3 }))
+}
+
 test "a joined chair and its bundles never change" {
   expect not is_allowed("maker", db => set_chair(edit db, 3, "stool"))
   expect not is_allowed("maker", db => set_chair(edit db, 3, none))

@@ -1,17 +1,16 @@
 // One chair: what it's waiting for, and the button that records its joining.
 import calls
 import icons { Icon }
-import locale
 import router
 import widgets/dialog
 import ../../src/chairs { Chair, Plan }
-import ../../src/joining { Warnings }
+import ../../src/joining
 import ./chair_bundles { ClaimedBundles, FreeBundles, Tallies }
 import ./chair_drawing { ChairDrawing }
 import ./chair_forms { EditChairDialog }
 import ./chair_parts { Readiness, StatusBadge }
+import ./join_button { JoinButton }
 import ./layout { Shell }
-import ./wording
 import ../../src/claims
 
 view ChairScreen(id: Text) at "/chairs/{id}" in Shell {
@@ -41,38 +40,6 @@ view ChairScreen(id: Text) at "/chairs/{id}" in Shell {
 
 fn plan_of(chair: Chair) -> Plan {
   Plan { id: chair.id, details: chair.details, numbers: chair.bundles.map(it => it.number) }
-}
-
-fn joining_detail(chair: Chair, warnings: [Warnings]) -> Text {
-  var detail = "This builds in {locale.list(chair.bundles.map(wording.bundle_name))} for good. It can't be undone."
-  for bundle in chair.bundles {
-    its = wording.warnings(bundle, warnings)
-    if not its.is_empty() {
-      detail.add("\n\n{wording.bundle_name(bundle)}: {its.join(". ")}.")
-    }
-  }
-
-  detail
-}
-
-view JoinButton(chair: Chair, warnings: List<Warnings>) {
-  live decision = calls.deciding_on(plan_of(chair))
-
-  fn join() {
-    if await dialog.confirm(
-      "Have you joined {chair.details.name}?",
-      joining_detail(chair, warnings),
-      accept: "Yes, it's joined",
-    ) {
-      await Server.joining.join(@decision.seen)
-    }
-  }
-
-  if chair.may_change and chair.status is :ready {
-    <button class="primary" on.click={await join()}>
-      <Icon name={icons.hammer}/>"Mark as joined"
-    </button>
-  }
 }
 
 view ChairButtons(chair: Chair) {

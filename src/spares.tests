@@ -1,0 +1,195 @@
+// What a joining builds in, releases and leaves spare. A scene starts on March 1, 2027.
+import calls { Edit }
+import tasks
+import server/scenarios { TestClient, kill, start }
+import ../share/cutting { CuttingList, Line, rungs_only }
+import ./account { chairmaker }
+import ./agenda
+import ./bundles { add_bundle, ash, remove_bundle, set_pieces }
+import ./chairs { add_dry_bundle, add_listed_chair }
+import ./claims
+import ./joining { join_chair, joining_call }
+import ./main { play, race_rounds }
+import ./people { student }
+import ./weighings { weigh, weights_of }
+
+with scenarios
+
+// Returns the id of a stool that needs only 12 rungs, with these bundles claimed for it.
+fn stool_with(owner: TestClient, numbers: [Int]) -> Text {
+  stool = add_listed_chair(owner, "Stool", rungs_only(12))
+  maker = chairmaker()
+  for number in numbers { maker.send(Server.claims.add(stool, number)) }
+  stool
+}
+
+fn dry_rungs(owner: TestClient, pieces: Int) -> Int {
+  add_dry_bundle(owner, "Rungs", :rungs, pieces)
+}
+
+// Each bundle, as in "2: Ann's 4 rungs, dry, built".
+fn rack(client: TestClient) -> List<Text> {
+  client.send(Server.bundles.list()).map(it => {
+    place = if it.is_built { "built" } else if it.chair is none { "free" } else { "claimed" }
+    "{it.number}: {it.owner}'s {it.details.part.counted(it.details.pieces)}, {it.stage.name}, {place}"
+  })
+}
+
+test "a joining takes its count from the lowest tags, divides one bundle and releases the rest" {
+  play(() => {
+    ann = student("Ann")
+    _ = (dry_rungs(ann, 8), dry_rungs(ann, 10), dry_rungs(ann, 6))
+    noted = bundles.Details { ..ash("Side rungs", pieces: 10), wood: "Oak", note: "By the stove" }
+    _ = ann.send(Server.bundles.update(2, Edit.of(ash("Rungs", pieces: 10), noted)))
+    (third, log) = (ann.send(Server.bundles.one(3)), ann.send(Server.weighings.log(2)))
+    joining = joining_call(ann, stool_with(ann, [3, 2, 1]))
+
+    // If it's sent again, it makes no more spares, and gives the same number.
+    same_call = ann.with_header("idempotency-key", "k1")
+    expect same_call.send(joining).map(it => it.number) == [4]
+    kill()
+    start([])
+    expect same_call.send(joining).map(it => it.number) == [4]
+    expect rack(ann) == [
+      "1: Ann's 8 rungs, dry, built",
+      "2: Ann's 4 rungs, dry, built",
+      "3: Ann's 6 rungs, dry, free",
+      "4: Ann's 6 rungs, unweighed, free",
+    ]
+
+    [_, divided, released, spares] = ann.send(Server.bundles.list()) else panic("there are four")
+    expect released == third and ann.send(Server.weighings.log(2)) == log
+    expect divided.details.note == "By the stove" and divided.spares?.number == 4
+    expect spares.details == bundles.Details { ..noted, pieces: 6, note: "" }
+      and spares.spare_of == 2
+    expect ann.send(Server.weighings.log(4)).is_empty()
+    expect ann.send(Server.agenda.for_today()).to_weigh.map(it => it.bundle.number) == [4]
+  })
+}
+
+test "spares are numbered in the order of their tags, and have to be weighed before they're dry" {
+  play(() => {
+    ann = student("Ann")
+    list = CuttingList { ..rungs_only(12), legs: Line { count: 4, moisture: :green } }
+    chair = add_listed_chair(ann, "Carver", list)
+    _ = (add_bundle(ann, "Legs", :legs, 5), dry_rungs(ann, 24))
+    for number in [2, 1] { ann.send(Server.claims.add(chair, number)) }
+    join_chair(ann, chair)
+    expect rack(ann) == [
+      "1: Ann's 4 legs, unweighed, built",
+      "2: Ann's 12 rungs, dry, built",
+      "3: Ann's 1 leg, unweighed, free",
+      "4: Ann's 12 rungs, unweighed, free",
+    ]
+
+    stool = stool_with(ann, [4])
+    weigh(ann, 4, [301.0, 300.5], last_day: 25)
+    expect ann.send(Server.chairs.one(stool)).holdup?.number == 4
+    weigh(ann, 4, [300.0])
+    join_chair(ann, stool)
+    expect rack(ann)[3..] == ["4: Ann's 12 rungs, dry, built"]
+  })
+}
+
+test "only the chairmaker's joining divides someone else's bundle, and the spares stay theirs" {
+  play(() => {
+    (ann, bo) = (student("Ann"), student("Bo"))
+    stool = stool_with(ann, [dry_rungs(bo, 14)])
+    expect join_chair(ann, stool) fails e
+      and e.message
+        == "Joining it would divide No. 1, which isn't your bundle. The chairmaker can join it."
+    expect rack(ann) == ["1: Bo's 14 rungs, dry, claimed"]
+    expect ann.send(Server.chairs.one(stool)).status is :ready
+
+    join_chair(chairmaker(), stool)
+    expect rack(ann) == ["1: Bo's 12 rungs, dry, built", "2: Bo's 2 rungs, unweighed, free"]
+    expect bo.send(Server.claims.free_bundles()).map(it => it.number) == [2]
+  })
+}
+
+test "a student builds in someone else's bundle whole, but doesn't release one" {
+  play(() => {
+    (ann, bo) = (student("Ann"), student("Bo"))
+    join_chair(ann, stool_with(ann, [dry_rungs(bo, 12)]))
+    stool = stool_with(ann, [dry_rungs(ann, 13), dry_rungs(bo, 1)])
+    expect join_chair(ann, stool) fails e
+      and e.message.starts_with("Joining it would release No. 3,")
+    expect rack(ann) == [
+      "1: Bo's 12 rungs, dry, built",
+      "2: Ann's 13 rungs, dry, claimed",
+      "3: Bo's 1 rung, dry, claimed",
+    ]
+    expect add_bundle(ann, "Rungs") == 4
+  })
+}
+
+test "a student's spares can't take them past 1,000 bundles, but the chairmaker's joining can" {
+  set_time_limit(5m)
+  play(() => {
+    ann = student("Ann")
+    carver =
+      add_listed_chair(ann, "Carver", CuttingList { ..rungs_only(12), legs: Line { count: 4 } })
+    for number in [dry_rungs(ann, 13), add_dry_bundle(ann, "Legs", :legs)] {
+      ann.send(Server.claims.add(carver, number))
+    }
+
+    (stool, exact) = (stool_with(ann, [dry_rungs(ann, 13)]), stool_with(ann, [dry_rungs(ann, 12)]))
+    for _ in 5..=999 { _ = add_bundle(ann, "Rungs") }
+    expect join_chair(ann, carver) fails e
+      and e.message == "Its spares would take you past 1,000 bundles. The chairmaker can join it."
+
+    join_chair(ann, stool)
+    join_chair(chairmaker(), carver)
+    join_chair(ann, exact)
+    expect ann.send(Server.bundles.list()).count(it => it.owner == "Ann") == 1002
+  })
+}
+
+test "a joining is refused if a bundle's pieces have changed since it was seen" {
+  play(() => {
+    ann = student("Ann")
+    joining =
+      joining_call(ann, stool_with(ann, [dry_rungs(ann, 8), dry_rungs(ann, 10), dry_rungs(ann, 6)]))
+    set_pieces(ann, each(1, 2, 3), 5)
+    expect ann.send(joining) fails e and e.code == "changed_elsewhere"
+    expect not rack(ann).any(it => it.ends_with("built")) and rack(ann).size == 3
+  })
+}
+
+test "if two joinings race a recount and a new bundle, no piece or number is lost or doubled" {
+  set_time_limit(2m)
+  play(() => {
+    ann = student("Ann")
+    numbers = List.filled_by(race_rounds(), _ => dry_rungs(ann, 14))
+    stools = numbers.map(number => stool_with(ann, [number]))
+    maker = chairmaker()  // The sign-ins above would have ended an earlier session of hers.
+    joined = simulate(only: [], () => {
+      List.filled_by(
+        stools.size,
+        round => one_wins(ann, maker, stools[round], numbers[round], round),
+      )
+    })
+
+    // Each round adds 8 pieces, and one more if the recount wins.
+    expect ann.send(Server.bundles.list()).sum(it => it.details.pieces)
+      == 22 * joined.size + joined.count(it => not it)
+    expect joined.size == 1 or (joined.has(true) and joined.has(false))
+  })
+}
+
+// Returns true if it was a joining that won.
+fn one_wins(ann: TestClient, maker: TestClient, stool: Str, rungs: Int, round: Int) -> Bool {
+  recount = Edit.of(ash("Rungs", pieces: 14), ash("Rungs", pieces: 15))
+  racing = [
+    ann.new_call(joining_call(ann, stool)),
+    maker.new_call(joining_call(maker, stool)),
+    maker.new_call(Server.bundles.update(rungs, recount)),
+    ann.new_call(Server.bundles.add(ash("More"))),
+  ]
+  statuses = tasks.map_index(4, i => racing[(i + round) % 4].send().status())
+  expect statuses.count(it => it == 200) == 2 and statuses.all(it => it < 500)
+  bundle = ann.send(Server.bundles.one(rungs))
+  expect (bundle.details.pieces, bundle.spares?.pieces)
+    == if bundle.is_built { (12, some(2)) } else { (15, none) }
+  bundle.is_built
+}
