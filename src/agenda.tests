@@ -104,3 +104,11 @@ test "the chairs under way are a student's own, with the ready ones first" with 
     expect tab.texts(css(".under-way h3")) == ["Stool", "Bench"]
   })
 }
+
+test "the header's link leads back to Today" with test_tabs {
+  play(() => {
+    tab = student("Ann").open_tab("/chairs")
+    tab.click("Today")
+    expect tab.address() == "/" and tab.is_visible("Nothing to weigh today")
+  })
+}
