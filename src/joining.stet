@@ -108,7 +108,10 @@ export mutation join(
   }
 
   current = proposal(db, id, saved)
-  seen.check_unchanged(current)
+  seen.check_unchanged(
+    current,
+    message: "It wasn't joined, because it or its bundles have changed. Look it over, and try again.",
+  )
   access.check_may_join(db, user, current.shares)
   tags = take_shares(edit db, current.shares)
   saved.joined = Joining { day: db.settings.day_at(tx.now), tolerance: db.settings.tolerance }

@@ -1,7 +1,8 @@
 // What a joining builds in, releases and leaves spare. A scene starts on March 1, 2027.
 import calls { Edit }
 import tasks
-import server/scenarios { TestClient, kill, start }
+import test_tabs { css }
+import server/scenarios { TestClient, becomes_true, kill, start, wait }
 import ../share/cutting { CuttingList, Line, rungs_only }
 import ./account { chairmaker }
 import ./agenda
@@ -11,7 +12,7 @@ import ./claims
 import ./joining { join_chair, joining_call }
 import ./main { play, race_rounds }
 import ./people { student }
-import ./weighings { weigh, weights_of }
+import ./weighings { erase_all, weigh }
 
 with scenarios
 
@@ -192,4 +193,99 @@ fn one_wins(ann: TestClient, maker: TestClient, stool: Str, rungs: Int, round: I
   expect (bundle.details.pieces, bundle.spares?.pieces)
     == if bundle.is_built { (12, some(2)) } else { (15, none) }
   bundle.is_built
+}
+
+// ## Through the page
+
+// The question's words, up to its warnings.
+fn question_asked(tab: test_tabs.BrowserTab) -> Text {
+  tab.click("Mark as joined")
+  Text(tab.texts(css("dialog p"))[0].cut_text(" No. 1 Rungs: Log altered.").0)
+}
+
+test "the question says what's built in, released and spare, and the answer gives the new tag"
+    with test_tabs {
+  play(() => {
+    ann = student("Ann")
+    _ = (dry_rungs(ann, 8), dry_rungs(ann, 10), dry_rungs(ann, 6))
+    tab = ann.open_tab("/chairs/{stool_with(ann, [3, 2, 1])}")
+    expect tab.is_visible("24 of 12")
+    expect question_asked(tab)
+      == "This builds in No. 1 Rungs and 4 of the 10 pieces of No. 2 Rungs for good. It can't be undone."
+        + " No. 3 Rungs will be released. 6 rungs from No. 2 will be spare."
+
+    tab.set_network(each(:ok, :lost_reply(1)))
+    tab.click("Yes, it's joined")
+    wait(1m)
+    expect tab.is_visible("Write No. 4 on a new tag for the 6 rungs from No. 2.")
+    expect tab.is_visible("12 of 12")
+      and tab.texts(css(".claimed .muted")) == [
+        "Ash rungs · 8 pieces · Ann",
+        "Ash rungs · 4 of 10 pieces built in · Ann · 6 spare in No. 4",
+      ]
+
+    tab.click("No. 4")
+    expect tab.texts(css("hgroup p")) == ["Ash rungs · 6 pieces · Ann · spares from No. 2"]
+    tab.click("No. 2")
+    expect tab.texts(css("hgroup p"))
+      == ["Ash rungs · 4 of 10 pieces built in · Ann · built into Stool · 6 spare in No. 4"]
+    tab.click("Today")
+    expect tab.texts(css(".to-weigh :is(.bundle-name, .remark)"))
+      == ["No. 4 Rungs", "Needs its first weighing"]
+  })
+}
+
+test "each of several spares is named before the joining, and numbered after it" with test_tabs {
+  play(() => {
+    ann = student("Ann")
+    list = CuttingList { ..rungs_only(12), legs: Line { count: 4, moisture: :green } }
+    chair = add_listed_chair(ann, "Carver", list)
+    for number in [dry_rungs(ann, 24), add_bundle(ann, "Legs", :legs, 5)] {
+      ann.send(Server.claims.add(chair, number))
+    }
+
+    tab = ann.open_tab("/chairs/{chair}")
+    expect question_asked(tab).ends_with(" 12 rungs from No. 1 and 1 leg from No. 2 will be spare.")
+    tab.click("Yes, it's joined")
+    expect tab.is_visible(
+      "Write No. 3 on a new tag for the 12 rungs from No. 1. Write No. 4 on a new tag for the 1 leg from No. 2."
+    )
+  })
+}
+
+test "an answer to a question that's out of date is refused, even if the screen has caught up"
+    with test_tabs {
+  play(() => {
+    (ann, maker) = (student("Ann"), chairmaker())
+    tab = ann.open_tab("/chairs/{stool_with(ann, [dry_rungs(ann, 14)])}")
+    expect set_pieces(ann, 1, 15) fails e and e.field == "pieces"
+    expect question_asked(tab).ends_with(" 2 rungs from No. 1 will be spare.")
+    set_pieces(maker, 1, 15)
+    if each(false, true) {
+      expect becomes_true(5s, () => tab.screen().contains("15 of 12"))
+    }
+
+    tab.click("Yes, it's joined")
+    expect tab.screen().contains("It wasn't joined, because")
+      and rack(ann) == ["1: Ann's 15 rungs, dry, claimed"]
+    expect question_asked(tab).ends_with(" 3 rungs from No. 1 will be spare.")
+    tab.click("Cancel")
+
+    set_pieces(ann, 1, 11)
+    expect becomes_true(5s, () => tab.is_visible("Still needs 1 rung."))
+    erase_all(ann, 1)
+    expect set_pieces(ann, 1, 12) fails e and e.field == "pieces"
+    expect add_bundle(ann, "Rungs") == 2
+  })
+}
+
+test "a student is told why they can't join a chair with someone else's spares" with test_tabs {
+  play(() => {
+    ann = student("Ann")
+    tab = ann.open_tab("/chairs/{stool_with(ann, [dry_rungs(student("Bo"), 14)])}")
+    tab.click("Mark as joined")
+    tab.click("Yes, it's joined")
+    expect tab.is_visible("Ready to join")
+      and tab.screen().contains("Joining it would divide No. 1, which isn't your bundle.")
+  })
 }

@@ -25,12 +25,22 @@ pub view StageBadge(bundle: Bundle) {
   }
 }
 
+// Names the bundle that this one was left over from, and the one that was left over from it.
+pub view Kin(bundle: Bundle) {
+  if bundle.spare_of is some(first) {
+    " · spares from " <a href="/bundles/{first}">"No. {first}"</a>
+  }
+  if bundle.spares is some(spares) {
+    " · {spares.pieces} spare in " <a href="/bundles/{spares.number}">"No. {spares.number}"</a>
+  }
+}
+
 // A row of a `bundle-rows` list. Its children are the buttons at its end.
 pub view BundleRow(bundle: Bundle, remark: Str = "", warnings: List<Text> = [], children: view()) {
   <li>
     <div class="about">
       <BundleLink bundle={bundle}/>
-      <small class="muted">"{wording.contents(bundle)} · {bundle.owner}"</small>
+      <small class="muted">"{wording.contents(bundle)} · {bundle.owner}" <Kin bundle={bundle}/></small>
       if not remark.is_empty() { <small class="remark">{remark}</small> }
       for warning in warnings { <small class="status warning">{warning}</small> }
     </div>

@@ -8,7 +8,7 @@ import ../../src/bundles { Bundle, Entry }
 import ../../src/weighings
 import ../../src/workshop
 import ./bundle_forms { EditBundleDialog }
-import ./bundle_parts { BundleName, StageBadge }
+import ./bundle_parts { BundleName, Kin, StageBadge }
 import ./charts { Charts }
 import ./layout { Shell }
 import ./weighing_form { WeighingForm }
@@ -30,6 +30,7 @@ view BundleScreen(number: Int) at "/bundles/{number}" in Shell {
           if @bundle.is_built { " · built into " } else { " · claimed for " }
           <a href="/chairs/{chair.id}">{chair.name}</a>
         }
+        <Kin bundle={@bundle}/>
       </p>
     </hgroup>
     if @bundle.may_change { <BundleButtons bundle={@bundle}/> }

@@ -1,9 +1,10 @@
 // The button that records a joining, and the question that it asks first.
-import calls
+import calls { Seen }
 import icons { Icon }
 import locale
 import widgets/dialog
-import ../../share/allotting { Lot }
+import widgets/toasts
+import ../../share/allotting { Lot, Share }
 import ../../src/chairs { Chair }
 import ../../src/joining { Proposal, Warnings }
 import ./wording
@@ -22,28 +23,49 @@ fn proposal_for(chair: Chair) -> Proposal {
   }
 }
 
-fn joining_detail(chair: Chair, warnings: [Warnings]) -> Text {
-  var detail = "This builds in {locale.list(chair.bundles.map(wording.bundle_name))} for good. It can't be undone."
-  for bundle in chair.bundles {
-    its = wording.warnings(bundle, warnings)
-    if not its.is_empty() {
-      detail.add("\n\n{wording.bundle_name(bundle)}: {its.join(". ")}.")
+fn joining_detail(chair: Chair, shares: [Share], warnings: [Warnings]) -> Text {
+  var built = List<Text>(), released = List<Text>(), spare = List<Text>(), doubts = List<Text>()
+  for i, share in shares {
+    name = wording.bundle_name(chair.bundles[i])
+    if share.is_whole() {
+      built.push(name)
+    } else if share.is_released() {
+      released.push(name)
+    } else {
+      built.push("{share.used} of the {share.lot.pieces} pieces of {name}")
+      spare.push(left_over(share))
     }
+
+    its = wording.warnings(chair.bundles[i], warnings)
+    if not its.is_empty() { doubts.push("{name}: {its.join(". ")}.") }
   }
 
-  detail
+  var lines: List<Text> = ["This builds in {locale.list(built)} for good. It can't be undone."]
+  if not released.is_empty() { lines.push("{locale.list(released)} will be released.") }
+  if not spare.is_empty() { lines.push("{locale.list(spare)} will be spare.") }
+  (lines + doubts).join("\n\n")
+}
+
+fn left_over(share: Share) -> Text {
+  "{share.lot.part.counted(share.left_over())} from No. {share.lot.number}"
 }
 
 pub view JoinButton(chair: Chair, warnings: List<Warnings>) {
-  live decision = calls.deciding_on(proposal_for(chair))
-
   fn join() {
-    if await dialog.confirm(
+    // The chair may change while the question is open, and the answer is to what was asked.
+    asked = proposal_for(chair)
+    if not await dialog.confirm(
       "Have you joined {chair.details.name}?",
-      joining_detail(chair, warnings),
+      joining_detail(chair, asked.shares, warnings),
       accept: "Yes, it's joined",
     ) {
-      _ = await Server.joining.join(@decision.seen)
+      return
+    }
+
+    tags = await Server.joining.join(Seen.of(asked))
+    if not tags.is_empty() {
+      orders = tags.map(it => "Write No. {it.number} on a new tag for the {left_over(it.share)}.")
+      toasts.show(orders.join(" "), kind: :success, duration: 0s)
     }
   }
 

@@ -21,7 +21,12 @@ pub fn bundle_name(bundle: Bundle) -> Text { "No. {bundle.number} {bundle.detail
 
 pub fn contents(bundle: Bundle) -> Text {
   details = bundle.details
-  "{details.wood} {details.part.name} · {details.pieces.with_noun("piece", "pieces")}"
+  pieces = match bundle.spares {
+    some(spares) => "{details.pieces} of {Int(details.pieces) + spares.pieces} pieces built in"
+    none => details.pieces.with_noun("piece", "pieces")
+  }
+
+  "{details.wood} {details.part.name} · {pieces}"
 }
 
 pub fn stage(bundle: Bundle) -> Text {
