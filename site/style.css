@@ -119,6 +119,6 @@ dialog p { white-space: pre-line }
 .bundle-rows > li + li { border-top: 1px solid var(--border) }
 .bundle-rows .about { flex: 1 1 13rem; display: grid; gap: 0.15rem; overflow-wrap: anywhere }
 .bundle-rows .badge { min-width: 5.75rem; justify-content: center }
-.bundle-rows .badge + * { margin-inline-start: auto }
+.bundle-rows .badge + :not(.badge) { margin-inline-start: auto }
 .remark { color: var(--foreground) }
 .bundle-rows .warning { font-weight: 600 }

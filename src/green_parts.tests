@@ -43,7 +43,7 @@ test "a ladderback's legs are never weighed, hold it up only while they're liste
     for number in 1..=3 { ann.send(Server.claims.add(chair, number)) }
     expect readiness_shown(ann, chair) == "Still needs 4 rungs and 1 leg." and on_today(ann) == []
     expect ann.open_tab("/chairs/{chair}").texts(css(".cutting-list dd"))
-      == ["8 of 12", "Dry", "3 of 4", "Green", "3 of 3", "Dry"]
+      == ["8 of 12", "Listed as dry", "3 of 4", "Listed as green", "3 of 3", "Listed as dry"]
     expect verdict_shown(ann, 2) == ["Goes in green", "It needs no weighing."]
 
     set_pieces(ann, 2, 4)

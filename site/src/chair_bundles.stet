@@ -19,7 +19,7 @@ pub view Tallies(chair: Chair) {
               none => "{tally.pieces.with_noun("piece", "pieces")}"
             }
           </dd>
-          <dd>{tally.line.moisture.title}</dd>
+          <dd>"Listed as {tally.line.moisture.name}"</dd>
         </div>
       }
     </dl>

@@ -52,7 +52,6 @@ fn left_over(share: Share) -> Text {
 
 pub view JoinButton(chair: Chair, warnings: List<Warnings>) {
   fn join() {
-    // The chair may change while the question is open, and the answer is to what was asked.
     asked = proposal_for(chair)
     if not await dialog.confirm(
       "Have you joined {chair.details.name}?",
@@ -62,6 +61,7 @@ pub view JoinButton(chair: Chair, warnings: List<Warnings>) {
       return
     }
 
+    // allow(unchecked-edit): This is what the question said, even if the chair has been drawn again.
     tags = await Server.joining.join(Seen.of(asked))
     if not tags.is_empty() {
       orders = tags.map(it => "Write No. {it.number} on a new tag for the {left_over(it.share)}.")
