@@ -99,24 +99,28 @@ pub spec fn may_take(db: State, user: User, shares: [Share]) -> Bool {
   user.role >= Role.chairmaker.rank()
     or (every it in shares {
       it.used == it.lot.pieces or db.bundles.row(it.lot.number)?.owner_id == user.id
-    } and (added == 0 or db.bundles.count_by(it => it.owner, user.id) + added <= 1000))
+    } and (added == 0 or db.bundles_owned_by(user.id) + added <= 1000))
 }
 
 // A student may build in someone else's bundle whole, since the chairmaker has claimed it for them.
-pub fn check_may_join(db: State, user: User, shares: [Share]) {
-  if is_chairmaker(user) { return }
-  for share in shares {
-    number = share.lot.number
-    if not share.is_whole() and not is_owner(user, bundle(db, user, number).owner_id) {
-      verb = if share.is_released() { "release" } else { "divide" }
-      fail calls.forbidden(
-        "Joining it would {verb} No. {number}, which isn't your bundle. The chairmaker can join it."
-      )
-    }
+// `owned` is how many bundles the user has so far.
+pub fn check_may_take(db: State, user: User, share: Share, owned: Int) {
+  claim succeeds
+    == (user.role >= Role.chairmaker.rank()
+      or share.used == share.lot.pieces
+      or (db.bundles.row(share.lot.number)?.owner_id == user.id
+        and (share.used == 0 or owned < 1000)))
+
+  if is_chairmaker(user) or share.is_whole() { return }
+  number = share.lot.number
+  if not is_owner(user, bundle(db, user, number).owner_id) {
+    verb = if share.is_released() { "release" } else { "divide" }
+    fail calls.forbidden(
+      "Joining it would {verb} No. {number}, which isn't your bundle. The chairmaker can join it."
+    )
   }
 
-  added = shares.count(it => it.is_divided())
-  if added > 0 and db.bundles.count_by(it => it.owner, user.id) + added > max_per_student {
+  if share.is_divided() and owned >= max_per_student {
     fail calls.invalid(
       "Its spares would take you past {max_per_student.with_commas()} bundles. The chairmaker can join it."
     )

@@ -4,10 +4,13 @@ import time { Date }
 import server/backend { Now, Tx, User }
 import ../share/allotting { Lot, Share }
 import ../share/drying
+import ../share/parts { Part }
 import ./access
 import ./chairs { Chair }
+import ./dividing { NewTag }
 import ./logbook
-import ./state { Bundle, BundleDetails, Joining, Pieces, Spares, State }
+import ./roles { Role }
+import ./state { Bundle, Joining, State }
 
 // After this long, rungs may have taken up moisture again.
 const max_days_unweighed = 14
@@ -73,12 +76,31 @@ fn warnings_for(number: Int, bundle: Bundle, today: Date) -> Warnings {
 pub data Proposal { id: Text, details: chairs.Details, shares: List<Share> }
 
 fn proposal(db: State, id: Str, saved: state.Chair) -> Proposal {
+  claim result.id == id and result.details == saved.details
+
+  // There's a share for each of the chair's bundles and no other, in the order of their tags.
+  claim every it in result.shares {
+    db.bundles.row(it.lot.number) is some(bundle)
+      and bundle.chair_id == id
+      and bundle.details.part == it.lot.part
+      and bundle.details.pieces == it.lot.pieces
+  }
+
+  claim every number: Int {
+    if db.bundles.row(number)?.chair_id == id {
+      any it in result.shares { it.lot.number == number }
+    }
+  }
+
+  claim dividing.is_in_tag_order(result.shares) and allotting.is_lowest_first(result.shares)
+  claim every part: Part {
+    allotting.pieces_used(result.shares, part)
+      == allotting.wanted(saved.details.list, part, db.pieces_for(id, part))
+  }
+
   lots = db.claimed_for(id).map(it => Lot { number: it.number, part: it.part, pieces: it.pieces })
   Proposal { id, details: saved.details, shares: allotting.allot(saved.details.list, lots) }
 }
-
-// The number to write on the spares from a share.
-pub data NewTag { number: Int, share: Share }
 
 export mutation join(
   user: User,
@@ -101,6 +123,55 @@ export mutation join(
       and db.chairs.differs_only_at(old db.chairs, chair_id)
   }
 
+  claim if succeeds {
+    identical(db, State {
+      ..old db,
+      bundles: db.bundles,
+      chairs: db.chairs,
+      last_number: db.last_number,
+    })
+  }
+
+  claim if succeeds {
+    dividing.has_taken_just(old db, db, seen.value.shares) and dividing.keeps_pieces(old db, db)
+  }
+
+  claim if succeeds {
+    every number: Int {
+      dividing.is_left_by_joining(old db, db, user, chair_id, number)
+    }
+  }
+
+  claim if succeeds { db.last_number >= (old db).last_number }
+  claim if succeeds { dividing.are_tags_for(result, seen.value.shares, old db, db) }
+  claim if succeeds and user.role < Role.chairmaker.rank() and not result.is_empty() {
+    db.bundles_owned_by(user.id) <= 1000
+  }
+
+  // No other chair's bundle changes.
+  claim if succeeds {
+    every number: Int {
+      if db.bundles.row(number)?.chair_id is some(its_id) and its_id != chair_id {
+        identical(db.bundles.row(number), (old db).bundles.row(number))
+      }
+    }
+  }
+
+  // What's built in is dry or green, and is enough for each line, and no more than its count.
+  claim if succeeds {
+    db.chairs.row(chair_id) is some(now)
+      and db.is_dry_enough(chair_id, now.details.list, settings.tolerance)
+  }
+
+  claim if succeeds {
+    db.chairs.row(chair_id) is some(now) and every part: Part {
+      not db.is_short_of(chair_id, now.details.list, part)
+        and if now.details.list.line(part)?.count is some(count) {
+          db.pieces_for(chair_id, part) == count
+        }
+    }
+  }
+
   id = seen.value.id
   var saved = access.chair_to_change(db, user, id)
   if not db.is_ready(id, saved.details.list) {
@@ -112,42 +183,19 @@ export mutation join(
     current,
     message: "It wasn't joined, because it or its bundles have changed. Look it over, and try again.",
   )
-  access.check_may_join(db, user, current.shares)
-  tags = take_shares(edit db, current.shares)
+  tags = dividing.take_shares(user, edit db, current.shares)
   saved.joined = Joining { day: db.settings.day_at(tx.now), tolerance: db.settings.tolerance }
   db.chairs.put(id, saved)
-  tags
-}
-
-// Leaves just the pieces that are to be built in claimed.
-fn take_shares(edit db: State, shares: [Share]) -> List<NewTag> {
-  var tags = List<NewTag>()
-  for share in shares {
-    if share.is_released() {
-      _ = db.bundles.update(share.lot.number, bundle => { bundle.chair_id = none })
-    } else if share.is_divided() {
-      tags.push(NewTag { number: divide(edit db, share), share })
-    }
+  prove dividing.has_just_shares(db, id, current.shares)
+  prove every part: Part {
+    db.pieces_for(id, part) == allotting.pieces_used(current.shares, part)
+  } by {
+    dividing.chair_has_pieces_used(db, id, current.shares, part)
   }
 
+  prove db.is_dry_enough(id, current.details.list, db.settings.tolerance)
+  prove every part: Part { not db.is_short_of(id, current.details.list, part) }
   tags
-}
-
-// Returns the spares' number. They get no weighings, since they were never on the scale alone.
-fn divide(edit db: State, share: Share) -> Int {
-  var bundle = db.bundles.get(share.lot.number) else panic("it's claimed")
-  db.last_number += 1
-  spares = Spares { number: db.last_number, pieces: share.left_over() }
-  db.bundles.insert(spares.number, Bundle {
-    owner_id: bundle.owner_id,
-    details: BundleDetails { ..bundle.details, pieces: spares.pieces, note: "" },
-    spare_of: share.lot.number,
-  })
-
-  bundle.details.pieces = share.used
-  bundle.spares = spares
-  db.bundles.put(share.lot.number, bundle)
-  spares.number
 }
 
 fn why_not_ready(chair: Chair) -> Text {

@@ -31,7 +31,10 @@ pub fn missing_parts(list: CuttingList, claimed: [Claimed]) -> List<Part> {
       == (list.line(part) is some(line) and pieces_of(claimed, part) < (line.count else 1))
   }
 
-  tallies(list, claimed).filter(it => it.is_short()).map(it => it.part)
+  Part.all.filter(part => {
+    list.line(part) is some(line)
+      and Tally { part, line, pieces: pieces_of(claimed, part) }.is_short()
+  })
 }
 
 fn is_too_wet(bundle: Claimed, list: CuttingList, tolerance: Tolerance) -> Bool {

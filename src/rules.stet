@@ -185,11 +185,14 @@ pub fn joinings_meet_counts(before: State, after: State) -> Bool {
 // A change that joins a chair leaves the workshop with as many pieces of each part as it had.
 pub fn joinings_keep_pieces(before: State, after: State) -> Bool {
   after.chairs.all_changes(before.chairs, (_, _, now) => {
-    now?.joined is none
-      or Part.all.all(
-        part => after.bundles.total_change(before.bundles, it => it.pieces_of(part)) == 0
-      )
+    now?.joined is none or Part.all.all(part => keeps_pieces_of(before, after, part))
   })
+}
+
+fn keeps_pieces_of(before: State, after: State, part: Part) -> Bool {
+  claim if after.has_as_many(before, part) { result }
+
+  after.bundles.total_change(before.bundles, it => it.pieces_of(part)) == 0
 }
 
 pub fn spares_are_true(before: State, after: State) -> Bool {
@@ -232,8 +235,10 @@ pub fn joinings_record(before: State, after: State, in_force: Joining) -> Bool {
 pub fn built_bundles_are_dry(before: State, after: State) -> Bool {
   saved_bundles_are_dry = after.bundles.all_changes(before.bundles, (_, _, now) => {
     bundle = now else return true
-    joining = after.chair_of(bundle)?.joined else return true
-    after.is_green(bundle) or drying.is_dry(bundle.weighings, joining.tolerance)
+    chair = after.chair_of(bundle) else return true
+    joining = chair.joined else return true
+    chair.details.list.is_green(bundle.details.part)
+      or drying.is_dry(bundle.weighings, joining.tolerance)
   })
 
   saved_bundles_are_dry and after.chairs.all_changes(before.chairs, (id, _, now) => {

@@ -13,6 +13,7 @@ import ./logbook { FirstEntries, FirstEntry }
 import ./readiness { Claimed }
 import ./roles { Role }
 import ./rules
+import ./totals
 
 // A form shows the message that follows each `where`.
 pub type UserName = Text
@@ -95,7 +96,7 @@ pub fn Bundle.pieces_of(self, part: Part) -> Int {
 
 // An erased weighing counts, since its first entry stays.
 pub fn Bundle.was_ever_weighed(self) -> Bool {
-  claim result == any day: Date { @first_entries.has(day) }
+  claim every day: Date { result or not @first_entries.has(day) }
   claim result or @weighings.is_empty()
 
   @first_entries.size > 0
@@ -172,6 +173,10 @@ pub fn State.is_name_taken(self, name: Str, user_id: Str) -> Bool {
   everyone.any(((id, theirs)) => id != user_id and unicode.name_key(theirs) == key)
 }
 
+pub fn State.bundles_owned_by(self, user_id: Str) -> Int {
+  @bundles.count_by(it => it.owner, user_id)
+}
+
 pub fn State.chair_of(self, bundle: Bundle) -> Chair? { @chairs.get(try bundle.chair_id) }
 
 // The rules and the mutations share these five, so only their claims would notice a slip in them.
@@ -214,14 +219,17 @@ pub fn State.claimed_for(self, chair_id: Str) -> List<Claimed> {
       and saved.weighings == it.weighings
   }
 
-  claim every part: Part {
-    readiness.pieces_of(result, part) == @pieces_for(chair_id, part)
+  // Each comes once, in the order of the tags.
+  claim every j in 0..result.size {
+    every i in 0..j { result[i].number < result[j].number }
   }
 
-  // Each comes once, in the order of the tags.
-  claim every i in 1..result.size { result[i - 1].number < result[i].number }
+  // So they have all of the chair's pieces.
+  claim every part: Part {
+    result.sum(it => if it.part == part { it.pieces } else { 0 }) == @pieces_for(chair_id, part)
+  }
 
-  @bundles.all_with_key(it => it.chair, chair_id).to_list().map(((number, bundle)) => {
+  claimed = @bundles.all_with_key(it => it.chair, chair_id).to_list().map(((number, bundle)) => {
     Claimed {
       number,
       part: bundle.details.part,
@@ -229,6 +237,14 @@ pub fn State.claimed_for(self, chair_id: Str) -> List<Claimed> {
       weighings: bundle.weighings,
     }
   })
+
+  prove every part: Part {
+    claimed.sum(it => if it.part == part { it.pieces } else { 0 }) == @pieces_for(chair_id, part)
+  } by {
+    claimed_pieces_add_up(self, chair_id, part, claimed)
+  }
+
+  claimed
 }
 
 pub fn State.is_ready(self, chair_id: Str, list: CuttingList) -> Bool {
@@ -241,11 +257,7 @@ pub fn State.is_ready(self, chair_id: Str, list: CuttingList) -> Bool {
 
 // For claims. These three look at every saved bundle, and use neither the index nor `claimed_for`.
 pub spec fn State.pieces_for(self, chair_id: Str, part: Part) -> Int {
-  @bundles.sum(it => if it.chair_id == chair_id and it.details.part == part {
-    it.details.pieces
-  } else {
-    0
-  })
+  @bundles.entries().sum(((_, bundle)) => bundle.pieces_for(chair_id, part))
 }
 
 pub spec fn State.is_short_of(self, chair_id: Str, list: CuttingList, part: Part) -> Bool {
@@ -263,6 +275,66 @@ pub spec fn State.is_dry_enough(
       list.is_green(bundle.details.part) or drying.is_dry(bundle.weighings, tolerance)
     }
   }
+}
+
+pub spec fn Bundle.pieces_for(self, chair_id: Str, part: Part) -> Int {
+  if @chair_id == chair_id and @details.part == part { @details.pieces } else { 0 }
+}
+
+// Any list of what each bundle gives a chair, in the order of the tags, adds up to its pieces.
+pub proof fn pieces_add_up(db: State, chair_id: Str, part: Part, amounts: [(Int, Int)]) {
+  require totals.is_by_tag(amounts)
+  require every it in amounts {
+    it.1 == 0
+      or (db.bundles.row(it.0) is some(bundle) and bundle.pieces_for(chair_id, part) == it.1)
+  }
+
+  require every number: Int {
+    if db.bundles.row(number) is some(bundle) and bundle.pieces_for(chair_id, part) != 0 {
+      amounts.has((number, bundle.pieces_for(chair_id, part)))
+    }
+  }
+
+  claim db.pieces_for(chair_id, part) == amounts.sum(it => it.1)
+
+  totals.agree(
+    db.bundles.entries().map(((number, bundle)) => (number, bundle.pieces_for(chair_id, part))),
+    amounts,
+  )
+}
+
+proof fn claimed_pieces_add_up(db: State, chair_id: Str, part: Part, claimed: [Claimed]) {
+  require every j in 0..claimed.size {
+    every i in 0..j { claimed[i].number < claimed[j].number }
+  }
+
+  require every number: Int {
+    if db.bundles.row(number)?.chair_id == chair_id {
+      any it in claimed { it.number == number }
+    }
+  }
+
+  require every it in claimed {
+    db.bundles.row(it.number) is some(saved)
+      and saved.chair_id == chair_id
+      and saved.details.part == it.part
+      and saved.details.pieces == it.pieces
+  }
+
+  claim db.pieces_for(chair_id, part)
+    == claimed.sum(it => if it.part == part { it.pieces } else { 0 })
+
+  pieces_add_up(
+    db,
+    chair_id,
+    part,
+    claimed.map(it => (it.number, if it.part == part { it.pieces } else { 0 })),
+  )
+}
+
+// For claims: whether the workshop has as many pieces of this part as it had.
+pub spec fn State.has_as_many(self, before: State, part: Part) -> Bool {
+  @bundles.sum_change(before.bundles, it => it.pieces_of(part)) == 0
 }
 
 // For claims: whether this is `before` with one bundle replaced, or removed if `bundle` is none.

@@ -70,6 +70,13 @@ export mutation add(
       and is_in_time
       and seen_today.value == today)
 
+  // No other day is added.
+  claim if succeeds {
+    (old db).bundles.row(number) is some(was)
+      and db.bundles.row(number) is some(now)
+      and every it in now.weighings { it.day == day or was.was_weighed_on(it.day) }
+  }
+
   // A weight that's entered as today's never lands on another day.
   claim if succeeds and day == seen_today.value { sets_one_day(old db, db, number, today, grams) }
 

@@ -40,7 +40,9 @@ pub view BundleRow(bundle: Bundle, remark: Str = "", warnings: List<Text> = [], 
   <li>
     <div class="about">
       <BundleLink bundle={bundle}/>
-      <small class="muted">"{wording.contents(bundle)} · {bundle.owner}" <Kin bundle={bundle}/></small>
+      <small class="muted">
+        "{wording.contents(bundle)} · {bundle.owner}" <Kin bundle={bundle}/>
+      </small>
       if not remark.is_empty() { <small class="remark">{remark}</small> }
       for warning in warnings { <small class="status warning">{warning}</small> }
     </div>
