@@ -46,6 +46,47 @@ test "the server agrees with a plain model of the workshop" (seed: u32) with sce
   })
 }
 
+// The actions above seldom join a chair that has several bundles, so these set out to.
+test "the server agrees with the model on what joinings take, release and leave spare" (seed: u32)
+    with scenarios {
+  set_time_limit(5m)
+  play(() => {
+    clients = [student("ann"), student("bo"), chairmaker()]
+    var rng = random.new(seed), model = Model {}, chair_ids = List<Text>()
+    for _ in 1..=8 {
+      for (who, action) in draw_chair(edit rng, model) {
+        is_accepted = send(clients[Int(who)], action, model, edit chair_ids)
+        expect is_accepted == model.allows(who, action)
+        if is_accepted { model.apply(who, action) }
+        if action is :join(_) {
+          compare_bundles(clients[Int(who)], who, model, chair_ids)
+          compare_chairs(clients[Int(who)], who, model, chair_ids)
+          compare_agenda(clients[Int(who)], who, model)
+        }
+      }
+    }
+  })
+}
+
+// Ann starts a chair, and it's given five bundles, most of them hers and dry. Then she tries to
+// join it, and so does the chairmaker.
+fn draw_chair(edit rng: Rng, model: Model) -> List<(Person, Action)> {
+  (chair, first) = (model.chairs.size, model.bundles.size)
+  lines: List<ModelLine> = [draw_line(edit rng, :rungs), draw_line(edit rng, :legs)]
+  var actions: List<(Person, Action)> = [(:ann, :start_chair(lines))]
+  for at in first..first + 5 {
+    owner = if rng.below(4) == 0 { Person.bo } else { Person.ann }
+    part = [Part.rungs, Part.rungs, Part.legs, Part.legs, Part.arms][rng.below(5)]
+    actions.push((owner, :label(part, 1 + rng.below(4))))
+    is_wet = rng.below(if part is :legs { 2 } else { 20 }) == 0
+    for day in 0..if is_wet { 1 } else { 3 } { actions.push((owner, :weigh(at, -day, 7000))) }
+    actions.push((:maker, :claim_for(at, chair)))
+  }
+
+  for who in [Person.ann, Person.maker] { actions.push((who, :join(chair))) }
+  actions
+}
+
 // Most actions are an owner's, on the newest few rows, so that bundles dry and chairs get joined.
 fn draw(edit rng: Rng, model: Model) -> (Person, Action) {
   anyone = Person.all[rng.below(3)]
