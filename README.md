@@ -1,6 +1,6 @@
 # Dry Enough to Join
 
-A drying log for a woodland chairmaker and her students. They label bundles of green wood parts and weigh them every few days. The app lists what needs weighing today, charts each bundle, and calls it dry once its weight has settled. For each chair it shows whether it can be assembled, or names the bundle that's holding it up. A weight that was entered late, changed or erased is marked in its log, and its chair warns of that. NOTES.md has the rules.
+A drying log for a woodland chairmaker and her students. They label bundles of green wood parts and weigh them every few days. The app lists what needs weighing today, charts each bundle, and calls it dry once its weight has settled. Each chair has a cutting list, which counts its pieces and says which parts go in green. The app shows whether the chair can be assembled, or names the bundle that's holding it up and the pieces that it lacks. Joining takes just what the list asks for, and makes a new bundle of any spares. A weight that was entered late, changed or erased is marked in its log, and its chair warns of that. NOTES.md has the rules.
 
 ## Starting it
 It needs Node 22.15 or later.
@@ -18,60 +18,66 @@ For every change to the saved data, including any that's added later:
 - A student changes only their own bundles and chairs, and claims bundles only for their own chairs. Neither a bundle nor a chair ever gets a new owner.
 - Only the chairmaker changes the settings, or sets someone else's name.
 - Nobody is given a name that another account has, unless an account that has no name yet calls itself "Chairmaker", as one that's added from the server's settings does.
-- No student adds to their bundles or their chairs past 1,000. Counting them, by an index of owners, is only tested.
+- No student raises the pieces of a bundle that has had a weighing, even an erased one.
+- No student adds to their bundles or their chairs past 1,000, by a joining or otherwise. Counting them, by an index of owners, is only tested.
 - A tag's number is never used again.
 - No weighing is entered for a day after today.
 - A day's first entry records today and the weight that's entered with it, and is never changed or removed while its bundle exists.
 - A claimed bundle's chair exists, and the bundle is released before it's moved or removed.
-- A chair is joined only if it has rungs and its other parts, and every bundle that's claimed for it is dry.
-- A joining records today and the tolerance in force, and a built bundle is dry under that tolerance.
+- A joined chair has pieces for every line of its list, and a line with a count gets exactly that many.
+- A joining records today and the tolerance in force. A built bundle is dry under that tolerance unless its part is green on the chair's list, and rungs never are.
+- A joining leaves the workshop with as many pieces of each part as it had.
+- Spares are just the rest of a bundle that's being built in, with its owner, label, part and wood, and no note, weighings or chair. Each of the two names the other for good.
 - A joined chair and its bundles never change, so a bundle built into one chair can't be claimed for another.
 
 For the things that people can do now:
 - Entering, correcting or erasing a weighing changes that one day of that one bundle, and nothing else.
-- Editing a bundle or a chair, claiming, releasing and joining each change just their own part of one bundle or chair. Adding or removing a bundle or a chair touches no other of its kind, and removing a chair releases just its own bundles, and changes nothing else about them.
+- Editing a bundle or a chair, claiming and releasing each change just their own part of one bundle or chair. Adding or removing a bundle or a chair touches no other of its kind, and removing a chair releases just its own bundles, and changes nothing else about them.
+- A joining takes each count from the lowest tags first, and other claimed bundles whole. It releases a bundle that gives nothing, divides one that gives only some, and changes nothing else about those, and no other bundle or chair. Spares get the next numbers, in the order of their tags, and the reply gives those numbers.
 - A bundle or a chair that's added or edited, and a weight that's entered or corrected, is saved as it was sent.
 - A name is accepted exactly when it's free or unchanged, and isn't "Chairmaker" for a student. That renaming and inviting pass the right role to that check is only tested.
 - A weight that a screen sends as today's is never saved under another day.
-- A new bundle, chair or weighing, a claim, a release or a joining is accepted whenever NOTES.md allows it, and otherwise refused. A joining also needs a screen that's up to date, and telling that is only tested.
+- A new bundle, chair or weighing, a claim, a release or a joining is accepted whenever NOTES.md allows it, and otherwise refused. A joining also has to be sent with the chair's present name and list, and with exactly what it would now take from each bundle. That the page sends what its question said is only tested.
 
 For the verdicts, as the server sends them to a screen:
 - A bundle is called dry exactly when it has at least three saved weighings, and the last three are no further apart than the tolerance. Those three are on different days. The tolerance is the chairmaker's, or the one that a built bundle keeps. The other stages are proved too.
 - A bundle's log has every day that was ever weighed, each with its present weight and exactly the marks that NOTES.md gives.
-- A chair that isn't joined has exactly the warnings that NOTES.md gives, for each of its dry bundles and no others.
+- A chair that isn't joined has exactly the warnings that NOTES.md gives, for each dry bundle whose part isn't green, and no others.
 - Every bundle and chair is listed once, and a chair with all of its bundles.
-- A chair that isn't joined is called ready exactly when it has its parts and they're all dry. If any is wet, the one furthest from dry is named as the holdup, and the parts that it lacks are named too.
-- Each of Today's four lists has all the bundles that belong on it and no others, and those that are due or coming up are in order, the most overdue first. A wet bundle is always on one of its owner's lists.
+- A chair that isn't joined is called ready exactly when it has enough pieces for every line, and all its bundles are dry but those of a green part. If any other is wet, the one furthest from dry is named as the holdup. Each line comes with the pieces that are claimed for it, and the parts that are short are named.
+- A bundle is said to be of a green part exactly when its chair's list says so.
+- Each of Today's four lists has all the bundles that belong on it and no others, and those that are due or coming up are in order, the most overdue first. A wet bundle is always on one of its owner's lists, unless it's of a green part.
 
 Where they stop:
 - A weighing's day and weight are what someone entered. Nothing shows that the wood was on the scale then, so a made-up weight that's entered on its own day gets no mark. Nor does anything that was done before first entries were kept.
 - Names are the same if Stet's `unicode.name_key` says so, and that it ignores capitals and spaces at either end is only tested. Letters that only look alike count as different, such as a Latin and a Cyrillic "o". So do names that differ by an invisible character, or by the spaces inside them.
-- A student who joins their own chair also builds in, and so locks, any bundle of someone else's that the chairmaker has claimed for it.
+- A student who joins their own chair also builds in, and so locks, any bundle of someone else's that the chairmaker has claimed for it, if the list takes all of it. They can change the list first, so that it takes more, or takes that part green.
+- A bundle's pieces are what someone entered. Until its first weighing its owner can raise them, and that includes spares.
 - "Today" is whatever `Settings.day_at` says. Working it out from the time zone is only tested.
-- They cover this build's changes. Rows from a backup or another release are checked when it starts, and only for three things: each claim's chair exists, built bundles are dry, and no tag is past the counter. The proof of Today's lists relies on those. If such data names a time zone that this build doesn't know, whatever needs today's date fails until the chairmaker chooses another under Settings.
+- They cover this build's changes. Rows from a backup or another release are checked when it starts, and only for three things: each claim's chair exists, built bundles are dry or of a green part, and no tag is past the counter. The proof of Today's lists relies on those. If such data names a time zone that this build doesn't know, whatever needs today's date fails until the chairmaker chooses another under Settings.
 - They end at the server's reply, so they don't cover what the page draws from it.
 
 ## What's checked at run time
-- A bundle's weighings are in order, one a day. That's checked each time they're changed or read in, as are the limits on weights, settings and texts.
+- A bundle's weighings are in order, one a day. That's checked each time they're changed or read in, as are the limits on weights, counts, settings and texts, and that a list's rungs aren't green.
 - Every weighing has a first entry. That's checked each time a bundle is changed or read in, and the proofs of the log lean on it.
 - Every change is refused if it leaves an invitation pending whose recorded sender is disabled or a student, forges or forgets a sender, or names a student "Chairmaker". These read Stet's accounts, which the proofs don't follow.
 - Removing a chair checks that it has released every bundle, and gives up if not. The proof that a claimed bundle's chair exists leans on that.
 - Each other rule in src/state.stet is also checked on every change, though it's proved. No change may skip the proofs.
 
 ## What's only tested
-- That the other changes are accepted when they should be, and that a setting saves what was typed.
+- That the other changes are accepted when they should be, such as lowering a bundle's pieces, and that a setting saves what was typed.
 - That no bundle is on one of Today's lists twice, how ties are ordered there, and the names shown with a bundle or a chair.
 - That a visitor or a disabled account is refused everything but signing in and out and resetting a password, and that only the chairmaker sees email addresses or manages people.
 - That an invitation's sender is recorded, that the right invitations are withdrawn, and that their links then fail.
-- That a log is in order with each day once, and that data from before senders and first entries were kept opens as it should.
+- That a log is in order with each day once, and that data from before senders, first entries or cutting lists were kept opens as it should.
 - Screens that are behind, lost replies, crashes and restarts.
-- Races. The store makes changes one at a time, so the proofs above hold in any order, and six scenes test that it does. Most try under 20 orders of the server's tasks, which the gate calls "partly tested", so some of those runs repeat the race 40 times. `stet test --for 5m` tries more.
-- The page, with its figures, lists and charts.
+- Races. The store makes changes one at a time, so the proofs above hold in any order, and seven scenes test that it does. Most try under 20 orders of the server's tasks, which the gate calls "partly tested", so some of those runs repeat the race 40 times. `stet test --for 5m` tries more.
+- The page, with its figures, lists and charts, the question before joining, and the words for what a chair lacks or why a joining is refused.
 
 src/routes.tests has three people take random actions, and compares the server's answers with those of a plain model, in src/model.tests. src/people.tests does the same for invitations.
 
 ## Reading the code
-Start with share/drying.stet and src/readiness.stet, which judge bundles and chairs, and src/logbook.stet, which marks a log. src/state.stet has the saved data and its rules, which src/rules.stet spells out, and src/access.stet says who may do what. The other files in src/ export what the screens in site/src/ call. No table is private, since everyone who can sign in may see every row.
+Start with share/drying.stet and src/readiness.stet, which judge bundles and chairs, and src/logbook.stet, which marks a log. share/cutting.stet has the cutting list, share/allotting.stet works out what a joining takes, and src/dividing.stet takes it. src/state.stet has the saved data and its rules, which src/rules.stet spells out, and src/access.stet says who may do what. The other files in src/ export what the screens in site/src/ call. No table is private, since everyone who can sign in may see every row.
 
 The page uses Stet's look, icons, data tables, dialogs, menus, toasts, tooltips and combobox. The charts and the sketches of chairs are plain SVG, since Stet has no part for those. It leaves out tabs, because a bundle's two charts are best read side by side, and relative_time, because weighings have a day and no time. Wood is a plain field with the browser's suggestions, since any word will do there.
 
@@ -85,4 +91,4 @@ For a hosting service, run `stet release --verify --target x86_64-linux-gnu` and
 - ADMIN_EMAIL and ADMIN_PASSWORD add the chairmaker. Use an address that's yours, since its mail can reset the password. If no chairmaker can sign in, a new address adds another. Chairmakers can demote or disable each other.
 - SMTP is the mail relay's HOST:PORT, and SMTP_LOGIN is user:password@HOST if it needs a login. MAIL_FROM is the sender's address, and SITE_URL is where a mail's links lead.
 
-Back up before you upgrade from a release that didn't mark its logs, since that one can't open the data afterward. If a chairmaker was disabled or made a student under it, withdraw her invitations yourself, under People.
+Back up before you upgrade from a release that had no cutting lists, since that one can't open the data afterward. If a chairmaker was disabled or made a student under a release that didn't mark its logs, withdraw her invitations yourself, under People.
