@@ -52,7 +52,7 @@ Where they stop:
 - A weighing's day and weight are what someone entered. Nothing shows that the wood was on the scale then, so a made-up weight that's entered on its own day gets no mark. Nor does anything that was done before first entries were kept.
 - Names are the same if Stet's `unicode.name_key` says so, and that it ignores capitals and spaces at either end is only tested. Letters that only look alike count as different, such as a Latin and a Cyrillic "o". So do names that differ by an invisible character, or by the spaces inside them.
 - A student who joins their own chair also builds in, and so locks, any bundle of someone else's that the chairmaker has claimed for it, if the list takes all of it. They can change the list first, so that it takes more, or takes that part green.
-- A bundle's pieces are what someone entered. Until its first weighing its owner can raise them, and that includes spares.
+- A bundle's pieces are what someone entered. Until its first weighing its owner can raise them, and that includes spares. A weighing that was erased before first entries were kept left no trace, so it doesn't count.
 - "Today" is whatever `Settings.day_at` says. Working it out from the time zone is only tested.
 - They cover this build's changes. Rows from a backup or another release are checked when it starts, and only for three things: each claim's chair exists, built bundles are dry or of a green part, and no tag is past the counter. The proof of Today's lists relies on those. If such data names a time zone that this build doesn't know, whatever needs today's date fails until the chairmaker chooses another under Settings.
 - They end at the server's reply, so they don't cover what the page draws from it.
