@@ -1,7 +1,7 @@
 # Notes
 
 ## Open questions about the spec
-None.
+- May a student tie pieces into a bundle that has had a weighing? The ticket on tying lets "whoever can change both bundles" do it, but doesn't mention the rule that no student raises such a bundle's pieces. That rule is kept, since the extra pieces were never on the scale with it, and wet rungs could otherwise be tied into a dry bundle and built in. So the student is told that only the chairmaker can.
 
 ## Rules that must always hold
 Who may see and do what:
@@ -11,7 +11,7 @@ Who may see and do what:
 - The chairmaker can change anyone's. Only she sets the tolerance and the other settings, invites people and sees email addresses.
 - A bundle or a chair belongs for good to whoever added it. Spares belong for good to the owner of the bundle that they came from, whoever joins the chair.
 - A student can't add a bundle while they have 1,000, or a chair while they have 1,000 of those. Finished ones count, and so do the spares that their own joining would make. The chairmaker has no limit, and her joining can take a student past it.
-- No student raises the pieces of a bundle that has had a weighing, even one that's now erased.
+- No student raises the pieces of a bundle that has had a weighing, even one that's now erased, whether by editing it or by tying another into it.
 - Only the chairmaker can set someone else's name.
 - No renaming or invitation gives someone a name that another account has, even an invited or a disabled one, or gives a student the name "Chairmaker".
 - Nobody gets in by an invitation that was pending when its sender was disabled or made a student.
@@ -23,6 +23,10 @@ Drying:
 - Nobody enters a weighing for a day that hasn't come.
 - Entering, correcting or erasing a weighing leaves the others as they were.
 - For each day of a bundle, the weight that was first entered is kept, with the day when that was done. While the bundle exists, nobody can change or remove that record.
+
+Tying one bundle into another:
+- Tying neither makes nor loses a piece, and no piece changes its owner or its part.
+- A tying changes only those two bundles, and a refused one changes nothing.
 
 Chairs:
 - A bundle is claimed for at most one chair, and that chair exists.
@@ -64,13 +68,19 @@ Chairs:
 - A chair's screen shows each count, as "8 of 12", or as "24 of 12" if more are claimed. Wherever the app says what's lacking, it gives the numbers for lines with counts: "Still needs 4 rungs and 1 leg."
 - A bundle that's claimed for a green line says "Goes in green", and also "Dry" if it is by the usual rule. It's never due or coming up on Today, but is under "Weighed today" if it was. Releasing it, or making the line dry, ends all that.
 - A bundle that's built in without being dry says "Built in green" for good, and stays off Today.
+- A built bundle with an empty log says "It was never weighed."
 - In a joining, a line with a count takes its pieces from its part's bundles, lowest tag first. Other claimed bundles are built in whole.
   - A bundle that gives no pieces is released, and is otherwise unchanged.
   - One that gives only some is built in, keeps its log, and says "4 of 10 pieces built in". The rest become an unclaimed bundle with the next number and the same label, part and wood, and with no note or weighings.
   - Each of those two names the other for good, even if the spares are removed. Several are numbered in the order of the tags that they came from.
-- The question before joining says what will be built in, released and left spare. The joining is refused if, since it was asked, the chair's name or list has changed, or which bundles it has, or the part or pieces of one. Afterward a notice says which numbers to write on the spares' tags, until it's dismissed.
+- The question before joining has short lists under "Built in", "Released", "Spare" and "Warnings", leaving out any that's empty. The joining is refused if, since it was asked, the chair's name or list has changed, or which bundles it has, or the part or pieces of one. Afterward a notice says which numbers to write on the spares' tags, until it's dismissed. It doesn't cover a form's buttons.
 - A student whose joining is refused for someone else's bundle, or for the limit of 1,000, is told why, and the chairmaker can join that chair. A refused joining changes nothing.
 - A student who tries to raise the pieces of a bundle that has had a weighing is told beside the field that only the chairmaker can. They can still lower them, but can't then put them back.
+- Whoever can change an unclaimed bundle can tie it into another with the same owner, part and wood, which may be claimed but not built in. Those are offered lowest tag first, and the screen says if there's none. Woods are compared without their capitals, or spaces at either end.
+  - The one that's picked gains all of the pieces, and keeps everything else, so a dry one is still dry. The emptied one goes with its log, just as if it had been removed. Afterward the screen shows the one that stayed.
+  - A total over 999 is refused, and so is a student's tying into a bundle that has had a weighing. Such a bundle is still offered, and picking it says why not.
+  - The question says how many pieces the one that stays will have, which tag goes, and how many weighings go with it, if any. Erased ones aren't counted.
+  - The answer is refused, with the reason, if either bundle's part, wood or pieces, or the emptied one's weighings, have changed since the question. Respelling a wood counts as a change.
 - The chairmaker can claim anyone's bundle for any chair. That's her permission for the chair's owner to build it in whole, even on a line that they later make green, after which its own owner can't change it.
 - Removing a chair releases its bundles. So a student can't remove one while it has someone else's.
 - The page asks before it saves a weight, new or corrected, that's over a tenth more, or over a third less, than the one before.
