@@ -69,6 +69,15 @@ pub fn check_may_set_pieces(user: User, saved: Bundle, pieces: Int) {
   }
 }
 
+// A tying raises the pieces of the bundle that's kept, so the same rule holds for it.
+pub fn check_may_tie_into(user: User, number: Int, saved: Bundle) {
+  if saved.was_ever_weighed() and not is_chairmaker(user) {
+    fail calls.invalid(
+      "No. {number} has been weighed, so only the chairmaker can tie more into it. The extra pieces were never on the scale with it."
+    )
+  }
+}
+
 // ## Chairs
 
 pub fn all_chairs(db: State, _user: User) -> List<(Text, Chair)> { db.chairs.all().to_list() }

@@ -4,11 +4,12 @@ import server/two_worlds
 import ../share/cutting { CuttingList, ladderback }
 import ../share/drying { february }
 import ./account { chairmaker }
-import ./bundles { add_bundle, remove_bundle }
+import ./bundles { add_bundle, ash, remove_bundle }
 import ./chairs { add_chair, add_listed_chair, seen_plan, set_list }
 import ./joining { join_chair, ready_stool }
 import ./main { play }
 import ./people { invited, student }
+import ./tying { tie_bundle }
 import ./weighings { new_weighing, weigh }
 
 // This fails if a student can change what's another's, or use what's only for the chairmaker. It
@@ -62,6 +63,7 @@ fn set_up_users(name: Str) -> Customer {
   (disabled, disabled_id) = invited("gone-{name}")
   maker.send(Server.people.set_disabled(disabled_id, true))
   decide_things(user)
+  propose_tying(user, name)
   Customer {
     people: [user],
     staff: [copy maker],
@@ -74,6 +76,7 @@ fn set_up_users(name: Str) -> Customer {
 // These calls only work with a record as it was seen, so the tests can't make them up.
 fn decide_things(user: TestClient) {
   remove_bundle(user, add_bundle(user, "Offcuts"))
+  tie_bundle(user, add_bundle(user, "Odd rungs"), add_bundle(user, "More rungs"))
   user.send(Server.chairs.remove(seen_plan(user, add_chair(user, "Bench"))))
   join_chair(user, ready_stool(user))
   set_list(user, add_listed_chair(user, "Carver", ladderback()), CuttingList {
@@ -84,6 +87,13 @@ fn decide_things(user: TestClient) {
   slats = add_bundle(user, "Slats")
   weigh(user, slats, [900.0, 800.0])
   _ = user.send(Server.weighings.correct(slats, february(28), calls.Edit.of(800.0, 810.0)))
+}
+
+// The answer names no owner, so the wood shows whose these are.
+fn propose_tying(user: TestClient, name: Str) {
+  details = bundles.Details { ..ash("Odd rungs"), wood: "{name}'s ash" }
+  numbers = List.filled_by(2, _ => user.send(Server.bundles.add(details)))
+  _ = user.send(Server.tying.propose(numbers[0], numbers[1]))
 }
 
 test "a student can't fill the workshop, and one who is at the limit holds up nobody else"

@@ -11,6 +11,7 @@ import ./joining
 import ./people
 import ./reset
 import ./state { database }
+import ./tying
 import ./weighings
 import ./workshop
 
@@ -31,6 +32,7 @@ pub fn add(edit router: backend.Router) {
   joining.add_routes(edit router)
   people.add_routes(edit router)
   reset.add_routes(edit router)
+  tying.add_routes(edit router)
   weighings.add_routes(edit router)
   workshop.add_routes(edit router)
   backend.add_sign_out(edit router, database)

@@ -1,0 +1,205 @@
+// Tying one bundle into another. A scene starts on March 1, 2027.
+import calls { Edit }
+import server/scenarios { TestClient, kill, start }
+import ../share/drying { february }
+import ./account { chairmaker }
+import ./agenda
+import ./bundles { Details, add_bundle, ash, set_pieces }
+import ./chairs { add_chair, add_dry_bundle }
+import ./claims
+import ./joining { join_chair, ready_stool }
+import ./main { play }
+import ./people { student }
+import ./weighings { erase_all, weigh }
+
+with scenarios
+
+// The answer to a question about the two as they are now, even if it would never have been asked.
+fn tying_call(client: TestClient, number: Int, into: Int) -> calls.ExportCall<()> {
+  [emptied, kept] =
+    [number, into].map(it => client.send(Server.bundles.one(it))) else panic("there are two")
+  Server.tying.tie(Seen.of(Tying {
+    emptied: contents_shown(emptied),
+    kept: contents_shown(kept),
+    weighings: emptied.weighings,
+  }))
+}
+
+fn contents_shown(bundle: bundles.Bundle) -> Contents {
+  Details { part, wood, pieces, .. } = bundle.details
+  Contents { number: bundle.number, part, wood, pieces }
+}
+
+pub fn tie_bundle(client: TestClient, number: Int, into: Int) {
+  client.send(Server.tying.tie(Seen.of(client.send(Server.tying.propose(number, into)))))
+}
+
+// Both the question and the answer are refused with this reason, and nothing changes.
+fn expect_refused(client: TestClient, number: Int, into: Int, reason: Str) {
+  before = client.send(Server.bundles.list())
+  expect client.send(Server.tying.propose(number, into)) fails e and e.message == reason
+  expect client.send(tying_call(client, number, into)) fails e and e.message == reason
+  expect client.send(Server.bundles.list()) == before
+}
+
+// Each bundle's number and pieces.
+fn rack(client: TestClient) -> List<(Int, Int)> {
+  client.send(Server.bundles.list()).map(it => (it.number, Int(it.details.pieces)))
+}
+
+fn add_rungs(owner: TestClient, pieces: Int, label: Str = "Rungs", wood: Str = "Ash") -> Int {
+  owner.send(Server.bundles.add(Details { ..ash(label, pieces: pieces), wood }))
+}
+
+fn edit_details(client: TestClient, number: Int, change: fn(edit Details)) {
+  was = client.send(Server.bundles.one(number)).details
+  var details = copy was
+  change(edit details)
+  _ = client.send(Server.bundles.update(number, Edit.of(was, details)))
+}
+
+test "the bundle that's picked gains the pieces, and the other goes, once and for good" {
+  play(() => {
+    ann = student("Ann")
+    odd_rungs = Details { ..ash("Odd rungs", pieces: 2), note: "By the stove" }
+    _ = ann.send(Server.bundles.add(odd_rungs))
+    _ = add_rungs(ann, 3, "Leftovers", wood: each("ash", " ASH "))
+    (same_call, answer) = (ann.with_header("idempotency-key", "k1"), tying_call(ann, 2, 1))
+    for _ in 1..=2 {
+      same_call.send(answer)
+      expect ann.send(Server.bundles.list()).map(it => (it.number, it.details))
+        == [(1, Details { ..odd_rungs, pieces: 5 })]
+      expect ann.send(Server.agenda.for_today()).to_weigh.map(it => it.bundle.number) == [1]
+      kill()
+      start([])
+    }
+
+    expect ann.send(answer) fails e and e.kind is :not_found
+    expect add_bundle(ann, "Rungs") == 3
+  })
+}
+
+test "a tying needs two bundles of one owner, part and wood, with up to 999 pieces between them" {
+  play(() => {
+    (ann, bo, maker) = (student("Ann"), student("Bo"), chairmaker())
+    _ = (add_rungs(ann, 990), add_rungs(ann, 10), add_rungs(ann, 1, wood: "Oak"))
+    _ = (add_bundle(ann, "Legs", :legs, 1), add_rungs(ann, 9), add_rungs(bo, 1))
+    for client in [copy ann, copy maker] {
+      expect_refused(client, 1, 1, "A bundle can't be tied into itself.")
+      expect_refused(
+        client,
+        2,
+        1,
+        "No. 1 would have 1,000 pieces, and a bundle can have up to 999.",
+      )
+      expect_refused(client, 3, 1, "No. 3 and No. 1 don't have the same wood.")
+      expect_refused(client, 4, 1, "No. 4 and No. 1 don't have the same part.")
+    }
+
+    not_yours = "isn't your bundle. Only its owner or the chairmaker can change it."
+    expect_refused(maker, 6, 1, "No. 6 and No. 1 don't have the same owner.")
+    expect_refused(ann, 6, 1, "No. 6 {not_yours}")
+    expect_refused(bo, 6, 1, "No. 1 {not_yours}")
+    expect_refused(bo, 5, 1, "No. 5 {not_yours}")
+
+    tie_bundle(maker, 5, 1)
+    expect rack(ann) == [(1, 999), (2, 10), (3, 1), (4, 1), (6, 1)]
+    expect ann.send(Server.bundles.one(1)).owner == "Ann"
+  })
+}
+
+test "a claimed bundle is released before it's emptied, and a built one is neither end of a tying" {
+  play(() => {
+    ann = student("Ann")
+    stool = add_chair(ann, "Stool")
+    _ = (add_rungs(ann, 2), add_rungs(ann, 3))
+    ann.send(Server.claims.add(stool, 2))
+    join_chair(ann, ready_stool(ann))
+    for client in [copy ann, chairmaker()] {
+      expect_refused(client, 2, 1, "Release No. 2 from Stool first.")
+      expect_refused(client, 3, 1, "No. 3 is already built into Stool.")
+      expect_refused(client, 1, 3, "No. 3 is already built into Stool.")
+    }
+
+    ann.send(Server.claims.release(stool, 2))
+    tie_bundle(ann, 2, 1)
+    expect rack(ann) == [(1, 5), (3, 8)]
+  })
+}
+
+const weighed_already = "No. 1 has been weighed, so only the chairmaker can tie more into it. The extra pieces were never on the scale with it."
+
+test "only the chairmaker ties pieces into a bundle that has had a weighing, and it keeps its log" {
+  play(() => {
+    ann = student("Ann")
+    _ = (add_dry_bundle(ann, "Rungs"), add_rungs(ann, 4))
+    weigh(ann, 2, [900.0])
+    if each(false, true) { erase_all(ann, 1) }
+    expect_refused(ann, 2, 1, weighed_already)
+
+    (was, log) = (ann.send(Server.bundles.one(1)), ann.send(Server.weighings.log(1)))
+    tie_bundle(chairmaker(), 2, 1)
+    expect ann.send(Server.bundles.list())
+      == [bundles.Bundle { ..was, details: ash("Rungs", pieces: 12) }]
+    expect ann.send(Server.weighings.log(1)) == log
+  })
+}
+
+test "an answer is refused, with the reason, if what the question rested on has changed" {
+  play(() => {
+    ann = student("Ann")
+    _ = (add_rungs(ann, 2), add_rungs(ann, 3))
+    weigh(ann, 2, [900.0])
+    (answer, number) = (tying_call(ann, 2, 1), each(1, 2))
+    reason: Text = match each(0..6) {
+      0 => {
+        edit_details(ann, number, it => { it.part = :legs })
+        "No. {number}'s part has"
+      }
+      1 => {
+        edit_details(ann, number, it => { it.wood = each("Oak", "ash") })
+        "No. {number}'s wood has"
+      }
+      2 => {
+        set_pieces(ann, number, 1)
+        "No. {number}'s pieces have"
+      }
+      3 => {
+        weigh(ann, 2, [950.0], last_day: 20)
+        "No. 2's weighings have"
+      }
+      4 => {
+        _ = ann.send(Server.weighings.correct(2, february(28), Edit.of(900.0, 901.0)))
+        "No. 2's weighings have"
+      }
+      else => {
+        erase_all(ann, 2)
+        "No. 2's weighings have"
+      }
+    }
+
+    before = ann.send(Server.bundles.list())
+    expect ann.send(answer) fails e
+      and e.message == "It wasn't tied in, because {reason} changed. Look it over, and try again."
+    expect ann.send(Server.bundles.list()) == before
+  })
+}
+
+test "an answer stands if only a label, a note, or the kept bundle's chair or log has changed" {
+  play(() => {
+    (ann, maker) = (student("Ann"), chairmaker())
+    _ = (add_rungs(ann, 2), add_rungs(ann, 3))
+    answer = tying_call(maker, 2, 1)
+    for number in [1, 2] {
+      edit_details(ann, number, it => { it = Details { ..it, label: "Pegs", note: "Split" } })
+    }
+
+    ann.send(Server.claims.add(add_chair(ann, "Stool"), 1))
+    weigh(ann, 1, [900.0])
+    expect ann.send(answer) fails e and e.message == weighed_already
+    maker.send(answer)
+    [kept] = ann.send(Server.bundles.list()) else panic("one is left")
+    expect kept.details == Details { ..ash("Pegs", pieces: 5), note: "Split" }
+    expect kept.chair?.name == "Stool" and kept.weighings.size == 1
+  })
+}
