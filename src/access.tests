@@ -62,8 +62,8 @@ fn set_up_users(name: Str) -> Customer {
   (leaver, leaver_id) = invited("left-{name}", :chairmaker)
   (disabled, disabled_id) = invited("gone-{name}")
   maker.send(Server.people.set_disabled(disabled_id, true))
-  decide_things(user)
   propose_tying(user, name)
+  decide_things(user)
   Customer {
     people: [user],
     staff: [copy maker],
