@@ -11,6 +11,7 @@ pub data ModelBundle {
   owner: Person,
   part: Part,
   pieces: Int,
+  wood: Text = "Ash",
   weights: Map<Int, Int> = Map(),  // by day
   history: List<Entered> = [],     // every weight that was ever entered, in the order of entry
   chair: Int? = none,
@@ -41,10 +42,12 @@ pub data Model {
 pub type Action =
   | label(part: Part, pieces: Int)
   | recount(bundle: Int, pieces: Int)
+  | rewood(bundle: Int, wood: Text)
   | weigh(bundle: Int, day: Int, tenths: Int)
   | correct(bundle: Int, day: Int, tenths: Int)
   | erase(bundle: Int, day: Int)
   | remove_bundle(bundle: Int)
+  | tie(bundle: Int, into: Int)
   | start_chair(lines: List<ModelLine>)
   | relist(chair: Int, lines: List<ModelLine>)
   | claim_for(bundle: Int, chair: Int)
@@ -58,6 +61,7 @@ pub fn Model.allows(self, who: Person, action: Action) -> Bool {
     :label(_, _) => who is :maker or @rack().count(at => @bundles[at].owner == who) < 1000
     :recount(at, pieces) => @may_change(who, at)
       and (who is :maker or @bundles[at].history.is_empty() or pieces <= @bundles[at].pieces)
+    :rewood(at, _) => @may_change(who, at)
     :start_chair(_) =>
       who is :maker or @standing().count(chair => @chairs[chair].owner == who) < 1000
     :relist(chair, _) => @may_change_chair(who, chair)
@@ -65,6 +69,9 @@ pub fn Model.allows(self, who: Person, action: Action) -> Bool {
       @may_change(who, at) and day <= @today and not @bundles[at].weights.has(day)
     :correct(at, day, _) | :erase(at, day) => @may_change(who, at) and @bundles[at].weights.has(day)
     :remove_bundle(at) => @is_free(who, at)
+    :tie(at, into) => @offered(who, at).has(into)
+      and @bundles[at].pieces + @bundles[into].pieces < 1000
+      and (who is :maker or @bundles[into].history.is_empty())
     :claim_for(at, chair) => @is_free(who, at) and @may_change_chair(who, chair)
     :release(at, chair) => @may_change(who, at) and @bundles[at].chair == chair
     :join(chair) => @may_change_chair(who, chair) and @is_ready(chair) and @may_take(who, chair)
@@ -78,12 +85,17 @@ pub fn Model.apply(edit self, who: Person, action: Action) {
   match action {
     :label(part, pieces) => @bundles.push(ModelBundle { owner: who, part, pieces })
     :recount(at, pieces) => @bundles[at].pieces = pieces
+    :rewood(at, wood) => @bundles[at].wood = wood
     :weigh(at, day, tenths) | :correct(at, day, tenths) => {
       @bundles[at].weights[day] = tenths
       @bundles[at].history.push(Entered { day, tenths, on: @today })
     }
     :erase(at, day) => @bundles[at].weights.retain((other, _) => other != day)
     :remove_bundle(at) => @bundles[at].is_removed = true
+    :tie(at, into) => {
+      @bundles[into].pieces += @bundles[at].pieces
+      @bundles[at].is_removed = true
+    }
     :start_chair(lines) => @chairs.push(ModelChair { owner: who, lines })
     :relist(chair, lines) => @chairs[chair].lines = lines
     :claim_for(at, chair) => @bundles[at].chair = chair
@@ -117,6 +129,16 @@ pub fn Model.may_change(self, who: Person, at: Int) -> Bool {
 
 pub fn Model.is_free(self, who: Person, at: Int) -> Bool {
   @may_change(who, at) and @bundles[at].chair is none
+}
+
+// The bundles that someone can pick to tie this one into.
+pub fn Model.offered(self, who: Person, at: Int) -> List<Int> {
+  if not @is_free(who, at) { return [] }
+  @rack().filter(other => other != at and @may_change(who, other) and @kind(other) == @kind(at))
+}
+
+fn Model.kind(self, at: Int) -> (Person, Part, Text) {
+  (@bundles[at].owner, @bundles[at].part, @bundles[at].wood.trim().lower_ascii())
 }
 
 pub fn Model.is_built(self, at: Int) -> Bool {
@@ -252,6 +274,7 @@ fn Model.take_pieces(edit self, chair: Int) {
         owner: first.owner,
         part: first.part,
         pieces: rest,
+        wood: first.wood,
         spare_of: at,
       })
     }

@@ -15,6 +15,7 @@ import ./joining { Proposal, Warnings }
 import ./main { play }
 import ./model { Action, Model, ModelLine, Person }
 import ./people { student }
+import ./tying { Contents, Tying }
 import ./workshop { change_settings }
 
 test "the server agrees with a plain model of the workshop" (seed: u32) with scenarios {
@@ -68,6 +69,55 @@ test "the server agrees with the model on what joinings take, release and leave 
   })
 }
 
+// Nor do they often tie two bundles, since most are soon weighed.
+test "the server agrees with the model on tyings" (seed: u32) with scenarios {
+  set_time_limit(5m)
+  play(() => {
+    clients = [student("ann"), student("bo"), chairmaker()]
+    var rng = random.new(seed), model = Model {}, chair_ids = List<Text>()
+    for _ in 1..=10 {
+      for (who, action) in draw_tyings(edit rng, model) {
+        client = clients[Int(who)]
+        if action is :tie(at, into) { compare_question(client, who, model, at, into) }
+        is_accepted = send(client, action, model, edit chair_ids)
+        expect is_accepted == model.allows(who, action)
+        if is_accepted { model.apply(who, action) }
+        if is_accepted and action is :tie(_, _) {
+          compare_bundles(client, who, model, chair_ids)
+          compare_chairs(client, who, model, chair_ids)
+          compare_agenda(client, who, model)
+        }
+      }
+    }
+  })
+}
+
+// Four bundles are labelled, most of them Ann's ash rungs, and some are weighed, claimed or built
+// in. Then people try to tie pairs of them.
+fn draw_tyings(edit rng: Rng, model: Model) -> List<(Person, Action)> {
+  (chair, first) = (model.chairs.size, model.bundles.size)
+  var actions: List<(Person, Action)> = [(:ann, :start_chair([draw_line(edit rng, :rungs)]))]
+  for at in first..first + 4 {
+    owner = if rng.below(8) == 0 { Person.bo } else { Person.ann }
+    part = if rng.below(8) == 0 { Part.legs } else { Part.rungs }
+    actions.push((owner, :label(part, [1, 2, 3, 499, 500][rng.below(5)])))
+    if rng.below(3) == 0 {
+      actions.push((owner, :rewood(at, ["ash", " ASH ", "Oak"][rng.below(3)])))
+    }
+
+    for day in 0..[0, 0, 1, 3][rng.below(4)] { actions.push((owner, :weigh(at, -day, 7000))) }
+    if rng.below(3) == 0 { actions.push((owner, :erase(at, 0))) }
+    if rng.below(4) == 0 { actions.push((:maker, :claim_for(at, chair))) }
+  }
+
+  for _ in 1..=8 {
+    actions.push((Person.all[rng.below(3)], :tie(first + rng.below(4), first + rng.below(4))))
+    if rng.below(4) == 0 { actions.push((:maker, :join(chair))) }
+  }
+
+  actions
+}
+
 // Ann starts a chair, and it's given five bundles, most of them hers and dry. Then she tries to
 // join it, and so does the chairmaker.
 fn draw_chair(edit rng: Rng, model: Model) -> List<(Person, Action)> {
@@ -102,7 +152,7 @@ fn draw(edit rng: Rng, model: Model) -> (Person, Action) {
   chair = if rng.below(4) == 0 { other_chair } else { model.bundles[at].chair else other_chair }
   (day, tenths) =
     (model.today + 1 - rng.below(8), [7000, 7000, 7010, 7020, 7021, 7050][rng.below(6)])
-  action: Action = match rng.below(44) {
+  action: Action = match rng.below(46) {
     0..=1 => :label(part, pieces)
     2..=3 => :start_chair(lines)
     4..=19 => :weigh(at, day, tenths)
@@ -115,6 +165,7 @@ fn draw(edit rng: Rng, model: Model) -> (Person, Action) {
     37 => :remove_chair(chair)
     38..=39 => :recount(at, pieces)
     40..=41 => :relist(chair, lines)
+    42..=43 => :tie(at, max(0, model.bundles.size - 1 - rng.below(4)))
     else => :configure([0, 20, 21, 50][rng.below(4)], 1 + rng.below(3))
   }
 
@@ -143,6 +194,10 @@ fn call(client: TestClient, action: Action, model: Model, edit chair_ids: List<T
       expect number == model.bundles.size + 1
     }
     :recount(at, pieces) => set_pieces(client, at + 1, pieces)
+    :rewood(at, wood) => {
+      was = entry(model, at).details
+      _ = client.send(Server.bundles.update(at + 1, Edit.of(was, bundles.Details { ..was, wood })))
+    }
     :weigh(at, day, tenths) => client.send(
       Server.weighings.add(at + 1, date(day), weight(tenths), Seen.of(date(model.today)))
     )
@@ -153,6 +208,7 @@ fn call(client: TestClient, action: Action, model: Model, edit chair_ids: List<T
     :erase(at, day) =>
       client.send(Server.weighings.erase(at + 1, Seen.of(weighing(model, at, day))))
     :remove_bundle(at) => client.send(Server.bundles.remove(Seen.of(entry(model, at))))
+    :tie(at, into) => client.send(Server.tying.tie(Seen.of(tying_question(model, at, into))))
     :start_chair(lines) => chair_ids.push(add_listed_chair(client, "Stool", cutting_list(lines)))
     :relist(chair, lines) => set_list(client, chair_ids[chair], cutting_list(lines))
     :claim_for(at, chair) => client.send(Server.claims.add(chair_ids[chair], at + 1))
@@ -192,6 +248,15 @@ fn compare_bundles(client: TestClient, who: Person, model: Model, chair_ids: [Te
 
   expect client.send(Server.claims.free_bundles()).map(it => it.number - 1)
     == model.rack().filter(at => model.is_free(who, at))
+}
+
+fn compare_question(client: TestClient, who: Person, model: Model, at: Int, into: Int) {
+  proposing = Server.tying.propose(at + 1, into + 1)
+  if model.allows(who, :tie(at, into)) {
+    expect client.send(proposing) == tying_question(model, at, into)
+  } else {
+    expect client.send(proposing) fails e and e.kind is :invalid | :forbidden | :not_found
+  }
 }
 
 fn compare_log(client: TestClient, model: Model, at: Int) {
@@ -275,8 +340,22 @@ fn weighing(model: Model, at: Int, day: Int) -> Weighing {
 
 fn entry(model: Model, at: Int) -> Entry {
   weighings = model.bundles[at].weights.keys().sorted().map(day => weighing(model, at, day))
-  details = ash("Parts", model.bundles[at].part, model.bundles[at].pieces)
+  bundle = model.bundles[at]
+  details = bundles.Details { ..ash("Parts", bundle.part, bundle.pieces), wood: bundle.wood }
   Entry { number: at + 1, details, weighings }
+}
+
+fn contents(model: Model, at: Int) -> Contents {
+  bundle = model.bundles[at]
+  Contents { number: at + 1, part: bundle.part, wood: bundle.wood, pieces: bundle.pieces }
+}
+
+fn tying_question(model: Model, at: Int, into: Int) -> Tying {
+  Tying {
+    emptied: contents(model, at),
+    kept: contents(model, into),
+    weighings: entry(model, at).weighings,
+  }
 }
 
 fn line(listed: ModelLine) -> Line {

@@ -1,5 +1,6 @@
 // Tying one bundle into another. A scene starts on March 1, 2027.
 import calls { Edit }
+import tasks
 import server/scenarios { TestClient, kill, start }
 import ../share/drying { february }
 import ./account { chairmaker }
@@ -8,9 +9,9 @@ import ./bundles { Details, add_bundle, ash, set_pieces }
 import ./chairs { add_chair, add_dry_bundle }
 import ./claims
 import ./joining { join_chair, ready_stool }
-import ./main { play }
+import ./main { play, race_rounds }
 import ./people { student }
-import ./weighings { erase_all, weigh }
+import ./weighings { erase_all, new_weighing, weigh }
 
 with scenarios
 
@@ -202,4 +203,43 @@ test "an answer stands if only a label, a note, or the kept bundle's chair or lo
     expect kept.details == Details { ..ash("Pegs", pieces: 5), note: "Split" }
     expect kept.chair?.name == "Stool" and kept.weighings.size == 1
   })
+}
+
+test "if tyings race each other and a weighing, no piece is lost or doubled" {
+  set_time_limit(2m)
+  play(() => {
+    (ann, maker) = (student("Ann"), chairmaker())
+    firsts = List.filled_by(race_rounds(), _ => [2, 3, 4].map(it => add_rungs(ann, it))[0])
+    winners = simulate(
+      only: [],
+      () => List.filled_by(firsts.size, round => race_winner(ann, maker, firsts[round], round)),
+    )
+
+    expect rack(ann).sum(it => it.1) == 9 * winners.size
+    expect winners.size == 1 or every it in 0..4 { winners.has(it) }
+  })
+}
+
+// Bundles `first` and the next two have 2, 3 and 4 pieces. Returns which call got in first.
+fn race_winner(ann: TestClient, maker: TestClient, first: Int, round: Int) -> Int {
+  (second, third) = (first + 1, first + 2)
+  racing = [
+    ann.new_call(tying_call(ann, first, second)),
+    ann.new_call(tying_call(ann, second, first)),
+    maker.new_call(tying_call(maker, first, third)),
+    ann.new_call(new_weighing(first, february(28), 900.0)),
+  ]
+  statuses = tasks.map_index(4, i => racing[(i + round) % 4].send().status())
+  in_order = List.filled_by(4, i => statuses[(i - round).floor_mod(4)])
+  winner = in_order.find(200) else panic("one of them gets in")
+  left = rack(ann).filter(it => first <= it.0 <= third)
+  match winner {
+    0 => expect in_order == [200, 404, 404, 404] and left == [(second, 5), (third, 4)]
+    1 => expect in_order == [404, 200, 400, 200] and left == [(first, 5), (third, 4)]
+    2 => expect in_order == [404, 404, 200, 404] and left == [(second, 3), (third, 6)]
+    else =>
+      expect in_order == [400, 400, 400, 200] and left == [(first, 2), (second, 3), (third, 4)]
+  }
+
+  winner
 }
