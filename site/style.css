@@ -70,6 +70,10 @@ dialog p { white-space: pre-line }
 .bundle-name { color: inherit; font-weight: 600; text-decoration: none }
 .bundle-name:hover { color: var(--primary-text) }
 
+.picker input { width: 100% }
+.picker [role=option] { padding-block: 0.4rem; white-space: normal; overflow-wrap: anywhere }
+.picker [role=option] small { display: block }
+
 .weighing-form { display: flex; flex-flow: row wrap; align-items: start; gap: 0.5rem }
 .weighing-form fieldset { display: contents }
 .weighing-form .input { width: 7rem; margin: 0 }

@@ -244,6 +244,8 @@ fn compare_bundles(client: TestClient, who: Person, model: Model, chair_ids: [Te
     expect shown.spares.map(it => (it.number - 1, Int(it.pieces))) == model.bundles[at].spares
     expect shown.spare_of.map(number => number - 1) == model.bundles[at].spare_of
     compare_log(client, model, at)
+    expect client.send(Server.tying.choices(at + 1)).map(it => it.number - 1)
+      == model.offered(who, at)
   }
 
   expect client.send(Server.claims.free_bundles()).map(it => it.number - 1)

@@ -6,6 +6,26 @@ import ../share/parts { Part }
 import ./access
 import ./state { Bundle, Pieces, State, is_same_name }
 
+// A bundle that another could be tied into. `chair` is the name of the one that it's claimed for.
+pub data Choice { number: Int, label: Text, pieces: Pieces, chair: Text? }
+
+// Lowest tag first. There are none unless the user can change this bundle, and no chair has it.
+export query choices(user: User, db: State, number: Int) -> List<Choice> {
+  emptied = access.bundle_to_change(db, user, number) catch _ { return [] }
+  if db.chair_of(emptied) is not none { return [] }
+  owned = db.bundles.all_with_key(it => it.owner, emptied.owner_id).to_list()
+  alike = owned.filter(((other, saved)) => {
+    other != number and difference(emptied, saved) is none and not db.is_built(saved)
+  })
+
+  alike.map(((other, saved)) => Choice {
+    number: other,
+    label: saved.details.label,
+    pieces: saved.details.pieces,
+    chair: db.chair_of(saved)?.details.name,
+  })
+}
+
 pub data Contents { number: Int, part: Part, wood: Text, pieces: Pieces }
 
 // What the question before a tying rests on. The weighings are the emptied bundle's.

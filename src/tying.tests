@@ -1,12 +1,14 @@
 // Tying one bundle into another. A scene starts on March 1, 2027.
 import calls { Edit }
 import tasks
-import server/scenarios { TestClient, kill, start }
+import test_tabs { BrowserTab, css, role }
+import server/scenarios { TestClient, becomes_true, kill, start, wait }
+import ../share/cutting { CuttingList, Line, rungs_only }
 import ../share/drying { february }
 import ./account { chairmaker }
 import ./agenda
 import ./bundles { Details, add_bundle, ash, set_pieces }
-import ./chairs { add_chair, add_dry_bundle }
+import ./chairs { add_chair, add_dry_bundle, add_listed_chair }
 import ./claims
 import ./joining { join_chair, ready_stool }
 import ./main { play, race_rounds }
@@ -242,4 +244,175 @@ fn race_winner(ann: TestClient, maker: TestClient, first: Int, round: Int) -> In
   }
 
   winner
+}
+
+// ## Through the page
+
+const tie_button = "Tie into another bundle"
+
+fn pick(tab: BrowserTab, into: Int) {
+  tab.click(tie_button)
+  tab.click(css("[role=option] .tag", text: "No. {into}"))
+}
+
+// Returns the question's words.
+fn ask(tab: BrowserTab, into: Int) -> List<Text> {
+  pick(tab, into)
+  tab.texts(css("dialog :is(h2, p)"))
+}
+
+fn heading(tab: BrowserTab) -> List<Text> { tab.texts(css("h1, hgroup p, .note")) }
+
+test "Ann ties her leftovers into her odd rungs, and is shown those" with test_tabs {
+  play(() => {
+    ann = student("Ann")
+    _ = ann.send(Server.bundles.add(Details {
+      ..ash("Odd rungs", pieces: 2),
+      note: "By the stove",
+    }))
+
+    tab = ann.open_tab("/bundles/{add_rungs(ann, 3, "Leftovers", wood: "ash")}")
+    expect ask(tab, 1) == ["Tie No. 2 into No. 1?", "No. 1 will have 5 pieces. No. 2 goes."]
+    tab.click("Cancel")
+    wait(5s)
+    expect rack(ann) == [(1, 2), (2, 3)]
+
+    pick(tab, 1)
+    tab.click("Tie it in")
+    expect tab.address() == "/bundles/1"
+    for _ in 1..=2 {
+      expect heading(tab) == ["No. 1 Odd rungs", "Ash rungs · 5 pieces · Ann", "By the stove"]
+      for screen in ["Rack", "Today"] {
+        tab.click(screen)
+        expect tab.texts(css(".bundle-name")) == ["No. 1 Odd rungs"]
+      }
+
+      kill()
+      start([])
+      tab.visit("/bundles/1")
+    }
+  })
+}
+
+test "spares make up another stool's count, and the bundle they came from still names them"
+    with test_tabs {
+  play(() => {
+    ann = student("Ann")
+    [first, second] = List.filled_by(2, _ => add_listed_chair(ann, "Stool", rungs_only(12)))
+      else panic("there are two")
+    ann.send(Server.claims.add(first, add_dry_bundle(ann, "Rungs", :rungs, 14)))
+    join_chair(ann, first)
+    ann.send(Server.claims.add(second, add_rungs(ann, 10, "More rungs")))
+    (stool, shown) = (ann.open_tab("/chairs/{second}"), css(".readiness, .cutting-list dd"))
+    expect stool.texts(shown)
+      == ["Held up by No. 3 More rungs. Still needs 2 rungs.", "10 of 12", "Listed as dry"]
+
+    tab = ann.open_tab("/bundles/2")
+    pick(tab, 3)
+    tab.click("Tie it in")
+    expect heading(tab) == ["No. 3 More rungs", "Ash rungs · 12 pieces · Ann · claimed for Stool"]
+    expect becomes_true(5s, () => {
+      stool.texts(shown) == ["Held up by No. 3 More rungs.", "12 of 12", "Listed as dry"]
+    })
+
+    expect heading(ann.open_tab("/bundles/1"))[1]
+      == "Ash rungs · 12 of 14 pieces built in · Ann · built into Stool · 2 spare in No. 2"
+  })
+}
+
+test "a weighed leg is tied in with three green ones, and its weighings go" with test_tabs {
+  play(() => {
+    ann = student("Ann")
+    list = CuttingList { ..rungs_only(12), legs: Line { count: 4, moisture: :green } }
+    chair = add_listed_chair(ann, "Carver", list)
+    for number in [add_dry_bundle(ann, "Rungs", :rungs, 12), add_bundle(ann, "Legs", :legs, 3)] {
+      ann.send(Server.claims.add(chair, number))
+    }
+
+    weigh(ann, add_bundle(ann, "Odd leg", :legs, 1), [900.0], last_day: 25)
+    tab = ann.open_tab("/bundles/3")
+    expect ask(tab, 2)[1] == "No. 2 will have 4 pieces. No. 3 goes, and 1 weighing goes with it."
+    tab.click("Cancel")
+    weigh(ann, 3, [880.0])
+    expect ask(tab, 2)[1] == "No. 2 will have 4 pieces. No. 3 goes, and 2 weighings go with it."
+    tab.click("Tie it in")
+    expect heading(tab) == ["No. 2 Legs", "Ash legs · 4 pieces · Ann · claimed for Carver"]
+    expect tab.is_visible("It hasn't been weighed yet.")
+    expect ann.send(Server.chairs.one(chair)).status is :ready
+  })
+}
+
+test "the bundles that are alike are offered lowest tag first, or the screen says there's none"
+    with test_tabs {
+  play(() => {
+    (ann, bo) = (student("Ann"), student("Bo"))
+    _ = (add_rungs(ann, 990), add_rungs(ann, 10), add_rungs(ann, 1, wood: "Oak"))
+    _ = (add_bundle(ann, "Legs", :legs, 1), add_rungs(ann, 9), add_rungs(bo, 1))
+    join_chair(ann, ready_stool(ann))
+    for _ in 8..=9 { _ = add_bundle(ann, "Slats", :slats) }
+    ann.send(Server.claims.add(add_chair(ann, "Bench"), add_rungs(ann, 1, "Back", wood: " ASH ")))
+
+    tab = each(ann, chairmaker()).open_tab("/bundles/2")
+    none_alike = "There's no bundle to tie it into. It would need the same owner, part and wood."
+    expect not tab.is_visible(none_alike)
+    tab.click(tie_button)
+    expect tab.texts(role(:option)) == [
+      "No. 1 Rungs 990 pieces",
+      "No. 5 Rungs 9 pieces",
+      "No. 10 Back 1 piece · claimed for Bench",
+    ]
+    tab.type("Number or label", "back")
+    expect tab.texts(css("[role=option] .tag")) == ["No. 10"]
+    tab.click("Cancel")
+
+    tab.visit("/bundles/3")
+    expect tab.is_visible(none_alike) and tab.is_disabled(tie_button)
+    for other in [
+      ann.open_tab("/bundles/7"), ann.open_tab("/bundles/10"), bo.open_tab("/bundles/5"),
+    ] {
+      expect not other.is_visible(tie_button) and not other.is_visible(none_alike)
+    }
+  })
+}
+
+test "picking a bundle that can't take the pieces says why, and asks nothing" with test_tabs {
+  play(() => {
+    ann = student("Ann")
+    _ = (add_dry_bundle(ann, "Rungs"), add_rungs(ann, 990))
+    tab = ann.open_tab("/bundles/{add_rungs(ann, 10)}")
+    expect ask(tab, 1) == [] and tab.screen().contains(weighed_already)
+    expect ask(tab, 2) == []
+      and tab.screen().contains("No. 2 would have 1,000 pieces, and a bundle can have up to 999.")
+  })
+}
+
+test "an answer that's out of date is refused, and one whose reply is lost is saved once"
+    with test_tabs {
+  play(() => {
+    (ann, maker) = (student("Ann"), chairmaker())
+    stool = add_chair(ann, "Stool")
+    _ = (add_rungs(ann, 2), add_rungs(ann, 3))
+    ann.send(Server.claims.add(stool, 2))
+    tab = ann.open_tab("/bundles/2")
+    expect not tab.is_visible(tie_button)
+    ann.send(Server.claims.release(stool, 2))
+    expect becomes_true(5s, () => tab.is_visible(tie_button))
+
+    expect ask(tab, 1)[1] == "No. 1 will have 5 pieces. No. 2 goes."
+    set_pieces(maker, 2, 2)
+    if each(false, true) {
+      expect becomes_true(5s, () => tab.screen().contains("Ash rungs · 2 pieces"))
+    }
+
+    tab.click("Tie it in")
+    expect tab.screen().contains("It wasn't tied in, because No. 2's pieces have changed.")
+    expect rack(ann) == [(1, 2), (2, 2)]
+
+    expect ask(tab, 1)[1] == "No. 1 will have 4 pieces. No. 2 goes."
+    tab.set_network(:lost_reply(each(1, 3)))
+    tab.click("Tie it in")
+    wait(1m)
+    expect rack(ann) == [(1, 4)] and tab.address() == "/bundles/1"
+    expect heading(tab) == ["No. 1 Rungs", "Ash rungs · 4 pieces · Ann"]
+  })
 }

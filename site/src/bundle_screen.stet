@@ -5,12 +5,14 @@ import locale
 import router
 import widgets/dialog
 import ../../src/bundles { Bundle, Entry }
+import ../../src/tying
 import ../../src/weighings
 import ../../src/workshop
 import ./bundle_forms { EditBundleDialog }
 import ./bundle_parts { BundleName, Kin, StageBadge }
 import ./charts { Charts }
 import ./layout { Shell }
+import ./tie_button { TieButton }
 import ./weighing_form { WeighingForm }
 import ./weighing_log { WeighingLog }
 import ./wording
@@ -19,6 +21,7 @@ view BundleScreen(number: Int) at "/bundles/{number}" in Shell {
   live bundle = await Server.bundles.one(number)
   live log = await Server.weighings.log(number)
   live today = await Server.workshop.today()
+  live choices = await Server.tying.choices(number)
 
   <title>{wording.bundle_name(@bundle)}</title>
   <header>
@@ -43,6 +46,7 @@ view BundleScreen(number: Int) at "/bundles/{number}" in Shell {
       <WeighingForm bundle={@bundle} today={@today} asks_day={true}/>
     }
   </div>
+  <TieButton bundle={@bundle} choices={@choices}/>
   <Charts bundle={@bundle}/>
   <Figures bundle={@bundle}/>
   <section>
