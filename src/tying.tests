@@ -339,6 +339,10 @@ test "a weighed leg is tied in with three green ones, and its weighings go" with
     expect heading(tab) == ["No. 2 Legs", "Ash legs · 4 pieces · Ann · claimed for Carver"]
     expect tab.is_visible("It hasn't been weighed yet.")
     expect ann.send(Server.chairs.one(chair)).status is :ready
+
+    join_chair(ann, chair)
+    expect becomes_true(5s, () => tab.is_visible("Built in green"))
+    expect tab.is_visible("It was never weighed.")
   })
 }
 

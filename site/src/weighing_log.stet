@@ -64,7 +64,7 @@ pub view WeighingLog(bundle: Bundle, log: List<LogDay>) {
   <data_table.Table
     table={@table}
     label="Weighings"
-    empty="It hasn't been weighed yet."
+    empty={if bundle.is_built { "It was never weighed." } else { "It hasn't been weighed yet." }}
     cards={false}
     class="weighing-log"
   >
