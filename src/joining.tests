@@ -39,6 +39,12 @@ pub fn joining_call(client: TestClient, id: Str) -> calls.ExportCall<List<NewTag
 
 pub fn join_chair(client: TestClient, id: Str) { _ = client.send(joining_call(client, id)) }
 
+// Opens the question before joining, and returns its headings, each followed by its list.
+pub fn question_asked(tab: test_tabs.BrowserTab) -> List<Text> {
+  tab.click("Mark as joined")
+  tab.texts(css("dialog :is(h3, li)"))
+}
+
 test "a chair is joined only when it's ready, and not by another student" {
   play(() => {
     ann = student("Ann")
@@ -149,9 +155,10 @@ test "a student marks a chair as joined, while another can only watch" with test
     (tab, onlooker) = (ann.open_tab(address), student("Bo").open_tab(address))
     expect onlooker.is_visible("Ready to join") and onlooker.count(css("main button")) == 0
 
-    tab.click("Mark as joined")
-    expect tab.texts(css("dialog p"))
-      == ["This builds in No. 1 Rungs for good. It can't be undone. No. 1 Rungs: Log altered."]
+    expect question_asked(tab)
+      == ["Built in", "No. 1 Rungs", "Warnings", "No. 1 Rungs: Log altered."]
+    expect tab.texts(css("dialog :is(h2, p)"))
+      == ["Have you joined Stool?", "What's built in stays in for good. It can't be undone."]
     tab.click("Yes, it's joined")
     expect tab.is_visible("Built in") and tab.count(css("main button")) == 0
     expect becomes_true(5s, () => onlooker.is_visible("Put together on Mar 1, 2027."))
@@ -166,8 +173,9 @@ test "backing out of a joining leaves the chair as it was" with test_tabs {
     stool = ready_stool(ann)
     tab = ann.open_tab("/chairs/{stool}")
     tab.click("Mark as joined")
-    tab.click("Cancel")
+    if each(false, true) { tab.press("escape") } else { tab.click("Cancel") }
     wait(5s)
+    expect tab.count(css("dialog")) == 0
     expect ann.send(Server.chairs.one(stool)).status is :ready
   })
 }

@@ -7,6 +7,7 @@ import ../share/drying { Weighing, Weight }
 import ./account { chairmaker, signed_in }
 import ./bundles { add_bundle }
 import ./chairs { add_chair, add_dry_bundle }
+import ./joining { question_asked }
 import ./main { play }
 import ./people { student }
 import ./claims
@@ -52,12 +53,8 @@ fn chair_shown(client: TestClient, id: Str) -> List<Text> {
   tab.texts(css(".portrait .stage, .claimed .stage")) + tab.texts(css(".claimed .warning"))
 }
 
-const for_good = "This builds in No. 1 Rungs for good. It can't be undone."
-
 fn question_shown(client: TestClient, id: Str) -> List<Text> {
-  tab = client.open_tab("/chairs/{id}")
-  tab.click("Mark as joined")
-  tab.texts(css("dialog p"))
+  question_asked(client.open_tab("/chairs/{id}"))
 }
 
 test "three weights entered at one sitting are marked, and their chair warns but can be joined" {
@@ -129,11 +126,12 @@ test "a mark from before the last three weighings is no warning, but 15 days wit
       expect chair_shown(ann_on(day), stool) == ["Ready to join", "Dry"]
     }
 
-    expect question_shown(signed_in("ann"), stool) == [Text(for_good)]
+    expect question_shown(signed_in("ann"), stool) == ["Built in", "No. 1 Rungs"]
 
     ann = ann_on("2028-01-20")
     expect chair_shown(ann, stool) == ["Ready to join", "Dry", "Last weighed 15 days ago"]
-    expect question_shown(ann, stool) == ["{for_good} No. 1 Rungs: Last weighed 15 days ago."]
+    expect question_shown(ann, stool)
+      == ["Built in", "No. 1 Rungs", "Warnings", "No. 1 Rungs: Last weighed 15 days ago."]
   })
 }
 

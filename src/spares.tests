@@ -1,18 +1,19 @@
 // What a joining builds in, releases and leaves spare. A scene starts on March 1, 2027.
-import calls { Edit }
+import calls { Edit, Seen }
 import tasks
 import test_tabs { css }
-import server/scenarios { TestClient, becomes_true, kill, start, wait }
+import server/scenarios { TestClient, becomes_true, kill, move_clock, start, wait }
 import ../share/cutting { CuttingList, Line, rungs_only }
 import ./account { chairmaker }
 import ./agenda
 import ./bundles { add_bundle, ash, remove_bundle, set_pieces }
 import ./chairs { add_dry_bundle, add_listed_chair }
 import ./claims
-import ./joining { join_chair, joining_call }
+import ./joining { join_chair, joining_call, question_asked }
 import ./main { play, race_rounds }
 import ./people { student }
 import ./weighings { erase_all, weigh }
+import ./workshop
 
 with scenarios
 
@@ -197,22 +198,38 @@ fn one_wins(ann: TestClient, maker: TestClient, stool: Str, rungs: Int, round: I
 
 // ## Through the page
 
-// The question's words, up to its warnings.
-fn question_asked(tab: test_tabs.BrowserTab) -> Text {
-  tab.click("Mark as joined")
-  Text(tab.texts(css("dialog p"))[0].cut_text(" No. 1 Rungs: Log altered.").0)
+// The question's lists, up to its warnings.
+fn lists_asked(tab: test_tabs.BrowserTab) -> List<Text> {
+  var lists = question_asked(tab)
+  lists.truncate(lists.find("Warnings") else lists.size)
+  lists
+}
+
+// Opens the screen of Ann's stool, whose bundles of 8, 10 and 6 rungs were each weighed on time.
+fn stool_with_no_warnings() -> test_tabs.BrowserTab {
+  ann = student("Ann")
+  numbers = [8, 10, 6].map(pieces => add_bundle(ann, "Rungs", :rungs, pieces))
+  for _ in 1..=3 {
+    move_clock(24h)
+    today = ann.send(Server.workshop.today())
+    for number in numbers {
+      ann.send(Server.weighings.add(number, today, 700.0, Seen.of(today)))
+    }
+  }
+
+  ann.open_tab("/chairs/{stool_with(ann, numbers.reversed())}")
 }
 
 test "the question says what's built in, released and spare, and the answer gives the new tag"
     with test_tabs {
   play(() => {
-    ann = student("Ann")
-    _ = (dry_rungs(ann, 8), dry_rungs(ann, 10), dry_rungs(ann, 6))
-    tab = ann.open_tab("/chairs/{stool_with(ann, [3, 2, 1])}")
+    tab = stool_with_no_warnings()
     expect tab.is_visible("24 of 12")
-    expect question_asked(tab)
-      == "This builds in No. 1 Rungs and 4 of the 10 pieces of No. 2 Rungs for good. It can't be undone."
-        + " No. 3 Rungs will be released. 6 rungs from No. 2 will be spare."
+    expect question_asked(tab) == [
+      "Built in", "No. 1 Rungs", "4 of the 10 pieces of No. 2 Rungs",
+      "Released", "No. 3 Rungs",
+      "Spare", "6 rungs from No. 2",
+    ]
 
     tab.set_network(each(:ok, :lost_reply(1)))
     tab.click("Yes, it's joined")
@@ -245,7 +262,7 @@ test "each of several spares is named before the joining, and numbered after it"
     }
 
     tab = ann.open_tab("/chairs/{chair}")
-    expect question_asked(tab).ends_with(" 12 rungs from No. 1 and 1 leg from No. 2 will be spare.")
+    expect lists_asked(tab)[3..] == ["Spare", "12 rungs from No. 1", "1 leg from No. 2"]
     tab.click("Yes, it's joined")
     expect tab.is_visible(
       "Write No. 3 on a new tag for the 12 rungs from No. 1. Write No. 4 on a new tag for the 1 leg from No. 2."
@@ -259,7 +276,7 @@ test "an answer to a question that's out of date is refused, even if the screen 
     (ann, maker) = (student("Ann"), chairmaker())
     tab = ann.open_tab("/chairs/{stool_with(ann, [dry_rungs(ann, 14)])}")
     expect set_pieces(ann, 1, 15) fails e and e.field == "pieces"
-    expect question_asked(tab).ends_with(" 2 rungs from No. 1 will be spare.")
+    expect lists_asked(tab)[2..] == ["Spare", "2 rungs from No. 1"]
     set_pieces(maker, 1, 15)
     if each(false, true) {
       expect becomes_true(5s, () => tab.screen().contains("15 of 12"))
@@ -268,7 +285,7 @@ test "an answer to a question that's out of date is refused, even if the screen 
     tab.click("Yes, it's joined")
     expect tab.screen().contains("It wasn't joined, because")
       and rack(ann) == ["1: Ann's 15 rungs, dry, claimed"]
-    expect question_asked(tab).ends_with(" 3 rungs from No. 1 will be spare.")
+    expect lists_asked(tab)[2..] == ["Spare", "3 rungs from No. 1"]
     tab.click("Cancel")
 
     set_pieces(ann, 1, 11)
@@ -287,5 +304,18 @@ test "a student is told why they can't join a chair with someone else's spares" 
     tab.click("Yes, it's joined")
     expect tab.is_visible("Ready to join")
       and tab.screen().contains("Joining it would divide No. 1, which isn't your bundle.")
+  })
+}
+
+test "the notice comes even if they've left the chair's screen before the reply" with test_tabs {
+  play(() => {
+    ann = student("Ann")
+    tab = ann.open_tab("/chairs/{stool_with(ann, [dry_rungs(ann, 14)])}")
+    tab.click("Mark as joined")
+    tab.set_network(:late_request(5s))
+    tab.click("Yes, it's joined")
+    tab.click("Rack")
+    wait(1m)
+    expect tab.is_visible("Write No. 2 on a new tag for the 2 rungs from No. 1.")
   })
 }

@@ -1,7 +1,6 @@
 // The button that records a joining, and the question that it asks first.
 import calls { Seen }
 import icons { Icon }
-import locale
 import widgets/dialog
 import widgets/toasts
 import ../../share/allotting { Lot, Share }
@@ -23,55 +22,112 @@ fn proposal_for(chair: Chair) -> Proposal {
   }
 }
 
-fn joining_detail(chair: Chair, shares: [Share], warnings: [Warnings]) -> Text {
-  var built = List<Text>(), released = List<Text>(), spare = List<Text>(), doubts = List<Text>()
-  for i, share in shares {
-    name = wording.bundle_name(chair.bundles[i])
-    if share.is_whole() {
-      built.push(name)
-    } else if share.is_released() {
-      released.push(name)
-    } else {
-      built.push("{share.used} of the {share.lot.pieces} pieces of {name}")
-      spare.push(left_over(share))
-    }
-
-    its = wording.warnings(chair.bundles[i], warnings)
-    if not its.is_empty() { doubts.push("{name}: {its.join(". ")}.") }
-  }
-
-  var lines: List<Text> = ["This builds in {locale.list(built)} for good. It can't be undone."]
-  if not released.is_empty() { lines.push("{locale.list(released)} will be released.") }
-  if not spare.is_empty() { lines.push("{locale.list(spare)} will be spare.") }
-  (lines + doubts).join("\n\n")
-}
-
-fn left_over(share: Share) -> Text {
-  "{share.lot.part.counted(share.left_over())} from No. {share.lot.number}"
-}
+// The chair and its warnings when the question was asked. It doesn't follow later changes.
+data Question { chair: Chair, warnings: List<Warnings> }
 
 pub view JoinButton(chair: Chair, warnings: List<Warnings>) {
-  fn join() {
-    asked = proposal_for(chair)
-    if not await dialog.confirm(
-      "Have you joined {chair.details.name}?",
-      joining_detail(chair, asked.shares, warnings),
-      accept: "Yes, it's joined",
-    ) {
-      return
-    }
+  var question: Question? = none
+
+  action join(asked: Proposal) {
+    skip if running
+
+    @question = none
 
     // allow(unchecked-edit): This is what the question said, even if the chair has been drawn again.
     tags = await Server.joining.join(Seen.of(asked))
     if not tags.is_empty() {
-      orders = tags.map(it => "Write No. {it.number} on a new tag for the {left_over(it.share)}.")
+      orders = tags.map(it => {
+        "Write No. {it.number} on a new tag for the {left_over(it.share)} from No. {it.share.lot.number}."
+      })
+
       toasts.show(orders.join(" "), kind: :success, duration: 0s)
     }
   }
 
   if chair.may_change and chair.status is :ready {
-    <button class="primary" on.click={await join()}>
+    <button
+      class="primary"
+      disabled={join.running}
+      on.click={@question = Question { chair, warnings }}
+    >
       <Icon name={icons.hammer}/>"Mark as joined"
     </button>
+  }
+  if @question is some(question) {
+    <JoinDialog question={question} on.accept={join(value)} on.close={@question = none}/>
+  }
+}
+
+fn left_over(share: Share) -> Text { share.lot.part.counted(share.left_over()) }
+
+// An item in one of the question's lists: a bundle's tag, with the words on either side of it.
+data Item { before: Text = "", key number: Int, after: Text = "" }
+
+data Lists {
+  built: List<Item> = [],
+  released: List<Item> = [],
+  spare: List<Item> = [],
+  doubts: List<Item> = [],
+}
+
+fn lists_for(question: Question, shares: [Share]) -> Lists {
+  var lists = Lists {}
+  for i, share in shares {
+    bundle = question.chair.bundles[i]
+    named = Item { number: bundle.number, after: " {bundle.details.label}" }
+    if share.is_whole() {
+      lists.built.push(named)
+    } else if share.is_released() {
+      lists.released.push(named)
+    } else {
+      lists.built.push(Item {
+        ..named,
+        before: "{share.used} of the {share.lot.pieces} pieces of ",
+      })
+
+      lists.spare.push(Item { before: "{left_over(share)} from ", number: bundle.number })
+    }
+
+    its = wording.warnings(bundle, question.warnings)
+    if not its.is_empty() {
+      lists.doubts.push(Item { ..named, after: "{named.after}: {its.join(". ")}." })
+    }
+  }
+
+  lists
+}
+
+view JoinDialog(question: Question, on.accept: Proposal, on.close) {
+  live proposal = proposal_for(question.chair)
+  live lists = lists_for(question, @proposal.shares)
+  title = "Have you joined {question.chair.details.name}?"
+
+  <dialog.AlertDialog aria-label={title} class="joining" on.close={on.close()}>
+    // With the focus on a button, a long question would open at its end.
+    <h2 tabindex="-1" autofocus>{title}</h2>
+    <p>"What's built in stays in for good. It can't be undone."</p>
+    <ItemList title="Built in" items={@lists.built}/>
+    <ItemList title="Released" items={@lists.released}/>
+    <ItemList title="Spare" items={@lists.spare}/>
+    <ItemList title="Warnings" items={@lists.doubts} class="doubts"/>
+    <footer>
+      <button type="button" on.click={on.close()}>"Cancel"</button>
+      <button type="button" class="primary" on.click={on.accept(@proposal)}>
+        "Yes, it's joined"
+      </button>
+    </footer>
+  </dialog.AlertDialog>
+}
+
+view ItemList(title: Str, items: List<Item>, ...section) {
+  if not items.is_empty() {
+    <section ...>
+      <h3>{title}</h3>
+      <ul>
+        for item in items {
+          <li>{item.before} <span class="tag">"No. {item.number}"</span> {item.after}</li>
+        }
+      </ul>
+    </section>
   }
 }
