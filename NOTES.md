@@ -73,7 +73,7 @@ Chairs:
   - A bundle that gives no pieces is released, and is otherwise unchanged.
   - One that gives only some is built in, keeps its log, and says "4 of 10 pieces built in". The rest become an unclaimed bundle with the next number and the same label, part and wood, and with no note or weighings.
   - Each of those two names the other for good, even if the spares are removed. Several are numbered in the order of the tags that they came from.
-- The question before joining has short lists under "Built in", "Released", "Spare" and "Warnings", leaving out any that's empty. The joining is refused if, since it was asked, the chair's name or list has changed, or which bundles it has, or the part or pieces of one. Afterward a notice says which numbers to write on the spares' tags, until it's dismissed. It doesn't cover a form's buttons.
+- The question before joining has short lists under "Built in", "Released", "Spare" and "Warnings", leaving out any that's empty. The joining is refused if, since it was asked, the chair's name or list has changed, or which bundles it has, or the part or pieces of one. Afterward a notice above each screen says which numbers to write on the spares' tags, until it's dismissed. It covers nothing.
 - A student whose joining is refused for someone else's bundle, or for the limit of 1,000, is told why, and the chairmaker can join that chair. A refused joining changes nothing.
 - A student who tries to raise the pieces of a bundle that has had a weighing is told beside the field that only the chairmaker can. They can still lower them, but can't then put them back.
 - Whoever can change an unclaimed bundle can tie it into another with the same owner, part and wood, which may be claimed but not built in. Those are offered lowest tag first, and the screen says if there's none. Woods are compared without their capitals, or spaces at either end.

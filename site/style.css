@@ -20,6 +20,9 @@
 h1, hgroup { overflow-wrap: anywhere }
 dialog p { white-space: pre-line }
 
+.tag-notices { --gap: 0.5rem; margin-bottom: 1.25rem; outline: 0; scroll-margin-top: 5rem }
+.tag-notices .alert { display: flex; align-items: center; justify-content: space-between; gap: 0.75rem }
+
 .refusal { padding: 9vh 1rem; text-align: center }
 .porch { padding-top: 9vh }
 .sign-in > svg { place-self: center }

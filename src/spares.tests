@@ -319,3 +319,54 @@ test "the notice comes even if they've left the chair's screen before the reply"
     expect tab.is_visible("Write No. 2 on a new tag for the 2 rungs from No. 1.")
   })
 }
+
+test "on a phone, the notice covers no buttons, and stays until it's dismissed" with test_tabs {
+  play(() => {
+    tab = stool_with_no_warnings()
+    tab.resize(390, 800)
+    tab.click("Mark as joined")
+    tab.click("Yes, it's joined")
+    words = "Write No. 4 on a new tag for the 6 rungs from No. 2."
+    expect tab.is_visible(words) and not covers(tab, ".shell > header a")
+
+    tab.click("Chairs")
+    tab.click("Start a chair")
+    expect tab.count(css("dialog button")) == 2 and not covers(tab, "dialog button")
+    tab.click("Cancel")
+    expect tab.is_visible(words)
+    tab.click("Today")
+    expect tab.count(css("form button")) == 1 and not covers(tab, "form button")
+    tab.click("Dismiss")
+    expect not tab.is_visible(words)
+  })
+}
+
+fn covers(tab: test_tabs.BrowserTab, selector: Str) -> Bool {
+  notice = tab.bounding_box(css(".tag-notices"))
+  tab.bounding_boxes(css(selector)).any(it => it.overlaps(notice))
+}
+
+test "a notice is brought into sight, and doesn't replace an earlier one" with test_tabs {
+  play(() => {
+    ann = student("Ann")
+    for name in ["Stool", "Bench"] {
+      chair = add_listed_chair(ann, name, rungs_only(12))
+      ann.send(Server.claims.add(chair, dry_rungs(ann, 14)))
+    }
+
+    tab = ann.open_tab("/")
+    tab.resize(390, 400)
+    for name in ["Stool", "Bench"] {
+      tab.click("Chairs")
+      tab.click(name)
+      tab.click("Mark as joined")
+      tab.click("Yes, it's joined")
+      expect 0.0 < tab.bounding_box(css(".tag-notices")).y < 200.0
+        and not covers(tab, ".shell > header a")
+    }
+
+    second = "Write No. 4 on a new tag for the 2 rungs from No. 2."
+    tab.click(css(".tag-notices > :first-child button"))
+    expect tab.texts(css(".tag-notices span")) == [Text(second)]
+  })
+}

@@ -2,10 +2,10 @@
 import calls { Seen }
 import icons { Icon }
 import widgets/dialog
-import widgets/toasts
 import ../../share/allotting { Lot, Share }
 import ../../src/chairs { Chair }
 import ../../src/joining { Proposal, Warnings }
+import ./notices
 import ./wording
 
 fn proposal_for(chair: Chair) -> Proposal {
@@ -40,7 +40,7 @@ pub view JoinButton(chair: Chair, warnings: List<Warnings>) {
         "Write No. {it.number} on a new tag for the {left_over(it.share)} from No. {it.share.lot.number}."
       })
 
-      toasts.show(orders.join(" "), kind: :success, duration: 0s)
+      notices.show(orders.join(" "))
     }
   }
 

@@ -7,6 +7,7 @@ import widgets/menus
 import widgets/toasts
 import widgets/tooltips
 import ../../src/account
+import ./notices { Notices }
 import ./sign_in { SignInAgain }
 
 // Goes around every screen, including those for visitors.
@@ -46,7 +47,7 @@ pub view Shell(children: view()) in Layout {
       </nav>
       <div class="row"><AccountMenu name={@me.name}/></div>
     </header>
-    <main class="flow">children()</main>
+    <main class="flow"><Notices/> children()</main>
   </div>
 }
 
