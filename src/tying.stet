@@ -4,19 +4,40 @@ import server/backend { User }
 import ../share/drying { Weighing }
 import ../share/parts { Part }
 import ./access
-import ./state { Bundle, Pieces, State, is_same_name }
+import ./roles { Role }
+import ./state { BundleDetails, Bundle, Pieces, State, is_same_name }
 
 // A bundle that another could be tied into. `chair` is the name of the one that it's claimed for.
 pub data Choice { number: Int, label: Text, pieces: Pieces, chair: Text? }
 
 // Lowest tag first. There are none unless the user can change this bundle, and no chair has it.
 export query choices(user: User, db: State, number: Int) -> List<Choice> {
+  claim succeeds and every into: Int {
+    (any it in result { it.number == into }) == is_offered(db, user, number, into)
+  }
+
+  claim succeeds and every j in 0..result.size {
+    every i in 0..j { result[i].number < result[j].number }
+  }
+
   emptied = access.bundle_to_change(db, user, number) catch _ { return [] }
   if db.chair_of(emptied) is not none { return [] }
   owned = db.bundles.all_with_key(it => it.owner, emptied.owner_id).to_list()
   alike = owned.filter(((other, saved)) => {
     other != number and difference(emptied, saved) is none and not db.is_built(saved)
   })
+
+  prove every into: Int {
+    if db.bundles.row(into) is some(saved) and saved.owner_id == emptied.owner_id {
+      any it in owned { it.0 == into and it.1 == saved }
+    }
+  }
+
+  prove every into: Int {
+    if is_offered(db, user, number, into) {
+      any it in alike { it.0 == into }
+    }
+  }
 
   alike.map(((other, saved)) => Choice {
     number: other,
@@ -50,6 +71,11 @@ fn tying_of(number: Int, emptied: Bundle, into: Int, kept: Bundle) -> Tying {
 
 // A page asks this before its question, so that nobody agrees to what can only be refused.
 export query propose(user: User, db: State, number: Int, into: Int) -> Tying {
+  claim succeeds == may_tie(db, user, number, into)
+  claim if succeeds {
+    (result.emptied.number, result.kept.number) == (number, into) and result.is_true_to(db)
+  }
+
   emptied = access.bundle_to_change(db, user, number)
   kept = access.bundle_to_change(db, user, into)
   _ = checked_total(user, db, number, emptied, into, kept)
@@ -57,6 +83,26 @@ export query propose(user: User, db: State, number: Int, into: Int) -> Tying {
 }
 
 export mutation tie(user: User, edit db: State, seen: Seen<Tying>) {
+  spec asked = seen.value
+  claim succeeds
+    == (may_tie(old db, user, asked.emptied.number, asked.kept.number) and asked.is_true_to(old db))
+  claim if succeeds {
+    has_tied(old db, db, asked.emptied.number, asked.kept.number)
+  }
+
+  claim if fails { identical(db, old db) }
+
+  // Everyone has as many pieces of each part as they had.
+  claim every owner_id: Text {
+    every part: Part {
+      db.bundles.sum_change(old db.bundles, it => if it.owner_id == owner_id {
+        it.pieces_of(part)
+      } else {
+        0
+      }) == 0
+    }
+  }
+
   (number, into) = (seen.value.emptied.number, seen.value.kept.number)
   emptied = access.bundle_to_change(db, user, number)
   var kept = access.bundle_to_change(db, user, into)
@@ -114,4 +160,58 @@ fn what_changed(seen: Tying, current: Tying) -> Text {
   }
 
   "No. {current.emptied.number}'s weighings have changed"
+}
+
+// ## The rules of a tying, for claims
+
+// Whether the user can change both, the first is unclaimed, and they have one owner, part and wood.
+spec fn is_offered(db: State, user: User, number: Int, into: Int) -> Bool {
+  emptied = db.bundles.row(number) else return false
+  kept = db.bundles.row(into) else return false
+  number != into
+    and access.is_open_bundle(db, user, number)
+    and access.is_open_bundle(db, user, into)
+    and db.chair_of(emptied) is none
+    and (emptied.owner_id, emptied.details.part) == (kept.owner_id, kept.details.part)
+    and is_same_name(emptied.details.wood, kept.details.wood)
+}
+
+spec fn may_tie(db: State, user: User, number: Int, into: Int) -> Bool {
+  emptied = db.bundles.row(number) else return false
+  kept = db.bundles.row(into) else return false
+  is_offered(db, user, number, into)
+    and emptied.details.pieces + kept.details.pieces <= 999
+    and (user.role >= Role.chairmaker.rank() or kept.first_entries.size == 0)
+}
+
+spec fn Contents.is_true_to(self, db: State) -> Bool {
+  details = db.bundles.row(@number)?.details else return false
+  @part == details.part and @wood == details.wood and @pieces == details.pieces
+}
+
+spec fn Tying.is_true_to(self, db: State) -> Bool {
+  @emptied.is_true_to(db)
+    and @kept.is_true_to(db)
+    and db.bundles.row(@emptied.number) is some(saved)
+    and @weighings == saved.weighings
+}
+
+// Whether one is gone, the other has gained its pieces, and nothing else in the workshop has
+// changed.
+spec fn has_tied(before: State, after: State, number: Int, into: Int) -> Bool {
+  emptied = before.bundles.row(number) else return false
+  was = before.bundles.row(into) else return false
+  now = after.bundles.row(into) else return false
+  after.bundles.row(number) is none
+    and now.details.pieces == was.details.pieces + emptied.details.pieces
+    and identical(now, Bundle {
+      ..was,
+      details: BundleDetails { ..was.details, pieces: now.details.pieces },
+    })
+    and identical(after, State { ..before, bundles: after.bundles })
+    and every other: Int {
+      other == number
+        or other == into
+        or identical(after.bundles.row(other), before.bundles.row(other))
+    }
 }
