@@ -1,6 +1,6 @@
 # Dry Enough to Join
 
-A drying log for a woodland chairmaker and her students. They label bundles of green wood parts and weigh them every few days. The app lists what needs weighing today, charts each bundle, and calls it dry once its weight has settled. Each chair has a cutting list, which counts its pieces and says which parts go in green. The app shows whether the chair can be assembled, or names the bundle that's holding it up and the pieces that it lacks. Joining takes just what the list asks for, and makes a new bundle of any spares. A weight that was entered late, changed or erased is marked in its log, and its chair warns of that. NOTES.md has the rules.
+A drying log for a woodland chairmaker and her students. They label bundles of green wood parts and weigh them every few days. The app lists what needs weighing today, charts each bundle, and calls it dry once its weight has settled. Each chair has a cutting list, which counts its pieces and says which parts go in green. The app shows whether the chair can be assembled, or names the bundle that's holding it up and the pieces that it lacks. Joining takes just what the list asks for, and makes a new bundle of any spares. Odd pieces can be tied in with another bundle. A weight that was entered late, changed or erased is marked in its log, and its chair warns of that. NOTES.md has the rules.
 
 ## Starting it
 It needs Node 22.15 or later.
@@ -9,7 +9,7 @@ It needs Node 22.15 or later.
 
 Open http://127.0.0.1:8081, and sign in with those as the chairmaker. Choose the tolerance and your time zone under Settings, and invite students under People. Until mail is set up, `stet run` prints each invitation's link, and so does a built server that's given SMTP=log. The server also starts with no settings at all, but then has no account to sign in to.
 
-`stet prove` and `stet test --scripts` check it, and two tests need Chromium. Run `stet accept` after changing a saved type.
+`stet prove` and `stet test --scripts` check it, and four tests need Chromium. Run `stet accept` after changing a saved type.
 
 ## What's proved
 The proofs take on trust Stet's store, and its word on who is signed in. They say nothing about a call that panics, which saves nothing.
@@ -34,6 +34,9 @@ For the things that people can do now:
 - Entering, correcting or erasing a weighing changes that one day of that one bundle, and nothing else.
 - Editing a bundle or a chair, claiming and releasing each change just their own part of one bundle or chair. Adding or removing a bundle or a chair touches no other of its kind, and removing a chair releases just its own bundles, and changes nothing else about them.
 - A joining takes each count from the lowest tags first, and other claimed bundles whole. It releases a bundle that gives nothing, divides one that gives only some, and changes nothing else about those, and no other bundle or chair. Spares get the next numbers, in the order of their tags, and the reply gives those numbers.
+- A tying removes one bundle and adds all of its pieces to another, so everyone has as many pieces of each part as they had. Nothing else changes, in that bundle or in the workshop, and a refused tying changes nothing.
+- A tying is accepted exactly when NOTES.md allows it, and it's sent with both bundles' present part, wood and pieces, and the emptied one's weighings. The server gives the page those for its question just when the tying is allowed. That the page sends them back, and which reason a refusal gives, are only tested.
+- The bundles that are offered for a tying are just those that NOTES.md says, lowest tag first. The label, pieces and chair that are shown with each are only tested.
 - A bundle or a chair that's added or edited, and a weight that's entered or corrected, is saved as it was sent.
 - A name is accepted exactly when it's free or unchanged, and isn't "Chairmaker" for a student. That renaming and inviting pass the right role to that check is only tested.
 - A weight that a screen sends as today's is never saved under another day.
@@ -50,9 +53,10 @@ For the verdicts, as the server sends them to a screen:
 
 Where they stop:
 - A weighing's day and weight are what someone entered. Nothing shows that the wood was on the scale then, so a made-up weight that's entered on its own day gets no mark. Nor does anything that was done before first entries were kept.
-- Names are the same if Stet's `unicode.name_key` says so, and that it ignores capitals and spaces at either end is only tested. Letters that only look alike count as different, such as a Latin and a Cyrillic "o". So do names that differ by an invisible character, or by the spaces inside them.
+- Names, and woods in a tying, are the same if Stet's `unicode.name_key` says so, and that it ignores capitals and spaces at either end is only tested. Letters that only look alike count as different, such as a Latin and a Cyrillic "o". So do names that differ by an invisible character, or by the spaces inside them.
 - A student who joins their own chair also builds in, and so locks, any bundle of someone else's that the chairmaker has claimed for it, if the list takes all of it. They can change the list first, so that it takes more, or takes that part green.
 - A bundle's pieces are what someone entered. Until its first weighing its owner can raise them, and that includes spares. A weighing that was erased before first entries were kept left no trace, so it doesn't count.
+- The chairmaker can tie wet pieces into a dry bundle, as she can raise its pieces. It keeps its log, so it's still called dry, and can be built in.
 - "Today" is whatever `Settings.day_at` says. Working it out from the time zone is only tested.
 - They cover this build's changes. Rows from a backup or another release are checked when it starts, and only for three things: each claim's chair exists, built bundles are dry or of a green part, and no tag is past the counter. The proof of Today's lists relies on those. If such data names a time zone that this build doesn't know, whatever needs today's date fails until the chairmaker chooses another under Settings.
 - They end at the server's reply, so they don't cover what the page draws from it.
@@ -71,15 +75,15 @@ Where they stop:
 - That an invitation's sender is recorded, that the right invitations are withdrawn, and that their links then fail.
 - That a log is in order with each day once, and that data from before senders, first entries or cutting lists were kept opens as it should.
 - Screens that are behind, lost replies, crashes and restarts.
-- Races. The store makes changes one at a time, so the proofs above hold in any order, and seven scenes test that it does. Most try under 20 orders of the server's tasks, which the gate calls "partly tested", so some of those runs repeat the race 40 times. `stet test --for 5m` tries more.
-- The page, with its figures, lists and charts, the question before joining, and the words for what a chair lacks or why a joining is refused.
+- Races. The store makes changes one at a time, so the proofs above hold in any order, and eight scenes test that it does. Most try under 20 orders of the server's tasks, which the gate calls "partly tested", so some of those runs repeat the race 40 times. `stet test --for 5m` tries more.
+- The page, with its figures, lists and charts, the questions before joining and tying, and the words for what a chair lacks or why a joining is refused.
 
 src/routes.tests has three people take random actions, and compares the server's answers with those of a plain model, in src/model.tests. src/people.tests does the same for invitations.
 
 ## Reading the code
-Start with share/drying.stet and src/readiness.stet, which judge bundles and chairs, and src/logbook.stet, which marks a log. share/cutting.stet has the cutting list, share/allotting.stet works out what a joining takes, and src/dividing.stet takes it. src/state.stet has the saved data and its rules, which src/rules.stet spells out, and src/access.stet says who may do what. The other files in src/ export what the screens in site/src/ call. No table is private, since everyone who can sign in may see every row.
+Start with share/drying.stet and src/readiness.stet, which judge bundles and chairs, and src/logbook.stet, which marks a log. share/cutting.stet has the cutting list, share/allotting.stet works out what a joining takes, and src/dividing.stet takes it. src/tying.stet ties one bundle into another. src/state.stet has the saved data and its rules, which src/rules.stet spells out, and src/access.stet says who may do what. The other files in src/ export what the screens in site/src/ call. No table is private, since everyone who can sign in may see every row.
 
-The page uses Stet's look, icons, data tables, dialogs, menus, toasts, tooltips and combobox. The charts and the sketches of chairs are plain SVG, since Stet has no part for those. It leaves out tabs, because a bundle's two charts are best read side by side, and relative_time, because weighings have a day and no time. Wood is a plain field with the browser's suggestions, since any word will do there.
+The page uses Stet's look, icons, data tables, dialogs, menus, toasts, tooltips and combobox. The charts and the sketches of chairs are plain SVG, since Stet has no part for those. It leaves out tabs, because a bundle's two charts are best read side by side, and relative_time, because weighings have a day and no time. The notice about spares' tags is part of the page and not a toast, since a toast that stays floats over forms and a phone's links. The question before joining has a dialog of its own, since `dialog.confirm` can't show lists. Wood is a plain field with the browser's suggestions, since any word will do there.
 
 ## Putting it online
 Stet's pages are experimental.
