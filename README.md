@@ -17,49 +17,51 @@ The proofs take on trust Stet's store, and its word on who is signed in. They sa
 For every change to the saved data, including any that's added later:
 - A student changes only their own bundles and chairs, and claims bundles only for their own chairs. Neither a bundle nor a chair ever gets a new owner.
 - Only the chairmaker changes the settings, or sets someone else's name.
-- Nobody is given a name that another account has, unless an account that has no name yet calls itself "Chairmaker", as one that's added from the server's settings does.
+- Nobody is given a name that another account has. The one exception is a new account that starts as "Chairmaker", as one from the server's settings does.
 - No student raises the pieces of a bundle that has had a weighing, even an erased one.
-- No student adds to their bundles or their chairs past 1,000, by a joining or otherwise. Counting them, by an index of owners, is only tested.
+- No student takes themselves past 1,000 bundles or 1,000 chairs, even with spares. Counting them is only tested.
 - A tag's number is never used again.
 - No weighing is entered for a day after today.
-- A day's first entry records today and the weight that's entered with it, and is never changed or removed while its bundle exists.
-- A claimed bundle's chair exists, and the bundle is released before it's moved or removed.
+- The weight that's first entered for a day is kept, with the date when that was done. That record never changes, and goes only if its bundle is removed or tied into another.
+- A claimed bundle's chair exists. The bundle has to be released before it's claimed for another chair or removed.
 - A joined chair has pieces for every line of its list, and a line with a count gets exactly that many.
-- A joining records today and the tolerance in force. A built bundle is dry under that tolerance unless its part is green on the chair's list, and rungs never are.
+- A joining records today and the tolerance in force. A built bundle is dry under that tolerance unless its part is green on the chair's list. Rungs can't be listed as green.
 - A joining leaves the workshop with as many pieces of each part as it had.
 - Spares are just the rest of a bundle that's being built in, with its owner, label, part and wood, and no note, weighings or chair. Each of the two names the other for good.
 - A joined chair and its bundles never change, so a bundle built into one chair can't be claimed for another.
 
 For the things that people can do now:
 - Entering, correcting or erasing a weighing changes that one day of that one bundle, and nothing else.
-- Editing a bundle or a chair, claiming and releasing each change just their own part of one bundle or chair. Adding or removing a bundle or a chair touches no other of its kind, and removing a chair releases just its own bundles, and changes nothing else about them.
-- A joining takes each count from the lowest tags first, and other claimed bundles whole. It releases a bundle that gives nothing, divides one that gives only some, and changes nothing else about those, and no other bundle or chair. Spares get the next numbers, in the order of their tags, and the reply gives those numbers.
+- An edit changes just what's on its form, for one bundle or chair. Claiming or releasing a bundle changes just which chair it's for.
+- Adding or removing a bundle changes no other bundle, and adding or removing a chair changes no other chair. Removing a chair releases its bundles, and changes nothing else about any bundle.
+- A joining fills each line that has a count from the lowest tags first. It releases a bundle that gives no pieces, and divides one that gives only some. The chair's other bundles are built in whole, and no other bundle or chair changes.
+- Spares get the next numbers, in the order of the tags that they came from, and the page is told those numbers.
 - A tying removes one bundle and adds all of its pieces to another, so everyone has as many pieces of each part as they had. Nothing else changes, in that bundle or in the workshop, and a refused tying changes nothing.
-- A tying is accepted exactly when NOTES.md allows it, and it's sent with both bundles' present part, wood and pieces, and the emptied one's weighings. The server gives the page those for its question just when the tying is allowed. That the page sends them back, and which reason a refusal gives, are only tested.
+- A tying is accepted exactly when NOTES.md allows it and its question is still true. That means that both bundles have the part, wood and pieces that they had, and the emptied one has the same weighings.
 - The bundles that are offered for a tying are just those that NOTES.md says, lowest tag first. The label, pieces and chair that are shown with each are only tested.
 - A bundle or a chair that's added or edited, and a weight that's entered or corrected, is saved as it was sent.
 - A name is accepted exactly when it's free or unchanged, and isn't "Chairmaker" for a student. That renaming and inviting pass the right role to that check is only tested.
-- A weight that a screen sends as today's is never saved under another day.
-- A new bundle, chair or weighing, a claim, a release or a joining is accepted whenever NOTES.md allows it, and otherwise refused. A joining also has to be sent with the chair's present name and list, and with exactly what it would now take from each bundle. That the page sends what its question said is only tested.
+- A weighing is refused from a screen that has the wrong day for today.
+- A new bundle, chair or weighing, a claim, a release or a joining is accepted exactly when NOTES.md allows it. A joining's question also has to be still true about the chair's name and list, and what's taken from each bundle. Its warnings may be out of date.
 
 For the verdicts, as the server sends them to a screen:
-- A bundle is called dry exactly when it has at least three saved weighings, and the last three are no further apart than the tolerance. Those three are on different days. The tolerance is the chairmaker's, or the one that a built bundle keeps. The other stages are proved too.
+- A bundle is called dry exactly when it has at least three saved weighings, and the last three are no further apart than the tolerance. Those three are on different days. The tolerance is the chairmaker's, or the one that a built bundle keeps. The stages before that, "Not weighed", "Drying" and "Nearly dry", are proved too.
 - A bundle's log has every day that was ever weighed, each with its present weight and exactly the marks that NOTES.md gives.
 - A chair that isn't joined has exactly the warnings that NOTES.md gives, for each dry bundle whose part isn't green, and no others.
 - Every bundle and chair is listed once, and a chair with all of its bundles.
-- A chair that isn't joined is called ready exactly when it has enough pieces for every line, and all its bundles are dry but those of a green part. If any other is wet, the one furthest from dry is named as the holdup. Each line comes with the pieces that are claimed for it, and the parts that are short are named.
+- A chair that isn't joined is called ready exactly when it has enough pieces for every line, and all its bundles are dry but those of a green part. Of the bundles that still have to dry, the one furthest from dry is named as holding it up. Each line comes with the pieces that are claimed for it, and the parts that are short are named.
 - A bundle is said to be of a green part exactly when its chair's list says so.
 - Each of Today's four lists has all the bundles that belong on it and no others, and those that are due or coming up are in order, the most overdue first. A wet bundle is always on one of its owner's lists, unless it's of a green part.
 
 Where they stop:
-- A weighing's day and weight are what someone entered. Nothing shows that the wood was on the scale then, so a made-up weight that's entered on its own day gets no mark. Nor does anything that was done before first entries were kept.
-- Names, and woods in a tying, are the same if Stet's `unicode.name_key` says so, and that it ignores capitals and spaces at either end is only tested. Letters that only look alike count as different, such as a Latin and a Cyrillic "o". So do names that differ by an invisible character, or by the spaces inside them.
+- A weighing's day and weight are what someone entered. Nothing shows that the wood was on the scale then, so a made-up weight gets no mark if it's entered on its own day. Nor does yesterday's weight that's saved as today's, or anything that was done before first entries were kept.
+- Two names, or two woods, can look the same and count as different. They may differ by an invisible character, by the spaces inside them, or by a Latin and a Cyrillic "o". That capitals and spaces at either end are ignored is only tested.
 - A student who joins their own chair also builds in, and so locks, any bundle of someone else's that the chairmaker has claimed for it, if the list takes all of it. They can change the list first, so that it takes more, or takes that part green.
-- A bundle's pieces are what someone entered. Until its first weighing its owner can raise them, and that includes spares. A weighing that was erased before first entries were kept left no trace, so it doesn't count.
+- A bundle's part, wood and pieces are what someone entered. Until it's built in, its owner can change its part or wood and keep its log, so dry slats can become dry rungs. Until its first weighing they can also raise its pieces, even if it's spares. A weighing that was erased before first entries were kept left no trace, so it doesn't count.
 - The chairmaker can tie wet pieces into a dry bundle, as she can raise its pieces. It keeps its log, so it's still called dry, and can be built in.
 - "Today" is whatever `Settings.day_at` says. Working it out from the time zone is only tested.
-- They cover this build's changes. Rows from a backup or another release are checked when it starts, and only for three things: each claim's chair exists, built bundles are dry or of a green part, and no tag is past the counter. The proof of Today's lists relies on those. If such data names a time zone that this build doesn't know, whatever needs today's date fails until the chairmaker chooses another under Settings.
-- They end at the server's reply, so they don't cover what the page draws from it.
+- The proofs cover changes that this build makes. Rows from a backup or another release are checked when it starts, and only for three things: each claim's chair exists, built bundles are dry or of a green part, and no tag is past the counter. The proof of Today's lists relies on those. If such data names a time zone that this build doesn't know, whatever needs today's date fails until the chairmaker chooses another under Settings.
+- The proofs cover the server, and not the page. What the page shows and sends is only tested, including that an answer to a tying or a joining matches the question that was asked. So is the reason that's given for a refusal.
 
 ## What's checked at run time
 - A bundle's weighings are in order, one a day. That's checked each time they're changed or read in, as are the limits on weights, counts, settings and texts, and that a list's rungs aren't green.
