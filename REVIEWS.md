@@ -34,3 +34,42 @@ I saw each of these. The rules allow them, but each could hurt someone.
 - On the built server, six callers tying 200 bundles at random: 171 tyings went through, and no piece was made or lost. Everything was the same after `kill -9`.
 - A student with 1,000 bundles of about 30 weighings (one had 366) and 1,000 chairs. The slowest screen was Today, at 1.4 s in Chromium.
 - Data that names an unknown time zone. Today fails, as README.md says, and the chairmaker can still sign in and mend it.
+
+## 2027-01-08, a second look, where the first didn't (40609b9)
+I found four small bugs, all in what the page shows, and saw each in Chromium on the built server. I found no lost data, wrong verdict or way to change someone else's work. The code hasn't changed since the review above, so its three bugs are still open.
+
+### Bugs, worst first
+1. **On a phone, People cuts off "disabled" and "invited".**
+   - Input: on a screen 390 pixels wide, the chairmaker disables the student margaret.wilson@example.com. She has also invited christopher.hall@example.com as a chairmaker.
+   - Right answer: their rows say "student, disabled" and "chairmaker, invited", as on a wide screen. That's how she sees who can get in, and disabling a student has no question or toast.
+   - What it did: the rows ended in "student, …" and "chairmak…". Only each row's menu tells a disabled or invited account from a working one.
+2. **The Rack's "Dry" filter and search miss a bundle that it shows as "Dry".**
+   - Input: No. 2 has legs that weighed 1,252 g, 1,251 g and 1,250 g, and is claimed for a green line. Its row says "Goes in green" and "Dry". Choose "Dry" under Stage, or search for "dry".
+   - Right answer: No. 2 is listed. It's dry by SPEC.md, and NOTES.md has it say so.
+   - What it did: it left No. 2 out both times, though it listed the dry rungs that were claimed for the same chair.
+3. **A name in Hebrew scrambles the count on a chair's card.**
+   - Input: a student names herself "דנה", and opens Chairs. Her stool has two dry bundles.
+   - Right answer: her name, and then "2 of 2 bundles dry".
+   - What it did: the first "2" moved in front of her name. From left to right, the card read "2", a dot, her name, and "of 2 bundles dry".
+4. **On a narrow phone, the form for a chair doesn't show the word "Green".**
+   - Input: press "Start a chair" on a screen 360 pixels wide.
+   - Right answer: the legs' line says "Green", as it does at 390 pixels. That's a default, and it lets the legs be built in unweighed.
+   - What it did: it said "G…", and an empty count said "No c…".
+
+### For the owner to decide
+I saw each of these. The rules allow them, but each could hurt someone.
+- **A light bundle is called dry while it's still losing water fast.** One spindle weighed 20 g, 19 g and 18 g, three days apart. Its screen said "Dry" above "Water lost 10%", since the 2 g tolerance is the same for every bundle. Joinings leave just such small bundles. Should the tolerance follow the weight?
+- **A slipped digit in a bundle's earliest weighing is never questioned.** Beside 701 g and 700 g, correcting the first from 702 g to 7,020 g was saved at once. So was a late 70 g, dated before them all. A weight is only compared with the one before it.
+- **People says "invited" of someone whose link is dead.** It did after the week had passed, and after an invitee was disabled and enabled again. Nothing tells the chairmaker to invite them again.
+- **A stranger who knows an invitee's address can end their link,** by "Forgot your password?". The invitee is mailed a new one, which works, but the first then says that it "has been used or has expired".
+- **A joining whose replies are all lost gives no notice about its spares' tags.** After 90 seconds of that, the chair said "Joined" and the page said "This may or may not have been saved". Nothing said to write a tag for No. 2. A cure for the first review's bug 1 could cover this too.
+- **The Rack forgets its filter, search and page** when someone opens a bundle and goes Back. Going through one student's bundles means filtering again for each.
+
+### What I tried
+- Settings, with odd tolerances, half-typed time zones and another change meanwhile. A cutting list that two people edit at once, and lines that are switched off and on.
+- Back or a reload with a weight typed or a question open, a double click on Claim, and a joining during someone's correction. Also 24 runs of up to 200 random steps on the page.
+- Invitations that expire, lose a reply, or wait through a dead mail relay and `kill -9`. Signing in again as someone else, a changed password, 40 wrong ones, and signing in before the script has loaded.
+- Charts at 0.1 g and 100 kg and over a year, a log of two pages, and the Rack's sorting, filters and pages.
+- A data file that's cut short or missing, a second server on the same folder, and DATA_THERE with no data. The server refused to start each time, and said why. A linked data folder worked.
+- 1,017 bundles with 366,285 weighings between them. The slowest screen that I timed was the chairmaker's Today, at under 3 s in Chromium, though the list of chairs alone is then 13 MB before compression.
+- README.md's steps for putting it online, as far as they go here. `stet release` passed, but its `--verify` and `stet deploy docker` need tools that weren't installed. So out/backup and restoring from it are untried.
