@@ -20,7 +20,7 @@ with scenarios, test_tabs
 fn date(written: Str) -> Date { Date.parse(written) else panic("not a date") }
 
 // Moves the clock on to that day, and signs Ann in again, since her session may have ended.
-fn ann_on(day: Str) -> TestClient {
+pub fn ann_on(day: Str) -> TestClient {
   today = signed_in("ann").send(Server.workshop.today())
   move_clock(24h * (date(day).day_number() - today.day_number()))
   signed_in("ann")
@@ -48,12 +48,12 @@ pub fn log_shown(client: TestClient) -> List<Text> {
 }
 
 // The chair's status, then each bundle's stage, and then their warnings.
-fn chair_shown(client: TestClient, id: Str) -> List<Text> {
+pub fn chair_shown(client: TestClient, id: Str) -> List<Text> {
   tab = client.open_tab("/chairs/{id}")
   tab.texts(css(".portrait .stage, .claimed .stage")) + tab.texts(css(".claimed .warning"))
 }
 
-fn question_shown(client: TestClient, id: Str) -> List<Text> {
+pub fn question_shown(client: TestClient, id: Str) -> List<Text> {
   question_asked(client.open_tab("/chairs/{id}"))
 }
 

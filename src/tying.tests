@@ -256,7 +256,7 @@ fn pick(tab: BrowserTab, into: Int) {
 }
 
 // Returns the question's words.
-fn ask(tab: BrowserTab, into: Int) -> List<Text> {
+pub fn ask(tab: BrowserTab, into: Int) -> List<Text> {
   pick(tab, into)
   tab.texts(css("dialog :is(h2, p)"))
 }
