@@ -15,8 +15,13 @@ import ./state { Bundle, Joining, State }
 // After this long, rungs may have taken up moisture again.
 const max_days_unweighed = 14
 
-// Reasons to doubt a dry bundle. `days_unweighed` is none unless it's too many.
-pub data Warnings { number: Int, is_altered: Bool, days_unweighed: Int? }
+// Reasons to doubt a dry bundle.
+pub data Warnings {
+  number: Int,
+  is_altered: Bool,
+  days_unweighed: Int?,  // This is none unless it's too many.
+  pieces_added_on: Date?,  // This is none once there's a weighing for a later day.
+}
 
 // For claims: whether these are just the warnings that NOTES.md gives a saved bundle.
 spec fn Warnings.is_true_to(self, db: State, today: Date) -> Bool {
@@ -25,6 +30,10 @@ spec fn Warnings.is_true_to(self, db: State, today: Date) -> Bool {
   days = today.day_number() - last.day.day_number()
   @is_altered == logbook.is_altered(saved.weighings, saved.first_entries)
     and if days > 14 { @days_unweighed == days } else { @days_unweighed is none }
+    and every day: Date {
+      (@pieces_added_on == day)
+        == (saved.pieces_added_on == day and every it in saved.weighings { it.day <= day })
+    }
 }
 
 // One for each dry bundle of a chair that isn't joined, unless its part is green. They never stop a
@@ -69,6 +78,7 @@ fn warnings_for(number: Int, bundle: Bundle, today: Date) -> Warnings {
     number,
     is_altered: logbook.is_altered(bundle.weighings, bundle.first_entries),
     days_unweighed: if days > max_days_unweighed { days } else { none },
+    pieces_added_on: none,
   }
 }
 

@@ -14,6 +14,7 @@ pub data ModelBundle {
   wood: Text = "Ash",
   weights: Map<Int, Int> = Map(),  // by day
   history: List<Entered> = [],     // every weight that was ever entered, in the order of entry
+  gains: List<Int> = [],           // each day when it gained pieces, having had a weighing
   chair: Int? = none,
   spares: (Int, Int)? = none,  // their position, and how many there were
   spare_of: Int? = none,
@@ -84,7 +85,7 @@ pub fn Model.allows(self, who: Person, action: Action) -> Bool {
 pub fn Model.apply(edit self, who: Person, action: Action) {
   match action {
     :label(part, pieces) => @bundles.push(ModelBundle { owner: who, part, pieces })
-    :recount(at, pieces) => @bundles[at].pieces = pieces
+    :recount(at, pieces) => @add_pieces(at, pieces - @bundles[at].pieces)
     :rewood(at, wood) => @bundles[at].wood = wood
     :weigh(at, day, tenths) | :correct(at, day, tenths) => {
       @bundles[at].weights[day] = tenths
@@ -93,7 +94,7 @@ pub fn Model.apply(edit self, who: Person, action: Action) {
     :erase(at, day) => @bundles[at].weights.retain((other, _) => other != day)
     :remove_bundle(at) => @bundles[at].is_removed = true
     :tie(at, into) => {
-      @bundles[into].pieces += @bundles[at].pieces
+      @add_pieces(into, @bundles[at].pieces)
       @bundles[at].is_removed = true
     }
     :start_chair(lines) => @chairs.push(ModelChair { owner: who, lines })
@@ -117,6 +118,11 @@ pub fn Model.apply(edit self, who: Person, action: Action) {
 }
 
 // ## Bundles
+
+fn Model.add_pieces(edit self, at: Int, more: Int) {
+  @bundles[at].pieces += more
+  if more > 0 and not @bundles[at].history.is_empty() { @bundles[at].gains.push(@today) }
+}
 
 pub fn Model.rack(self) -> List<Int> {
   List.filled_by(@bundles.size, at => at).filter(at => not @bundles[at].is_removed)
@@ -193,7 +199,7 @@ pub fn Model.marks(self, at: Int, day: Int) -> List<Text> {
   marks
 }
 
-// This and the next are only asked of a dry bundle.
+// This and the other warnings are only asked of a dry bundle.
 pub fn Model.is_altered(self, at: Int) -> Bool {
   third_last = @bundles[at].weights.keys().sorted().reversed()[2]
   @logged_days(at).any(day => day >= third_last and not @marks(at, day).is_empty())
@@ -202,6 +208,11 @@ pub fn Model.is_altered(self, at: Int) -> Bool {
 pub fn Model.days_unweighed(self, at: Int) -> Int? {
   days = @today - @bundles[at].weights.keys().sorted().reversed()[0]
   if days >= 15 { days } else { none }
+}
+
+pub fn Model.unweighed_gain(self, at: Int) -> Int? {
+  day = try @bundles[at].gains.last()
+  if @bundles[at].weights.keys().any(it => it > day) { none } else { day }
 }
 
 // ## Chairs

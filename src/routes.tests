@@ -92,6 +92,57 @@ test "the server agrees with the model on tyings" (seed: u32) with scenarios {
   })
 }
 
+// Nor do they often change a dry bundle that's claimed, which is what the warnings are about.
+test "the server agrees with the model on a chair's warnings" (seed: u32) with scenarios {
+  set_time_limit(5m)
+  play(() => {
+    clients = [student("ann"), student("bo"), chairmaker()]
+    var rng = random.new(seed), model = Model {}, chair_ids = List<Text>()
+    for round in 0..12 {
+      for (who, action) in draw_doubts(edit rng, model, is_new: round % 4 == 0) {
+        is_accepted = send(clients[Int(who)], action, model, edit chair_ids)
+        expect is_accepted == model.allows(who, action)
+        if is_accepted { model.apply(who, action) }
+        compare_chairs(clients[Int(who)], who, model, chair_ids)
+      }
+
+      move_clock(24h)
+      model.today += 1
+    }
+  })
+}
+
+// A day's work on Ann's newest chair. If that's new, it's first given a dry bundle.
+fn draw_doubts(edit rng: Rng, model: Model, is_new: Bool) -> List<(Person, Action)> {
+  var actions = List<(Person, Action)>()
+  at = if is_new { model.bundles.size } else { model.claimed(model.chairs.size - 1)[0] }
+  if is_new {
+    actions.push((:ann, :start_chair([draw_line(edit rng, :rungs)])))
+    actions.push((:ann, :label(:rungs, 3)))
+    actions.push((:ann, :claim_for(at, model.chairs.size)))
+    for ago in 1..=3 { actions.push((:ann, :weigh(at, model.today - ago, 7000))) }
+  }
+
+  odd = model.bundles.size + if is_new { 1 } else { 0 }
+  actions.push((:ann, :label(:rungs, 1)))
+  for _ in 1..=4 {
+    day = model.today - rng.below(2)
+    actions.push(
+      (
+        [Person.ann, Person.maker][rng.below(2)],
+        match rng.below(7) {
+          0..=1 => :recount(at, 1 + rng.below(6))
+          2 => :tie(odd, at)
+          3..=5 => :weigh(at, day, 7000)
+          else => :erase(at, day)
+        },
+      )
+    )
+  }
+
+  actions
+}
+
 // Four bundles are labelled, most of them Ann's ash rungs, and some are weighed, claimed or built
 // in. Then people try to tie pairs of them.
 fn draw_tyings(edit rng: Rng, model: Model) -> List<(Person, Action)> {
@@ -298,6 +349,7 @@ fn compare_chairs(client: TestClient, who: Person, model: Model, chair_ids: [Tex
       number: at + 1,
       is_altered: model.is_altered(at),
       days_unweighed: model.days_unweighed(at),
+      pieces_added_on: model.unweighed_gain(at).map(date),
     })
   }
 }

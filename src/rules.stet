@@ -149,6 +149,19 @@ pub fn first_entries_record(before: State, after: State, today: Date) -> Bool {
   })
 }
 
+// Nothing but such a gain sets the day, moves it or clears it.
+pub fn gains_are_dated(before: State, after: State, today: Date) -> Bool {
+  after.bundles.all_changes(before.bundles, (_, was, now) => {
+    bundle = now else return true
+    earlier = was else return bundle.pieces_added_on is none
+    if earlier.was_ever_weighed() and bundle.details.pieces > earlier.details.pieces {
+      bundle.pieces_added_on == today
+    } else {
+      bundle.pieces_added_on == earlier.pieces_added_on
+    }
+  })
+}
+
 // A claim can be left dangling by saving a bundle, or by removing a chair.
 pub fn claimed_chairs_exist(before: State, after: State) -> Bool {
   new_claims_are_real = after.bundles.all_changes(before.bundles, (_, was, now) => {

@@ -52,7 +52,8 @@ pub data Bundle {
   first_entries: FirstEntries = Map(),  // A day stays here when its weighing is erased.
   // If it was divided, `details` counts only the pieces that were built in.
   spares: Spares? = none,
-  spare_of: Int? = none,  // The number of the bundle that it was left over from.
+  spare_of: Int? = none,          // The number of the bundle that it was left over from.
+  pieces_added_on: Date? = none,  // When it last gained pieces after it had had a weighing.
 } where weighings.all(it => first_entries.has(it.day))
 
 pub Bundle is store.Row {
@@ -492,6 +493,12 @@ pub State is saved_state.Stored {
       rules.first_entries_record(before, after, today),
     )
     proved require kept_entries_true
+
+    kept_gains_dated = tx.keeps_rule(
+      "a bundle that has had a weighing keeps the day when it last gained pieces",
+      rules.gains_are_dated(before, after, today),
+    )
+    proved require kept_gains_dated
 
     kept_only_ready =
       tx.keeps_rule("a chair is joined only when it's ready", rules.joins_only_ready(before, after))

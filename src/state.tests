@@ -150,15 +150,29 @@ test "a student changes only their own bundles" {
   expect not is_allowed("bo", db => db.bundles.remove(1))
 }
 
-fn set_pieces(edit db: State, number: Int, pieces: Pieces) {
-  _ = db.bundles.update(number, bundle => { bundle.details.pieces = pieces })
+fn set_pieces(edit db: State, number: Int, pieces: Pieces, added_on: Int? = none) {
+  _ = db.bundles.update(number, bundle => {
+    bundle.details.pieces = pieces
+    bundle.pieces_added_on = added_on.map(february)
+  })
 }
 
 test "no student raises the pieces of a bundle that has had a weighing" {
   expect is_allowed("ann", db => set_pieces(edit db, 1, 9))
   expect is_allowed("ann", db => set_pieces(edit db, 2, 7))
-  expect not is_allowed("ann", db => set_pieces(edit db, 2, 9))
-  expect is_allowed("maker", db => set_pieces(edit db, 2, 9))
+  expect not is_allowed("ann", db => set_pieces(edit db, 2, 9, added_on: 3))
+  expect is_allowed("maker", db => set_pieces(edit db, 2, 9, added_on: 3))
+}
+
+test "a bundle that has had a weighing keeps the day when it last gained pieces" {
+  expect not is_allowed("maker", db => set_pieces(edit db, 2, 9))
+  expect not is_allowed("maker", db => set_pieces(edit db, 2, 9, added_on: each(2, 4)))
+  expect not is_allowed("maker", db => set_pieces(edit db, 2, each(7, 8), added_on: 3))
+  expect not is_allowed("maker", db => set_pieces(edit db, 1, 9, added_on: 3))
+  expect not is_allowed("ann", db => add_next(edit db, Bundle {
+    ..rungs_of("ann"),
+    pieces_added_on: february(3),
+  }))
 }
 
 test "no weighing is entered for a day that hasn't come" {
@@ -296,8 +310,8 @@ test "a line with a count gets exactly that many pieces" {
 
 test "a joining neither makes nor loses a piece" {
   expect not is_allowed("maker", db => {
-    count = each(7, 9)
-    set_pieces(edit db, 2, count)
+    (count, added_on) = each((7, none), (9, some(3)))
+    set_pieces(edit db, 2, count, added_on: added_on)
     db.chairs.put("stool", joined_with(rungs_only(count)))
   })
 
