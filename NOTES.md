@@ -1,7 +1,7 @@
 # Notes
 
 ## Open questions about the spec
-- May a student tie pieces into a bundle that has had a weighing? The ticket on tying lets "whoever can change both bundles" do it, but doesn't mention the rule that no student raises such a bundle's pieces. That rule is kept, since the extra pieces were never on the scale with it, and wet rungs could otherwise be tied into a dry bundle and built in. So the student is told that only the chairmaker can.
+None.
 
 ## Rules that must always hold
 Who may see and do what:
@@ -23,6 +23,7 @@ Drying:
 - Nobody enters a weighing for a day that hasn't come.
 - Entering, correcting or erasing a weighing leaves the others as they were.
 - For each day of a bundle, the weight that was first entered is kept, with the day when that was done. While the bundle exists, nobody can change or remove that record.
+- When a bundle that has had a weighing gains pieces, by an edit or a tying, it keeps the day when it last did. Nothing else changes that day.
 
 Tying one bundle into another:
 - Tying neither makes nor loses a piece, and no piece changes its owner or its part.
@@ -33,6 +34,7 @@ Chairs:
 - A student claims only their own bundles, and only for their own chairs.
 - A claimed bundle has to be released, by its owner or the chairmaker, before it's claimed for another chair or removed.
 - A chair is joined only when it's ready: its claimed bundles have enough pieces for every line of its cutting list, and all are dry but those of a green part.
+- A chair that isn't joined has exactly the warnings that its bundles call for, which are listed below.
 - A joining records the day and the tolerance that are in force then.
 - No bundle is built in wet, by that tolerance, unless its part is green on that chair's list, and rungs never are.
 - A joining neither makes nor loses a piece. Each claimed piece is built in, released or spare, and a line with a count gets exactly that many.
@@ -55,9 +57,10 @@ Chairs:
 - A bundle is "nearly dry" if its last two weighings are within the tolerance, so that the next could settle it.
 - A dry bundle stops being dry if a new weighing or a tighter tolerance says so. A built one keeps the tolerance that it was joined under.
 - "Dry" doesn't wear off with time, and a dry bundle is never due.
-- On the screen of a chair that isn't joined, and in the question before joining it, each dry bundle that's claimed for it gets these warnings, unless its part is green. Neither changes a verdict or stops a joining.
+- On the screen of a chair that isn't joined, and in the question before joining it, each dry bundle that's claimed for it gets these warnings, in this order, unless its part is green. None changes a verdict or Today, or stops a joining.
   - "Log altered", if it has a mark for the day of its third-last weighing or any later day.
   - "Last weighed 15 days ago", when that's more than 14 days.
+  - "Pieces added on Mar 8, so weigh it again", while it has no weighing for a later day than the one when it last gained pieces. So erasing that weighing brings the warning back, and lowering the pieces neither starts nor ends it.
 - "Today" is the day in the workshop's time zone, which starts as UTC.
 - A bundle needs weighing if it isn't dry, its part isn't green on its chair's list, and it has never been weighed or was last weighed at least three days ago. The chairmaker can make that 1 to 30 days.
 - The bundle that holds a chair up is the one furthest from dry, leaving out those of green parts. Those with under three weighings come first, fewest first, then the one whose last three are furthest apart, and on a tie the lower number.
@@ -79,7 +82,7 @@ Chairs:
 - Whoever can change an unclaimed bundle can tie it into another with the same owner, part and wood, which may be claimed but not built in. Those are offered lowest tag first, and the screen says if there's none. Woods are compared without their capitals, or spaces at either end.
   - The one that's picked gains all of the pieces, and keeps everything else, so a dry one is still dry. The emptied one goes with its log, just as if it had been removed. Afterward the screen shows the one that stayed.
   - A total over 999 is refused, and so is a student's tying into a bundle that has had a weighing. Such a bundle is still offered, and picking it says why not.
-  - The question says how many pieces the one that stays will have, which tag goes, and how many weighings go with it, if any. Erased ones aren't counted.
+  - The question says how many pieces the one that stays will have, which tag goes, and how many weighings go with it, if any. Erased ones aren't counted. If the one that stays is dry when it's asked, it also says that it will still be called dry, though the new pieces weren't weighed with it.
   - The answer is refused, with the reason, if either bundle's part, wood or pieces, or the emptied one's weighings, have changed since the question. Respelling a wood counts as a change.
 - The chairmaker can claim anyone's bundle for any chair. That's her permission for the chair's owner to build it in whole, even on a line that they later make green, after which its own owner can't change it.
 - Removing a chair releases its bundles. So a student can't remove one while it has someone else's.

@@ -1,6 +1,6 @@
 # Dry Enough to Join
 
-A drying log for a woodland chairmaker and her students. They label bundles of green wood parts and weigh them every few days. The app lists what needs weighing today, charts each bundle, and calls it dry once its weight has settled. Each chair has a cutting list, which counts its pieces and says which parts go in green. The app shows whether the chair can be assembled, or names the bundle that's holding it up and the pieces that it lacks. Joining takes just what the list asks for, and makes a new bundle of any spares. Odd pieces can be tied in with another bundle. A weight that was entered late, changed or erased is marked in its log, and its chair warns of that. NOTES.md has the rules.
+A drying log for a woodland chairmaker and her students. They label bundles of green wood parts and weigh them every few days. The app lists what needs weighing today, charts each bundle, and calls it dry once its weight has settled. Each chair has a cutting list, which counts its pieces and says which parts go in green. The app shows whether the chair can be assembled, or names the bundle that's holding it up and the pieces that it lacks. Joining takes just what the list asks for, and makes a new bundle of any spares. Odd pieces can be tied in with another bundle. A weight that was entered late, changed or erased is marked in its log, and its chair warns of that. It also warns of a dry bundle that has gained pieces since it was weighed. NOTES.md has the rules.
 
 ## Starting it
 It needs Node 22.15 or later.
@@ -23,6 +23,7 @@ For every change to the saved data, including any that's added later:
 - A tag's number is never used again.
 - No weighing is entered for a day after today.
 - The weight that's first entered for a day is kept, with the date when that was done. That record never changes, and goes only if its bundle is removed or tied into another.
+- When a bundle that has had a weighing gains pieces, today is kept as the day of that. Nothing else sets that day, moves it or clears it.
 - A claimed bundle's chair exists. The bundle has to be released before it's claimed for another chair or removed.
 - A joined chair has pieces for every line of its list, and a line with a count gets exactly that many.
 - A joining records today and the tolerance in force. A built bundle is dry under that tolerance unless its part is green on the chair's list. Rungs can't be listed as green.
@@ -32,12 +33,13 @@ For every change to the saved data, including any that's added later:
 
 For the things that people can do now:
 - Entering, correcting or erasing a weighing changes that one day of that one bundle, and nothing else.
-- An edit changes just what's on its form, for one bundle or chair. Claiming or releasing a bundle changes just which chair it's for.
+- An edit changes just what's on its form, for one bundle or chair, and the day of any gain of pieces. Claiming or releasing a bundle changes just which chair it's for.
 - Adding or removing a bundle changes no other bundle, and adding or removing a chair changes no other chair. Removing a chair releases its bundles, and changes nothing else about any bundle.
 - A joining fills each line that has a count from the lowest tags first. It releases a bundle that gives no pieces, and divides one that gives only some. The chair's other bundles are built in whole, and no other bundle or chair changes.
 - Spares get the next numbers, in the order of the tags that they came from, and the page is told those numbers.
-- A tying removes one bundle and adds all of its pieces to another, so everyone has as many pieces of each part as they had. Nothing else changes, in that bundle or in the workshop, and a refused tying changes nothing.
+- A tying removes one bundle and adds all of its pieces to another, so everyone has as many pieces of each part as they had. Apart from the day of that gain, nothing else changes, in that bundle or in the workshop, and a refused tying changes nothing.
 - A tying is accepted exactly when NOTES.md allows it and its question is still true. That means that both bundles have the part, wood and pieces that they had, and the emptied one has the same weighings.
+- The page is told, for that question, whether the bundle that stays is dry then.
 - The bundles that are offered for a tying are just those that NOTES.md says, lowest tag first. The label, pieces and chair that are shown with each are only tested.
 - A bundle or a chair that's added or edited, and a weight that's entered or corrected, is saved as it was sent.
 - A name is accepted exactly when it's free or unchanged, and isn't "Chairmaker" for a student. That renaming and inviting pass the right role to that check is only tested.
@@ -58,7 +60,7 @@ Where they stop:
 - Two names, or two woods, can look the same and count as different. They may differ by an invisible character, by the spaces inside them, or by a Latin and a Cyrillic "o". That capitals and spaces at either end are ignored is only tested.
 - A student who joins their own chair also builds in, and so locks, any bundle of someone else's that the chairmaker has claimed for it, if the list takes all of it. They can change the list first, so that it takes more, or takes that part green.
 - A bundle's part, wood and pieces are what someone entered. Until it's built in, its owner can change its part or wood and keep its log, so dry slats can become dry rungs. Until its first weighing they can also raise its pieces, even if it's spares. A weighing that was erased before first entries were kept left no trace, so it doesn't count.
-- The chairmaker can tie wet pieces into a dry bundle, as she can raise its pieces. It keeps its log, so it's still called dry, and can be built in.
+- The chairmaker can tie wet pieces into a dry bundle, as she can raise its pieces. It keeps its log, so it's still called dry, and can be built in despite its chair's warning. Pieces that were added under a release without that warning left no date, so they get none.
 - "Today" is whatever `Settings.day_at` says. Working it out from the time zone is only tested.
 - The proofs cover changes that this build makes. Rows from a backup or another release are checked when it starts, and only for three things: each claim's chair exists, built bundles are dry or of a green part, and no tag is past the counter. The proof of Today's lists relies on those. If such data names a time zone that this build doesn't know, whatever needs today's date fails until the chairmaker chooses another under Settings.
 - The proofs cover the server, and not the page. What the page shows and sends is only tested, including that an answer to a tying or a joining matches the question that was asked. So is the reason that's given for a refusal.

@@ -1,6 +1,6 @@
 // The bundles on the drying rack.
 import calls { Edit, Seen }
-import server/backend { User }
+import server/backend { Tx, User }
 import ../share/drying { Stage, Tolerance, Weighing, Weighings }
 import ./access
 import ./account
@@ -110,16 +110,32 @@ export mutation add(user: User, edit db: State, details: Details) -> Int {
   db.last_number
 }
 
-export mutation update(user: User, edit db: State, number: Int, typed: Edit<Details>) -> Details {
+export mutation update(
+  user: User,
+  edit db: State,
+  edit tx: Tx,
+  number: Int,
+  typed: Edit<Details>,
+) -> Details {
+  spec today = (old db).settings.day_at(old tx.now)
   claim if succeeds {
     (old db).bundles.row(number) is some(was)
       and result == typed.over(was.details)
-      and db.differs_by_bundle(old db, number, state.Bundle { ..was, details: result })
+      and db.differs_by_bundle(old db, number, state.Bundle {
+        ..was,
+        details: result,
+        pieces_added_on: if was.was_ever_weighed() and result.pieces > was.details.pieces {
+          today
+        } else {
+          was.pieces_added_on
+        },
+      })
   }
 
   var saved = access.bundle_to_change(db, user, number)
   details = typed.over(saved.details)
   access.check_may_set_pieces(user, saved, details.pieces)
+  saved.set_pieces(details.pieces, db.settings.day_at(tx.now))
   saved.details = details
   db.bundles.put(number, saved)
   saved.details

@@ -19,7 +19,7 @@ const max_days_unweighed = 14
 pub data Warnings {
   number: Int,
   is_altered: Bool,
-  days_unweighed: Int?,  // This is none unless it's too many.
+  days_unweighed: Int?,    // This is none unless it's too many.
   pieces_added_on: Date?,  // This is none once there's a weighing for a later day.
 }
 
@@ -68,7 +68,12 @@ export query warnings(user: User, db: State, now: Now, chair_id: Text) -> List<W
     }
   }
 
-  dry.map(((number, bundle)) => warnings_for(number, bundle, today))
+  all = dry.map(((number, bundle)) => warnings_for(number, bundle, today))
+  prove every number: Int {
+    (any it in all { it.number == number }) == any it in dry { it.0 == number }
+  }
+
+  all
 }
 
 fn warnings_for(number: Int, bundle: Bundle, today: Date) -> Warnings {
@@ -78,8 +83,14 @@ fn warnings_for(number: Int, bundle: Bundle, today: Date) -> Warnings {
     number,
     is_altered: logbook.is_altered(bundle.weighings, bundle.first_entries),
     days_unweighed: if days > max_days_unweighed { days } else { none },
-    pieces_added_on: none,
+    pieces_added_on: unweighed_gain(bundle),
   }
+}
+
+// A weighing for the day of the gain may have been made before it.
+fn unweighed_gain(bundle: Bundle) -> Date? {
+  day = try bundle.pieces_added_on
+  if bundle.weighings.any(it => it.day > day) { none } else { day }
 }
 
 // What the question before a joining said would be done.

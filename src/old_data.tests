@@ -8,11 +8,11 @@ import test_tabs { css }
 import server/scenarios { kill, start, wait }
 import ../share/drying { february }
 import ./account { chairmaker, rename_to, signed_in }
-import ./logbook { log_shown }
+import ./logbook { chair_shown, log_shown }
 import ./main { play_on_disk }
 import ./people { gets_in, id_of, names_listed, send_invitation }
 import ./chairs
-import ./bundles
+import ./bundles { set_pieces }
 import ./weighings
 
 with scenarios, test_tabs
@@ -65,6 +65,17 @@ test "an old weighing counts as first entered on its own day, at the weight that
       "Feb 28, 2027", "600.4 g", "−0.1 g", "First entered as 600 g",
       "Feb 25, 2027", "600.5 g", "−0.5 g", "",
     ]
+  })
+}
+
+test "an old bundle has no warning about added pieces until it gains some" {
+  play_on_old_data(() => {
+    sam = signed_in("sam")
+    bench = sam.send(Server.chairs.list())[0].id
+    expect chair_shown(sam, bench) == ["Ready to join", "Dry"]
+    set_pieces(chairmaker(), 1, 99)
+    expect chair_shown(sam, bench)
+      == ["Ready to join", "Dry", "Pieces added on Mar 3, so weigh it again"]
   })
 }
 

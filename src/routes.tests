@@ -15,7 +15,7 @@ import ./joining { Proposal, Warnings }
 import ./main { play }
 import ./model { Action, Model, ModelLine, Person }
 import ./people { student }
-import ./tying { Contents, Tying }
+import ./tying { Contents, Question, Tying }
 import ./workshop { change_settings }
 
 test "the server agrees with a plain model of the workshop" (seed: u32) with scenarios {
@@ -306,7 +306,10 @@ fn compare_bundles(client: TestClient, who: Person, model: Model, chair_ids: [Te
 fn compare_question(client: TestClient, who: Person, model: Model, at: Int, into: Int) {
   proposing = Server.tying.propose(at + 1, into + 1)
   if model.allows(who, :tie(at, into)) {
-    expect client.send(proposing) == tying_question(model, at, into)
+    expect client.send(proposing) == Question {
+      tying: tying_question(model, at, into),
+      is_kept_dry: model.stage(into) == "dry",
+    }
   } else {
     expect client.send(proposing) fails e and e.kind is :invalid | :forbidden | :not_found
   }

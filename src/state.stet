@@ -103,6 +103,12 @@ pub fn Bundle.was_ever_weighed(self) -> Bool {
   @first_entries.size > 0
 }
 
+// Its log doesn't speak for any pieces that it gains, so the day of that is kept.
+pub fn Bundle.set_pieces(edit self, pieces: Pieces, today: Date) {
+  if pieces > @details.pieces and @was_ever_weighed() { @pieces_added_on = today }
+  @details.pieces = pieces
+}
+
 pub data ChairDetails { name: Label, list: CuttingList }
 
 // The tolerance is kept so that a built bundle's verdict doesn't change with the settings.

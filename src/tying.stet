@@ -1,6 +1,7 @@
 // Tying all of one bundle's pieces in with another, so that odd ones needn't have their own tag.
 import calls { Seen }
-import server/backend { User }
+import time { Date }
+import server/backend { Tx, User }
 import ../share/drying { Weighing }
 import ../share/parts { Part }
 import ./access
@@ -69,25 +70,39 @@ fn tying_of(number: Int, emptied: Bundle, into: Int, kept: Bundle) -> Tying {
   }
 }
 
+// `is_kept_dry` isn't part of the Tying, since an answer stands whatever the kept bundle's log
+// does.
+pub data Question { tying: Tying, is_kept_dry: Bool }
+
 // A page asks this before its question, so that nobody agrees to what can only be refused.
-export query propose(user: User, db: State, number: Int, into: Int) -> Tying {
+export query propose(user: User, db: State, number: Int, into: Int) -> Question {
   claim succeeds == may_tie(db, user, number, into)
   claim if succeeds {
-    (result.emptied.number, result.kept.number) == (number, into) and result.is_true_to(db)
+    (result.tying.emptied.number, result.tying.kept.number) == (number, into)
+      and result.tying.is_true_to(db)
+  }
+
+  claim if succeeds {
+    db.bundles.row(into) is some(saved)
+      and result.is_kept_dry == drying.is_dry(saved.weighings, db.settings.tolerance)
   }
 
   emptied = access.bundle_to_change(db, user, number)
   kept = access.bundle_to_change(db, user, into)
   _ = checked_total(user, db, number, emptied, into, kept)
-  tying_of(number, emptied, into, kept)
+  Question {
+    tying: tying_of(number, emptied, into, kept),
+    is_kept_dry: drying.is_dry(kept.weighings, db.settings.tolerance),
+  }
 }
 
-export mutation tie(user: User, edit db: State, seen: Seen<Tying>) {
+export mutation tie(user: User, edit db: State, edit tx: Tx, seen: Seen<Tying>) {
   spec asked = seen.value
+  spec today = (old db).settings.day_at(old tx.now)
   claim succeeds
     == (may_tie(old db, user, asked.emptied.number, asked.kept.number) and asked.is_true_to(old db))
   claim if succeeds {
-    has_tied(old db, db, asked.emptied.number, asked.kept.number)
+    has_tied(old db, db, asked.emptied.number, asked.kept.number, today)
   }
 
   claim if fails { identical(db, old db) }
@@ -112,7 +127,7 @@ export mutation tie(user: User, edit db: State, seen: Seen<Tying>) {
     message: "It wasn't tied in, because {what_changed(seen.value, current)}. Look it over, and try again.",
   )
   total = checked_total(user, db, number, emptied, into, kept)
-  kept.details.pieces = total
+  kept.set_pieces(total, db.settings.day_at(tx.now))
   db.bundles.put(into, kept)
   db.bundles.remove(number)
 }
@@ -196,9 +211,9 @@ spec fn Tying.is_true_to(self, db: State) -> Bool {
     and @weighings == saved.weighings
 }
 
-// Whether one is gone, the other has gained its pieces, and nothing else in the workshop has
-// changed.
-spec fn has_tied(before: State, after: State, number: Int, into: Int) -> Bool {
+// Whether one is gone, the other has gained its pieces and dated that if it has had a
+// weighing, and nothing else in the workshop has changed.
+spec fn has_tied(before: State, after: State, number: Int, into: Int, today: Date) -> Bool {
   emptied = before.bundles.row(number) else return false
   was = before.bundles.row(into) else return false
   now = after.bundles.row(into) else return false
@@ -207,6 +222,7 @@ spec fn has_tied(before: State, after: State, number: Int, into: Int) -> Bool {
     and identical(now, Bundle {
       ..was,
       details: BundleDetails { ..was.details, pieces: now.details.pieces },
+      pieces_added_on: if was.first_entries.size > 0 { today } else { was.pieces_added_on },
     })
     and identical(after, State { ..before, bundles: after.bundles })
     and every other: Int {

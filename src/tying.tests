@@ -34,7 +34,7 @@ fn contents_shown(bundle: bundles.Bundle) -> Contents {
 }
 
 pub fn tie_bundle(client: TestClient, number: Int, into: Int) {
-  client.send(Server.tying.tie(Seen.of(client.send(Server.tying.propose(number, into)))))
+  client.send(Server.tying.tie(Seen.of(client.send(Server.tying.propose(number, into)).tying)))
 }
 
 // Both the question and the answer are refused with this reason, and nothing changes.

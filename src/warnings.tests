@@ -12,9 +12,9 @@ import ./claims
 import ./logbook { ann_on, chair_shown, question_shown }
 import ./main { play }
 import ./people { student }
-import ./tying { ask }
+import ./tying { ask, tie_bundle }
 import ./weighings
-import ./workshop
+import ./workshop { change_settings }
 
 with scenarios, test_tabs
 
@@ -115,5 +115,31 @@ test "pieces that are added to a green part are warned of once its line is dry" 
     set_list(ann, chair, CuttingList { ..list, legs: Line { count: 4 } })
     expect chair_shown(ann, chair) == ["Ready to join", "Dry", "Dry", added]
     expect question_shown(ann, chair)[3..] == ["Warnings", "No. 2 Legs: {added}."]
+  })
+}
+
+test "the day of the last gain is the workshop's, and it takes a weighing for a later one" {
+  play(() => {
+    stool = stool_with_8_dry_rungs()
+    set_pieces(chairmaker(), 1, 10)
+    ann = ann_on("2027-03-09")
+    change_settings(chairmaker(), zone: "Pacific/Honolulu")
+    tie_bundle(chairmaker(), add_bundle(ann, "Odd rungs", :rungs, 2), 1)
+    expect chair_shown(ann, stool) == ["Ready to join", "Dry", added]
+
+    // This is entered after the gain, but is for the day of it.
+    eighth = ann.send(Server.workshop.today())
+    change_settings(chairmaker(), zone: "UTC")
+    ann.send(Server.weighings.add(1, eighth, 700.0, Seen.of(ann.send(Server.workshop.today()))))
+    expect chair_shown(ann, stool) == ["Ready to join", "Dry", "Log altered", added]
+  })
+}
+
+test "the question before tying calls a bundle dry only if it is, by the tolerance in force" {
+  play(() => {
+    (_, ann, maker) = (stool_with_8_dry_rungs(), signed_in("ann"), chairmaker())
+    change_settings(maker, tolerance: 1.9)
+    expect ask(maker.open_tab("/bundles/{add_bundle(ann, "Odd rungs", :rungs, 4)}"), 1)[1]
+      == "No. 1 will have 12 pieces. No. 2 goes."
   })
 }

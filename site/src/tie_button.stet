@@ -6,7 +6,7 @@ import text_search
 import widgets/combobox
 import widgets/dialog
 import ../../src/bundles { Bundle }
-import ../../src/tying { Choice, Tying }
+import ../../src/tying { Choice, Question }
 
 pub view TieButton(bundle: Bundle, choices: List<Choice>) {
   var is_picking = false
@@ -17,7 +17,7 @@ pub view TieButton(bundle: Bundle, choices: List<Choice>) {
     question = "Tie No. {bundle.number} into No. {into}?"
     if await dialog.confirm(question, outcome(asked), accept: "Tie it in", is_destructive: true) {
       // allow(unchecked-edit): This is what the question said, even if the screen has been drawn again.
-      await Server.tying.tie(Seen.of(asked))
+      await Server.tying.tie(Seen.of(asked.tying))
       router.replace("/bundles/{into}")
     }
   }
@@ -40,7 +40,8 @@ pub view TieButton(bundle: Bundle, choices: List<Choice>) {
 }
 
 // Each tag begins a line, so that none is broken from its number.
-fn outcome(asked: Tying) -> Text {
+fn outcome(question: Question) -> Text {
+  asked = question.tying
   total = Int(asked.kept.pieces) + asked.emptied.pieces
   with_it = match asked.weighings.size {
     0 => ""
@@ -48,7 +49,17 @@ fn outcome(asked: Tying) -> Text {
     else => ", and {asked.weighings.size.with_commas()} weighings go with it"
   }
 
-  "No. {asked.kept.number} will have {total} pieces.\nNo. {asked.emptied.number} goes{with_it}."
+  var lines: List<Text> = [
+    "No. {asked.kept.number} will have {total} pieces.",
+    "No. {asked.emptied.number} goes{with_it}.",
+  ]
+  if question.is_kept_dry {
+    lines.push(
+      "No. {asked.kept.number} will still be called dry, though the new pieces weren't weighed with it."
+    )
+  }
+
+  lines.join("\n")
 }
 
 view Picker(choices: List<Choice>, on.pick: Int, on.close) {

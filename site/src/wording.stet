@@ -56,5 +56,9 @@ pub fn warnings(bundle: Bundle, all: [Warnings]) -> List<Text> {
   var texts = List<Text>()
   if its.is_altered { texts.push("Log altered") }
   if its.days_unweighed is some(days) { texts.push("Last weighed {days} days ago") }
+  if its.pieces_added_on is some(day) {
+    texts.push("Pieces added on {short_date(day)}, so weigh it again")
+  }
+
   texts
 }
