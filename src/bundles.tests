@@ -2,7 +2,7 @@ import test_tabs { css }
 import server/scenarios { TestClient, anonymous, kill, start, wait }
 import ../share/parts { Part }
 import ./account { chairmaker, rename_to }
-import ./chairs { add_chair }
+import ./chairs { add_chair, add_dry_bundle }
 import ./joining { join_chair, ready_stool }
 import ./main { play }
 import ./people { student }
@@ -138,6 +138,54 @@ test "a student is told beside the field why they can't raise the pieces"
     tab.type("Pieces", "7")
     tab.click("Save changes")
     expect tab.is_visible("Ash rungs · 7 pieces · Ann")
+  })
+}
+
+// Edits No. 1 on its screen, and returns what's then said beside its part and beside its wood.
+fn edit_by_form(client: TestClient, entries: [(Str, Str)]) -> List<Text> {
+  tab = client.open_tab("/bundles/1")
+  tab.click("Edit")
+  for (field, text) in entries { tab.type(field, text) }
+  tab.click("Save changes")
+  beside = [1, 2].map(it => tab.texts(css(".field-row > :nth-child({it}) .field-error")).join(" "))
+  if tab.is_visible("Cancel") { tab.click("Cancel") }
+  beside
+}
+
+const part_refused = "It has been weighed, so only the chairmaker can change its part."
+const wood_refused = "It has been weighed, so only the chairmaker can change its wood."
+
+test "a student can't turn dry slats into rungs or oak, even by erasing their weighings"
+    with scenarios, test_tabs {
+  play(() => {
+    ann = student("Ann")
+    slats = add_dry_bundle(ann, "Slats", :slats, 12)
+    if each(false, true) { erase_all(ann, slats) }
+    rungs = ("Part", "Rungs")
+    oak = ("Wood", "Oak")
+    label = ("Label", "Pegs")
+    expect edit_by_form(ann, [label, rungs]) == [part_refused, ""]
+    expect edit_by_form(ann, [label, oak]) == ["", wood_refused]
+    expect edit_by_form(ann, [rungs, oak]) == [part_refused, wood_refused]
+    expect ann.send(Server.bundles.one(slats)).details == ash("Slats", :slats, 12)
+
+    wood = each("ash", " ASH ")
+    expect edit_by_form(ann, [label, ("Wood", wood), ("Note", "Split")]) == ["", ""]
+    respelled = Details { label: "Pegs", part: :slats, wood, pieces: 12, note: "Split" }
+    expect ann.send(Server.bundles.one(slats)).details == respelled
+
+    expect edit_by_form(chairmaker(), [rungs, oak]) == ["", ""]
+    expect ann.send(Server.bundles.one(slats)).details
+      == Details { ..respelled, part: :rungs, wood: "Oak" }
+  })
+}
+
+test "a student can make a bundle that was never weighed any part or wood" with scenarios {
+  play(() => {
+    ann = student("Ann")
+    (number, part) = (add_bundle(ann, "Slats", :slats), Part.all[each(0..6)])
+    oak = Details { ..ash("Slats", part), wood: "Oak" }
+    expect ann.send(Server.bundles.update(number, Edit.of(ash("Slats", :slats), oak))) == oak
   })
 }
 
