@@ -43,6 +43,7 @@ pub data Model {
 pub type Action =
   | label(part: Part, pieces: Int)
   | recount(bundle: Int, pieces: Int)
+  | repart(bundle: Int, part: Part)
   | rewood(bundle: Int, wood: Text)
   | weigh(bundle: Int, day: Int, tenths: Int)
   | correct(bundle: Int, day: Int, tenths: Int)
@@ -60,9 +61,11 @@ pub type Action =
 pub fn Model.allows(self, who: Person, action: Action) -> Bool {
   match action {
     :label(_, _) => who is :maker or @rack().count(at => @bundles[at].owner == who) < 1000
-    :recount(at, pieces) => @may_change(who, at)
-      and (who is :maker or @bundles[at].history.is_empty() or pieces <= @bundles[at].pieces)
-    :rewood(at, _) => @may_change(who, at)
+    :recount(at, pieces) =>
+      @may_change(who, at) and (@may_retag(who, at) or pieces <= @bundles[at].pieces)
+    :repart(at, part) => @may_change(who, at) and (@may_retag(who, at) or part == @bundles[at].part)
+    :rewood(at, wood) =>
+      @may_change(who, at) and (@may_retag(who, at) or plain(wood) == plain(@bundles[at].wood))
     :start_chair(_) =>
       who is :maker or @standing().count(chair => @chairs[chair].owner == who) < 1000
     :relist(chair, _) => @may_change_chair(who, chair)
@@ -72,7 +75,7 @@ pub fn Model.allows(self, who: Person, action: Action) -> Bool {
     :remove_bundle(at) => @is_free(who, at)
     :tie(at, into) => @offered(who, at).has(into)
       and @bundles[at].pieces + @bundles[into].pieces < 1000
-      and (who is :maker or @bundles[into].history.is_empty())
+      and @may_retag(who, into)
     :claim_for(at, chair) => @is_free(who, at) and @may_change_chair(who, chair)
     :release(at, chair) => @may_change(who, at) and @bundles[at].chair == chair
     :join(chair) => @may_change_chair(who, chair) and @is_ready(chair) and @may_take(who, chair)
@@ -86,6 +89,7 @@ pub fn Model.apply(edit self, who: Person, action: Action) {
   match action {
     :label(part, pieces) => @bundles.push(ModelBundle { owner: who, part, pieces })
     :recount(at, pieces) => @add_pieces(at, pieces - @bundles[at].pieces)
+    :repart(at, part) => @bundles[at].part = part
     :rewood(at, wood) => @bundles[at].wood = wood
     :weigh(at, day, tenths) | :correct(at, day, tenths) => {
       @bundles[at].weights[day] = tenths
@@ -133,6 +137,11 @@ pub fn Model.may_change(self, who: Person, at: Int) -> Bool {
   not bundle.is_removed and not @is_built(at) and (who is :maker or who == bundle.owner)
 }
 
+// Whether they can say that it holds wood which its log knows nothing of.
+fn Model.may_retag(self, who: Person, at: Int) -> Bool {
+  who is :maker or @bundles[at].history.is_empty()
+}
+
 pub fn Model.is_free(self, who: Person, at: Int) -> Bool {
   @may_change(who, at) and @bundles[at].chair is none
 }
@@ -144,8 +153,10 @@ pub fn Model.offered(self, who: Person, at: Int) -> List<Int> {
 }
 
 fn Model.kind(self, at: Int) -> (Person, Part, Text) {
-  (@bundles[at].owner, @bundles[at].part, @bundles[at].wood.trim().lower_ascii())
+  (@bundles[at].owner, @bundles[at].part, plain(@bundles[at].wood))
 }
+
+fn plain(wood: Str) -> Text { wood.trim().lower_ascii() }
 
 pub fn Model.is_built(self, at: Int) -> Bool {
   @bundles[at].chair is some(chair) and @chairs[chair].joined_on is not none

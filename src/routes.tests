@@ -203,7 +203,7 @@ fn draw(edit rng: Rng, model: Model) -> (Person, Action) {
   chair = if rng.below(4) == 0 { other_chair } else { model.bundles[at].chair else other_chair }
   (day, tenths) =
     (model.today + 1 - rng.below(8), [7000, 7000, 7010, 7020, 7021, 7050][rng.below(6)])
-  action: Action = match rng.below(46) {
+  action: Action = match rng.below(50) {
     0..=1 => :label(part, pieces)
     2..=3 => :start_chair(lines)
     4..=19 => :weigh(at, day, tenths)
@@ -217,6 +217,8 @@ fn draw(edit rng: Rng, model: Model) -> (Person, Action) {
     38..=39 => :recount(at, pieces)
     40..=41 => :relist(chair, lines)
     42..=43 => :tie(at, max(0, model.bundles.size - 1 - rng.below(4)))
+    44..=45 => :repart(at, part)
+    46..=47 => :rewood(at, ["Ash", " ASH ", "Oak"][rng.below(3)])
     else => :configure([0, 20, 21, 50][rng.below(4)], 1 + rng.below(3))
   }
 
@@ -245,6 +247,10 @@ fn call(client: TestClient, action: Action, model: Model, edit chair_ids: List<T
       expect number == model.bundles.size + 1
     }
     :recount(at, pieces) => set_pieces(client, at + 1, pieces)
+    :repart(at, part) => {
+      was = entry(model, at).details
+      _ = client.send(Server.bundles.update(at + 1, Edit.of(was, bundles.Details { ..was, part })))
+    }
     :rewood(at, wood) => {
       was = entry(model, at).details
       _ = client.send(Server.bundles.update(at + 1, Edit.of(was, bundles.Details { ..was, wood })))

@@ -77,6 +77,16 @@ pub fn no_weighed_bundle_grows(before: State, after: State) -> Bool {
   })
 }
 
+pub fn weighed_bundles_keep_kind(before: State, after: State) -> Bool {
+  after.bundles.all_changes(before.bundles, (_, was, now) => {
+    earlier = was else return true
+    bundle = now else return true
+    not earlier.was_ever_weighed()
+      or (bundle.details.part == earlier.details.part
+        and is_same_name(bundle.details.wood, earlier.details.wood))
+  })
+}
+
 // This tests only those who have added something, since a former chairmaker may be past the limit.
 pub fn owners_stay_within(before: State, after: State, limit: Int) -> Bool {
   after.bundles.all_new_values(

@@ -463,6 +463,12 @@ pub State is saved_state.Stored {
     )
     proved require kept_counts_honest
 
+    kept_kinds_honest = tx.keeps_rule(
+      "no student changes the part or the wood of a bundle that has had a weighing",
+      is_chairmaker or rules.weighed_bundles_keep_kind(before, after),
+    )
+    proved require kept_kinds_honest
+
     kept_within_share = tx.keeps_rule(
       "a student adds a bundle or a chair only while they're under the limit",
       is_chairmaker or rules.owners_stay_within(before, after, max_per_student),

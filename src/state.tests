@@ -164,6 +164,20 @@ test "no student raises the pieces of a bundle that has had a weighing" {
   expect is_allowed("maker", db => set_pieces(edit db, 2, 9, added_on: 3))
 }
 
+fn set_kind(edit db: State, number: Int, part: Part, wood: Label) {
+  _ = db.bundles.update(number, bundle => {
+    bundle.details = BundleDetails { ..bundle.details, part, wood }
+  })
+}
+
+test "no student changes the part or the wood of a bundle that has had a weighing" {
+  (part, wood) = each((Part.slats, "Ash"), (Part.rungs, "Oak"))
+  expect is_allowed("ann", db => set_kind(edit db, 1, part, wood))
+  expect is_allowed("ann", db => set_kind(edit db, 2, :rungs, " ASH "))
+  expect not is_allowed("ann", db => set_kind(edit db, 2, part, wood))
+  expect is_allowed("maker", db => set_kind(edit db, 2, part, wood))
+}
+
 test "a bundle that has had a weighing keeps the day when it last gained pieces" {
   expect not is_allowed("maker", db => set_pieces(edit db, 2, 9))
   expect not is_allowed("maker", db => set_pieces(edit db, 2, 9, added_on: each(2, 4)))
