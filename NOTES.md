@@ -12,6 +12,7 @@ Who may see and do what:
 - A bundle or a chair belongs for good to whoever added it. Spares belong for good to the owner of the bundle that they came from, whoever joins the chair.
 - A student can't add a bundle while they have 1,000, or a chair while they have 1,000 of those. Finished ones count, and so do the spares that their own joining would make. The chairmaker has no limit, and her joining can take a student past it.
 - No student raises the pieces of a bundle that has had a weighing, even one that's now erased, whether by editing it or by tying another into it.
+- No student changes the part or the wood of such a bundle either.
 - Only the chairmaker can set someone else's name.
 - No renaming or invitation gives someone a name that another account has, even an invited or a disabled one, or gives a student the name "Chairmaker".
 - Nobody gets in by an invitation that was pending when its sender was disabled or made a student.
@@ -78,7 +79,7 @@ Chairs:
   - Each of those two names the other for good, even if the spares are removed. Several are numbered in the order of the tags that they came from.
 - The question before joining has short lists under "Built in", "Released", "Spare" and "Warnings", leaving out any that's empty. The joining is refused if, since it was asked, the chair's name or list has changed, or which bundles it has, or the part or pieces of one. Afterward a notice above each screen says which numbers to write on the spares' tags, until it's dismissed. It covers nothing.
 - A student whose joining is refused for someone else's bundle, or for the limit of 1,000, is told why, and the chairmaker can join that chair. A refused joining changes nothing.
-- A student who tries to raise the pieces of a bundle that has had a weighing is told beside the field that only the chairmaker can. They can still lower them, but can't then put them back.
+- A student who tries to change the part or the wood of a bundle that has had a weighing, or to raise its pieces, is told beside each such field that only the chairmaker can, and nothing of that edit is saved. They can still change the wood's capitals, or spaces at either end. They can lower the pieces too, but can't then put them back.
 - Whoever can change an unclaimed bundle can tie it into another with the same owner, part and wood, which may be claimed but not built in. Those are offered lowest tag first, and the screen says if there's none. Woods are compared without their capitals, or spaces at either end.
   - The one that's picked gains all of the pieces, and keeps everything else, so a dry one is still dry. The emptied one goes with its log, just as if it had been removed. Afterward the screen shows the one that stayed.
   - A total over 999 is refused, and so is a student's tying into a bundle that has had a weighing. Such a bundle is still offered, and picking it says why not.

@@ -18,7 +18,7 @@ For every change to the saved data, including any that's added later:
 - A student changes only their own bundles and chairs, and claims bundles only for their own chairs. Neither a bundle nor a chair ever gets a new owner.
 - Only the chairmaker changes the settings, or sets someone else's name.
 - Nobody is given a name that another account has. The one exception is a new account that starts as "Chairmaker", as one from the server's settings does.
-- No student raises the pieces of a bundle that has had a weighing, even an erased one.
+- No student raises the pieces of a bundle that has had a weighing, even an erased one, or changes its part or its wood.
 - No student takes themselves past 1,000 bundles or 1,000 chairs, even with spares. Counting them is only tested.
 - A tag's number is never used again.
 - No weighing is entered for a day after today.
@@ -44,6 +44,7 @@ For the things that people can do now:
 - A bundle or a chair that's added or edited, and a weight that's entered or corrected, is saved as it was sent.
 - A name is accepted exactly when it's free or unchanged, and isn't "Chairmaker" for a student. That renaming and inviting pass the right role to that check is only tested.
 - A weighing is refused from a screen that has the wrong day for today.
+- An edit of a bundle is accepted exactly when NOTES.md allows it, and nobody else has changed the bundle's details since its form began.
 - A new bundle, chair or weighing, a claim, a release or a joining is accepted exactly when NOTES.md allows it. A joining's question also has to be still true about the chair's name and list, and what's taken from each bundle. Its warnings may be out of date.
 
 For the verdicts, as the server sends them to a screen:
@@ -59,7 +60,7 @@ Where they stop:
 - A weighing's day and weight are what someone entered. Nothing shows that the wood was on the scale then, so a made-up weight gets no mark if it's entered on its own day. Nor does yesterday's weight that's saved as today's, or anything that was done before first entries were kept.
 - Two names, or two woods, can look the same and count as different. They may differ by an invisible character, by the spaces inside them, or by a Latin and a Cyrillic "o". That capitals and spaces at either end are ignored is only tested.
 - A student who joins their own chair also builds in, and so locks, any bundle of someone else's that the chairmaker has claimed for it, if the list takes all of it. They can change the list first, so that it takes more, or takes that part green.
-- A bundle's part, wood and pieces are what someone entered. Until it's built in, its owner can change its part or wood and keep its log, so dry slats can become dry rungs. Until its first weighing they can also raise its pieces, even if it's spares. A weighing that was erased before first entries were kept left no trace, so it doesn't count.
+- A bundle's part, wood and pieces are what someone entered. Until its first weighing its owner can change them all, even if it's spares. After that the chairmaker can still make dry slats into dry rungs, with no mark or warning. A weighing that was erased before first entries were kept left no trace, so it doesn't count.
 - The chairmaker can tie wet pieces into a dry bundle, as she can raise its pieces. It keeps its log, so it's still called dry, and can be built in despite its chair's warning. Pieces that were added under a release without that warning left no date, so they get none.
 - "Today" is whatever `Settings.day_at` says. Working it out from the time zone is only tested.
 - The proofs cover changes that this build makes. Rows from a backup or another release are checked when it starts, and only for three things: each claim's chair exists, built bundles are dry or of a green part, and no tag is past the counter. The proof of Today's lists relies on those. If such data names a time zone that this build doesn't know, whatever needs today's date fails until the chairmaker chooses another under Settings.
@@ -73,7 +74,7 @@ Where they stop:
 - Each other rule in src/state.stet is also checked on every change, though it's proved. No change may skip the proofs.
 
 ## What's only tested
-- That the other changes are accepted when they should be, such as lowering a bundle's pieces, and that a setting saves what was typed.
+- That the other changes are accepted when they should be, such as editing a chair, and that a setting saves what was typed.
 - That no bundle is on one of Today's lists twice, how ties are ordered there, and the names shown with a bundle or a chair.
 - That a visitor or a disabled account is refused everything but signing in and out and resetting a password, and that only the chairmaker sees email addresses or manages people.
 - That an invitation's sender is recorded, that the right invitations are withdrawn, and that their links then fail.

@@ -1,11 +1,11 @@
 // Who may see and do what. Queries and mutations get their rows from these functions, and don't
 // test the user themselves. The workshop is shared, so any User may see every bundle and chair.
-import calls
+import calls { Problem }
 import server/backend { User }
 import ../share/allotting { Share }
 import ./roles
 import ./roles { Role }
-import ./state { Bundle, Chair, State, max_per_student }
+import ./state { Bundle, BundleDetails, Chair, State, is_same_name, max_per_student }
 
 pub fn is_chairmaker(user: User) -> Bool { roles.with_rank(user.role) is :chairmaker }
 
@@ -60,13 +60,39 @@ pub fn bundle_to_change(db: State, user: User, number: Int) -> Bundle {
   saved
 }
 
-pub fn check_may_set_pieces(user: User, saved: Bundle, pieces: Int) {
-  if pieces > saved.details.pieces and saved.was_ever_weighed() and not is_chairmaker(user) {
-    fail calls.invalid(
-      "It has been weighed, so only the chairmaker can raise its pieces. The extra ones were never on the scale.",
-      field: "pieces",
+// For claims: whether someone who has a say in a bundle may give it these details.
+pub spec fn may_edit(user: User, saved: Bundle, details: BundleDetails) -> Bool {
+  user.role >= Role.chairmaker.rank()
+    or saved.first_entries.size == 0
+    or (details.part == saved.details.part
+      and is_same_name(details.wood, saved.details.wood)
+      and details.pieces <= saved.details.pieces)
+}
+
+// A bundle's log speaks only for the wood that was on the scale. Each field gets its own refusal.
+pub fn check_may_edit(user: User, saved: Bundle, details: BundleDetails) {
+  if is_chairmaker(user) or not saved.was_ever_weighed() { return }
+  var problems = List<Problem>()
+  if details.part != saved.details.part {
+    problems.push(only_chairmaker("part", "change its part."))
+  }
+
+  if not is_same_name(details.wood, saved.details.wood) {
+    problems.push(only_chairmaker("wood", "change its wood."))
+  }
+
+  if details.pieces > saved.details.pieces {
+    problems.push(
+      only_chairmaker("pieces", "raise its pieces. The extra ones were never on the scale.")
     )
   }
+
+  first = problems.first() else return
+  fail calls.CallError { ..calls.invalid(first.message, field: first.field), others: problems[1..] }
+}
+
+fn only_chairmaker(field: Str, deed: Str) -> Problem {
+  Problem { field, message: "It has been weighed, so only the chairmaker can {deed}" }
 }
 
 // A tying raises the pieces of the bundle that's kept, so the same rule holds for it.

@@ -117,6 +117,14 @@ export mutation update(
   number: Int,
   typed: Edit<Details>,
 ) -> Details {
+  // It's accepted exactly when it should be, so refusing every edit of a weighed bundle wouldn't
+  // pass.
+  claim succeeds
+    == (access.is_open_bundle(old db, user, number)
+      and (old db).bundles.row(number) is some(was)
+      and typed.over(was.details) succeeds
+      and access.may_edit(user, was, typed.over(was.details)))
+
   spec today = (old db).settings.day_at(old tx.now)
   claim if succeeds {
     (old db).bundles.row(number) is some(was)
@@ -134,7 +142,7 @@ export mutation update(
 
   var saved = access.bundle_to_change(db, user, number)
   details = typed.over(saved.details)
-  access.check_may_set_pieces(user, saved, details.pieces)
+  access.check_may_edit(user, saved, details)
   saved.set_pieces(details.pieces, db.settings.day_at(tx.now))
   saved.details = details
   db.bundles.put(number, saved)

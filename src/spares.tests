@@ -42,7 +42,7 @@ test "a joining takes its count from the lowest tags, divides one bundle and rel
     ann = student("Ann")
     _ = (dry_rungs(ann, 8), dry_rungs(ann, 10), dry_rungs(ann, 6))
     noted = bundles.Details { ..ash("Side rungs", pieces: 10), wood: "Oak", note: "By the stove" }
-    _ = ann.send(Server.bundles.update(2, Edit.of(ash("Rungs", pieces: 10), noted)))
+    _ = chairmaker().send(Server.bundles.update(2, Edit.of(ash("Rungs", pieces: 10), noted)))
     (third, log) = (ann.send(Server.bundles.one(3)), ann.send(Server.weighings.log(2)))
     joining = joining_call(ann, stool_with(ann, [3, 2, 1]))
 

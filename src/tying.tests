@@ -156,11 +156,11 @@ test "an answer is refused, with the reason, if what the question rested on has 
     (answer, number) = (tying_call(ann, 2, 1), each(1, 2))
     reason: Text = match each(0..6) {
       0 => {
-        edit_details(ann, number, it => { it.part = :legs })
+        edit_details(chairmaker(), number, it => { it.part = :legs })
         "No. {number}'s part has"
       }
       1 => {
-        edit_details(ann, number, it => { it.wood = each("Oak", "ash") })
+        edit_details(chairmaker(), number, it => { it.wood = each("Oak", "ash") })
         "No. {number}'s wood has"
       }
       2 => {

@@ -68,12 +68,14 @@ const usual_woods: List<Text> = ["Ash", "Beech", "Cherry", "Hickory", "Oak", "Sw
 view BundleFields(edit bundle: Draft<Details>) {
   <Field label="Label" value={edit @bundle.label} placeholder="Side rungs" required autofocus/>
   <div class="field-row">
-    <label>
-      "Part"
-      <select value={edit @bundle.part}>
-        for part in Part.all { <option value={part.name}>{part.title}</option> }
-      </select>
-    </label>
+    <div>
+      <label>
+        "Part"
+        <select value={edit @bundle.part}>
+          for part in Part.all { <option value={part.name}>{part.title}</option> }
+        </select>
+      </label>
+    </div>
     <Field label="Wood" value={edit @bundle.wood} list="woods" required/>
     <Field label="Pieces" value={edit @bundle.pieces} inputmode="numeric" required/>
   </div>
