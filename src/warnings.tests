@@ -2,18 +2,19 @@
 import calls { Seen }
 import test_tabs { css }
 import server/scenarios { TestClient, kill, start }
-import ../share/cutting { CuttingList, Line, rungs_only }
+import ../share/cutting { CuttingList, Line, Moisture, rungs_only }
 import ../share/drying { Weight }
 import ./account { chairmaker, signed_in }
 import ./agenda
 import ./bundles { add_bundle, set_pieces }
 import ./chairs { add_listed_chair, set_list }
 import ./claims
+import ./joining { question_asked }
 import ./logbook { ann_on, chair_shown, question_shown }
 import ./main { play }
 import ./people { student }
 import ./tying { ask, tie_bundle }
-import ./weighings
+import ./weighings { weigh }
 import ./workshop { change_settings }
 
 with scenarios, test_tabs
@@ -141,5 +142,69 @@ test "the question before tying calls a bundle dry only if it is, by the toleran
     change_settings(maker, tolerance: 1.9)
     expect ask(maker.open_tab("/bundles/{add_bundle(ann, "Odd rungs", :rungs, 4)}"), 1)[1]
       == "No. 1 will have 12 pieces. No. 2 goes."
+  })
+}
+
+// ## Light bundles
+
+const losing = "Still losing weight"
+
+// Returns the id of a chair that has No. 1 (12 dry rungs), and No. 2 (1 spindle) with these
+// weights. It's then March 7.
+fn chair_with_spindle(weights: List<Weight>, moisture: Moisture = :dry) -> Text {
+  ann = student("Ann")
+  list = CuttingList { ..rungs_only(12), spindles: Line { count: 1, moisture } }
+  numbers = [add_bundle(ann, "Rungs", :rungs, 12), add_bundle(ann, "Spindle", :spindles, 1)]
+  weigh_for_a_week([dry, weights])
+  chair_with(ann, list, numbers)
+}
+
+test "a dry bundle that has lost over 2% in its last three weighings is warned of, and can go in" {
+  play(() => {
+    chair = chair_with_spindle(each([20.0, 19.0, 18.0], [99.9, 99.0, 97.9]))
+    ann = signed_in("ann")
+    expect chair_shown(ann, chair) == ["Ready to join", "Dry", "Dry", losing]
+    expect ann.send(Server.agenda.for_today()).to_weigh.is_empty()
+    tab = ann.open_tab("/chairs/{chair}")
+    expect tab.texts(css(".claimed li:nth-child(2) .warning")) == [Text(losing)]
+    expect question_asked(tab)[3..] == ["Warnings", "No. 2 Spindle: {losing}."]
+    tab.click("Yes, it's joined")
+    expect chair_shown(ann, chair) == ["Joined", "Built in", "Built in"]
+  })
+}
+
+test "there's no warning for a loss of just 2%, for a gain, or for a dip in the middle" {
+  play(() => {
+    chair = chair_with_spindle(each([100.0, 99.0, 98.0], [18.0, 19.0, 20.0], [20.0, 18.0, 20.0]))
+    expect chair_shown(signed_in("ann"), chair) == ["Ready to join", "Dry", "Dry"]
+  })
+}
+
+test "there's no warning for a loss before the last three weighings" {
+  play(() => {
+    (chair, ann) = (chair_with_spindle([20.0, 20.0, 20.0]), signed_in("ann"))
+    weigh(ann, 2, [30.0], last_day: 26)
+    expect chair_shown(ann, chair) == ["Ready to join", "Dry", "Dry"]
+  })
+}
+
+test "there's no warning for a green part that's losing weight" {
+  play(() => {
+    chair = chair_with_spindle([20.0, 19.0, 18.0], :green)
+    expect chair_shown(signed_in("ann"), chair) == ["Ready to join", "Dry", "Goes in green", "Dry"]
+  })
+}
+
+test "a bundle that has all four warnings has them in order" {
+  play(() => {
+    (chair, ann) = (chair_with_spindle([20.0, 19.0, 18.0]), ann_on("2027-03-08"))
+    set_pieces(chairmaker(), 2, 2)
+    weigh_today(ann, 2, 35.0)
+    ann.send(Server.weighings.erase(2, Seen.of(ann.send(Server.bundles.one(2)).weighings[3])))
+    stale = "Last weighed 15 days ago"
+    later = ann_on("2027-03-22")
+    expect chair_shown(later, chair)[3..] == [stale, "Log altered", stale, added, losing]
+    expect question_shown(later, chair).last()
+      == "No. 2 Spindle: Log altered. {stale}. {added}. {losing}."
   })
 }
