@@ -21,12 +21,14 @@ pub data Warnings {
   is_altered: Bool,
   days_unweighed: Int?,    // This is none unless it's too many.
   pieces_added_on: Date?,  // This is none once there's a weighing for a later day.
+  is_losing_weight: Bool,
 }
 
 // For claims: whether these are just the warnings that NOTES.md gives a saved bundle.
 spec fn Warnings.is_true_to(self, db: State, today: Date) -> Bool {
   saved = db.bundles.row(@number) else return false
   last = saved.weighings.last() else return false
+  third_last = saved.weighings.get(saved.weighings.size - 3) else return false
   days = today.day_number() - last.day.day_number()
   @is_altered == logbook.is_altered(saved.weighings, saved.first_entries)
     and if days > 14 { @days_unweighed == days } else { @days_unweighed is none }
@@ -34,6 +36,7 @@ spec fn Warnings.is_true_to(self, db: State, today: Date) -> Bool {
       (@pieces_added_on == day)
         == (saved.pieces_added_on == day and every it in saved.weighings { it.day <= day })
     }
+    and @is_losing_weight == (100 * last.grams.units < 98 * third_last.grams.units)
 }
 
 // One for each dry bundle of a chair that isn't joined, unless its part is green. They never stop a
@@ -84,6 +87,7 @@ fn warnings_for(number: Int, bundle: Bundle, today: Date) -> Warnings {
     is_altered: logbook.is_altered(bundle.weighings, bundle.first_entries),
     days_unweighed: if days > max_days_unweighed { days } else { none },
     pieces_added_on: unweighed_gain(bundle),
+    is_losing_weight: false,
   }
 }
 

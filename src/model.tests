@@ -226,6 +226,12 @@ pub fn Model.unweighed_gain(self, at: Int) -> Int? {
   if @bundles[at].weights.keys().any(it => it > day) { none } else { day }
 }
 
+pub fn Model.is_losing_weight(self, at: Int) -> Bool {
+  days = @bundles[at].weights.keys().sorted().reversed()
+  (first, last) = (@bundles[at].weights[days[2]], @bundles[at].weights[days[0]])
+  (first - last) * 50 > first
+}
+
 // ## Chairs
 
 pub fn Model.standing(self) -> List<Int> {

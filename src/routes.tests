@@ -120,7 +120,9 @@ fn draw_doubts(edit rng: Rng, model: Model, is_new: Bool) -> List<(Person, Actio
     actions.push((:ann, :start_chair([draw_line(edit rng, :rungs)])))
     actions.push((:ann, :label(:rungs, 3)))
     actions.push((:ann, :claim_for(at, model.chairs.size)))
-    for ago in 1..=3 { actions.push((:ann, :weigh(at, model.today - ago, 7000))) }
+    for ago in 1..=3 {
+      actions.push((:ann, :weigh(at, model.today - ago, draw_light(edit rng))))
+    }
   }
 
   odd = model.bundles.size + if is_new { 1 } else { 0 }
@@ -133,7 +135,7 @@ fn draw_doubts(edit rng: Rng, model: Model, is_new: Bool) -> List<(Person, Actio
         match rng.below(7) {
           0..=1 => :recount(at, 1 + rng.below(6))
           2 => :tie(odd, at)
-          3..=5 => :weigh(at, day, 7000)
+          3..=5 => :weigh(at, day, draw_light(edit rng))
           else => :erase(at, day)
         },
       )
@@ -142,6 +144,9 @@ fn draw_doubts(edit rng: Rng, model: Model, is_new: Bool) -> List<(Person, Actio
 
   actions
 }
+
+// These are all within the tolerance, and 49 g is just 2% below 50 g.
+fn draw_light(edit rng: Rng) -> Int { [500, 500, 490, 489, 480][rng.below(5)] }
 
 // Four bundles are labelled, most of them Ann's ash rungs, and some are weighed, claimed or built
 // in. Then people try to tie pairs of them.
@@ -359,6 +364,7 @@ fn compare_chairs(client: TestClient, who: Person, model: Model, chair_ids: [Tex
       is_altered: model.is_altered(at),
       days_unweighed: model.days_unweighed(at),
       pieces_added_on: model.unweighed_gain(at).map(date),
+      is_losing_weight: model.is_losing_weight(at),
     })
   }
 }
