@@ -62,6 +62,7 @@ Chairs:
   - "Log altered", if it has a mark for the day of its third-last weighing or any later day.
   - "Last weighed 15 days ago", when that's more than 14 days.
   - "Pieces added on Mar 8, so weigh it again", while it has no weighing for a later day than the one when it last gained pieces. So erasing that weighing brings the warning back, and lowering the pieces neither starts nor ends it.
+  - "Still losing weight", when the last of its last three weighings is more than 2% below the first of those three.
 - "Today" is the day in the workshop's time zone, which starts as UTC.
 - A bundle needs weighing if it isn't dry, its part isn't green on its chair's list, and it has never been weighed or was last weighed at least three days ago. The chairmaker can make that 1 to 30 days.
 - The bundle that holds a chair up is the one furthest from dry, leaving out those of green parts. Those with under three weighings come first, fewest first, then the one whose last three are furthest apart, and on a tie the lower number.

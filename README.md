@@ -1,6 +1,6 @@
 # Dry Enough to Join
 
-A drying log for a woodland chairmaker and her students. They label bundles of green wood parts and weigh them every few days. The app lists what needs weighing today, charts each bundle, and calls it dry once its weight has settled. Each chair has a cutting list, which counts its pieces and says which parts go in green. The app shows whether the chair can be assembled, or names the bundle that's holding it up and the pieces that it lacks. Joining takes just what the list asks for, and makes a new bundle of any spares. Odd pieces can be tied in with another bundle. A weight that was entered late, changed or erased is marked in its log, and its chair warns of that. It also warns of a dry bundle that has gained pieces since it was weighed. NOTES.md has the rules.
+A drying log for a woodland chairmaker and her students. They label bundles of green wood parts and weigh them every few days. The app lists what needs weighing today, charts each bundle, and calls it dry once its weight has settled. Each chair has a cutting list, which counts its pieces and says which parts go in green. The app shows whether the chair can be assembled, or names the bundle that's holding it up and the pieces that it lacks. Joining takes just what the list asks for, and makes a new bundle of any spares. Odd pieces can be tied in with another bundle. A weight that was entered late, changed or erased is marked in its log, and its chair warns of that. It also warns of a dry bundle that has gained pieces since it was weighed, or is still losing weight. NOTES.md has the rules.
 
 ## Starting it
 It needs Node 22.15 or later.
@@ -58,6 +58,7 @@ For the verdicts, as the server sends them to a screen:
 
 Where they stop:
 - A weighing's day and weight are what someone entered. Nothing shows that the wood was on the scale then, so a made-up weight gets no mark if it's entered on its own day. Nor does yesterday's weight that's saved as today's, or anything that was done before first entries were kept.
+- A light bundle can still pass too early, since the tolerance is the same number of grams whatever it weighs. A spindle that weighed 20 g, 19 g and 18 g is called dry, and can be built in. Its chair warns "Still losing weight", but not for a loss of 2% or less.
 - Two names, or two woods, can look the same and count as different. They may differ by an invisible character, by the spaces inside them, or by a Latin and a Cyrillic "o". That capitals and spaces at either end are ignored is only tested.
 - A student who joins their own chair also builds in, and so locks, any bundle of someone else's that the chairmaker has claimed for it, if the list takes all of it. They can change the list first, so that it takes more, or takes that part green.
 - A bundle's part, wood and pieces are what someone entered. Until its first weighing its owner can change them all, even if it's spares. After that the chairmaker can still make dry slats into dry rungs, with no mark or warning. A weighing that was erased before first entries were kept left no trace, so it doesn't count.

@@ -15,6 +15,9 @@ import ./state { Bundle, Joining, State }
 // After this long, rungs may have taken up moisture again.
 const max_days_unweighed = 14
 
+// The tolerance is in grams, so a light bundle can be within it while it loses more than this.
+const max_percent_lost = 2
+
 // Reasons to doubt a dry bundle.
 pub data Warnings {
   number: Int,
@@ -87,7 +90,7 @@ fn warnings_for(number: Int, bundle: Bundle, today: Date) -> Warnings {
     is_altered: logbook.is_altered(bundle.weighings, bundle.first_entries),
     days_unweighed: if days > max_days_unweighed { days } else { none },
     pieces_added_on: unweighed_gain(bundle),
-    is_losing_weight: false,
+    is_losing_weight: is_losing_weight(bundle),
   }
 }
 
@@ -95,6 +98,11 @@ fn warnings_for(number: Int, bundle: Bundle, today: Date) -> Warnings {
 fn unweighed_gain(bundle: Bundle) -> Date? {
   day = try bundle.pieces_added_on
   if bundle.weighings.any(it => it.day > day) { none } else { day }
+}
+
+fn is_losing_weight(bundle: Bundle) -> Bool {
+  [first, _, last] = drying.latest(bundle.weighings, 3) else panic("a dry bundle has three")
+  100 * (first.grams.units - last.grams.units) > max_percent_lost * first.grams.units
 }
 
 // What the question before a joining said would be done.

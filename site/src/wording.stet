@@ -60,5 +60,6 @@ pub fn warnings(bundle: Bundle, all: [Warnings]) -> List<Text> {
     texts.push("Pieces added on {short_date(day)}, so weigh it again")
   }
 
+  if its.is_losing_weight { texts.push("Still losing weight") }
   texts
 }
