@@ -18,14 +18,14 @@ import ./workshop
 with scenarios
 
 // Returns the id of a stool that needs only 12 rungs, with these bundles claimed for it.
-fn stool_with(owner: TestClient, numbers: [Int]) -> Text {
+pub fn stool_with(owner: TestClient, numbers: [Int]) -> Text {
   stool = add_listed_chair(owner, "Stool", rungs_only(12))
   maker = chairmaker()
   for number in numbers { maker.send(Server.claims.add(stool, number)) }
   stool
 }
 
-fn dry_rungs(owner: TestClient, pieces: Int) -> Int {
+pub fn dry_rungs(owner: TestClient, pieces: Int) -> Int {
   add_dry_bundle(owner, "Rungs", :rungs, pieces)
 }
 
