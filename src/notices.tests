@@ -1,7 +1,8 @@
 // The notice about spares' tags lasts until whoever joined the chair dismisses it.
+import random
 import test_tabs { BrowserTab, css, open_tab }
-import server/scenarios
-import ./account { sign_in_by_form }
+import server/scenarios { kill, start, wait }
+import ./account { sign_in_by_form, signed_in }
 import ./main { play }
 import ./people { student }
 import ./spares { dry_rungs, stool_with }
@@ -40,4 +41,71 @@ test "Ann's notice outlasts a reload and Bo's visit to her browser, until she di
     tab.reload()
     expect notices_shown(tab) == [] and tab.is_visible("Account menu")
   })
+}
+
+// What becomes of the reply to a joining.
+type Reply = heard | lost_to_reload | lost_to_network
+
+test "each person sees just the notices of their joinings that they haven't dismissed" (seed: u32) {
+  set_time_limit(5m)
+  play(() => {
+    (_, _) = (student("Ann"), student("Bo"))
+    logins: List<Text> = ["ann", "maker", "bo"]
+    var rng = random.new(seed), tab = open_tab("/"), who = 0
+    var expected = List.filled(3, List<Text>())
+    sign_in_by_form(tab, "ann", "a-password")
+    for _ in 1..=20 {
+      match rng.below(8) {
+        0..=2 => {
+          // The chairmaker joins one of Ann's chairs.
+          owner = if logins[who] == "bo" { "bo" } else { "ann" }
+          expected[who].extend(join_stool(tab, owner, rng.below(4), Reply.all[rng.below(3)]))
+        }
+        3 => tab.reload()
+        4 => {
+          tab.close()
+          kill()
+          start([])
+          tab = open_tab("/")
+        }
+        5..=6 => {
+          who = rng.below(3)
+          change_user(tab, logins[who])
+        }
+        else => if not expected[who].is_empty() {
+          at = rng.below(expected[who].size)
+          tab.click(css(".tag-notices > :nth-child({at + 1}) button"))
+          _ = expected[who].remove(at)
+        }
+      }
+
+      expect notices_shown(tab) == expected[who]
+    }
+  })
+}
+
+// Joins a new stool in this tab, and returns the notices that this calls for.
+fn join_stool(tab: BrowserTab, owner: Str, spare: Int, reply: Reply) -> List<Text> {
+  client = signed_in(owner)
+  rungs = dry_rungs(client, 12 + spare)
+  tab.visit("/chairs/{stool_with(client, [rungs])}")
+  tab.click("Mark as joined")
+  match reply {
+    :heard => tab.click("Yes, it's joined")
+    :lost_to_reload => {
+      tab.set_network(:late_reply(5s))
+      tab.click("Yes, it's joined")
+      tab.reload()
+    }
+    :lost_to_network => {
+      tab.set_network(:lost_reply(1000))
+      tab.click("Yes, it's joined")
+      wait(2m)
+      tab.set_network(:ok)
+    }
+  }
+
+  if spare == 0 { return [] }
+  pieces = spare.with_noun("rung", "rungs")
+  ["Write No. {rungs + 1} on a new tag for the {pieces} from No. {rungs}."]
 }
