@@ -39,6 +39,7 @@ Chairs:
 - A joining records the day and the tolerance that are in force then.
 - No bundle is built in wet, by that tolerance, unless its part is green on that chair's list, and rungs never are.
 - A joining neither makes nor loses a piece. Each claimed piece is built in, released or spare, and a line with a count gets exactly that many.
+- Only whoever joined a chair sees its notice about spares' tags, and it stays until they dismiss it.
 - A student's joining never releases or divides someone else's bundle.
 - A bundle built into one chair can't be claimed for another. Nothing else about it changes either.
 - A joined chair is never changed or removed, and gets no more bundles. A joining is never undone, even by the chairmaker.
@@ -78,7 +79,8 @@ Chairs:
   - A bundle that gives no pieces is released, and is otherwise unchanged.
   - One that gives only some is built in, keeps its log, and says "4 of 10 pieces built in". The rest become an unclaimed bundle with the next number and the same label, part and wood, and with no note or weighings.
   - Each of those two names the other for good, even if the spares are removed. Several are numbered in the order of the tags that they came from.
-- The question before joining has short lists under "Built in", "Released", "Spare" and "Warnings", leaving out any that's empty. The joining is refused if, since it was asked, the chair's name or list has changed, or which bundles it has, or the part or pieces of one. Afterward a notice above each screen says which numbers to write on the spares' tags, until it's dismissed. It covers nothing.
+- The question before joining has short lists under "Built in", "Released", "Spare" and "Warnings", leaving out any that's empty. The joining is refused if, since it was asked, the chair's name or list has changed, or which bundles it has, or the part or pieces of one.
+- After a joining, a notice above each screen says which numbers to write on the spares' tags. It covers nothing, and several are shown oldest first. It's kept with the account of whoever joined the chair, so they see it in any browser, even if the reply never reached them, and dismissing it once does for all.
 - A student whose joining is refused for someone else's bundle, or for the limit of 1,000, is told why, and the chairmaker can join that chair. A refused joining changes nothing.
 - A student who tries to change the part or the wood of a bundle that has had a weighing, or to raise its pieces, is told beside each such field that only the chairmaker can, and nothing of that edit is saved. They can still change the wood's capitals, or spaces at either end. They can lower the pieces too, but can't then put them back.
 - Whoever can change an unclaimed bundle can tie it into another with the same owner, part and wood, which may be claimed but not built in. Those are offered lowest tag first, and the screen says if there's none. Woods are compared without their capitals, or spaces at either end.

@@ -29,6 +29,7 @@ For every change to the saved data, including any that's added later:
 - A joining records today and the tolerance in force. A built bundle is dry under that tolerance unless its part is green on the chair's list. Rungs can't be listed as green.
 - A joining leaves the workshop with as many pieces of each part as it had.
 - Spares are just the rest of a bundle that's being built in, with its owner, label, part and wood, and no note, weighings or chair. Each of the two names the other for good.
+- Nobody adds, changes or dismisses someone else's notice about spares' tags.
 - A joined chair and its bundles never change, so a bundle built into one chair can't be claimed for another.
 
 For the things that people can do now:
@@ -36,7 +37,7 @@ For the things that people can do now:
 - An edit changes just what's on its form, for one bundle or chair, and the day of any gain of pieces. Claiming or releasing a bundle changes just which chair it's for.
 - Adding or removing a bundle changes no other bundle, and adding or removing a chair changes no other chair. Removing a chair releases its bundles, and changes nothing else about any bundle.
 - A joining fills each line that has a count from the lowest tags first. It releases a bundle that gives no pieces, and divides one that gives only some. The chair's other bundles are built in whole, and no other bundle or chair changes.
-- Spares get the next numbers, in the order of the tags that they came from, and the page is told those numbers.
+- Spares get the next numbers, in the order of the tags that they came from, and a notice of those numbers is saved for whoever joined the chair. Each person is sent all of their own notices and no others, and dismissing one changes nothing else. That they come oldest first, and stay until they're dismissed, is only tested.
 - A tying removes one bundle and adds all of its pieces to another, so everyone has as many pieces of each part as they had. Apart from the day of that gain, nothing else changes, in that bundle or in the workshop, and a refused tying changes nothing.
 - A tying is accepted exactly when NOTES.md allows it and its question is still true. That means that both bundles have the part, wood and pieces that they had, and the emptied one has the same weighings.
 - The page is told, for that question, whether the bundle that stays is dry then.
@@ -87,9 +88,9 @@ Where they stop:
 src/routes.tests has three people take random actions, and compares the server's answers with those of a plain model, in src/model.tests. src/people.tests does the same for invitations.
 
 ## Reading the code
-Start with share/drying.stet and src/readiness.stet, which judge bundles and chairs, and src/logbook.stet, which marks a log. share/cutting.stet has the cutting list, share/allotting.stet works out what a joining takes, and src/dividing.stet takes it. src/tying.stet ties one bundle into another. src/state.stet has the saved data and its rules, which src/rules.stet spells out, and src/access.stet says who may do what. The other files in src/ export what the screens in site/src/ call. No table is private, since everyone who can sign in may see every row.
+Start with share/drying.stet and src/readiness.stet, which judge bundles and chairs, and src/logbook.stet, which marks a log. share/cutting.stet has the cutting list, share/allotting.stet works out what a joining takes, and src/dividing.stet takes it. src/tying.stet ties one bundle into another. src/state.stet has the saved data and its rules, which src/rules.stet spells out, and src/access.stet says who may do what. The other files in src/ export what the screens in site/src/ call. No table is private, since no row is secret from anyone who can sign in.
 
-The page uses Stet's look, icons, data tables, dialogs, menus, toasts, tooltips and combobox. The charts and the sketches of chairs are plain SVG, since Stet has no part for those. It leaves out tabs, because a bundle's two charts are best read side by side, and relative_time, because weighings have a day and no time. The notice about spares' tags is part of the page and not a toast, since a toast that stays floats over forms and a phone's links. The question before joining has a dialog of its own, since `dialog.confirm` can't show lists. Wood is a plain field with the browser's suggestions, since any word will do there.
+The page uses Stet's look, icons, data tables, dialogs, menus, toasts, tooltips and combobox. The charts and the sketches of chairs are plain SVG, since Stet has no part for those. It leaves out tabs, because a bundle's two charts are best read side by side, and relative_time, because weighings have a day and no time. The notice about spares' tags is part of the page and not a toast, since a toast that stays floats over forms and a phone's links. It's saved by the server and not with `storage`, so that it's there even if the page never hears the joining's reply. The question before joining has a dialog of its own, since `dialog.confirm` can't show lists. Wood is a plain field with the browser's suggestions, since any word will do there.
 
 ## Putting it online
 Stet's pages are experimental.
@@ -101,4 +102,4 @@ For a hosting service, run `stet release --verify --target x86_64-linux-gnu` and
 - ADMIN_EMAIL and ADMIN_PASSWORD add the chairmaker. Use an address that's yours, since its mail can reset the password. If no chairmaker can sign in, a new address adds another. Chairmakers can demote or disable each other.
 - SMTP is the mail relay's HOST:PORT, and SMTP_LOGIN is user:password@HOST if it needs a login. MAIL_FROM is the sender's address, and SITE_URL is where a mail's links lead.
 
-Back up before you upgrade from a release that had no cutting lists, since that one can't open the data afterward. If a chairmaker was disabled or made a student under a release that didn't mark its logs, withdraw her invitations yourself, under People.
+Back up before you upgrade from a release that had no cutting lists, or no warning about added pieces, since that one may not open the data afterward. If a chairmaker was disabled or made a student under a release that didn't mark its logs, withdraw her invitations yourself, under People.

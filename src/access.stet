@@ -5,7 +5,7 @@ import server/backend { User }
 import ../share/allotting { Share }
 import ./roles
 import ./roles { Role }
-import ./state { Bundle, BundleDetails, Chair, State, is_same_name, max_per_student }
+import ./state { Bundle, BundleDetails, Chair, Notice, State, is_same_name, max_per_student }
 
 pub fn is_chairmaker(user: User) -> Bool { roles.with_rank(user.role) is :chairmaker }
 
@@ -160,4 +160,10 @@ pub fn check_may_take(db: State, user: User, share: Share, owned: Int) {
       "Its spares would take you past {max_per_student.with_commas()} bundles. The chairmaker can join it."
     )
   }
+}
+
+// ## Notices
+
+pub fn own_notices(db: State, user: User) -> List<((Text, Int), Notice)> {
+  db.notices.all().under(user.id).to_list()
 }

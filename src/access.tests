@@ -2,13 +2,14 @@ import server/access_test { Customer }
 import server/scenarios { TestClient, anonymous }
 import server/two_worlds
 import ../share/cutting { CuttingList, ladderback }
-import ../share/drying { february }
+import ../share/drying { february, Weighing }
 import ./account { chairmaker }
-import ./bundles { add_bundle, ash, remove_bundle }
+import ./bundles { add_bundle, ash, remove_bundle, set_pieces }
 import ./chairs { add_chair, add_listed_chair, seen_plan, set_list }
 import ./joining { join_chair, ready_stool }
 import ./main { play }
 import ./people { invited, student }
+import ./spares { dry_rungs, stool_with }
 import ./tying { tie_bundle }
 import ./weighings { new_weighing, weigh }
 
@@ -79,6 +80,7 @@ fn decide_things(user: TestClient) {
   tie_bundle(user, add_bundle(user, "Odd rungs"), add_bundle(user, "More rungs"))
   user.send(Server.chairs.remove(seen_plan(user, add_chair(user, "Bench"))))
   join_chair(user, ready_stool(user))
+  join_chair(user, stool_with(user, [dry_rungs(user, 14)]))
   set_list(user, add_listed_chair(user, "Carver", ladderback()), CuttingList {
     ..cutting.uncounted([:spindles, :seat]),
     arms: cutting.green,
@@ -87,6 +89,11 @@ fn decide_things(user: TestClient) {
   slats = add_bundle(user, "Slats")
   weigh(user, slats, [900.0, 800.0])
   _ = user.send(Server.weighings.correct(slats, february(28), calls.Edit.of(800.0, 810.0)))
+  set_pieces(user, slats, 7)
+  user.send(Server.weighings.erase(slats, calls.Seen.of(Weighing {
+    day: february(25),
+    grams: 900.0,
+  })))
 }
 
 // The answer names no owner, so the wood shows whose these are.

@@ -10,7 +10,7 @@ import ./chairs { Chair }
 import ./dividing { NewTag }
 import ./logbook
 import ./roles { Role }
-import ./state { Bundle, Joining, State }
+import ./state { Bundle, Joining, Notice, State }
 
 // After this long, rungs may have taken up moisture again.
 const max_days_unweighed = 14
@@ -162,7 +162,20 @@ export mutation join(
       bundles: db.bundles,
       chairs: db.chairs,
       last_number: db.last_number,
+      notices: db.notices,
     })
+  }
+
+  // If there are spares, whoever joined it gets a notice of their tags. No other notice changes.
+  claim if succeeds {
+    if result.is_empty() {
+      identical(db.notices, old db.notices)
+    } else {
+      key = (user.id, result[0].number)
+      (old db).notices.row(key) is none
+        and db.notices.row(key)?.tags == result
+        and db.notices.differs_only_at(old db.notices, key)
+    }
   }
 
   claim if succeeds {
@@ -219,6 +232,7 @@ export mutation join(
   tags = dividing.take_shares(user, edit db, current.shares)
   saved.joined = Joining { day: db.settings.day_at(tx.now), tolerance: db.settings.tolerance }
   db.chairs.put(id, saved)
+  if tags.first() is some(first) { db.notices.insert((user.id, first.number), Notice { tags }) }
   prove dividing.has_just_shares(db, id, current.shares)
   prove every part: Part {
     db.pieces_for(id, part) == allotting.pieces_used(current.shares, part)

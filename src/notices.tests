@@ -27,7 +27,7 @@ test "Ann's notice outlasts a reload and Bo's visit to her browser, until she di
     tab.click("Mark as joined")
     tab.click("Yes, it's joined")
     told: List<Text> = ["Write No. 2 on a new tag for the 2 rungs from No. 1."]
-    expect notices_shown(tab) == told
+    expect notices_shown(tab) == told and tab.is_focused(css(".tag-notices"))
     tab.reload()
     expect notices_shown(tab) == told
 
@@ -46,8 +46,9 @@ test "Ann's notice outlasts a reload and Bo's visit to her browser, until she di
 // What becomes of the reply to a joining.
 type Reply = heard | lost_to_reload | lost_to_network
 
-test "each person sees just the notices of their joinings that they haven't dismissed" (seed: u32) {
+test "each person sees just the notices of their joinings that they haven't dismissed" {
   set_time_limit(5m)
+  seed = each(0..16)  // A run takes several seconds.
   play(() => {
     (_, _) = (student("Ann"), student("Bo"))
     logins: List<Text> = ["ann", "maker", "bo"]
@@ -96,6 +97,7 @@ fn join_stool(tab: BrowserTab, owner: Str, spare: Int, reply: Reply) -> List<Tex
       tab.set_network(:late_reply(5s))
       tab.click("Yes, it's joined")
       tab.reload()
+      wait(1m)  // Until then, the page would take the next joining for a repeat, and stop it.
     }
     :lost_to_network => {
       tab.set_network(:lost_reply(1000))

@@ -11,6 +11,7 @@ import ./joining
 import ./people
 import ./reset
 import ./state { database }
+import ./tag_notices
 import ./tying
 import ./weighings
 import ./workshop
@@ -32,6 +33,7 @@ pub fn add(edit router: backend.Router) {
   joining.add_routes(edit router)
   people.add_routes(edit router)
   reset.add_routes(edit router)
+  tag_notices.add_routes(edit router)
   tying.add_routes(edit router)
   weighings.add_routes(edit router)
   workshop.add_routes(edit router)

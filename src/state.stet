@@ -9,6 +9,7 @@ import server/store
 import ../share/cutting { CuttingList }
 import ../share/drying { Tolerance, Weighings }
 import ../share/parts { Part }
+import ./dividing { NewTag }
 import ./logbook { FirstEntries, FirstEntry }
 import ./readiness { Claimed }
 import ./roles { Role }
@@ -141,6 +142,9 @@ pub ChairIndexes is store.Indexes<Text, Chair> {
   fn add_keys(edit self, _id: Text, chair: Chair) { @owner.add(chair.owner_id) }
 }
 
+// The tags that someone has been told to write, for the spares from one joining.
+pub data Notice { tags: List<NewTag> }
+
 // A student may have this many bundles, and as many chairs, since everyone's screens are sent them
 // all. Finished ones count too, or joining would be a way round it.
 pub const max_per_student = 1000
@@ -155,7 +159,7 @@ pub fn Settings.day_at(self, now: Moment) -> Date {
   zone.to_local(now).date
 }
 
-// Everyone in the workshop may see all of this. Email addresses are kept apart, with the accounts.
+// Nothing here is secret from anyone in the workshop. Email addresses are kept with the accounts.
 pub type State {
   pub names: store.Table<Text, UserName> = store.Table(),  // by user id
   pub bundles: store.Table<Int, Bundle, store.InMemory, BundleIndexes> = store.Table(),
@@ -165,6 +169,9 @@ pub type State {
 
   // Who last sent each pending invitation, by the invitee's id. Old invitations have no row.
   pub senders: store.Table<Text, Text> = store.Table(),
+
+  // By the id of whoever did the joining, and the first tag's number. Dismissing one removes it.
+  pub notices: store.Table<(Text, Int), Notice> = store.Table(),
 }
 
 pub State is store.Tables
@@ -402,7 +409,7 @@ pub State is saved_state.Stored {
   // nothing is saved. state.tests breaks each on purpose.
   fn rules(before: State, after: State, edit tx: saved_state.Tx) {
     // A new table won't compile until it's listed here. rules.stet reads the others.
-    State { names, bundles: _, chairs: _, last_number: _, settings, senders: _ } = after
+    State { names, bundles: _, chairs: _, last_number: _, settings, senders: _, notices } = after
     is_chairmaker = tx.role >= Role.chairmaker.rank()
 
     only_own_name = names.all_changes(before.names, (member_id, _, _) => member_id == tx.user_id)
@@ -533,6 +540,12 @@ pub State is saved_state.Stored {
       rules.spares_are_true(before, after),
     )
     proved require kept_spares_true
+
+    kept_own_notices = tx.keeps_rule(
+      "nobody adds, changes or dismisses someone else's notice",
+      notices.all_changes(before.notices, (key, _, _) => key.0 == tx.user_id),
+    )
+    proved require kept_own_notices
 
     kept_joining_true = tx.keeps_rule(
       "a joining records the day and the tolerance that are in force",

@@ -1,5 +1,6 @@
 // These tests break each rule in `State.rules` on purpose. The mutations never do, so nothing else
 // would notice if a rule were weakened or removed.
+import ../share/allotting { Lot, Share }
 import ../share/cutting { green, rungs_only }
 import ../share/drying { daily, february, Weight }
 
@@ -20,8 +21,8 @@ fn stool_of(owner_id: Str) -> Chair {
 }
 
 // Ann has bundle 1, which is free, and a stool whose rungs, bundle 2, are dry. Her bundle 3 is
-// built into a chair that's "done", and bundle 4 has been removed. Bo has a bench, and two others
-// share a name.
+// built into a chair that's "done", and bundle 4 has been removed, though she still has a notice
+// about it. Bo has a bench, and two others share a name.
 fn sample_state() -> State {
   var sample = State { last_number: 4 }
   for id in ["sam", "samuel"] { sample.names.insert(id, "Sam") }
@@ -31,6 +32,8 @@ fn sample_state() -> State {
   sample.chairs.insert("bench", stool_of("bo"))
   sample.chairs.insert("done", joined_stool())
   sample.bundles.insert(3, built_rungs([702.0, 701.0, 700.0]))
+  share = Share { lot: Lot { number: 3, part: :rungs, pieces: 9 }, used: 8 }
+  sample.notices.insert(("ann", 4), Notice { tags: [NewTag { number: 4, share }] })
   sample
 }
 
@@ -356,6 +359,14 @@ test "spares are the rest of a bundle that's being built in, and each names the 
   expect not is_allowed_in_joining(db => db.chairs.put("stool", stool_of("ann")))
   expect not is_allowed("bo", db => add_next(edit db, Bundle { ..rungs_of("ann"), spare_of: 1 }))
   expect not is_allowed("ann", db => db.bundles.put(1, Bundle { ..rungs_of("ann"), spare_of: 3 }))
+}
+
+test "nobody adds, changes or dismisses someone else's notice" {
+  expect is_allowed("ann", db => db.notices.remove(("ann", 4)))
+  expect not is_allowed(each("bo", "maker"), db => db.notices.remove(("ann", 4)))
+  expect not is_allowed(each("bo", "maker"), db => db.notices.put(("ann", each(4, 5)), Notice {
+    tags: [],
+  }))
 }
 
 test "a joined chair and its bundles never change" {

@@ -35,13 +35,7 @@ pub view JoinButton(chair: Chair, warnings: List<Warnings>) {
 
     // allow(unchecked-edit): This is what the question said, even if the chair has been drawn again.
     tags = await Server.joining.join(Seen.of(asked))
-    if not tags.is_empty() {
-      orders = tags.map(it => {
-        "Write No. {it.number} on a new tag for the {left_over(it.share)} from No. {it.share.lot.number}."
-      })
-
-      notices.show(orders.join(" "))
-    }
+    if not tags.is_empty() { notices.focus() }
   }
 
   if chair.may_change and chair.status is :ready {
@@ -57,8 +51,6 @@ pub view JoinButton(chair: Chair, warnings: List<Warnings>) {
     <JoinDialog question={question} on.accept={join(value)} on.close={@question = none}/>
   }
 }
-
-fn left_over(share: Share) -> Text { share.lot.part.counted(share.left_over()) }
 
 // An item in one of the question's lists: a bundle's tag, with the words on either side of it.
 data Item { before: Text = "", key number: Int, after: Text = "" }
@@ -85,7 +77,7 @@ fn lists_for(question: Question, shares: [Share]) -> Lists {
         before: "{share.used} of the {share.lot.pieces} pieces of ",
       })
 
-      lists.spare.push(Item { before: "{left_over(share)} from ", number: bundle.number })
+      lists.spare.push(Item { before: "{wording.left_over(share)} from ", number: bundle.number })
     }
 
     its = wording.warnings(bundle, question.warnings)

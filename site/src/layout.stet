@@ -7,6 +7,7 @@ import widgets/menus
 import widgets/toasts
 import widgets/tooltips
 import ../../src/account
+import ../../src/tag_notices
 import ./notices { Notices }
 import ./sign_in { SignInAgain }
 
@@ -30,6 +31,7 @@ pub view Layout(children: view()) {
 // Goes around the screens that need an account.
 pub view Shell(children: view()) in Layout {
   live me = await Server.account.me()
+  live notices = await Server.tag_notices.list()
 
   task live { await Server.follow_changes() }
 
@@ -47,7 +49,7 @@ pub view Shell(children: view()) in Layout {
       </nav>
       <div class="row"><AccountMenu name={@me.name}/></div>
     </header>
-    <main class="flow"><Notices/> children()</main>
+    <main class="flow"><Notices notices={@notices}/> children()</main>
   </div>
 }
 

@@ -1,6 +1,7 @@
 // How weights, days and verdicts are put into words.
 import locale
 import time { Date }
+import ../../share/allotting { Share }
 import ../../share/drying { Grams }
 import ../../src/bundles { Bundle }
 import ../../src/joining { Warnings }
@@ -28,6 +29,8 @@ pub fn contents(bundle: Bundle) -> Text {
 
   "{details.wood} {details.part.name} · {pieces}"
 }
+
+pub fn left_over(share: Share) -> Text { share.lot.part.counted(share.left_over()) }
 
 pub fn stage(bundle: Bundle) -> Text {
   if bundle.is_built {
