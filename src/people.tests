@@ -1,7 +1,7 @@
 import calls { ExportCall }
 import random { Rng }
 import tasks
-import test_tabs { open_tab }
+import test_tabs { BrowserTab, css, open_tab }
 import server/scenarios { TestClient, anonymous, checkpoint, kill, start, wait }
 import ./account { chairmaker, mailed_code, signed_in }
 import ./main { play, race_rounds }
@@ -258,4 +258,45 @@ fn take_step(
   for edit link in links {
     link.is_live = link.is_live and is_serving(colleagues[link.sender])
   }
+}
+
+// ## On a phone
+
+fn add_person(
+  name: Str,
+  login: Str,
+  role: Role,
+  is_invited: Bool = false,
+  is_disabled: Bool = false,
+) {
+  (maker, since) = (chairmaker(), checkpoint())
+  maker.send(Server.people.invite(name, "{login}@example.com", role))
+  if not is_invited { expect gets_in(mailed_code(login, since)) }
+  if is_disabled {
+    maker.send(Server.people.set_disabled(id_of(maker, login), true))
+  }
+}
+
+// Whether anything in a row is cut off, or People scrolls sideways.
+fn is_cut_off(tab: BrowserTab) -> Bool {
+  tab.overflows_horizontally(css("html, .list, .list li, .list li > div, .list small"))
+}
+
+test "on a phone, People shows who's disabled and who's invited" with scenarios, test_tabs {
+  play(() => {
+    long = "c".repeat(48)
+    add_person("Margaret Wilson", "margaret.wilson", :student, is_disabled: true)
+    add_person("Christopher Hall", "christopher.hall", :chairmaker, is_invited: true)
+    add_person("Cy", long, :chairmaker, is_invited: true)
+    tab = chairmaker().open_tab("/people")
+    for width in [360, 390] {
+      tab.resize(width, 800)
+      expect tab.texts(css(".list small"))[1..] == [
+        "margaret.wilson@example.com · student, disabled",
+        "christopher.hall@example.com · chairmaker, invited",
+        "{long}@example.com · chairmaker, invited",
+      ]
+      expect not is_cut_off(tab)
+    }
+  })
 }
