@@ -300,3 +300,34 @@ test "on a phone, People shows who's disabled and who's invited" with scenarios,
     }
   })
 }
+
+test "no row of People is cut off, whatever its name, address, role and standing, at any width"
+    with scenarios, test_tabs {
+  set_time_limit(2m)
+  play(() => {
+    (name_size, login_size) = each((2, 2), (100, 2), (2, 30), (100, 64))
+    var endings = List<Text>()
+    for role in Role.all {
+      for standing in ["", ", invited", ", disabled", ", invited, disabled"] {
+        add_person(
+          "{endings.size}".pad_start(name_size, fill: 'W'),
+          "{endings.size}".pad_start(login_size, fill: 'w'),
+          role,
+          is_invited: standing.contains("invited"),
+          is_disabled: standing.contains("disabled"),
+        )
+        endings.push("{role.name}{standing}")
+      }
+    }
+
+    tab = chairmaker().open_tab("/people")
+    expect tab.texts(css(".list small"))[1..].map(it => Text(it.cut_text(" · ").1 else ""))
+      == endings
+    cut_off_at = [360, 390, 480, 640, 768, 1024, 1440].filter(width => {
+      tab.resize(width, 800)
+      is_cut_off(tab)
+    })
+
+    expect cut_off_at == []
+  })
+}
