@@ -94,6 +94,7 @@ Chairs:
 - Disabling a chairmaker, or making her a student, withdraws every invitation of hers that hasn't been accepted, whatever its role. People says so first, and restoring her brings none back.
 - An invitation is hers if she sent it last. One from before senders were recorded counts as every chairmaker's, even one who has only been invited. Sending an invitation again, in any role, withdraws no other.
 - If a chairmaker was disabled or made a student before senders were recorded, her invitations last until they expire or are withdrawn.
+- On a screen of 360 pixels or more, each row of People shows its role, "invited" and "disabled" in full. A long name or address wraps.
 - Everyone can change their own name. A chairmaker who's added from the server's settings starts as "Chairmaker", even if someone has that name.
 - Names are compared without their capitals, or spaces at either end. A refusal is explained beside the field.
 - A name that's already shared stays, and can be saved or invited again just as it's written. Any change to it has to be to a free name.

@@ -43,6 +43,9 @@ dialog p { white-space: pre-line }
 .settings input { width: 100% }
 .settings { max-width: 34rem }
 
+/* The look cuts a list's lines short, and these end in whether someone can get in. */
+.people li > div, .people small { white-space: normal; overflow-wrap: anywhere }
+
 /* Each stage sets a tone, which badges, verdicts and drawings are painted in. */
 .stage-unweighed { --tone: var(--muted-foreground) }
 .stage-drying { --tone: var(--wet) }

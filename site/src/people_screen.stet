@@ -17,7 +17,7 @@ view PeopleScreen() at "/people" in Shell {
     <hgroup><h1>"People"</h1><p>"Only those whom you invite can see the workshop."</p></hgroup>
   </header>
   <div class="columns">
-    <ul class="list wide">
+    <ul class="list wide people">
       for person in @everyone { <PersonRow person={person}/> }
     </ul>
     <div><InvitationForm/></div>
