@@ -9,7 +9,7 @@ It needs Node 22.15 or later.
 
 Open http://127.0.0.1:8081, and sign in with those as the chairmaker. Choose the tolerance and your time zone under Settings, and invite students under People. Until mail is set up, `stet run` prints each invitation's link, and so does a built server that's given SMTP=log. The server also starts with no settings at all, but then has no account to sign in to.
 
-`stet prove` and `stet test --scripts` check it, and six tests need Chromium. Run `stet accept` after changing a saved type.
+`stet prove` and `stet test --scripts` check it, and seven tests need Chromium. Run `stet accept` after changing a saved type.
 
 ## What's proved
 The proofs take on trust Stet's store, and its word on who is signed in. They say nothing about a call that panics, which saves nothing.

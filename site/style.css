@@ -136,4 +136,4 @@ dialog p { white-space: pre-line }
 .bundle-rows .badge { min-width: 5.75rem; justify-content: center }
 .bundle-rows .badge + :not(.badge) { margin-inline-start: auto }
 .remark { color: var(--foreground) }
-.bundle-rows .warning { font-weight: 600 }
+.bundle-rows .warning { font-weight: 600; white-space: normal }

@@ -145,6 +145,17 @@ test "the question before tying calls a bundle dry only if it is, by the toleran
   })
 }
 
+test "the warning about added pieces wraps on the narrowest phone" {
+  play(() => {
+    (stool, ann) = (stool_with_8_dry_rungs(), ann_on("2027-03-28"))
+    set_pieces(chairmaker(), 1, 12)
+    tab = ann.open_tab("/chairs/{stool}")
+    tab.resize(320, 800)
+    expect tab.is_visible("Pieces added on Mar 28, so weigh it again")
+    expect not tab.overflows_horizontally(css("html, .claimed li, .claimed .about"))
+  })
+}
+
 // ## Light bundles
 
 const losing = "Still losing weight"
