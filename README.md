@@ -51,7 +51,7 @@ For the things that people can do now:
 For the verdicts, as the server sends them to a screen:
 - A bundle is called dry exactly when it has at least three saved weighings, and the last three are no further apart than the tolerance. Those three are on different days. The tolerance is the chairmaker's, or the one that a built bundle keeps. The stages before that, "Not weighed", "Drying" and "Nearly dry", are proved too.
 - A bundle's log has every day that was ever weighed, each with its present weight and exactly the marks that NOTES.md gives.
-- A chair that isn't joined has exactly the warnings that NOTES.md gives, for each dry bundle whose part isn't green, and no others.
+- A chair that isn't joined has exactly the warnings that NOTES.md gives, for each dry bundle whose part isn't green, and no others. Their words and their order are only tested.
 - Every bundle and chair is listed once, and a chair with all of its bundles.
 - A chair that isn't joined is called ready exactly when it has enough pieces for every line, and all its bundles are dry but those of a green part. Of the bundles that still have to dry, the one furthest from dry is named as holding it up. Each line comes with the pieces that are claimed for it, and the parts that are short are named.
 - A bundle is said to be of a green part exactly when its chair's list says so.
@@ -63,7 +63,7 @@ Where they stop:
 - Two names, or two woods, can look the same and count as different. They may differ by an invisible character, by the spaces inside them, or by a Latin and a Cyrillic "o". That capitals and spaces at either end are ignored is only tested.
 - A student who joins their own chair also builds in, and so locks, any bundle of someone else's that the chairmaker has claimed for it, if the list takes all of it. They can change the list first, so that it takes more, or takes that part green.
 - A bundle's part, wood and pieces are what someone entered. Until its first weighing its owner can change them all, even if it's spares. After that the chairmaker can still make dry slats into dry rungs, with no mark or warning. A weighing that was erased before first entries were kept left no trace, so it doesn't count.
-- The chairmaker can tie wet pieces into a dry bundle, as she can raise its pieces. It keeps its log, so it's still called dry, and can be built in despite its chair's warning. Pieces that were added under a release without that warning left no date, so they get none.
+- The chairmaker can tie wet pieces into a dry bundle, as she can raise its pieces. It keeps its log, so it's still called dry, and can be built in despite its chair's warning. Pieces that were added under a release without that warning left no date, so they get none. The warning goes by dates alone, so it also ends for a weighing that was made first but has a later date, as when the workshop's time zone has just been moved west.
 - "Today" is whatever `Settings.day_at` says. Working it out from the time zone is only tested.
 - The proofs cover changes that this build makes. Rows from a backup or another release are checked when it starts, and only for three things: each claim's chair exists, built bundles are dry or of a green part, and no tag is past the counter. The proof of Today's lists relies on those. If such data names a time zone that this build doesn't know, whatever needs today's date fails until the chairmaker chooses another under Settings.
 - The proofs cover the server, and not the page. What the page shows and sends is only tested, including that an answer to a tying or a joining matches the question that was asked. So is the reason that's given for a refusal.
