@@ -1,4 +1,4 @@
-import test_tabs { css }
+import test_tabs { BrowserTab, css }
 import server/scenarios { TestClient, anonymous, kill, start, wait }
 import ../share/parts { Part }
 import ./account { chairmaker, rename_to }
@@ -94,6 +94,17 @@ test "a student edits a bundle and removes it, and its number isn't reused"
   })
 }
 
+test "a removed bundle's address says so, and leads back to Today" with scenarios, test_tabs {
+  play(() => {
+    ann = student("Ann")
+    remove_bundle(ann, add_bundle(ann, "Rungs"))
+    tab = ann.open_tab("/bundles/1")
+    expect tab.is_visible("There's no bundle with that number. It may have been removed.")
+    tab.click("Back to the workshop")
+    expect tab.address() == "/" and tab.is_visible("Nothing to weigh today")
+  })
+}
+
 test "only its owner or the chairmaker edits or removes a bundle" with scenarios, test_tabs {
   play(() => {
     (rungs, bo, maker) = (add_bundle(student("Ann"), "Rungs"), student("Bo"), chairmaker())
@@ -147,13 +158,19 @@ fn edit_by_form(client: TestClient, entries: [(Str, Str)]) -> List<Text> {
   tab.click("Edit")
   for (field, text) in entries { tab.type(field, text) }
   tab.click("Save changes")
-  beside = [1, 2].map(it => tab.texts(css(".field-row > :nth-child({it}) .field-error")).join(" "))
+  beside = [1, 2].map(it => said_beside(tab, it))
   if tab.is_visible("Cancel") { tab.click("Cancel") }
   beside
 }
 
+// The form's row has Part, Wood and Pieces, and `field` counts from 1.
+fn said_beside(tab: BrowserTab, field: Int) -> Text {
+  tab.texts(css(".field-row > :nth-child({field}) .field-error")).join(" ")
+}
+
 const part_refused = "It has been weighed, so only the chairmaker can change its part."
 const wood_refused = "It has been weighed, so only the chairmaker can change its wood."
+const pieces_refused = "It has been weighed, so only the chairmaker can raise its pieces. The extra ones were never on the scale."
 
 test "a student can't turn dry slats into rungs or oak, even by erasing their weighings"
     with scenarios, test_tabs {
@@ -177,6 +194,22 @@ test "a student can't turn dry slats into rungs or oak, even by erasing their we
     expect edit_by_form(chairmaker(), [rungs, oak]) == ["", ""]
     expect ann.send(Server.bundles.one(slats)).details
       == Details { ..respelled, part: :rungs, wood: "Oak" }
+  })
+}
+
+test "an edit that's refused for its part, its wood and its pieces says so beside all three"
+    with scenarios, test_tabs {
+  play(() => {
+    ann = student("Ann")
+    tab = ann.open_tab("/bundles/{add_dry_bundle(ann, "Slats", :slats, 12)}")
+    tab.click("Edit")
+    for (field, text) in [("Part", "Rungs"), ("Wood", "Oak"), ("Pieces", "13")] {
+      tab.type(field, text)
+    }
+
+    tab.click("Save changes")
+    expect [1, 2, 3].map(it => said_beside(tab, it)) == [part_refused, wood_refused, pieces_refused]
+    expect ann.send(Server.bundles.one(1)).details == ash("Slats", :slats, 12)
   })
 }
 

@@ -113,6 +113,19 @@ test "each chair's card shows its readiness, and names the bundle holding it up"
   })
 }
 
+test "finished chairs are listed newest first, and an empty group isn't shown" with test_tabs {
+  play(() => {
+    ann = student("Ann")
+    for name in ["Stool", "Bench"] {
+      chair = add_listed_chair(ann, name, cutting.rungs_only(12))
+      ann.send(Server.claims.add(chair, add_dry_bundle(ann, "Rungs", :rungs, 12)))
+      join_chair(ann, chair)
+    }
+
+    expect ann.open_tab("/chairs").texts(css("main :is(h2, h3)")) == ["Finished", "Bench", "Stool"]
+  })
+}
+
 test "a student starts a chair, and chooses the parts that it waits for" with test_tabs {
   play(() => {
     tab = student("Ann").open_tab("/chairs")

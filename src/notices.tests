@@ -1,7 +1,7 @@
 // The notice about spares' tags lasts until whoever joined the chair dismisses it.
 import random
 import test_tabs { BrowserTab, css, open_tab }
-import server/scenarios { kill, start, wait }
+import server/scenarios { becomes_true, kill, start, wait }
 import ./account { sign_in_by_form, signed_in }
 import ./main { play }
 import ./people { student }
@@ -40,6 +40,23 @@ test "Ann's notice outlasts a reload and Bo's visit to her browser, until she di
     expect notices_shown(tab) == []
     tab.reload()
     expect notices_shown(tab) == [] and tab.is_visible("Account menu")
+  })
+}
+
+test "a notice comes and goes in another browser of hers within two seconds, with no reload" {
+  play(() => {
+    ann = student("Ann")
+    stool = stool_with(ann, [dry_rungs(ann, 14)])
+    (first, second) = (open_tab("/chairs/{stool}"), open_tab("/", browser: "phone"))
+    sign_in_by_form(first, "ann", "a-password")
+    sign_in_by_form(second, "ann", "a-password")
+    first.click("Mark as joined")
+    first.click("Yes, it's joined")
+    told: List<Text> = ["Write No. 2 on a new tag for the 2 rungs from No. 1."]
+    expect becomes_true(2s, () => notices_shown(second) == told) and notices_shown(first) == told
+
+    second.click("Dismiss")
+    expect becomes_true(2s, () => notices_shown(first) == [])
   })
 }
 

@@ -14,7 +14,7 @@ import ./logbook { ann_on, chair_shown, question_shown }
 import ./main { play }
 import ./people { student }
 import ./tying { ask, tie_bundle }
-import ./weighings { weigh }
+import ./weighings { erase_all, weigh }
 import ./workshop { change_settings }
 
 with scenarios, test_tabs
@@ -133,6 +133,30 @@ test "the day of the last gain is the workshop's, and it takes a weighing for a 
     change_settings(chairmaker(), zone: "UTC")
     ann.send(Server.weighings.add(1, eighth, 700.0, Seen.of(ann.send(Server.workshop.today()))))
     expect chair_shown(ann, stool) == ["Ready to join", "Dry", "Log altered", added]
+  })
+}
+
+test "pieces that are added before a bundle's first weighing aren't warned of" {
+  play(() => {
+    ann = student("Ann")
+    set_pieces(chairmaker(), add_bundle(ann, "Rungs"), 12)
+    weigh(ann, 1, dry)
+    stool = chair_with(ann, rungs_only(12), [1])
+    expect chair_shown(ann, stool) == ["Ready to join", "Dry", "Log altered"]
+  })
+}
+
+test "pieces that are tied in while every weighing is erased are warned of" {
+  play(() => {
+    ann = student("Ann")
+    weigh(ann, add_bundle(ann, "Rungs"), dry)
+    erase_all(ann, 1)
+    office = chairmaker().open_tab("/bundles/{add_bundle(ann, "Odd rungs", :rungs, 4)}")
+    expect ask(office, 1)[1] == "No. 1 will have 12 pieces. No. 2 goes."
+    office.click("Tie it in")
+    weigh(ann, 1, dry)
+    expect chair_shown(ann, chair_with(ann, rungs_only(12), [1]))
+      == ["Ready to join", "Dry", "Log altered", "Pieces added on Mar 1, so weigh it again"]
   })
 }
 

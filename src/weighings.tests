@@ -192,6 +192,18 @@ test "a student enters the weighing that settles a bundle" with test_tabs {
   })
 }
 
+test "a bundle that has got heavier says how much weight it has gained" with test_tabs {
+  play(() => {
+    ann = student("Ann")
+    weigh(ann, add_bundle(ann, "Rungs"), [700.0, 707.0, 714.0])
+    tab = ann.open_tab("/bundles/1")
+    expect tab.texts(css(".verdict > .badge, .verdict > p"))
+      == ["Drying", "Its last three weighings are 14 g apart, over the 2 g tolerance."]
+    expect tab.texts(css(".stats dt")) == ["First weight", "Latest weight", "Weight gained"]
+    expect tab.texts(css(".stats dd"))[4..] == ["2%", "14 g in 6 days"]
+  })
+}
+
 test "the charts place each weighing by its day and its weight" with test_tabs {
   play(() => {
     ann = student("Ann")
