@@ -3,15 +3,17 @@ import server/scenarios { TestClient, anonymous }
 import server/two_worlds
 import ../share/cutting { CuttingList, ladderback }
 import ../share/drying { february, Weighing }
-import ./account { chairmaker }
-import ./bundles { add_bundle, ash, remove_bundle, set_pieces }
-import ./chairs { add_chair, add_listed_chair, seen_plan, set_list }
-import ./joining { join_chair, ready_stool }
+import ./bundles
+import ./chairs
+import ./helpers {
+  add_bundle, add_chair, add_listed_chair, ash, chairmaker, dry_rungs, invited, join_chair,
+  new_weighing, ready_stool, remove_bundle, seen_plan, set_list, set_pieces, stool_with, student,
+  tie_bundle, weigh,
+}
 import ./main { play }
-import ./people { invited, student }
-import ./spares { dry_rungs, stool_with }
-import ./tying { tie_bundle }
-import ./weighings { new_weighing, weigh }
+import ./people
+import ./tying
+import ./weighings
 
 // This fails if a student can change what's another's, or use what's only for the chairmaker. It
 // finds each export by itself, and the ones that are listed are meant to show everyone's work.

@@ -1,35 +1,13 @@
-// Scenes get the chairmaker from here, and students from people.tests.
-import calls { Edit }
+import calls
 import tasks
 import test_tabs { BrowserTab, css, open_tab }
-import server/scenarios {
-  Checkpoint, TestClient, anonymous, as_user, becomes_true, checkpoint, kill, last_as_reply, start,
-  wait,
+import server/scenarios { TestClient, checkpoint, kill, start, wait }
+import ./helpers {
+  chairmaker, gets_in, id_of, invited, names_listed, rename_to, renaming, send_invitation,
+  sign_in_by_form, signed_in, student,
 }
 import ./main { play, race_rounds }
-import ./people { invited, student }
-
-// Returns the code in the newest mail to them, which starts with a link that ends in it.
-pub fn mailed_code(name: Str, since: Checkpoint) -> Text {
-  to_them: Text = "MAIL {name.lower_ascii()}@example.com"
-  expect becomes_true(20s, () => not since.outgoing_calls(to_them).is_empty())
-  line = copy last_as_reply(since.outgoing_calls(to_them)).body.lines()[0]
-  Text(line.cut('#').1 else line)
-}
-
-// The settings in `play` add her account.
-pub fn chairmaker() -> TestClient { signed_in("maker") }
-
-pub fn signed_in(name: Str) -> TestClient {
-  signing_in = Server.account.sign_in("{name}@example.com", "a-password")
-  as_user(name).with_login(anonymous().post_call(signing_in))
-}
-
-pub fn sign_in_by_form(tab: BrowserTab, name: Str, password: Str) {
-  tab.type("Email", "{name}@example.com")
-  tab.type("Password", password)
-  tab.click("Sign in")
-}
+import ./people
 
 test "signing in takes the right password, which its owner can change" with scenarios, test_tabs {
   play(() => {
@@ -97,7 +75,7 @@ test "nobody takes or is invited under another's name, even a disabled account's
     wait(1m)
     expect since.outgoing_calls("MAIL").is_empty()
     expect rename_by_form(bo, "Ann B") == [] and rename_by_form(bo, "ANN B") == []
-    expect people.names_listed(maker) == ["Chairmaker", "Ann", "ANN B"]
+    expect names_listed(maker) == ["Chairmaker", "Ann", "ANN B"]
   })
 }
 
@@ -108,16 +86,9 @@ test "a student can't be called Chairmaker, even if nobody is" with scenarios, t
     expect invite_by_form(" CHAIRMAKER", "student") == [Text(reserved)]
     expect invite_by_form("Chairmaker", "chairmaker") == []
     expect invite_by_form("Chairmaker", "student") == [Text(reserved)]
-    expect people.names_listed(chairmaker()) == ["Jo", "Ann", "Chairmaker"]
+    expect names_listed(chairmaker()) == ["Jo", "Ann", "Chairmaker"]
   })
 }
-
-fn renaming(client: TestClient, name: UserName) -> calls.ExportCall<Profile> {
-  was = client.send(Server.account.me()).name
-  Server.account.rename(Edit.of(Profile { name: was }, Profile { name }))
-}
-
-pub fn rename_to(client: TestClient, name: UserName) { _ = client.send(renaming(client, name)) }
 
 test "an invitation holds its name until it's withdrawn, in any alphabet" with scenarios {
   play(() => {
@@ -127,18 +98,18 @@ test "an invitation holds its name until it's withdrawn, in any alphabet" with s
 
     // The second has a Cyrillic letter, which only looks like an o.
     for name in ["Zoe", "Z\u{43e}ë"] { rename_to(ann, UserName(name)) }
-    maker.send(Server.people.withdraw(people.id_of(maker, "zoe")))
+    maker.send(Server.people.withdraw(id_of(maker, "zoe")))
     rename_to(ann, "Zoë")
   })
 }
 
 test "an invitation that's sent again under a refused name stays as it was" with scenarios {
   play(() => {
-    code = people.send_invitation(chairmaker(), "Bo")
+    code = send_invitation(chairmaker(), "Bo")
     expect student("Ann").send(Server.account.me()).name == "Ann"
     expect chairmaker().send(Server.people.invite("ann", "bo@example.com", :chairmaker)) fails e
       and e.message == taken
-    expect people.gets_in(code)
+    expect gets_in(code)
     expect signed_in("bo").send(Server.account.me()) == Me { name: "Bo", is_chairmaker: false }
   })
 }
@@ -148,7 +119,7 @@ test "a chairmaker who's added from the server's settings is never refused for h
   play(() => {
     kill()
     start(["ADMIN_EMAIL=second@example.com"])
-    expect people.names_listed(signed_in("second")) == ["Chairmaker", "Chairmaker"]
+    expect names_listed(signed_in("second")) == ["Chairmaker", "Chairmaker"]
   })
 }
 
@@ -164,7 +135,7 @@ test "of two students and an invitation that race for one name, one gets it" wit
         replies = tasks.map_index(3, i => racing[(i + round) % 3].send())
         expect replies.count(it => it.status() == 200) == 1
         expect replies.count(it => it.contains(taken)) == 2
-        expect people.names_listed(maker).count(it => it == name) == 1
+        expect names_listed(maker).count(it => it == name) == 1
       }
     })
   })

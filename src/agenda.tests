@@ -1,14 +1,10 @@
 // A scene starts on March 1, 2027, at 09:00 UTC.
 import test_tabs { css }
 import server/scenarios { TestClient, becomes_true, wait }
-import ./account { chairmaker }
-import ./bundles { add_bundle }
-import ./chairs { add_chair }
-import ./joining { join_chair, ready_stool }
+import ./helpers {
+  add_bundle, add_chair, chairmaker, change_settings, join_chair, ready_stool, student, weigh,
+}
 import ./main { play }
-import ./people { student }
-import ./weighings { weigh }
-import ./workshop { change_settings }
 
 with scenarios
 

@@ -1,36 +1,12 @@
 import test_tabs { BrowserTab, css }
 import server/scenarios { TestClient, anonymous, kill, start, wait }
 import ../share/parts { Part }
-import ./account { chairmaker, rename_to }
-import ./chairs { add_chair, add_dry_bundle }
-import ./joining { join_chair, ready_stool }
-import ./main { play }
-import ./people { student }
-import ./weighings { erase_all, weigh }
 import ./claims
-
-pub fn ash(label: Str, part: Part = :rungs, pieces: Int = 8) -> Details {
-  Details { label, part, wood: "Ash", pieces, note: "" }
+import ./helpers {
+  add_bundle, add_chair, add_dry_bundle, ash, chairmaker, erase_all, join_chair, ready_stool,
+  remove_bundle, rename_to, seen_entry, set_pieces, student, weigh,
 }
-
-// Returns the new bundle's number.
-pub fn add_bundle(owner: TestClient, label: Str, part: Part = :rungs, pieces: Int = 8) -> Int {
-  owner.send(Server.bundles.add(ash(label, part, pieces)))
-}
-
-pub fn set_pieces(client: TestClient, number: Int, pieces: Int) {
-  was = client.send(Server.bundles.one(number)).details
-  _ = client.send(Server.bundles.update(number, Edit.of(was, Details { ..was, pieces })))
-}
-
-pub fn remove_bundle(client: TestClient, number: Int) {
-  client.send(Server.bundles.remove(Seen.of(entry(client, number))))
-}
-
-fn entry(client: TestClient, number: Int) -> Entry {
-  Bundle { details, weighings, .. } = client.send(Server.bundles.one(number))
-  Entry { number, details, weighings }
-}
+import ./main { play }
 
 test "a bundle is added once, even if it's sent again after a restart" with scenarios {
   play(() => {
@@ -225,7 +201,7 @@ test "a student can make a bundle that was never weighed any part or wood" with 
 test "a bundle isn't removed if it has been weighed since it was seen" with scenarios {
   play(() => {
     (ann, maker) = (student("Ann"), chairmaker())
-    seen = entry(maker, add_bundle(ann, "Rungs"))
+    seen = seen_entry(maker, add_bundle(ann, "Rungs"))
     weigh(ann, 1, [900.0])
     expect maker.send(Server.bundles.remove(Seen.of(seen))) fails e
       and e.code == "changed_elsewhere"

@@ -1,39 +1,13 @@
 import test_tabs { css }
 import server/scenarios { TestClient, wait }
 import ../share/cutting { CuttingList, Line }
-import ./account { chairmaker }
-import ./bundles { add_bundle }
-import ./joining { join_chair, ready_stool }
+import ./helpers {
+  add_bundle, add_chair, add_dry_bundle, add_listed_chair, chairmaker, join_chair, ready_stool,
+  seen_plan, student, weigh,
+}
 import ./main { play }
-import ./people { student }
-import ./weighings { weigh }
 
 with scenarios
-
-// Returns the new chair's id.
-pub fn add_chair(owner: TestClient, name: Str, parts: List<Part> = []) -> Text {
-  add_listed_chair(owner, name, cutting.uncounted(parts))
-}
-
-pub fn add_listed_chair(owner: TestClient, name: Str, list: CuttingList) -> Text {
-  owner.send(Server.chairs.add(Details { name, list }))
-}
-
-pub fn set_list(client: TestClient, id: Str, list: CuttingList) {
-  was = client.send(Server.chairs.one(id)).details
-  _ = client.send(Server.chairs.update(id, Edit.of(was, Details { ..was, list })))
-}
-
-pub fn add_dry_bundle(owner: TestClient, label: Str, part: Part = :rungs, pieces: Int = 8) -> Int {
-  number = add_bundle(owner, label, part, pieces)
-  weigh(owner, number, [702.0, 701.0, 700.0])
-  number
-}
-
-pub fn seen_plan(client: TestClient, id: Str) -> Seen<Plan> {
-  chair = client.send(Server.chairs.one(id))
-  Seen.of(Plan { id, details: chair.details, numbers: chair.bundles.map(it => it.number) })
-}
 
 test "only its owner or the chairmaker edits or removes a chair" {
   play(() => {

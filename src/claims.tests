@@ -1,11 +1,9 @@
 import tasks
 import test_tabs { css }
 import server/scenarios
-import ./account { chairmaker }
-import ./bundles { add_bundle, remove_bundle }
-import ./chairs { add_chair }
+import ./chairs
+import ./helpers { add_bundle, add_chair, chairmaker, remove_bundle, student }
 import ./main { play, race_rounds }
-import ./people { student }
 
 with scenarios
 

@@ -3,14 +3,14 @@ import test_tabs { css }
 import server/scenarios { TestClient, kill, start }
 import ../share/cutting { CuttingList, Line, green, ladderback }
 import ../share/drying { february }
-import ./bundles { add_bundle, set_pieces }
-import ./chairs { add_chair, add_dry_bundle, add_listed_chair, set_list }
+import ./bundles
+import ./chairs
 import ./claims
-import ./joining { join_chair, ready_stool }
+import ./helpers {
+  add_bundle, add_chair, add_dry_bundle, add_listed_chair, chairmaker, join_chair, new_weighing,
+  ready_stool, set_list, set_pieces, student, weigh,
+}
 import ./main { play }
-import ./people { student }
-import ./weighings { new_weighing, weigh }
-import ./account { chairmaker }
 
 with scenarios, test_tabs
 

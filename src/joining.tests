@@ -1,49 +1,17 @@
 import tasks
 import test_tabs { css }
 import server/scenarios { TestClient, becomes_true, kill, start, wait }
-import ../share/allotting { allot }
 import ../share/drying { february, Weighing }
-import ./account { chairmaker }
-import ./bundles { add_bundle, ash, remove_bundle }
-import ./chairs { add_chair, add_dry_bundle, seen_plan }
-import ./main { play, race_rounds }
-import ./people { student }
-import ./weighings { new_weighing, weigh }
-import ./workshop { change_settings }
+import ./bundles
 import ./claims
+import ./helpers {
+  add_bundle, add_chair, add_dry_bundle, ash, chairmaker, change_settings, join_chair, joining_call,
+  new_weighing, question_asked, ready_stool, remove_bundle, seen_plan, student, weigh,
+}
+import ./main { play, race_rounds }
+import ./weighings
 
 with scenarios
-
-// Returns the id of a stool whose only bundle is dry.
-pub fn ready_stool(owner: TestClient) -> Text {
-  stool = add_chair(owner, "Stool")
-  owner.send(Server.claims.add(stool, add_dry_bundle(owner, "Rungs")))
-  stool
-}
-
-fn seen_proposal(client: TestClient, id: Str) -> Seen<Proposal> {
-  chair = client.send(Server.chairs.one(id))
-  lots = chair.bundles.map(it => Lot {
-    number: it.number,
-    part: it.details.part,
-    pieces: it.details.pieces,
-  })
-
-  Seen.of(Proposal { id, details: chair.details, shares: allot(chair.details.list, lots) })
-}
-
-// The call from a screen that shows the chair as it is now.
-pub fn joining_call(client: TestClient, id: Str) -> calls.ExportCall<List<NewTag>> {
-  Server.joining.join(seen_proposal(client, id))
-}
-
-pub fn join_chair(client: TestClient, id: Str) { _ = client.send(joining_call(client, id)) }
-
-// Opens the question before joining, and returns its headings, each followed by its list.
-pub fn question_asked(tab: test_tabs.BrowserTab) -> List<Text> {
-  tab.click("Mark as joined")
-  tab.texts(css("dialog :is(h3, li)"))
-}
 
 test "a chair is joined only when it's ready, and not by another student" {
   play(() => {

@@ -1,30 +1,19 @@
 // The marks in a bundle's log, and the warnings on its chair.
 import calls { Edit, Seen }
 import test_tabs { css }
-import time { Date }
 import server/scenarios { TestClient, becomes_true, kill, move_clock, start }
 import ../share/drying { Weighing, Weight }
-import ./account { chairmaker, signed_in }
-import ./bundles { add_bundle }
-import ./chairs { add_chair, add_dry_bundle }
-import ./joining { question_asked }
-import ./main { play }
-import ./people { student }
-import ./claims
-import ./workshop { change_settings }
-import ./weighings
 import ./agenda
+import ./claims
+import ./helpers {
+  add_bundle, add_chair, add_dry_bundle, ann_on, chair_shown, chairmaker, change_settings, date,
+  log_shown, question_shown, signed_in, student,
+}
+import ./main { play }
+import ./weighings
+import ./workshop
 
 with scenarios, test_tabs
-
-fn date(written: Str) -> Date { Date.parse(written) else panic("not a date") }
-
-// Moves the clock on to that day, and signs Ann in again, since her session may have ended.
-pub fn ann_on(day: Str) -> TestClient {
-  today = signed_in("ann").send(Server.workshop.today())
-  move_clock(24h * (date(day).day_number() - today.day_number()))
-  signed_in("ann")
-}
 
 // Returns the id of a stool that needs only Ann's bundle No. 1.
 fn new_stool() -> Text {
@@ -41,21 +30,6 @@ fn enter(client: TestClient, day: Str, grams: Weight) {
 }
 
 fn enter_on_the_day(day: Str, grams: Weight) { enter(ann_on(day), day, grams) }
-
-// Each row's day, weight, change and marks, as the screen of No. 1 shows them.
-pub fn log_shown(client: TestClient) -> List<Text> {
-  client.open_tab("/bundles/1").texts(css("tbody tr > :nth-child(-n+4)"))
-}
-
-// The chair's status, then each bundle's stage, and then their warnings.
-pub fn chair_shown(client: TestClient, id: Str) -> List<Text> {
-  tab = client.open_tab("/chairs/{id}")
-  tab.texts(css(".portrait .stage, .claimed .stage")) + tab.texts(css(".claimed .warning"))
-}
-
-pub fn question_shown(client: TestClient, id: Str) -> List<Text> {
-  question_asked(client.open_tab("/chairs/{id}"))
-}
 
 test "three weights entered at one sitting are marked, and their chair warns but can be joined" {
   play(() => {

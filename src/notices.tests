@@ -2,10 +2,8 @@
 import random
 import test_tabs { BrowserTab, css, open_tab }
 import server/scenarios { becomes_true, kill, start, wait }
-import ./account { sign_in_by_form, signed_in }
+import ./helpers { dry_rungs, sign_in_by_form, signed_in, stool_with, student }
 import ./main { play }
-import ./people { student }
-import ./spares { dry_rungs, stool_with }
 
 with scenarios, test_tabs
 

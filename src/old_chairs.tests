@@ -7,10 +7,10 @@
 import test_tabs { css }
 import server/scenarios
 import ../share/cutting { CuttingList, Line }
-import ./account { signed_in }
-import ./chairs
-import ./old_data { play_on_logs }
 import ./bundles
+import ./chairs
+import ./helpers { signed_in }
+import ./main { play_on_logs }
 
 with scenarios, test_tabs
 

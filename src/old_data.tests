@@ -4,15 +4,17 @@
 // They have a second chairmaker, Jo, two students named Sam, and a pending invitation for Di. The
 // first Sam's bundle No. 1 is dry and claimed for a bench, and the other's No. 2 is built in.
 import calls { Edit }
-import test_tabs { css }
-import server/scenarios { kill, start, wait }
+import test_tabs
+import server/scenarios { kill, start }
 import ../share/drying { february }
-import ./account { chairmaker, rename_to, signed_in }
-import ./logbook { chair_shown, log_shown }
-import ./main { play_on_disk }
-import ./people { gets_in, id_of, names_listed, send_invitation }
+import ./bundles
 import ./chairs
-import ./bundles { set_pieces }
+import ./helpers {
+  chair_shown, chairmaker, gets_in, id_of, log_shown, names_listed, rename_to, send_invitation,
+  set_pieces, signed_in,
+}
+import ./main { play_on_logs }
+import ./people
 import ./weighings
 
 with scenarios, test_tabs
@@ -23,20 +25,6 @@ const log_end: [u8] = embed "old_data/state.end"
 const dis_code = "f3d725dee50cce518cee372a05bdf78n"
 
 fn play_on_old_data(scene: fn()) { play_on_logs(log_0, log_1, log_end, scene) }
-
-pub fn play_on_logs(first: [u8], second: [u8], end: [u8], scene: fn()) {
-  files: [(Str, [u8])] = [
-    ("data/state.0", first),
-    ("data/state.1", second),
-    ("data/state.end", end),
-  ]
-  play_on_disk(files, () => {
-    // Every scene's calls have the same keys, so these would be taken for repeats of the saved
-    // ones.
-    wait(48h)
-    scene()
-  })
-}
 
 test "names that were already shared stay, but can't be changed to another spelling of the same" {
   play_on_old_data(() => {

@@ -1,48 +1,15 @@
 import calls { ExportCall }
 import random { Rng }
 import tasks
-import test_tabs { BrowserTab, css, open_tab }
-import server/scenarios { TestClient, anonymous, checkpoint, kill, start, wait }
-import ./account { chairmaker, mailed_code, signed_in }
+import test_tabs { BrowserTab, css }
+import server/scenarios { anonymous, checkpoint, kill, start, wait }
+import ./helpers {
+  chairmaker, gets_in, id_of, invited, mailed_code, names_listed, send_invitation, signed_in,
+}
 import ./main { play, race_rounds }
 import ./people
 import ./reset
 import ./roles { Role }
-
-pub fn student(name: Str) -> TestClient { invited(name).0 }
-
-// Returns someone whom the chairmaker has invited, and their account's id.
-pub fn invited(name: Str, role: Role = :student) -> (TestClient, Text) {
-  (maker, login) = (chairmaker(), name.lower_ascii())
-  expect gets_in(send_invitation(maker, name, role))
-  (signed_in(login), id_of(maker, login))
-}
-
-// Returns the code in its link.
-pub fn send_invitation(sender: TestClient, name: Str, role: Role = :student) -> Text {
-  since = checkpoint()
-  sender.send(Server.people.invite(name, "{name.lower_ascii()}@example.com", role))
-  mailed_code(name, since)
-}
-
-// Tries to choose a password by a link's code.
-pub fn gets_in(code: Str) -> Bool {
-  anonymous().send(Server.reset.set_password(code, "a-password")) catch e {
-    expect e.code == "bad-link"
-    return false
-  }
-
-  true
-}
-
-pub fn names_listed(staff: TestClient) -> List<Text> {
-  staff.send(Server.people.list()).map(it => copy it.name)
-}
-
-pub fn id_of(staff: TestClient, name: Str) -> Text {
-  everyone = staff.send(Server.people.list())
-  copy (everyone.first_where(it => it.email == "{name}@example.com") else panic("not listed")).id
-}
 
 test "the chairmaker invites another, demotes them, and disables them" with scenarios, test_tabs {
   play(() => {

@@ -8,15 +8,15 @@ import ../share/allotting { Lot, Share }
 import ../share/cutting { CuttingList, Line }
 import ../share/drying { Grams, Tolerance, Weighing, Weight }
 import ../share/parts { Part }
-import ./account { chairmaker }
-import ./bundles { add_bundle, ash, Entry, set_pieces }
-import ./chairs { add_listed_chair, Plan, set_list }
+import ./bundles { Entry }
+import ./chairs { Plan }
+import ./helpers {
+  add_bundle, add_listed_chair, ash, chairmaker, change_settings, set_list, set_pieces, student,
+}
 import ./joining { Proposal, Warnings }
 import ./main { play }
 import ./model { Action, Model, ModelLine, Person }
-import ./people { student }
 import ./tying { Contents, Question, Tying }
-import ./workshop { change_settings }
 
 test "the server agrees with a plain model of the workshop" (seed: u32) with scenarios {
   set_time_limit(5m)

@@ -4,30 +4,19 @@ import tasks
 import test_tabs { css }
 import server/scenarios { TestClient, becomes_true, kill, move_clock, start, wait }
 import ../share/cutting { CuttingList, Line, rungs_only }
-import ./account { chairmaker }
 import ./agenda
-import ./bundles { add_bundle, ash, remove_bundle, set_pieces }
-import ./chairs { add_dry_bundle, add_listed_chair }
+import ./bundles
+import ./chairs
 import ./claims
-import ./joining { join_chair, joining_call, question_asked }
+import ./helpers {
+  add_bundle, add_dry_bundle, add_listed_chair, ash, chairmaker, dry_rungs, erase_all, join_chair,
+  joining_call, question_asked, set_pieces, stool_with, student, weigh,
+}
 import ./main { play, race_rounds }
-import ./people { student }
-import ./weighings { erase_all, weigh }
+import ./weighings
 import ./workshop
 
 with scenarios
-
-// Returns the id of a stool that needs only 12 rungs, with these bundles claimed for it.
-pub fn stool_with(owner: TestClient, numbers: [Int]) -> Text {
-  stool = add_listed_chair(owner, "Stool", rungs_only(12))
-  maker = chairmaker()
-  for number in numbers { maker.send(Server.claims.add(stool, number)) }
-  stool
-}
-
-pub fn dry_rungs(owner: TestClient, pieces: Int) -> Int {
-  add_dry_bundle(owner, "Rungs", :rungs, pieces)
-}
 
 // Each bundle, as in "2: Ann's 4 rungs, dry, built".
 fn rack(client: TestClient) -> List<Text> {

@@ -5,15 +5,16 @@ import test_tabs { BrowserTab, css, role }
 import server/scenarios { TestClient, becomes_true, kill, start, wait }
 import ../share/cutting { CuttingList, Line, rungs_only }
 import ../share/drying { february }
-import ./account { chairmaker }
 import ./agenda
-import ./bundles { Details, add_bundle, ash, set_pieces }
-import ./chairs { add_chair, add_dry_bundle, add_listed_chair }
+import ./bundles { Details }
+import ./chairs
 import ./claims
-import ./joining { join_chair, ready_stool }
+import ./helpers {
+  add_bundle, add_chair, add_dry_bundle, add_listed_chair, ash, ask, chairmaker, erase_all,
+  join_chair, new_weighing, pick, ready_stool, set_pieces, student, tie_bundle, weigh,
+}
 import ./main { play, race_rounds }
-import ./people { student }
-import ./weighings { erase_all, new_weighing, weigh }
+import ./weighings
 
 with scenarios
 
@@ -31,10 +32,6 @@ fn tying_call(client: TestClient, number: Int, into: Int) -> calls.ExportCall<()
 fn contents_shown(bundle: bundles.Bundle) -> Contents {
   Details { part, wood, pieces, .. } = bundle.details
   Contents { number: bundle.number, part, wood, pieces }
-}
-
-pub fn tie_bundle(client: TestClient, number: Int, into: Int) {
-  client.send(Server.tying.tie(Seen.of(client.send(Server.tying.propose(number, into)).tying)))
 }
 
 // Both the question and the answer are refused with this reason, and nothing changes.
@@ -249,17 +246,6 @@ fn race_winner(ann: TestClient, maker: TestClient, first: Int, round: Int) -> In
 // ## Through the page
 
 const tie_button = "Tie into another bundle"
-
-fn pick(tab: BrowserTab, into: Int) {
-  tab.click(tie_button)
-  tab.click(css("[role=option] .tag", text: "No. {into}"))
-}
-
-// Returns the question's words.
-pub fn ask(tab: BrowserTab, into: Int) -> List<Text> {
-  pick(tab, into)
-  tab.texts(css("dialog :is(h2, p)"))
-}
 
 fn heading(tab: BrowserTab) -> List<Text> { tab.texts(css("h1, hgroup p, .note")) }
 

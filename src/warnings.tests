@@ -4,18 +4,17 @@ import test_tabs { css }
 import server/scenarios { TestClient, kill, start }
 import ../share/cutting { CuttingList, Line, Moisture, rungs_only }
 import ../share/drying { Weight }
-import ./account { chairmaker, signed_in }
 import ./agenda
-import ./bundles { add_bundle, set_pieces }
-import ./chairs { add_listed_chair, set_list }
+import ./bundles
+import ./chairs
 import ./claims
-import ./joining { question_asked }
-import ./logbook { ann_on, chair_shown, question_shown }
+import ./helpers {
+  add_bundle, add_listed_chair, ann_on, ask, chair_shown, chairmaker, change_settings, erase_all,
+  question_asked, question_shown, set_list, set_pieces, signed_in, student, tie_bundle, weigh,
+}
 import ./main { play }
-import ./people { student }
-import ./tying { ask, tie_bundle }
-import ./weighings { erase_all, weigh }
-import ./workshop { change_settings }
+import ./weighings
+import ./workshop
 
 with scenarios, test_tabs
 

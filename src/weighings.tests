@@ -3,37 +3,15 @@ import tasks
 import test_tabs { BrowserTab, css }
 import server/scenarios { TestClient, move_clock, wait }
 import ../share/drying { february }
-import ./account { chairmaker }
-import ./bundles { add_bundle }
+import ./bundles
+import ./helpers {
+  add_bundle, chairmaker, change_settings, new_weighing, seen_today, student, weigh,
+}
 import ./main { play, race_rounds }
-import ./people { student }
-import ./workshop { change_settings }
 
 with scenarios
 
-// The call from a screen that takes today to be March 1.
-pub fn new_weighing(number: Int, day: Date, grams: Weight) -> calls.ExportCall<()> {
-  Server.weighings.add(number, day, grams, Seen.of(Date.of(2027, 3, 1) else panic("it's a date")))
-}
-
-fn seen_today(client: TestClient) -> Seen<Date> { Seen.of(client.send(Server.workshop.today())) }
-
-// Enters a weighing for every third day, the last of them on `last_day` of February.
-pub fn weigh(client: TestClient, number: Int, weights: [Weight], last_day: Int = 28) {
-  today = seen_today(client)
-  for i, grams in weights {
-    day = february(last_day - 3 * (weights.size - 1 - i))
-    client.send(Server.weighings.add(number, day, grams, today))
-  }
-}
-
-pub fn erase_all(client: TestClient, number: Int) {
-  for weighing in client.send(Server.bundles.one(number)).weighings {
-    client.send(Server.weighings.erase(number, Seen.of(weighing)))
-  }
-}
-
-pub fn weights_of(client: TestClient, number: Int) -> List<Text> {
+fn weights_of(client: TestClient, number: Int) -> List<Text> {
   client.send(Server.bundles.one(number)).weighings.map(it => "{it.grams}")
 }
 

@@ -1,25 +1,9 @@
 import test_tabs
-import server/scenarios { TestClient, wait }
-import ./account { chairmaker }
-import ./bundles { add_bundle }
-import ./joining { join_chair, ready_stool }
-import ./main { play }
-import ./people { student }
-import ./weighings { weigh }
-
-pub fn change_settings(
-  client: TestClient,
-  tolerance: Tolerance = 2.0,
-  days_between: DaysBetween = 3,
-  zone: Str = "UTC",
-) {
-  saved = client.send(Server.workshop.settings())
-  _ = client.send(Server.workshop.change(Edit.of(saved, Settings {
-    tolerance,
-    days_between,
-    zone,
-  })))
+import server/scenarios { wait }
+import ./helpers {
+  add_bundle, chairmaker, change_settings, join_chair, ready_stool, student, weigh,
 }
+import ./main { play }
 
 test "the chairmaker changes the settings, within their limits" with scenarios, test_tabs {
   play(() => {
