@@ -1,5 +1,8 @@
 pub fn rungs_only(count: Count) -> CuttingList { CuttingList { rungs: Line { count } } }
 
+// With no count, whatever rungs are claimed will do.
+pub const any_rungs = CuttingList {}
+
 // The list that the form for a new chair starts with.
 pub fn ladderback(legs: Moisture = :green) -> CuttingList {
   CuttingList {

@@ -6,9 +6,9 @@ import ../share/drying { february, Weighing }
 import ./bundles
 import ./chairs
 import ./helpers {
-  add_bundle, add_chair, add_listed_chair, ash, chairmaker, dry_rungs, invited, join_chair,
-  new_weighing, ready_stool, remove_bundle, seen_plan, set_list, set_pieces, stool_with, student,
-  tie_bundle, weigh,
+  add_bundle, add_chair, ash, chairmaker, dry_rungs, invited, join_chair, ready_stool,
+  remove_bundle, seen_plan, set_list, set_pieces, stool_with, student, tie_bundle, weigh,
+  weighing_call,
 }
 import ./main { play }
 import ./people
@@ -50,7 +50,7 @@ test "a visitor can't tell what's in the workshop" with scenarios {
     ann = student("ann")
     _ = worlds.secretly(owner: ann, outsiders: [anonymous()], () => {
       _ = ready_stool(ann)
-      ann.post_call(new_weighing(1, february(1), 900.0))
+      ann.post_call(weighing_call(1, february(1), 900.0))
     })
   })
 }
@@ -82,8 +82,8 @@ fn decide_things(user: TestClient) {
   tie_bundle(user, add_bundle(user, "Odd rungs"), add_bundle(user, "More rungs"))
   user.send(Server.chairs.remove(seen_plan(user, add_chair(user, "Bench"))))
   join_chair(user, ready_stool(user))
-  join_chair(user, stool_with(user, [dry_rungs(user, 14)]))
-  set_list(user, add_listed_chair(user, "Carver", ladderback()), CuttingList {
+  join_chair(user, stool_with(user, [dry_rungs(user, 14)], claimed_by: chairmaker()))
+  set_list(user, add_chair(user, "Carver", ladderback()), CuttingList {
     ..cutting.uncounted([:spindles, :seat]),
     arms: cutting.green,
   })

@@ -2,8 +2,8 @@ import test_tabs { css }
 import server/scenarios { TestClient, wait }
 import ../share/cutting { CuttingList, Line }
 import ./helpers {
-  add_bundle, add_chair, add_dry_bundle, add_listed_chair, chairmaker, join_chair, ready_stool,
-  seen_plan, student, weigh,
+  add_bundle, add_chair, add_dry_bundle, chairmaker, join_chair, ready_stool, seen_plan, student,
+  weigh,
 }
 import ./main { play }
 
@@ -59,7 +59,7 @@ test "a chair isn't removed if it has gained a bundle since it was seen" {
 test "each chair's card shows its readiness, and names the bundle holding it up" with test_tabs {
   play(() => {
     (ann, bo) = (student("Ann"), student("Bo"))
-    ladderback = add_chair(ann, "Ladderback", [:legs, :slats])
+    ladderback = add_chair(ann, "Ladderback", cutting.uncounted([:legs, :slats]))
     ann.send(Server.claims.add(ladderback, add_dry_bundle(ann, "Posts", :legs)))
     for label in ["Side rungs", "Front rungs"] {
       ann.send(Server.claims.add(ladderback, add_bundle(ann, label)))
@@ -91,7 +91,7 @@ test "finished chairs are listed newest first, and an empty group isn't shown" w
   play(() => {
     ann = student("Ann")
     for name in ["Stool", "Bench"] {
-      chair = add_listed_chair(ann, name, cutting.rungs_only(12))
+      chair = add_chair(ann, name, cutting.rungs_only(12))
       ann.send(Server.claims.add(chair, add_dry_bundle(ann, "Rungs", :rungs, 12)))
       join_chair(ann, chair)
     }
@@ -138,7 +138,7 @@ test "a chair counts its pieces, and says how many it lacks" with test_tabs {
   play(() => {
     ann = student("Ann")
     list = CuttingList { rungs: Line { count: 12 }, legs: Line { count: 4 }, seat: Line {} }
-    chair = add_listed_chair(ann, "Carver", list)
+    chair = add_chair(ann, "Carver", list)
     for (part, pieces) in [(Part.rungs, 5), (Part.legs, 3), (Part.rungs, 3), (Part.arms, 9)] {
       ann.send(Server.claims.add(chair, add_dry_bundle(ann, "Parts", part, pieces)))
     }

@@ -7,8 +7,8 @@ import ./bundles
 import ./chairs
 import ./claims
 import ./helpers {
-  add_bundle, add_chair, add_dry_bundle, add_listed_chair, chairmaker, join_chair, new_weighing,
-  ready_stool, set_list, set_pieces, student, weigh,
+  add_bundle, add_chair, add_dry_bundle, chairmaker, join_chair, ready_stool, set_list, set_pieces,
+  student, weigh, weighing_call,
 }
 import ./main { play }
 
@@ -77,7 +77,7 @@ fn expect_built_green(ann: TestClient, chair: Str, other_chair: Str) {
   expect ann.send(Server.bundles.one(2)).stage is :unweighed
   expect on_today(ann) == [] and on_today(chairmaker()) == []
   for call in [
-    new_weighing(2, february(28), 900.0),
+    weighing_call(2, february(28), 900.0),
     Server.claims.release(chair, 2),
     Server.claims.add(other_chair, 2),
   ] {
@@ -103,7 +103,7 @@ test "a part that isn't listed must be dry, until it's listed as green" {
 test "a green part's bundle can be weighed and called dry, and has no warnings until that ends" {
   play(() => {
     ann = student("Ann")
-    stool = add_listed_chair(ann, "Stool", CuttingList { legs: green })
+    stool = add_chair(ann, "Stool", CuttingList { legs: green })
     ann.send(Server.claims.add(stool, add_bundle(ann, "Legs", :legs)))
     weigh(ann, 1, [701.0, 700.0], last_day: 4)
     expect on_today(ann) == [] and on_today(student("Bo")) == []
@@ -130,7 +130,7 @@ test "a green part's bundle can be weighed and called dry, and has no warnings u
 test "a green part's bundle isn't coming up on Today until it's released" {
   play(() => {
     ann = student("Ann")
-    stool = add_listed_chair(ann, "Stool", CuttingList { legs: green })
+    stool = add_chair(ann, "Stool", CuttingList { legs: green })
     ann.send(Server.claims.add(stool, add_bundle(ann, "Legs", :legs)))
     weigh(ann, 1, [900.0])
     expect on_today(ann) == []

@@ -7,7 +7,7 @@ import server/scenarios {
   Checkpoint, TestClient, anonymous, as_user, becomes_true, checkpoint, last_as_reply, move_clock,
 }
 import ../share/allotting { Lot, allot }
-import ../share/cutting { CuttingList, rungs_only }
+import ../share/cutting { CuttingList, any_rungs, rungs_only }
 import ../share/drying { Tolerance, Weight, february }
 import ../share/parts { Part }
 import ./account { Profile, UserName }
@@ -126,6 +126,7 @@ pub fn add_bundle(owner: TestClient, label: Str, part: Part = :rungs, pieces: In
   owner.send(Server.bundles.add(ash(label, part, pieces)))
 }
 
+// Its weighings are entered late, so a chair that claims it warns "Log altered".
 pub fn add_dry_bundle(owner: TestClient, label: Str, part: Part = :rungs, pieces: Int = 8) -> Int {
   number = add_bundle(owner, label, part, pieces)
   weigh(owner, number, [702.0, 701.0, 700.0])
@@ -136,9 +137,15 @@ pub fn dry_rungs(owner: TestClient, pieces: Int) -> Int {
   add_dry_bundle(owner, "Rungs", :rungs, pieces)
 }
 
-pub fn set_pieces(client: TestClient, number: Int, pieces: Int) {
+pub fn edit_details(client: TestClient, number: Int, change: fn(edit Details)) {
   was = client.send(Server.bundles.one(number)).details
-  _ = client.send(Server.bundles.update(number, Edit.of(was, Details { ..was, pieces })))
+  var details = copy was
+  change(edit details)
+  _ = client.send(Server.bundles.update(number, Edit.of(was, details)))
+}
+
+pub fn set_pieces(client: TestClient, number: Int, pieces: Int) {
+  edit_details(client, number, it => { it.pieces = pieces })
 }
 
 pub fn remove_bundle(client: TestClient, number: Int) {
@@ -156,22 +163,23 @@ pub fn tie_bundle(client: TestClient, number: Int, into: Int) {
 
 // ## Weighings
 
-// The call from a screen that takes today to be March 1.
-pub fn new_weighing(number: Int, day: Date, grams: Weight) -> ExportCall<()> {
-  Server.weighings.add(number, day, grams, Seen.of(Date.of(2027, 3, 1) else panic("it's a date")))
+// Enters one weight, for the workshop's today unless it's given a day, such as "2027-02-28".
+pub fn enter_weight(client: TestClient, number: Int, grams: Weight, day: Str? = none) {
+  today = client.send(Server.workshop.today())
+  client.send(Server.weighings.add(number, day.map(date) else today, grams, Seen.of(today)))
 }
 
-pub fn seen_today(client: TestClient) -> Seen<Date> {
-  Seen.of(client.send(Server.workshop.today()))
-}
-
-// Enters a weighing for every third day, the last of them on `last_day` of February.
+// Fills a log with a weighing for every third day, the last of them on `last_day` of February.
+// They're all entered late.
 pub fn weigh(client: TestClient, number: Int, weights: [Weight], last_day: Int = 28) {
-  today = seen_today(client)
   for i, grams in weights {
-    day = february(last_day - 3 * (weights.size - 1 - i))
-    client.send(Server.weighings.add(number, day, grams, today))
+    enter_weight(client, number, grams, day: "{february(last_day - 3 * (weights.size - 1 - i))}")
   }
+}
+
+// For a test that sends the call itself, as in a race. It takes today to be March 1.
+pub fn weighing_call(number: Int, day: Date, grams: Weight) -> ExportCall<()> {
+  Server.weighings.add(number, day, grams, Seen.of(date("2027-03-01")))
 }
 
 pub fn erase_all(client: TestClient, number: Int) {
@@ -183,12 +191,29 @@ pub fn erase_all(client: TestClient, number: Int) {
 // ## Chairs
 
 // Returns the new chair's id.
-pub fn add_chair(owner: TestClient, name: Str, parts: List<Part> = []) -> Text {
-  add_listed_chair(owner, name, cutting.uncounted(parts))
+pub fn add_chair(owner: TestClient, name: Str, list: CuttingList = any_rungs) -> Text {
+  owner.send(Server.chairs.add(chairs.Details { name, list }))
 }
 
-pub fn add_listed_chair(owner: TestClient, name: Str, list: CuttingList) -> Text {
-  owner.send(Server.chairs.add(chairs.Details { name, list }))
+// Returns the id of a new chair named "Stool" that has these bundles. Its owner claims them, unless
+// `claimed_by` is given. Only the chairmaker can claim someone else's.
+pub fn stool_with(
+  owner: TestClient,
+  numbers: [Int],
+  list: CuttingList = rungs_only(12),
+  claimed_by: TestClient? = none,
+) -> Text {
+  stool = add_chair(owner, "Stool", list)
+  for number in numbers {
+    (claimed_by else owner).send(Server.claims.add(stool, number))
+  }
+
+  stool
+}
+
+// A stool that can be joined, and leaves no spares.
+pub fn ready_stool(owner: TestClient) -> Text {
+  stool_with(owner, [dry_rungs(owner, 8)], list: any_rungs)
 }
 
 pub fn set_list(client: TestClient, id: Str, list: CuttingList) {
@@ -199,21 +224,6 @@ pub fn set_list(client: TestClient, id: Str, list: CuttingList) {
 pub fn seen_plan(client: TestClient, id: Str) -> Seen<Plan> {
   chair = client.send(Server.chairs.one(id))
   Seen.of(Plan { id, details: chair.details, numbers: chair.bundles.map(it => it.number) })
-}
-
-// Returns the id of a stool that needs only 12 rungs, with these bundles claimed for it.
-pub fn stool_with(owner: TestClient, numbers: [Int]) -> Text {
-  stool = add_listed_chair(owner, "Stool", rungs_only(12))
-  maker = chairmaker()
-  for number in numbers { maker.send(Server.claims.add(stool, number)) }
-  stool
-}
-
-// Returns the id of a stool whose only bundle is dry.
-pub fn ready_stool(owner: TestClient) -> Text {
-  stool = add_chair(owner, "Stool")
-  owner.send(Server.claims.add(stool, add_dry_bundle(owner, "Rungs")))
-  stool
 }
 
 fn seen_proposal(client: TestClient, id: Str) -> Seen<Proposal> {

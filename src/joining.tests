@@ -1,12 +1,13 @@
 import tasks
 import test_tabs { css }
 import server/scenarios { TestClient, becomes_true, kill, start, wait }
+import ../share/cutting { uncounted }
 import ../share/drying { february, Weighing }
 import ./bundles
 import ./claims
 import ./helpers {
   add_bundle, add_chair, add_dry_bundle, ash, chairmaker, change_settings, join_chair, joining_call,
-  new_weighing, question_asked, ready_stool, remove_bundle, seen_plan, student, weigh,
+  question_asked, ready_stool, remove_bundle, seen_plan, student, weigh, weighing_call,
 }
 import ./main { play, race_rounds }
 import ./weighings
@@ -16,7 +17,7 @@ with scenarios
 test "a chair is joined only when it's ready, and not by another student" {
   play(() => {
     ann = student("Ann")
-    stool = add_chair(ann, "Stool", [:legs])
+    stool = add_chair(ann, "Stool", uncounted([:legs]))
     expect join_chair(ann, stool) fails e and e.message.ends_with("it has no rungs or legs.")
     ann.send(Server.claims.add(stool, add_dry_bundle(ann, "Legs", :legs)))
     ann.send(Server.claims.add(stool, add_bundle(ann, "Rungs")))
@@ -53,7 +54,7 @@ test "a bundle built into one chair can't be claimed for another, or changed, af
     for client in [ann, chairmaker()] {
       expect_built(client, Server.claims.add(bench, 1))
       expect_built(client, Server.claims.release(stool, 1))
-      expect_built(client, new_weighing(1, february(1), 9.0))
+      expect_built(client, weighing_call(1, february(1), 9.0))
       expect_built(client, Server.weighings.erase(1, Seen.of(last)))
       expect_built(client, Server.weighings.correct(1, last.day, calls.Edit.of(700.0, 9.0)))
       expect_built(client, Server.bundles.update(1, calls.Edit.of(ash("Rungs"), ash("Pegs"))))
@@ -101,7 +102,7 @@ fn joining_wins(ann: TestClient, stool: Str, round: Int) -> Bool {
   rungs = seen_plan(ann, stool).value.numbers[0]
   racing = [
     ann.new_call(joining_call(ann, stool)),
-    ann.new_call(new_weighing(rungs, february(27), 750.0)),
+    ann.new_call(weighing_call(rungs, february(27), 750.0)),
     ann.new_call(Server.claims.release(stool, rungs)),
   ]
   statuses = tasks.map_index(3, i => racing[(i + round) % 3].send().status())

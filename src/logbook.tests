@@ -1,41 +1,26 @@
 // The marks in a bundle's log, and the warnings on its chair.
 import calls { Edit, Seen }
 import test_tabs { css }
-import server/scenarios { TestClient, becomes_true, kill, move_clock, start }
-import ../share/drying { Weighing, Weight }
+import server/scenarios { becomes_true, kill, move_clock, start }
+import ../share/cutting { any_rungs }
+import ../share/drying { Weighing }
 import ./agenda
 import ./claims
 import ./helpers {
-  add_bundle, add_chair, add_dry_bundle, ann_on, chair_shown, chairmaker, change_settings, date,
-  log_shown, question_shown, signed_in, student,
+  add_bundle, add_dry_bundle, ann_on, chair_shown, chairmaker, change_settings, date, enter_weight,
+  log_shown, question_shown, signed_in, stool_with, student,
 }
 import ./main { play }
 import ./weighings
-import ./workshop
 
 with scenarios, test_tabs
 
-// Returns the id of a stool that needs only Ann's bundle No. 1.
-fn new_stool() -> Text {
-  ann = student("Ann")
-  stool = add_chair(ann, "Stool")
-  ann.send(Server.claims.add(stool, add_bundle(ann, "Rungs")))
-  stool
-}
-
-fn enter(client: TestClient, day: Str, grams: Weight) {
-  client.send(
-    Server.weighings.add(1, date(day), grams, Seen.of(client.send(Server.workshop.today())))
-  )
-}
-
-fn enter_on_the_day(day: Str, grams: Weight) { enter(ann_on(day), day, grams) }
-
 test "three weights entered at one sitting are marked, and their chair warns but can be joined" {
   play(() => {
-    stool = new_stool()
+    var ann = student("Ann")
+    stool = stool_with(ann, [add_bundle(ann, "Rungs")], list: any_rungs)
     ann = ann_on("2028-01-08")
-    for day in ["2028-01-06", "2028-01-07", "2028-01-08"] { enter(ann, day, 800.0) }
+    for day in ["2028-01-06", "2028-01-07", "2028-01-08"] { enter_weight(ann, 1, 800.0, day: day) }
     log: List<Text> = [
       "Jan 8, 2028", "800 g", "no change", "",
       "Jan 7, 2028", "800 g", "no change", "Entered late, on Jan 8, 2028",
@@ -56,11 +41,13 @@ test "three weights entered at one sitting are marked, and their chair warns but
 
 test "an erased weight counts for nothing but stays in the log, even once its day is used again" {
   play(() => {
-    (stool, last_day) = (new_stool(), date("2028-01-08"))
-    enter_on_the_day("2027-12-30", 601.0)
-    enter_on_the_day("2028-01-02", 600.5)
-    enter_on_the_day("2028-01-05", 600.0)
-    enter_on_the_day("2028-01-08", 612.0)
+    var ann = student("Ann")
+    stool = stool_with(ann, [add_bundle(ann, "Rungs")], list: any_rungs)
+    last_day = date("2028-01-08")
+    enter_weight(ann_on("2027-12-30"), 1, 601.0)
+    enter_weight(ann_on("2028-01-02"), 1, 600.5)
+    enter_weight(ann_on("2028-01-05"), 1, 600.0)
+    enter_weight(ann_on("2028-01-08"), 1, 612.0)
     ann = signed_in("ann")
     expect chair_shown(ann, stool) == ["Waiting", "Drying"]
 
@@ -76,7 +63,7 @@ test "an erased weight counts for nothing but stays in the log, even once its da
     expect tab.count(css(".curve circle")) == 3 and not tab.is_visible("Correct Jan 8, 2028")
     expect ann.send(Server.agenda.for_today()).weighed.is_empty()
 
-    enter(ann, "2028-01-08", 600.2)
+    enter_weight(ann, 1, 600.2, day: "2028-01-08")
     expect log_shown(ann)[..4] == ["Jan 8, 2028", "600.2 g", "+0.2 g", "First entered as 612 g"]
     kill()
     start([])
@@ -89,11 +76,12 @@ test "an erased weight counts for nothing but stays in the log, even once its da
 
 test "a mark from before the last three weighings is no warning, but 15 days without one is" {
   play(() => {
-    stool = new_stool()
-    enter(ann_on("2027-12-21"), "2027-12-20", 900.0)
-    enter_on_the_day("2027-12-30", 601.0)
-    enter_on_the_day("2028-01-02", 600.5)
-    enter_on_the_day("2028-01-05", 600.0)
+    var ann = student("Ann")
+    stool = stool_with(ann, [add_bundle(ann, "Rungs")], list: any_rungs)
+    enter_weight(ann_on("2027-12-21"), 1, 900.0, day: "2027-12-20")
+    enter_weight(ann_on("2027-12-30"), 1, 601.0)
+    enter_weight(ann_on("2028-01-02"), 1, 600.5)
+    enter_weight(ann_on("2028-01-05"), 1, 600.0)
     expect log_shown(signed_in("ann"))[12..]
       == ["Dec 20, 2027", "900 g", "first", "Entered late, on Dec 21, 2027"]
     for day in ["2028-01-05", "2028-01-19"] {
@@ -111,10 +99,11 @@ test "a mark from before the last three weighings is no warning, but 15 days wit
 
 test "a chair warns of a change to the third-last weighing but not the fourth, until it's put back" {
   play(() => {
-    stool = new_stool()
-    for day in 1..=4 { enter_on_the_day("2027-03-0{day}", 600.0) }
-    (ann, (day, should_warn)) =
-      (signed_in("ann"), each((date("2027-03-01"), false), (date("2027-03-02"), true)))
+    var ann = student("Ann")
+    stool = stool_with(ann, [add_bundle(ann, "Rungs")], list: any_rungs)
+    for day in 1..=4 { enter_weight(ann_on("2027-03-0{day}"), 1, 600.0) }
+    ann = signed_in("ann")
+    (day, should_warn) = each((date("2027-03-01"), false), (date("2027-03-02"), true))
     _ = chairmaker().send(Server.weighings.correct(1, day, Edit.of(600.0, 601.0)))
     expect chair_shown(ann, stool).has("Log altered") == should_warn
     _ = ann.send(Server.weighings.correct(1, day, Edit.of(601.0, 600.0)))
@@ -124,8 +113,9 @@ test "a chair warns of a change to the third-last weighing but not the fourth, u
 
 test "each dry bundle has its own warnings, even while the chair waits, and a wet one has none" {
   play(() => {
-    (stool, ann) = (new_stool(), signed_in("ann"))
-    enter(ann, "2027-02-01", 900.0)
+    ann = student("Ann")
+    stool = stool_with(ann, [add_bundle(ann, "Rungs")], list: any_rungs)
+    enter_weight(ann, 1, 900.0, day: "2027-02-01")
     ann.send(Server.claims.add(stool, add_dry_bundle(ann, "Spares")))
     tab = ann_on("2027-03-14").open_tab("/chairs/{stool}")
     warnings = css(".claimed li:nth-child(2) .warning")
@@ -143,11 +133,12 @@ test "each dry bundle has its own warnings, even while the chair waits, and a we
 
 test "late means after its day on the workshop's calendar, and an erased day can be late too" {
   play(() => {
-    (_, ann) = (new_stool(), signed_in("ann"))
+    ann = student("Ann")
+    _ = add_bundle(ann, "Rungs")
     change_settings(chairmaker(), zone: "Pacific/Honolulu")
-    enter(ann, "2027-02-28", 700.0)
-    enter(ann, "2027-02-27", 710.0)
-    enter(ann, "2027-02-26", 730.0)
+    enter_weight(ann, 1, 700.0, day: "2027-02-28")
+    enter_weight(ann, 1, 710.0, day: "2027-02-27")
+    enter_weight(ann, 1, 730.0, day: "2027-02-26")
     ann.send(Server.weighings.erase(1, Seen.of(Weighing { day: date("2027-02-27"), grams: 710.0 })))
     expect log_shown(ann) == [
       "Feb 28, 2027",
@@ -168,8 +159,9 @@ test "late means after its day on the workshop's calendar, and an erased day can
 
 test "a day's marks fit a phone" {
   play(() => {
-    (_, ann) = (new_stool(), signed_in("ann"))
-    enter(ann, "2027-02-28", 99_999.9)
+    ann = student("Ann")
+    _ = add_bundle(ann, "Rungs")
+    enter_weight(ann, 1, 99_999.9, day: "2027-02-28")
     _ = ann.send(Server.weighings.correct(1, date("2027-02-28"), Edit.of(99_999.9, 99_999.8)))
     tab = ann.open_tab("/bundles/1")
     tab.resize(390, 800)

@@ -11,7 +11,7 @@ import ../share/parts { Part }
 import ./bundles { Entry }
 import ./chairs { Plan }
 import ./helpers {
-  add_bundle, add_listed_chair, ash, chairmaker, change_settings, set_list, set_pieces, student,
+  add_bundle, add_chair, ash, chairmaker, change_settings, set_list, set_pieces, student,
 }
 import ./joining { Proposal, Warnings }
 import ./main { play }
@@ -271,7 +271,7 @@ fn call(client: TestClient, action: Action, model: Model, edit chair_ids: List<T
       client.send(Server.weighings.erase(at + 1, Seen.of(weighing(model, at, day))))
     :remove_bundle(at) => client.send(Server.bundles.remove(Seen.of(entry(model, at))))
     :tie(at, into) => client.send(Server.tying.tie(Seen.of(tying_question(model, at, into))))
-    :start_chair(lines) => chair_ids.push(add_listed_chair(client, "Stool", cutting_list(lines)))
+    :start_chair(lines) => chair_ids.push(add_chair(client, "Stool", cutting_list(lines)))
     :relist(chair, lines) => set_list(client, chair_ids[chair], cutting_list(lines))
     :claim_for(at, chair) => client.send(Server.claims.add(chair_ids[chair], at + 1))
     :release(at, chair) => client.send(Server.claims.release(chair_ids[chair], at + 1))

@@ -1,5 +1,5 @@
 // What a joining builds in, releases and leaves spare. A scene starts on March 1, 2027.
-import calls { Edit, Seen }
+import calls { Edit }
 import tasks
 import test_tabs { css }
 import server/scenarios { TestClient, becomes_true, kill, move_clock, start, wait }
@@ -9,12 +9,11 @@ import ./bundles
 import ./chairs
 import ./claims
 import ./helpers {
-  add_bundle, add_dry_bundle, add_listed_chair, ash, chairmaker, dry_rungs, erase_all, join_chair,
-  joining_call, question_asked, set_pieces, stool_with, student, weigh,
+  add_bundle, add_chair, add_dry_bundle, ash, chairmaker, dry_rungs, enter_weight, erase_all,
+  join_chair, joining_call, question_asked, set_pieces, stool_with, student, weigh,
 }
 import ./main { play, race_rounds }
 import ./weighings
-import ./workshop
 
 with scenarios
 
@@ -62,7 +61,7 @@ test "spares are numbered in the order of their tags, and have to be weighed bef
   play(() => {
     ann = student("Ann")
     list = CuttingList { ..rungs_only(12), legs: Line { count: 4, moisture: :green } }
-    chair = add_listed_chair(ann, "Carver", list)
+    chair = add_chair(ann, "Carver", list)
     _ = (add_bundle(ann, "Legs", :legs, 5), dry_rungs(ann, 24))
     for number in [2, 1] { ann.send(Server.claims.add(chair, number)) }
     join_chair(ann, chair)
@@ -85,7 +84,7 @@ test "spares are numbered in the order of their tags, and have to be weighed bef
 test "only the chairmaker's joining divides someone else's bundle, and the spares stay theirs" {
   play(() => {
     (ann, bo) = (student("Ann"), student("Bo"))
-    stool = stool_with(ann, [dry_rungs(bo, 14)])
+    stool = stool_with(ann, [dry_rungs(bo, 14)], claimed_by: chairmaker())
     expect join_chair(ann, stool) fails e
       and e.message
         == "Joining it would divide No. 1, which isn't your bundle. The chairmaker can join it."
@@ -101,8 +100,8 @@ test "only the chairmaker's joining divides someone else's bundle, and the spare
 test "a student builds in someone else's bundle whole, but doesn't release one" {
   play(() => {
     (ann, bo) = (student("Ann"), student("Bo"))
-    join_chair(ann, stool_with(ann, [dry_rungs(bo, 12)]))
-    stool = stool_with(ann, [dry_rungs(ann, 13), dry_rungs(bo, 1)])
+    join_chair(ann, stool_with(ann, [dry_rungs(bo, 12)], claimed_by: chairmaker()))
+    stool = stool_with(ann, [dry_rungs(ann, 13), dry_rungs(bo, 1)], claimed_by: chairmaker())
     expect join_chair(ann, stool) fails e
       and e.message.starts_with("Joining it would release No. 3,")
     expect rack(ann) == [
@@ -118,8 +117,7 @@ test "a student's spares can't take them past 1,000 bundles, but the chairmaker'
   set_time_limit(5m)
   play(() => {
     ann = student("Ann")
-    carver =
-      add_listed_chair(ann, "Carver", CuttingList { ..rungs_only(12), legs: Line { count: 4 } })
+    carver = add_chair(ann, "Carver", CuttingList { ..rungs_only(12), legs: Line { count: 4 } })
     for number in [dry_rungs(ann, 13), add_dry_bundle(ann, "Legs", :legs)] {
       ann.send(Server.claims.add(carver, number))
     }
@@ -150,10 +148,9 @@ test "a joining is refused if a bundle's pieces have changed since it was seen" 
 test "if two joinings race a recount and a new bundle, no piece or number is lost or doubled" {
   set_time_limit(2m)
   play(() => {
-    ann = student("Ann")
+    (ann, maker) = (student("Ann"), chairmaker())
     numbers = List.filled_by(race_rounds(), _ => dry_rungs(ann, 14))
     stools = numbers.map(number => stool_with(ann, [number]))
-    maker = chairmaker()  // The sign-ins above would have ended an earlier session of hers.
     joined = simulate(only: [], () => {
       List.filled_by(
         stools.size,
@@ -200,10 +197,7 @@ fn stool_with_no_warnings() -> test_tabs.BrowserTab {
   numbers = [8, 10, 6].map(pieces => add_bundle(ann, "Rungs", :rungs, pieces))
   for _ in 1..=3 {
     move_clock(24h)
-    today = ann.send(Server.workshop.today())
-    for number in numbers {
-      ann.send(Server.weighings.add(number, today, 700.0, Seen.of(today)))
-    }
+    for number in numbers { enter_weight(ann, number, 700.0) }
   }
 
   ann.open_tab("/chairs/{stool_with(ann, numbers.reversed())}")
@@ -245,7 +239,7 @@ test "each of several spares is named before the joining, and numbered after it"
   play(() => {
     ann = student("Ann")
     list = CuttingList { ..rungs_only(12), legs: Line { count: 4, moisture: :green } }
-    chair = add_listed_chair(ann, "Carver", list)
+    chair = add_chair(ann, "Carver", list)
     for number in [dry_rungs(ann, 24), add_bundle(ann, "Legs", :legs, 5)] {
       ann.send(Server.claims.add(chair, number))
     }
@@ -288,7 +282,8 @@ test "an answer to a question that's out of date is refused, even if the screen 
 test "a student is told why they can't join a chair with someone else's spares" with test_tabs {
   play(() => {
     ann = student("Ann")
-    tab = ann.open_tab("/chairs/{stool_with(ann, [dry_rungs(student("Bo"), 14)])}")
+    stool = stool_with(ann, [dry_rungs(student("Bo"), 14)], claimed_by: chairmaker())
+    tab = ann.open_tab("/chairs/{stool}")
     tab.click("Mark as joined")
     tab.click("Yes, it's joined")
     expect tab.is_visible("Ready to join")
@@ -339,7 +334,7 @@ test "a notice is brought into sight, and doesn't replace an earlier one" with t
   play(() => {
     ann = student("Ann")
     for name in ["Stool", "Bench"] {
-      chair = add_listed_chair(ann, name, rungs_only(12))
+      chair = add_chair(ann, name, rungs_only(12))
       ann.send(Server.claims.add(chair, dry_rungs(ann, 14)))
     }
 

@@ -10,8 +10,8 @@ import ./bundles { Details }
 import ./chairs
 import ./claims
 import ./helpers {
-  add_bundle, add_chair, add_dry_bundle, add_listed_chair, ash, ask, chairmaker, erase_all,
-  join_chair, new_weighing, pick, ready_stool, set_pieces, student, tie_bundle, weigh,
+  add_bundle, add_chair, add_dry_bundle, ash, ask, chairmaker, edit_details, erase_all, join_chair,
+  pick, ready_stool, set_pieces, student, tie_bundle, weigh, weighing_call,
 }
 import ./main { play, race_rounds }
 import ./weighings
@@ -49,13 +49,6 @@ fn rack(client: TestClient) -> List<(Int, Int)> {
 
 fn add_rungs(owner: TestClient, pieces: Int, label: Str = "Rungs", wood: Str = "Ash") -> Int {
   owner.send(Server.bundles.add(Details { ..ash(label, pieces: pieces), wood }))
-}
-
-fn edit_details(client: TestClient, number: Int, change: fn(edit Details)) {
-  was = client.send(Server.bundles.one(number)).details
-  var details = copy was
-  change(edit details)
-  _ = client.send(Server.bundles.update(number, Edit.of(was, details)))
 }
 
 test "the bundle that's picked gains the pieces, and the other goes, once and for good" {
@@ -226,7 +219,7 @@ fn race_winner(ann: TestClient, maker: TestClient, first: Int, round: Int) -> In
     ann.new_call(tying_call(ann, first, second)),
     ann.new_call(tying_call(ann, second, first)),
     maker.new_call(tying_call(maker, first, third)),
-    ann.new_call(new_weighing(first, february(28), 900.0)),
+    ann.new_call(weighing_call(first, february(28), 900.0)),
   ]
   statuses = tasks.map_index(4, i => racing[(i + round) % 4].send().status())
   in_order = List.filled_by(4, i => statuses[(i - round).floor_mod(4)])
@@ -284,8 +277,8 @@ test "spares make up another stool's count, and the bundle they came from still 
     with test_tabs {
   play(() => {
     ann = student("Ann")
-    [first, second] = List.filled_by(2, _ => add_listed_chair(ann, "Stool", rungs_only(12)))
-      else panic("there are two")
+    [first, second] =
+      List.filled_by(2, _ => add_chair(ann, "Stool", rungs_only(12))) else panic("there are two")
     ann.send(Server.claims.add(first, add_dry_bundle(ann, "Rungs", :rungs, 14)))
     join_chair(ann, first)
     ann.send(Server.claims.add(second, add_rungs(ann, 10, "More rungs")))
@@ -310,7 +303,7 @@ test "a weighed leg is tied in with three green ones, and its weighings go" with
   play(() => {
     ann = student("Ann")
     list = CuttingList { ..rungs_only(12), legs: Line { count: 4, moisture: :green } }
-    chair = add_listed_chair(ann, "Carver", list)
+    chair = add_chair(ann, "Carver", list)
     for number in [add_dry_bundle(ann, "Rungs", :rungs, 12), add_bundle(ann, "Legs", :legs, 3)] {
       ann.send(Server.claims.add(chair, number))
     }

@@ -1,27 +1,21 @@
 // The warnings about wood that's called dry, but may not be. A scene starts on March 1, 2027.
 import calls { Seen }
 import test_tabs { css }
-import server/scenarios { TestClient, kill, start }
+import server/scenarios { kill, start }
 import ../share/cutting { CuttingList, Line, Moisture, rungs_only }
 import ../share/drying { Weight }
 import ./agenda
 import ./bundles
 import ./chairs
-import ./claims
 import ./helpers {
-  add_bundle, add_listed_chair, ann_on, ask, chair_shown, chairmaker, change_settings, erase_all,
-  question_asked, question_shown, set_list, set_pieces, signed_in, student, tie_bundle, weigh,
+  add_bundle, ann_on, ask, chair_shown, chairmaker, change_settings, enter_weight, erase_all,
+  question_asked, question_shown, set_list, set_pieces, signed_in, stool_with, student, tie_bundle,
+  weigh,
 }
 import ./main { play }
 import ./weighings
-import ./workshop
 
 with scenarios, test_tabs
-
-fn weigh_today(client: TestClient, number: Int, grams: Weight) {
-  today = client.send(Server.workshop.today())
-  client.send(Server.weighings.add(number, today, grams, Seen.of(today)))
-}
 
 const dry: List<Weight> = [702.0, 701.0, 700.0]
 
@@ -29,15 +23,8 @@ const dry: List<Weight> = [702.0, 701.0, 700.0]
 fn weigh_for_a_week(logs: [List<Weight>]) {
   for i, day in ["2027-03-01", "2027-03-04", "2027-03-07"] {
     ann = ann_on(day)
-    for at, weights in logs { weigh_today(ann, at + 1, weights[i]) }
+    for at, weights in logs { enter_weight(ann, at + 1, weights[i]) }
   }
-}
-
-// Returns the id of a chair that has all of these bundles.
-fn chair_with(owner: TestClient, list: CuttingList, numbers: [Int]) -> Text {
-  chair = add_listed_chair(owner, "Stool", list)
-  for number in numbers { owner.send(Server.claims.add(chair, number)) }
-  chair
 }
 
 // ## Pieces that are added
@@ -47,7 +34,7 @@ const added = "Pieces added on Mar 8, so weigh it again"
 // Returns the id of a stool that needs 12 rungs, and has No. 1's 8 dry ones. It's then March 7.
 fn stool_with_8_dry_rungs() -> Text {
   ann = student("Ann")
-  stool = chair_with(ann, rungs_only(12), [add_bundle(ann, "Rungs")])
+  stool = stool_with(ann, [add_bundle(ann, "Rungs")])
   weigh_for_a_week([dry])
   stool
 }
@@ -55,7 +42,7 @@ fn stool_with_8_dry_rungs() -> Text {
 test "wet rungs that are tied into dry ones are warned of, while there's no later weighing" {
   play(() => {
     (stool, ann) = (stool_with_8_dry_rungs(), signed_in("ann"))
-    weigh_today(ann, add_bundle(ann, "Wet rungs", :rungs, 4), 520.0)
+    enter_weight(ann, add_bundle(ann, "Wet rungs", :rungs, 4), 520.0)
     _ = ann_on("2027-03-08")
     office = chairmaker().open_tab("/bundles/2")
     question = ask(office, 1)
@@ -73,7 +60,7 @@ test "wet rungs that are tied into dry ones are warned of, while there's no late
       == "No. 1 will have 12 pieces. No. 2 goes, and 1 weighing goes with it. "
         + "No. 1 will still be called dry, though the new pieces weren't weighed with it."
 
-    weigh_today(ann_on("2027-03-09"), 1, 1210.0)
+    enter_weight(ann_on("2027-03-09"), 1, 1210.0)
     expect chair_shown(ann, stool) == ["Waiting", "Drying"]
     holdup = ann.send(Server.chairs.one(stool)).holdup else panic("it's waiting for a bundle")
     expect holdup.number == 1
@@ -94,9 +81,9 @@ test "raised pieces are warned of even if they're lowered again, or weighed that
     set_pieces(chairmaker(), 1, 13)
     set_pieces(ann, 1, 12)
     expect chair_shown(ann, stool) == ["Ready to join", "Dry", added]
-    weigh_today(ann, 1, 700.0)
+    enter_weight(ann, 1, 700.0)
     expect chair_shown(ann, stool) == ["Ready to join", "Dry", added]
-    weigh_today(ann_on("2027-03-09"), 1, 700.0)
+    enter_weight(ann_on("2027-03-09"), 1, 700.0)
     expect chair_shown(ann, stool) == ["Ready to join", "Dry"]
   })
 }
@@ -106,7 +93,7 @@ test "pieces that are added to a green part are warned of once its line is dry" 
     ann = student("Ann")
     list = CuttingList { ..rungs_only(12), legs: Line { count: 4, moisture: :green } }
     numbers = [add_bundle(ann, "Rungs", :rungs, 12), add_bundle(ann, "Legs", :legs, 3)]
-    chair = chair_with(ann, list, numbers)
+    chair = stool_with(ann, numbers, list: list)
     weigh_for_a_week([dry, dry])
     _ = ann_on("2027-03-08")
     set_pieces(chairmaker(), 2, 4)
@@ -128,9 +115,8 @@ test "the day of the last gain is the workshop's, and it takes a weighing for a 
     expect chair_shown(ann, stool) == ["Ready to join", "Dry", added]
 
     // This is entered after the gain, but is for the day of it.
-    eighth = ann.send(Server.workshop.today())
     change_settings(chairmaker(), zone: "UTC")
-    ann.send(Server.weighings.add(1, eighth, 700.0, Seen.of(ann.send(Server.workshop.today()))))
+    enter_weight(ann, 1, 700.0, day: "2027-03-08")
     expect chair_shown(ann, stool) == ["Ready to join", "Dry", "Log altered", added]
   })
 }
@@ -140,7 +126,7 @@ test "pieces that are added before a bundle's first weighing aren't warned of" {
     ann = student("Ann")
     set_pieces(chairmaker(), add_bundle(ann, "Rungs"), 12)
     weigh(ann, 1, dry)
-    stool = chair_with(ann, rungs_only(12), [1])
+    stool = stool_with(ann, [1])
     expect chair_shown(ann, stool) == ["Ready to join", "Dry", "Log altered"]
   })
 }
@@ -154,7 +140,7 @@ test "pieces that are tied in while every weighing is erased are warned of" {
     expect ask(office, 1)[1] == "No. 1 will have 12 pieces. No. 2 goes."
     office.click("Tie it in")
     weigh(ann, 1, dry)
-    expect chair_shown(ann, chair_with(ann, rungs_only(12), [1]))
+    expect chair_shown(ann, stool_with(ann, [1]))
       == ["Ready to join", "Dry", "Log altered", "Pieces added on Mar 1, so weigh it again"]
   })
 }
@@ -190,7 +176,7 @@ fn chair_with_spindle(weights: List<Weight>, moisture: Moisture = :dry) -> Text 
   list = CuttingList { ..rungs_only(12), spindles: Line { count: 1, moisture } }
   numbers = [add_bundle(ann, "Rungs", :rungs, 12), add_bundle(ann, "Spindle", :spindles, 1)]
   weigh_for_a_week([dry, weights])
-  chair_with(ann, list, numbers)
+  stool_with(ann, numbers, list: list)
 }
 
 test "a dry bundle that has lost over 2% in its last three weighings is warned of, and can go in" {
@@ -233,7 +219,7 @@ test "a bundle that has all four warnings has them in order" {
   play(() => {
     (chair, ann) = (chair_with_spindle([20.0, 19.0, 18.0]), ann_on("2027-03-08"))
     set_pieces(chairmaker(), 2, 2)
-    weigh_today(ann, 2, 35.0)
+    enter_weight(ann, 2, 35.0)
     ann.send(Server.weighings.erase(2, Seen.of(ann.send(Server.bundles.one(2)).weighings[3])))
     stale = "Last weighed 15 days ago"
     later = ann_on("2027-03-22")

@@ -5,7 +5,7 @@ import server/scenarios { TestClient, move_clock, wait }
 import ../share/drying { february }
 import ./bundles
 import ./helpers {
-  add_bundle, chairmaker, change_settings, new_weighing, seen_today, student, weigh,
+  add_bundle, chairmaker, change_settings, enter_weight, student, weigh, weighing_call,
 }
 import ./main { play, race_rounds }
 
@@ -32,21 +32,24 @@ test "a weighing can be for today or the 365 days before, by the workshop's cale
   play(() => {
     ann = student("Ann")
     rungs = add_bundle(ann, "Rungs")
-    expect weigh_on(ann, rungs, "2027-03-02") fails e and e.message == "That day hasn't come yet."
-    expect weigh_on(ann, rungs, "2026-02-28") fails e and e.message.contains("over a year ago")
-    weigh_on(ann, rungs, "2026-03-01")
+    expect enter_weight(ann, rungs, 700.0, day: "2027-03-02") fails e
+      and e.message == "That day hasn't come yet."
+    expect enter_weight(ann, rungs, 700.0, day: "2026-02-28") fails e
+      and e.message.contains("over a year ago")
+    enter_weight(ann, rungs, 700.0, day: "2026-03-01")
 
     change_settings(chairmaker(), zone: "Pacific/Honolulu")
-    expect weigh_on(ann, rungs, "2027-03-01") fails e and e.message == "That day hasn't come yet."
+    expect enter_weight(ann, rungs, 700.0, day: "2027-03-01") fails e
+      and e.message == "That day hasn't come yet."
     change_settings(chairmaker(), zone: "UTC")
-    weigh_on(ann, rungs, "2027-03-01")
+    enter_weight(ann, rungs, 700.0, day: "2027-03-01")
   })
 }
 
 test "a weighing that a move west leaves ahead of today doesn't lock its bundle" {
   play(() => {
     ann = student("Ann")
-    weigh_on(ann, add_bundle(ann, "Rungs"), "2027-03-01")
+    enter_weight(ann, add_bundle(ann, "Rungs"), 700.0, day: "2027-03-01")
     change_settings(chairmaker(), zone: "Pacific/Honolulu")
     weigh(ann, 1, [710.0])
     _ = ann.send(Server.weighings.correct(1, time.date(Clock.now()), Edit.of(700.0, 705.0)))
@@ -54,17 +57,12 @@ test "a weighing that a move west leaves ahead of today doesn't lock its bundle"
   })
 }
 
-fn weigh_on(client: TestClient, number: Int, day: Str) {
-  date = Date.parse(day) else panic("not a date")
-  client.send(Server.weighings.add(number, date, 700.0, seen_today(client)))
-}
-
 test "only its owner or the chairmaker adds, corrects or erases a bundle's weighings" {
   play(() => {
     (ann, bo, maker) = (student("Ann"), student("Bo"), chairmaker())
     rungs = add_bundle(ann, "Rungs")
     weigh(ann, rungs, [900.0, 800.0])
-    adding = new_weighing(rungs, february(1), 999.0)
+    adding = weighing_call(rungs, february(1), 999.0)
     correcting = Server.weighings.correct(rungs, february(25), Edit.of(900.0, 910.0))
     erasing = Server.weighings.erase(rungs, Seen.of(Weighing { day: february(28), grams: 800.0 }))
     expect bo.send(adding) fails e and e.kind is :forbidden
@@ -103,7 +101,7 @@ test "of three weighings that race for one day, one is kept" {
       for round, rungs in numbers {
         replies = tasks.map_index(
           3,
-          i => clients[(i + round) % 3].post_call(new_weighing(rungs, february(28), weights[i])),
+          i => clients[(i + round) % 3].post_call(weighing_call(rungs, february(28), weights[i])),
         )
         expect replies.count(reply => reply.status() == 200) == 1
         expect replies.count(reply => reply.contains("already has a weighing for that day")) == 2
@@ -125,7 +123,7 @@ test "weighings for different days that are entered at once are all kept" {
       for round, rungs in numbers {
         _ = tasks.map_index(3, i => {
           turn = (i + round) % 3
-          clients[i].send(new_weighing(rungs, february(turn + 1), weights[turn]))
+          clients[i].send(weighing_call(rungs, february(turn + 1), weights[turn]))
         })
 
         expect weights_of(ann, rungs) == ["702.0", "701.0", "700.0"]
@@ -139,7 +137,7 @@ test "a weighing is saved once, even if the server crashes or its disk fails" {
     ann = student("Ann")
     rungs = add_bundle(ann, "Rungs")
     (same_call, adding) =
-      (ann.with_header("idempotency-key", "k1"), new_weighing(rungs, february(28), 700.0))
+      (ann.with_header("idempotency-key", "k1"), weighing_call(rungs, february(28), 700.0))
     _ = simulate(() => same_call.post_call(adding))
     same_call.send(adding)
     expect weights_of(ann, rungs) == ["700.0"]
