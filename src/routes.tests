@@ -21,28 +21,17 @@ import ./tying { Contents, Question, Tying }
 test "the server agrees with a plain model of the workshop" (seed: u32) with scenarios {
   set_time_limit(5m)
   play(() => {
-    clients = [student("ann"), student("bo"), chairmaker()]
-    var rng = random.new(seed), model = Model {}, chair_ids = List<Text>()
+    var rng = random.new(seed), both = SideBySide()
     for step in 1..=250 {
-      (who, action) = draw(edit rng, model)
-      is_accepted = send(clients[Int(who)], action, model, edit chair_ids)
-      expect is_accepted == model.allows(who, action)
-      if is_accepted { model.apply(who, action) }
-
-      if step % 25 == 0 {
-        move_clock(24h)
-        model.today += 1
-      }
-
+      (who, action) = draw(edit rng, both.model)
+      _ = both.act(who, action)
+      if step % 25 == 0 { both.start_next_day() }
       if step == 200 {
         kill()
         start([])
       }
 
-      viewer = Person.all[step % 3]
-      compare_bundles(clients[Int(viewer)], viewer, model, chair_ids)
-      compare_chairs(clients[Int(viewer)], viewer, model, chair_ids)
-      compare_agenda(clients[Int(viewer)], viewer, model)
+      both.compare_all(Person.all[step % 3])
     }
   })
 }
@@ -52,18 +41,11 @@ test "the server agrees with the model on what joinings take, release and leave 
     with scenarios {
   set_time_limit(5m)
   play(() => {
-    clients = [student("ann"), student("bo"), chairmaker()]
-    var rng = random.new(seed), model = Model {}, chair_ids = List<Text>()
+    var rng = random.new(seed), both = SideBySide()
     for _ in 1..=8 {
-      for (who, action) in draw_chair(edit rng, model) {
-        is_accepted = send(clients[Int(who)], action, model, edit chair_ids)
-        expect is_accepted == model.allows(who, action)
-        if is_accepted { model.apply(who, action) }
-        if action is :join(_) {
-          compare_bundles(clients[Int(who)], who, model, chair_ids)
-          compare_chairs(clients[Int(who)], who, model, chair_ids)
-          compare_agenda(clients[Int(who)], who, model)
-        }
+      for (who, action) in draw_chair(edit rng, both.model) {
+        _ = both.act(who, action)
+        if action is :join(_) { both.compare_all(who) }
       }
     }
   })
@@ -73,20 +55,15 @@ test "the server agrees with the model on what joinings take, release and leave 
 test "the server agrees with the model on tyings" (seed: u32) with scenarios {
   set_time_limit(5m)
   play(() => {
-    clients = [student("ann"), student("bo"), chairmaker()]
-    var rng = random.new(seed), model = Model {}, chair_ids = List<Text>()
+    var rng = random.new(seed), both = SideBySide()
     for _ in 1..=10 {
-      for (who, action) in draw_tyings(edit rng, model) {
-        client = clients[Int(who)]
-        if action is :tie(at, into) { compare_question(client, who, model, at, into) }
-        is_accepted = send(client, action, model, edit chair_ids)
-        expect is_accepted == model.allows(who, action)
-        if is_accepted { model.apply(who, action) }
-        if is_accepted and action is :tie(_, _) {
-          compare_bundles(client, who, model, chair_ids)
-          compare_chairs(client, who, model, chair_ids)
-          compare_agenda(client, who, model)
+      for (who, action) in draw_tyings(edit rng, both.model) {
+        if action is :tie(at, into) {
+          compare_question(both.client(who), who, both.model, at, into)
         }
+
+        is_accepted = both.act(who, action)
+        if is_accepted and action is :tie(_, _) { both.compare_all(who) }
       }
     }
   })
@@ -96,21 +73,49 @@ test "the server agrees with the model on tyings" (seed: u32) with scenarios {
 test "the server agrees with the model on a chair's warnings" (seed: u32) with scenarios {
   set_time_limit(5m)
   play(() => {
-    clients = [student("ann"), student("bo"), chairmaker()]
-    var rng = random.new(seed), model = Model {}, chair_ids = List<Text>()
+    var rng = random.new(seed), both = SideBySide()
     for round in 0..12 {
-      for (who, action) in draw_doubts(edit rng, model, is_new: round % 4 == 0) {
-        is_accepted = send(clients[Int(who)], action, model, edit chair_ids)
-        expect is_accepted == model.allows(who, action)
-        if is_accepted { model.apply(who, action) }
-        compare_chairs(clients[Int(who)], who, model, chair_ids)
+      for (who, action) in draw_doubts(edit rng, both.model, is_new: round % 4 == 0) {
+        _ = both.act(who, action)
+        compare_chairs(both.client(who), who, both.model, both.chair_ids)
       }
 
-      move_clock(24h)
-      model.today += 1
+      both.start_next_day()
     }
   })
 }
+
+// ## The server beside the model
+
+// `clients` are in the order of Person, and `chair_ids` in that of the model's chairs.
+type SideBySide { clients: List<TestClient>, model: Model = Model {}, chair_ids: List<Text> = [] }
+
+fn SideBySide.new() -> SideBySide {
+  SideBySide { clients: [student("ann"), student("bo"), chairmaker()] }
+}
+
+fn SideBySide.client(self, who: Person) -> read TestClient { @clients[Int(who)] }
+
+// Takes the action on both, and expects them to agree on whether it's accepted. Returns that.
+fn SideBySide.act(edit self, who: Person, action: Action) -> Bool {
+  is_accepted = send(@clients[Int(who)], action, @model, edit @chair_ids)
+  expect is_accepted == @model.allows(who, action)
+  if is_accepted { @model.apply(who, action) }
+  is_accepted
+}
+
+fn SideBySide.start_next_day(edit self) {
+  move_clock(24h)
+  @model.today += 1
+}
+
+fn SideBySide.compare_all(self, viewer: Person) {
+  compare_bundles(@client(viewer), viewer, @model, @chair_ids)
+  compare_chairs(@client(viewer), viewer, @model, @chair_ids)
+  compare_agenda(@client(viewer), viewer, @model)
+}
+
+// ## Drawing actions
 
 // A day's work on Ann's newest chair. If that's new, it's first given a dry bundle.
 fn draw_doubts(edit rng: Rng, model: Model, is_new: Bool) -> List<(Person, Action)> {
@@ -234,6 +239,8 @@ fn draw_line(edit rng: Rng, part: Part) -> ModelLine {
   count = if rng.below(3) == 0 { none } else { some(1 + rng.below(4)) }
   ModelLine { part, count, is_green: part is :legs and rng.below(3) > 0 }
 }
+
+// ## Sending an action
 
 // Returns false if the server refuses it. Any other failure, such as a broken rule, fails the test.
 fn send(client: TestClient, action: Action, model: Model, edit chair_ids: List<Text>) -> Bool {
