@@ -1,4 +1,4 @@
-// Scenes on data that was saved before cutting lists. The files in old_chairs/ are what commit
+// Scenes on data that was saved before cutting lists. The files that it embeds are what commit
 // 98b9f50 wrote in a scene, so don't edit them.
 //
 // Ann's stool is joined, and its parts were saved as slats, rungs and slats again. It has No. 1 (8
@@ -14,9 +14,9 @@ import ./main { play_on_logs }
 
 with scenarios, test_tabs
 
-const log_0: [u8] = embed "old_chairs/state.0"
-const log_1: [u8] = embed "old_chairs/state.1"
-const log_end: [u8] = embed "old_chairs/state.end"
+const log_0: [u8] = embed "data_before_cutting_lists/state.0"
+const log_1: [u8] = embed "data_before_cutting_lists/state.1"
+const log_end: [u8] = embed "data_before_cutting_lists/state.end"
 
 test "an old chair lists its parts, all dry and with no counts, and is otherwise as it was" {
   play_on_logs(log_0, log_1, log_end, () => {

@@ -1,5 +1,5 @@
-// Scenes on data that was saved before senders and first entries were kept. The files in old_data/
-// are what commit 647a3d5 wrote in a scene, so don't edit them.
+// Scenes on data that was saved before senders and first entries were kept. The files that it
+// embeds are what commit 647a3d5 wrote in a scene, so don't edit them.
 //
 // They have a second chairmaker, Jo, two students named Sam, and a pending invitation for Di. The
 // first Sam's bundle No. 1 is dry and claimed for a bench, and the other's No. 2 is built in.
@@ -19,9 +19,9 @@ import ./weighings
 
 with scenarios, test_tabs
 
-const log_0: [u8] = embed "old_data/state.0"
-const log_1: [u8] = embed "old_data/state.1"
-const log_end: [u8] = embed "old_data/state.end"
+const log_0: [u8] = embed "data_before_first_entries/state.0"
+const log_1: [u8] = embed "data_before_first_entries/state.1"
+const log_end: [u8] = embed "data_before_first_entries/state.end"
 const dis_code = "f3d725dee50cce518cee372a05bdf78n"
 
 fn play_on_old_data(scene: fn()) { play_on_logs(log_0, log_1, log_end, scene) }
