@@ -123,7 +123,7 @@ dialog p { white-space: pre-line }
 .joining h2 { outline: 0 }
 .joining h3 { margin: 0 0 0.25rem; font-size: 1rem }
 .joining ul { display: grid; gap: 0.25rem; margin: 0; padding-inline-start: 1.25rem }
-.joining .doubts h3 { color: color-mix(in srgb, var(--nearly) 58%, var(--foreground)) }
+.joining .warnings h3 { color: color-mix(in srgb, var(--nearly) 58%, var(--foreground)) }
 .under-way { --drawing-width: 4.5rem; flex: 1 1 17rem }
 .panel { display: grid; grid-template-columns: minmax(0, 1fr); gap: 0.75rem }
 .panel > h2 { margin: 0 }

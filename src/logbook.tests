@@ -1,43 +1,18 @@
-// The marks in a bundle's log, and the warnings on its chair.
+// The marks in a bundle's log. The warning that they lead to is in warnings.tests.
 import calls { Edit, Seen }
 import test_tabs { css }
-import server/scenarios { becomes_true, kill, move_clock, start }
+import server/scenarios { kill, start }
 import ../share/cutting { any_rungs }
 import ../share/drying { Weighing }
 import ./agenda
-import ./claims
 import ./helpers {
-  add_bundle, add_dry_bundle, ann_on, chair_shown, chairmaker, change_settings, date, enter_weight,
-  log_shown, question_shown, signed_in, stool_with, student,
+  add_bundle, ann_on, chair_shown, chairmaker, change_settings, date, enter_weight, log_shown,
+  signed_in, stool_with, student,
 }
 import ./main { play }
 import ./weighings
 
 with scenarios, test_tabs
-
-test "three weights entered at one sitting are marked, and their chair warns but can be joined" {
-  play(() => {
-    var ann = student("Ann")
-    stool = stool_with(ann, [add_bundle(ann, "Rungs")], list: any_rungs)
-    ann = ann_on("2028-01-08")
-    for day in ["2028-01-06", "2028-01-07", "2028-01-08"] { enter_weight(ann, 1, 800.0, day: day) }
-    log: List<Text> = [
-      "Jan 8, 2028", "800 g", "no change", "",
-      "Jan 7, 2028", "800 g", "no change", "Entered late, on Jan 8, 2028",
-      "Jan 6, 2028", "800 g", "first", "Entered late, on Jan 8, 2028",
-    ]
-    for client in [student("Bo"), copy ann] {
-      expect log_shown(client) == log
-      expect chair_shown(client, stool) == ["Ready to join", "Dry", "Log altered"]
-    }
-
-    tab = ann.open_tab("/chairs/{stool}")
-    tab.click("Mark as joined")
-    expect tab.has_text(css("dialog"), "No. 1 Rungs: Log altered.")
-    tab.click("Yes, it's joined")
-    expect chair_shown(ann, stool) == ["Joined", "Built in"] and log_shown(ann) == log
-  })
-}
 
 test "an erased weight counts for nothing but stays in the log, even once its day is used again" {
   play(() => {
@@ -71,63 +46,6 @@ test "an erased weight counts for nothing but stays in the log, even once its da
     _ = ann.send(Server.weighings.correct(1, last_day, Edit.of(600.2, 600.1)))
     expect log_shown(ann)[..4] == ["Jan 8, 2028", "600.1 g", "+0.1 g", "First entered as 612 g"]
     expect chair_shown(ann, stool) == ["Ready to join", "Dry", "Log altered"]
-  })
-}
-
-test "a mark from before the last three weighings is no warning, but 15 days without one is" {
-  play(() => {
-    var ann = student("Ann")
-    stool = stool_with(ann, [add_bundle(ann, "Rungs")], list: any_rungs)
-    enter_weight(ann_on("2027-12-21"), 1, 900.0, day: "2027-12-20")
-    enter_weight(ann_on("2027-12-30"), 1, 601.0)
-    enter_weight(ann_on("2028-01-02"), 1, 600.5)
-    enter_weight(ann_on("2028-01-05"), 1, 600.0)
-    expect log_shown(signed_in("ann"))[12..]
-      == ["Dec 20, 2027", "900 g", "first", "Entered late, on Dec 21, 2027"]
-    for day in ["2028-01-05", "2028-01-19"] {
-      expect chair_shown(ann_on(day), stool) == ["Ready to join", "Dry"]
-    }
-
-    expect question_shown(signed_in("ann"), stool) == ["Built in", "No. 1 Rungs"]
-
-    ann = ann_on("2028-01-20")
-    expect chair_shown(ann, stool) == ["Ready to join", "Dry", "Last weighed 15 days ago"]
-    expect question_shown(ann, stool)
-      == ["Built in", "No. 1 Rungs", "Warnings", "No. 1 Rungs: Last weighed 15 days ago."]
-  })
-}
-
-test "a chair warns of a change to the third-last weighing but not the fourth, until it's put back" {
-  play(() => {
-    var ann = student("Ann")
-    stool = stool_with(ann, [add_bundle(ann, "Rungs")], list: any_rungs)
-    for day in 1..=4 { enter_weight(ann_on("2027-03-0{day}"), 1, 600.0) }
-    ann = signed_in("ann")
-    (day, should_warn) = each((date("2027-03-01"), false), (date("2027-03-02"), true))
-    _ = chairmaker().send(Server.weighings.correct(1, day, Edit.of(600.0, 601.0)))
-    expect chair_shown(ann, stool).has("Log altered") == should_warn
-    _ = ann.send(Server.weighings.correct(1, day, Edit.of(601.0, 600.0)))
-    expect chair_shown(ann, stool) == ["Ready to join", "Dry"]
-  })
-}
-
-test "each dry bundle has its own warnings, even while the chair waits, and a wet one has none" {
-  play(() => {
-    ann = student("Ann")
-    stool = stool_with(ann, [add_bundle(ann, "Rungs")], list: any_rungs)
-    enter_weight(ann, 1, 900.0, day: "2027-02-01")
-    ann.send(Server.claims.add(stool, add_dry_bundle(ann, "Spares")))
-    tab = ann_on("2027-03-14").open_tab("/chairs/{stool}")
-    warnings = css(".claimed li:nth-child(2) .warning")
-    expect tab.texts(warnings) == ["Log altered"]
-
-    // A screen that's left open catches up.
-    move_clock(24h)
-    expect becomes_true(
-      2m,
-      () => tab.texts(warnings) == ["Log altered", "Last weighed 15 days ago"],
-    )
-    expect tab.is_visible("Waiting") and tab.count(css(".claimed .warning")) == 2
   })
 }
 

@@ -75,7 +75,7 @@ test "the server agrees with the model on a chair's warnings" (seed: u32) with s
   play(() => {
     var rng = random.new(seed), both = SideBySide()
     for round in 0..12 {
-      for (who, action) in draw_doubts(edit rng, both.model, is_new: round % 4 == 0) {
+      for (who, action) in draw_warnings(edit rng, both.model, is_new: round % 4 == 0) {
         _ = both.act(who, action)
         compare_chairs(both.client(who), who, both.model, both.chair_ids)
       }
@@ -118,7 +118,7 @@ fn SideBySide.compare_all(self, viewer: Person) {
 // ## Drawing actions
 
 // A day's work on Ann's newest chair. If that's new, it's first given a dry bundle.
-fn draw_doubts(edit rng: Rng, model: Model, is_new: Bool) -> List<(Person, Action)> {
+fn draw_warnings(edit rng: Rng, model: Model, is_new: Bool) -> List<(Person, Action)> {
   var actions = List<(Person, Action)>()
   at = if is_new { model.bundles.size } else { model.claimed(model.chairs.size - 1)[0] }
   if is_new {

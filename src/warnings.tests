@@ -1,16 +1,17 @@
 // The warnings about wood that's called dry, but may not be. A scene starts on March 1, 2027.
-import calls { Seen }
+import calls { Edit, Seen }
 import test_tabs { css }
-import server/scenarios { kill, start }
-import ../share/cutting { CuttingList, Line, Moisture, rungs_only }
+import server/scenarios { becomes_true, kill, move_clock, start }
+import ../share/cutting { CuttingList, Line, Moisture, any_rungs, rungs_only }
 import ../share/drying { Weight }
 import ./agenda
 import ./bundles
 import ./chairs
+import ./claims
 import ./helpers {
-  add_bundle, ann_on, ask, chair_shown, chairmaker, change_settings, enter_weight, erase_all,
-  question_asked, question_shown, set_list, set_pieces, signed_in, stool_with, student, tie_bundle,
-  weigh,
+  add_bundle, add_dry_bundle, ann_on, ask, chair_shown, chairmaker, change_settings, date,
+  enter_weight, erase_all, log_shown, question_asked, question_shown, set_list, set_pieces,
+  signed_in, stool_with, student, tie_bundle, weigh,
 }
 import ./main { play }
 import ./weighings
@@ -25,6 +26,89 @@ fn weigh_for_a_week(logs: [List<Weight>]) {
     ann = ann_on(day)
     for at, weights in logs { enter_weight(ann, at + 1, weights[i]) }
   }
+}
+
+// ## An altered log, and an old weighing
+
+test "three weights entered at one sitting are marked, and their chair warns but can be joined" {
+  play(() => {
+    var ann = student("Ann")
+    stool = stool_with(ann, [add_bundle(ann, "Rungs")], list: any_rungs)
+    ann = ann_on("2028-01-08")
+    for day in ["2028-01-06", "2028-01-07", "2028-01-08"] { enter_weight(ann, 1, 800.0, day: day) }
+    log: List<Text> = [
+      "Jan 8, 2028", "800 g", "no change", "",
+      "Jan 7, 2028", "800 g", "no change", "Entered late, on Jan 8, 2028",
+      "Jan 6, 2028", "800 g", "first", "Entered late, on Jan 8, 2028",
+    ]
+    for client in [student("Bo"), copy ann] {
+      expect log_shown(client) == log
+      expect chair_shown(client, stool) == ["Ready to join", "Dry", "Log altered"]
+    }
+
+    tab = ann.open_tab("/chairs/{stool}")
+    tab.click("Mark as joined")
+    expect tab.has_text(css("dialog"), "No. 1 Rungs: Log altered.")
+    tab.click("Yes, it's joined")
+    expect chair_shown(ann, stool) == ["Joined", "Built in"] and log_shown(ann) == log
+  })
+}
+
+test "a mark from before the last three weighings is no warning, but 15 days without one is" {
+  play(() => {
+    var ann = student("Ann")
+    stool = stool_with(ann, [add_bundle(ann, "Rungs")], list: any_rungs)
+    enter_weight(ann_on("2027-12-21"), 1, 900.0, day: "2027-12-20")
+    enter_weight(ann_on("2027-12-30"), 1, 601.0)
+    enter_weight(ann_on("2028-01-02"), 1, 600.5)
+    enter_weight(ann_on("2028-01-05"), 1, 600.0)
+    expect log_shown(signed_in("ann"))[12..]
+      == ["Dec 20, 2027", "900 g", "first", "Entered late, on Dec 21, 2027"]
+    for day in ["2028-01-05", "2028-01-19"] {
+      expect chair_shown(ann_on(day), stool) == ["Ready to join", "Dry"]
+    }
+
+    expect question_shown(signed_in("ann"), stool) == ["Built in", "No. 1 Rungs"]
+
+    ann = ann_on("2028-01-20")
+    expect chair_shown(ann, stool) == ["Ready to join", "Dry", "Last weighed 15 days ago"]
+    expect question_shown(ann, stool)
+      == ["Built in", "No. 1 Rungs", "Warnings", "No. 1 Rungs: Last weighed 15 days ago."]
+  })
+}
+
+test "a chair warns of a change to the third-last weighing but not the fourth, until it's put back" {
+  play(() => {
+    var ann = student("Ann")
+    stool = stool_with(ann, [add_bundle(ann, "Rungs")], list: any_rungs)
+    for day in 1..=4 { enter_weight(ann_on("2027-03-0{day}"), 1, 600.0) }
+    ann = signed_in("ann")
+    (day, should_warn) = each((date("2027-03-01"), false), (date("2027-03-02"), true))
+    _ = chairmaker().send(Server.weighings.correct(1, day, Edit.of(600.0, 601.0)))
+    expect chair_shown(ann, stool).has("Log altered") == should_warn
+    _ = ann.send(Server.weighings.correct(1, day, Edit.of(601.0, 600.0)))
+    expect chair_shown(ann, stool) == ["Ready to join", "Dry"]
+  })
+}
+
+test "each dry bundle has its own warnings, even while the chair waits, and a wet one has none" {
+  play(() => {
+    ann = student("Ann")
+    stool = stool_with(ann, [add_bundle(ann, "Rungs")], list: any_rungs)
+    enter_weight(ann, 1, 900.0, day: "2027-02-01")
+    ann.send(Server.claims.add(stool, add_dry_bundle(ann, "Spares")))
+    tab = ann_on("2027-03-14").open_tab("/chairs/{stool}")
+    warnings = css(".claimed li:nth-child(2) .warning")
+    expect tab.texts(warnings) == ["Log altered"]
+
+    // A screen that's left open catches up.
+    move_clock(24h)
+    expect becomes_true(
+      2m,
+      () => tab.texts(warnings) == ["Log altered", "Last weighed 15 days ago"],
+    )
+    expect tab.is_visible("Waiting") and tab.count(css(".claimed .warning")) == 2
+  })
 }
 
 // ## Pieces that are added
@@ -69,7 +153,7 @@ test "wet rungs that are tied into dry ones are warned of, while there's no late
     expect chair_shown(ann, stool) == ["Ready to join", "Dry", "Log altered", added]
     tab = ann.open_tab("/chairs/{stool}")
     tab.click("Mark as joined")
-    expect tab.texts(css(".doubts li")) == ["No. 1 Rungs: Log altered. {added}."]
+    expect tab.texts(css("dialog .warnings li")) == ["No. 1 Rungs: Log altered. {added}."]
     tab.click("Yes, it's joined")
     expect chair_shown(ann, stool) == ["Joined", "Built in"]
   })
@@ -214,6 +298,8 @@ test "there's no warning for a green part that's losing weight" {
     expect chair_shown(signed_in("ann"), chair) == ["Ready to join", "Dry", "Goes in green", "Dry"]
   })
 }
+
+// ## All four
 
 test "a bundle that has all four warnings has them in order" {
   play(() => {

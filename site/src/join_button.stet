@@ -59,7 +59,7 @@ data Lists {
   built: List<Item> = [],
   released: List<Item> = [],
   spare: List<Item> = [],
-  doubts: List<Item> = [],
+  warnings: List<Item> = [],
 }
 
 fn lists_for(question: Question, shares: [Share]) -> Lists {
@@ -82,7 +82,7 @@ fn lists_for(question: Question, shares: [Share]) -> Lists {
 
     its = wording.warnings(bundle, question.warnings)
     if not its.is_empty() {
-      lists.doubts.push(Item { ..named, after: "{named.after}: {its.join(". ")}." })
+      lists.warnings.push(Item { ..named, after: "{named.after}: {its.join(". ")}." })
     }
   }
 
@@ -101,7 +101,7 @@ view JoinDialog(question: Question, on.accept: Proposal, on.close) {
     <ItemList title="Built in" items={@lists.built}/>
     <ItemList title="Released" items={@lists.released}/>
     <ItemList title="Spare" items={@lists.spare}/>
-    <ItemList title="Warnings" items={@lists.doubts} class="doubts"/>
+    <ItemList title="Warnings" items={@lists.warnings} class="warnings"/>
     <footer>
       <button type="button" on.click={on.close()}>"Cancel"</button>
       <button type="button" class="primary" on.click={on.accept(@proposal)}>
