@@ -5,7 +5,8 @@ import server/backend { User }
 import ../share/allotting { Share }
 import ./roles
 import ./roles { Role }
-import ./state { Bundle, BundleDetails, Chair, Notice, State, is_same_name, max_per_student }
+import ./spelling
+import ./state { Bundle, BundleDetails, Chair, Notice, State, max_per_student }
 
 pub fn is_chairmaker(user: User) -> Bool { roles.with_rank(user.role) is :chairmaker }
 
@@ -65,7 +66,7 @@ pub spec fn may_edit(user: User, saved: Bundle, details: BundleDetails) -> Bool 
   user.role >= Role.chairmaker.rank()
     or saved.first_entries.size == 0
     or (details.part == saved.details.part
-      and is_same_name(details.wood, saved.details.wood)
+      and spelling.is_same_ignoring_case(details.wood, saved.details.wood)
       and details.pieces <= saved.details.pieces)
 }
 
@@ -77,7 +78,7 @@ pub fn check_may_edit(user: User, saved: Bundle, details: BundleDetails) {
     problems.push(only_chairmaker("part", "change its part."))
   }
 
-  if not is_same_name(details.wood, saved.details.wood) {
+  if not spelling.is_same_ignoring_case(details.wood, saved.details.wood) {
     problems.push(only_chairmaker("wood", "change its wood."))
   }
 

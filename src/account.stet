@@ -4,7 +4,8 @@ import server/backend { Password, Session, User }
 import ./access
 import ./roles
 import ./roles { Role }
-import ./state { chairmaker_name, database, is_same_name, State }
+import ./spelling
+import ./state { chairmaker_name, database, State }
 
 pub type UserName = state.UserName
 
@@ -32,14 +33,14 @@ export mutation rename(user: User, edit db: State, typed: Edit<Profile>) -> Prof
 // Screens show only names, so these have to tell people apart. One that's already shared can be
 // kept as it is, as when an invitation is sent again.
 pub fn set_name(edit db: State, user_id: Str, role: Role, name: UserName) {
-  spec is_reserved = role is :student and is_same_name(name, "Chairmaker")
+  spec is_reserved = role is :student and spelling.is_same_ignoring_case(name, "Chairmaker")
   spec is_kept = (old db).names.row(user_id) == name
   claim succeeds == (not is_reserved and (is_kept or not (old db).is_name_taken(name, user_id)))
   claim if succeeds {
     db.names.row(user_id) == name and db.names.differs_only_at(old db.names, user_id)
   }
 
-  if role is not :chairmaker and is_same_name(name, chairmaker_name) {
+  if role is not :chairmaker and spelling.is_same_ignoring_case(name, chairmaker_name) {
     fail calls.invalid("A student can't be called {chairmaker_name}.", field: "name")
   }
 

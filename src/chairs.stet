@@ -45,7 +45,7 @@ spec fn Chair.is_true_to(self, db: State, user: User) -> Bool {
     and every it: Tally {
       @needed.has(it)
         == (saved.details.list.line(it.part) == it.line
-          and it.pieces == db.pieces_for(@id, it.part))
+          and it.pieces == db.pieces_for_chair(@id, it.part))
     }
     and every part: Part {
       @missing.has(part) == db.is_short_of(@id, saved.details.list, part)

@@ -111,10 +111,10 @@ spec fn has_taken(before: State, after: State, share: Share) -> Bool {
   now = after.bundles.row(share.lot.number) else return false
   if share.used == was.details.pieces { return identical(now, was) }
   if share.used == 0 { return identical(now, Bundle { ..was, chair_id: none }) }
-  now.details.pieces == share.used and is_divided(before, after, share.lot.number)
+  now.details.pieces == share.used and has_split_off_spares(before, after, share.lot.number)
 }
 
-spec fn is_divided(before: State, after: State, number: Int) -> Bool {
+spec fn has_split_off_spares(before: State, after: State, number: Int) -> Bool {
   was = before.bundles.row(number) else return false
   now = after.bundles.row(number) else return false
   spares = now.spares else return false
@@ -160,14 +160,15 @@ pub spec fn is_left_by_joining(
   if before.bundles.row(number) is some(was) {
     return was.chair_id == id
       and access.has_a_say(user, was.owner_id)
-      and (identical(now, Bundle { ..was, chair_id: none }) or is_divided(before, after, number))
+      and (identical(now, Bundle { ..was, chair_id: none })
+        or has_split_off_spares(before, after, number))
   }
 
   first = now.spare_of else return false
   before.bundles.row(first) is some(was)
     and was.chair_id == id
     and access.has_a_say(user, was.owner_id)
-    and is_divided(before, after, first)
+    and has_split_off_spares(before, after, first)
     and after.bundles.row(first)?.spares?.number == number
 }
 
@@ -211,7 +212,7 @@ spec fn has_share(db: State, id: Str, share: Share) -> Bool {
 
 pub proof fn chair_has_pieces_used(db: State, id: Str, shares: [Share], part: Part) {
   require is_in_tag_order(shares) and has_just_shares(db, id, shares)
-  claim db.pieces_for(id, part) == allotting.pieces_used(shares, part)
+  claim db.pieces_for_chair(id, part) == allotting.pieces_used(shares, part)
 
   state.pieces_add_up(
     db,

@@ -37,7 +37,7 @@ fn proposal(db: State, id: Str, saved: state.Chair) -> Proposal {
   claim dividing.is_in_tag_order(result.shares) and allotting.is_lowest_first(result.shares)
   claim every part: Part {
     allotting.pieces_used(result.shares, part)
-      == allotting.wanted(saved.details.list, part, db.pieces_for(id, part))
+      == allotting.wanted(saved.details.list, part, db.pieces_for_chair(id, part))
   }
 
   lots = db.claimed_for(id).map(it => Lot { number: it.number, part: it.part, pieces: it.pieces })
@@ -122,7 +122,7 @@ export mutation join(
     db.chairs.row(chair_id) is some(now) and every part: Part {
       not db.is_short_of(chair_id, now.details.list, part)
         and if now.details.list.line(part)?.count is some(count) {
-          db.pieces_for(chair_id, part) == count
+          db.pieces_for_chair(chair_id, part) == count
         }
     }
   }
@@ -144,7 +144,7 @@ export mutation join(
   if tags.first() is some(first) { db.notices.insert((user.id, first.number), Notice { tags }) }
   prove dividing.has_just_shares(db, id, current.shares)
   prove every part: Part {
-    db.pieces_for(id, part) == allotting.pieces_used(current.shares, part)
+    db.pieces_for_chair(id, part) == allotting.pieces_used(current.shares, part)
   } by {
     dividing.chair_has_pieces_used(db, id, current.shares, part)
   }

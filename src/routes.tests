@@ -16,7 +16,7 @@ import ./helpers {
 import ./joining { Proposal, Warnings }
 import ./main { play }
 import ./model { Action, Model, ModelLine, Person }
-import ./tying { Contents, Question, Tying }
+import ./tying { Contents, TyingQuestion, Tying }
 
 test "the server agrees with a plain model of the workshop" (seed: u32) with scenarios {
   set_time_limit(5m)
@@ -324,7 +324,7 @@ fn compare_bundles(client: TestClient, who: Person, model: Model, chair_ids: [Te
 fn compare_question(client: TestClient, who: Person, model: Model, at: Int, into: Int) {
   proposing = Server.tying.propose(at + 1, into + 1)
   if model.allows(who, :tie(at, into)) {
-    expect client.send(proposing) == Question {
+    expect client.send(proposing) == TyingQuestion {
       tying: tying_question(model, at, into),
       is_kept_dry: model.stage(into) == "dry",
     }

@@ -6,7 +6,8 @@ import ../share/drying { Weighing }
 import ../share/parts { Part }
 import ./readiness
 import ./roles
-import ./state { Bundle, Joining, State, chairmaker_name, is_same_name }
+import ./spelling
+import ./state { Bundle, Joining, State, chairmaker_name }
 
 // Only a chairmaker who's added from the server's settings gives her own account its first name.
 pub fn new_names_are_free(before: State, after: State, user_id: Str) -> Bool {
@@ -20,7 +21,8 @@ pub fn new_names_are_free(before: State, after: State, user_id: Str) -> Bool {
 pub fn title_is_for_chairmakers(before: State, after: State, accounts: Members) -> Bool {
   after.names.all_changes(before.names, (id, _, now) => {
     name = now else return true
-    not is_same_name(name, chairmaker_name) or roles.is_chairmaker(accounts.get(id))
+    not spelling.is_same_ignoring_case(name, chairmaker_name)
+      or roles.is_chairmaker(accounts.get(id))
   })
 }
 
@@ -83,7 +85,7 @@ pub fn weighed_bundles_keep_kind(before: State, after: State) -> Bool {
     bundle = now else return true
     not earlier.was_ever_weighed()
       or (bundle.details.part == earlier.details.part
-        and is_same_name(bundle.details.wood, earlier.details.wood))
+        and spelling.is_same_ignoring_case(bundle.details.wood, earlier.details.wood))
   })
 }
 
@@ -215,7 +217,7 @@ pub fn joinings_keep_pieces(before: State, after: State) -> Bool {
 fn keeps_pieces_of(before: State, after: State, part: Part) -> Bool {
   claim if after.has_as_many(before, part) { result }
 
-  after.bundles.total_change(before.bundles, it => it.pieces_of(part)) == 0
+  after.bundles.total_change(before.bundles, it => it.pieces_of_part(part)) == 0
 }
 
 pub fn spares_are_true(before: State, after: State) -> Bool {

@@ -14,6 +14,7 @@ import ./logbook { FirstEntries, FirstEntry }
 import ./readiness { Claimed }
 import ./roles { Role }
 import ./rules
+import ./spelling
 import ./totals
 
 // A form shows the message that follows each `where`.
@@ -22,9 +23,6 @@ pub type UserName = Text
 
 // A chairmaker who's added from the server's settings starts with this, and no student may take it.
 pub const chairmaker_name = "Chairmaker"
-
-// Ignores capitals, and spaces at either end.
-pub fn is_same_name(a: Str, b: Str) -> Bool { unicode.name_key(a) == unicode.name_key(b) }
 
 pub type Label = Text
   where not it.is_blank() and it.char_count() <= 60, "Enter up to 60 characters."
@@ -92,7 +90,7 @@ pub BundleIndexes is store.Indexes<Int, Bundle> {
 
 pub fn Bundle.was_weighed_on(self, day: Date) -> Bool { @weighings.any(it => it.day == day) }
 
-pub fn Bundle.pieces_of(self, part: Part) -> Int {
+pub fn Bundle.pieces_of_part(self, part: Part) -> Int {
   if @details.part == part { @details.pieces } else { 0 }
 }
 
@@ -179,7 +177,9 @@ pub State is store.Tables
 // Whether any account but `user_id` has this name. Old data may share names, so no index is unique.
 pub fn State.is_name_taken(self, name: Str, user_id: Str) -> Bool {
   claim result == any id: Text {
-    id != user_id and @names.row(id) is some(theirs) and is_same_name(theirs, name)
+    id != user_id
+      and @names.row(id) is some(theirs)
+      and spelling.is_same_ignoring_case(theirs, name)
   }
 
   (key, everyone) = (unicode.name_key(name), @names.all().to_list())
@@ -240,7 +240,8 @@ pub fn State.claimed_for(self, chair_id: Str) -> List<Claimed> {
 
   // So they have all of the chair's pieces.
   claim every part: Part {
-    result.sum(it => if it.part == part { it.pieces } else { 0 }) == @pieces_for(chair_id, part)
+    result.sum(it => if it.part == part { it.pieces } else { 0 })
+      == @pieces_for_chair(chair_id, part)
   }
 
   claimed = @bundles.all_with_key(it => it.chair, chair_id).to_list().map(((number, bundle)) => {
@@ -253,7 +254,8 @@ pub fn State.claimed_for(self, chair_id: Str) -> List<Claimed> {
   })
 
   prove every part: Part {
-    claimed.sum(it => if it.part == part { it.pieces } else { 0 }) == @pieces_for(chair_id, part)
+    claimed.sum(it => if it.part == part { it.pieces } else { 0 })
+      == @pieces_for_chair(chair_id, part)
   } by {
     claimed_pieces_add_up(self, chair_id, part, claimed)
   }
@@ -270,12 +272,12 @@ pub fn State.is_ready(self, chair_id: Str, list: CuttingList) -> Bool {
 }
 
 // For claims. These three look at every saved bundle, and use neither the index nor `claimed_for`.
-pub spec fn State.pieces_for(self, chair_id: Str, part: Part) -> Int {
-  @bundles.entries().sum(((_, bundle)) => bundle.pieces_for(chair_id, part))
+pub spec fn State.pieces_for_chair(self, chair_id: Str, part: Part) -> Int {
+  @bundles.entries().sum(((_, bundle)) => bundle.pieces_for_chair(chair_id, part))
 }
 
 pub spec fn State.is_short_of(self, chair_id: Str, list: CuttingList, part: Part) -> Bool {
-  list.line(part) is some(line) and @pieces_for(chair_id, part) < (line.count else 1)
+  list.line(part) is some(line) and @pieces_for_chair(chair_id, part) < (line.count else 1)
 }
 
 pub spec fn State.is_dry_enough(
@@ -291,7 +293,7 @@ pub spec fn State.is_dry_enough(
   }
 }
 
-pub spec fn Bundle.pieces_for(self, chair_id: Str, part: Part) -> Int {
+pub spec fn Bundle.pieces_for_chair(self, chair_id: Str, part: Part) -> Int {
   if @chair_id == chair_id and @details.part == part { @details.pieces } else { 0 }
 }
 
@@ -300,19 +302,20 @@ pub proof fn pieces_add_up(db: State, chair_id: Str, part: Part, amounts: [(Int,
   require totals.is_by_tag(amounts)
   require every it in amounts {
     it.1 == 0
-      or (db.bundles.row(it.0) is some(bundle) and bundle.pieces_for(chair_id, part) == it.1)
+      or (db.bundles.row(it.0) is some(bundle) and bundle.pieces_for_chair(chair_id, part) == it.1)
   }
 
   require every number: Int {
-    if db.bundles.row(number) is some(bundle) and bundle.pieces_for(chair_id, part) != 0 {
-      amounts.has((number, bundle.pieces_for(chair_id, part)))
+    if db.bundles.row(number) is some(bundle) and bundle.pieces_for_chair(chair_id, part) != 0 {
+      amounts.has((number, bundle.pieces_for_chair(chair_id, part)))
     }
   }
 
-  claim db.pieces_for(chair_id, part) == amounts.sum(it => it.1)
+  claim db.pieces_for_chair(chair_id, part) == amounts.sum(it => it.1)
 
   totals.agree(
-    db.bundles.entries().map(((number, bundle)) => (number, bundle.pieces_for(chair_id, part))),
+    db.bundles.entries()
+      .map(((number, bundle)) => (number, bundle.pieces_for_chair(chair_id, part))),
     amounts,
   )
 }
@@ -335,7 +338,7 @@ proof fn claimed_pieces_add_up(db: State, chair_id: Str, part: Part, claimed: [C
       and saved.details.pieces == it.pieces
   }
 
-  claim db.pieces_for(chair_id, part)
+  claim db.pieces_for_chair(chair_id, part)
     == claimed.sum(it => if it.part == part { it.pieces } else { 0 })
 
   pieces_add_up(
@@ -348,7 +351,7 @@ proof fn claimed_pieces_add_up(db: State, chair_id: Str, part: Part, claimed: [C
 
 // For claims: whether the workshop has as many pieces of this part as it had.
 pub spec fn State.has_as_many(self, before: State, part: Part) -> Bool {
-  @bundles.sum_change(before.bundles, it => it.pieces_of(part)) == 0
+  @bundles.sum_change(before.bundles, it => it.pieces_of_part(part)) == 0
 }
 
 // For claims: whether this is `before` with one bundle replaced, or removed if `bundle` is none.

@@ -5,17 +5,18 @@ import ./access
 import ./dividing { NewTag }
 import ./state { State }
 
-// `number` is the first of its tags.
-pub data Notice { key number: Int, tags: List<NewTag> }
+// A notice as the page shows it. `number` is the first of its tags.
+pub data ShownNotice { key number: Int, tags: List<NewTag> }
 
 // Oldest first.
-export query list(user: User, db: State) -> List<Notice> {
+export query list(user: User, db: State) -> List<ShownNotice> {
   claim succeeds and every it in result { db.notices.row((user.id, it.number))?.tags == it.tags }
   claim succeeds and every number: Int {
     db.notices.row((user.id, number)) is none or any it in result { it.number == number }
   }
 
-  access.own_notices(db, user).map((((_, number), saved)) => Notice { number, tags: saved.tags })
+  access.own_notices(db, user)
+    .map((((_, number), saved)) => ShownNotice { number, tags: saved.tags })
 }
 
 // It may already have been dismissed in another tab.

@@ -6,7 +6,8 @@ import ../share/drying { Weighing }
 import ../share/parts { Part }
 import ./access
 import ./roles { Role }
-import ./state { BundleDetails, Bundle, Pieces, State, is_same_name }
+import ./spelling
+import ./state { BundleDetails, Bundle, Pieces, State }
 
 // A bundle that another could be tied into. `chair` is the name of the one that it's claimed for.
 pub data Choice { number: Int, label: Text, pieces: Pieces, chair: Text? }
@@ -72,10 +73,10 @@ fn tying_of(number: Int, emptied: Bundle, into: Int, kept: Bundle) -> Tying {
 
 // `is_kept_dry` isn't part of the Tying, since an answer stands whatever the kept bundle's log
 // does.
-pub data Question { tying: Tying, is_kept_dry: Bool }
+pub data TyingQuestion { tying: Tying, is_kept_dry: Bool }
 
 // A page asks this before its question, so that nobody agrees to what can only be refused.
-export query propose(user: User, db: State, number: Int, into: Int) -> Question {
+export query propose(user: User, db: State, number: Int, into: Int) -> TyingQuestion {
   claim succeeds == may_tie(db, user, number, into)
   claim if succeeds {
     (result.tying.emptied.number, result.tying.kept.number) == (number, into)
@@ -90,7 +91,7 @@ export query propose(user: User, db: State, number: Int, into: Int) -> Question 
   emptied = access.bundle_to_change(db, user, number)
   kept = access.bundle_to_change(db, user, into)
   _ = checked_total(user, db, number, emptied, into, kept)
-  Question {
+  TyingQuestion {
     tying: tying_of(number, emptied, into, kept),
     is_kept_dry: drying.is_dry(kept.weighings, db.settings.tolerance),
   }
@@ -111,7 +112,7 @@ export mutation tie(user: User, edit db: State, edit tx: Tx, seen: Seen<Tying>) 
   claim every owner_id: Text {
     every part: Part {
       db.bundles.sum_change(old db.bundles, it => if it.owner_id == owner_id {
-        it.pieces_of(part)
+        it.pieces_of_part(part)
       } else {
         0
       }) == 0
@@ -162,7 +163,7 @@ fn checked_total(
 fn difference(a: Bundle, b: Bundle) -> Text? {
   if a.owner_id != b.owner_id { return "owner" }
   if a.details.part != b.details.part { return "part" }
-  if not is_same_name(a.details.wood, b.details.wood) { return "wood" }
+  if not spelling.is_same_ignoring_case(a.details.wood, b.details.wood) { return "wood" }
   none
 }
 
@@ -188,7 +189,7 @@ spec fn is_offered(db: State, user: User, number: Int, into: Int) -> Bool {
     and access.is_open_bundle(db, user, into)
     and db.chair_of(emptied) is none
     and (emptied.owner_id, emptied.details.part) == (kept.owner_id, kept.details.part)
-    and is_same_name(emptied.details.wood, kept.details.wood)
+    and spelling.is_same_ignoring_case(emptied.details.wood, kept.details.wood)
 }
 
 spec fn may_tie(db: State, user: User, number: Int, into: Int) -> Bool {

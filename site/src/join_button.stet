@@ -5,7 +5,7 @@ import widgets/dialog
 import ../../share/allotting { Lot, Share }
 import ../../src/chairs { Chair }
 import ../../src/joining { Proposal, Warnings }
-import ./notices
+import ./tag_notice_list
 import ./wording
 
 fn proposal_for(chair: Chair) -> Proposal {
@@ -23,10 +23,10 @@ fn proposal_for(chair: Chair) -> Proposal {
 }
 
 // The chair and its warnings when the question was asked. It doesn't follow later changes.
-data Question { chair: Chair, warnings: List<Warnings> }
+data JoiningQuestion { chair: Chair, warnings: List<Warnings> }
 
 pub view JoinButton(chair: Chair, warnings: List<Warnings>) {
-  var question: Question? = none
+  var question: JoiningQuestion? = none
 
   action join(asked: Proposal) {
     skip if running
@@ -35,14 +35,14 @@ pub view JoinButton(chair: Chair, warnings: List<Warnings>) {
 
     // allow(unchecked-edit): This is what the question said, even if the chair has been drawn again.
     tags = await Server.joining.join(Seen.of(asked))
-    if not tags.is_empty() { notices.focus() }
+    if not tags.is_empty() { tag_notice_list.focus() }
   }
 
   if chair.may_change and chair.status is :ready {
     <button
       class="primary"
       disabled={join.running}
-      on.click={@question = Question { chair, warnings }}
+      on.click={@question = JoiningQuestion { chair, warnings }}
     >
       <Icon name={icons.hammer}/>"Mark as joined"
     </button>
@@ -62,7 +62,7 @@ data Lists {
   warnings: List<Item> = [],
 }
 
-fn lists_for(question: Question, shares: [Share]) -> Lists {
+fn lists_for(question: JoiningQuestion, shares: [Share]) -> Lists {
   var lists = Lists {}
   for i, share in shares {
     bundle = question.chair.bundles[i]
@@ -89,7 +89,7 @@ fn lists_for(question: Question, shares: [Share]) -> Lists {
   lists
 }
 
-view JoinDialog(question: Question, on.accept: Proposal, on.close) {
+view JoinDialog(question: JoiningQuestion, on.accept: Proposal, on.close) {
   live proposal = proposal_for(question.chair)
   live lists = lists_for(question, @proposal.shares)
   title = "Have you joined {question.chair.details.name}?"

@@ -8,8 +8,8 @@ import widgets/toasts
 import widgets/tooltips
 import ../../src/account
 import ../../src/tag_notices
-import ./notices { Notices }
 import ./sign_in { SignInAgain }
+import ./tag_notice_list { TagNoticeList }
 
 // Goes around every screen, including those for visitors.
 pub view Layout(children: view()) {
@@ -49,7 +49,7 @@ pub view Shell(children: view()) in Layout {
       </nav>
       <div class="row"><AccountMenu name={@me.name}/></div>
     </header>
-    <main class="flow"><Notices notices={@notices}/> children()</main>
+    <main class="flow"><TagNoticeList notices={@notices}/> children()</main>
   </div>
 }
 

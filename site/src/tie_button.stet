@@ -6,7 +6,7 @@ import text_search
 import widgets/combobox
 import widgets/dialog
 import ../../src/bundles { Bundle }
-import ../../src/tying { Choice, Question }
+import ../../src/tying { Choice, TyingQuestion }
 
 pub view TieButton(bundle: Bundle, choices: List<Choice>) {
   var is_picking = false
@@ -40,7 +40,7 @@ pub view TieButton(bundle: Bundle, choices: List<Choice>) {
 }
 
 // Each tag begins a line, so that none is broken from its number.
-fn outcome(question: Question) -> Text {
+fn outcome(question: TyingQuestion) -> Text {
   asked = question.tying
   total = Int(asked.kept.pieces) + asked.emptied.pieces
   with_it = match asked.weighings.size {

@@ -2,7 +2,7 @@
 // above the screen, since a toast that stayed would cover whatever came under it.
 import icons { Icon }
 import ../../src/dividing { NewTag }
-import ../../src/tag_notices { Notice }
+import ../../src/tag_notices { ShownNotice }
 import ./wording
 
 // So that they're scrolled to, and read out.
@@ -12,7 +12,7 @@ fn order_for(tag: NewTag) -> Text {
   "Write No. {tag.number} on a new tag for the {wording.left_over(tag.share)} from No. {tag.share.lot.number}."
 }
 
-pub view Notices(notices: List<Notice>) {
+pub view TagNoticeList(notices: List<ShownNotice>) {
   live shown = notices.filter(it => Server.tag_notices.dismiss.pending_for(it.number) is none)
 
   if not @shown.is_empty() {
