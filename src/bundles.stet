@@ -143,8 +143,7 @@ export mutation update(
   var saved = access.bundle_to_change(db, user, number)
   details = typed.over(saved.details)
   access.check_may_edit(user, saved, details)
-  saved.set_pieces(details.pieces, db.settings.day_at(tx.now))
-  saved.details = details
+  saved.set_details(details, db.settings.day_at(tx.now))
   db.bundles.put(number, saved)
   saved.details
 }
@@ -158,9 +157,13 @@ export mutation remove(user: User, edit db: State, seen: Seen<Entry>) {
   number = seen.value.number
   saved = access.bundle_to_change(db, user, number)
   seen.check_unchanged(Entry { number, details: saved.details, weighings: saved.weighings })
+  check_unclaimed(db, number, saved)
+  db.bundles.remove(number)
+}
+
+// A bundle can't leave the rack while a chair has it, whether it's removed or tied into another.
+pub fn check_unclaimed(db: State, number: Int, saved: state.Bundle) {
   if db.chair_of(saved) is some(chair) {
     fail calls.invalid("Release No. {number} from {chair.details.name} first.")
   }
-
-  db.bundles.remove(number)
 }

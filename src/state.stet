@@ -103,9 +103,9 @@ pub fn Bundle.was_ever_weighed(self) -> Bool {
 }
 
 // Its log doesn't speak for any pieces that it gains, so the day of that is kept.
-pub fn Bundle.set_pieces(edit self, pieces: Pieces, today: Date) {
-  if pieces > @details.pieces and @was_ever_weighed() { @pieces_added_on = today }
-  @details.pieces = pieces
+pub fn Bundle.set_details(edit self, take details: BundleDetails, today: Date) {
+  if details.pieces > @details.pieces and @was_ever_weighed() { @pieces_added_on = today }
+  @details = details
 }
 
 pub data ChairDetails { name: Label, list: CuttingList }

@@ -5,6 +5,7 @@ import server/backend { Tx, User }
 import ../share/drying { Weighing }
 import ../share/parts { Part }
 import ./access
+import ./bundles
 import ./roles { Role }
 import ./spelling
 import ./state { BundleDetails, Bundle, Pieces, State }
@@ -63,14 +64,6 @@ fn contents(number: Int, saved: Bundle) -> Contents {
   }
 }
 
-fn tying_of(number: Int, emptied: Bundle, into: Int, kept: Bundle) -> Tying {
-  Tying {
-    emptied: contents(number, emptied),
-    kept: contents(into, kept),
-    weighings: emptied.weighings,
-  }
-}
-
 // `is_kept_dry` isn't part of the Tying, since an answer stands whatever the kept bundle's log
 // does.
 pub data TyingQuestion { tying: Tying, is_kept_dry: Bool }
@@ -88,12 +81,11 @@ export query propose(user: User, db: State, number: Int, into: Int) -> TyingQues
       and result.is_kept_dry == drying.is_dry(saved.weighings, db.settings.tolerance)
   }
 
-  emptied = access.bundle_to_change(db, user, number)
-  kept = access.bundle_to_change(db, user, into)
-  _ = checked_total(user, db, number, emptied, into, kept)
+  pair = pair_to_change(db, user, number, into)
+  check_may_tie(db, user, pair)
   TyingQuestion {
-    tying: tying_of(number, emptied, into, kept),
-    is_kept_dry: drying.is_dry(kept.weighings, db.settings.tolerance),
+    tying: pair.tying(),
+    is_kept_dry: drying.is_dry(pair.kept.weighings, db.settings.tolerance),
   }
 }
 
@@ -120,44 +112,61 @@ export mutation tie(user: User, edit db: State, edit tx: Tx, seen: Seen<Tying>) 
   }
 
   (number, into) = (seen.value.emptied.number, seen.value.kept.number)
-  emptied = access.bundle_to_change(db, user, number)
-  var kept = access.bundle_to_change(db, user, into)
-  current = tying_of(number, emptied, into, kept)
+  pair = pair_to_change(db, user, number, into)
+  current = pair.tying()
   seen.check_unchanged(
     current,
     message: "It wasn't tied in, because {what_changed(seen.value, current)}. Look it over, and try again.",
   )
-  total = checked_total(user, db, number, emptied, into, kept)
-  kept.set_pieces(total, db.settings.day_at(tx.now))
+  check_may_tie(db, user, pair)
+  details = BundleDetails { ..pair.kept.details, pieces: pair.total_pieces() }
+  var kept = take pair.kept
+  kept.set_details(details, db.settings.day_at(tx.now))
   db.bundles.put(into, kept)
   db.bundles.remove(number)
 }
 
-// Returns how many pieces the bundle that's kept will have, or fails with why they can't be tied.
-fn checked_total(
-  user: User,
-  db: State,
-  number: Int,
-  emptied: Bundle,
-  into: Int,
-  kept: Bundle,
-) -> Pieces {
-  if number == into { fail calls.invalid("A bundle can't be tied into itself.") }
-  if db.chair_of(emptied) is some(chair) {
-    fail calls.invalid("Release No. {number} from {chair.details.name} first.")
-  }
+// ## The two bundles
 
+// As they're saved. No. `number` is to be emptied, and No. `into` kept.
+data Pair { number: Int, emptied: Bundle, into: Int, kept: Bundle }
+
+fn pair_to_change(db: State, user: User, number: Int, into: Int) -> Pair {
+  Pair {
+    number,
+    emptied: access.bundle_to_change(db, user, number),
+    into,
+    kept: access.bundle_to_change(db, user, into),
+  }
+}
+
+fn Pair.total_pieces(self) -> Int { Int(@emptied.details.pieces) + @kept.details.pieces }
+
+fn Pair.tying(self) -> Tying {
+  Tying {
+    emptied: contents(@number, @emptied),
+    kept: contents(@into, @kept),
+    weighings: @emptied.weighings,
+  }
+}
+
+// Fails with the first reason why they can't be tied.
+fn check_may_tie(db: State, user: User, pair: Pair) {
+  Pair { number, emptied, into, kept } = pair
+  if number == into { fail calls.invalid("A bundle can't be tied into itself.") }
+  bundles.check_unclaimed(db, number, emptied)
   if difference(emptied, kept) is some(what) {
     fail calls.invalid("No. {number} and No. {into} don't have the same {what}.")
   }
 
-  sum = Int(emptied.details.pieces) + kept.details.pieces
-  total = Pieces.of(sum) else fail calls.invalid(
-    "No. {into} would have {sum.with_commas()} pieces, and a bundle can have up to 999."
-  )
+  total = pair.total_pieces()
+  if Pieces.of(total) is none {
+    fail calls.invalid(
+      "No. {into} would have {total.with_commas()} pieces, and a bundle can have up to 999."
+    )
+  }
 
   access.check_may_tie_into(user, into, kept)
-  total
 }
 
 fn difference(a: Bundle, b: Bundle) -> Text? {
