@@ -5,6 +5,7 @@ import ../share/parts { Part }
 import ./access
 import ./roles { Role }
 import ./state { Bundle, BundleDetails, Spares, State }
+import ./totals
 
 // The number to write on the spares from a share.
 pub data NewTag { number: Int, share: Share }
@@ -214,7 +215,7 @@ pub proof fn chair_has_pieces_used(db: State, id: Str, shares: [Share], part: Pa
   require is_in_tag_order(shares) and has_just_shares(db, id, shares)
   claim db.pieces_for_chair(id, part) == allotting.pieces_used(shares, part)
 
-  state.pieces_add_up(
+  totals.pieces_add_up(
     db,
     id,
     part,

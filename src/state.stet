@@ -1,5 +1,5 @@
-// What the server saves, and the rules that it follows. Rows are held in memory, and each change is
-// synced to a log on disk before the reply is sent.
+// What the server saves. Rows are held in memory, and each change is synced to a log on disk before
+// the reply is sent.
 import time { Date }
 import tzdata
 import unicode
@@ -17,12 +17,39 @@ import ./rules
 import ./spelling
 import ./totals
 
+part state/lookups, state/old_versions, state/specs
+
+// Nothing here is secret from anyone in the workshop. Email addresses are kept with the accounts.
+pub type State {
+  pub names: store.Table<Text, UserName> = store.Table(),  // by user id
+  pub bundles: store.Table<Int, Bundle, store.InMemory, BundleIndexes> = store.Table(),
+  pub chairs: store.Table<Text, Chair, store.InMemory, ChairIndexes> = store.Table(),
+  pub last_number: Int = 0,  // A bundle's key is the number on its tag.
+  pub settings: Settings = Settings {},
+
+  // Who last sent each pending invitation, by the invitee's id. Old invitations have no row.
+  pub senders: store.Table<Text, Text> = store.Table(),
+
+  // By the id of whoever did the joining, and the first tag's number. Dismissing one removes it.
+  pub notices: store.Table<(Text, Int), Notice> = store.Table(),
+}
+
+pub State is store.Tables
+
+// ## People
+
 // A form shows the message that follows each `where`.
 pub type UserName = Text
   where not it.is_blank() and it.char_count() <= 100, "Enter a name of up to 100 characters."
 
 // A chairmaker who's added from the server's settings starts with this, and no student may take it.
 pub const chairmaker_name = "Chairmaker"
+
+// A student may have this many bundles, and as many chairs, since everyone's screens are sent them
+// all. Finished ones count too, or joining would be a way round it.
+pub const max_per_student = 1000
+
+// ## Bundles
 
 pub type Label = Text
   where not it.is_blank() and it.char_count() <= 60, "Enter up to 60 characters."
@@ -42,7 +69,8 @@ pub data BundleDetails {
 // The pieces that a joining left over from a bundle, and the number of the bundle that they became.
 pub data Spares { number: Int, pieces: Pieces }
 
-// The claim is kept on the bundle, so there's no way to write down two.
+// The claim is kept on the bundle, so there's no way to write down two. Its version, and a Chair's,
+// is in state/old_versions.stet.
 pub data Bundle {
   owner_id: Text,
   details: BundleDetails,
@@ -55,30 +83,6 @@ pub data Bundle {
   pieces_added_on: Date? = none,  // When it last gained pieces after it had had a weighing.
 } where weighings.all(it => first_entries.has(it.day))
 
-pub Bundle is store.Row {
-  version = 2
-
-  // A weighing from before first entries were kept counts as entered on its day, as it is now.
-  fn upgrade(take old: BundleV1) -> Bundle {
-    Bundle {
-      owner_id: old.owner_id,
-      details: old.details,
-      weighings: old.weighings,
-      chair_id: old.chair_id,
-      first_entries: logbook.entered_on_time(old.weighings),
-    }
-  }
-}
-
-data BundleV1 {
-  owner_id: Text,
-  details: BundleDetails,
-  weighings: Weighings = [],
-  chair_id: Text? = none,
-}
-
-pub BundleV1 is store.Row
-
 pub data BundleIndexes { chair: store.Index<Text>, owner: store.Index<Text> }
 
 pub BundleIndexes is store.Indexes<Int, Bundle> {
@@ -88,25 +92,13 @@ pub BundleIndexes is store.Indexes<Int, Bundle> {
   }
 }
 
-pub fn Bundle.was_weighed_on(self, day: Date) -> Bool { @weighings.any(it => it.day == day) }
-
-pub fn Bundle.pieces_of_part(self, part: Part) -> Int {
-  if @details.part == part { @details.pieces } else { 0 }
-}
-
-// An erased weighing counts, since its first entry stays.
-pub fn Bundle.was_ever_weighed(self) -> Bool {
-  claim every day: Date { result or not @first_entries.has(day) }
-  claim result or @weighings.is_empty()
-
-  @first_entries.size > 0
-}
-
 // Its log doesn't speak for any pieces that it gains, so the day of that is kept.
 pub fn Bundle.set_details(edit self, take details: BundleDetails, today: Date) {
   if details.pieces > @details.pieces and @was_ever_weighed() { @pieces_added_on = today }
   @details = details
 }
+
+// ## Chairs
 
 pub data ChairDetails { name: Label, list: CuttingList }
 
@@ -114,25 +106,6 @@ pub data ChairDetails { name: Label, list: CuttingList }
 pub data Joining { day: Date, tolerance: Tolerance }
 
 pub data Chair { owner_id: Text, details: ChairDetails, joined: Joining? = none }
-
-pub Chair is store.Row {
-  version = 2
-
-  fn upgrade(take old: ChairV1) -> Chair {
-    Chair {
-      owner_id: old.owner_id,
-      details: ChairDetails { name: old.details.name, list: cutting.uncounted(old.details.parts) },
-      joined: old.joined,
-    }
-  }
-}
-
-// Before cutting lists, a chair had just the parts that it needed besides rungs.
-type ChosenParts = List<Part> where it.size <= 6, "Choose each part only once."
-data ChairDetailsV1 { name: Label, parts: ChosenParts = [:legs, :slats] }
-data ChairV1 { owner_id: Text, details: ChairDetailsV1, joined: Joining? = none }
-
-pub ChairV1 is store.Row
 
 pub data ChairIndexes { owner: store.Index<Text> }
 
@@ -143,9 +116,7 @@ pub ChairIndexes is store.Indexes<Text, Chair> {
 // The tags that someone has been told to write, for the spares from one joining.
 pub data Notice { tags: List<NewTag> }
 
-// A student may have this many bundles, and as many chairs, since everyone's screens are sent them
-// all. Finished ones count too, or joining would be a way round it.
-pub const max_per_student = 1000
+// ## Settings
 
 pub type DaysBetween = Int where 1 <= it <= 30, "Enter from 1 to 30 days."
 
@@ -157,240 +128,7 @@ pub fn Settings.day_at(self, now: Moment) -> Date {
   zone.to_local(now).date
 }
 
-// Nothing here is secret from anyone in the workshop. Email addresses are kept with the accounts.
-pub type State {
-  pub names: store.Table<Text, UserName> = store.Table(),  // by user id
-  pub bundles: store.Table<Int, Bundle, store.InMemory, BundleIndexes> = store.Table(),
-  pub chairs: store.Table<Text, Chair, store.InMemory, ChairIndexes> = store.Table(),
-  pub last_number: Int = 0,  // A bundle's key is the number on its tag.
-  pub settings: Settings = Settings {},
-
-  // Who last sent each pending invitation, by the invitee's id. Old invitations have no row.
-  pub senders: store.Table<Text, Text> = store.Table(),
-
-  // By the id of whoever did the joining, and the first tag's number. Dismissing one removes it.
-  pub notices: store.Table<(Text, Int), Notice> = store.Table(),
-}
-
-pub State is store.Tables
-
-// Whether any account but `user_id` has this name. Old data may share names, so no index is unique.
-pub fn State.is_name_taken(self, name: Str, user_id: Str) -> Bool {
-  claim result == any id: Text {
-    id != user_id
-      and @names.row(id) is some(theirs)
-      and spelling.is_same_ignoring_case(theirs, name)
-  }
-
-  (key, everyone) = (unicode.name_key(name), @names.all().to_list())
-  prove every it in everyone { @names.row(it.0) == it.1 }
-  everyone.any(((id, theirs)) => id != user_id and unicode.name_key(theirs) == key)
-}
-
-pub fn State.bundles_owned_by(self, user_id: Str) -> Int {
-  @bundles.count_by(it => it.owner, user_id)
-}
-
-pub fn State.chair_of(self, bundle: Bundle) -> Chair? { @chairs.get(try bundle.chair_id) }
-
-// The rules and the mutations share these five, so only their claims would notice a slip in them.
-pub fn State.is_built(self, bundle: Bundle) -> Bool {
-  claim result == (bundle.chair_id is some(id) and @chairs.row(id)?.joined is not none)
-
-  @chair_of(bundle)?.joined is not none
-}
-
-// Whether it's claimed for a green line, or was built in for one.
-pub fn State.is_green(self, bundle: Bundle) -> Bool {
-  claim result
-    == (bundle.chair_id is some(id)
-      and @chairs.row(id) is some(chair)
-      and chair.details.list.is_green(bundle.details.part))
-
-  @chair_of(bundle) is some(chair) and chair.details.list.is_green(bundle.details.part)
-}
-
-pub fn State.has_claims(self, chair_id: Str) -> Bool {
-  claim result == any number: Int { @bundles.row(number)?.chair_id == chair_id }
-
-  @bundles.count_by(it => it.chair, chair_id) > 0
-}
-
-pub fn State.claimed_for(self, chair_id: Str) -> List<Claimed> {
-  // None of the chair's bundles is left out.
-  claim every number: Int {
-    if @bundles.row(number)?.chair_id == chair_id {
-      any it in result { it.number == number }
-    }
-  }
-
-  // Each is the chair's, with the part, the pieces and the weighings that are saved for it.
-  claim every it in result {
-    @bundles.row(it.number) is some(saved)
-      and saved.chair_id == chair_id
-      and saved.details.part == it.part
-      and saved.details.pieces == it.pieces
-      and saved.weighings == it.weighings
-  }
-
-  // Each comes once, in the order of the tags.
-  claim every j in 0..result.size {
-    every i in 0..j { result[i].number < result[j].number }
-  }
-
-  // So they have all of the chair's pieces.
-  claim every part: Part {
-    result.sum(it => if it.part == part { it.pieces } else { 0 })
-      == @pieces_for_chair(chair_id, part)
-  }
-
-  claimed = @bundles.all_with_key(it => it.chair, chair_id).to_list().map(((number, bundle)) => {
-    Claimed {
-      number,
-      part: bundle.details.part,
-      pieces: bundle.details.pieces,
-      weighings: bundle.weighings,
-    }
-  })
-
-  prove every part: Part {
-    claimed.sum(it => if it.part == part { it.pieces } else { 0 })
-      == @pieces_for_chair(chair_id, part)
-  } by {
-    claimed_pieces_add_up(self, chair_id, part, claimed)
-  }
-
-  claimed
-}
-
-pub fn State.is_ready(self, chair_id: Str, list: CuttingList) -> Bool {
-  claim result
-    == (every part: Part { not @is_short_of(chair_id, list, part) }
-      and @is_dry_enough(chair_id, list, @settings.tolerance))
-
-  readiness.is_ready(list, @claimed_for(chair_id), @settings.tolerance)
-}
-
-// For claims. These three look at every saved bundle, and use neither the index nor `claimed_for`.
-pub spec fn State.pieces_for_chair(self, chair_id: Str, part: Part) -> Int {
-  @bundles.entries().sum(((_, bundle)) => bundle.pieces_for_chair(chair_id, part))
-}
-
-pub spec fn State.is_short_of(self, chair_id: Str, list: CuttingList, part: Part) -> Bool {
-  list.line(part) is some(line) and @pieces_for_chair(chair_id, part) < (line.count else 1)
-}
-
-pub spec fn State.is_dry_enough(
-  self,
-  chair_id: Str,
-  list: CuttingList,
-  tolerance: Tolerance,
-) -> Bool {
-  every number: Int {
-    if @bundles.row(number) is some(bundle) and bundle.chair_id == chair_id {
-      list.is_green(bundle.details.part) or drying.is_dry(bundle.weighings, tolerance)
-    }
-  }
-}
-
-pub spec fn Bundle.pieces_for_chair(self, chair_id: Str, part: Part) -> Int {
-  if @chair_id == chair_id and @details.part == part { @details.pieces } else { 0 }
-}
-
-// Any list of what each bundle gives a chair, in the order of the tags, adds up to its pieces.
-pub proof fn pieces_add_up(db: State, chair_id: Str, part: Part, amounts: [(Int, Int)]) {
-  require totals.is_by_tag(amounts)
-  require every it in amounts {
-    it.1 == 0
-      or (db.bundles.row(it.0) is some(bundle) and bundle.pieces_for_chair(chair_id, part) == it.1)
-  }
-
-  require every number: Int {
-    if db.bundles.row(number) is some(bundle) and bundle.pieces_for_chair(chair_id, part) != 0 {
-      amounts.has((number, bundle.pieces_for_chair(chair_id, part)))
-    }
-  }
-
-  claim db.pieces_for_chair(chair_id, part) == amounts.sum(it => it.1)
-
-  totals.agree(
-    db.bundles.entries()
-      .map(((number, bundle)) => (number, bundle.pieces_for_chair(chair_id, part))),
-    amounts,
-  )
-}
-
-proof fn claimed_pieces_add_up(db: State, chair_id: Str, part: Part, claimed: [Claimed]) {
-  require every j in 0..claimed.size {
-    every i in 0..j { claimed[i].number < claimed[j].number }
-  }
-
-  require every number: Int {
-    if db.bundles.row(number)?.chair_id == chair_id {
-      any it in claimed { it.number == number }
-    }
-  }
-
-  require every it in claimed {
-    db.bundles.row(it.number) is some(saved)
-      and saved.chair_id == chair_id
-      and saved.details.part == it.part
-      and saved.details.pieces == it.pieces
-  }
-
-  claim db.pieces_for_chair(chair_id, part)
-    == claimed.sum(it => if it.part == part { it.pieces } else { 0 })
-
-  pieces_add_up(
-    db,
-    chair_id,
-    part,
-    claimed.map(it => (it.number, if it.part == part { it.pieces } else { 0 })),
-  )
-}
-
-// For claims: whether the workshop has as many pieces of this part as it had.
-pub spec fn State.has_as_many(self, before: State, part: Part) -> Bool {
-  @bundles.sum_change(before.bundles, it => it.pieces_of_part(part)) == 0
-}
-
-// For claims: whether this is `before` with one bundle replaced, or removed if `bundle` is none.
-pub spec fn State.differs_by_bundle(self, before: State, number: Int, bundle: Bundle?) -> Bool {
-  identical(self, State { ..before, bundles: @bundles })
-    and @bundles.differs_only_at(before.bundles, number)
-    and @bundles.row(number) == bundle
-}
-
-pub spec fn State.differs_by_chair(self, before: State, id: Str, chair: Chair) -> Bool {
-  identical(self, State { ..before, chairs: @chairs })
-    and @chairs.differs_only_at(before.chairs, id)
-    and @chairs.row(id) == chair
-}
-
-// What's true of a new workshop, and stays true through every change.
-pub spec fn State.is_valid(self) -> Bool {
-  @has_no_stray_claims() and @has_no_wet_joints() and @has_no_uncounted_tags()
-}
-
-spec fn State.has_no_uncounted_tags(self) -> Bool {
-  every number: Int { @bundles.row(number) is none or number <= @last_number }
-}
-
-spec fn State.has_no_stray_claims(self) -> Bool {
-  every number: Int {
-    if @bundles.row(number)?.chair_id is some(id) { @chairs.row(id) is not none }
-  }
-}
-
-spec fn State.has_no_wet_joints(self) -> Bool {
-  every id: Text {
-    if @chairs.row(id) is some(chair) and chair.joined is some(joining) {
-      @is_dry_enough(id, chair.details.list, joining.tolerance)
-    }
-  }
-}
-
-pub proof fn new_state_is_valid() { claim State {}.is_valid() }
+// ## The store
 
 pub const database = saved_state.Database<State>.new()
 
