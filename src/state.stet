@@ -146,168 +146,27 @@ pub State is saved_state.Stored {
   keeps_jobs = true
   staff_role = Role.chairmaker.rank()  // The lowest rank for an export that takes `Staff`.
 
-  // This runs after every change, whichever mutation, job or sign-up made it. If a rule is broken,
-  // nothing is saved. state.tests breaks each on purpose.
+  // This runs after every change, whichever mutation, job or sign-up made it.
   fn rules(before: State, after: State, edit tx: saved_state.Tx) {
-    // A new table won't compile until it's listed here. rules.stet reads the others.
-    State { names, bundles: _, chairs: _, last_number: _, settings, senders: _, notices } = after
-    is_chairmaker = tx.role >= Role.chairmaker.rank()
-
-    only_own_name = names.all_changes(before.names, (member_id, _, _) => member_id == tx.user_id)
-    kept_names = tx.keeps_rule(
-      "only the chairmaker can set someone else's name",
-      only_own_name or is_chairmaker,
-    )
-    proved require kept_names
-
-    kept_names_apart = tx.keeps_rule(
-      "nobody is given a name that another account has",
-      rules.new_names_are_free(before, after, tx.user_id),
-    )
-    proved require kept_names_apart
-
-    // The proofs don't follow what the library does to accounts, so these three are only guarded.
-    tx.guard_rule(
-      "no student is given the name Chairmaker",
-      rules.title_is_for_chairmakers(before, after, tx.members),
-    )
-    tx.guard_rule(
-      "an invitation's sender is never forged, or forgotten while it's pending",
-      rules.senders_are_true(before, after, tx.members, tx.user_id),
-    )
-    tx.guard_rule(
-      "a pending invitation's sender is a chairmaker who isn't disabled",
-      rules.senders_are_serving(after, tx.members),
-    )
-
-    kept_settings = tx.keeps_rule(
-      "only the chairmaker changes the settings",
-      is_chairmaker or settings == before.settings,
-    )
-    proved require kept_settings
-
-    kept_owners = tx.keeps_rule(
-      "a bundle or a chair belongs for good to whoever added it, and spares to their bundle's owner",
-      rules.bundles_keep_owners(before, after, tx.user_id)
-        and rules.chairs_keep_owners(before, after, tx.user_id),
-    )
-    proved require kept_owners
-
-    kept_own_work = tx.keeps_rule(
-      "a student changes only their own bundles and chairs",
-      is_chairmaker or rules.changes_only_own(before, after, tx.user_id),
-    )
-    proved require kept_own_work
-
-    kept_own_chairs = tx.keeps_rule(
-      "a student claims bundles only for their own chairs",
-      is_chairmaker or rules.claims_only_for_own(before, after, tx.user_id),
-    )
-    proved require kept_own_chairs
-
-    kept_counts_honest = tx.keeps_rule(
-      "no student raises the pieces of a bundle that has had a weighing",
-      is_chairmaker or rules.no_weighed_bundle_grows(before, after),
-    )
-    proved require kept_counts_honest
-
-    kept_kinds_honest = tx.keeps_rule(
-      "no student changes the part or the wood of a bundle that has had a weighing",
-      is_chairmaker or rules.weighed_bundles_keep_kind(before, after),
-    )
-    proved require kept_kinds_honest
-
-    kept_within_share = tx.keeps_rule(
-      "a student adds a bundle or a chair only while they're under the limit",
-      is_chairmaker or rules.owners_stay_within(before, after, max_per_student),
-    )
-    proved require kept_within_share
-
-    kept_released_first = tx.keeps_rule(
-      "a claimed bundle is released before it's moved or removed",
-      rules.releases_come_first(before, after),
-    )
-    proved require kept_released_first
-
-    kept_fresh_numbers = tx.keeps_rule(
-      "a tag's number is never used again",
-      rules.new_numbers_are_fresh(before, after),
-    )
-    proved require kept_fresh_numbers
+    // A new table won't compile until it's listed here, so that it isn't left without rules.
+    State { names: _, bundles: _, chairs: _, last_number: _, settings, senders: _, notices: _ } =
+      after
 
     today = settings.day_at(tx.now)
-    kept_none_ahead = tx.keeps_rule(
-      "no weighing is entered for a day that hasn't come",
-      rules.no_weighing_is_ahead(before, after, today),
-    )
-    proved require kept_none_ahead
-
-    kept_first_entries = tx.keeps_rule(
-      "what was first entered for a day never changes while its bundle exists",
-      rules.first_entries_stay(before, after),
-    )
-    proved require kept_first_entries
-
-    kept_entries_true = tx.keeps_rule(
-      "a first entry records today, and the weight that's entered with it",
-      rules.first_entries_record(before, after, today),
-    )
-    proved require kept_entries_true
-
-    kept_gains_dated = tx.keeps_rule(
-      "a bundle that has had a weighing keeps the day when it last gained pieces",
-      rules.gains_are_dated(before, after, today),
-    )
-    proved require kept_gains_dated
-
-    kept_only_ready =
-      tx.keeps_rule("a chair is joined only when it's ready", rules.joins_only_ready(before, after))
-    proved require kept_only_ready
-
-    kept_counts_met = tx.keeps_rule(
-      "a line with a count gets exactly that many pieces",
-      rules.joinings_meet_counts(before, after),
-    )
-    proved require kept_counts_met
-
-    kept_pieces = tx.keeps_rule(
-      "a joining neither makes nor loses a piece",
-      rules.joinings_keep_pieces(before, after),
-    )
-    proved require kept_pieces
-
-    kept_spares_true = tx.keeps_rule(
-      "spares are the rest of a bundle that's being built in, and each names the other for good",
-      rules.spares_are_true(before, after),
-    )
-    proved require kept_spares_true
-
-    kept_own_notices = tx.keeps_rule(
-      "nobody adds, changes or dismisses someone else's notice",
-      notices.all_changes(before.notices, (key, _, _) => key.0 == tx.user_id),
-    )
-    proved require kept_own_notices
-
-    kept_joining_true = tx.keeps_rule(
-      "a joining records the day and the tolerance that are in force",
-      rules.joinings_record(before, after, Joining { day: today, tolerance: settings.tolerance }),
-    )
-    proved require kept_joining_true
-
-    kept_built = tx.keeps_rule(
-      "a joined chair and its bundles never change",
-      rules.joined_chairs_stay(before, after) and rules.built_bundles_stay(before, after),
-    )
-    proved require kept_built
+    rules.about_people(before, after, edit tx)
+    rules.about_owners(before, after, edit tx)
+    rules.about_bundles(before, after, edit tx, today)
+    rules.about_chairs(before, after, edit tx, today)
 
     // The rules look only at the rows that changed. This is about all of them, so it would notice a
-    // hole in rules.stet. The `if` leaves out the tests that break a rule on purpose.
+    // hole in the rules. The `if` leaves out the tests that break a rule on purpose.
     if not tx.skips_proof {
       proved require if before.is_valid() { after.is_valid() }
     }
   }
 
-  // This holds of all the rows, and a new release tests it before it starts.
+  // These hold of all the rows, and a new release tests them before it starts. They're named here,
+  // since their proofs don't go through from a helper.
   fn invariants(before: State, after: State, edit checks: saved_state.Checks) {
     kept_claims = checks.keeps_rule(
       "a claimed bundle's chair exists",
