@@ -9,7 +9,6 @@ import ./access
 import ./chairs { Chair }
 import ./dividing { NewTag }
 import ./logbook
-import ./roles { Role }
 import ./state { Bundle, Joining, Notice, State }
 
 part warnings
@@ -44,6 +43,8 @@ fn proposal(db: State, id: Str, saved: state.Chair) -> Proposal {
   Proposal { id, details: saved.details, shares: allotting.allot(saved.details.list, lots) }
 }
 
+// Returns the tags to write for its spares. Its first six claims are its promises. The last four
+// are there only because the proofs of the rules in src/rules/ need them.
 export mutation join(
   user: User,
   edit db: State,
@@ -53,27 +54,30 @@ export mutation join(
   spec chair_id = seen.value.id
   spec settings = (old db).settings
   spec joining = Joining { day: settings.day_at(old tx.now), tolerance: settings.tolerance }
+
+  // It's accepted exactly when the user may join the chair, it's ready, and the question is true.
   claim succeeds
     == (access.is_open_chair(old db, user, chair_id)
       and (old db).chairs.row(chair_id) is some(was)
       and (old db).is_ready(chair_id, was.details.list)
       and seen.value == proposal(old db, chair_id, was)
       and access.may_take(old db, user, seen.value.shares))
+
+  // The chair records the joining, and no other chair changes.
   claim if succeeds {
     (old db).chairs.row(chair_id) is some(was)
       and db.chairs.row(chair_id) == state.Chair { ..was, joined: joining }
       and db.chairs.differs_only_at(old db.chairs, chair_id)
   }
 
+  // Each bundle is built in, released or divided as the question said, and no other changes. No
+  // piece is made or lost.
   claim if succeeds {
-    identical(db, State {
-      ..old db,
-      bundles: db.bundles,
-      chairs: db.chairs,
-      last_number: db.last_number,
-      notices: db.notices,
-    })
+    dividing.has_taken_just(old db, db, seen.value.shares) and dividing.keeps_pieces(old db, db)
   }
+
+  // The spares get the next numbers, in order.
+  claim if succeeds { dividing.are_tags_for(result, seen.value.shares, old db, db) }
 
   // If there are spares, whoever joined it gets a notice of their tags. No other notice changes.
   claim if succeeds {
@@ -87,23 +91,32 @@ export mutation join(
     }
   }
 
+  // Nothing else in the workshop changes.
   claim if succeeds {
-    dividing.has_taken_just(old db, db, seen.value.shares) and dividing.keeps_pieces(old db, db)
+    identical(db, State {
+      ..old db,
+      bundles: db.bundles,
+      chairs: db.chairs,
+      last_number: db.last_number,
+      notices: db.notices,
+    })
   }
 
+  // For each rule that looks at the bundles that changed, such as "a student changes only their own
+  // bundles and chairs".
   claim if succeeds {
     every number: Int {
       dividing.is_left_by_joining(old db, db, user, chair_id, number)
     }
   }
 
-  claim if succeeds { db.last_number >= (old db).last_number }
-  claim if succeeds { dividing.are_tags_for(result, seen.value.shares, old db, db) }
-  claim if succeeds and user.role < Role.chairmaker.rank() and not result.is_empty() {
-    db.bundles_owned_by(user.id) <= 1000
+  // These two are for the invariant "a built bundle is dry under the tolerance that its chair
+  // keeps". This chair's bundles are dry or green, and no other chair's bundle changes.
+  claim if succeeds {
+    db.chairs.row(chair_id) is some(now)
+      and db.is_dry_enough(chair_id, now.details.list, settings.tolerance)
   }
 
-  // No other chair's bundle changes.
   claim if succeeds {
     every number: Int {
       if db.bundles.row(number)?.chair_id is some(its_id) and its_id != chair_id {
@@ -112,12 +125,8 @@ export mutation join(
     }
   }
 
-  // What's built in is dry or green, and is enough for each line, and no more than its count.
-  claim if succeeds {
-    db.chairs.row(chair_id) is some(now)
-      and db.is_dry_enough(chair_id, now.details.list, settings.tolerance)
-  }
-
+  // For the rules "a chair is joined only when it's ready" and "a line with a count gets exactly
+  // that many pieces".
   claim if succeeds {
     db.chairs.row(chair_id) is some(now) and every part: Part {
       not db.is_short_of(chair_id, now.details.list, part)

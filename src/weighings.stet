@@ -70,15 +70,16 @@ export mutation add(
       and is_in_time
       and seen_today.value == today)
 
-  // No other day is added.
+  // A weight that's entered as today's never lands on another day.
+  claim if succeeds and day == seen_today.value { sets_one_day(old db, db, number, today, grams) }
+
+  // This follows from `sets_one_day`, but the proof of the rule "no weighing is entered for a day
+  // that hasn't come" needs it spelled out.
   claim if succeeds {
     (old db).bundles.row(number) is some(was)
       and db.bundles.row(number) is some(now)
       and every it in now.weighings { it.day == day or was.was_weighed_on(it.day) }
   }
-
-  // A weight that's entered as today's never lands on another day.
-  claim if succeeds and day == seen_today.value { sets_one_day(old db, db, number, today, grams) }
 
   var bundle = access.bundle_to_change(db, user, number)
   entered_on = db.settings.day_at(tx.now)
@@ -119,7 +120,8 @@ export mutation correct(
       and any it in was.weighings { it.day == day and result == typed.over(it.grams) }
   }
 
-  // It adds no day.
+  // This follows from the two above, but the proof of the rule "no weighing is entered for a day
+  // that hasn't come" needs it spelled out.
   claim if succeeds {
     (old db).bundles.row(number) is some(was)
       and db.bundles.row(number) is some(now)
