@@ -1,7 +1,7 @@
 # Notes
 
 ## Open questions about the spec
-None.
+None. README.md lists the questions that reviews have left for the owner.
 
 ## Rules that must always hold
 SPEC.md gives three: when a bundle is dry, that students change only their own bundles, and that a built bundle can't be claimed again. These are the rest.

@@ -106,7 +106,7 @@ fn divide(edit db: State, share: Share) -> Int {
 
 // ## What a joining does to the bundles, for claims
 
-// Whether the share's bundle is left whole, released or divided, as NOTES.md says.
+// Whether the share's bundle is left whole, released or divided, as README.md says.
 spec fn has_taken(before: State, after: State, share: Share) -> Bool {
   was = before.bundles.row(share.lot.number) else return false
   now = after.bundles.row(share.lot.number) else return false

@@ -1,5 +1,6 @@
-// A slow, plain workshop, written from NOTES.md. It shares no code with the server, so don't have
-// it call any. Days count from March 1, 2027, and weights are in tenths of a gram.
+// A slow, plain workshop, written from the rules in SPEC.md, NOTES.md and README.md. It shares no
+// code with the server, so don't have it call any. Days count from March 1, 2027, and weights are
+// in tenths of a gram.
 import ../share/parts { Part }
 
 pub type Person = ann | bo | maker
